@@ -1,0 +1,53 @@
+// Times and periods, as they're typed, printed and saved.
+import time
+
+const earliest_micros = time.min_millis * 1000
+const latest_micros = time.max_millis * 1000 + 999
+
+// Microseconds since 1970, in the years that RFC 3339 can write.
+pub type Time = Int where earliest_micros <= it <= latest_micros
+
+// The times from `first` to `last`, including both.
+pub data Period { first: Time, last: Time } where first <= last
+
+// Reads an RFC 3339 time. One that's finer than a microsecond is refused, since rounding could turn
+// two readings into one.
+pub fn parse_time(text: Str) -> Time? {
+  stamp = time.Timestamp.parse(text) catch _ { return none }
+  (_, nanoseconds) = stamp.to_parts()
+  if nanoseconds % 1000 != 0 { return none }
+  Time.of(stamp.moment().micros())
+}
+
+pub fn format_time(at: Time) -> Text {
+  time.format(Moment.checked_from_micros(at) else panic("every Time is a Moment"))
+}
+
+// Returns the period that begins at `from` and ends just before `until`, or none if that's empty.
+// An end that's left out is open.
+pub fn Period.between(from: Time?, until: Time?) -> Period? {
+  claim every at: Time {
+    (result is some(period) and period.has(at))
+      == ((if from is some(start) { start <= at }) and (if until is some(end) { at < end }))
+  }
+
+  first = from else earliest_micros
+  last = if until is some(end) { end - 1 } else { latest_micros }
+  if first > last { return none }
+  Period { first, last }
+}
+
+pub fn Period.has(self, at: Time) -> Bool { @first <= at <= @last }
+
+pub fn Period.overlaps(self, other: Period) -> Bool {
+  claim every at: Time {
+    if @has(at) and other.has(at) { result }
+  }
+
+  @first <= other.last and other.first <= @last
+}
+
+// Returns the shortest period that covers both.
+pub fn Period.joined(self, other: Period) -> Period {
+  Period { first: min(@first, other.first), last: max(@last, other.last) }
+}
