@@ -1,0 +1,71 @@
+// Readings and deletions, and which readings count when several files have something to say about
+// the same sensor and time.
+import ./periods { Period, Time }
+
+// Senders number their batches in rising order, so of two batches the higher is the later. 0 comes
+// before any batch.
+pub type BatchNumber = Int where it >= 0
+
+// One reading of a sensor. It keeps its batch's number for good, which lets any files be merged, in
+// any order. The value is the bits of an F64, which merging never looks at.
+pub data Reading { time: Time, batch: BatchNumber, value: u64 }
+
+// Removes what earlier batches said about a period, for one sensor or, with none, for all.
+pub data Deletion { sensor: Text?, period: Period, batch: BatchNumber }
+
+pub fn Deletion.applies_to(self, sensor: Str) -> Bool {
+  if @sensor is some(name) { name == sensor } else { true }
+}
+
+pub fn Deletion.hides(self, sensor: Str, reading: Reading) -> Bool {
+  reading.batch < @batch and @period.has(reading.time) and @applies_to(sensor)
+}
+
+// The readings are in order of time, with no time twice.
+pub spec fn is_ordered(readings: [Reading]) -> Bool {
+  every j in 0..readings.size {
+    every i in 0..j { readings[i].time < readings[j].time }
+  }
+}
+
+// One of the readings is for the same time as this one, and is at least as new.
+pub spec fn covers(readings: [Reading], reading: Reading) -> Bool {
+  any other in readings { other.time == reading.time and other.batch >= reading.batch }
+}
+
+// Joins two ordered runs of a sensor's readings. Where both have a time, the later batch wins.
+pub fn overlay(left: [Reading], right: [Reading]) -> List<Reading> {
+  proved require is_ordered(left) and is_ordered(right)
+  claim is_ordered(result)
+  claim every reading in result { left.has(reading) or right.has(reading) }
+  claim every reading in left { covers(result, reading) }
+  claim every reading in right { covers(result, reading) }
+
+  var joined = List<Reading>(), l: Size = 0, r: Size = 0
+  while l < left.size or r < right.size {
+    invariant l <= left.size and r <= right.size
+    invariant is_ordered(joined)
+    invariant every reading in joined {
+      (l == left.size or reading.time < left[l].time)
+        and (r == right.size or reading.time < right[r].time)
+    }
+
+    invariant every reading in joined { left.has(reading) or right.has(reading) }
+    invariant every i in 0..l { covers(joined, left[i]) }
+    invariant every i in 0..r { covers(joined, right[i]) }
+
+    if r == right.size or (l < left.size and left[l].time < right[r].time) {
+      joined.push(left[l])
+      l += 1
+    } else if l == left.size or right[r].time < left[l].time {
+      joined.push(right[r])
+      r += 1
+    } else {
+      joined.push(if left[l].batch > right[r].batch { left[l] } else { right[r] })
+      l += 1
+      r += 1
+    }
+  }
+
+  joined
+}
