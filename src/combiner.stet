@@ -1,0 +1,148 @@
+// Works out a sensor's current readings from blocks that may overlap. Searches and merges both get
+// their readings here.
+import ./readings { Deletion, Reading, covers, is_ordered, overlay }
+
+pub spec fn is_deleted(reading: Reading, sensor: Str, deletions: [Deletion]) -> Bool {
+  any deletion in deletions { deletion.hides(sensor, reading) }
+}
+
+// What a search of `stored` should return: for each time, the newest reading that isn't deleted.
+pub spec fn is_answer(
+  answer: [Reading],
+  stored: [Reading],
+  sensor: Str,
+  deletions: [Deletion],
+) -> Bool {
+  is_ordered(answer)
+    and (every reading in answer {
+      stored.has(reading) and not is_deleted(reading, sensor, deletions)
+    })
+    and (every reading in stored {
+      is_deleted(reading, sensor, deletions) or covers(answer, reading)
+    })
+}
+
+// Takes blocks in order of their first times. It holds on to a reading only while a block that's
+// still to come could replace it, so its memory depends on how much they overlap, and not on how
+// many there are.
+pub type Combiner {
+  pub readonly sensor: Text,
+  pub readonly deletions: List<Deletion>,
+  // Where the latest block began.
+  pub readonly reached: Int = Int.min_value(),
+  pending: List<Reading> = [],
+  pub readonly given: ProofOnly<List<Reading>> = proof_only([]),
+  pub readonly returned: ProofOnly<List<Reading>> = proof_only([]),
+}
+  claim is_answer(@returned + @pending, @given, @sensor, @deletions)
+  claim every reading in @returned { reading.time < @reached }
+
+pub fn Combiner.new(sensor: Str, deletions: [Deletion]) -> Combiner {
+  claim result.given == [] and result.returned == []
+  claim result.sensor == sensor and result.deletions == deletions
+
+  Combiner { sensor, deletions }
+}
+
+// Adds a block, and returns the readings that come before it, which are now final.
+pub fn Combiner.add(edit self, block: [Reading]) -> List<Reading> {
+  proved require is_ordered(block)
+  require block.size > 0 and block[0].time >= @reached
+  claim @given == old @given + block and @returned == old @returned + result
+  claim @sensor == old @sensor and @deletions == old @deletions
+
+  start = block[0].time
+  split = @pending.find_where(reading => reading.time >= start) else @pending.size
+  final = copy @pending[..split]
+  @pending = overlay(@pending[split..], without_deleted(block, @sensor, @deletions))
+  @reached = start
+  @given = proof_only(@given + block)
+  @returned = proof_only(@returned + final)
+  final
+}
+
+// Returns the rest of the readings.
+pub fn Combiner.finish(take self) -> List<Reading> {
+  claim is_answer(
+    (old self).returned + result,
+    (old self).given,
+    (old self).sensor,
+    (old self).deletions,
+  )
+
+  copy @pending
+}
+
+fn without_deleted(block: [Reading], sensor: Str, deletions: [Deletion]) -> List<Reading> {
+  proved require is_ordered(block)
+  claim is_ordered(result)
+  claim every reading in result {
+    block.has(reading) and not is_deleted(reading, sensor, deletions)
+  }
+
+  claim every reading in block {
+    is_deleted(reading, sensor, deletions) or result.has(reading)
+  }
+
+  block.filter(reading => not deletions.any(deletion => deletion.hides(sensor, reading)))
+}
+
+// Merging some of the files doesn't change what a search returns, whatever is in the others, and
+// whatever was deleted while the merge ran.
+pub proof fn merging_keeps_the_answer(
+  inputs: [Reading],
+  merged: [Reading],
+  others: [Reading],
+  sensor: Str,
+  deleted_before: [Deletion],
+  deleted_since: [Deletion],
+  answer: [Reading],
+) {
+  require is_answer(merged, inputs, sensor, deleted_before)
+  claim if is_answer(answer, merged + others, sensor, deleted_before + deleted_since) {
+    is_answer(answer, inputs + others, sensor, deleted_before + deleted_since)
+  }
+}
+
+// A search has only one right answer, since a batch has one value for a sensor at each time.
+pub proof fn the_answer_is_unique(
+  stored: [Reading],
+  sensor: Str,
+  deletions: [Deletion],
+  one: [Reading],
+  other: [Reading],
+) {
+  require every a in stored {
+    every b in stored {
+      if a.time == b.time and a.batch == b.batch { a == b }
+    }
+  }
+
+  require is_answer(one, stored, sensor, deletions) and is_answer(other, stored, sensor, deletions)
+  claim every reading in one { other.has(reading) }
+  claim every reading in other { one.has(reading) }
+}
+
+// Deleting a corrected reading doesn't uncover the value that it corrected, and nothing else does.
+pub proof fn nothing_comes_back(
+  stored: [Reading],
+  sensor: Str,
+  deletions: [Deletion],
+  answer: [Reading],
+) {
+  require is_answer(answer, stored, sensor, deletions)
+  claim every shown in answer {
+    every other in stored {
+      if other.time == shown.time { other.batch <= shown.batch }
+    }
+  }
+
+  claim every shown in answer {
+    every deletion in deletions {
+      if (deletion.sensor is none or deletion.sensor == sensor)
+          and deletion.period.first <= shown.time <= deletion.period.last {
+        shown.batch >= deletion.batch
+      }
+    }
+  }
+}

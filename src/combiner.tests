@@ -1,0 +1,35 @@
+import ./periods { Period }
+
+// With only a few times, blocks and deletions often meet.
+type Tick = Int where 0 <= it <= 7
+type Step = save(List<Tick>) | delete(Tick, Tick)
+
+test "overlapping blocks give what their batches did, one after another" (steps: List<Step>) {
+  var blocks = List<List<Reading>>(), deletions = List<Deletion>(), model = Map<Int, Reading>()
+  for batch, step in steps {
+    match step {
+      :save(ticks) => {
+        block =
+          Set.of(ticks).keys().sorted().map(time => Reading { time, batch, value: u64(batch) })
+        for reading in block { model[reading.time] = reading }
+        if not block.is_empty() { blocks.push(block) }
+      }
+      :delete(a, b) => {
+        period = Period { first: min(a, b), last: max(a, b) }
+        deletions.push(Deletion { sensor: "az", period, batch })
+        model.retain((time, _) => time < min(a, b) or time > max(a, b))
+      }
+    }
+  }
+
+  var combiner = Combiner.new("az", deletions), found = List<Reading>()
+  for block in blocks.sorted_by(block => block[0].time) { found += combiner.add(block) }
+  expect found + combiner.finish() == model.values().sorted_by(reading => reading.time)
+}
+
+test "a reading is let go as soon as no later block can replace it" {
+  block = [1, 2, 3].map(time => Reading { time, batch: 1, value: 0 })
+  var combiner = Combiner.new("az", [])
+  expect combiner.add(block) == []
+  expect combiner.add([Reading { time: 3, batch: 2, value: 0 }]) == block[..2]
+}
