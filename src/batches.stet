@@ -1,0 +1,158 @@
+// Reads the batches that the sender writes, a line at a time:
+//
+//     batch 17
+//     reading az.current 2027-01-09T03:00:00Z 41.5
+//     delete el.bearing 2027-01-02T00:00:00Z 2027-01-03T00:00:00Z
+//     end
+import ./periods { Period, Time, parse_time }
+import ./readings { BatchNumber, Deletion, Reading }
+
+// A sensor's readings, in order of time and with no time twice. There's at least one.
+pub data Series { sensor: Text, readings: List<Reading> }
+
+// The series are in order of name. The deletions have already been applied to them.
+pub data Batch { number: BatchNumber, series: List<Series>, deletions: List<Deletion> }
+
+pub table Problem | message: Str {
+  not_utf8        | "the line isn't UTF-8"
+  bad_start       | "expected `batch NUMBER`, with a number from 1 up"
+  bad_line        | "expected `reading SENSOR TIME VALUE`, `delete SENSOR FROM UNTIL` or `end`"
+  bad_sensor      | "a sensor's name can't have * or a control character in it"
+  bad_time        | "expected a time like 2027-01-09T03:00:00Z, no finer than a microsecond"
+  bad_value       | "expected a finite number as the value"
+  empty_period    | "the period has to end after it begins"
+  no_end          | "the batch has no `end`"
+}
+
+pub data Mistake { line_number: Int, problem: Problem }
+
+// A batch with a mistake in it is dropped whole. It has no number if its first line was wrong.
+pub type Arrival = whole(Batch) | malformed(number: BatchNumber?, Mistake)
+
+type Draft { number: BatchNumber, by_sensor: Map<Text, List<Reading>>, deletions: List<Deletion> }
+type State = between | drafting(Draft) | skipping(number: BatchNumber?, Mistake)
+
+pub type Parser { state: State = :between, line_number: Int = 0 }
+
+pub fn Parser.new() -> Parser { Parser {} }
+
+// Returns a batch if this line ends one.
+pub fn Parser.add_line(edit self, line: [u8]) -> Arrival? {
+  @line_number += 1
+  text = line.utf8() else {
+    @reject(:not_utf8)
+    return none
+  }
+
+  words = text.words().list()
+  match words {
+    [] => {}
+    ["batch", ..] => {
+      unfinished = @finish()
+      @begin(words)
+      return unfinished
+    }
+    ["end"] => {
+      if @state is :between { @reject(:bad_start) }
+      return @take_batch()
+    }
+    else => match edit @state {
+      :between => @reject(:bad_start)
+      :drafting(draft) => draft.add(words) catch problem { @reject(problem) }
+      :skipping(_, _) => {}
+    }
+  }
+
+  none
+}
+
+// Returns the batch that was cut off, if the input ends in the middle of one.
+pub fn Parser.finish(edit self) -> Arrival? {
+  if @state is :drafting(_) { @reject(:no_end) }
+  @take_batch()
+}
+
+fn Parser.begin(edit self, words: [Str]) {
+  if words is [_, digits] and digits.to_int() is some(number) and number >= 1 {
+    @state = :drafting(Draft { number, by_sensor: Map(), deletions: [] })
+  } else {
+    @reject(:bad_start)
+  }
+}
+
+// Only a batch's first mistake is kept.
+fn Parser.reject(edit self, problem: Problem) {
+  mistake = Mistake { line_number: @line_number, problem }
+  match @state {
+    :between => @state = :skipping(none, mistake)
+    :drafting(draft) => @state = :skipping(draft.number, mistake)
+    :skipping(_, _) => {}
+  }
+}
+
+fn Parser.take_batch(edit self) -> Arrival? {
+  match replace(edit @state, :between) {
+    :between => none
+    :drafting(draft) => :whole(draft.into_batch())
+    :skipping(number, mistake) => :malformed(number, mistake)
+  }
+}
+
+fn Draft.add(edit self, words: [Str]) {
+  match words {
+    ["reading", sensor, time, value] => {
+      number = value.to_float() else fail Problem.bad_value
+      reading = Reading { time: read_time(time), batch: @number, value: number.bits() }
+      if not @by_sensor.has(sensor) { check_sensor(sensor) }
+      @by_sensor.get_or_insert(sensor, []).push(reading)
+    }
+    ["delete", sensor, from, until] => {
+      period = Period.between(read_time(from), read_time(until)) else fail Problem.empty_period
+      if sensor != "*" { check_sensor(sensor) }
+      @delete(Deletion {
+        sensor: if sensor == "*" { none } else { sensor },
+        period,
+        batch: @number,
+      })
+    }
+    else => fail Problem.bad_line
+  }
+}
+
+// A saved deletion only hides earlier batches, so this batch's earlier lines are removed here.
+fn Draft.delete(edit self, take deletion: Deletion) {
+  for sensor, edit readings in @by_sensor {
+    if deletion.applies_to(sensor) {
+      readings.retain(reading => not deletion.period.has(reading.time))
+    }
+  }
+
+  @deletions.push(deletion)
+}
+
+fn Draft.into_batch(take self) -> Batch {
+  var series = List<Series>()
+  for sensor, edit readings in @by_sensor {
+    if readings.is_empty() { continue }
+
+    // The sort is stable, so this keeps the last line for each time.
+    readings.reverse()
+    readings.sort_by_int(reading => reading.time)
+    readings.dedup_by(reading => reading.time)
+    series.push(Series { sensor, readings: replace(edit readings, []) })
+  }
+
+  series.sort_by(each => each.sensor[..])
+  Batch { number: @number, series, deletions: @deletions }
+}
+
+fn read_time(text: Str) -> Time { parse_time(text) else fail Problem.bad_time }
+
+// A * inside a name is refused so that `delete az.*` can't be acknowledged and delete nothing.
+pub fn is_sensor_name(name: Str) -> Bool {
+  not name.is_empty() and name.chars.all(c => c != '*' and c != ' ' and not c.is_unsafe_to_print())
+}
+
+fn check_sensor(name: Str) {
+  if not is_sensor_name(name) { fail Problem.bad_sensor }
+}

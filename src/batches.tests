@@ -1,0 +1,72 @@
+// In these inputs, T1 stands for one second into 1970, and so on.
+fn parse(input: Str) -> List<Arrival> {
+  var parser = Parser.new(), arrivals = List<Arrival>(), text = copy input
+  for second in 0..10 {
+    text = text.replace("T{second} ", "1970-01-01T00:00:0{second}Z ")
+  }
+
+  for line in text.lines() {
+    if parser.add_line(line.bytes) is some(arrival) { arrivals.push(arrival) }
+  }
+
+  if parser.finish() is some(arrival) { arrivals.push(arrival) }
+  arrivals
+}
+
+fn at(second: Int, value: F64) -> Reading {
+  Reading { time: second * 1_000_000, batch: 7, value: value.bits() }
+}
+
+fn malformed(number: BatchNumber?, line_number: Int, problem: Problem) -> Arrival {
+  :malformed(number, Mistake { line_number, problem })
+}
+
+fn empty(number: BatchNumber) -> Arrival { :whole(Batch { number, series: [], deletions: [] }) }
+
+test "a batch is sorted, and its last value for a time wins" {
+  input = "batch 7\nreading el T2 1\n\nreading az T2 2\nreading az T1 3\nreading az T2 -4.5\nend"
+  series: List<Series> = [
+    Series { sensor: "az", readings: [at(1, 3.0), at(2, -4.5)] },
+    Series { sensor: "el", readings: [at(2, 1.0)] },
+  ]
+
+  expect parse(input) == [:whole(Batch { number: 7, series, deletions: [] })]
+}
+
+test "a deletion removes the lines above it, and not those below" {
+  input = "batch 7\nreading az T1 1\nreading el T1 2\ndelete * T1 T3 \nreading az T2 3\nend"
+  [:whole(batch)] = parse(input) else panic("it's one good batch")
+  expect batch.series == [Series { sensor: "az", readings: [at(2, 3.0)] }]
+  expect batch.deletions
+    == [Deletion { sensor: none, period: Period { first: 1_000_000, last: 2_999_999 }, batch: 7 }]
+}
+
+test "a mistake drops its own batch, and no other" {
+  (line, problem) = each(
+    ("reading az T1 nan", Problem.bad_value),
+    ("reading az T1 1e999", Problem.bad_value),
+    ("reading az noon 1", Problem.bad_time),
+    ("reading az T1 ", Problem.bad_line),
+    ("reading * T1 1", Problem.bad_sensor),
+    ("reading a\u{1b}z T1 1", Problem.bad_sensor),
+    ("delete az.* T1 T2 ", Problem.bad_sensor),
+    ("delete az T2 T2 ", Problem.empty_period),
+  )
+
+  expect parse("batch 1\n{line}\nnonsense\nend\nbatch 2\nend")
+    == [malformed(1, 2, problem), empty(2)]
+}
+
+test "a batch needs a first line and a last one" {
+  expect parse("batch 1\nreading az T1 1") == [malformed(1, 2, :no_end)]
+  expect parse("batch 1\nbatch 2\nend") == [malformed(1, 2, :no_end), empty(2)]
+  expect parse("reading az T1 1\nend") == [malformed(none, 1, :bad_start)]
+  expect parse("batch 0\nend\nend")
+    == [malformed(none, 1, :bad_start), malformed(none, 3, :bad_start)]
+}
+
+test "a line that isn't UTF-8 is a mistake" {
+  var parser = Parser.new()
+  expect parser.add_line("batch 1") is none and parser.add_line([0xff]) is none
+  expect parser.add_line("end") == malformed(1, 2, :not_utf8)
+}
