@@ -1,0 +1,59 @@
+import system { FakeDisk }
+
+with Fs, Disk, FileInfo, FileControl = FakeDisk.new()
+
+type Contents = List<(Text, Reading)>
+
+fn run_of(sensor: Str, times: [Int]) -> Contents {
+  times.map(time => (copy sensor, Reading { time, batch: 3, value: u64.wrap(time * 7) }))
+}
+
+fn encode(contents: Contents) -> List<u8> {
+  var encoder = Encoder.new(), out = List<u8>()
+  for (sensor, reading) in contents { encoder.add(sensor, [reading], edit out) }
+  if encoder.finish(edit out) is some(summary) {
+    expect summary.bytes == out.size and summary.readings == contents.size
+    expect summary.period.first == contents.map(((_, reading)) => reading.time).min()
+    expect summary.period.last == contents.map(((_, reading)) => reading.time).max()
+  }
+
+  out
+}
+
+fn decode(take bytes: List<u8>) -> Contents {
+  Fs.files["data"] = bytes
+  file = io.open("data")
+  var blocks = List<(Text, Block)>(), contents = Contents()
+  each_block(file, (sensor, block) => blocks.push((copy sensor, block)))
+  for (sensor, block) in blocks {
+    for reading in read_block(file, block) { contents.push((sensor, reading)) }
+  }
+
+  contents
+}
+
+fn count_up(from: Int, count: Int) -> List<Int> { List.filled_by(count, i => from + i) }
+
+test "a file reads back, however its blocks are filled" {
+  count = each(1, block_readings - 1, block_readings, 2 * block_readings + 1)
+  contents = run_of("az", count_up(-5, count)) + run_of("elevación", [-9, 4])
+  expect decode(encode(contents)) == contents
+}
+
+test "a file with no readings isn't written" { expect encode([]) == [] }
+
+test "a merged file is no larger than its inputs" {
+  first = run_of("az", count_up(0, each(1, block_readings, block_readings + 1)))
+  second = run_of("az", count_up(9000, each(1, block_readings - 1, block_readings)))
+  expect encode(first + second).size <= encode(first).size + encode(second).size
+}
+
+test "a change to any byte is noticed, and so is a file that's cut short" {
+  whole = encode(run_of("az", [1, 2]) + run_of("el", [1]))
+  for at in 0..whole.size {
+    var changed = copy whole
+    changed[at] ^= 1
+    expect decode(changed) fails Damaged { .. }
+    expect decode(copy whole[..at]) fails Damaged { .. }
+  }
+}
