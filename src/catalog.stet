@@ -1,0 +1,90 @@
+// The file list: which files are current, and which deletions a reader still has to apply to them.
+// Publishing a new list is the only thing that changes what a search sees.
+import json { Json }
+import ./periods { Period, Time }
+import ./readings { BatchNumber, Deletion }
+
+// A number that has been listed is never used again, so a reader with an old list can't open the
+// wrong file.
+pub type FileNumber = Int where it >= 1
+
+pub data Entry {
+  number: FileNumber,
+  bytes: Size,
+  readings: Size,
+  period: Period,
+  // The file has nothing that this batch, or an earlier one, deleted.
+  clean_through: BatchNumber,
+}
+
+// Whether the file may still hold readings that the deletion hides.
+pub fn Entry.awaits(self, deletion: Deletion) -> Bool {
+  claim every at: Time {
+    if @period.has(at) and deletion.period.has(at) and deletion.batch > @clean_through { result }
+  }
+
+  @clean_through < deletion.batch and @period.overlaps(deletion.period)
+}
+
+pub data Catalog {
+  last_batch: BatchNumber,
+  next_file: FileNumber,
+  files: List<Entry>,
+  deletions: List<Deletion>,
+}
+
+pub Catalog is Json { is_saved = true }
+
+pub fn Catalog.empty() -> Catalog {
+  Catalog { last_batch: 0, next_file: 1, files: [], deletions: [] }
+}
+
+pub type Change =
+  | saved(batch: BatchNumber, file: Entry?, deletions: List<Deletion>)
+  | merged(inputs: List<FileNumber>, output: Entry?)
+
+// Whether a batch with this number may be saved. Saving one twice could undo a later deletion.
+pub fn Catalog.accepts(self, batch: BatchNumber) -> Bool { batch > @last_batch }
+
+pub fn Catalog.after(self, change: Change) -> Catalog {
+  require if change is :saved(batch, _, _) { @accepts(batch) }
+  claim result.last_batch >= @last_batch and result.next_file >= @next_file
+  claim if change is :saved(batch, _, _) { result.last_batch == batch }
+
+  // The list gains the new file, and loses a merge's inputs and nothing else.
+  claim every file: Entry {
+    result.files.has(file) == match change {
+      :saved(_, added, _) => @files.has(file) or added == file
+      :merged(inputs, added) => (@files.has(file) and not inputs.has(file.number)) or added == file
+    }
+  }
+
+  // A deletion is remembered for as long as any listed file could hold what it deleted.
+  claim every deletion: Deletion {
+    is_known = @deletions.has(deletion) or (change is :saved(_, _, new) and new.has(deletion))
+    result.deletions.has(deletion)
+      == (is_known and any file in result.files { file.awaits(deletion) })
+  }
+
+  var next = copy self
+  match change {
+    :saved(batch, file, deletions) => {
+      next.last_batch = batch
+      next.deletions.extend(deletions)
+      next.add_file(file)
+    }
+    :merged(inputs, output) => {
+      next.files.retain(file => not inputs.has(file.number))
+      next.add_file(output)
+    }
+  }
+
+  next.deletions.retain(deletion => next.files.any(file => file.awaits(deletion)))
+  next
+}
+
+fn Catalog.add_file(edit self, file: Entry?) {
+  entry = file else return
+  @files.push(entry)
+  @next_file = max(@next_file, entry.number + 1)
+}
