@@ -1,0 +1,84 @@
+// The folder that holds the file list and the data files. Every file operation on it is here.
+import file_changes
+import io
+import json
+import ./catalog { Catalog, FileNumber }
+
+const data_suffix = ".readings"
+
+pub type Folder { path: Path }
+
+pub type Trouble =
+  | in_use(folder: Text)
+  | no_list(folder: Text)
+  | bad_list(file: Text, json.Error)
+  | missing_file(file: Text)
+
+Trouble is Shown {
+  fn text(self) -> LogLine {
+    match self {
+      :in_use(folder) => "{folder}: another worker is using this folder"
+      :no_list(folder) => "{folder}: there are data files, but no files.json"
+      :bad_list(file, reason) => "{file}: the file list is damaged: {reason}"
+      :missing_file(file) => "{file}: the file is listed, but it's missing"
+    }
+  }
+}
+
+pub fn Folder.new(path: Path) -> Folder { Folder { path } }
+
+pub fn file_name(number: FileNumber) -> Text { "{number.zero_pad(8)}{data_suffix}" }
+
+fn file_number(name: Str) -> FileNumber? {
+  number = try FileNumber.of(try (try name.strip_suffix(data_suffix)).to_int())
+  if file_name(number) == name { number } else { none }
+}
+
+fn Folder.list_path(self) -> Path { "{@path}/files.json" }
+fn Folder.data_path(self, number: FileNumber) -> Path { "{@path}/{file_name(number)}" }
+
+pub fn Folder.read_list(self) -> Catalog {
+  json.decode_saved<Catalog>(io.read(@list_path())) catch json.Error(reason) {
+    fail Trouble.bad_list(@list_path().display(), reason)
+  }
+}
+
+// Replaces the list in one step. It's durable when this returns.
+pub fn Folder.publish(self, list: Catalog) { io.save(@list_path(), json.encode(list) + "\n") }
+
+// Saves a data file with the bytes that `fill` passes on. It's durable when this returns.
+pub fn Folder.save_file<E>(
+  self,
+  number: FileNumber,
+  fill: fn(fn([u8]) fails io.Error) fails E | io.Error,
+) {
+  io.save_with(@data_path(number), add => fill(add))
+}
+
+// Makes the folder if it's missing, and keeps other workers out until the result is dropped.
+pub fn Folder.lock(self) -> io.Lock {
+  io.make_folders(@path)
+  io.lock("{@path}/", 0s) catch io.Error { reason: :busy, .. } {
+    fail Trouble.in_use(@path.display())
+  }
+}
+
+// Picks up after the last worker, however it ended, and returns the list.
+pub fn Folder.recover(self) -> Catalog {
+  _ = file_changes.remove_temps(@path)
+  on_disk = Set.of(io.list_names(@path).filter_map(name => file_number(name)))
+
+  // A list that's lost, or restored from an old copy, mustn't make good files look like leftovers.
+  list = @read_list() catch io.Error { reason: :missing, .. } {
+    if not on_disk.is_empty() { fail Trouble.no_list(@path.display()) }
+    Catalog.empty()
+  }
+
+  for file in list.files {
+    if not on_disk.has(file.number) { fail Trouble.missing_file(@data_path(file.number).display()) }
+  }
+
+  // The last worker may have been killed after its list appeared, and before that was durable.
+  @publish(list)
+  list
+}
