@@ -2,7 +2,9 @@
 import file_changes
 import io
 import json
-import ./catalog { Catalog, FileNumber }
+import ./catalog { Catalog, Entry, FileNumber }
+import ./periods { Period }
+import ./readings { Deletion }
 
 const data_suffix = ".readings"
 
@@ -53,6 +55,40 @@ pub fn Folder.save_file<E>(
   fill: fn(fn([u8]) fails io.Error) fails E | io.Error,
 ) {
   io.save_with(@data_path(number), add => fill(add))
+}
+
+// Opens a data file and holds it, by a shared lock, until it's dropped. Returns none if it's gone.
+fn Folder.try_hold(self, number: FileNumber) -> io.File? {
+  file = io.open(@data_path(number)) catch io.Error { reason: :missing, .. } { return none }
+  file.lock(shared: true)
+
+  // It may have been removed between the open and the lock.
+  if io.exists(@data_path(number)) { file } else { none }
+}
+
+// The files and deletions of one list. They stay as they are, whatever the worker does next.
+pub data Snapshot { files: List<io.File>, deletions: List<Deletion> }
+
+// Holds the current files that have readings in the period.
+pub fn Folder.snapshot(self, period: Period) -> Snapshot {
+  var held = Map<FileNumber, io.File>(), gone = Set<FileNumber>()
+  loop {
+    list = @read_list()
+    wanted = list.files.filter(file => file.period.overlaps(period)).map(file => file.number)
+
+    // A file is removed only after a list without it is published. So if one is gone, there's a
+    // newer list, and the files that both lists have needn't be opened again.
+    for number in reverse wanted {
+      if gone.has(number) { fail Trouble.missing_file(@data_path(number).display()) }
+      if held.has(number) { continue }
+      if @try_hold(number) is some(file) { held[number] = file } else { gone.add(number) }
+    }
+
+    if wanted.all(number => held.has(number)) {
+      files = wanted.map(number => held.swap_remove(number) else panic("it's held"))
+      return Snapshot { files, deletions: list.deletions }
+    }
+  }
 }
 
 // Makes the folder if it's missing, and keeps other workers out until the result is dropped.

@@ -1,20 +1,48 @@
 // telemerge work FOLDER
+// telemerge search FOLDER [--sensor NAME] [--from TIME] [--until TIME]
 // telemerge files FOLDER
 import cli
 import io
 import ./folder { Folder, file_name }
 import ./intake
-import ./periods { format_time }
+import ./periods { Period, Time, format_time, parse_time }
+import ./scanning { Query }
+import ./batches { is_sensor_name }
 
 // Keeps sensor readings in sorted files, and merges them in the background.
 type Command =
-  | work(folder: cli.File)   // save the batches on standard input
-  | files(folder: cli.File)  // print the current file list
+  | work(folder: cli.File)            // save the batches on standard input
+  | search(folder: cli.File, Search)  // print readings, by sensor and then by time
+  | files(folder: cli.File)           // print the current file list
 
 Command is cli.Cli
 
+data Search {
+  sensor: SensorName?,  // only this sensor
+  from: TimeText?,      // only at or after this time, such as 2027-01-09T03:00:00Z
+  until: TimeText?,     // only before this time
+}
+
+Search is cli.Cli {
+  sensor as "--sensor NAME", from as "--from TIME", until as "--until TIME"
+}
+
+type SensorName = Text where is_sensor_name(it), "must be one sensor's whole name"
+type TimeText = Text where parse_time(it) is not none, "must be a time like 2027-01-09T03:00:00Z"
+
+fn to_time(text: TimeText) -> Time { parse_time(text) else panic("a TimeText is a time") }
+
 const some_batch_refused: u8 = 1
 const could_not_finish: u8 = 3
+
+fn print_readings(folder: Folder, query: Query) {
+  snapshot = folder.snapshot(query.period)
+  io.with_stdout(add => scanning.scan(snapshot, query, (sensor, readings) => {
+    for reading in readings {
+      add("{sensor} {format_time(reading.time)} {F64.from_bits(reading.value)}\n")
+    }
+  }))
+}
 
 fn print_files(folder: Folder) {
   list = folder.read_list()
@@ -29,6 +57,12 @@ fn print_files(folder: Folder) {
 fn run(command: Command) -> u8 {
   match command {
     :work(folder) => if not intake.run(Folder(folder.path())) { return some_batch_refused }
+    :search(folder, search) => {
+      period = Period.between(search.from.map(to_time), search.until.map(to_time))
+        else return cli.report(cli.invalid("telemerge", "--until has to be after --from"))
+
+      print_readings(Folder(folder.path()), Query { sensor: search.sensor, period })
+    }
     :files(folder) => print_files(Folder(folder.path()))
   }
 

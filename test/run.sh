@@ -9,4 +9,6 @@ reading el.bearing 2027-01-09T03:00:00Z 12.25
 end
 END
 printf 'ready 0\nsaved 1\n' | diff - answers
+"$PROGRAM" search data --sensor el.bearing > found
+echo 'el.bearing 2027-01-09T03:00:00.000Z 12.25' | diff - found
 test "$("$PROGRAM" files data | wc -l)" -eq 1

@@ -1,0 +1,45 @@
+// Reads a snapshot's current readings, in the order of a data file.
+import ./combiner { Combiner }
+import ./folder { Snapshot }
+import ./periods { Period }
+import ./readings { Reading }
+import ./sorted_file { Block, each_block, read_block }
+
+pub data Query { sensor: Text?, period: Period }
+
+// `file` is a position in the snapshot's files.
+data Location { file: Size, block: Block }
+
+// Calls `visit` with a sensor's name and some of its readings, which may be none, once for each
+// block that it reads and once at the end of each sensor.
+pub fn scan<E>(snapshot: Snapshot, query: Query, visit: fn(Str, [Reading]) fails E) {
+  locations = locate(snapshot, query)
+  for sensor in locations.keys().sorted() {
+    blocks = locations.get(sensor) else panic("it's one of the keys")
+    var combiner = Combiner.new(sensor, snapshot.deletions)
+    for Location { file, block } in blocks.sorted_by(location => location.block.period.first) {
+      visit(sensor, inside(combiner.add(read_block(snapshot.files[file], block)), query.period))
+    }
+
+    visit(sensor, inside(combiner.finish(), query.period))
+  }
+}
+
+// Finds each sensor's blocks that the query needs.
+fn locate(snapshot: Snapshot, query: Query) -> Map<Text, List<Location>> {
+  var locations = Map<Text, List<Location>>()
+  for position, file in snapshot.files {
+    each_block(file, (sensor, block) => {
+      if (query.sensor is none or query.sensor == sensor) and block.period.overlaps(query.period) {
+        locations.get_or_insert(sensor, []).push(Location { file: position, block })
+      }
+    })
+  }
+
+  locations
+}
+
+fn inside(take readings: List<Reading>, period: Period) -> List<Reading> {
+  readings.retain(reading => period.has(reading.time))
+  readings
+}
