@@ -66,6 +66,11 @@ fn Folder.try_hold(self, number: FileNumber) -> io.File? {
   if io.exists(@data_path(number)) { file } else { none }
 }
 
+// Holds a file that's known to be listed.
+pub fn Folder.hold(self, number: FileNumber) -> io.File {
+  @try_hold(number) else fail Trouble.missing_file(@data_path(number).display())
+}
+
 // The files and deletions of one list. They stay as they are, whatever the worker does next.
 pub data Snapshot { files: List<io.File>, deletions: List<Deletion> }
 

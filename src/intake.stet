@@ -1,31 +1,29 @@
 // Reads batches from standard input, saves each as a sorted file, and answers on standard output.
 import io
 import ./batches { Arrival, Batch, Parser }
-import ./catalog { Catalog, Entry }
+import ./catalog { Entry }
 import ./folder { Folder }
+import ./ledger { Ledger }
+import ./publishing { publish }
 import ./readings { BatchNumber }
 import ./sorted_file { Encoder, Summary }
 
 // Runs until the input ends, and returns whether every batch was saved.
 pub fn run(folder: Folder) -> Bool {
-  _lock = folder.lock()
-  var list = folder.recover(), parser = Parser.new(), saved_all = true
-  io.write_stdout("ready {list.last_batch}\n")
+  var parser = Parser.new(), saved_all = true
+  io.write_stdout("ready {Ledger.current_list().last_batch}\n")
   io.each_stdin_line(line => {
-    if parser.add_line(line) is some(arrival) and not answer(folder, edit list, arrival) {
-      saved_all = false
-    }
+    if parser.add_line(line) is some(arrival) and not answer(folder, arrival) { saved_all = false }
   })
 
-  if parser.finish() is some(arrival) and not answer(folder, edit list, arrival) {
-    saved_all = false
-  }
-
+  if parser.finish() is some(arrival) and not answer(folder, arrival) { saved_all = false }
+  Ledger.end_input()
   saved_all
 }
 
 // Returns whether the batch was saved.
-fn answer(folder: Folder, edit list: Catalog, arrival: Arrival) -> Bool {
+fn answer(folder: Folder, arrival: Arrival) -> Bool {
+  list = Ledger.current_list()
   match arrival {
     :malformed(number, mistake) => {
       refuse(number, "line {mistake.line_number}: {mistake.problem.message}")
@@ -36,23 +34,23 @@ fn answer(folder: Folder, edit list: Catalog, arrival: Arrival) -> Bool {
       false
     }
     :whole(batch) => {
-      save(folder, edit list, batch)
+      save(folder, batch)
       acknowledge(batch.number)
       true
     }
   }
 }
 
-fn save(folder: Folder, edit list: Catalog, batch: Batch) {
+fn save(folder: Folder, batch: Batch) {
   (contents, summary) = encode(batch)
   var entry: Entry? = none
   if summary is some(Summary { bytes, readings, period }) {
-    folder.save_file(list.next_file, add => add(contents))
-    entry = Entry { number: list.next_file, bytes, readings, period, clean_through: batch.number }
+    number = Ledger.new_file_number()
+    folder.save_file(number, add => add(contents))
+    entry = Entry { number, bytes, readings, period, clean_through: batch.number }
   }
 
-  list = list.after(:saved(batch.number, entry, batch.deletions))
-  folder.publish(list)
+  publish(folder, :saved(batch.number, entry, batch.deletions))
 }
 
 fn encode(batch: Batch) -> (List<u8>, Summary?) {

@@ -1,21 +1,41 @@
-// telemerge work FOLDER
+// telemerge work FOLDER [--file-size SIZE]
 // telemerge search FOLDER [--sensor NAME] [--from TIME] [--until TIME]
 // telemerge files FOLDER
 import cli
 import io
+import settings
 import ./folder { Folder, file_name }
-import ./intake
+import ./worker
 import ./periods { Period, Time, format_time, parse_time }
 import ./scanning { Query }
 import ./batches { is_sensor_name }
 
 // Keeps sensor readings in sorted files, and merges them in the background.
 type Command =
-  | work(folder: cli.File)            // save the batches on standard input
+  | work(folder: cli.File, Work)      // save the batches on standard input, and merge files
   | search(folder: cli.File, Search)  // print readings, by sensor and then by time
   | files(folder: cli.File)           // print the current file list
 
 Command is cli.Cli
+
+data Work {
+  file_size: SizeText = "256M",  // the largest file that merging builds
+}
+
+Work is cli.Cli { file_size as "--file-size SIZE" }
+
+type SizeText = Text where parse_size(it) is not none, "must be a size above 0, such as 500K or 20G"
+
+fn parse_size(text: Str) -> Size? {
+  size = try Size.of(try settings.SizeBase.binary.parse_size(text))
+  if size > 0 { size } else { none }
+}
+
+fn to_size(text: SizeText) -> Size { parse_size(text) else panic("a SizeText is a size") }
+
+fn Work.to_settings(self) -> worker.Settings {
+  worker.Settings { max_file_bytes: to_size(@file_size) }
+}
 
 data Search {
   sensor: SensorName?,  // only this sensor
@@ -56,7 +76,9 @@ fn print_files(folder: Folder) {
 
 fn run(command: Command) -> u8 {
   match command {
-    :work(folder) => if not intake.run(Folder(folder.path())) { return some_batch_refused }
+    :work(folder, work) => {
+      if not worker.run(Folder(folder.path()), work.to_settings()) { return some_batch_refused }
+    }
     :search(folder, search) => {
       period = Period.between(search.from.map(to_time), search.until.map(to_time))
         else return cli.report(cli.invalid("telemerge", "--until has to be after --from"))

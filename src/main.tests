@@ -122,3 +122,36 @@ test "a search refuses what it can't answer in full" {
       == failure(`"d/00000001.readings": the file is listed, but it's missing`)
   })
 }
+
+fn listed_files() -> List<Text> {
+  run_command("files d").stdout.lines().map(line => copy line.cut(' ').0)
+}
+
+// Batch n has one reading, at second n.
+fn small_batches(first: Int, last: Int) -> Text {
+  List.filled_by(last - first + 1, i => batch(first + i, reading("az", first + i, 0))).join("")
+}
+
+fn small_rows(first: Int, last: Int) -> Text {
+  List.filled_by(last - first + 1, i => row("az", first + i, 0)).join("")
+}
+
+test "little files are merged while the worker waits for input" {
+  with_tool(() => {
+    worker = start_command("work d")
+    worker.type_text(small_batches(1, 4))
+    expect becomes_true(1m, () => worker.stdout().contains("saved 4") and listed_files().size == 1)
+    expect search() == small_rows(1, 4)
+  })
+}
+
+test "deleted readings are erased, and then the deletion is forgotten" {
+  with_tool(() => {
+    _ = work(small_batches(1, 4) + batch(5, delete("az", 2, 4)))
+    expect run_command("files d").stdout.ends_with(" {at(1)} {at(4)} 2 100\n")
+    expect search() == small_rows(1, 1) + small_rows(4, 4)
+    _ = work(batch(6, delete("*", 0, 9)))
+    expect listed_files() == [] and search() == ""
+    expect read_file("d/files.json")?.contains(`"deletions":[]`) == true
+  })
+}

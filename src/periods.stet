@@ -37,6 +37,8 @@ pub fn Period.between(from: Time?, until: Time?) -> Period? {
   Period { first, last }
 }
 
+pub fn Period.all_time() -> Period { Period { first: earliest_micros, last: latest_micros } }
+
 pub fn Period.has(self, at: Time) -> Bool { @first <= at <= @last }
 
 pub fn Period.overlaps(self, other: Period) -> Bool {
