@@ -96,6 +96,26 @@ pub fn Folder.snapshot(self, period: Period) -> Snapshot {
   }
 }
 
+// Returns false, and does nothing, if a reader holds the file. The lock is kept until the file is
+// gone, so a reader can't take hold of it in between.
+pub fn Folder.remove_unless_held(self, number: FileNumber) -> Bool {
+  path = @data_path(number)
+  file = io.open_to_write(
+    path,
+    create: false,
+    durable: false,
+  ) catch io.Error { reason: :missing, .. } {
+    return true
+  }
+
+  file.lock(0s) catch io.Error { reason: :busy, .. } { return false }
+
+  // If a power cut brings it back, the next worker finds it unlisted and removes it again.
+  io.remove(path, durable: false)
+  file.unlock()
+  true
+}
+
 // Makes the folder if it's missing, and keeps other workers out until the result is dropped.
 pub fn Folder.lock(self) -> io.Lock {
   io.make_folders(@path)
@@ -104,10 +124,16 @@ pub fn Folder.lock(self) -> io.Lock {
   }
 }
 
-// Picks up after the last worker, however it ended, and returns the list.
-pub fn Folder.recover(self) -> Catalog {
+// `unlisted` has the size of each data file that was replaced, or was saved and never published.
+pub data Recovered { list: Catalog, unlisted: Map<FileNumber, Size> }
+
+// Picks up after the last worker, however it ended.
+pub fn Folder.recover(self) -> Recovered {
   _ = file_changes.remove_temps(@path)
-  on_disk = Set.of(io.list_names(@path).filter_map(name => file_number(name)))
+  var on_disk = Map<FileNumber, Size>()
+  for entry in io.list(@path) {
+    if file_number(entry.name) is some(number) { on_disk[number] = entry.stat.size }
+  }
 
   // A list that's lost, or restored from an old copy, mustn't make good files look like leftovers.
   list = @read_list() catch io.Error { reason: :missing, .. } {
@@ -116,10 +142,12 @@ pub fn Folder.recover(self) -> Catalog {
   }
 
   for file in list.files {
-    if not on_disk.has(file.number) { fail Trouble.missing_file(@data_path(file.number).display()) }
+    if on_disk.swap_remove(file.number) is none {
+      fail Trouble.missing_file(@data_path(file.number).display())
+    }
   }
 
   // The last worker may have been killed after its list appeared, and before that was durable.
   @publish(list)
-  list
+  Recovered { list, unlisted: on_disk }
 }

@@ -16,11 +16,18 @@ pub data Merge {
   clean_through: BatchNumber,
 }
 
+// A file that's on the disk, and isn't listed. `is_held` is set once a reader has been found there.
+data Retired { number: FileNumber, bytes: Size, is_held: Bool = false }
+
 pub shared port Ledger = State {
   current_list,
   new_file_number,
   start_merge,
   record,
+  retired_files,
+  has_unswept,
+  note_held,
+  note_removed,
   end_input,
   is_finished,
 }
@@ -30,11 +37,15 @@ pub type State {
   list: Catalog,
   next_file: FileNumber,
   merging: List<Entry> = [],
+  retired: List<Retired>,
   is_input_over: Bool = false,
 }
 
-pub fn State.new(planner: Planner, list: Catalog) -> State {
-  State { planner, list, next_file: list.next_file }
+pub fn State.new(planner: Planner, list: Catalog, unlisted: Map<FileNumber, Size>) -> State {
+  retired = unlisted.map((number, bytes) => Retired { number, bytes })
+  var next_file = list.next_file
+  for file in retired { next_file = max(next_file, file.number + 1) }
+  State { planner, list, next_file, retired }
 }
 
 fn State.current_list(self) -> Catalog { @list }
@@ -59,7 +70,31 @@ fn State.start_merge(edit self, lane: Lane) -> Merge? {
 // Notes a change whose list has been published.
 fn State.record(edit self, change: Change) {
   @list = @list.after(change)
-  if change is :merged(inputs, _) { @merging.retain(file => not inputs.has(file.number)) }
+  if change is :merged(inputs, _) {
+    for file in @merging.filter(file => inputs.has(file.number)) {
+      @retired.push(Retired { number: file.number, bytes: file.bytes })
+    }
+
+    @merging.retain(file => not inputs.has(file.number))
+  }
+
+  changed.wake_all()
+}
+
+fn State.retired_files(self) -> List<FileNumber> { @retired.map(file => file.number) }
+
+fn State.has_unswept(self) -> Bool { @retired.any(file => not file.is_held) }
+
+fn State.note_held(edit self, number: FileNumber) {
+  for edit file in @retired {
+    if file.number == number { file.is_held = true }
+  }
+
+  changed.wake_all()
+}
+
+fn State.note_removed(edit self, number: FileNumber) {
+  @retired.retain(file => file.number != number)
   changed.wake_all()
 }
 
@@ -68,7 +103,7 @@ fn State.end_input(edit self) {
   changed.wake_all()
 }
 
-// The worker ends once its input has, and no merge is left to do.
+// The worker ends once its input has, and nothing is left to merge or to remove.
 fn State.is_finished(self) -> Bool {
-  @is_input_over and @merging.is_empty() and @next_inputs(:general) is none
+  @is_input_over and @merging.is_empty() and not @has_unswept() and @next_inputs(:general) is none
 }

@@ -1,6 +1,9 @@
 // These tests run the real main on a simulated machine.
+import io
+import tasks
 import server/scenarios {
-  CommandResult, becomes_true, read_file, remove_file, run_command, start_command, write_file,
+  CommandResult, becomes_true, consistently, main_host, read_file, remove_file, run_command,
+  start_command, write_file,
 }
 
 with scenarios
@@ -153,5 +156,52 @@ test "deleted readings are erased, and then the deletion is forgotten" {
     _ = work(batch(6, delete("*", 0, 9)))
     expect listed_files() == [] and search() == ""
     expect read_file("d/files.json")?.contains(`"deletions":[]`) == true
+  })
+}
+
+fn files_on_disk() -> List<Text> {
+  main_host()
+    .run_function(() => io.list_names("d") catch e { panic("{e}") })
+    .filter(name => name != "files.json")
+}
+
+// Holds a file as any reader does, while `meanwhile` runs.
+fn holding(name: Str, meanwhile: fn()) {
+  main_host().run_function(() => {
+    file = io.open("d/{name}") catch e { panic("{e}") }
+    file.lock(shared: true) catch e { panic("{e}") }
+    meanwhile()
+  })
+}
+
+test "a merge's inputs are removed, but not while a reader holds one" {
+  with_tool(() => {
+    _ = work(small_batches(1, 1))
+    worker = start_command("work d")
+    holding("00000001.readings", () => {
+      worker.type_text(small_batches(2, 4))
+      expect becomes_true(1m, () => listed_files() == ["00000005.readings"])
+      _ = tasks.sleep(10s)
+      expect files_on_disk() == ["00000001.readings", "00000005.readings"]
+    })
+
+    expect becomes_true(2s, () => files_on_disk() == ["00000005.readings"])
+  })
+}
+
+test "a later worker removes what was held or never published, and no other file" {
+  with_tool(() => {
+    _ = work(small_batches(1, 1))
+    holding("00000001.readings", () => {
+      expect work(small_batches(2, 4)).exit_code == 0
+      expect work("").exit_code == 0
+      expect files_on_disk() == ["00000001.readings", "00000005.readings"]
+    })
+
+    write_file("d/00000006.readings", "saved just before a crash")
+    write_file("d/6.readings", "someone else's")
+    _ = work(small_batches(5, 5))
+    expect files_on_disk() == ["00000005.readings", "00000007.readings", "6.readings"]
+    expect search() == small_rows(1, 5)
   })
 }

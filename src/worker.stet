@@ -1,27 +1,30 @@
-// Runs intake and merging side by side. If any task fails, they all stop.
+// Runs intake, merging and sweeping side by side. If any task fails, they all stop.
 //
 // There's no shutdown to get right: the folder is in order at every moment, so a signal may simply
 // end the process.
 import semaphore
 import tasks
-import ./folder { Folder }
+import ./folder { Folder, Recovered }
 import ./intake
 import ./ledger { Ledger, State }
 import ./merging
 import ./planner { Planner }
 import ./publishing { PublishingTurn }
+import ./sweeping
 
 pub data Settings { max_file_bytes: Size }
 
 // Returns whether every batch was saved.
 pub fn run(folder: Folder, settings: Settings) -> Bool {
   _lock = folder.lock()
-  state = State.new(Planner.new(settings.max_file_bytes), folder.recover())
+  Recovered { list, unlisted } = folder.recover()
+  state = State.new(Planner.new(settings.max_file_bytes), list, unlisted)
   with Ledger = state, PublishingTurn = semaphore.Semaphore.new(1) {
-    (saved_all, _, _) = tasks.all(
+    (saved_all, _, _, _) = tasks.all(
       () => intake.run(folder),
       () => merging.run_lane(folder, :quick),
       () => merging.run_lane(folder, :general),
+      () => sweeping.run(folder),
     )
 
     saved_all

@@ -1,0 +1,23 @@
+// Removes the files that are no longer listed, as soon as no reader holds them.
+import tasks
+import ./folder { Folder }
+import ./ledger { Ledger, changed }
+
+// Nothing tells the worker when a reader lets go, so it tries again this often.
+const retry_interval = 1s
+
+// Runs until the worker is finished. A file that's still held then is left for the next worker.
+pub fn run(folder: Folder) {
+  while not tasks.is_canceled() {
+    _ = changed.wait_until(retry_interval, () => Ledger.has_unswept() or Ledger.is_finished())
+    for number in Ledger.retired_files() {
+      if folder.remove_unless_held(number) {
+        Ledger.note_removed(number)
+      } else {
+        Ledger.note_held(number)
+      }
+    }
+
+    if Ledger.is_finished() { return }
+  }
+}
