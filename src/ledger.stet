@@ -23,6 +23,8 @@ pub shared port Ledger = State {
   current_list,
   new_file_number,
   start_merge,
+  abandon,
+  has_unreadable,
   record,
   retired_files,
   has_unswept,
@@ -37,6 +39,7 @@ pub type State {
   list: Catalog,
   next_file: FileNumber,
   merging: List<Entry> = [],
+  unreadable: Set<FileNumber> = Set(),
   retired: List<Retired>,
   is_input_over: Bool = false,
 }
@@ -56,7 +59,7 @@ fn State.new_file_number(edit self) -> FileNumber {
 }
 
 fn State.next_inputs(self, lane: Lane) -> List<Entry>? {
-  busy = Set.of(@merging.map(file => file.number))
+  busy = Set.of(@merging.map(file => file.number)).union(@unreadable)
   @planner.choose(@list, busy, lane, Int.max_value())
 }
 
@@ -66,6 +69,16 @@ fn State.start_merge(edit self, lane: Lane) -> Merge? {
   output = @new_file_number()
   Merge { inputs, output, deletions: @list.deletions, clean_through: @list.last_batch }
 }
+
+// Gives up a merge because of one bad input. That file stays listed, for someone to restore, and
+// the others are free to be merged without it.
+fn State.abandon(edit self, merge: Merge, unreadable: FileNumber) {
+  @merging.retain(file => not merge.inputs.has(file))
+  @unreadable.add(unreadable)
+  changed.wake_all()
+}
+
+fn State.has_unreadable(self) -> Bool { not @unreadable.is_empty() }
 
 // Notes a change whose list has been published.
 fn State.record(edit self, change: Change) {

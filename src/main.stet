@@ -52,7 +52,7 @@ type TimeText = Text where parse_time(it) is not none, "must be a time like 2027
 
 fn to_time(text: TimeText) -> Time { parse_time(text) else panic("a TimeText is a time") }
 
-const some_batch_refused: u8 = 1
+const finished_with_problems: u8 = 1
 const could_not_finish: u8 = 3
 
 fn print_readings(folder: Folder, query: Query) {
@@ -77,7 +77,7 @@ fn print_files(folder: Folder) {
 fn run(command: Command) -> u8 {
   match command {
     :work(folder, work) => {
-      if not worker.run(Folder(folder.path()), work.to_settings()) { return some_batch_refused }
+      if not worker.run(Folder(folder.path()), work.to_settings()) { return finished_with_problems }
     }
     :search(folder, search) => {
       period = Period.between(search.from.map(to_time), search.until.map(to_time))

@@ -2,8 +2,8 @@
 import io
 import tasks
 import server/scenarios {
-  CommandResult, becomes_true, consistently, main_host, read_file, remove_file, run_command,
-  start_command, write_file,
+  CommandResult, becomes_true, consistently, main_host, read_file, read_file_bytes, remove_file,
+  run_command, start_command, write_file,
 }
 
 with scenarios
@@ -202,6 +202,25 @@ test "a later worker removes what was held or never published, and no other file
     write_file("d/6.readings", "someone else's")
     _ = work(small_batches(5, 5))
     expect files_on_disk() == ["00000005.readings", "00000007.readings", "6.readings"]
+    expect search() == small_rows(1, 5)
+  })
+}
+
+test "a damaged file is kept and reported, while saving and merging go on" {
+  with_tool(() => {
+    _ = work(small_batches(1, 2))
+    good = read_file_bytes("d/00000002.readings") else panic("it was saved")
+    write_file("d/00000002.readings", concat([[good[0] ^ 1], good[1..]]))
+
+    result = work(small_batches(3, 5))
+    expect result == CommandResult {
+      exit_code: 1,
+      stdout: "ready 2\nsaved 3\nsaved 4\nsaved 5\n",
+      stderr: "telemerge: 00000002.readings can't be read, so it's left out of merges\n",
+    }
+
+    expect listed_files().size == 2 and files_on_disk().size == 2
+    write_file("d/00000002.readings", good)
     expect search() == small_rows(1, 5)
   })
 }

@@ -1,13 +1,14 @@
 // Carries out the merges that the planner chooses.
+import io
 import tasks
-import ./catalog { Entry }
-import ./folder { Folder, Snapshot }
+import ./catalog { Entry, FileNumber }
+import ./folder { Folder, Snapshot, file_name }
 import ./ledger { Ledger, Merge, changed }
 import ./periods { Period }
 import ./planner { Lane }
 import ./publishing { publish }
 import ./scanning { Query, scan }
-import ./sorted_file { Encoder, Summary }
+import ./sorted_file { Damaged, Encoder, Summary }
 
 // Runs one merge after another, until the worker is finished.
 pub fn run_lane(folder: Folder, lane: Lane) {
@@ -19,20 +20,42 @@ pub fn run_lane(folder: Folder, lane: Lane) {
     })
 
     merge = next else return
-    output = write_output(folder, merge)
+    output = write_output(folder, merge) catch Unreadable(input) {
+      Log.line("telemerge: {file_name(input.number)} can't be read, so it's left out of merges")
+      Ledger.abandon(merge, input.number)
+      continue
+    }
+
     publish(folder, :merged(merge.inputs.map(file => file.number), output))
   }
 }
 
 data NothingLeft {}
+data Unreadable { number: FileNumber }
 
 // Returns none if all of the inputs' readings were deleted.
 fn write_output(folder: Folder, merge: Merge) -> Entry? {
   files = merge.inputs.map(file => folder.hold(file.number))
   snapshot = Snapshot { files, deletions: merge.deletions }
+  summary = save_merged(folder, snapshot, merge.output) catch e {
+    culprit = match e {
+      Damaged(damaged) => snapshot.files.find_where(file => file.name == damaged.file)
+      io.Error { path, reason: :other, .. } => snapshot.files.find_where(file => file.name == path)
+      else => none
+    }
+
+    if culprit is some(position) { fail Unreadable { number: merge.inputs[position].number } }
+    fail e
+  }
+
+  Summary { bytes, readings, period } = try summary
+  Entry { number: merge.output, bytes, readings, period, clean_through: merge.clean_through }
+}
+
+fn save_merged(folder: Folder, snapshot: Snapshot, number: FileNumber) -> Summary? {
   everything = Query { sensor: none, period: Period.all_time() }
   var summary: Summary? = none
-  folder.save_file(merge.output, add => {
+  folder.save_file(number, add => {
     var encoder = Encoder.new(), encoded = List<u8>()
     scan(snapshot, everything, (sensor, readings) => {
       encoder.add(sensor, readings, edit encoded)
@@ -46,6 +69,5 @@ fn write_output(folder: Folder, merge: Merge) -> Entry? {
     add(encoded)
   }) catch NothingLeft(_) {}
 
-  Summary { bytes, readings, period } = try summary
-  Entry { number: merge.output, bytes, readings, period, clean_through: merge.clean_through }
+  summary
 }

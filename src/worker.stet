@@ -14,7 +14,7 @@ import ./sweeping
 
 pub data Settings { max_file_bytes: Size }
 
-// Returns whether every batch was saved.
+// Returns whether every batch was saved, and every file that a merge needed could be read.
 pub fn run(folder: Folder, settings: Settings) -> Bool {
   _lock = folder.lock()
   Recovered { list, unlisted } = folder.recover()
@@ -27,6 +27,6 @@ pub fn run(folder: Folder, settings: Settings) -> Bool {
       () => sweeping.run(folder),
     )
 
-    saved_all
+    saved_all and not Ledger.has_unreadable()
   }
 }
