@@ -2,9 +2,11 @@
 import file_changes
 import io
 import json
+import tasks
 import ./catalog { Catalog, Entry, FileNumber }
 import ./periods { Period }
 import ./readings { Deletion }
+import ./throttle
 
 const data_suffix = ".readings"
 
@@ -46,15 +48,25 @@ pub fn Folder.read_list(self) -> Catalog {
 }
 
 // Replaces the list in one step. It's durable when this returns.
-pub fn Folder.publish(self, list: Catalog) { io.save(@list_path(), json.encode(list) + "\n") }
+pub fn Folder.publish(self, list: Catalog) {
+  save_paced(@list_path(), add => add(json.encode(list) + "\n"))
+}
 
 // Saves a data file with the bytes that `fill` passes on. It's durable when this returns.
 pub fn Folder.save_file<E>(
   self,
   number: FileNumber,
-  fill: fn(fn([u8]) fails io.Error) fails E | io.Error,
+  fill: fn(fn([u8]) fails io.Error | tasks.CancelReason) fails E | io.Error | tasks.CancelReason,
 ) {
-  io.save_with(@data_path(number), add => fill(add))
+  save_paced(@data_path(number), fill)
+}
+
+// Every byte that the worker writes goes through here, and so counts toward its rate.
+fn save_paced<E>(
+  path: Path,
+  fill: fn(fn([u8]) fails io.Error | tasks.CancelReason) fails E | io.Error | tasks.CancelReason,
+) {
+  io.save_with(path, add => fill(bytes => throttle.pace(bytes, add)))
 }
 
 // Opens a data file and holds it, by a shared lock, until it's dropped. Returns none if it's gone.

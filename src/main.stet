@@ -1,10 +1,11 @@
-// telemerge work FOLDER [--file-size SIZE]
+// telemerge work FOLDER [--file-size SIZE] [--rate SIZE]
 // telemerge search FOLDER [--sensor NAME] [--from TIME] [--until TIME]
 // telemerge files FOLDER
 import cli
 import io
 import settings
 import ./folder { Folder, file_name }
+import ./throttle { BytesPerSecond }
 import ./worker
 import ./periods { Period, Time, format_time, parse_time }
 import ./scanning { Query }
@@ -20,9 +21,10 @@ Command is cli.Cli
 
 data Work {
   file_size: SizeText = "256M",  // the largest file that merging builds
+  rate: SizeText?,               // how much saving and merging together may write each second
 }
 
-Work is cli.Cli { file_size as "--file-size SIZE" }
+Work is cli.Cli { file_size as "--file-size SIZE", rate as "--rate SIZE" }
 
 type SizeText = Text where parse_size(it) is not none, "must be a size above 0, such as 500K or 20G"
 
@@ -34,7 +36,10 @@ fn parse_size(text: Str) -> Size? {
 fn to_size(text: SizeText) -> Size { parse_size(text) else panic("a SizeText is a size") }
 
 fn Work.to_settings(self) -> worker.Settings {
-  worker.Settings { max_file_bytes: to_size(@file_size) }
+  worker.Settings {
+    max_file_bytes: to_size(@file_size),
+    rate: @rate.map(text => BytesPerSecond(to_size(text))),
+  }
 }
 
 data Search {

@@ -224,3 +224,31 @@ test "a damaged file is kept and reported, while saving and merging go on" {
     expect search() == small_rows(1, 5)
   })
 }
+
+// A batch whose file takes 24 bytes for each reading, and 52 more.
+fn large_batch(number: Int, first_second: Int, count: Int) -> Text {
+  batch(number, List.filled_by(count, i => reading("az", first_second + i, number)).join(""))
+}
+
+test "saving and merging share the rate" {
+  with_tool(() => {
+    input = List.filled_by(4, i => large_batch(i + 1, i * 100, 100)).join("")
+    start = Clock.monotonic()
+    expect work(input, "--rate 1000").exit_code == 0
+
+    // The batches take 9,808 bytes, their merge 9,652, and the six lists about 1,700.
+    expect 21s <= Clock.monotonic() - start <= 22s
+    expect listed_files().size == 1
+  })
+}
+
+test "a batch is saved in the middle of a long merge" {
+  with_tool(() => {
+    worker = start_command("work d --rate 1000")
+    worker.type_text(List.filled_by(4, i => large_batch(i + 1, i * 100, 100)).join(""))
+    expect becomes_true(1m, () => worker.stdout().contains("saved 4"))
+    worker.type_text(large_batch(5, 400, 1))
+    expect becomes_true(2s, () => worker.stdout().contains("saved 5"))
+    expect listed_files().size == 5
+  })
+}

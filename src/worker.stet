@@ -11,12 +11,17 @@ import ./merging
 import ./planner { Planner }
 import ./publishing { PublishingTurn }
 import ./sweeping
+import ./throttle { BytesPerSecond, Limit, Throttle }
 
-pub data Settings { max_file_bytes: Size }
+pub data Settings { max_file_bytes: Size, rate: BytesPerSecond? }
 
 // Returns whether every batch was saved, and every file that a merge needed could be read.
 pub fn run(folder: Folder, settings: Settings) -> Bool {
   _lock = folder.lock()
+  with Throttle = Limit.new(settings.rate, Clock.monotonic()) { run_tasks(folder, settings) }
+}
+
+fn run_tasks(folder: Folder, settings: Settings) -> Bool {
   Recovered { list, unlisted } = folder.recover()
   state = State.new(Planner.new(settings.max_file_bytes), list, unlisted)
   with Ledger = state, PublishingTurn = semaphore.Semaphore.new(1) {
