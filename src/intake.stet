@@ -1,9 +1,10 @@
 // Reads batches from standard input, saves each as a sorted file, and answers on standard output.
 import io
+import tasks
 import ./batches { Arrival, Batch, Parser }
 import ./catalog { Entry }
 import ./folder { Folder }
-import ./ledger { Ledger }
+import ./ledger { Ledger, changed }
 import ./publishing { publish }
 import ./readings { BatchNumber }
 import ./sorted_file { Encoder, Summary }
@@ -45,12 +46,23 @@ fn save(folder: Folder, batch: Batch) {
   (contents, summary) = encode(batch)
   var entry: Entry? = none
   if summary is some(Summary { bytes, readings, period }) {
+    give_way_to_merging()
     number = Ledger.new_file_number()
     folder.save_file(number, add => add(contents))
     entry = Entry { number, bytes, readings, period, clean_through: batch.number }
   }
 
   publish(folder, :saved(batch.number, entry, batch.deletions))
+}
+
+// No input is read meanwhile, so the sender is held back too.
+fn give_way_to_merging() {
+  if Ledger.intake_pace() is :pause(milliseconds) {
+    _ = changed.wait_until(milliseconds * 1ms, () => Ledger.intake_pace() is :full_speed)
+  }
+
+  _ = changed.wait_until(() => Ledger.intake_pace() is not :stop)
+  if tasks.cancel_reason() is some(reason) { fail reason }
 }
 
 fn encode(batch: Batch) -> (List<u8>, Summary?) {

@@ -1,6 +1,7 @@
 // What the worker's tasks know in common: the published list, and the work that's under way.
 import tasks
 import ./catalog { Catalog, Change, Entry, FileNumber }
+import ./easing { BacklogLimit, Pace }
 import ./planner { Lane, Planner }
 import ./readings { BatchNumber, Deletion }
 
@@ -21,6 +22,7 @@ data Retired { number: FileNumber, bytes: Size, is_held: Bool = false }
 
 pub shared port Ledger = State {
   current_list,
+  intake_pace,
   new_file_number,
   start_merge,
   abandon,
@@ -36,6 +38,7 @@ pub shared port Ledger = State {
 
 pub type State {
   planner: Planner,
+  backlog_limit: BacklogLimit,
   list: Catalog,
   next_file: FileNumber,
   merging: List<Entry> = [],
@@ -44,14 +47,24 @@ pub type State {
   is_input_over: Bool = false,
 }
 
-pub fn State.new(planner: Planner, list: Catalog, unlisted: Map<FileNumber, Size>) -> State {
+pub fn State.new(
+  planner: Planner,
+  backlog_limit: BacklogLimit,
+  list: Catalog,
+  unlisted: Map<FileNumber, Size>,
+) -> State {
   retired = unlisted.map((number, bytes) => Retired { number, bytes })
   var next_file = list.next_file
   for file in retired { next_file = max(next_file, file.number + 1) }
-  State { planner, list, next_file, retired }
+  State { planner, backlog_limit, list, next_file, retired }
 }
 
 fn State.current_list(self) -> Catalog { @list }
+
+// Unreadable files aren't counted, since waiting would never merge them.
+fn State.intake_pace(self) -> Pace {
+  easing.pace(@planner.backlog(@list, @unreadable), @backlog_limit)
+}
 
 fn State.new_file_number(edit self) -> FileNumber {
   @next_file += 1

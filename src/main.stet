@@ -1,9 +1,10 @@
-// telemerge work FOLDER [--file-size SIZE] [--rate SIZE]
+// telemerge work FOLDER [--file-size SIZE] [--rate SIZE] [--backlog N]
 // telemerge search FOLDER [--sensor NAME] [--from TIME] [--until TIME]
 // telemerge files FOLDER
 import cli
 import io
 import settings
+import ./easing { BacklogLimit }
 import ./folder { Folder, file_name }
 import ./throttle { BytesPerSecond }
 import ./worker
@@ -22,6 +23,7 @@ Command is cli.Cli
 data Work {
   file_size: SizeText = "256M",  // the largest file that merging builds
   rate: SizeText?,               // how much saving and merging together may write each second
+  backlog: BacklogLimit = 32,    // intake stops at this many files due for merging
 }
 
 Work is cli.Cli { file_size as "--file-size SIZE", rate as "--rate SIZE" }
@@ -39,6 +41,7 @@ fn Work.to_settings(self) -> worker.Settings {
   worker.Settings {
     max_file_bytes: to_size(@file_size),
     rate: @rate.map(text => BytesPerSecond(to_size(text))),
+    backlog_limit: @backlog,
   }
 }
 

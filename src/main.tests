@@ -1,9 +1,10 @@
 // These tests run the real main on a simulated machine.
 import io
+import sim
 import tasks
 import server/scenarios {
-  CommandResult, becomes_true, consistently, main_host, read_file, read_file_bytes, remove_file,
-  run_command, start_command, write_file,
+  CommandResult, HostProcess, becomes_true, consistently, main_host, read_file, read_file_bytes,
+  remove_file, run_command, start_command, write_file,
 }
 
 with scenarios
@@ -250,5 +251,57 @@ test "a batch is saved in the middle of a long merge" {
     worker.type_text(large_batch(5, 400, 1))
     expect becomes_true(2s, () => worker.stdout().contains("saved 5"))
     expect listed_files().size == 5
+  })
+}
+
+// Starts a worker whose general lane spends about 45 s erasing one reading from a large file, and
+// sends it batches 3 to 22, of `size` readings each.
+fn start_behind(size: Int) -> HostProcess {
+  _ = work(large_batch(1, 0, 2000))
+  worker = start_command("work d --rate 1000 --file-size 32K --backlog 6")
+  worker.type_text(batch(2, delete("az", 0, 1)))
+  for i in 0..20 { worker.type_text(large_batch(i + 3, 2000 + i * size, size)) }
+  worker
+}
+
+test "intake stops when merging is too far behind, and goes on once it has caught up" {
+  with_tool(() => {
+    worker = start_behind(30)  // These are too large for the quick lane.
+    _ = tasks.sleep(30s)
+    expect consistently(15s, () => worker.stdout().ends_with("saved 8\n"))
+    expect listed_files().size == 1 + 6
+
+    worker.close_input()
+    expect worker.wait_for_exit(10m) == 0 and worker.stdout().ends_with("saved 22\n")
+    expect search().lines().size == 1999 + 600
+  })
+}
+
+test "little batches don't have to wait for a long merge" {
+  with_tool(() => {
+    worker = start_behind(1)
+    expect becomes_true(1m, () => worker.stdout().contains("saved 22"))
+    expect listed_files().has("00000001.readings")
+  })
+}
+
+test "intake pauses before it stops" {
+  sim.set_max_delay(0ms)
+  with_tool(() => {
+    _ = work(large_batch(1, 0, 2000))
+    worker = start_command("work d --rate 10K --file-size 32K --backlog 6")
+    worker.type_text(batch(2, delete("az", 0, 1)))
+    var waits = List<Duration>()
+    for number in 3..=8 {
+      sent = Clock.monotonic()
+      worker.type_text(large_batch(number, 2000 + number * 30, 30))
+      while not worker.stdout().contains("saved {number}") { _ = tasks.sleep(10ms) }
+      waits.push(Clock.monotonic() - sent)
+    }
+
+    // The last two come at backlogs of 4 and 5. Each also has a slightly longer list to write.
+    unpaused = waits[3]
+    expect unpaused < 334ms
+    expect 334ms <= waits[4] - unpaused < 400ms and 667ms <= waits[5] - unpaused < 750ms
   })
 }

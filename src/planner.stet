@@ -45,7 +45,7 @@ pub fn Planner.choose(
 }
 
 // Returns how many files are in piles, whether or not their merges have begun.
-pub fn Planner.backlog(self, list: Catalog, left_out: Set<FileNumber>) -> Int {
+pub fn Planner.backlog(self, list: Catalog, left_out: Set<FileNumber>) -> Size {
   @tiers(list.files, left_out)
     .sum(((tier, files)) => if is_pile(tier, files) { files.size } else { 0 })
 }

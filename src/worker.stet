@@ -4,6 +4,7 @@
 // end the process.
 import semaphore
 import tasks
+import ./easing { BacklogLimit }
 import ./folder { Folder, Recovered }
 import ./intake
 import ./ledger { Ledger, State }
@@ -13,7 +14,7 @@ import ./publishing { PublishingTurn }
 import ./sweeping
 import ./throttle { BytesPerSecond, Limit, Throttle }
 
-pub data Settings { max_file_bytes: Size, rate: BytesPerSecond? }
+pub data Settings { max_file_bytes: Size, rate: BytesPerSecond?, backlog_limit: BacklogLimit }
 
 // Returns whether every batch was saved, and every file that a merge needed could be read.
 pub fn run(folder: Folder, settings: Settings) -> Bool {
@@ -23,7 +24,7 @@ pub fn run(folder: Folder, settings: Settings) -> Bool {
 
 fn run_tasks(folder: Folder, settings: Settings) -> Bool {
   Recovered { list, unlisted } = folder.recover()
-  state = State.new(Planner.new(settings.max_file_bytes), list, unlisted)
+  state = State.new(Planner.new(settings.max_file_bytes), settings.backlog_limit, list, unlisted)
   with Ledger = state, PublishingTurn = semaphore.Semaphore.new(1) {
     (saved_all, _, _, _) = tasks.all(
       () => intake.run(folder),
