@@ -2,12 +2,14 @@
 import io
 import tasks
 import ./batches { Arrival, Batch, Parser }
-import ./catalog { Entry }
+import ./catalog { Entry, FileNumber }
 import ./folder { Folder }
-import ./ledger { Ledger, changed }
+import ./ledger { Admission, Ledger, changed }
 import ./publishing { publish }
 import ./readings { BatchNumber }
 import ./sorted_file { Encoder, Summary }
+
+const reminder_interval = 1m
 
 // Runs until the input ends, and returns whether every batch was saved.
 pub fn run(folder: Folder) -> Bool {
@@ -35,19 +37,25 @@ fn answer(folder: Folder, arrival: Arrival) -> Bool {
       false
     }
     :whole(batch) => {
-      save(folder, batch)
+      save(folder, batch) catch NoRoom(_) {
+        refuse(batch.number, "there's no room within --space")
+        return false
+      }
+
       acknowledge(batch.number)
       true
     }
   }
 }
 
+data NoRoom {}
+
+// A batch of deletions has no file, so it's never held back or short of room.
 fn save(folder: Folder, batch: Batch) {
   (contents, summary) = encode(batch)
   var entry: Entry? = none
   if summary is some(Summary { bytes, readings, period }) {
-    give_way_to_merging()
-    number = Ledger.new_file_number()
+    number = wait_for_admission(bytes)
     folder.save_file(number, add => add(contents))
     entry = Entry { number, bytes, readings, period, clean_through: batch.number }
   }
@@ -56,13 +64,25 @@ fn save(folder: Folder, batch: Batch) {
 }
 
 // No input is read meanwhile, so the sender is held back too.
-fn give_way_to_merging() {
+fn wait_for_admission(bytes: Size) -> FileNumber {
   if Ledger.intake_pace() is :pause(milliseconds) {
     _ = changed.wait_until(milliseconds * 1ms, () => Ledger.intake_pace() is :full_speed)
   }
 
-  _ = changed.wait_until(() => Ledger.intake_pace() is not :stop)
-  if tasks.cancel_reason() is some(reason) { fail reason }
+  var admission = Admission.not_yet
+  loop {
+    _ = changed.wait_until(reminder_interval, () => {
+      admission = Ledger.start_save(bytes)
+      admission is not :not_yet
+    })
+
+    if tasks.cancel_reason() is some(reason) { fail reason }
+    match admission {
+      :admitted(number) => return number
+      :no_room => fail NoRoom {}
+      :not_yet => Log.line("telemerge: intake is waiting for merges, or for readers of old files")
+    }
+  }
 }
 
 fn encode(batch: Batch) -> (List<u8>, Summary?) {

@@ -2,8 +2,9 @@
 import tasks
 import ./catalog { Catalog, Change, Entry, FileNumber }
 import ./easing { BacklogLimit, Pace }
-import ./planner { Lane, Planner }
+import ./planner { Lane, Planner, total_bytes }
 import ./readings { BatchNumber, Deletion }
+import ./space { Space }
 
 // Woken by every change that a task could be waiting for.
 pub const changed = tasks.Notify.new()
@@ -17,13 +18,23 @@ pub data Merge {
   clean_through: BatchNumber,
 }
 
+pub type Admission = admitted(FileNumber) | not_yet | no_room
+
+pub data OverAllowance { stored: Size }
+
+OverAllowance is Shown {
+  fn text(self) -> LogLine {
+    "the data files take {@stored} bytes, which is more than --space"
+  }
+}
+
 // A file that's on the disk, and isn't listed. `is_held` is set once a reader has been found there.
 data Retired { number: FileNumber, bytes: Size, is_held: Bool = false }
 
 pub shared port Ledger = State {
   current_list,
   intake_pace,
-  new_file_number,
+  start_save,
   start_merge,
   abandon,
   has_unreadable,
@@ -33,30 +44,35 @@ pub shared port Ledger = State {
   note_held,
   note_removed,
   end_input,
-  is_finished,
+  check_finished,
 }
 
 pub type State {
   planner: Planner,
   backlog_limit: BacklogLimit,
+  space: Space,
   list: Catalog,
   next_file: FileNumber,
   merging: List<Entry> = [],
   unreadable: Set<FileNumber> = Set(),
   retired: List<Retired>,
   is_input_over: Bool = false,
+  is_finished: Bool = false,
 }
 
 pub fn State.new(
   planner: Planner,
   backlog_limit: BacklogLimit,
+  allowance: Size,
   list: Catalog,
   unlisted: Map<FileNumber, Size>,
 ) -> State {
   retired = unlisted.map((number, bytes) => Retired { number, bytes })
   var next_file = list.next_file
   for file in retired { next_file = max(next_file, file.number + 1) }
-  State { planner, backlog_limit, list, next_file, retired }
+  stored = total_bytes(list.files) + retired.sum(file => Int(file.bytes))
+  space = Space.of(allowance, stored) else fail OverAllowance { stored }
+  State { planner, backlog_limit, space, list, next_file, retired }
 }
 
 fn State.current_list(self) -> Catalog { @list }
@@ -66,6 +82,24 @@ fn State.intake_pace(self) -> Pace {
   easing.pace(@planner.backlog(@list, @unreadable), @backlog_limit)
 }
 
+// Reserves space for a batch's file. The batch waits if merging is too far behind, or if there's no
+// room but there may soon be.
+fn State.start_save(edit self, bytes: Size) -> Admission {
+  if @intake_pace() is :stop and @may_free_space() { return :not_yet }
+
+  // The largest file has to be able to be rewritten, or deleting from it could never free anything.
+  largest = @list.files.map(file => file.bytes).max() else 0
+  headroom = max(@planner.max_file_bytes, max(largest, bytes))
+  if @space.try_start_save(bytes, headroom) { return :admitted(@new_file_number()) }
+  if @may_free_space() { :not_yet } else { :no_room }
+}
+
+fn State.may_free_space(self) -> Bool { not @retired.is_empty() or @has_merging_to_do() }
+
+fn State.has_merging_to_do(self) -> Bool {
+  not @merging.is_empty() or @next_inputs(:general) is not none
+}
+
 fn State.new_file_number(edit self) -> FileNumber {
   @next_file += 1
   @next_file - 1
@@ -73,11 +107,13 @@ fn State.new_file_number(edit self) -> FileNumber {
 
 fn State.next_inputs(self, lane: Lane) -> List<Entry>? {
   busy = Set.of(@merging.map(file => file.number)).union(@unreadable)
-  @planner.choose(@list, busy, lane, Int.max_value())
+  @planner.choose(@list, busy, lane, @space.room())
 }
 
 fn State.start_merge(edit self, lane: Lane) -> Merge? {
+  if @is_finished { return none }
   inputs = try @next_inputs(lane)
+  @space.start_merge(total_bytes(inputs))
   @merging.extend(inputs)
   output = @new_file_number()
   Merge { inputs, output, deletions: @list.deletions, clean_through: @list.last_batch }
@@ -87,6 +123,7 @@ fn State.start_merge(edit self, lane: Lane) -> Merge? {
 // the others are free to be merged without it.
 fn State.abandon(edit self, merge: Merge, unreadable: FileNumber) {
   @merging.retain(file => not merge.inputs.has(file))
+  @space.finish_merge(total_bytes(merge.inputs), 0)
   @unreadable.add(unreadable)
   changed.wake_all()
 }
@@ -96,12 +133,16 @@ fn State.has_unreadable(self) -> Bool { not @unreadable.is_empty() }
 // Notes a change whose list has been published.
 fn State.record(edit self, change: Change) {
   @list = @list.after(change)
-  if change is :merged(inputs, _) {
-    for file in @merging.filter(file => inputs.has(file.number)) {
-      @retired.push(Retired { number: file.number, bytes: file.bytes })
+  match change {
+    :saved(_, file, _) => @space.finish_save(file?.bytes else 0)
+    :merged(numbers, output) => {
+      inputs = @merging.filter(file => numbers.has(file.number))
+      @merging.retain(file => not numbers.has(file.number))
+      @space.finish_merge(total_bytes(inputs), output?.bytes else 0)
+      for file in inputs {
+        @retired.push(Retired { number: file.number, bytes: file.bytes })
+      }
     }
-
-    @merging.retain(file => not inputs.has(file.number))
   }
 
   changed.wake_all()
@@ -120,7 +161,8 @@ fn State.note_held(edit self, number: FileNumber) {
 }
 
 fn State.note_removed(edit self, number: FileNumber) {
-  @retired.retain(file => file.number != number)
+  position = @retired.find_where(file => file.number == number) else panic("it was retired")
+  @space.release(@retired.remove(position).bytes)
   changed.wake_all()
 }
 
@@ -129,7 +171,13 @@ fn State.end_input(edit self) {
   changed.wake_all()
 }
 
-// The worker ends once its input has, and nothing is left to merge or to remove.
-fn State.is_finished(self) -> Bool {
-  @is_input_over and @merging.is_empty() and not @has_unswept() and @next_inputs(:general) is none
+// The worker ends once its input has, and nothing is left to merge or to remove. The answer then
+// stays true, even if a reader lets go and makes room for a merge, since some tasks may have ended.
+fn State.check_finished(edit self) -> Bool {
+  if @is_input_over and not @is_finished and not @has_unswept() and not @has_merging_to_do() {
+    @is_finished = true
+    changed.wake_all()
+  }
+
+  @is_finished
 }

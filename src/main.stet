@@ -1,16 +1,17 @@
-// telemerge work FOLDER [--file-size SIZE] [--rate SIZE] [--backlog N]
+// telemerge work FOLDER [--file-size SIZE] [--space SIZE] [--rate SIZE] [--backlog N]
 // telemerge search FOLDER [--sensor NAME] [--from TIME] [--until TIME]
 // telemerge files FOLDER
 import cli
 import io
 import settings
+import system
+import ./batches { is_sensor_name }
 import ./easing { BacklogLimit }
 import ./folder { Folder, file_name }
-import ./throttle { BytesPerSecond }
-import ./worker
 import ./periods { Period, Time, format_time, parse_time }
 import ./scanning { Query }
-import ./batches { is_sensor_name }
+import ./throttle { BytesPerSecond }
+import ./worker
 
 // Keeps sensor readings in sorted files, and merges them in the background.
 type Command =
@@ -22,11 +23,14 @@ Command is cli.Cli
 
 data Work {
   file_size: SizeText = "256M",  // the largest file that merging builds
+  space: SizeText?,              // how much the data files may take, counting merges under way
   rate: SizeText?,               // how much saving and merging together may write each second
   backlog: BacklogLimit = 32,    // intake stops at this many files due for merging
 }
 
-Work is cli.Cli { file_size as "--file-size SIZE", rate as "--rate SIZE" }
+Work is cli.Cli {
+  file_size as "--file-size SIZE", space as "--space SIZE", rate as "--rate SIZE"
+}
 
 type SizeText = Text where parse_size(it) is not none, "must be a size above 0, such as 500K or 20G"
 
@@ -40,6 +44,7 @@ fn to_size(text: SizeText) -> Size { parse_size(text) else panic("a SizeText is 
 fn Work.to_settings(self) -> worker.Settings {
   worker.Settings {
     max_file_bytes: to_size(@file_size),
+    allowance: @space.map(to_size) else system.no_limit,
     rate: @rate.map(text => BytesPerSecond(to_size(text))),
     backlog_limit: @backlog,
   }

@@ -305,3 +305,64 @@ test "intake pauses before it stops" {
     expect 334ms <= waits[4] - unpaused < 400ms and 667ms <= waits[5] - unpaused < 750ms
   })
 }
+
+// Counts files that are still being written too.
+fn data_bytes() -> Int {
+  main_host().edit_disk(disk => {
+    disk.files.map((name, bytes) => if name.contains("files.json") { 0 } else { bytes.size }).sum()
+  })
+}
+
+// Batch n has 20 readings, from second 20 n, in a file of 532 bytes.
+fn medium_batches(first: Int, last: Int) -> Text {
+  List.filled_by(last - first + 1, i => large_batch(first + i, (first + i) * 20, 20)).join("")
+}
+
+test "the files never outgrow the space, and a deletion makes room again" {
+  with_tool(() => {
+    worker = start_command("work d --space 10000", piped_input: medium_batches(1, 15).bytes)
+    var peak = 0
+    while worker.exit_code() is none {
+      peak = max(peak, data_bytes())
+      _ = tasks.sleep(1ms)
+    }
+
+    // Three merged files of 1,972 bytes and two of 532 fit. The last quarter is for merging.
+    expect worker.stdout().ends_with("saved 14\nrefused 15 there's no room within --space\n")
+    expect data_bytes() == 6980 and 7500 < peak <= 10_000
+
+    input = batch(16, delete("az", 30, 90)) + medium_batches(17, 17)
+    expect work(input, "--space 10000")
+      == CommandResult { stdout: "ready 14\nsaved 16\nsaved 17\n" }
+    expect search().lines().size == 15 * 20 - 60
+  })
+}
+
+test "a file that's kept for a reader counts, so a batch may have to wait for it" {
+  with_tool(() => {
+    _ = work(large_batch(1, 0, 100))
+    worker = start_command("work d --space 6000")
+    holding("00000001.readings", () => {
+      worker.type_text(batch(2, delete("az", 0, 100)) + large_batch(3, 100, 100))
+      _ = tasks.sleep(90s)
+      expect worker.stdout() == "ready 1\nsaved 2\n"
+      expect worker.stderr()
+        == "telemerge: intake is waiting for merges, or for readers of old files\n"
+    })
+
+    expect becomes_true(2s, () => worker.stdout().ends_with("saved 3\n"))
+  })
+}
+
+test "an allowance that's lowered too far is reported, and doesn't hang the worker" {
+  with_tool(() => {
+    _ = work(medium_batches(1, 3), "--file-size 100")
+    expect work("", "--space 1K")
+      == failure("the data files take 1596 bytes, which is more than --space")
+
+    // These make a pile, and there's no room to merge it.
+    _ = work(medium_batches(4, 20), "--file-size 100")
+    expect work(medium_batches(21, 21), "--space 11000 --backlog 4").stdout
+      == "ready 20\nrefused 21 there's no room within --space\n"
+  })
+}

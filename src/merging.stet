@@ -16,7 +16,7 @@ pub fn run_lane(folder: Folder, lane: Lane) {
     var next: Merge? = none
     _ = changed.wait_until(() => {
       next = Ledger.start_merge(lane)
-      next is not none or Ledger.is_finished()
+      next is not none or Ledger.check_finished()
     })
 
     merge = next else return

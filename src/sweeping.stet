@@ -9,7 +9,7 @@ const retry_interval = 1s
 // Runs until the worker is finished. A file that's still held then is left for the next worker.
 pub fn run(folder: Folder) {
   while not tasks.is_canceled() {
-    _ = changed.wait_until(retry_interval, () => Ledger.has_unswept() or Ledger.is_finished())
+    _ = changed.wait_until(retry_interval, () => Ledger.has_unswept() or Ledger.check_finished())
     for number in Ledger.retired_files() {
       if folder.remove_unless_held(number) {
         Ledger.note_removed(number)
@@ -18,6 +18,6 @@ pub fn run(folder: Folder) {
       }
     }
 
-    if Ledger.is_finished() { return }
+    if Ledger.check_finished() { return }
   }
 }

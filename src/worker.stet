@@ -14,7 +14,12 @@ import ./publishing { PublishingTurn }
 import ./sweeping
 import ./throttle { BytesPerSecond, Limit, Throttle }
 
-pub data Settings { max_file_bytes: Size, rate: BytesPerSecond?, backlog_limit: BacklogLimit }
+pub data Settings {
+  max_file_bytes: Size,
+  allowance: Size,
+  rate: BytesPerSecond?,
+  backlog_limit: BacklogLimit,
+}
 
 // Returns whether every batch was saved, and every file that a merge needed could be read.
 pub fn run(folder: Folder, settings: Settings) -> Bool {
@@ -24,7 +29,10 @@ pub fn run(folder: Folder, settings: Settings) -> Bool {
 
 fn run_tasks(folder: Folder, settings: Settings) -> Bool {
   Recovered { list, unlisted } = folder.recover()
-  state = State.new(Planner.new(settings.max_file_bytes), settings.backlog_limit, list, unlisted)
+
+  // Room for one file is kept free for merging, so that mustn't be most of the allowance.
+  planner = Planner.new(min(settings.max_file_bytes, settings.allowance / 4))
+  state = State.new(planner, settings.backlog_limit, settings.allowance, list, unlisted)
   with Ledger = state, PublishingTurn = semaphore.Semaphore.new(1) {
     (saved_all, _, _, _) = tasks.all(
       () => intake.run(folder),
