@@ -6,24 +6,12 @@ import server/scenarios {
   CommandResult, HostProcess, becomes_true, consistently, main_host, read_file, read_file_bytes,
   remove_file, run_command, start_command, write_file,
 }
+import ./scenes {
+  at, batch, delete, files_on_disk, listed_files, reading, row, search, small_batches, small_rows,
+  with_tool, work,
+}
 
 with scenarios
-
-fn with_tool(scene: fn()) { scenarios.run(main, autostart: false, scene) }
-
-fn at(second: Int) -> Text {
-  "2027-01-09T03:{(second / 60).zero_pad(2)}:{(second % 60).zero_pad(2)}.000Z"
-}
-
-fn reading(sensor: Str, second: Int, value: Int) -> Text {
-  "reading {sensor} {at(second)} {value}\n"
-}
-
-fn batch(number: Int, lines: Str) -> Text { "batch {number}\n{lines}end\n" }
-
-fn work(input: Str, options: Str = "") -> CommandResult {
-  run_command("work d {options}", input: input)
-}
 
 fn failure(message: Str) -> CommandResult {
   CommandResult { exit_code: 3, stderr: "telemerge: {message}\n" }
@@ -83,16 +71,6 @@ test "the worker won't start on a list that's lost, damaged or names a missing f
   })
 }
 
-fn delete(sensor: Str, from: Int, until: Int) -> Text { "delete {sensor} {at(from)} {at(until)}\n" }
-
-fn row(sensor: Str, second: Int, value: Int) -> Text { "{sensor} {at(second)} {value}\n" }
-
-fn search(options: Str = "") -> Text {
-  result = run_command("search d {options}")
-  expect result.exit_code == 0 and result.stderr == ""
-  result.stdout
-}
-
 test "a search sees late readings, corrections and deletions" {
   with_tool(() => {
     _ = work(batch(1, reading("el", 5, 1) + reading("az", 5, 2) + reading("az", 7, 3)))
@@ -127,19 +105,6 @@ test "a search refuses what it can't answer in full" {
   })
 }
 
-fn listed_files() -> List<Text> {
-  run_command("files d").stdout.lines().map(line => copy line.cut(' ').0)
-}
-
-// Batch n has one reading, at second n.
-fn small_batches(first: Int, last: Int) -> Text {
-  List.filled_by(last - first + 1, i => batch(first + i, reading("az", first + i, 0))).join("")
-}
-
-fn small_rows(first: Int, last: Int) -> Text {
-  List.filled_by(last - first + 1, i => row("az", first + i, 0)).join("")
-}
-
 test "little files are merged while the worker waits for input" {
   with_tool(() => {
     worker = start_command("work d")
@@ -158,12 +123,6 @@ test "deleted readings are erased, and then the deletion is forgotten" {
     expect listed_files() == [] and search() == ""
     expect read_file("d/files.json")?.contains(`"deletions":[]`) == true
   })
-}
-
-fn files_on_disk() -> List<Text> {
-  main_host()
-    .run_function(() => io.list_names("d") catch e { panic("{e}") })
-    .filter(name => name != "files.json")
 }
 
 // Holds a file as any reader does, while `meanwhile` runs.

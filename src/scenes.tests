@@ -1,0 +1,51 @@
+// Helpers for tests that run the real main on a simulated machine, with its data in the folder d.
+import io
+import server/scenarios { CommandResult, main_host, run_command }
+import ./main
+
+pub fn with_tool(scene: fn()) { scenarios.run(main.main, autostart: false, scene) }
+
+pub fn at(second: Int) -> Text {
+  "2027-01-09T03:{(second / 60).zero_pad(2)}:{(second % 60).zero_pad(2)}.000Z"
+}
+
+pub fn reading(sensor: Str, second: Int, value: Int) -> Text {
+  "reading {sensor} {at(second)} {value}\n"
+}
+
+pub fn batch(number: Int, lines: Str) -> Text { "batch {number}\n{lines}end\n" }
+
+pub fn delete(sensor: Str, from: Int, until: Int) -> Text {
+  "delete {sensor} {at(from)} {at(until)}\n"
+}
+
+pub fn row(sensor: Str, second: Int, value: Int) -> Text { "{sensor} {at(second)} {value}\n" }
+
+pub fn work(input: Str, options: Str = "") -> CommandResult {
+  run_command("work d {options}", input: input)
+}
+
+pub fn search(options: Str = "") -> Text {
+  result = run_command("search d {options}")
+  expect result.exit_code == 0 and result.stderr == ""
+  result.stdout
+}
+
+pub fn listed_files() -> List<Text> {
+  run_command("files d").stdout.lines().map(line => copy line.cut(' ').0)
+}
+
+pub fn files_on_disk() -> List<Text> {
+  main_host()
+    .run_function(() => io.list_names("d") catch e { panic("{e}") })
+    .filter(name => name != "files.json")
+}
+
+// Batch n has one reading, at second n.
+pub fn small_batches(first: Int, last: Int) -> Text {
+  List.filled_by(last - first + 1, i => batch(first + i, reading("az", first + i, 0))).join("")
+}
+
+pub fn small_rows(first: Int, last: Int) -> Text {
+  List.filled_by(last - first + 1, i => row("az", first + i, 0)).join("")
+}
