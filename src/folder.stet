@@ -122,8 +122,8 @@ pub fn Folder.remove_unless_held(self, number: FileNumber) -> Bool {
 
   file.lock(0s) catch io.Error { reason: :busy, .. } { return false }
 
-  // If a power cut brings it back, the next worker finds it unlisted and removes it again.
-  io.remove(path, durable: false)
+  // This is durable, so a power cut can't bring back a file whose space has been given to another.
+  io.remove(path)
   file.unlock()
   true
 }

@@ -1,0 +1,152 @@
+// Tests of the rules in NOTES.md, against a plain model and under faults and races.
+import sim
+import tasks
+import server/scenarios { becomes_true, main_host, run_command, start_command }
+import ./scenes {
+  at, batch, delete, files_on_disk, listed_files, reading, row, search, small_batches, small_rows,
+  with_tool, work,
+}
+
+with scenarios
+
+// With few sensors and times, corrections and deletions often meet earlier readings.
+type Sensor = az | el
+type Second = Int where 0 <= it <= 11
+type Line = put(Sensor, Second) | erase(Sensor?, Second, Second)
+type Lines = List<Line> where it.size <= 6
+type Step = send(Lines) | resend_first | kill | power_cut
+type Steps = List<Step> where it.size <= 24
+
+// The model applies each line as it comes.
+type Model { values: Map<(Text, Int), Int> = Map(), lines: Int = 0 }
+
+// Returns the line's text.
+fn Model.apply(edit self, line: Line) -> Text {
+  @lines += 1
+  match line {
+    :put(sensor, second) => {
+      @values[(copy sensor.name, second)] = @lines
+      reading(sensor.name, second, @lines)
+    }
+    :erase(sensor, a, b) => {
+      @values.retain(((name, second), _) => {
+        not ((sensor is none or sensor?.name == name) and min(a, b) <= second <= max(a, b))
+      })
+
+      delete(sensor?.name else "*", min(a, b), max(a, b) + 1)
+    }
+  }
+}
+
+fn Model.rows(self, is_wanted: fn(Str, Int) -> Bool) -> Text {
+  keys = @values.keys().sorted().filter(((name, second)) => is_wanted(name, second))
+  keys.map(key => row(key.0, key.1, @values.get(key) else panic("it's a key"))).join("")
+}
+
+test "every search agrees with a plain model, while merges run and the worker restarts" (
+  steps: Steps,
+  is_slow: Bool,
+  has_small_files: Bool,
+) {
+  set_time_limit(120s)
+  command = "work d --rate {if is_slow { "2K" } else { "1G" }} --file-size {if has_small_files { "600" } else { "1M" }}"
+  with_tool(() => {
+    _ = work("")
+    var worker = start_command(command), model = Model {}, sent = List<Text>()
+    for step in steps {
+      match step {
+        :send(lines) => {
+          sent.push(batch(sent.size + 1, lines.map(line => model.apply(line)).join("")))
+          worker.type_text(sent[sent.size - 1])
+          expect becomes_true(1m, () => worker.stdout().contains("saved {sent.size}\n"))
+        }
+        :resend_first => worker.type_text(sent.first() else "")
+        :kill | :power_cut => {
+          if step is :kill { main_host().kill() } else { main_host().power_loss() }
+          worker = start_command(command)
+        }
+      }
+
+      expect search() == model.rows((_, _) => true)
+    }
+
+    worker.close_input()
+    expect worker.wait_for_exit(10m) is not none and worker.stderr() == ""
+    expect search() == model.rows((_, _) => true)
+    expect search("--sensor el --from {at(3)} --until {at(8)}")
+      == model.rows((name, second) => name == "el" and 3 <= second < 8)
+    expect files_on_disk() == listed_files().sorted()
+  })
+}
+
+// Batch 4 makes a pile, and 5 and 6 arrive as that's merged.
+fn eventful_batches() -> Text {
+  small_batches(4, 4)
+    + batch(5, delete("az", 2, 4) + reading("az", 1, 7))
+    + batch(6, reading("az", 3, 8))
+}
+
+fn rows_after(last_batch: Int) -> Text {
+  match last_batch {
+    5 => row("az", 1, 7) + row("az", 4, 0)
+    6 => row("az", 1, 7) + row("az", 3, 8) + row("az", 4, 0)
+    else => small_rows(1, last_batch)
+  }
+}
+
+fn last_number(output: Str) -> Int? { output.lines().last()?.cut(' ').1?.to_int() }
+
+test "whatever fails, acknowledged batches are kept, and the others are whole or absent" {
+  set_time_limit(120s)
+  with_tool(() => {
+    _ = work(small_batches(1, 3))
+    interrupted = simulate(() => work(eventful_batches()))
+    acknowledged = last_number(interrupted.stdout) else 3
+
+    // A search works before anything has been repaired.
+    found = search()
+    saved = last_number(work("").stdout) else panic("it says where to go on")
+    expect acknowledged <= saved <= acknowledged + 1
+    expect found == rows_after(saved)
+
+    // What a worker reports as it starts is durable too.
+    main_host().power_loss()
+    expect search() == rows_after(saved)
+
+    _ = work(eventful_batches())
+    expect search() == rows_after(6)
+    expect files_on_disk() == listed_files().sorted()
+  })
+}
+
+test "searches that race with the worker each see one whole list, and never an older one" {
+  set_time_limit(120s)
+  with_tool(() => {
+    _ = work(small_batches(1, 3))
+    (worker, seen) = simulate(
+      only: [],
+      () => tasks.all(
+        () => work(eventful_batches()),
+        () => tasks.map_index(2, _ => List.filled_by(4, _ => search())),
+      ),
+    )
+
+    expect worker.exit_code == 0
+    for results in seen {
+      batches = results.map(rows => [3, 4, 5, 6].find_where(last => rows == rows_after(last)))
+      expect not batches.has(none) and batches.filter_map(found => found).is_sorted()
+    }
+  })
+}
+
+test "a search is right wherever it's paused while its files are merged away" {
+  with_tool(() => {
+    _ = work(small_batches(1, 3))
+    operation = each(1..=40)
+    (found, worker) =
+      sim.pause_at_file_operation(operation, 1m, () => search(), _ => work(small_batches(4, 4)))
+
+    if operation == 40 { expect worker is none }  // So no operation was left out.
+    expect found == small_rows(1, 3) or found == small_rows(1, 4)
+  })
+}
