@@ -103,11 +103,12 @@ test "whatever fails, acknowledged batches are kept, and the others are whole or
     interrupted = simulate(() => work(eventful_batches()))
     acknowledged = last_number(interrupted.stdout) else 3
 
-    // A search works before anything has been repaired.
-    found = search()
+    // A search works before anything has been repaired. It may see a batch that wasn't
+    // acknowledged, which a power cut can still undo.
+    expect [rows_after(acknowledged), rows_after(min(acknowledged + 1, 6))].has(search())
     saved = last_number(work("").stdout) else panic("it says where to go on")
     expect acknowledged <= saved <= acknowledged + 1
-    expect found == rows_after(saved)
+    expect search() == rows_after(saved)
 
     // What a worker reports as it starts is durable too.
     main_host().power_loss()
