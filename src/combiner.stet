@@ -1,5 +1,6 @@
 // Works out a sensor's current readings from blocks that may overlap. Searches and merges both get
 // their readings here.
+import ./periods { Period }
 import ./readings { Deletion, Reading, covers, is_ordered, overlay }
 
 pub spec fn is_deleted(reading: Reading, sensor: Str, deletions: [Deletion]) -> Bool {
@@ -74,7 +75,7 @@ pub fn Combiner.finish(take self) -> List<Reading> {
 }
 
 fn without_deleted(block: [Reading], sensor: Str, deletions: [Deletion]) -> List<Reading> {
-  proved require is_ordered(block)
+  proved require is_ordered(block) and block.size > 0
   claim is_ordered(result)
   claim every reading in result {
     block.has(reading) and not is_deleted(reading, sensor, deletions)
@@ -84,7 +85,10 @@ fn without_deleted(block: [Reading], sensor: Str, deletions: [Deletion]) -> List
     is_deleted(reading, sensor, deletions) or result.has(reading)
   }
 
-  block.filter(reading => not deletions.any(deletion => deletion.hides(sensor, reading)))
+  // Few deletions touch any one block, so those are found first.
+  period = Period { first: block[0].time, last: block[block.size - 1].time }
+  near = deletions.filter(each => each.period.overlaps(period) and each.applies_to(sensor))
+  block.filter(reading => not near.any(deletion => deletion.hides(sensor, reading)))
 }
 
 // Merging some of the files doesn't change what a search returns, whatever is in the others, and

@@ -1,5 +1,3 @@
-import ./periods { Period }
-
 // With only a few times, blocks and deletions often meet.
 type Tick = Int where 0 <= it <= 7
 type Step = save(List<Tick>) | delete(Tick, Tick)
