@@ -49,6 +49,8 @@ pub fn Folder.read_list(self) -> Catalog {
 
 // Replaces the list in one step. It's durable when this returns.
 pub fn Folder.publish(self, list: Catalog) {
+  claim if succeeds { io.save_with(durable: true) returned _ }
+
   save_paced(@list_path(), add => add(json.encode(list) + "\n"))
 }
 
@@ -58,6 +60,8 @@ pub fn Folder.save_file<E>(
   number: FileNumber,
   fill: fn(fn([u8]) fails io.Error | tasks.CancelReason) fails E | io.Error | tasks.CancelReason,
 ) {
+  claim if succeeds { io.save_with(durable: true) returned _ }
+
   save_paced(@data_path(number), fill)
 }
 
@@ -111,6 +115,12 @@ pub fn Folder.snapshot(self, period: Period) -> Snapshot {
 // Returns false, and does nothing, if a reader holds the file. The lock is kept until the file is
 // gone, so a reader can't take hold of it in between.
 pub fn Folder.remove_unless_held(self, number: FileNumber) -> Bool {
+  claim before io.remove(removed, _) {
+    (last io.open_to_write(opened, _, _) returned _ and opened == removed)
+      and last io.File.lock(shared: false) returned _
+      and not io.File.unlock called
+  }
+
   path = @data_path(number)
   file = io.open_to_write(
     path,

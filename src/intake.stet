@@ -26,6 +26,10 @@ pub fn run(folder: Folder) -> Bool {
 
 // Returns whether the batch was saved.
 fn answer(folder: Folder, arrival: Arrival) -> Bool {
+  claim before acknowledge(number) {
+    any publish(_, change) returned _ { change is :saved(saved, _, _) and saved == number }
+  }
+
   list = Ledger.current_list()
   match arrival {
     :malformed(number, mistake) => {
@@ -52,6 +56,13 @@ data NoRoom {}
 
 // A batch of deletions has no file, so it's never held back or short of room.
 fn save(folder: Folder, batch: Batch) {
+  // A file is never listed before it's durable.
+  claim before publish(_, change) {
+    if change is :saved(_, some(entry), _) {
+      any Folder.save_file(_, number, _) returned _ { number == entry.number }
+    }
+  }
+
   (contents, summary) = encode(batch)
   var entry: Entry? = none
   if summary is some(Summary { bytes, readings, period }) {

@@ -2,16 +2,32 @@
 // telemerge search FOLDER [--sensor NAME] [--from TIME] [--until TIME]
 // telemerge files FOLDER
 import cli
+import file_changes
 import io
 import settings
 import system
 import ./batches { is_sensor_name }
 import ./easing { BacklogLimit }
 import ./folder { Folder, file_name }
+import ./intake
 import ./periods { Period, Time, format_time, parse_time }
 import ./scanning { Query }
 import ./throttle { BytesPerSecond }
 import ./worker
+
+// So the claims in `answer` cover every acknowledgment, and those in `remove_unless_held` cover
+// every removal but that of a half-written file.
+claim never uses intake.acknowledge except [intake.answer]
+
+claim never uses files except [
+  files.read,
+  io.save_with,
+  io.make_folders,
+  io.lock,
+  io.File.lock,
+  file_changes.remove_temps,
+  Folder.remove_unless_held,
+]
 
 // Keeps sensor readings in sorted files, and merges them in the background.
 type Command =

@@ -9,6 +9,22 @@ pub shared port PublishingTurn = semaphore.Semaphore
 
 // If this fails, the disk may have either list, so the worker has to stop and read it again.
 pub fn publish(folder: Folder, change: Change) {
+  claim if succeeds {
+    any Folder.publish(_, list) returned _ {
+      if change is :saved(batch, file, _) {
+        list.last_batch == batch and (if file is some(entry) { list.files.has(entry) })
+      }
+    }
+  }
+
+  // Replaced files are only handed to the sweeper once a list without them is durable.
+  claim before Ledger.record(_) {
+    last Folder.publish(_, list) returned _
+      and (if change is :merged(inputs, output) {
+        every file in list.files { output == file or not inputs.has(file.number) }
+      })
+  }
+
   semaphore.with_permit(PublishingTurn, () => {
     folder.publish(Ledger.current_list().after(change))
     Ledger.record(change)
