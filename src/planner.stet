@@ -27,7 +27,7 @@ pub fn Planner.new(max_file_bytes: Size) -> Planner { Planner { max_file_bytes }
 
 pub fn total_bytes(files: [Entry]) -> Int { files.sum(file => Int(file.bytes)) }
 
-// Returns the inputs of the next merge, which add up to no more than `room`.
+// Returns the inputs of the next merge, if one is due.
 pub fn Planner.choose(
   self,
   list: Catalog,
@@ -35,6 +35,11 @@ pub fn Planner.choose(
   lane: Lane,
   room: Int,
 ) -> List<Entry>? {
+  claim if result is some(inputs) {
+    total_bytes(inputs) <= room
+      and every file in inputs { list.files.has(file) and not busy.has(file.number) }
+  }
+
   tiers = @tiers(list.files, busy)
   limit = min(room, @max_file_bytes)
   match lane {
@@ -62,9 +67,17 @@ fn Planner.level(self, file: Entry) -> Size {
 
 // Returns the tiers from the smallest files to the largest, each in order of time.
 fn Planner.tiers(self, files: [Entry], left_out: Set<FileNumber>) -> List<(Tier, List<Entry>)> {
+  claim every group in result {
+    every file in group.1 { files.has(file) and not left_out.has(file.number) }
+  }
+
   full = files.filter(file => @level(file) == 0)
   var tiers = Map<Tier, List<Entry>>()
   for file in files.sorted_by(file => file.period.first) {
+    invariant every _, members in tiers {
+      every member in members { files.has(member) and not left_out.has(member.number) }
+    }
+
     if left_out.has(file.number) { continue }
     level = @level(file)
     is_late = level > 0 and full.any(other => other.period.overlaps(file.period))
@@ -72,6 +85,12 @@ fn Planner.tiers(self, files: [Entry], left_out: Set<FileNumber>) -> List<(Tier,
   }
 
   tiers.map((tier, members) => (tier, copy members)).sorted_by(((tier, _)) => -tier.level)
+}
+
+spec fn are_in_a_tier(files: [Entry], tiers: [(Tier, List<Entry>)]) -> Bool {
+  every file in files {
+    any group in tiers { group.1.has(file) }
+  }
 }
 
 fn is_pile(tier: Tier, files: [Entry]) -> Bool { tier.level > 0 and files.size >= pile_size }
@@ -88,6 +107,10 @@ fn find_deleted(list: Catalog, busy: Set<FileNumber>, room: Int) -> List<Entry>?
 }
 
 fn find_pile(tiers: [(Tier, List<Entry>)], limit: Int) -> List<Entry>? {
+  claim if result is some(inputs) {
+    total_bytes(inputs) <= limit and are_in_a_tier(inputs, tiers)
+  }
+
   for (tier, files) in tiers {
     var count = min(files.size, max_inputs)
     while count > 0 and total_bytes(files[..count]) > limit { count -= 1 }
@@ -100,6 +123,10 @@ fn find_pile(tiers: [(Tier, List<Entry>)], limit: Int) -> List<Entry>? {
 // Two neighbors that cover much the same time don't wait for a pile, since a search of that time
 // has to read both.
 fn find_overlap(tiers: [(Tier, List<Entry>)], limit: Int) -> List<Entry>? {
+  claim if result is some(inputs) {
+    total_bytes(inputs) <= limit and are_in_a_tier(inputs, tiers)
+  }
+
   for (_, files) in tiers {
     for at in 1..files.size {
       pair = files[at - 1..at + 1]
