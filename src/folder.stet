@@ -6,6 +6,7 @@ import tasks
 import ./catalog { Catalog, Entry, FileNumber }
 import ./periods { Period }
 import ./readings { Deletion }
+import ./sorted_file { Damaged }
 import ./throttle
 
 const data_suffix = ".readings"
@@ -41,6 +42,9 @@ fn file_number(name: Str) -> FileNumber? {
 fn Folder.list_path(self) -> Path { "{@path}/files.json" }
 fn Folder.data_path(self, number: FileNumber) -> Path { "{@path}/{file_name(number)}" }
 
+// Returns a data file's path as failures give it.
+pub fn Folder.shown_path(self, number: FileNumber) -> Text { @data_path(number).display() }
+
 pub fn Folder.read_list(self) -> Catalog {
   json.decode_saved<Catalog>(io.read(@list_path())) catch json.Error(reason) {
     fail Trouble.bad_list(@list_path().display(), reason)
@@ -74,17 +78,21 @@ fn save_paced<E>(
 }
 
 // Opens a data file and holds it, by a shared lock, until it's dropped. Returns none if it's gone.
-fn Folder.try_hold(self, number: FileNumber) -> io.File? {
-  file = io.open(@data_path(number)) catch io.Error { reason: :missing, .. } { return none }
+fn Folder.try_hold(self, entry: Entry) -> io.File? {
+  path = @data_path(entry.number)
+  file = io.open(path) catch io.Error { reason: :missing, .. } { return none }
   file.lock(shared: true)
 
+  // Its checksums wouldn't show that the wrong file was restored under this name.
+  if file.size() != entry.bytes { fail Damaged { file: file.name } }
+
   // It may have been removed between the open and the lock.
-  if io.exists(@data_path(number)) { file } else { none }
+  if io.exists(path) { file } else { none }
 }
 
 // Holds a file that's known to be listed.
-pub fn Folder.hold(self, number: FileNumber) -> io.File {
-  @try_hold(number) else fail Trouble.missing_file(@data_path(number).display())
+pub fn Folder.hold(self, entry: Entry) -> io.File {
+  @try_hold(entry) else fail Trouble.missing_file(@shown_path(entry.number))
 }
 
 // The files and deletions of one list. They stay as they are, whatever the worker does next.
@@ -95,18 +103,19 @@ pub fn Folder.snapshot(self, period: Period) -> Snapshot {
   var held = Map<FileNumber, io.File>(), gone = Set<FileNumber>()
   loop {
     list = @read_list()
-    wanted = list.files.filter(file => file.period.overlaps(period)).map(file => file.number)
+    wanted = list.files.filter(entry => entry.period.overlaps(period))
 
     // A file is removed only after a list without it is published. So if one is gone, there's a
     // newer list, and the files that both lists have needn't be opened again.
-    for number in reverse wanted {
-      if gone.has(number) { fail Trouble.missing_file(@data_path(number).display()) }
+    for entry in reverse wanted {
+      number = entry.number
+      if gone.has(number) { fail Trouble.missing_file(@shown_path(number)) }
       if held.has(number) { continue }
-      if @try_hold(number) is some(file) { held[number] = file } else { gone.add(number) }
+      if @try_hold(entry) is some(file) { held[number] = file } else { gone.add(number) }
     }
 
-    if wanted.all(number => held.has(number)) {
-      files = wanted.map(number => held.swap_remove(number) else panic("it's held"))
+    if wanted.all(entry => held.has(entry.number)) {
+      files = wanted.map(entry => held.swap_remove(entry.number) else panic("it's held"))
       return Snapshot { files, deletions: list.deletions }
     }
   }
@@ -165,7 +174,7 @@ pub fn Folder.recover(self) -> Recovered {
 
   for file in list.files {
     if on_disk.swap_remove(file.number) is none {
-      fail Trouble.missing_file(@data_path(file.number).display())
+      fail Trouble.missing_file(@shown_path(file.number))
     }
   }
 

@@ -68,7 +68,10 @@ pub fn State.new(
   unlisted: Map<FileNumber, Size>,
 ) -> State {
   retired = unlisted.map((number, bytes) => Retired { number, bytes })
+
+  // A new file never takes the name of one that's there, even if the list was mended by hand.
   var next_file = list.next_file
+  for file in list.files { next_file = max(next_file, file.number + 1) }
   for file in retired { next_file = max(next_file, file.number + 1) }
   stored = total_bytes(list.files) + retired.sum(file => Int(file.bytes))
   space = Space.of(allowance, stored) else fail OverAllowance { stored }

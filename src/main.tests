@@ -325,3 +325,25 @@ test "an allowance that's lowered too far is reported, and doesn't hang the work
       == "ready 20\nrefused 21 there's no room within --space\n"
   })
 }
+
+test "a file that's restored under the wrong name counts as damaged" {
+  with_tool(() => {
+    _ = work(small_batches(1, 2) + large_batch(3, 10, 50))
+    write_file(
+      "d/00000002.readings",
+      read_file_bytes("d/00000003.readings") else panic("it's there"),
+    )
+    expect run_command("search d") == failure(`"d/00000002.readings": the file is damaged`)
+    expect work(small_batches(4, 5)).stderr.contains("00000002.readings can't be read")
+  })
+}
+
+test "a wrong next_file in the list doesn't overwrite a file" {
+  with_tool(() => {
+    _ = work(small_batches(1, 1))
+    list = read_file("d/files.json") else panic("it was published")
+    write_file("d/files.json", list.replace(`"next_file":2`, `"next_file":1`))
+    _ = work(small_batches(2, 2))
+    expect search() == small_rows(1, 2)
+  })
+}

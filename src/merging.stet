@@ -35,27 +35,27 @@ data Unreadable { number: FileNumber }
 
 // Returns none if all of the inputs' readings were deleted.
 fn write_output(folder: Folder, merge: Merge) -> Entry? {
-  files = merge.inputs.map(file => folder.hold(file.number))
-  snapshot = Snapshot { files, deletions: merge.deletions }
-  summary = save_merged(folder, snapshot, merge.output) catch e {
-    culprit = match e {
-      Damaged(damaged) => snapshot.files.find_where(file => file.name == damaged.file)
-      io.Error { path, reason: :other, .. } => snapshot.files.find_where(file => file.name == path)
-      else => none
+  summary = save_merged(folder, merge) catch e {
+    bad_path = match e {
+      Damaged { file } => file
+      io.Error { path, reason: :other, .. } => path
+      else => fail e
     }
 
-    if culprit is some(position) { fail Unreadable { number: merge.inputs[position].number } }
-    fail e
+    input = merge.inputs.first_where(file => folder.shown_path(file.number) == bad_path) else fail e
+    fail Unreadable { number: input.number }
   }
 
   Summary { bytes, readings, period } = try summary
   Entry { number: merge.output, bytes, readings, period, clean_through: merge.clean_through }
 }
 
-fn save_merged(folder: Folder, snapshot: Snapshot, number: FileNumber) -> Summary? {
+fn save_merged(folder: Folder, merge: Merge) -> Summary? {
+  files = merge.inputs.map(input => folder.hold(input))
+  snapshot = Snapshot { files, deletions: merge.deletions }
   everything = Query { sensor: none, period: Period.all_time() }
   var summary: Summary? = none
-  folder.save_file(number, add => {
+  folder.save_file(merge.output, add => {
     var encoder = Encoder.new(), encoded = List<u8>()
     scan(snapshot, everything, (sensor, readings) => {
       encoder.add(sensor, readings, edit encoded)
