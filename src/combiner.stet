@@ -1,6 +1,6 @@
 // Works out a sensor's current readings from blocks that may overlap. Searches and merges both get
 // their readings here.
-import ./periods { Period }
+import ./periods { Period, Time }
 import ./readings { Deletion, Reading, covers, is_ordered, overlay }
 
 pub spec fn is_deleted(reading: Reading, sensor: Str, deletions: [Deletion]) -> Bool {
@@ -31,11 +31,13 @@ pub type Combiner {
   pub readonly deletions: List<Deletion>,
   // Where the latest block began.
   pub readonly reached: Int = Int.min_value(),
+  // The latest is first. One late reading can make a block span years, so a lot may be pending, and
+  // this order lets `add` work at the end of the list and leave the rest alone.
   pending: List<Reading> = [],
   pub readonly given: ProofOnly<List<Reading>> = proof_only([]),
   pub readonly returned: ProofOnly<List<Reading>> = proof_only([]),
 }
-  claim is_answer(@returned + @pending, @given, @sensor, @deletions)
+  claim is_answer(@returned + @pending.reversed(), @given, @sensor, @deletions)
   claim every reading in @returned { reading.time < @reached }
 
 pub fn Combiner.new(sensor: Str, deletions: [Deletion]) -> Combiner {
@@ -52,10 +54,26 @@ pub fn Combiner.add(edit self, block: [Reading]) -> List<Reading> {
   claim @given == old @given + block and @returned == old @returned + result
   claim @sensor == old @sensor and @deletions == old @deletions
 
-  start = block[0].time
-  split = @pending.find_where(reading => reading.time >= start) else @pending.size
-  final = copy @pending[..split]
-  @pending = overlay(@pending[split..], without_deleted(block, @sensor, @deletions))
+  (start, end) = (block[0].time, block[block.size - 1].time)
+  near = take_through(edit @pending, end)
+  split = near.find_where(reading => reading.time >= start) else near.size
+  final = copy near[..split]
+  kept = without_deleted(block, @sensor, @deletions)
+  joined = overlay(near[split..], kept)
+  spec far = @pending.reversed()
+  proof joining_keeps_the_answer(
+    @returned + final,
+    near[split..],
+    far,
+    @given,
+    block,
+    kept,
+    joined,
+    @sensor,
+    @deletions,
+  )
+  @pending += joined.reversed()
+  prove @returned + final + @pending.reversed() == @returned + final + joined + far
   @reached = start
   @given = proof_only(@given + block)
   @returned = proof_only(@returned + final)
@@ -71,7 +89,18 @@ pub fn Combiner.finish(take self) -> List<Reading> {
     (old self).deletions,
   )
 
-  copy @pending
+  @pending.reversed()
+}
+
+// Removes the readings up to `end` from a list that has the latest first, and returns them in
+// order.
+fn take_through(edit pending: List<Reading>, end: Time) -> List<Reading> {
+  claim (old pending).reversed() == result + pending.reversed()
+  claim every reading in result { reading.time <= end }
+  claim if pending.last() is some(next) { next.time > end }
+
+  kept = if pending.find_last_where(reading => reading.time > end) is some(at) { at + 1 } else { 0 }
+  pending.split_off(kept).reversed()
 }
 
 fn without_deleted(block: [Reading], sensor: Str, deletions: [Deletion]) -> List<Reading> {
@@ -89,6 +118,36 @@ fn without_deleted(block: [Reading], sensor: Str, deletions: [Deletion]) -> List
   period = Period { first: block[0].time, last: block[block.size - 1].time }
   near = deletions.filter(each => each.period.overlaps(period) and each.applies_to(sensor))
   block.filter(reading => not near.any(deletion => deletion.hides(sensor, reading)))
+}
+
+// A block only has to be joined with the middle part of an answer, whose times it could share.
+proof fn joining_keeps_the_answer(
+  earlier: [Reading],
+  middle: [Reading],
+  later: [Reading],
+  stored: [Reading],
+  block: [Reading],
+  kept: [Reading],
+  joined: [Reading],
+  sensor: Str,
+  deletions: [Deletion],
+) {
+  require is_answer(earlier + middle + later, stored, sensor, deletions)
+  require every reading in kept {
+    block.has(reading) and not is_deleted(reading, sensor, deletions)
+  }
+
+  require every reading in block { is_deleted(reading, sensor, deletions) or kept.has(reading) }
+  require every reading in kept {
+    (every other in earlier { other.time < reading.time })
+      and (every other in later { reading.time < other.time })
+  }
+
+  require is_ordered(joined)
+  require every reading in joined { middle.has(reading) or kept.has(reading) }
+  require every reading in middle { covers(joined, reading) }
+  require every reading in kept { covers(joined, reading) }
+  claim is_answer(earlier + joined + later, stored + block, sensor, deletions)
 }
 
 // Merging some of the files doesn't change what a search returns, whatever is in the others, and
