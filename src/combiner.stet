@@ -23,7 +23,7 @@ pub spec fn is_answer(
     })
 }
 
-// Takes blocks in order of their first times. It holds on to a reading only while a block that's
+// Takes blocks in order of their starts. It holds on to a reading only while a block that's
 // still to come could replace it, so its memory depends on how much they overlap, and not on how
 // many there are.
 pub type Combiner {
@@ -47,15 +47,15 @@ pub fn Combiner.new(sensor: Str, deletions: [Deletion]) -> Combiner {
   Combiner { sensor, deletions }
 }
 
-// Adds a block, and returns the readings that come before it, which are now final.
-pub fn Combiner.add(edit self, block: [Reading]) -> List<Reading> {
+// Adds a block that has nothing before `start`, and returns the readings that come before that,
+// which are now final.
+pub fn Combiner.add(edit self, start: Time, block: [Reading]) -> List<Reading> {
   proved require is_ordered(block)
-  require block.size > 0 and block[0].time >= @reached
+  require start >= @reached and block.size > 0 and block[0].time >= start
   claim @given == old @given + block and @returned == old @returned + result
   claim @sensor == old @sensor and @deletions == old @deletions
 
-  (start, end) = (block[0].time, block[block.size - 1].time)
-  near = take_through(edit @pending, end)
+  near = take_through(edit @pending, block[block.size - 1].time)
   split = near.find_where(reading => reading.time >= start) else near.size
   final = copy near[..split]
   kept = without_deleted(block, @sensor, @deletions)

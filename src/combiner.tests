@@ -21,13 +21,16 @@ test "overlapping blocks give what their batches did, one after another" (steps:
   }
 
   var combiner = Combiner.new("az", deletions), found = List<Reading>()
-  for block in blocks.sorted_by(block => block[0].time) { found += combiner.add(block) }
+  for block in blocks.sorted_by(block => block[0].time) {
+    found += combiner.add(block[0].time, block)
+  }
+
   expect found + combiner.finish() == model.values().sorted_by(reading => reading.time)
 }
 
 test "a reading is let go as soon as no later block can replace it" {
   block = [1, 2, 3].map(time => Reading { time, batch: 1, value: 0 })
   var combiner = Combiner.new("az", [])
-  expect combiner.add(block) == []
-  expect combiner.add([Reading { time: 3, batch: 2, value: 0 }]) == block[..2]
+  expect combiner.add(1, block) == []
+  expect combiner.add(3, [Reading { time: 3, batch: 2, value: 0 }]) == block[..2]
 }

@@ -3,8 +3,8 @@ import io
 import sim
 import tasks
 import server/scenarios {
-  CommandResult, HostProcess, becomes_true, consistently, main_host, read_file, read_file_bytes,
-  remove_file, run_command, start_command, write_file,
+  CommandResult, DiskFault, HostProcess, becomes_true, consistently, main_host, read_file,
+  read_file_bytes, remove_file, run_command, set_disk_fault, start_command, write_file,
 }
 import ./scenes {
   at, batch, delete, files_on_disk, listed_files, reading, row, search, small_batches, small_rows,
@@ -345,5 +345,30 @@ test "a wrong next_file in the list doesn't overwrite a file" {
     write_file("d/files.json", list.replace(`"next_file":2`, `"next_file":1`))
     _ = work(small_batches(2, 2))
     expect search() == small_rows(1, 2)
+  })
+}
+
+test "a batch isn't acknowledged if the disk fails, and the worker stops though its input is open" {
+  with_tool(() => {
+    _ = work(small_batches(1, 1))
+    worker = start_command("work d")
+    expect becomes_true(1s, () => worker.stdout() == "ready 1\n")
+    set_disk_fault(each(DiskFault.full, :error))
+    worker.type_text(small_batches(2, 2))
+    expect worker.wait_for_exit(1m) == 3 and worker.stdout() == "ready 1\n"
+  })
+}
+
+test "a merge that the disk fails stops the worker, and loses nothing" {
+  with_tool(() => {
+    worker = start_command("work d --rate 1000")
+    worker.type_text(medium_batches(1, 4))
+    expect becomes_true(1m, () => worker.stdout().contains("saved 4"))
+    set_disk_fault(:full)
+    expect worker.wait_for_exit(1m) == 3 and worker.stderr().contains("00000005.readings")
+
+    set_disk_fault(:ok)
+    expect search().lines().size == 80
+    expect work("").exit_code == 0 and files_on_disk().size == 1
   })
 }

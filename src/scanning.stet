@@ -2,7 +2,7 @@
 import ./combiner { Combiner }
 import ./folder { Snapshot }
 import ./periods { Period }
-import ./readings { Reading }
+import ./readings { Reading, is_ordered }
 import ./sorted_file { Block, each_block, read_block }
 
 pub data Query { sensor: Text?, period: Period }
@@ -10,18 +10,19 @@ pub data Query { sensor: Text?, period: Period }
 // `file` is a position in the snapshot's files.
 data Location { file: Size, block: Block }
 
-// Calls `visit` with a sensor's name and some of its readings, which may be none, once for each
-// block that it reads and once at the end of each sensor.
+// Calls `visit` with a sensor's name and some of its readings, about a block at a time. It may be
+// given none.
 pub fn scan<E>(snapshot: Snapshot, query: Query, visit: fn(Str, [Reading]) fails E) {
   locations = locate(snapshot, query)
   for sensor in locations.keys().sorted() {
     blocks = locations.get(sensor) else panic("it's one of the keys")
     var combiner = Combiner.new(sensor, snapshot.deletions)
     for Location { file, block } in blocks.sorted_by(location => location.block.period.first) {
-      visit(sensor, inside(combiner.add(read_block(snapshot.files[file], block)), query.period))
+      wanted = inside(read_block(snapshot.files[file], block), query.period)
+      if not wanted.is_empty() { visit(sensor, combiner.add(block.period.first, wanted)) }
     }
 
-    visit(sensor, inside(combiner.finish(), query.period))
+    visit(sensor, combiner.finish())
   }
 }
 
@@ -40,6 +41,8 @@ fn locate(snapshot: Snapshot, query: Query) -> Map<Text, List<Location>> {
 }
 
 fn inside(take readings: List<Reading>, period: Period) -> List<Reading> {
+  claim if is_ordered(old readings) { is_ordered(result) }
+
   readings.retain(reading => period.has(reading.time))
   readings
 }
