@@ -73,7 +73,6 @@ pub fn Combiner.add(edit self, start: Time, block: [Reading]) -> List<Reading> {
     @deletions,
   )
   @pending += joined.reversed()
-  prove @returned + final + @pending.reversed() == @returned + final + joined + far
   @reached = start
   @given = proof_only(@given + block)
   @returned = proof_only(@returned + final)

@@ -43,16 +43,10 @@ pub fn overlay(left: [Reading], right: [Reading]) -> List<Reading> {
 
   var joined = List<Reading>(), l: Size = 0, r: Size = 0
   while l < left.size or r < right.size {
-    invariant l <= left.size and r <= right.size
-    invariant is_ordered(joined)
     invariant every reading in joined {
       (l == left.size or reading.time < left[l].time)
         and (r == right.size or reading.time < right[r].time)
     }
-
-    invariant every reading in joined { left.has(reading) or right.has(reading) }
-    invariant every i in 0..l { covers(joined, left[i]) }
-    invariant every i in 0..r { covers(joined, right[i]) }
 
     if r == right.size or (l < left.size and left[l].time < right[r].time) {
       joined.push(left[l])

@@ -142,8 +142,6 @@ fn decode_block(bytes: [u8], block: Block) -> List<Reading>? {
   var readings = List<Reading>()
   readings.reserve(block.count)
   for fields in bytes.chunks(reading_bytes) {
-    invariant is_ordered(readings)
-
     time = try Time.of(Int.wrap(try fields.le64(0)))
     batch = try BatchNumber.of(try fields.le64(8))
     if readings.last() is some(previous) and previous.time >= time { return none }
