@@ -372,3 +372,11 @@ test "a merge that the disk fails stops the worker, and loses nothing" {
     expect work("").exit_code == 0 and files_on_disk().size == 1
   })
 }
+
+test "a bad option stops the worker before it touches the folder" {
+  with_tool(() => {
+    expect work("", each("--rate 0", "--space lots", "--file-size=-1", "--backlog 3")).exit_code
+      == 2
+    expect read_file("d/files.json") is none
+  })
+}

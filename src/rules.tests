@@ -151,3 +151,21 @@ test "a search is right wherever it's paused while its files are merged away" {
     expect found == small_rows(1, 3) or found == small_rows(1, 4)
   })
 }
+
+test "a search that starts over with a newer list keeps the files that it still needs" {
+  with_tool(() => {
+    // The first file is too large to be merged with the others.
+    large = List.filled_by(50, i => reading("el", i, 0)).join("")
+    _ = work(batch(1, large) + small_batches(2, 4))
+    operation = each(1..=50)
+    (found, worker) = sim.pause_at_file_operation(
+      operation,
+      1m,
+      () => search("--sensor az"),
+      _ => work(small_batches(5, 5)),
+    )
+
+    if operation == 50 { expect worker is none }
+    expect found == small_rows(2, 4) or found == small_rows(2, 5)
+  })
+}
