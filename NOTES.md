@@ -19,3 +19,36 @@
 5. The file list is always whole and current, and every file that it names is there.
 6. Saving and merging together stay within the disk allowance.
 7. Little files don't pile up without limit: intake slows, and then waits, until merging catches up.
+
+## Other rules
+- A batch whose number isn't above the last saved one is refused, even if it's the same batch again.
+  Numbers may have gaps. A refused batch doesn't stop the ones after it, so it may need a new number
+  when it's sent again.
+- One mistake refuses a whole batch. If its number can't be read, the answer is `refused ?`.
+- A batch's lines take effect in order. It's held in memory until its `end`.
+- A sensor's name is one word, with no `*` or control character.
+- Times are RFC 3339 with a zone, to the microsecond, and are printed in UTC. A leap second counts
+  as the second after it.
+- Values are finite 64-bit floats, so `41.50` is printed as `41.5`.
+- A search sees one list from start to finish. That may include a batch that's about to be
+  acknowledged, which a power cut could still undo.
+- A search that needs a damaged or missing file fails, perhaps after printing some readings. It
+  needs an open file for each data file in its period.
+- A file that's damaged stays listed and is left out of merges until the worker restarts, while
+  intake goes on. Restore it from a backup, or stop the worker and take it out of files.json.
+- The worker won't start if files.json is lost or damaged, if a listed file is missing, or if the
+  data files take more than `--space`. Only one worker can use a folder at a time.
+- Unlisted files with a data file's name are removed. Files with other names are left alone.
+- Any other disk error, such as a full disk, stops the worker. It's safe to start again.
+- At the end of its input, the worker finishes the merges that are due, and then exits. A signal
+  ends it at once, and loses nothing that was acknowledged.
+- Saves leave room under `--space` for merging: `--file-size`, which is cut to a quarter of
+  `--space`, or the largest file if that's more. files.json isn't counted.
+- A batch that doesn't fit waits while a merge or a reader might free some space, and is then
+  refused. A batch that has only deletions needs no room and isn't slowed. Nothing is ever deleted
+  to make room.
+- `--rate` counts the bytes of data files and lists as they're handed to the system, and not reads.
+  Each save or merge that's writing gets an equal part.
+- Intake pauses for up to a second before each batch as the backlog grows. While it waits, it says
+  so on standard error once a minute.
+- In a size, K, M and G are powers of 1,024.
