@@ -59,9 +59,10 @@ wrong command line, and 3 if the command couldn't finish.
 
 ## How it merges
 
-Four files of about the same size are merged, and so are two that cover mostly the same time. Late
-files are kept apart from current ones. A file with deleted readings is rewritten without them. Two
-merges can run at once, and one of those is kept for little files.
+Four files of about the same size are merged, and so are two that cover mostly the same time. Little
+files that reach back into a full file's period are kept apart from current ones. A file with
+deleted readings is rewritten without them. Two merges can run at once, and one of those is kept for
+little files.
 
 On a four-core test machine, 20 million readings in 2,000 batches were saved and merged into 8 files
 in 33 s, mostly spent waiting for the disk, with under 15 MB of memory. A search for one sensor's
@@ -72,8 +73,8 @@ in 33 s, mostly spent waiting for the disk, with under 15 MB of memory. A search
 - **Merging doesn't change a search.** The code that combines a sensor's blocks, for searches and
   merges alike, returns just the newest undeleted reading for each time. Putting that result in
   place of its inputs leaves every search's answer the same, even if more is deleted meanwhile.
-  Finding the blocks, cutting them to a search's period, and writing and reading them are only
-  tested.
+  That assumes that a batch has one value for each sensor and time, which is only tested. So are
+  finding the blocks, cutting them to a search's period, and writing and reading them.
 - **Deleted readings don't come back.** That code never returns a deleted reading or a value that
   was corrected. The list keeps a deletion until each listed file in its period is marked as written
   or rewritten since. That files are marked correctly is only tested.

@@ -208,3 +208,21 @@ pub proof fn nothing_comes_back(
     }
   }
 }
+
+// A reading is only ever left out for a later value, or for a later deletion that names it.
+pub proof fn nothing_else_is_lost(
+  stored: [Reading],
+  sensor: Str,
+  deletions: [Deletion],
+  answer: [Reading],
+) {
+  require is_answer(answer, stored, sensor, deletions)
+  claim every reading in stored {
+    (any shown in answer { shown.time == reading.time and shown.batch >= reading.batch })
+      or any deletion in deletions {
+        (deletion.sensor is none or deletion.sensor == sensor)
+          and deletion.period.first <= reading.time <= deletion.period.last
+          and deletion.batch > reading.batch
+      }
+  }
+}
