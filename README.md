@@ -54,6 +54,9 @@ by time.
 list itself is FOLDER/files.json. Another program can hold a file as a search does, with a shared
 `flock`: open it, lock it, and read the list again if it's gone.
 
+files.json begins with a checksum. To edit it by hand, stop the worker and take the `"checksum"`
+member out too. The next worker puts a new one in.
+
 The exit code is 0 if all went well, 1 if the worker refused a batch or met a damaged file, 2 for a
 wrong command line, and 3 if the command couldn't finish.
 

@@ -1,9 +1,9 @@
 // The folder that holds the file list and the data files. Every file operation on it is here.
 import file_changes
 import io
-import json
 import tasks
 import ./catalog { Catalog, Entry, FileNumber }
+import ./list_file { Flaw }
 import ./periods { Period }
 import ./readings { Deletion }
 import ./sorted_file { Damaged }
@@ -16,7 +16,7 @@ pub type Folder { path: Path }
 pub type Trouble =
   | in_use(folder: Text)
   | no_list(folder: Text)
-  | bad_list(file: Text, json.Error)
+  | bad_list(file: Text, Flaw)
   | missing_file(file: Text)
 
 Trouble is Shown {
@@ -46,7 +46,7 @@ fn Folder.data_path(self, number: FileNumber) -> Path { "{@path}/{file_name(numb
 pub fn Folder.shown_path(self, number: FileNumber) -> Text { @data_path(number).display() }
 
 pub fn Folder.read_list(self) -> Catalog {
-  json.decode_saved<Catalog>(io.read(@list_path())) catch json.Error(reason) {
+  list_file.decode(io.read(@list_path())) catch Flaw(reason) {
     fail Trouble.bad_list(@list_path().display(), reason)
   }
 }
@@ -55,7 +55,7 @@ pub fn Folder.read_list(self) -> Catalog {
 pub fn Folder.publish(self, list: Catalog) {
   claim if succeeds { io.save_with(durable: true) returned _ }
 
-  save_paced(@list_path(), add => add(json.encode(list) + "\n"))
+  save_paced(@list_path(), add => add(list_file.encode(list)))
 }
 
 // Saves a data file with the bytes that `fill` passes on. It's durable when this returns.

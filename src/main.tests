@@ -338,13 +338,35 @@ test "a file that's restored under the wrong name counts as damaged" {
   })
 }
 
+fn saved_list() -> Text { read_file("d/files.json") else panic("it was published") }
+
+// Edits the list as README.md says to, by taking out its checksum too.
+fn edit_list(from: Str, to: Str) {
+  list = saved_list()
+  members = list.cut(',').1 else panic("the checksum comes first")
+  expect members.contains(from)
+  write_file("d/files.json", "\{" + members.replace(from, to))
+}
+
 test "a wrong next_file in the list doesn't overwrite a file" {
   with_tool(() => {
     _ = work(small_batches(1, 1))
-    list = read_file("d/files.json") else panic("it was published")
-    write_file("d/files.json", list.replace(`"next_file":2`, `"next_file":1`))
+    edit_list(`"next_file":2`, `"next_file":1`)
     _ = work(small_batches(2, 2))
     expect search() == small_rows(1, 2)
+    expect saved_list().starts_with(`{"checksum":`)
+  })
+}
+
+test "a list that's damaged is refused, even if it's still JSON" {
+  with_tool(() => {
+    _ = work(small_batches(1, 1))
+
+    // This moves the file's first and last times by three years.
+    write_file("d/files.json", saved_list().replace(":1799", ":1899"))
+    damaged = failure(`"d/files.json": the file list is damaged: it doesn't match its checksum`)
+    expect run_command(each("search d --until {at(9)}", "files d", "work d")) == damaged
+    expect files_on_disk() == ["00000001.readings"]
   })
 }
 

@@ -1,0 +1,36 @@
+import ./catalog { Entry }
+import ./periods { Period }
+import ./readings { Deletion }
+
+const members = `"last_batch":3,"next_file":2,`
+  + `"files":[{"number":1,"bytes":100,"readings":2,"period":{"first":10,"last":19},"clean_through":1}],`
+  + `"deletions":[{"sensor":"az","period":{"first":5,"last":15},"batch":3}]}`
+
+fn sample() -> Catalog {
+  period = Period { first: 10, last: 19 }
+  Catalog {
+    last_batch: 3,
+    next_file: 2,
+    files: [Entry { number: 1, bytes: 100, readings: 2, period, clean_through: 1 }],
+    deletions: [Deletion { sensor: "az", period: Period { first: 5, last: 15 }, batch: 3 }],
+  }
+}
+
+test "a list reads back" (list: Catalog) { expect decode(encode(list)) == list }
+
+test "a list is saved as JSON with a checksum, and is read with or without one" {
+  expect encode(sample()) == `{"checksum":"4ee2f487",` + members + "\n"
+  expect decode("\{" + members) == sample()
+}
+
+test "a change to any bit is noticed, and so is a list that's cut short" {
+  whole = encode(sample()).into_bytes()
+  for at in 0..whole.size {
+    expect decode(whole[..at]) fails Flaw
+    for bit in 0..8 {
+      var changed = copy whole
+      changed[at] ^= u8(1 << bit)
+      expect decode(changed) fails Flaw
+    }
+  }
+}
