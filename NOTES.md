@@ -36,7 +36,7 @@
   needs an open file for each data file in its period.
 - A file that's damaged stays listed and is left out of merges until the worker restarts, while
   intake goes on. Restore it from a backup, or stop the worker and take it out of files.json.
-- The worker won't start if files.json is lost or damaged, if a listed file is missing, or if the
+- The worker won't start if files.json is lost, damaged or out of date, if a listed file is missing, or if the
   data files take more than `--space`. Only one worker can use a folder at a time.
 - Unlisted files with a data file's name are removed. Files with other names are left alone.
 - Any other disk error, such as a full disk, stops the worker. It's safe to start again.

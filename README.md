@@ -57,6 +57,11 @@ list itself is FOLDER/files.json. Another program can hold a file as a search do
 files.json begins with a checksum. To edit it by hand, stop the worker and take the `"checksum"`
 member out too. The next worker puts a new one in.
 
+The empty file FOLDER/last-batch.N says that batch N was saved, and every command refuses a list
+that ends before that. If an old copy of files.json is all that you have, remove last-batch.N. The
+worker then **removes the files that the old list doesn't name**, and you send the later batches
+again.
+
 The exit code is 0 if all went well, 1 if the worker refused a batch or met a damaged file, 2 for a
 wrong command line, and 3 if the command couldn't finish.
 

@@ -5,11 +5,12 @@ import tasks
 import ./catalog { Catalog, Entry, FileNumber }
 import ./list_file { Flaw }
 import ./periods { Period }
-import ./readings { Deletion }
+import ./readings { BatchNumber, Deletion }
 import ./sorted_file { Damaged }
 import ./throttle
 
 const data_suffix = ".readings"
+const marker_prefix = "last-batch."
 
 pub type Folder { path: Path }
 
@@ -17,14 +18,17 @@ pub type Trouble =
   | in_use(folder: Text)
   | no_list(folder: Text)
   | bad_list(file: Text, Flaw)
+  | old_list(file: Text, listed: BatchNumber, saved: BatchNumber)
   | missing_file(file: Text)
 
 Trouble is Shown {
   fn text(self) -> LogLine {
     match self {
       :in_use(folder) => "{folder}: another worker is using this folder"
-      :no_list(folder) => "{folder}: there are data files, but no files.json"
+      :no_list(folder) => "{folder}: batches were saved here, but there's no files.json"
       :bad_list(file, reason) => "{file}: the file list is damaged: {reason}"
+      :old_list(file, listed, saved) =>
+        "{file}: the file list is out of date: it ends at batch {listed}, but {saved} was saved"
       :missing_file(file) => "{file}: the file is listed, but it's missing"
     }
   }
@@ -39,15 +43,64 @@ fn file_number(name: Str) -> FileNumber? {
   if file_name(number) == name { number } else { none }
 }
 
+fn marked_batch(name: Str) -> BatchNumber? {
+  number = try BatchNumber.of(try (try name.strip_prefix(marker_prefix)).to_int())
+  if "{marker_prefix}{number}" == name { number } else { none }
+}
+
+fn Folder.marker_path(self, batch: BatchNumber) -> Path { "{@path}/{marker_prefix}{batch}" }
 fn Folder.list_path(self) -> Path { "{@path}/files.json" }
 fn Folder.data_path(self, number: FileNumber) -> Path { "{@path}/{file_name(number)}" }
 
 // Returns a data file's path as failures give it.
 pub fn Folder.shown_path(self, number: FileNumber) -> Text { @data_path(number).display() }
 
+// Returns the current list, and refuses one that was restored from an old copy.
 pub fn Folder.read_list(self) -> Catalog {
+  claim if succeeds {
+    last Folder.read_marker returned saved and saved <= result.last_batch
+  }
+
+  // The marker moves after the list does, so it has to be read first.
+  saved = @read_marker()
+  list = @read_any_list()
+  @check_not_behind(list, saved)
+  list
+}
+
+fn Folder.check_not_behind(self, list: Catalog, saved: BatchNumber) {
+  if list.last_batch < saved {
+    fail Trouble.old_list(@list_path().display(), list.last_batch, saved)
+  }
+}
+
+fn Folder.read_any_list(self) -> Catalog {
   list_file.decode(io.read(@list_path())) catch Flaw(reason) {
     fail Trouble.bad_list(@list_path().display(), reason)
+  }
+}
+
+// The marker is an empty file whose name has the last batch that was saved. Without it, a list
+// that's one batch old would look just like a crash between saving a file and listing it.
+fn Folder.read_marker(self) -> BatchNumber {
+  names = io.list_names(@path) catch io.Error { reason: :missing, .. } { return 0 }
+  names.filter_map(name => marked_batch(name)).max() else 0
+}
+
+// Call this once a list that ends at batch `to` is durable. To keep saves fast, the move isn't
+// synced until the next save is. So a power cut may leave it behind the list, but never ahead.
+pub fn Folder.move_marker(self, from: BatchNumber, to: BatchNumber) {
+  claim never uses files except [io.rename, io.open_to_write]
+  claim before io.rename(source, target, _) {
+    source == @marker_path(from) and target == @marker_path(to)
+  }
+
+  io.rename(
+    @marker_path(from),
+    @marker_path(to),
+    durable: false,
+  ) catch io.Error { reason: :missing, .. } {
+    _ = io.open_to_write(@marker_path(to), durable: false)
   }
 }
 
@@ -160,6 +213,15 @@ pub data Recovered { list: Catalog, unlisted: Map<FileNumber, Size> }
 
 // Picks up after the last worker, however it ended.
 pub fn Folder.recover(self) -> Recovered {
+  // Nothing is taken for a leftover unless the list has the last batch that was marked as saved.
+  claim if succeeds {
+    last Folder.read_marker returned saved and saved <= result.list.last_batch
+  }
+
+  claim before Folder.move_marker(_, _, to) {
+    last Folder.publish(_, list) returned _ and list.last_batch == to
+  }
+
   _ = file_changes.remove_temps(@path)
   var on_disk = Map<FileNumber, Size>()
   for entry in io.list(@path) {
@@ -167,11 +229,13 @@ pub fn Folder.recover(self) -> Recovered {
   }
 
   // A list that's lost, or restored from an old copy, mustn't make good files look like leftovers.
-  list = @read_list() catch io.Error { reason: :missing, .. } {
-    if not on_disk.is_empty() { fail Trouble.no_list(@path.display()) }
+  saved = @read_marker()
+  list = @read_any_list() catch io.Error { reason: :missing, .. } {
+    if not on_disk.is_empty() or saved > 0 { fail Trouble.no_list(@path.display()) }
     Catalog.empty()
   }
 
+  @check_not_behind(list, saved)
   for file in list.files {
     if on_disk.swap_remove(file.number) is none {
       fail Trouble.missing_file(@shown_path(file.number))
@@ -180,5 +244,6 @@ pub fn Folder.recover(self) -> Recovered {
 
   // The last worker may have been killed after its list appeared, and before that was durable.
   @publish(list)
+  if saved < list.last_batch { @move_marker(saved, list.last_batch) }
   Recovered { list, unlisted: on_disk }
 }

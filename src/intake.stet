@@ -30,6 +30,13 @@ fn answer(folder: Folder, arrival: Arrival) -> Bool {
     any publish(_, change) returned _ { change is :saved(saved, _, _) and saved == number }
   }
 
+  // The marker is never ahead of the list, or behind an acknowledgment.
+  claim before Folder.move_marker(_, _, number) {
+    any publish(_, change) returned _ { change is :saved(saved, _, _) and saved == number }
+  }
+
+  claim before acknowledge(number) { Folder.move_marker(to: number) returned _ }
+
   list = Ledger.current_list()
   match arrival {
     :malformed(number, mistake) => {
@@ -46,6 +53,7 @@ fn answer(folder: Folder, arrival: Arrival) -> Bool {
         return false
       }
 
+      folder.move_marker(list.last_batch, batch.number)
       acknowledge(batch.number)
       true
     }

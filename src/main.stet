@@ -26,6 +26,7 @@ claim never uses files except [
   io.lock,
   io.File.lock,
   file_changes.remove_temps,
+  Folder.move_marker,
   Folder.remove_unless_held,
 ]
 

@@ -7,8 +7,8 @@ import server/scenarios {
   read_file_bytes, remove_file, run_command, set_disk_fault, start_command, write_file,
 }
 import ./scenes {
-  at, batch, delete, files_on_disk, listed_files, reading, row, search, small_batches, small_rows,
-  with_tool, work,
+  at, batch, delete, files_on_disk, listed_files, markers, reading, row, search, small_batches,
+  small_rows, with_tool, work,
 }
 
 with scenarios
@@ -62,7 +62,7 @@ test "the worker won't start on a list that's lost, damaged or names a missing f
     list = read_file("d/files.json") else panic("it was published")
 
     remove_file("d/files.json")
-    expect work("") == failure(`"d": there are data files, but no files.json`)
+    expect work("") == failure(`"d": batches were saved here, but there's no files.json`)
     write_file("d/files.json", list[..20])
     expect work("").stderr.contains("the file list is damaged")
     write_file("d/files.json", list)
@@ -400,5 +400,74 @@ test "a bad option stops the worker before it touches the folder" {
     expect work("", each("--rate 0", "--space lots", "--file-size=-1", "--backlog 3")).exit_code
       == 2
     expect read_file("d/files.json") is none
+  })
+}
+
+fn out_of_date(listed: Int, saved: Int) -> CommandResult {
+  reason = "it ends at batch {listed}, but {saved} was saved"
+  failure(`"d/files.json": the file list is out of date: ` + reason)
+}
+
+test "a list that's restored from an old copy is refused, and no file is removed" {
+  with_tool(() => {
+    last = each(2, 3)
+    _ = work(small_batches(1, 1))
+    old_list = saved_list()
+    _ = work(small_batches(2, last))
+    current_list = saved_list()
+
+    // A backup of the whole folder brings its old marker with it.
+    write_file("d/files.json", old_list)
+    if each(false, true) { write_file("d/last-batch.1", "") }
+    for command in ["work d", "search d", "files d"] {
+      expect run_command(command) == out_of_date(1, last)
+    }
+
+    write_file("d/files.json", current_list)
+    expect work("") == CommandResult { stdout: "ready {last}\n" }
+    expect search() == small_rows(1, last)
+  })
+}
+
+test "an old list doesn't bring back readings whose file hasn't been rewritten yet" {
+  with_tool(() => {
+    _ = work(small_batches(1, 1))
+    old_list = saved_list()
+    holding("00000001.readings", () => _ = work(batch(2, delete("az", 0, 9))))
+    write_file("d/files.json", old_list)
+    expect run_command(each("search d", "work d")) == out_of_date(1, 2)
+  })
+}
+
+test "a lost list is noticed though every reading was deleted, so no batch is saved twice" {
+  with_tool(() => {
+    _ = work(small_batches(1, 1) + batch(2, delete("az", 0, 9)))
+    expect files_on_disk() == []
+    remove_file("d/files.json")
+    expect work(small_batches(1, 1))
+      == failure(`"d": batches were saved here, but there's no files.json`)
+  })
+}
+
+test "removing the marker goes back to an old list, and the later batches can be sent again" {
+  with_tool(() => {
+    _ = work(small_batches(1, 1))
+    old_list = saved_list()
+    _ = work(small_batches(2, 3))
+    expect markers() == ["last-batch.3"]
+
+    write_file("d/files.json", old_list)
+    remove_file("d/last-batch.3")
+    expect work("") == CommandResult { stdout: "ready 1\n" } and markers() == ["last-batch.1"]
+    expect work(small_batches(2, 3)).exit_code == 0 and search() == small_rows(1, 3)
+  })
+}
+
+test "a lost list is noticed in a folder that has no marker" {
+  with_tool(() => {
+    _ = work(small_batches(1, 1))
+    remove_file("d/last-batch.1")
+    remove_file("d/files.json")
+    expect work("") == failure(`"d": batches were saved here, but there's no files.json`)
   })
 }

@@ -3,8 +3,8 @@ import sim
 import tasks
 import server/scenarios { becomes_true, main_host, run_command, start_command }
 import ./scenes {
-  at, batch, delete, files_on_disk, listed_files, reading, row, search, small_batches, small_rows,
-  with_tool, work,
+  at, batch, delete, files_on_disk, listed_files, markers, reading, row, search, small_batches,
+  small_rows, with_tool, work,
 }
 
 with scenarios
@@ -115,7 +115,7 @@ test "whatever fails, acknowledged batches are kept, and the others are whole or
     expect search() == rows_after(saved)
 
     _ = work(eventful_batches())
-    expect search() == rows_after(6)
+    expect search() == rows_after(6) and markers() == ["last-batch.6"]
     expect files_on_disk() == listed_files().sorted()
   })
 }

@@ -35,10 +35,16 @@ pub fn listed_files() -> List<Text> {
   run_command("files d").stdout.lines().map(line => copy line.cut(' ').0)
 }
 
+fn names_on_disk() -> List<Text> {
+  main_host().run_function(() => io.list_names("d") catch e { panic("{e}") })
+}
+
+pub fn markers() -> List<Text> {
+  names_on_disk().filter(name => name.starts_with("last-batch."))
+}
+
 pub fn files_on_disk() -> List<Text> {
-  main_host()
-    .run_function(() => io.list_names("d") catch e { panic("{e}") })
-    .filter(name => name != "files.json")
+  names_on_disk().filter(name => name != "files.json" and not name.starts_with("last-batch."))
 }
 
 // Batch n has one reading, at second n.

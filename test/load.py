@@ -10,6 +10,7 @@ PROGRAM = os.environ["PROGRAM"]
 SENSORS = ["az.current", "el.bearing", "rotator.temp"]
 BATCHES = 100
 SECONDS_PER_BATCH = 3000
+MARKER = f"last-batch.{BATCHES}"
 
 rng = random.Random(1)
 model = {sensor: {} for sensor in SENSORS}
@@ -67,7 +68,7 @@ def listed():
 
 
 def on_disk():
-    return sorted(name for name in os.listdir("data") if name != "files.json")
+    return sorted(name for name in os.listdir("data") if name not in ("files.json", MARKER))
 
 
 worker = start_worker(0)
