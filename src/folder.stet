@@ -130,8 +130,25 @@ fn save_paced<E>(
   io.save_with(path, add => fill(bytes => throttle.pace(bytes, add)))
 }
 
-// Opens a data file and holds it, by a shared lock, until it's dropped. Returns none if it's gone.
-fn Folder.try_hold(self, entry: Entry) -> io.File? {
+// A data file that can't be removed until this is dropped. Only `try_hold` makes one, and a scan
+// reads nothing else.
+pub type Held { pub readonly entry: Entry, pub readonly file: io.File }
+
+// Opens a data file and holds it, by a shared lock. Returns none if it's gone.
+fn Folder.try_hold(self, entry: Entry) -> Held? {
+  claim if succeeds and result is some(held) {
+    held.entry == entry and held.file.name == @shown_path(entry.number)
+  }
+
+  // The file was still there once it had been locked, and nothing has let go of the lock.
+  claim if succeeds and result is some(held) {
+    (last io.File.lock(locked, _, true) returned _ and locked.name == held.file.name)
+      and (last io.exists(found) returned true and found == @data_path(entry.number))
+  }
+
+  claim before io.exists(_) { io.File.lock returned _ }
+  claim never uses files except [files.read, io.File.lock]
+
   path = @data_path(entry.number)
   file = io.open(path) catch io.Error { reason: :missing, .. } { return none }
   file.lock(shared: true)
@@ -140,20 +157,22 @@ fn Folder.try_hold(self, entry: Entry) -> io.File? {
   if file.size() != entry.bytes { fail Damaged { file: file.name } }
 
   // It may have been removed between the open and the lock.
-  if io.exists(path) { file } else { none }
+  if io.exists(path) { Held { entry, file } } else { none }
 }
 
 // Holds a file that's known to be listed.
-pub fn Folder.hold(self, entry: Entry) -> io.File {
+pub fn Folder.hold(self, entry: Entry) -> Held {
+  claim if succeeds { result.entry == entry }
+
   @try_hold(entry) else fail Trouble.missing_file(@shown_path(entry.number))
 }
 
 // The files and deletions of one list. They stay as they are, whatever the worker does next.
-pub data Snapshot { files: List<io.File>, deletions: List<Deletion> }
+pub data Snapshot { files: List<Held>, deletions: List<Deletion> }
 
 // Holds the current files that have readings in the period.
 pub fn Folder.snapshot(self, period: Period) -> Snapshot {
-  var held = Map<FileNumber, io.File>(), gone = Set<FileNumber>()
+  var held = Map<FileNumber, Held>(), gone = Set<FileNumber>()
   loop {
     list = @read_list()
     wanted = list.files.filter(entry => entry.period.overlaps(period))
@@ -178,8 +197,8 @@ pub fn Folder.snapshot(self, period: Period) -> Snapshot {
 // gone, so a reader can't take hold of it in between.
 pub fn Folder.remove_unless_held(self, number: FileNumber) -> Bool {
   claim before io.remove(removed, _) {
-    (last io.open_to_write(opened, _, _) returned _ and opened == removed)
-      and last io.File.lock(shared: false) returned _
+    removed == @data_path(number)
+      and (last io.File.lock(locked, _, false) returned _ and locked.name == removed.display())
       and not io.File.unlock called
   }
 

@@ -1,4 +1,5 @@
 // Tests of the rules in NOTES.md, against a plain model and under faults and races.
+import io
 import sim
 import tasks
 import server/scenarios { becomes_true, main_host, run_command, start_command }
@@ -168,4 +169,56 @@ test "a search that starts over with a newer list keeps the files that it still 
     if operation == 50 { expect worker is none }
     expect found == small_rows(2, 4) or found == small_rows(2, 5)
   })
+}
+
+test "wherever a search is paused, the files that it goes on to read are still in the folder" {
+  with_tool(() => {
+    _ = work(small_batches(1, 3))
+    before = files_on_disk()
+    operation = each(1..=40)
+    (found, left) = sim.pause_at_file_operation(
+      operation,
+      1m,
+      () => search(),
+      _ => {
+        _ = work(small_batches(4, 4))
+        files_on_disk()
+      },
+    )
+
+    if operation == 40 { expect left is none }
+
+    // A file that's open can be read after it's removed, so the rows alone wouldn't show this.
+    if left is some(names) and found == small_rows(1, 3) {
+      expect before.all(name => names.has(name))
+    }
+  })
+}
+
+test "wherever the worker is paused, a file that a reader takes hold of then isn't removed" {
+  with_tool(() => {
+    _ = work(small_batches(1, 1))
+    operation = each(1..=200)
+    (_, was_kept) = sim.pause_at_file_operation(
+      operation,
+      1m,
+      () => work(batch(2, delete("az", 0, 9))),
+      _ => main_host()
+        .run_function(() => stays_while_held("d/00000001.readings") catch e { panic("{e}") }),
+    )
+
+    if operation == 200 { expect was_kept is none }
+    expect was_kept != false
+  })
+}
+
+// Holds a file as README.md tells other programs to, if it's still there, until after the pause.
+fn stays_while_held(path: Path) -> Bool {
+  file = io.open(path) catch io.Error { reason: :missing, .. } { return true }
+  file.lock(shared: true)
+  if not io.exists(path) { return true }
+  _ = tasks.sleep(2m)
+  is_there = io.exists(path)
+  file.unlock()
+  is_there
 }

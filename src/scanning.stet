@@ -18,7 +18,7 @@ pub fn scan<E>(snapshot: Snapshot, query: Query, visit: fn(Str, [Reading]) fails
     blocks = locations.get(sensor) else panic("it's one of the keys")
     var combiner = Combiner.new(sensor, snapshot.deletions)
     for Location { file, block } in blocks.sorted_by(location => location.block.period.first) {
-      wanted = inside(read_block(snapshot.files[file], block), query.period)
+      wanted = inside(read_block(snapshot.files[file].file, block), query.period)
       if not wanted.is_empty() { visit(sensor, combiner.add(block.period.first, wanted)) }
     }
 
@@ -29,8 +29,8 @@ pub fn scan<E>(snapshot: Snapshot, query: Query, visit: fn(Str, [Reading]) fails
 // Finds each sensor's blocks that the query needs.
 fn locate(snapshot: Snapshot, query: Query) -> Map<Text, List<Location>> {
   var locations = Map<Text, List<Location>>()
-  for position, file in snapshot.files {
-    each_block(file, (sensor, block) => {
+  for position, held in snapshot.files {
+    each_block(held.file, (sensor, block) => {
       if (query.sensor is none or query.sensor == sensor) and block.period.overlaps(query.period) {
         locations.get_or_insert(sensor, []).push(Location { file: position, block })
       }
