@@ -59,6 +59,13 @@ pub fn Catalog.after(self, change: Change) -> Catalog {
     }
   }
 
+  claim result.files.sum(file => file.bytes)
+    == @files.sum(file => file.bytes) + match change {
+      :saved(_, added, _) => added?.bytes else 0
+      :merged(inputs, added) => (added?.bytes else 0)
+        - @files.filter(file => inputs.has(file.number)).sum(file => file.bytes)
+    }
+
   // A deletion is remembered for as long as any listed file could hold what it deleted.
   claim every deletion: Deletion {
     is_known = @deletions.has(deletion) or (change is :saved(_, _, new) and new.has(deletion))

@@ -237,6 +237,10 @@ pub fn Folder.recover(self) -> Recovered {
     last Folder.read_marker returned saved and saved <= result.list.last_batch
   }
 
+  claim if succeeds {
+    every file in result.list.files { not result.unlisted.has(file.number) }
+  }
+
   claim before Folder.move_marker(_, _, to) {
     last Folder.publish(_, list) returned _ and list.last_batch == to
   }

@@ -31,6 +31,9 @@ OverAllowance is Shown {
 // A file that's on the disk, and isn't listed. `is_held` is set once a reader has been found there.
 data Retired { number: FileNumber, bytes: Size, is_held: Bool = false }
 
+// A batch's file, from when it's admitted until it's listed.
+data Saving { number: FileNumber, bytes: Size }
+
 pub shared port Ledger = State {
   current_list,
   intake_pace,
@@ -53,12 +56,26 @@ pub type State {
   space: Space,
   list: Catalog,
   next_file: FileNumber,
+  saving: Saving? = none,
   merging: List<Entry> = [],
   unreadable: Set<FileNumber> = Set(),
   retired: List<Retired>,
   is_input_over: Bool = false,
   is_finished: Bool = false,
 }
+  // The space that's booked is just what the listed, retired and unfinished files need.
+  claim @space.stored == @list.files.sum(file => file.bytes) + @retired.sum(file => file.bytes)
+  claim @space.for_saving == (@saving?.bytes else 0)
+  claim @space.for_merging == @merging.sum(file => file.bytes)
+  // A file that's waiting to be removed isn't listed.
+  claim every gone in @retired {
+    every file in @list.files { file.number != gone.number }
+  }
+  // A new file's number has never been listed, and it can't overwrite a file that's there.
+  claim @list.next_file <= @next_file
+  claim every file in @list.files { file.number < @next_file }
+  claim every file in @retired { file.number < @next_file }
+  claim every method { @space.allowance == old @space.allowance }
 
 pub fn State.new(
   planner: Planner,
@@ -67,6 +84,12 @@ pub fn State.new(
   list: Catalog,
   unlisted: Map<FileNumber, Size>,
 ) -> State {
+  proved require every file in list.files { not unlisted.has(file.number) }
+  claim if succeeds { result.list == list and result.space.allowance == allowance }
+  claim if succeeds {
+    result.space.stored == list.files.sum(file => file.bytes) + unlisted.values().sum()
+  }
+
   retired = unlisted.map((number, bytes) => Retired { number, bytes })
 
   // A new file never takes the name of one that's there, even if the list was mended by hand.
@@ -88,13 +111,45 @@ fn State.intake_pace(self) -> Pace {
 // Reserves space for a batch's file. The batch waits if merging is too far behind, or if there's no
 // room but there may soon be.
 fn State.start_save(edit self, bytes: Size) -> Admission {
+  require @saving is none
+  claim @list == old @list
+  claim if result is :admitted(number) {
+    @saving == Saving { number, bytes } and number == old @next_file and @next_file > number
+  }
+
+  // A save leaves room to rewrite any listed file or its own, and to merge any pile.
+  claim if result is :admitted(_) {
+    left = @space.allowance - @space.stored - bytes
+    left >= bytes
+      and left >= @planner.max_file_bytes
+      and every file in @list.files { left >= file.bytes }
+  }
+
+  // Intake waits at the backlog's limit, for as long as merging can do anything about it.
+  claim if old (@planner.backlog(@list, @unreadable) >= @backlog_limit and @has_merging_to_do()) {
+    result is :not_yet
+  }
+
+  // Below that limit, a batch that leaves that much room is let in at once.
+  claim if old (@planner.backlog(@list, @unreadable) < @backlog_limit
+      and bytes + max(bytes, @planner.max_file_bytes) <= @space.room()
+      and every file in @list.files { bytes + file.bytes <= @space.room() }) {
+    result is :admitted(_)
+  }
+
   if @intake_pace() is :stop and @may_free_space() { return :not_yet }
 
   // The largest file has to be able to be rewritten, or deleting from it could never free anything.
   largest = @list.files.map(file => file.bytes).max() else 0
   headroom = max(@planner.max_file_bytes, max(largest, bytes))
-  if @space.try_start_save(bytes, headroom) { return :admitted(@new_file_number()) }
-  if @may_free_space() { :not_yet } else { :no_room }
+  if not @space.try_start_save(bytes, headroom) {
+    return if @may_free_space() { :not_yet } else { :no_room }
+  }
+
+  number = @next_file
+  @next_file += 1
+  @saving = Saving { number, bytes }
+  :admitted(number)
 }
 
 fn State.may_free_space(self) -> Bool { not @retired.is_empty() or @has_merging_to_do() }
@@ -103,55 +158,105 @@ fn State.has_merging_to_do(self) -> Bool {
   not @merging.is_empty() or @next_inputs(:general) is not none
 }
 
-fn State.new_file_number(edit self) -> FileNumber {
-  @next_file += 1
-  @next_file - 1
-}
-
 fn State.next_inputs(self, lane: Lane) -> List<Entry>? {
   busy = Set.of(@merging.map(file => file.number)).union(@unreadable)
   @planner.choose(@list, busy, lane, @space.room())
 }
 
 fn State.start_merge(edit self, lane: Lane) -> Merge? {
+  claim @list == old @list
+  claim if result is some(merge) {
+    @merging == old @merging + merge.inputs
+      and merge.output == old @next_file
+      and @next_file > merge.output
+  }
+
+  claim if result is some(merge) {
+    every file in merge.inputs {
+      @list.files.has(file) and not (old @merging).any(busy => busy.number == file.number)
+    }
+  }
+
   if @is_finished { return none }
   inputs = try @next_inputs(lane)
   @space.start_merge(total_bytes(inputs))
   @merging.extend(inputs)
-  output = @new_file_number()
+  output = @next_file
+  @next_file += 1
   Merge { inputs, output, deletions: @list.deletions, clean_through: @list.last_batch }
 }
 
 // Gives up a merge because of one bad input. That file stays listed, for someone to restore, and
 // the others are free to be merged without it.
 fn State.abandon(edit self, merge: Merge, unreadable: FileNumber) {
-  @merging.retain(file => not merge.inputs.has(file))
-  @space.finish_merge(total_bytes(merge.inputs), 0)
+  claim @list == old @list and @retired == old @retired
+  claim every file: Entry {
+    @merging.has(file)
+      == ((old @merging).has(file) and not merge.inputs.any(input => input.number == file.number))
+  }
+
+  reserved = free_inputs(edit @merging, merge.inputs.map(file => file.number))
+  @space.finish_merge(reserved, 0)
   @unreadable.add(unreadable)
   changed.wake_all()
+}
+
+// Takes a merge's inputs out of `merging`, and returns the space that was reserved for them.
+fn free_inputs(edit merging: List<Entry>, numbers: [FileNumber]) -> Int {
+  claim merging.sum(file => file.bytes) + result == (old merging).sum(file => file.bytes)
+
+  inputs = merging.filter(file => numbers.has(file.number))
+  merging.retain(file => not numbers.has(file.number))
+  total_bytes(inputs)
 }
 
 fn State.has_unreadable(self) -> Bool { not @unreadable.is_empty() }
 
 // Notes a change whose list has been published.
 fn State.record(edit self, change: Change) {
-  @list = @list.after(change)
+  require @expects(change)
+  claim @list == (old @list).after(change)
+
   match change {
-    :saved(_, file, _) => @space.finish_save(file?.bytes else 0)
+    :saved(_, file, _) => {
+      @space.finish_save(file?.bytes else 0)
+      @saving = none
+    }
     :merged(numbers, output) => {
-      inputs = @merging.filter(file => numbers.has(file.number))
-      @merging.retain(file => not numbers.has(file.number))
-      @space.finish_merge(total_bytes(inputs), output?.bytes else 0)
-      for file in inputs {
-        @retired.push(Retired { number: file.number, bytes: file.bytes })
-      }
+      reserved = free_inputs(edit @merging, numbers)
+      @space.finish_merge(reserved, output?.bytes else 0)
+      replaced = @list.files.filter(file => numbers.has(file.number))
+      retired = replaced.map(file => Retired { number: file.number, bytes: file.bytes })
+      prove retired.sum(file => file.bytes) == replaced.sum(file => file.bytes)
+      @retired += retired
     }
   }
 
+  @list = @list.after(change)
   changed.wake_all()
 }
 
-fn State.retired_files(self) -> List<FileNumber> { @retired.map(file => file.number) }
+// Whether a change's new file is one that was booked, and has a number of its own.
+fn State.expects(self, change: Change) -> Bool {
+  match change {
+    :saved(_, file, _) =>
+      file?.number == @saving?.number and file?.bytes == @saving?.bytes and @is_unused(file)
+    :merged(_, output) => @is_unused(output)
+  }
+}
+
+fn State.is_unused(self, new_file: Entry?) -> Bool {
+  number = new_file?.number else return true
+  number < @next_file
+    and @list.files.all(file => file.number != number)
+    and @retired.all(file => file.number != number)
+}
+
+fn State.retired_files(self) -> List<FileNumber> {
+  claim every file in @list.files { not result.has(file.number) }
+
+  @retired.map(file => file.number)
+}
 
 fn State.has_unswept(self) -> Bool { @retired.any(file => not file.is_held) }
 

@@ -12,12 +12,15 @@ import ./folder { Folder, file_name }
 import ./intake
 import ./periods { Period, Time, format_time, parse_time }
 import ./scanning { Query }
+import ./sweeping
 import ./throttle { BytesPerSecond }
 import ./worker
 
 // So the claims in `answer` cover every acknowledgment, and those in `remove_unless_held` cover
 // every removal but that of a half-written file.
 claim never uses intake.acknowledge except [intake.answer]
+
+claim never uses Folder.remove_unless_held except [sweeping.run]
 
 claim never uses files except [
   files.read,

@@ -471,3 +471,27 @@ test "a lost list is noticed in a folder that has no marker" {
     expect work("") == failure(`"d": batches were saved here, but there's no files.json`)
   })
 }
+
+test "a merge that's given up gives its space back" {
+  with_tool(() => {
+    _ = work(large_batch(1, 0, 100) + large_batch(2, 100, 100))
+    good = read_file_bytes("d/00000001.readings") else panic("it was saved")
+    write_file("d/00000001.readings", concat([[good[0] ^ 1], good[1..]]))
+
+    // Each file takes 2,452 bytes, so there's room to rewrite one at a time. The first one fails.
+    expect work(batch(3, delete("az", 50, 150)), "--space 8000").exit_code == 1
+    expect listed_files() == ["00000001.readings", "00000004.readings"]
+  })
+}
+
+test "saves leave room to rewrite a file that's larger than --file-size" {
+  with_tool(() => {
+    options = "--space 6000 --file-size 100"
+    result = work(large_batch(1, 500, 100) + medium_batches(2, 4), options)
+
+    // The first file takes 2,452 bytes, and needs as many again. That leaves room for two of 532.
+    expect result.stdout.ends_with("saved 3\nrefused 4 there's no room within --space\n")
+    expect work(batch(5, delete("az", 500, 550)) + medium_batches(6, 6), options)
+      == CommandResult { stdout: "ready 3\nsaved 5\nsaved 6\n" }
+  })
+}

@@ -8,6 +8,15 @@ const retry_interval = 1s
 
 // Runs until the worker is finished. A file that's still held then is left for the next worker.
 pub fn run(folder: Folder) {
+  // Only a retired file is removed, and its space is given back only once it's gone.
+  claim before Folder.remove_unless_held(_, number) {
+    last Ledger.retired_files returned numbers and numbers.has(number)
+  }
+
+  claim before Ledger.note_removed(number) {
+    last Folder.remove_unless_held(_, removed) returned true and removed == number
+  }
+
   while not tasks.is_canceled() {
     _ = changed.wait_until(retry_interval, () => Ledger.has_unswept() or Ledger.check_finished())
     for number in Ledger.retired_files() {
