@@ -329,10 +329,10 @@ test "an allowance that's lowered too far is reported, and doesn't hang the work
 test "a file that's restored under the wrong name counts as damaged" {
   with_tool(() => {
     _ = work(small_batches(1, 2) + large_batch(3, 10, 50))
-    write_file(
-      "d/00000002.readings",
-      read_file_bytes("d/00000003.readings") else panic("it's there"),
-    )
+
+    // The first of these has the right size.
+    wrong = each("d/00000001.readings", "d/00000003.readings")
+    write_file("d/00000002.readings", read_file_bytes(wrong) else panic("it's there"))
     expect run_command("search d") == failure(`"d/00000002.readings": the file is damaged`)
     expect work(small_batches(4, 5)).stderr.contains("00000002.readings can't be read")
   })

@@ -49,6 +49,8 @@ pub fn Period.overlaps(self, other: Period) -> Bool {
   @first <= other.last and other.first <= @last
 }
 
+pub fn Period.covers(self, other: Period) -> Bool { @first <= other.first and other.last <= @last }
+
 // Returns the shortest period that covers both.
 pub fn Period.joined(self, other: Period) -> Period {
   Period { first: min(@first, other.first), last: max(@last, other.last) }

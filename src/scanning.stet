@@ -3,7 +3,7 @@ import ./combiner { Combiner }
 import ./folder { Snapshot }
 import ./periods { Period }
 import ./readings { Reading, is_ordered }
-import ./sorted_file { Block, each_block, read_block }
+import ./sorted_file { Block, list_blocks, read_block }
 
 pub data Query { sensor: Text?, period: Period }
 
@@ -30,11 +30,11 @@ pub fn scan<E>(snapshot: Snapshot, query: Query, visit: fn(Str, [Reading]) fails
 fn locate(snapshot: Snapshot, query: Query) -> Map<Text, List<Location>> {
   var locations = Map<Text, List<Location>>()
   for position, held in snapshot.files {
-    each_block(held.file, (sensor, block) => {
+    for (sensor, block) in list_blocks(held.file, held.entry.readings, held.entry.period) {
       if (query.sensor is none or query.sensor == sensor) and block.period.overlaps(query.period) {
         locations.get_or_insert(sensor, []).push(Location { file: position, block })
       }
-    })
+    }
   }
 
   locations

@@ -87,18 +87,26 @@ fn Encoder.end_block(edit self, edit out: List<u8>) {
   @unfilled.clear()
 }
 
-// Calls `visit` with each block in the file's index, and the name of its sensor.
-pub fn each_block(file: io.File, visit: fn(Str, Block)) {
+// Returns each block in the file's index, with the name of its sensor. The index has to agree with
+// what the list says of the file, since checksums wouldn't show that the wrong file was restored.
+pub fn list_blocks(file: io.File, readings: Size, period: Period) -> List<(Text, Block)> {
+  claim if succeeds {
+    every listed in result { period.covers(listed.1.period) }
+  }
+
   damaged = Damaged { file: file.name }
   (index, start) = read_index(file) else fail damaged
-  var entries = cursor.new(index), offset: Size = 0
+  var entries = cursor.new(index), offset: Size = 0, blocks = List<(Text, Block)>()
   while not entries.is_at_end() {
     (sensor, block) = (read_entry(edit entries, offset) catch _ { none }) else fail damaged
     offset += Int(block.count) * reading_bytes
-    visit(sensor, block)
+    blocks.push((copy sensor, block))
   }
 
-  if offset != start { fail damaged }
+  if offset != start or offset / reading_bytes != readings { fail damaged }
+  if blocks.map(((_, block)) => block.period.first).min() != period.first { fail damaged }
+  if blocks.map(((_, block)) => block.period.last).max() != period.last { fail damaged }
+  blocks
 }
 
 // Returns the index and where it starts, or none if it's damaged.
@@ -128,6 +136,10 @@ pub fn read_block(file: io.File, block: Block) -> List<Reading> {
     is_ordered(result) and result.size > 0 and result[0].time == block.period.first
   }
 
+  claim if succeeds {
+    every reading in result { block.period.has(reading.time) }
+  }
+
   size = Int(block.count) * reading_bytes
   bytes = file.read_exact(block.offset, size) else fail Damaged { file: file.name }
   decode_block(bytes, block) else fail Damaged { file: file.name }
@@ -136,6 +148,10 @@ pub fn read_block(file: io.File, block: Block) -> List<Reading> {
 fn decode_block(bytes: [u8], block: Block) -> List<Reading>? {
   claim if result is some(readings) {
     is_ordered(readings) and readings.size > 0 and readings[0].time == block.period.first
+  }
+
+  claim if result is some(readings) {
+    every reading in readings { block.period.has(reading.time) }
   }
 
   if crc.crc32c(0, bytes) != block.checksum { return none }

@@ -20,12 +20,14 @@ fn encode(contents: Contents) -> List<u8> {
   out
 }
 
-fn decode(take bytes: List<u8>) -> Contents {
+// Reads a file that's listed as having the `expected` readings' count and period.
+fn decode(take bytes: List<u8>, expected: Contents) -> Contents {
+  times = expected.map(((_, reading)) => reading.time).sorted()
+  period = Period { first: times[0], last: times[times.size - 1] }
   Fs.files["data"] = bytes
   file = io.open("data")
-  var blocks = List<(Text, Block)>(), contents = Contents()
-  each_block(file, (sensor, block) => blocks.push((copy sensor, block)))
-  for (sensor, block) in blocks {
+  var contents = Contents()
+  for (sensor, block) in list_blocks(file, expected.size, period) {
     for reading in read_block(file, block) { contents.push((sensor, reading)) }
   }
 
@@ -37,7 +39,7 @@ fn count_up(from: Int, count: Int) -> List<Int> { List.filled_by(count, i => fro
 test "a file reads back, however its blocks are filled" {
   count = each(1, block_readings - 1, block_readings, 2 * block_readings + 1)
   contents = run_of("az", count_up(-5, count)) + run_of("elevación", [-9, 4])
-  expect decode(encode(contents)) == contents
+  expect decode(encode(contents), contents) == contents
 }
 
 test "a file with no readings isn't written" { expect encode([]) == [] }
@@ -49,11 +51,23 @@ test "a merged file is no larger than its inputs" {
 }
 
 test "a change to any byte is noticed, and so is a file that's cut short" {
-  whole = encode(run_of("az", [1, 2]) + run_of("el", [1]))
+  contents = run_of("az", [1, 2]) + run_of("el", [1])
+  whole = encode(contents)
   for at in 0..whole.size {
     var changed = copy whole
     changed[at] ^= 1
-    expect decode(changed) fails Damaged { .. }
-    expect decode(copy whole[..at]) fails Damaged { .. }
+    expect decode(changed, contents) fails Damaged { .. }
+    expect decode(copy whole[..at], contents) fails Damaged { .. }
   }
+}
+
+test "a file has to have the count and the period that it's listed with" {
+  listed = each(
+    run_of("az", [2, 5]),
+    run_of("az", [1, 3, 5]),
+    run_of("az", [3, 4, 5]),
+    run_of("az", [2, 3, 4]),
+    run_of("az", [2, 3, 6]),
+  )
+  expect decode(encode(run_of("az", [2, 3, 5])), listed) fails Damaged { .. }
 }
