@@ -1,6 +1,6 @@
 // Reads a snapshot's current readings, in the order of a data file.
-import ./combiner { Combiner }
-import ./folder { Snapshot }
+import ./combiner { Combiner, is_answer }
+import ./folder { Held, Snapshot }
 import ./periods { Period }
 import ./readings { Reading, is_ordered }
 import ./sorted_file { Block, list_blocks, read_block }
@@ -10,38 +10,185 @@ pub data Query { sensor: Text?, period: Period }
 // `file` is a position in the snapshot's files.
 data Location { file: Size, block: Block }
 
+type Locations = Map<Text, List<Location>>
+
 // Calls `visit` with a sensor's name and some of its readings, about a block at a time. It may be
 // given none.
 pub fn scan<E>(snapshot: Snapshot, query: Query, visit: fn(Str, [Reading]) fails E) {
-  locations = locate(snapshot, query)
-  for sensor in locations.keys().sorted() {
-    blocks = locations.get(sensor) else panic("it's one of the keys")
-    var combiner = Combiner.new(sensor, snapshot.deletions)
-    for Location { file, block } in blocks.sorted_by(location => location.block.period.first) {
-      wanted = inside(read_block(snapshot.files[file].file, block), query.period)
-      if not wanted.is_empty() { visit(sensor, combiner.add(block.period.first, wanted)) }
-    }
-
-    visit(sensor, combiner.finish())
+  // Each sensor that was located is scanned, with all of its blocks and the snapshot's deletions.
+  claim before locate(files, asked) { asked == query and identical(files, snapshot.files) }
+  claim before scan_sensor(scanned, sensor, blocks, period, _) {
+    identical(scanned, snapshot)
+      and period == query.period
+      and any locate(_, _) returned locations {
+        locations.get(sensor) is some(found) and found == blocks
+      }
   }
+
+  claim if succeeds {
+    any locate(_, _) returned locations {
+      every name, _ in locations { scan_sensor(sensor: name) returned _ }
+    }
+  }
+
+  locations = locate(snapshot.files, query)
+  sensors = locations.keys().sorted()
+  for done, sensor in sensors {
+    invariant every i in 0..done { scan_sensor(sensor: sensors[i]) returned _ }
+
+    blocks = locations.get(sensor) else panic("it's one of the keys")
+    scan_sensor(snapshot, sensor, blocks, query.period, visit)
+  }
+
+  prove every name, _ in locations { sensors.has(name) }
+  prove every name, _ in locations { scan_sensor(sensor: name) returned _ }
+}
+
+spec fn readings_read() -> [Reading] { read_block.calls.flat_map(call => call.result else []) }
+spec fn readings_shown() -> [Reading] { show.calls.flat_map(call => call.result else []) }
+
+fn scan_sensor<E>(
+  snapshot: Snapshot,
+  sensor: Str,
+  blocks: [Location],
+  period: Period,
+  visit: fn(Str, [Reading]) fails E,
+) {
+  // What's shown is the answer for the period, from what was read.
+  claim if succeeds {
+    stored = readings_read().filter(reading => period.has(reading.time))
+    is_answer(readings_shown(), stored, sensor, snapshot.deletions)
+  }
+
+  claim before show(name, _, _) { name == sensor }
+
+  // Every block is read, from its own file, and nothing else is.
+  claim if succeeds {
+    every location in blocks { was_read(location, snapshot.files) }
+  }
+
+  claim before read_block(file, block) {
+    any location in blocks { is_at(location, snapshot.files, file.name, block) }
+  }
+
+  var combiner = Combiner.new(sensor, snapshot.deletions)
+  in_order = blocks.sorted_by(location => location.block.period.first)
+  for done, location in in_order {
+    invariant every i in 0..done { was_read(in_order[i], snapshot.files) }
+    invariant combiner.sensor == sensor and combiner.deletions == snapshot.deletions
+    invariant combiner.given == readings_read().filter(reading => period.has(reading.time))
+    invariant combiner.returned == readings_shown()
+
+    wanted = inside(read_block(snapshot.files[location.file].file, location.block), period)
+    if wanted.is_empty() { continue }
+    spec earlier = readings_shown()
+    final = show(sensor, combiner.add(location.block.period.first, wanted), visit)
+    prove readings_shown() == earlier + final
+  }
+
+  prove every location in blocks { in_order.has(location) }
+  spec before = readings_shown()
+  rest = show(sensor, combiner.finish(), visit)
+  prove readings_shown() == before + rest
+}
+
+spec fn was_read(location: Location, files: [Held]) -> Bool {
+  any read_block(file, block) returned _ { is_at(location, files, file.name, block) }
+}
+
+spec fn is_at(location: Location, files: [Held], file_name: Str, block: Block) -> Bool {
+  location.file < files.size
+    and files[location.file].file.name == file_name
+    and location.block == block
+}
+
+// `visit` is only called here. The readings are returned so that claims can speak of them.
+fn show<E>(
+  sensor: Str,
+  take readings: List<Reading>,
+  visit: fn(Str, [Reading]) fails E,
+) -> List<Reading> {
+  claim if succeeds { result == old readings }
+
+  visit(sensor, readings)
+  readings
 }
 
 // Finds each sensor's blocks that the query needs.
-fn locate(snapshot: Snapshot, query: Query) -> Map<Text, List<Location>> {
-  var locations = Map<Text, List<Location>>()
-  for position, held in snapshot.files {
-    for (sensor, block) in list_blocks(held.file, held.entry.readings, held.entry.period) {
-      if (query.sensor is none or query.sensor == sensor) and block.period.overlaps(query.period) {
-        locations.get_or_insert(sensor, []).push(Location { file: position, block })
+fn locate(files: [Held], query: Query) -> Locations {
+  claim if succeeds {
+    every position in 0..files.size { was_located(result, files, position, query) }
+  }
+
+  var locations = Locations()
+  for position, held in files {
+    invariant every earlier in 0..position { was_located(locations, files, earlier, query) }
+    invariant every sensor: Text {
+      every location: Location {
+        if is_located(locations, sensor, location) { location.file < position }
       }
     }
+
+    blocks = list_blocks(held.file, held.entry.readings, held.entry.period)
+    add_locations(edit locations, position, blocks, query)
   }
 
   locations
 }
 
+// The file's index was read, and its locations are just those of its blocks that are needed.
+spec fn was_located(locations: Locations, files: [Held], position: Int, query: Query) -> Bool {
+  any list_blocks(file, _, _) returned blocks {
+    files.get(position)?.file.name == file.name and has_just(locations, position, blocks, query)
+  }
+}
+
+spec fn has_just(
+  locations: Locations,
+  position: Int,
+  blocks: [(Text, Block)],
+  query: Query,
+) -> Bool {
+  every sensor: Text {
+    every location: Location {
+      if location.file == position {
+        is_located(locations, sensor, location)
+          == (blocks.has((sensor, location.block)) and is_needed(sensor, location.block, query))
+      }
+    }
+  }
+}
+
+spec fn is_located(locations: Locations, sensor: Str, location: Location) -> Bool {
+  locations.get(sensor) is some(found) and found.has(location)
+}
+
+spec fn is_needed(sensor: Str, block: Block, query: Query) -> Bool {
+  (query.sensor is none or query.sensor == sensor)
+    and max(block.period.first, query.period.first) <= min(block.period.last, query.period.last)
+}
+
+fn add_locations(edit locations: Locations, file: Size, blocks: [(Text, Block)], query: Query) {
+  claim every sensor: Text {
+    every location: Location {
+      is_located(locations, sensor, location)
+        == (is_located(old locations, sensor, location)
+          or (location.file == file
+            and blocks.has((sensor, location.block))
+            and is_needed(sensor, location.block, query)))
+    }
+  }
+
+  for (sensor, block) in blocks {
+    if (query.sensor is none or query.sensor == sensor) and block.period.overlaps(query.period) {
+      locations.get_or_insert(sensor, []).push(Location { file, block })
+    }
+  }
+}
+
 fn inside(take readings: List<Reading>, period: Period) -> List<Reading> {
   claim if is_ordered(old readings) { is_ordered(result) }
+  claim result == (old readings).filter(reading => period.has(reading.time))
 
   readings.retain(reading => period.has(reading.time))
   readings
