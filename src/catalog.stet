@@ -39,6 +39,18 @@ pub fn Catalog.empty() -> Catalog {
   Catalog { last_batch: 0, next_file: 1, files: [], deletions: [] }
 }
 
+// Returns the files that a search of the period has to read.
+pub fn Catalog.files_in(self, period: Period) -> List<Entry> {
+  claim every file in result { @files.has(file) }
+  claim every file in @files {
+    every at: Time {
+      if file.period.has(at) and period.has(at) { result.has(file) }
+    }
+  }
+
+  @files.filter(file => file.period.overlaps(period))
+}
+
 pub type Change =
   | saved(batch: BatchNumber, file: Entry?, deletions: List<Deletion>)
   | merged(inputs: List<FileNumber>, output: Entry?)

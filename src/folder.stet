@@ -172,25 +172,50 @@ pub data Snapshot { files: List<Held>, deletions: List<Deletion> }
 
 // Holds the current files that have readings in the period.
 pub fn Folder.snapshot(self, period: Period) -> Snapshot {
-  var held = Map<FileNumber, Held>(), gone = Set<FileNumber>()
+  // The files and the deletions come from the same list.
+  claim if succeeds {
+    last Folder.read_list returned list
+      and result.files.map(file => file.entry) == list.files_in(period)
+      and result.deletions == list.deletions
+  }
+
+  var held = Map<Entry, Held>(), gone = Set<FileNumber>()
   loop {
+    invariant every entry, file in held { file.entry == entry }
+
     list = @read_list()
-    wanted = list.files.filter(entry => entry.period.overlaps(period))
+    wanted = list.files_in(period)
 
     // A file is removed only after a list without it is published. So if one is gone, there's a
     // newer list, and the files that both lists have needn't be opened again.
     for entry in reverse wanted {
+      invariant every key, file in held { file.entry == key }
+
       number = entry.number
       if gone.has(number) { fail Trouble.missing_file(@shown_path(number)) }
-      if held.has(number) { continue }
-      if @try_hold(entry) is some(file) { held[number] = file } else { gone.add(number) }
+      if held.has(entry) { continue }
+      if @try_hold(entry) is some(file) { held[entry] = file } else { gone.add(number) }
     }
 
-    if wanted.all(entry => held.has(entry.number)) {
-      files = wanted.map(entry => held.swap_remove(entry.number) else panic("it's held"))
-      return Snapshot { files, deletions: list.deletions }
+    if wanted.all(entry => held.has(entry)) {
+      return Snapshot { files: take_each(held, wanted), deletions: list.deletions }
     }
   }
+}
+
+fn take_each(take held: Map<Entry, Held>, entries: [Entry]) -> List<Held> {
+  proved require every entry, file in held { file.entry == entry }
+  claim result.map(file => file.entry) == entries
+
+  var files = List<Held>()
+  for done, entry in entries {
+    invariant every key, file in held { file.entry == key }
+    invariant files.map(file => file.entry) == entries[..done]
+
+    files.push(held.swap_remove(entry) else panic("it's held"))
+  }
+
+  files
 }
 
 // Returns false, and does nothing, if a reader holds the file. The lock is kept until the file is

@@ -10,13 +10,15 @@ import ./catalog { Catalog }
 
 const checksum_start = `{"checksum":"`
 
-pub type Flaw = wrong_checksum | bad_json(json.Error)
+pub type Flaw = wrong_checksum | bad_json(json.Error) | listed_twice | unsaved_batch
 
 Flaw is Shown {
   fn text(self) -> LogLine {
     match self {
       :wrong_checksum => "it doesn't match its checksum"
       :bad_json(reason) => "{reason}"
+      :listed_twice => "a file is listed twice"
+      :unsaved_batch => "a file or a deletion names a batch that's after last_batch"
     }
   }
 }
@@ -38,5 +40,16 @@ pub fn decode(contents: [u8]) -> Catalog {
 fn heading(members: [u8]) -> Text { "{checksum_start}{crc.crc32c(0, members).hex(8)}\"," }
 
 fn decode_json(contents: [u8]) -> Catalog {
-  json.decode_saved<Catalog>(contents) catch reason { fail Flaw.bad_json(reason) }
+  list = json.decode_saved<Catalog>(contents) catch reason { fail Flaw.bad_json(reason) }
+
+  // These catch slips in a list that was edited by hand.
+  if Set.of(list.files.map(file => file.number)).size < list.files.size { fail Flaw.listed_twice }
+
+  // A file that's marked as clean through a batch to come would escape that batch's deletions.
+  if list.files.any(file => file.clean_through > list.last_batch)
+      or list.deletions.any(deletion => deletion.batch > list.last_batch) {
+    fail Flaw.unsaved_batch
+  }
+
+  list
 }

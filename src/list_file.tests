@@ -16,7 +16,17 @@ fn sample() -> Catalog {
   }
 }
 
-test "a list reads back" (list: Catalog) { expect decode(encode(list)) == list }
+test "a list reads back, unless it contradicts itself" (list: Catalog) {
+  numbers = list.files.map(file => file.number)
+  batches = list.files.map(file => file.clean_through) + list.deletions.map(each => each.batch)
+  if numbers.any(number => numbers.count(other => other == number) > 1) {
+    expect decode(encode(list)) fails :listed_twice
+  } else if batches.any(batch => batch > list.last_batch) {
+    expect decode(encode(list)) fails :unsaved_batch
+  } else {
+    expect decode(encode(list)) == list
+  }
+}
 
 test "a list is saved as JSON with a checksum, and is read with or without one" {
   expect encode(sample()) == `{"checksum":"4ee2f487",` + members + "\n"

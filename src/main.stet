@@ -89,6 +89,13 @@ const finished_with_problems: u8 = 1
 const could_not_finish: u8 = 3
 
 fn print_readings(folder: Folder, query: Query) {
+  claim before scanning.scan(scanned, asked, _) {
+    asked == query
+      and any Folder.snapshot(_, period) returned held {
+        period == query.period and identical(held, scanned)
+      }
+  }
+
   snapshot = folder.snapshot(query.period)
   io.with_stdout(add => scanning.scan(snapshot, query, (sensor, readings) => {
     for reading in readings {

@@ -495,3 +495,21 @@ test "saves leave room to rewrite a file that's larger than --file-size" {
       == CommandResult { stdout: "ready 3\nsaved 5\nsaved 6\n" }
   })
 }
+
+test "a slip in a list that's edited by hand is refused, by a search too" {
+  with_tool(() => {
+    _ = work(small_batches(1, 2))
+    (from, to, reason) = each(
+      (`"number":2`, `"number":1`, "a file is listed twice"),
+      (
+        `"clean_through":2`,
+        `"clean_through":20`,
+        "a file or a deletion names a batch that's after last_batch",
+      ),
+    )
+
+    edit_list(from, to)
+    expect run_command(each("search d", "work d"))
+      == failure(`"d/files.json": the file list is damaged: ` + reason)
+  })
+}
