@@ -5,13 +5,26 @@
 //     delete el.bearing 2027-01-02T00:00:00Z 2027-01-03T00:00:00Z
 //     end
 import ./periods { Period, Time, parse_time }
-import ./readings { BatchNumber, Deletion, Reading }
+import ./readings { BatchNumber, Deletion, Reading, is_ordered }
 
 // A sensor's readings, in order of time and with no time twice. There's at least one.
 pub data Series { sensor: Text, readings: List<Reading> }
 
 // The series are in order of name. The deletions have already been applied to them.
-pub data Batch { number: BatchNumber, series: List<Series>, deletions: List<Deletion> }
+pub type Batch {
+  pub readonly number: BatchNumber,
+  pub readonly series: List<Series>,
+  pub readonly deletions: List<Deletion>,
+}
+  claim every each in @series { is_ordered(each.readings) }
+  claim every j in 0..@series.size {
+    every i in 0..j { @series[i].sensor != @series[j].sensor }
+  }
+  // All that's in a batch has its number, which is how a deletion tells what came before it.
+  claim every each in @series {
+    every reading in each.readings { reading.batch == @number }
+  }
+  claim every deletion in @deletions { deletion.batch == @number }
 
 pub table Problem | message: Str {
   not_utf8        | "the line isn't UTF-8"
@@ -30,6 +43,11 @@ pub data Mistake { line_number: Int, problem: Problem }
 pub type Arrival = whole(Batch) | malformed(number: BatchNumber?, Mistake)
 
 type Draft { number: BatchNumber, by_sensor: Map<Text, List<Reading>>, deletions: List<Deletion> }
+  claim every _, readings in @by_sensor {
+    every reading in readings { reading.batch == @number }
+  }
+  claim every deletion in @deletions { deletion.batch == @number }
+
 type State = between | drafting(Draft) | skipping(number: BatchNumber?, Mistake)
 
 pub type Parser { state: State = :between, line_number: Int = 0 }
@@ -121,6 +139,9 @@ fn Draft.add(edit self, words: [Str]) {
 
 // A saved deletion only hides earlier batches, so this batch's earlier lines are removed here.
 fn Draft.delete(edit self, take deletion: Deletion) {
+  proved require deletion.batch == @number
+  claim @deletions == old @deletions + [old deletion]
+
   for sensor, edit readings in @by_sensor {
     if deletion.applies_to(sensor) {
       readings.retain(reading => not deletion.period.has(reading.time))
@@ -134,16 +155,34 @@ fn Draft.into_batch(take self) -> Batch {
   var series = List<Series>()
   for sensor, edit readings in @by_sensor {
     if readings.is_empty() { continue }
-
-    // The sort is stable, so this keeps the last line for each time.
-    readings.reverse()
-    readings.sort_by_int(reading => reading.time)
-    readings.dedup_by(reading => reading.time)
-    series.push(Series { sensor, readings: replace(edit readings, []) })
+    series.push(Series { sensor, readings: last_for_each_time(replace(edit readings, [])) })
   }
 
   series.sort_by(each => each.sensor[..])
   Batch { number: @number, series, deletions: @deletions }
+}
+
+fn last_for_each_time(take readings: List<Reading>) -> List<Reading> {
+  claim is_ordered(result)
+  claim every reading in result { (old readings).has(reading) }
+  claim every reading in old readings {
+    any kept in result { kept.time == reading.time }
+  }
+
+  // The sort is stable, so this keeps the last line for each time.
+  readings.reverse()
+  readings.sort_by_int(reading => reading.time)
+  proof dedup_keeps_each_time(readings)
+  readings.dedup_by(reading => reading.time)
+  readings
+}
+
+proof fn dedup_keeps_each_time(readings: [Reading]) {
+  claim every reading in readings {
+    any kept in readings.deduped_by(each => each.time) { kept.time == reading.time }
+  }
+
+  if readings.size > 0 { dedup_keeps_each_time(readings[..readings.size - 1]) }
 }
 
 fn read_time(text: Str) -> Time { parse_time(text) else fail Problem.bad_time }
