@@ -7,7 +7,7 @@ import ./folder { Folder }
 import ./ledger { Admission, Ledger, changed }
 import ./publishing { publish }
 import ./readings { BatchNumber }
-import ./sorted_file { Encoder, Summary }
+import ./sorted_file { Encoder, Summary, spans }
 
 const reminder_interval = 1m
 
@@ -71,6 +71,17 @@ fn save(folder: Folder, batch: Batch) {
     }
   }
 
+  // The file is listed with a period that has all of its readings, and as clean through this batch.
+  claim before publish(_, change) {
+    change is :saved(number, file, deletions)
+      and number == batch.number
+      and deletions == batch.deletions
+      and (if file is some(entry) { entry.clean_through == batch.number })
+      and every series in batch.series {
+        every reading in series.readings { file is some(entry) and entry.period.has(reading.time) }
+      }
+  }
+
   (contents, summary) = encode(batch)
   var entry: Entry? = none
   if summary is some(Summary { bytes, readings, period }) {
@@ -105,8 +116,17 @@ fn wait_for_admission(bytes: Size) -> FileNumber {
 }
 
 fn encode(batch: Batch) -> (List<u8>, Summary?) {
+  claim every series in batch.series { spans(result.1, series.readings) }
+
   var encoder = Encoder.new(), contents = List<u8>()
-  for series in batch.series { encoder.add(series.sensor, series.readings, edit contents) }
+  for done, series in batch.series {
+    invariant every i in 0..done {
+      every reading in batch.series[i].readings { encoder.given.has(reading) }
+    }
+
+    encoder.add(series.sensor, series.readings, edit contents)
+  }
+
   summary = encoder.finish(edit contents)
   (contents, summary)
 }

@@ -18,6 +18,12 @@ pub data Merge {
   clean_through: BatchNumber,
 }
 
+pub spec fn Merge.is_from(self, list: Catalog) -> Bool {
+  @deletions == list.deletions
+    and @clean_through == list.last_batch
+    and every file in @inputs { list.files.has(file) }
+}
+
 pub type Admission = admitted(FileNumber) | not_yet | no_room
 
 pub data OverAllowance { stored: Size }
@@ -172,9 +178,8 @@ fn State.start_merge(edit self, lane: Lane) -> Merge? {
   }
 
   claim if result is some(merge) {
-    every file in merge.inputs {
-      @list.files.has(file) and not (old @merging).any(busy => busy.number == file.number)
-    }
+    merge.is_from(@list)
+      and every file in merge.inputs { not (old @merging).any(busy => busy.number == file.number) }
   }
 
   if @is_finished { return none }

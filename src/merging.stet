@@ -4,7 +4,7 @@ import tasks
 import ./catalog { Entry, FileNumber }
 import ./folder { Folder, Snapshot, file_name }
 import ./ledger { Ledger, Merge, changed }
-import ./periods { Period }
+import ./periods { Period, Time }
 import ./planner { Lane }
 import ./publishing { publish }
 import ./scanning { Query, scan }
@@ -12,6 +12,16 @@ import ./sorted_file { Damaged, Encoder, Summary }
 
 // Runs one merge after another, until the worker is finished.
 pub fn run_lane(folder: Folder, lane: Lane) {
+  // What's published is the output of a merge that the ledger began, in place of just its inputs.
+  claim before publish(_, change) {
+    last write_output(_, merge) returned output
+      and change is :merged(numbers, listed)
+      and listed == output
+      and numbers == merge.inputs.map(file => file.number)
+  }
+
+  claim before write_output(_, merge) { Ledger.start_merge returned some(merge) }
+
   loop {
     var next: Merge? = none
     _ = changed.wait_until(() => {
@@ -35,6 +45,17 @@ data Unreadable { number: FileNumber }
 
 // Returns none if all of the inputs' readings were deleted.
 fn write_output(folder: Folder, merge: Merge) -> Entry? {
+  // The file is marked by the list that the merge began from, whatever has been deleted since.
+  claim if succeeds and result is some(entry) {
+    entry.number == merge.output and entry.clean_through == merge.clean_through
+  }
+
+  claim if succeeds {
+    any save_merged(_, saved) returned summary {
+      saved == merge and summary?.period == result?.period and summary?.bytes == result?.bytes
+    }
+  }
+
   summary = save_merged(folder, merge) catch e {
     bad_path = match e {
       Damaged { file } => file
@@ -51,23 +72,57 @@ fn write_output(folder: Folder, merge: Merge) -> Entry? {
 }
 
 fn save_merged(folder: Folder, merge: Merge) -> Summary? {
+  // All of the inputs are read, with the merge's deletions.
+  claim before encode_merged(snapshot, _) {
+    snapshot.files.map(held => held.entry) == merge.inputs and snapshot.deletions == merge.deletions
+  }
+
+  // The file is durable before it's listed, and it's left out only if it would be empty.
+  claim if succeeds {
+    if result is some(summary) {
+      encode_merged returned summary and Folder.save_file(number: merge.output) returned _
+    } else {
+      encode_merged failed NothingLeft(_)
+    }
+  }
+
   files = merge.inputs.map(input => folder.hold(input))
   snapshot = Snapshot { files, deletions: merge.deletions }
-  everything = Query { sensor: none, period: Period.all_time() }
   var summary: Summary? = none
-  folder.save_file(merge.output, add => {
-    var encoder = Encoder.new(), encoded = List<u8>()
-    scan(snapshot, everything, (sensor, readings) => {
-      encoder.add(sensor, readings, edit encoded)
-      add(encoded)
-      encoded.clear()
-      _ = tasks.yield_now()
-      if tasks.cancel_reason() is some(reason) { fail reason }
-    })
+  folder.save_file(
+    merge.output,
+    add => summary = encode_merged(snapshot, add),
+  ) catch NothingLeft(_) {
+    return none
+  }
 
-    summary = encoder.finish(edit encoded) else fail NothingLeft {}
+  summary
+}
+
+// Passes the bytes of the merged file to `add`.
+fn encode_merged(snapshot: Snapshot, add: fn([u8]) fails io.Error | tasks.CancelReason) -> Summary {
+  claim before scan(scanned, query, _) {
+    identical(scanned, snapshot)
+      and query.sensor is none
+      and every at: Time { query.period.has(at) }
+  }
+
+  // There's one encoder, so its summary spans all that was written.
+  claim Encoder.new.calls.size <= 1
+  claim before Encoder.add(_, _, _, _) { not Encoder.finish called }
+  claim if succeeds { Encoder.finish returned some(result) }
+  claim if fails NothingLeft(_) { Encoder.finish returned none }
+
+  var encoder = Encoder.new(), encoded = List<u8>()
+  scan(snapshot, Query { sensor: none, period: Period.all_time() }, (sensor, readings) => {
+    encoder.add(sensor, readings, edit encoded)
     add(encoded)
-  }) catch NothingLeft(_) {}
+    encoded.clear()
+    _ = tasks.yield_now()
+    if tasks.cancel_reason() is some(reason) { fail reason }
+  })
 
+  summary = encoder.finish(edit encoded) else fail NothingLeft {}
+  add(encoded)
   summary
 }

@@ -25,6 +25,11 @@ pub data Block { offset: Size, count: u16, period: Period, checksum: u32 }
 // What a finished file holds.
 pub data Summary { bytes: Size, readings: Size, period: Period }
 
+// The summary's period has all of these readings. So if there's no summary, there are none.
+pub spec fn spans(summary: Summary?, readings: [Reading]) -> Bool {
+  every reading in readings { summary is some(file) and file.period.has(reading.time) }
+}
+
 pub data Damaged { file: Text }
 
 Damaged is Shown {
@@ -37,25 +42,40 @@ pub type Encoder {
   index: List<u8> = [],
   readings: Size = 0,
   period: Period? = none,
+  pub readonly given: ProofOnly<List<Reading>> = proof_only([]),
 }
+  claim every reading in @given {
+    @unfilled.has(reading) or (@period is some(period) and period.has(reading.time))
+  }
 
-pub fn Encoder.new() -> Encoder { Encoder {} }
+pub fn Encoder.new() -> Encoder {
+  claim result.given == []
+
+  Encoder {}
+}
 
 // Takes readings in the file's order, and adds the blocks that they complete to `out`.
 pub fn Encoder.add(edit self, sensor: Str, readings: [Reading], edit out: List<u8>) {
+  claim @given == old @given + readings
+
   if sensor != @sensor {
     @end_block(edit out)
     @sensor = sensor
   }
 
-  for reading in readings {
+  for done, reading in readings {
+    invariant @given == old @given + readings[..done]
+
     @unfilled.push(reading)
+    @given = proof_only(@given + [reading])
     if @unfilled.size == block_readings { @end_block(edit out) }
   }
 }
 
 // Adds the rest of the file to `out`. Returns none if it has no readings, and so isn't needed.
 pub fn Encoder.finish(edit self, edit out: List<u8>) -> Summary? {
+  claim spans(result, old @given)
+
   @end_block(edit out)
   period = try @period
   out.extend(@index)
@@ -67,15 +87,20 @@ pub fn Encoder.finish(edit self, edit out: List<u8>) -> Summary? {
 }
 
 fn Encoder.end_block(edit self, edit out: List<u8>) {
+  claim @unfilled == [] and @given == old @given
+
   if @unfilled.is_empty() { return }
   start = out.size
-  for reading in @unfilled {
+  var period = Period { first: @unfilled[0].time, last: @unfilled[0].time }
+  for done, reading in @unfilled {
+    invariant every i in 0..done { period.has(@unfilled[i].time) }
+
+    period = period.joined(Period { first: reading.time, last: reading.time })
     out.put_le64(u64.wrap(reading.time))
     out.put_le64(u64(reading.batch))
     out.put_le64(reading.value)
   }
 
-  period = Period { first: @unfilled[0].time, last: @unfilled[@unfilled.size - 1].time }
   @index.put_le64(u64(@sensor.size))
   @index.extend(@sensor)
   @index.put_le16(u16(@unfilled.size))
