@@ -141,6 +141,11 @@ fn Draft.add(edit self, words: [Str]) {
 fn Draft.delete(edit self, take deletion: Deletion) {
   proved require deletion.batch == @number
   claim @deletions == old @deletions + [old deletion]
+  claim every sensor, readings in @by_sensor {
+    every reading in readings {
+      not ((old deletion).applies_to(sensor) and (old deletion).period.has(reading.time))
+    }
+  }
 
   for sensor, edit readings in @by_sensor {
     if deletion.applies_to(sensor) {

@@ -10,7 +10,10 @@ import ./batches { is_sensor_name }
 import ./easing { BacklogLimit }
 import ./folder { Folder, file_name }
 import ./intake
+import ./ledger { Ledger }
+import ./merging
 import ./periods { Period, Time, format_time, parse_time }
+import ./publishing
 import ./scanning { Query }
 import ./sweeping
 import ./throttle { BytesPerSecond }
@@ -21,6 +24,11 @@ import ./worker
 claim never uses intake.acknowledge except [intake.answer]
 
 claim never uses Folder.remove_unless_held except [sweeping.run]
+
+// The list only changes by `publish`, so the steps in history.stet are all that there are.
+claim never uses Folder.publish except [publishing.publish, Folder.recover]
+claim never uses Ledger.record except [publishing.publish]
+claim never uses publishing.publish except [intake.save, merging.run_lane]
 
 claim never uses files except [
   files.read,

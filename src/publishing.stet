@@ -17,6 +17,13 @@ pub fn publish(folder: Folder, change: Change) {
     }
   }
 
+  // The disk and the ledger both get the current list with just this change.
+  claim before Folder.publish(_, list) {
+    last Ledger.current_list returned current and list == current.after(change)
+  }
+
+  claim before Ledger.record(recorded) { recorded == change }
+
   // Replaced files are only handed to the sweeper once a list without them is durable.
   claim before Ledger.record(_) {
     last Folder.publish(_, list) returned _
