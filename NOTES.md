@@ -29,7 +29,7 @@
 - A sensor's name is one word, with no `*` or control character.
 - Times are RFC 3339 with a zone, to the microsecond, and are printed in UTC. A leap second counts
   as the second after it.
-- Values are finite 64-bit floats, so `41.50` is printed as `41.5`.
+- Values are finite 64-bit floats, so `41.50` is printed as `41.5`, and `-0` as `0`.
 - A search sees one list from start to finish. That may include a batch that's about to be
   acknowledged, which a power cut could still undo.
 - A search that needs a damaged or missing file fails, perhaps after printing some readings. It

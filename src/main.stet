@@ -30,6 +30,9 @@ claim never uses Folder.publish except [publishing.publish, Folder.recover]
 claim never uses Ledger.record except [publishing.publish]
 claim never uses publishing.publish except [intake.save, merging.run_lane]
 
+// So nothing is written without waiting its turn.
+claim never uses io.save_with except [folder.save_paced]
+
 claim never uses files except [
   files.read,
   io.save_with,

@@ -513,3 +513,37 @@ test "a slip in a list that's edited by hand is refused, by a search too" {
       == failure(`"d/files.json": the file list is damaged: ` + reason)
   })
 }
+
+test "a wrong file with the right count and period is told by its size" {
+  with_tool(() => {
+    _ = work(batch(1, reading("az", 1, 1)) + batch(2, reading("dome", 1, 2)), "--file-size 1")
+    write_file(
+      "d/00000002.readings",
+      read_file_bytes("d/00000001.readings") else panic("it's there"),
+    )
+    expect run_command("search d") == failure(`"d/00000002.readings": the file is damaged`)
+  })
+}
+
+test "a file that's kept for a reader still counts after a restart" {
+  with_tool(() => {
+    _ = work(large_batch(1, 0, 100))
+    holding("00000001.readings", () => {
+      _ = work(batch(2, delete("az", 0, 100)))
+      worker = start_command("work d --space 6000")
+      worker.type_text(large_batch(3, 100, 100))
+      expect consistently(30s, () => not worker.stdout().contains("saved"))
+    })
+
+    expect becomes_true(2s, () => listed_files().size == 1)
+  })
+}
+
+test "a value comes through a merge unrounded" (value: F64) {
+  if not value.is_finite() { return }
+  with_tool(() => {
+    _ = work(batch(1, "reading el {at(0)} {value}\n") + small_batches(2, 4))
+    expect listed_files().size == 1
+    expect search("--sensor el").trim().cut_last(' ').1?.to_float() == value
+  })
+}

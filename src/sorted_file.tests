@@ -71,3 +71,16 @@ test "a file has to have the count and the period that it's listed with" {
   )
   expect decode(encode(run_of("az", [2, 3, 5])), listed) fails Damaged { .. }
 }
+
+// A merge passes readings on in pieces of any size, and has only booked room for full blocks.
+test "a file is the same, whatever pieces its readings come in" {
+  contents = run_of("az", count_up(0, block_readings + 700))
+  readings = contents.map(((_, reading)) => reading)
+  var encoder = Encoder.new(), out = List<u8>()
+  for piece in readings.chunks(each(7, 600, block_readings, block_readings + 1)) {
+    encoder.add("az", piece, edit out)
+    encoder.add("az", [], edit out)
+  }
+
+  expect encoder.finish(edit out)?.bytes == out.size and out == encode(contents)
+}

@@ -12,7 +12,7 @@ BATCHES = 100
 SECONDS_PER_BATCH = 3000
 MARKER = f"last-batch.{BATCHES}"
 
-rng = random.Random(1)
+rng, period_rng = random.Random(1), random.Random(2)
 model = {sensor: {} for sensor in SENSORS}
 stamps = [
     time.strftime("%Y-%m-%dT%H:%M:%S.000Z", time.gmtime(1_700_000_000 + second))
@@ -39,12 +39,23 @@ def make_batch(number):
     return "\n".join(lines) + "\nend\n"
 
 
-def expected():
+def expected(sensors=SENSORS, first=0, until=len(stamps)):
     return "".join(
         f"{sensor} {stamps[second]} {value}\n"
-        for sensor in SENSORS
+        for sensor in sensors
         for second, value in sorted(model[sensor].items())
+        if first <= second < until
     )
+
+
+def check_a_period(last_batch):
+    """Searches a period that may begin and end anywhere in a block or a file."""
+    first = period_rng.randrange(last_batch * SECONDS_PER_BATCH)
+    until = first + period_rng.choice([1, 50, 3000, 9000])
+    sensor = period_rng.choice(SENSORS)
+    period = ["--from", stamps[first], "--until", stamps[until]]
+    assert output("search", "data", *period) == expected(SENSORS, first, until)
+    assert output("search", "data", "--sensor", sensor, *period) == expected([sensor], first, until)
 
 
 def start(*arguments):
@@ -88,6 +99,8 @@ for number in range(1, BATCHES + 1):
         worker.kill()
         worker.wait()
         worker = start_worker(number)
+    if number % 3 == 0:
+        check_a_period(number)
     if number % 20 == 0:
         assert output("search", "data") == expected()
 
