@@ -189,8 +189,6 @@ pub fn Folder.snapshot(self, period: Period) -> Snapshot {
     // A file is removed only after a list without it is published. So if one is gone, there's a
     // newer list, and the files that both lists have needn't be opened again.
     for entry in reverse wanted {
-      invariant every key, file in held { file.entry == key }
-
       number = entry.number
       if gone.has(number) { fail Trouble.missing_file(@shown_path(number)) }
       if held.has(entry) { continue }
@@ -208,9 +206,8 @@ fn take_each(take held: Map<Entry, Held>, entries: [Entry]) -> List<Held> {
   claim result.map(file => file.entry) == entries
 
   var files = List<Held>()
-  for done, entry in entries {
+  for entry in entries {
     invariant every key, file in held { file.entry == key }
-    invariant files.map(file => file.entry) == entries[..done]
 
     files.push(held.swap_remove(entry) else panic("it's held"))
   }

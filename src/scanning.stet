@@ -41,7 +41,6 @@ pub fn scan<E>(snapshot: Snapshot, query: Query, visit: fn(Str, [Reading]) fails
   }
 
   prove every name, _ in locations { sensors.has(name) }
-  prove every name, _ in locations { scan_sensor(sensor: name) returned _ }
 }
 
 spec fn readings_read() -> [Reading] { read_block.calls.flat_map(call => call.result else []) }

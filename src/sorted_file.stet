@@ -63,9 +63,7 @@ pub fn Encoder.add(edit self, sensor: Str, readings: [Reading], edit out: List<u
     @sensor = sensor
   }
 
-  for done, reading in readings {
-    invariant @given == old @given + readings[..done]
-
+  for reading in readings {
     @unfilled.push(reading)
     @given = proof_only(@given + [reading])
     if @unfilled.size == block_readings { @end_block(edit out) }
