@@ -224,6 +224,10 @@ pub fn Folder.remove_unless_held(self, number: FileNumber) -> Bool {
       and not io.File.unlock called
   }
 
+  claim if succeeds and result {
+    io.remove returned _ or io.open_to_write failed io.Error { reason: :missing, .. }
+  }
+
   path = @data_path(number)
   file = io.open_to_write(
     path,

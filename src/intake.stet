@@ -64,6 +64,9 @@ data NoRoom {}
 
 // A batch of deletions has no file, so it's never held back or short of room.
 fn save(folder: Folder, batch: Batch) {
+  // Nothing is written until the ledger has let it in.
+  claim before Folder.save_file(_, number, _) { Ledger.start_save returned :admitted(number) }
+
   // A file is never listed before it's durable.
   claim before publish(_, change) {
     if change is :saved(_, some(entry), _) {

@@ -40,6 +40,7 @@ data Retired { number: FileNumber, bytes: Size, is_held: Bool = false }
 // A batch's file, from when it's admitted until it's listed.
 data Saving { number: FileNumber, bytes: Size }
 
+// allow(slow-guard): `record` checks the list in one pass, which costs less than saving it did.
 pub shared port Ledger = State {
   current_list,
   intake_pace,
@@ -82,6 +83,7 @@ pub type State {
   claim every file in @list.files { file.number < @next_file }
   claim every file in @retired { file.number < @next_file }
   claim every method { @space.allowance == old @space.allowance }
+  claim every method except [note_removed] { @space.stored >= old @space.stored }
 
 pub fn State.new(
   planner: Planner,
@@ -222,6 +224,11 @@ fn State.record(edit self, change: Change) {
   require @expects(change)
   claim @list == (old @list).after(change)
 
+  // Other merges keep their inputs.
+  claim every file in old @merging {
+    @merging.has(file) != (change is :merged(numbers, _) and numbers.has(file.number))
+  }
+
   match change {
     :saved(_, file, _) => {
       @space.finish_save(file?.bytes else 0)
@@ -274,6 +281,10 @@ fn State.note_held(edit self, number: FileNumber) {
 }
 
 fn State.note_removed(edit self, number: FileNumber) {
+  claim any file in old @retired {
+    file.number == number and @space.stored == old @space.stored - file.bytes
+  }
+
   position = @retired.find_where(file => file.number == number) else panic("it was retired")
   @space.release(@retired.remove(position).bytes)
   changed.wake_all()

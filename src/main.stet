@@ -25,6 +25,9 @@ claim never uses intake.acknowledge except [intake.answer]
 
 claim never uses Folder.remove_unless_held except [sweeping.run]
 
+// Both of these refuse a list that's out of date.
+claim never uses Folder.read_any_list except [Folder.read_list, Folder.recover]
+
 // The list only changes by `publish`, so the steps in history.stet are all that there are.
 claim never uses Folder.publish except [publishing.publish, Folder.recover]
 claim never uses Ledger.record except [publishing.publish]

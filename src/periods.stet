@@ -49,7 +49,9 @@ pub fn Period.overlaps(self, other: Period) -> Bool {
   @first <= other.last and other.first <= @last
 }
 
-pub fn Period.covers(self, other: Period) -> Bool { @first <= other.first and other.last <= @last }
+pub spec fn Period.covers(self, other: Period) -> Bool {
+  @first <= other.first and other.last <= @last
+}
 
 // Returns the shortest period that covers both.
 pub fn Period.joined(self, other: Period) -> Period {
