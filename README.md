@@ -58,9 +58,9 @@ files.json begins with a checksum. To edit it by hand, stop the worker and take 
 member out too. The next worker puts a new one in.
 
 The empty file FOLDER/last-batch.N says that batch N was saved, and every command refuses a list
-that ends before that. If an old copy of files.json is all that you have, remove last-batch.N. The
-worker then **removes the files that the old list doesn't name**, and you send the later batches
-again.
+that ends before that. To go back to an old copy of files.json, make sure that the files that it
+names are there, and remove last-batch.N. The worker then **removes the files that the old list
+doesn't name**, and you send the later batches again.
 
 The exit code is 0 if all went well, 1 if the worker refused a batch or met a damaged file, 2 for a
 wrong command line, and 3 if the command couldn't finish.
@@ -78,26 +78,54 @@ in 33 s, mostly spent waiting for the disk, with under 15 MB of memory. A search
 
 ## What's proved
 
-- **Merging doesn't change a search.** The code that combines a sensor's blocks, for searches and
-  merges alike, returns just the newest undeleted reading for each time. Putting that result in
-  place of its inputs leaves every search's answer the same, even if more is deleted meanwhile.
-  That assumes that a batch has one value for each sensor and time, which is only tested. So are
-  finding the blocks, cutting them to a search's period, and writing and reading them.
-- **Deleted readings don't come back.** That code never returns a deleted reading or a value that
-  was corrected. The list keeps a deletion until each listed file in its period is marked as written
-  or rewritten since. That files are marked correctly is only tested.
+- **Merging doesn't change a search, and deleted readings don't come back.** src/history.stet
+  follows a folder through any series of saves and merges, including deletions that arrive during a
+  merge and those that the list has forgotten. Reading just the files of a period, with just the
+  listed deletions, gives the newest undeleted reading for each time, of all that was ever saved.
+  That's a proof about steps on the real list, starting from an empty folder. What it needs of the
+  worker is in the next three points. They're proved one function at a time, and no single proof
+  joins them to it.
+- **A file is listed truthfully.** Its period has every reading that its encoder was given. It's
+  marked as clean through its own batch, or through the last batch of the list whose deletions its
+  merge applied. A merge scans all of its inputs, and replaces just those. That it hands the encoder
+  what it scanned, and that a file's bytes read back as what was encoded, are only tested.
+- **A search or a merge reads the right readings.** A search takes its files and its deletions from
+  one list, and has every file of its period. A scan reads just the blocks that the files' indexes
+  give for its sensor and period, cuts them to the period, and comes up with the newest undeleted
+  reading for each time, in order. Printing those, and the order of the sensors, are only tested.
+- **A batch has one value for each sensor and time,** and all that's in it carries its number. A
+  `delete` leaves none of the batch's earlier lines in its period. Reading the lines, and that it's
+  the last of them that wins, are only tested.
 - **`saved N` comes after the save.** It's printed only after a list that has batch N is durably
-  saved, and a batch's file is durably saved before it's listed. That the file holds the batch's
-  readings is only tested.
-- **A data file is removed only after the worker has got an exclusive lock,** and a merge's inputs
-  are given up only after a list without them is saved. That it's the right file's lock, and that
-  searches hold their files, is only tested.
-- **The worker never books more space or speed than it's allowed,** and a save leaves the room that
-  it's asked to keep for merging. That the bookings match what's on the disk is only tested.
-- **A merge takes only listed files that no other merge has,** as far as the planner is told. Which
-  ones it picks, and that intake slows and waits, are only tested.
+  saved, and a batch's or a merge's file is durably saved before it's listed.
+- **A file that's being read isn't removed.** A scan only gets a file that was locked, and then found
+  still there. A data file is removed only under an exclusive lock on that same file, and only if
+  the worker's list no longer has it. A merge's inputs leave that list only after one without them
+  is saved. That the two locks keep each other out is up to the system, and is tested.
+- **The worker never books more space or speed than it's allowed.** The space that it books is
+  exactly that of the listed files, those waiting to be removed, the batch that's being saved and
+  the inputs of the merges under way. A save leaves room to rewrite the largest file, and a removed
+  file's space is given back only once it's gone. That a file on the disk has the size that was
+  booked, and that writes wait for their turns, are only tested.
+- **Intake waits at `--backlog`** while there's merging to do, and below that, a batch that leaves
+  the room above is let in. Counting the backlog, the pauses before it's reached, and that merging
+  then catches up, are only tested.
+- **A merge takes only listed files that no other merge has.** Which ones it picks is only tested.
+
+## What's checked as it runs
+
+- Every block and index that's read is checked against its checksum, and every file that's read
+  against the size, count and period that it's listed with. A wrong file that matches all three
+  isn't noticed.
+- files.json is checked against its checksum, if it has one, and against last-batch.N. It's proved
+  that no command goes on with a list that's behind the N that it read. Finding N is only tested.
+- Once a file is listed, the worker checks that it's within the space that was booked for it, and
+  that no other file has its number.
+
+## What's tested
 
 The tests compare whole runs with a plain model, try kills, power cuts and disk errors at the
-worker's file operations, and race searches against merges. test/load.py does much the same to the
-built program, with real locks. At run time, every block that's read is checked against its
-checksum, and every merge against the space that it reserved.
+worker's file operations, and race searches against merges. They pause a search and the worker at
+each file operation, change each bit of a list, and put old lists back. That saves and merges take
+turns to publish, and that a restart picks up where the last worker ended, rest on these tests.
+test/load.py does much the same to the built program, with real locks.
