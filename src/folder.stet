@@ -206,11 +206,7 @@ fn take_each(take held: Map<Entry, Held>, entries: [Entry]) -> List<Held> {
   claim result.map(file => file.entry) == entries
 
   var files = List<Held>()
-  for entry in entries {
-    invariant every key, file in held { file.entry == key }
-
-    files.push(held.swap_remove(entry) else panic("it's held"))
-  }
+  for entry in entries { files.push(held.swap_remove(entry) else panic("it's held")) }
 
   files
 }
