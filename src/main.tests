@@ -244,6 +244,22 @@ test "little batches don't have to wait for a long merge" {
   })
 }
 
+test "intake doesn't wait for a deletion to be erased from every file" {
+  with_tool(() => {
+    _ = work(List.filled_by(8, i => large_batch(i + 1, i * 350, 350)).join(""), "--file-size 32K")
+    worker = start_command("work d --rate 1000 --file-size 32K --backlog 6")
+
+    // Each of the eight files takes about 10 s to rewrite, and the batches make a backlog.
+    worker.type_text(batch(9, delete("el", 0, 2800)))
+    for i in 0..10 { worker.type_text(large_batch(i + 10, 2800 + i * 30, 30)) }
+    expect becomes_true(10m, () => worker.stdout().contains("saved 19"))
+    expect listed_files().has("00000008.readings")
+
+    worker.close_input()
+    expect worker.wait_for_exit(10m) == 0 and saved_list().contains(`"deletions":[]`)
+  })
+}
+
 test "intake pauses before it stops" {
   sim.set_max_delay(0ms)
   with_tool(() => {
