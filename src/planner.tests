@@ -74,10 +74,22 @@ test "a file with deleted readings is rewritten, even if it's over the largest s
 type Bytes = Int where 1 <= it <= 70_000
 type Tick = Int where 0 <= it <= 30
 
-test "whenever there's a backlog, there's a merge to do" (files: List<(Bytes, Tick, Tick)>) {
-  list = list_of(files.map(((bytes, a, b)) => (Size(bytes), Time(min(a, b)), Time(max(a, b)))))
-  if planner.backlog(list, Set()) > 0 {
-    expect chosen(list, room: planner.max_file_bytes).size >= 4
+// Intake may be waiting for the backlog, so no other work can come before it.
+test "whenever there's a backlog, the next merge makes it smaller" (
+  files: List<(Bytes, Tick, Tick)>,
+  deleted: List<(Tick, Tick)>,
+) {
+  saved = list_of(files.map(((bytes, a, b)) => (Size(bytes), Time(min(a, b)), Time(max(a, b)))))
+  batch = saved.last_batch + 1
+  deletions = deleted.map(((a, b)) => {
+    Deletion { sensor: none, period: Period { first: min(a, b), last: max(a, b) }, batch }
+  })
+
+  list = saved.after(:saved(batch, none, deletions))
+  backlog = planner.backlog(list, Set())
+  if backlog > 0 {
+    inputs = chosen(list, room: planner.max_file_bytes).map(number => FileNumber(number))
+    expect inputs.size >= 4 and planner.backlog(list, Set.of(inputs)) <= backlog - inputs.size
   }
 }
 
