@@ -69,8 +69,8 @@ wrong command line, and 3 if the command couldn't finish.
 
 Four files of about the same size are merged, and so are two that cover mostly the same time. Little
 files that reach back into a full file's period are kept apart from current ones. A file with
-deleted readings is rewritten without them. Two merges can run at once, and one of those is kept for
-little files.
+deleted readings is rewritten without them, when no four files are waiting. Two merges can run at
+once, and one of those is kept for little files.
 
 On a four-core test machine, 20 million readings in 2,000 batches were saved and merged into 8 files
 in 33 s, mostly spent waiting for the disk, with under 15 MB of memory. A search for one sensor's

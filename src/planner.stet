@@ -44,8 +44,9 @@ pub fn Planner.choose(
   limit = min(room, @max_file_bytes)
   match lane {
     :quick => find_pile(tiers, min(limit, @max_file_bytes / max_inputs))
+    // Piles come first, since intake waits for them. Searches skip deleted readings meanwhile.
     :general =>
-      find_deleted(list, busy, room) else find_pile(tiers, limit) else find_overlap(tiers, limit)
+      find_pile(tiers, limit) else find_deleted(list, busy, room) else find_overlap(tiers, limit)
   }
 }
 
