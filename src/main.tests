@@ -213,6 +213,22 @@ test "a batch is saved in the middle of a long merge" {
   })
 }
 
+test "a merge of many sensors gets its half of the rate beside a long save" {
+  with_tool(() => {
+    sensors = List.filled_by(500, i => "s{i}")
+    for number in 1..=4 {
+      lines = sensors.map(sensor => reading(sensor, number, 0)).join("")
+      _ = work(batch(number, lines), "--file-size 1")
+    }
+
+    // The merge writes 63K, which is 1.3 s at half of the rate. The batch has 260K.
+    long = List.filled_by(3000, i => reading("a-sensor-with-a-very-long-name-{i}", 9, 0)).join("")
+    worker = start_command("work d --rate 100K", piped_input: batch(5, long).bytes)
+    expect becomes_true(1m, () => not listed_files().has("00000001.readings"))
+    expect worker.stdout() == "ready 4\n"
+  })
+}
+
 // Starts a worker whose general lane spends about 45 s erasing one reading from a large file, and
 // sends it batches 3 to 22, of `size` readings each.
 fn start_behind(size: Int) -> HostProcess {
