@@ -53,8 +53,8 @@
 - A batch that doesn't fit waits while a merge or a reader might free some space, and is then
   refused. A batch that has only deletions needs no room and isn't slowed. Nothing is ever deleted
   to make room.
-- `--rate` counts the bytes of data files and lists as they're handed to the system, and not reads.
-  Each save or merge that's writing gets an equal part.
+- `--rate` counts the bytes of data files and lists, and not reads. Each save or merge that's
+  writing gets an equal part. It's an average, since the system is handed up to 256K at once.
 - Intake pauses for up to a second before each batch as the backlog grows. While it waits, it says
   so on standard error once a minute.
 - In a size, K, M and G are powers of 1,024.

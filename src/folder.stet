@@ -127,7 +127,7 @@ fn save_paced<E>(
   path: Path,
   fill: fn(fn([u8]) fails io.Error | tasks.CancelReason) fails E | io.Error | tasks.CancelReason,
 ) {
-  io.save_with(path, add => fill(bytes => throttle.pace(bytes, add)))
+  io.save_with(path, add => throttle.pace(add, fill))
 }
 
 // A data file that can't be removed until this is dropped. Only `try_hold` makes one, and a scan

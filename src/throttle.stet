@@ -1,11 +1,15 @@
 // Shares a write rate among the worker's tasks. They queue for short turns, so each of those that's
 // writing gets an equal part, and what one doesn't use goes to the others.
+import io
 import tasks
 
 pub type BytesPerSecond = Int where it >= 1
 
 const micros_per_second = 1_000_000
 const turns_per_second = 100
+
+// A writer gathers a whole turn in memory, so at a high rate the turns are shorter.
+const max_turn_bytes = 64 * 1024
 
 // How much unused time a writer may make up. Without it, syncs and late wakeups would hold the
 // worker well below its rate.
@@ -30,7 +34,7 @@ fn Schedule.book(edit self, bytes: Size, now: Int) -> Int {
   @booked_until
 }
 
-pub shared port Throttle = Limit { next_turn }
+pub shared port Throttle = Limit { turn_bytes, next_turn }
 
 pub type Limit { schedule: Schedule?, started: MonotonicTime }
 
@@ -39,22 +43,45 @@ pub fn Limit.new(rate: BytesPerSecond?, now: MonotonicTime) -> Limit {
   Limit { schedule: rate.map(limit => Schedule { rate: limit }), started: now }
 }
 
-// Returns how many of the bytes fit in a turn, and how long to wait before writing those.
-fn Limit.next_turn(edit self, wanted: Size, now: MonotonicTime) -> (Size, Duration) {
-  edit schedule = @schedule else return (wanted, 0s)
-  bytes = min(wanted, schedule.rate.ceil_div(turns_per_second))
-  elapsed = (now - @started).micros()
-  (bytes, (schedule.book(bytes, elapsed) - elapsed) * 1us)
+fn Limit.turn_bytes(self) -> Int {
+  schedule = @schedule else return max_turn_bytes
+  min(schedule.rate.ceil_div(turns_per_second), max_turn_bytes)
 }
 
-// Passes the bytes on to `write` as fast as the rate allows.
-pub fn pace<E>(bytes: [u8], write: fn([u8]) fails E) {
-  var done = 0
-  while done < bytes.size {
-    (size, wait) = Throttle.next_turn(bytes.size - done, Clock.monotonic())
-    if wait > 0s { _ = tasks.sleep(wait) }
-    if tasks.cancel_reason() is some(reason) { fail reason }
-    write(bytes[done..done + size])
-    done += size
-  }
+// Returns how long to wait before writing the bytes.
+fn Limit.next_turn(edit self, bytes: Size, now: MonotonicTime) -> Duration {
+  edit schedule = @schedule else return 0s
+  elapsed = (now - @started).micros()
+  (schedule.book(bytes, elapsed) - elapsed) * 1us
+}
+
+// Passes the bytes that `fill` gives on to `write`, as fast as the rate allows. They're gathered
+// into whole turns, or a writer of small pieces would get a smaller part.
+pub fn pace<E>(
+  write: fn([u8]) fails io.Error,
+  fill: fn(fn([u8]) fails io.Error | tasks.CancelReason) fails E | io.Error | tasks.CancelReason,
+) {
+  turn_bytes = Throttle.turn_bytes()
+  var gathered = List<u8>()
+  fill(bytes => {
+    var rest = bytes
+    while not rest.is_empty() {
+      piece = rest.first_items(turn_bytes - gathered.size)
+      gathered.extend(piece)
+      rest = rest[piece.size..]
+      if gathered.size == turn_bytes {
+        write_in_turn(gathered, write)
+        gathered.clear()
+      }
+    }
+  })
+
+  if not gathered.is_empty() { write_in_turn(gathered, write) }
+}
+
+fn write_in_turn(bytes: [u8], write: fn([u8]) fails io.Error) {
+  wait = Throttle.next_turn(bytes.size, Clock.monotonic())
+  if wait > 0s { _ = tasks.sleep(wait) }
+  if tasks.cancel_reason() is some(reason) { fail reason }
+  write(bytes)
 }

@@ -3,7 +3,10 @@ import sim
 // Returns how long after `since` the last of the bytes was written.
 fn write(bytes: Size, since: MonotonicTime) -> Duration {
   var written = 0
-  pace(List.filled(bytes, u8(0)), piece => written += piece.size) catch e { panic("{e}") }
+  pace(piece => written += piece.size, add => add(List.filled(bytes, u8(0)))) catch e {
+    panic("{e}")
+  }
+
   expect written == bytes
   Clock.monotonic() - since
 }
