@@ -579,3 +579,26 @@ test "a value comes through a merge unrounded" (value: F64) {
     expect search("--sensor el").trim().cut_last(' ').1?.to_float() == value
   })
 }
+
+// Leaves 2,452 bytes in a file that's no longer listed, and that nobody holds any more.
+fn leave_an_old_file() {
+  _ = work(large_batch(1, 0, 100))
+  holding("00000001.readings", () => _ = work(batch(2, delete("az", 0, 99))))
+  expect files_on_disk() == ["00000001.readings", "00000002.readings"]
+}
+
+test "the worker starts on a disk that its own old files have filled" {
+  with_tool(() => {
+    leave_an_old_file()
+    main_host().edit_disk(disk => disk.free_bytes = 0)
+    expect work(small_batches(3, 3)) == CommandResult { stdout: "ready 2\nsaved 3\n" }
+    expect search() == small_rows(3, 3) + row("az", 99, 1)
+  })
+}
+
+test "old files that nobody holds don't count against a lower allowance" {
+  with_tool(() => {
+    leave_an_old_file()
+    expect work(small_batches(3, 3), "--space 1K") == CommandResult { stdout: "ready 2\nsaved 3\n" }
+  })
+}
