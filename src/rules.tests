@@ -121,6 +121,24 @@ test "whatever fails, acknowledged batches are kept, and the others are whole or
   })
 }
 
+test "whatever the last worker left, the next needs no room to start and to remove it" {
+  set_time_limit(120s)
+  with_tool(() => {
+    _ = work(small_batches(1, 3))
+    _ = simulate(() => work(eventful_batches()))
+
+    listed =
+      run_command("files d").stdout.lines().filter_map(line => line.cut_last(' ').1?.to_int())
+    main_host().edit_disk(disk => disk.free_bytes = 0)
+    result = work("", "--space {listed.sum()}")
+    expect result.exit_code == 0 and files_on_disk() == listed_files().sorted()
+
+    // The list that it went by is durable, though there was no room to write it again.
+    main_host().power_loss()
+    expect search() == rows_after(last_number(result.stdout) else panic("it says where to go on"))
+  })
+}
+
 test "searches that race with the worker each see one whole list, and never an older one" {
   set_time_limit(120s)
   with_tool(() => {
