@@ -38,14 +38,16 @@
   intake goes on. Restore it from a backup, or stop the worker and take it out of files.json. That
   loses its corrections too, so the values that they replaced may show again.
 - The worker won't start if files.json is lost, damaged or out of date, if a listed file is missing,
-  or if the data files take more than `--space`. Only one worker can use a folder at a time.
+  or if the listed files and those that readers hold take more than `--space`. Only one worker can
+  use a folder at a time.
 - A search fails on a files.json that's damaged or out of date, and so does `files`.
 - A files.json with no checksum is trusted, and gets one when the worker next starts. Builds from
   before there was a checksum can't read a list until it's taken out.
 - last-batch.N isn't synced until the next save. So just after a power cut, and until the worker
   starts again, it may be a batch behind, and a list that's one batch old would pass for current.
 - Unlisted files with a data file's name are removed. Files with other names are left alone.
-- Any other disk error, such as a full disk, stops the worker. It's safe to start again.
+- Any other disk error, such as a full disk, stops the worker. It's safe to start again, and it
+  needs no room to start and remove its old files.
 - At the end of its input, the worker finishes the merges that are due, and then exits. A signal
   ends it at once, and loses nothing that was acknowledged.
 - Saves leave room under `--space` for merging: `--file-size`, which is cut to a quarter of

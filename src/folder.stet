@@ -249,7 +249,8 @@ pub fn Folder.lock(self) -> io.Lock {
   }
 }
 
-// `unlisted` has the size of each data file that was replaced, or was saved and never published.
+// `unlisted` has each data file that was replaced, or was saved and never published, and the space
+// that it still takes. That's 0 unless a reader holds it.
 pub data Recovered { list: Catalog, unlisted: Map<FileNumber, Size> }
 
 // Picks up after the last worker, however it ended.
@@ -264,7 +265,12 @@ pub fn Folder.recover(self) -> Recovered {
   }
 
   claim before Folder.move_marker(_, _, to) {
-    last Folder.publish(_, list) returned _ and list.last_batch == to
+    last Folder.make_durable(_, list) returned _ and list.last_batch == to
+  }
+
+  claim before Folder.remove_unless_held(_, number) {
+    last Folder.make_durable(_, list) returned _
+      and every file in list.files { file.number != number }
   }
 
   _ = file_changes.remove_temps(@path)
@@ -281,14 +287,37 @@ pub fn Folder.recover(self) -> Recovered {
   }
 
   @check_not_behind(list, saved)
-  for file in list.files {
+  for done, file in list.files {
+    invariant every i in 0..done { not on_disk.has(list.files[i].number) }
+
     if on_disk.swap_remove(file.number) is none {
       fail Trouble.missing_file(@shown_path(file.number))
     }
   }
 
-  // The last worker may have been killed after its list appeared, and before that was durable.
-  @publish(list)
+  @make_durable(list)
+
+  // These go before any other work, since they may be what filled the disk or the allowance.
+  var unlisted = Map<FileNumber, Size>()
+  for number, bytes in on_disk {
+    unlisted[number] = if @remove_unless_held(number) { 0 } else { bytes }
+  }
+
   if saved < list.last_batch { @move_marker(saved, list.last_batch) }
-  Recovered { list, unlisted: on_disk }
+  Recovered { list, unlisted }
+}
+
+// The last worker may have been killed after its list appeared, and before that was durable. Saving
+// it again is surest, and gives it a checksum, but a full disk mustn't keep old files from going.
+fn Folder.make_durable(self, list: Catalog) {
+  claim if succeeds {
+    Folder.publish(list: list) returned _
+      or (io.sync(@list_path()) returned _ and io.sync(@path) returned _)
+  }
+
+  @publish(list) catch e {
+    if e is not io.Error { reason: :full, .. } or not io.exists(@list_path()) { fail e }
+    io.sync(@list_path())
+    io.sync(@path)
+  }
 }

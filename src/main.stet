@@ -23,7 +23,7 @@ import ./worker
 // every removal but that of a half-written file.
 claim never uses intake.acknowledge except [intake.answer]
 
-claim never uses Folder.remove_unless_held except [sweeping.run]
+claim never uses Folder.remove_unless_held except [sweeping.run, Folder.recover]
 
 // Both of these refuse a list that's out of date.
 claim never uses Folder.read_any_list except [Folder.read_list, Folder.recover]
@@ -40,6 +40,7 @@ claim never uses files except [
   files.read,
   io.save_with,
   io.make_folders,
+  io.sync,
   io.lock,
   io.File.lock,
   file_changes.remove_temps,

@@ -2,7 +2,8 @@
 import io
 import sim
 import tasks
-import server/scenarios { becomes_true, main_host, run_command, start_command }
+import server/scenarios { becomes_true, main_host, read_file_bytes, start_command }
+import ./list_file
 import ./scenes {
   at, batch, delete, files_on_disk, listed_files, markers, reading, row, search, small_batches,
   small_rows, with_tool, work,
@@ -127,10 +128,15 @@ test "whatever the last worker left, the next needs no room to start and to remo
     _ = work(small_batches(1, 3))
     _ = simulate(() => work(eventful_batches()))
 
-    listed =
-      run_command("files d").stdout.lines().filter_map(line => line.cut_last(' ').1?.to_int())
+    // The list is read directly, since the simulation may cut the power after the next command.
+    list = list_file.decode(
+      read_file_bytes("d/files.json") else panic("it was published")
+    ) catch e {
+      panic("{e}")
+    }
+
     main_host().edit_disk(disk => disk.free_bytes = 0)
-    result = work("", "--space {listed.sum()}")
+    result = work("", "--space {list.files.sum(file => Int(file.bytes))}")
     expect result.exit_code == 0 and files_on_disk() == listed_files().sorted()
 
     // The list that it went by is durable, though there was no room to write it again.
