@@ -461,6 +461,18 @@ test "a list that's restored from an old copy is refused, and no file is removed
   })
 }
 
+test "an old list is refused just after a power cut too" {
+  with_tool(() => {
+    _ = work(small_batches(1, 1))
+    old_list = saved_list()
+    _ = work(small_batches(2, 2))
+    main_host().power_loss()
+    write_file("d/files.json", old_list)
+    expect work("") == out_of_date(1, 2)
+    expect files_on_disk() == ["00000001.readings", "00000002.readings"]
+  })
+}
+
 test "an old list doesn't bring back readings whose file hasn't been rewritten yet" {
   with_tool(() => {
     _ = work(small_batches(1, 1))
