@@ -90,7 +90,11 @@ fn Folder.read_marker(self) -> BatchNumber {
 // Call this once a list that ends at batch `to` is durable. To keep saves fast, the move isn't
 // synced until the next save is. So a power cut may leave it behind the list, but never ahead.
 pub fn Folder.move_marker(self, from: BatchNumber, to: BatchNumber) {
-  claim never uses files except [io.rename, io.open_to_write]
+  // It's durable when this returns, so no power cut takes it back behind an acknowledgment.
+  claim if succeeds { io.sync(@path) returned _ }
+  claim before io.sync(_) { io.rename returned _ or io.open_to_write returned _ }
+
+  claim never uses files except [io.rename, io.open_to_write, io.sync]
   claim before io.rename(source, target, _) {
     source == @marker_path(from) and target == @marker_path(to)
   }
