@@ -43,8 +43,6 @@
 - A search fails on a files.json that's damaged or out of date, and so does `files`.
 - A files.json with no checksum is trusted, and gets one when the worker next starts. Builds from
   before there was a checksum can't read a list until it's taken out.
-- last-batch.N isn't synced until the next save. So just after a power cut, and until the worker
-  starts again, it may be a batch behind, and a list that's one batch old would pass for current.
 - Unlisted files with a data file's name are removed. Files with other names are left alone.
 - Any other disk error, such as a full disk, stops the worker. It's safe to start again, and it
   needs no room to start and remove its old files.

@@ -87,8 +87,8 @@ fn Folder.read_marker(self) -> BatchNumber {
   names.filter_map(name => marked_batch(name)).max() else 0
 }
 
-// Call this once a list that ends at batch `to` is durable. To keep saves fast, the move isn't
-// synced until the next save is. So a power cut may leave it behind the list, but never ahead.
+// Call this once a list that ends at batch `to` is durable, so that the marker is never ahead of
+// it.
 pub fn Folder.move_marker(self, from: BatchNumber, to: BatchNumber) {
   // It's durable when this returns, so no power cut takes it back behind an acknowledgment.
   claim if succeeds { io.sync(@path) returned _ }
@@ -106,6 +106,9 @@ pub fn Folder.move_marker(self, from: BatchNumber, to: BatchNumber) {
   ) catch io.Error { reason: :missing, .. } {
     _ = io.open_to_write(@marker_path(to), durable: false)
   }
+
+  // The file is empty, so only its name has to be synced.
+  io.sync(@path)
 }
 
 // Replaces the list in one step. It's durable when this returns.
