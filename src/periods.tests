@@ -2,6 +2,7 @@ test parse_time {
   "1970-01-01T00:00:01Z"             => 1_000_000
   "1969-12-31T21:00:00.000001-03:00" => 1
   "1970-01-01T00:00:00.0000001Z"     => none
+  "1970-01-01T00:00:00.0000000001Z"  => none
   "1970-01-01T00:00:00"              => none
   "2027-02-30T00:00:00Z"             => none
 }
