@@ -7,6 +7,16 @@ test parse_time {
   "2027-02-30T00:00:00Z"             => none
 }
 
+type Digit = Int where 0 <= it <= 9
+type Micros = Int where 0 <= it <= 999_999
+type Zeros = Int where 0 <= it <= 20
+
+test "a time is read exactly, or refused" (micros: Micros, zeros: Zeros, last: Digit) {
+  fraction = "{micros.zero_pad(6)}{"0".repeat(zeros)}{last}"
+  text = each("1970-01-01T00:00:00.{fraction}Z", "1969-12-31T20:30:00.{fraction}-03:30")
+  expect parse_time(text) == if last == 0 { Time(micros) } else { none }
+}
+
 test "a printed time reads back" (at: Time) { expect parse_time(format_time(at)) == at }
 
 test "a period has its start, and not its end" {
