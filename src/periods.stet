@@ -14,9 +14,15 @@ pub data Period { first: Time, last: Time } where first <= last
 // two readings into one.
 pub fn parse_time(text: Str) -> Time? {
   stamp = time.Timestamp.parse(text) catch _ { return none }
-  (_, nanoseconds) = stamp.to_parts()
-  if nanoseconds % 1000 != 0 { return none }
+  if is_finer_than_micros(text) { return none }
   Time.of(stamp.moment().micros())
+}
+
+// This looks at the text, since a Timestamp drops the digits after the ninth.
+fn is_finer_than_micros(text: [u8]) -> Bool {
+  fraction = text.cut('.').1 else return false
+  end = fraction.find_where(byte => not byte.is_digit()) else fraction.size
+  end > 6 and fraction[6..end].any(digit => digit != '0')
 }
 
 pub fn format_time(at: Time) -> Text {
