@@ -390,6 +390,21 @@ test "a wrong next_file in the list doesn't overwrite a file" {
   })
 }
 
+test "a huge number in a list that's edited by hand is reported, and doesn't crash the worker" {
+  with_tool(() => {
+    _ = work(small_batches(1, 2))
+    if each(false, true) {
+      edit_list(`"next_file":3`, `"next_file":9223372036854775807`)
+      expect work(small_batches(3, 3))
+        == failure("9223372036854775807 is too high for a file's number")
+    } else {
+      edit_list(`"bytes":76`, `"bytes":72057594037927936`)
+      expect work(small_batches(3, 3))
+        == failure("the data files take 144115188075855872 bytes, which is more than --space")
+    }
+  })
+}
+
 test "a list that's damaged is refused, even if it's still JSON" {
   with_tool(() => {
     _ = work(small_batches(1, 1))
