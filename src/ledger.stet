@@ -98,6 +98,10 @@ pub fn State.new(
     result.space.stored == list.files.sum(file => file.bytes) + unlisted.values().sum()
   }
 
+  // Whatever numbers are in the folder, the worker has more left than it could ever use.
+  claim never panics
+  claim if succeeds { result.next_file + 1_000_000_000_000_000 <= Int.max_value() }
+
   retired = unlisted.map((number, bytes) => Retired { number, bytes })
 
   // A new file never takes the name of one that's there, even if the list was mended by hand.
