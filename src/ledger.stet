@@ -26,13 +26,19 @@ pub spec fn Merge.is_from(self, list: Catalog) -> Bool {
 
 pub type Admission = admitted(FileNumber) | not_yet | no_room
 
-pub data OverAllowance { stored: Size }
+pub type CannotStart = over_allowance(stored: i128) | number_too_high(FileNumber)
 
-OverAllowance is Shown {
+CannotStart is Shown {
   fn text(self) -> LogLine {
-    "the data files take {@stored} bytes, which is more than --space"
+    match self {
+      :over_allowance(stored) => "the data files take {stored} bytes, which is more than --space"
+      :number_too_high(number) => "{number} is too high for a file's number"
+    }
   }
 }
+
+// Only a slip by hand gets this high, and counting on from it could overflow.
+const max_starting_number = 1 << 62
 
 // A file that's on the disk, and isn't listed. `is_held` is set once a reader has been found there.
 data Retired { number: FileNumber, bytes: Size, is_held: Bool = false }
@@ -105,12 +111,17 @@ pub fn State.new(
   retired = unlisted.map((number, bytes) => Retired { number, bytes })
 
   // A new file never takes the name of one that's there, even if the list was mended by hand.
-  var next_file = list.next_file
-  for file in list.files { next_file = max(next_file, file.number + 1) }
-  for file in retired { next_file = max(next_file, file.number + 1) }
-  stored = total_bytes(list.files) + retired.sum(file => Int(file.bytes))
-  space = Space.of(allowance, stored) else fail OverAllowance { stored }
+  var next_file = not_too_high(list.next_file)
+  for file in list.files { next_file = max(next_file, not_too_high(file.number) + 1) }
+  for file in retired { next_file = max(next_file, not_too_high(file.number) + 1) }
+  stored = list.files.sum(file => i128(file.bytes)) + retired.sum(file => i128(file.bytes))
+  space = Space.of(allowance, stored) else fail CannotStart.over_allowance(stored)
   State { planner, backlog_limit, space, list, next_file, retired }
+}
+
+fn not_too_high(number: FileNumber) -> FileNumber {
+  if number > max_starting_number { fail CannotStart.number_too_high(number) }
+  number
 }
 
 fn State.current_list(self) -> Catalog { @list }

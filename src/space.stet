@@ -11,8 +11,10 @@ pub type Space {
   claim @stored + @for_saving + @for_merging <= @allowance
 
 // Returns none if the files already take more than the allowance.
-pub fn Space.of(allowance: Size, stored: Size) -> Space? {
-  if stored <= allowance { Space { allowance, stored } } else { none }
+pub fn Space.of(allowance: Size, stored: i128) -> Space? {
+  require stored >= 0
+
+  if stored <= allowance { Space { allowance, stored: Size(stored) } } else { none }
 }
 
 pub fn Space.room(self) -> Size { @allowance - @stored - @for_saving - @for_merging }
