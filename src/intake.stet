@@ -14,7 +14,7 @@ const reminder_interval = 1m
 // Runs until the input ends, and returns whether every batch was saved.
 pub fn run(folder: Folder) -> Bool {
   var parser = Parser.new(), saved_all = true
-  io.write_stdout("ready {Ledger.current_list().last_batch}\n")
+  announce(Ledger.current_list().last_batch)
   io.each_stdin_line(line => {
     if parser.add_line(line) is some(arrival) and not answer(folder, arrival) { saved_all = false }
   })
@@ -36,6 +36,21 @@ fn answer(folder: Folder, arrival: Arrival) -> Bool {
   }
 
   claim before acknowledge(number) { Folder.move_marker(to: number) returned _ }
+
+  // The sender is told the truth either way, about the batch that it sent.
+  claim before save(_, batch) { arrival is :whole(sent) and identical(sent, batch) }
+  claim before refuse(_, _) { not publish called }
+  claim if succeeds {
+    result == (acknowledge returned _) and result != (refuse returned _)
+  }
+
+  // A whole batch with a new number is only refused for lack of room.
+  claim before refuse(_, _) {
+    if arrival is :whole(batch) {
+      (any Ledger.current_list returned list { batch.number <= list.last_batch })
+        or Ledger.start_save returned :no_room
+    }
+  }
 
   list = Ledger.current_list()
   match arrival {
@@ -134,9 +149,21 @@ fn encode(batch: Batch) -> (List<u8>, Summary?) {
   (contents, summary)
 }
 
-fn acknowledge(number: BatchNumber) { io.write_stdout("saved {number}\n") }
+fn announce(last_batch: BatchNumber) {
+  claim if succeeds { io.printed() == "ready {last_batch}\n".bytes }
+
+  io.write_stdout("ready {last_batch}\n")
+}
+
+fn acknowledge(number: BatchNumber) {
+  claim if succeeds { io.printed() == "saved {number}\n".bytes }
+
+  io.write_stdout("saved {number}\n")
+}
 
 fn refuse(number: BatchNumber?, reason: Str) {
+  claim if succeeds { io.printed() is some(line) and line.starts_with("refused ") }
+
   name = if number is some(known) { "{known}" } else { "?" }
   io.write_stdout("refused {name} {reason}\n")
 }

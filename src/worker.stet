@@ -23,6 +23,9 @@ pub data Settings {
 
 // Returns whether every batch was saved, and every file that a merge needed could be read.
 pub fn run(folder: Folder, settings: Settings) -> Bool {
+  // Each of these claims what it prints, so only `acknowledge` can say that a batch was saved.
+  claim never uses Stdout except [intake.announce, intake.acknowledge, intake.refuse]
+
   _lock = folder.lock()
   with Throttle = Limit.new(settings.rate, Clock.monotonic()) { run_tasks(folder, settings) }
 }
