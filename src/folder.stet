@@ -113,7 +113,9 @@ pub fn Folder.move_marker(self, from: BatchNumber, to: BatchNumber) {
 
 // Replaces the list in one step. It's durable when this returns.
 pub fn Folder.publish(self, list: Catalog) {
-  claim if succeeds { io.save_with(durable: true) returned _ }
+  claim if succeeds { io.save_with(path: @list_path(), durable: true) returned _ }
+  claim before io.save_with(path, _, _) { path == @list_path() }
+  claim before list_file.encode(encoded) { encoded == list }
 
   save_paced(@list_path(), add => add(list_file.encode(list)))
 }
@@ -124,7 +126,11 @@ pub fn Folder.save_file<E>(
   number: FileNumber,
   fill: fn(fn([u8]) fails io.Error | tasks.CancelReason) fails E | io.Error | tasks.CancelReason,
 ) {
-  claim if succeeds { io.save_with(durable: true) returned _ }
+  claim if succeeds {
+    io.save_with(path: @data_path(number), durable: true) returned _
+  }
+
+  claim before io.save_with(path, _, _) { path == @data_path(number) }
 
   save_paced(@data_path(number), fill)
 }
@@ -227,6 +233,7 @@ pub fn Folder.remove_unless_held(self, number: FileNumber) -> Bool {
       and not io.File.unlock called
   }
 
+  claim never uses files except [io.open_to_write, io.File.lock, io.File.unlock, io.remove]
   claim if succeeds and result {
     io.remove returned _ or io.open_to_write failed io.Error { reason: :missing, .. }
   }
@@ -271,6 +278,13 @@ pub fn Folder.recover(self) -> Recovered {
     every file in result.list.files { not result.unlisted.has(file.number) }
   }
 
+  // A restart changes nothing in the list, and only a folder that has none gets an empty one.
+  claim before Folder.publish(_, list) {
+    Folder.read_any_list returned list
+      or (list == Catalog.empty() and Folder.read_any_list failed io.Error { reason: :missing, .. })
+  }
+
+  claim if succeeds { Folder.make_durable(list: result.list) returned _ }
   claim before Folder.move_marker(_, _, to) {
     last Folder.make_durable(_, list) returned _ and list.last_batch == to
   }

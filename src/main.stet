@@ -22,7 +22,6 @@ import ./worker
 // So the claims in `answer` cover every acknowledgment, and those in `remove_unless_held` cover
 // every removal but that of a half-written file.
 claim never uses intake.acknowledge except [intake.answer]
-
 claim never uses Folder.remove_unless_held except [sweeping.run, Folder.recover]
 
 // Both of these refuse a list that's out of date.
@@ -35,6 +34,13 @@ claim never uses publishing.publish except [intake.save, merging.run_lane]
 
 // So nothing is written without waiting its turn.
 claim never uses io.save_with except [folder.save_paced]
+
+// These only save under a number that the ledger has just given out, so no file is overwritten.
+claim never uses folder.save_paced except [Folder.publish, Folder.save_file]
+claim never uses Folder.save_file except [intake.save, merging.run_lane]
+
+// Only the worker that has locked the folder changes it.
+claim never uses Folder.recover except [worker.run]
 
 claim never uses files except [
   files.read,

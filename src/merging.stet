@@ -21,6 +21,7 @@ pub fn run_lane(folder: Folder, lane: Lane) {
   }
 
   claim before write_output(_, merge) { Ledger.start_merge returned some(merge) }
+  claim never uses Folder.save_file except [write_output]
 
   loop {
     var next: Merge? = none
@@ -45,6 +46,8 @@ data Unreadable { number: FileNumber }
 
 // Returns none if all of the inputs' readings were deleted.
 fn write_output(folder: Folder, merge: Merge) -> Entry? {
+  claim before Folder.save_file(_, number, _) { number == merge.output }
+
   // The file is marked by the list that the merge began from, whatever has been deleted since.
   claim if succeeds and result is some(entry) {
     entry.number == merge.output and entry.clean_through == merge.clean_through

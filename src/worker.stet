@@ -26,6 +26,8 @@ pub fn run(folder: Folder, settings: Settings) -> Bool {
   // Each of these claims what it prints, so only `acknowledge` can say that a batch was saved.
   claim never uses Stdout except [intake.announce, intake.acknowledge, intake.refuse]
 
+  claim before run_tasks(_, _) { Folder.lock returned _ }
+
   _lock = folder.lock()
   with Throttle = Limit.new(settings.rate, Clock.monotonic()) { run_tasks(folder, settings) }
 }
