@@ -39,6 +39,10 @@ claim never uses io.save_with except [folder.save_paced]
 claim never uses folder.save_paced except [Folder.publish, Folder.save_file]
 claim never uses Folder.save_file except [intake.save, merging.run_lane]
 
+// Space is given back only where it's claimed that the file is gone, or that the merge has failed.
+claim never uses Ledger.note_removed except [sweeping.run]
+claim never uses Ledger.abandon except [merging.run_lane]
+
 // Only the worker that has locked the folder changes it.
 claim never uses Folder.recover except [worker.run]
 

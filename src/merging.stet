@@ -21,6 +21,7 @@ pub fn run_lane(folder: Folder, lane: Lane) {
   }
 
   claim before write_output(_, merge) { Ledger.start_merge returned some(merge) }
+  claim before Ledger.abandon(merge, _) { write_output(merge: merge) failed _ }
   claim never uses Folder.save_file except [write_output]
 
   loop {

@@ -40,6 +40,8 @@ pub type Limit { schedule: Schedule?, started: MonotonicTime }
 
 // With no rate, nobody ever waits.
 pub fn Limit.new(rate: BytesPerSecond?, now: MonotonicTime) -> Limit {
+  claim result.schedule?.rate == rate
+
   Limit { schedule: rate.map(limit => Schedule { rate: limit }), started: now }
 }
 
@@ -50,6 +52,14 @@ fn Limit.turn_bytes(self) -> Int {
 
 // Returns how long to wait before writing the bytes.
 fn Limit.next_turn(edit self, bytes: Size, now: MonotonicTime) -> Duration {
+  // Every byte is booked, and the wait lasts until its turn has ended.
+  claim if old @schedule is some(before) {
+    @schedule is some(after)
+      and after.rate == before.rate
+      and after.booked_bytes == before.booked_bytes + bytes
+      and result == (after.booked_until - (now - @started).micros()) * 1us
+  }
+
   edit schedule = @schedule else return 0s
   elapsed = (now - @started).micros()
   (schedule.book(bytes, elapsed) - elapsed) * 1us

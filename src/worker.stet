@@ -28,6 +28,12 @@ pub fn run(folder: Folder, settings: Settings) -> Bool {
 
   claim before run_tasks(_, _) { Folder.lock returned _ }
 
+  // The limits that are kept are those that were set.
+  claim before Limit.new(rate, _) { rate == settings.rate }
+  claim before State.new(_, backlog_limit, allowance, _, _) {
+    backlog_limit == settings.backlog_limit and allowance == settings.allowance
+  }
+
   _lock = folder.lock()
   with Throttle = Limit.new(settings.rate, Clock.monotonic()) { run_tasks(folder, settings) }
 }
