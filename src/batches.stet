@@ -147,6 +147,15 @@ fn Draft.delete(edit self, take deletion: Deletion) {
     }
   }
 
+  // No other line is lost.
+  claim every sensor, readings in old @by_sensor {
+    @by_sensor.get(sensor) is some(kept) and every reading in readings {
+      kept.has(reading)
+        or (((old deletion).sensor is none or (old deletion).sensor == sensor)
+          and (old deletion).period.first <= reading.time <= (old deletion).period.last)
+    }
+  }
+
   for sensor, edit readings in @by_sensor {
     if deletion.applies_to(sensor) {
       readings.retain(reading => not deletion.period.has(reading.time))
@@ -156,7 +165,22 @@ fn Draft.delete(edit self, take deletion: Deletion) {
   @deletions.push(deletion)
 }
 
+spec fn has_each_time(series: [Series], sensor: Str, readings: [Reading]) -> Bool {
+  readings.is_empty() or any each in series {
+    each.sensor == sensor and every reading in readings {
+      any kept in each.readings { kept.time == reading.time }
+    }
+  }
+}
+
 fn Draft.into_batch(take self) -> Batch {
+  claim result.number == (old self).number and result.deletions == (old self).deletions
+
+  // No sensor is left out, and no time.
+  claim every sensor, readings in (old self).by_sensor {
+    has_each_time(result.series, sensor, readings)
+  }
+
   var series = List<Series>()
   for sensor, edit readings in @by_sensor {
     if readings.is_empty() { continue }
