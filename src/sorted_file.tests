@@ -1,3 +1,4 @@
+import codec
 import system { FakeDisk }
 
 with Fs, Disk, FileInfo, FileControl = FakeDisk.new()
@@ -40,6 +41,24 @@ test "a file reads back, however its blocks are filled" {
   count = each(1, block_readings - 1, block_readings, 2 * block_readings + 1)
   contents = run_of("az", count_up(-5, count)) + run_of("elevación", [-9, 4])
   expect decode(encode(contents), contents) == contents
+}
+
+// Folders are kept for years, and a round trip wouldn't notice a change to both directions.
+test "a file that an earlier build saved is still read, and written the same" {
+  hex = "ffffffffffffffff03000000000000000000000000c04440"
+    + "40420f0000000000030000000000000000000000000000c0"
+    + "000000000000000003000000000000000000000000000000"
+    + "0200000000000000617a0200ffffffffffffffff40420f00000000008f38384c"
+    + "0300000000000000c3a96c0100000000000000000000000000000000001d8c0397"
+    + "4100000000000000d0a0b95c544d455247453031"
+  saved = codec.from_hex(hex) else panic("it's hex")
+  contents: Contents = [
+    ("az", Reading { time: -1, batch: 3, value: F64(41.5).bits() }),
+    ("az", Reading { time: 1_000_000, batch: 3, value: F64(-2.0).bits() }),
+    ("él", Reading { time: 0, batch: 3, value: 0 }),
+  ]
+
+  expect decode(saved, contents) == contents and encode(contents) == saved
 }
 
 test "a file with no readings isn't written" { expect encode([]) == [] }
