@@ -116,3 +116,9 @@ backup.close()
 assert output("work", "data") == f"ready {BATCHES}\n"
 assert on_disk() == listed() and len(listed()) < 20
 assert output("search", "data") == expected()
+
+# One batch of a million readings, whose file is far larger than any buffer.
+rows = [f"{sensor} {stamp} 1\n" for sensor in "abcd" for stamp in stamps[:250_000]]
+worker = start("work", "large")
+answers, _ = worker.communicate("batch 1\n" + "".join("reading " + row for row in rows) + "end\n")
+assert answers == "ready 0\nsaved 1\n" and output("search", "large") == "".join(rows)
