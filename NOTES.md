@@ -9,6 +9,25 @@
   shows up until the period is deleted again.
 - **Where do batches come from?** From standard input, numbered by the sender. The numbers are what
   keeps a batch that's sent twice from bringing deleted readings back.
+- **Should a refused batch stop the ones after it?** It doesn't, so one bad line can't halt intake.
+  But if 5 is refused and 6 is saved, `ready 6` doesn't tell a sender that missed the refusal, and
+  sending 5 again as 7 undoes what 6 corrected or deleted. A mistyped number that's far too high
+  also gets every lower one refused. Accepting only the next number would end all three.
+- **May giving up a damaged file break rule 2?** It does: the values that its corrections replaced
+  show again, until they're deleted. The alternative is to delete the file's whole period with it,
+  which loses good readings.
+- **How far should changes by hand be trusted?** A files.json with no checksum is believed, so a
+  wrong period in it hides a file from searches. So is a file that's restored under the name of
+  another with the same size, count and period, as a batch and its corrections may have. Either can
+  show a corrected value again. A command for repairs, and each file's checksum in the list, would
+  close both, and would change the list's format.
+- **Should the worker go on past an old file that it may not write?** It needs that right to lock
+  the file before removing it. So a file that was restored read-only, or as another user, stops the
+  worker once it's been merged, and at each start until that's mended. It could be left there.
+- **Should a stranger with a data file's name be removed?** It is, even 20270109.readings. The
+  alternative is to leave any file that doesn't end as a data file does, and so damaged ones too.
+- **Should a leap second be refused?** It counts as the second after it, so one of those two
+  seconds' readings replaces the other. Refusing it would refuse its whole batch.
 
 ## Rules that must always hold
 1. Merging never changes which readings a search returns.
@@ -22,25 +41,25 @@
 
 ## Other rules
 - A batch whose number isn't above the last saved one is refused, even if it's the same batch again.
-  Numbers may have gaps. A refused batch doesn't stop the ones after it, so it may need a new number
-  when it's sent again.
+  Numbers may have gaps.
 - One mistake refuses a whole batch. If its number can't be read, the answer is `refused ?`.
 - A batch's lines take effect in order. It's held in memory until its `end`.
 - A sensor's name is one word, with no `*` or control character.
-- Times are RFC 3339 with a zone, to the microsecond, and are printed in UTC. A leap second counts
-  as the second after it.
+- Times are RFC 3339 with a zone, to the microsecond, and are printed in UTC. A finer one is
+  refused. A reading at 9999-12-31T23:59:59.999999Z can't be deleted, since no UNTIL is later.
 - Values are finite 64-bit floats, so `41.50` is printed as `41.5`, and `-0` as `0`.
 - A search sees one list from start to finish. That may include a batch that's about to be
   acknowledged, which a power cut could still undo.
 - A search that needs a damaged or missing file fails, perhaps after printing some readings. It
   needs an open file for each data file in its period.
 - A file that's damaged stays listed and is left out of merges until the worker restarts, while
-  intake goes on. Restore it from a backup, or stop the worker and take it out of files.json. That
-  loses its corrections too, so the values that they replaced may show again.
+  intake goes on. Restore it from a backup, or stop the worker and take it out of files.json, and
+  the next worker removes it. A merge that finds a file missing stops the worker.
 - The worker won't start if files.json is lost, damaged or out of date, if a listed file is missing,
-  or if the listed files and those that readers hold take more than `--space`. Only one worker can
-  use a folder at a time.
-- A search fails on a files.json that's damaged or out of date, and so does `files`.
+  if a file's number is above 2^62, or if the listed files and those that readers hold take more
+  than `--space`. Only one worker can use a folder at a time.
+- A search fails on a files.json that's damaged or lacks a saved batch, and so does `files`. One
+  that only lacks a merge is noticed when a file that it names is found missing.
 - A files.json with no checksum is trusted, and gets one when the worker next starts. Builds from
   before there was a checksum can't read a list until it's taken out.
 - Unlisted files with a data file's name are removed. Files with other names are left alone.
@@ -52,7 +71,8 @@
   `--space`, or the largest file if that's more. files.json isn't counted.
 - A batch that doesn't fit waits while a merge or a reader might free some space, and is then
   refused. A batch that has only deletions needs no room and isn't slowed. Nothing is ever deleted
-  to make room.
+  to make room. A deletion frees a file's space only if there's room for a second copy of the file,
+  even if it deletes all of it. So a lowered `--space` may have to be raised again first.
 - `--rate` counts the bytes of data files and lists, and not reads. Each save or merge that's
   writing gets an equal part. It's an average, since the system is handed up to 256K at once.
 - Intake pauses for up to a second before each batch as the backlog grows. While it waits, it says

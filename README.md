@@ -92,12 +92,18 @@ in 33 s, mostly spent waiting for the disk, with under 15 MB of memory. A search
 - **A search or a merge reads the right readings.** A search takes its files and its deletions from
   one list, and has every file of its period. A scan reads just the blocks that the files' indexes
   give for its sensor and period, cuts them to the period, and comes up with the newest undeleted
-  reading for each time, in order. Printing those, and the order of the sensors, are only tested.
+  reading for each time, in order. Reading the options, printing the readings and the order of the
+  sensors are only tested.
 - **A batch has one value for each sensor and time,** and all that's in it carries its number. A
-  `delete` leaves none of the batch's earlier lines in its period. Reading the lines, and that it's
-  the last of them that wins, are only tested.
+  `delete` leaves none of the batch's earlier lines in its period, and the batch loses no other
+  sensor or time. Reading the lines, and that it's the last of them that wins, are only tested.
 - **`saved N` comes after the save.** It's printed only after a list that has batch N is durably
-  saved, and a batch's or a merge's file is durably saved before it's listed.
+  saved, and so is last-batch.N. A batch's or a merge's file is durably saved, under its own name,
+  before it's listed. That each save is handed all of the right bytes is only tested.
+- **`refused` means that the batch wasn't listed.** A batch that was read without a mistake is
+  refused only if its number is too low, or if it was found to have no room.
+- **A restart doesn't change the list.** It saves only the list that it read, or an empty one if
+  there's none, and removes no file that the list has.
 - **A file that's being read isn't removed.** A scan only gets a file that was locked, and then found
   still there. A data file is removed only under an exclusive lock on that same file, and only if
   the worker's list no longer has it. A merge's inputs leave that list only after one without them
@@ -105,12 +111,14 @@ in 33 s, mostly spent waiting for the disk, with under 15 MB of memory. A search
 - **The worker never books more space or speed than it's allowed.** The space that it books is
   exactly that of the listed files, those waiting to be removed, the batch that's being saved and
   the inputs of the merges under way. A save leaves room to rewrite the largest file, and a removed
-  file's space is given back only once it's gone. That a file on the disk has the size that was
-  booked, and that writes wait for their turns, are only tested.
+  file's space is given back only once it's gone. Reading the options, measuring the old files at a
+  start, that a file on the disk has the size that was booked, and that writes wait for their turns
+  and share them equally, are only tested.
 - **Intake waits at `--backlog`** while there's merging to do, and below that, a batch that leaves
   the room above is let in. Counting the backlog, the pauses before it's reached, and that merging
   then catches up, are only tested.
-- **A merge takes only listed files that no other merge has.** Which ones it picks is only tested.
+- **A merge takes only listed files that no other merge has.** Which ones it picks, and that a
+  backlog comes first, are only tested.
 
 ## What's checked as it runs
 
@@ -127,5 +135,5 @@ in 33 s, mostly spent waiting for the disk, with under 15 MB of memory. A search
 The tests compare whole runs with a plain model, try kills, power cuts and disk errors at the
 worker's file operations, and race searches against merges. They pause a search and the worker at
 each file operation, change each bit of a list, and put old lists back. That saves and merges take
-turns to publish, and that a restart picks up where the last worker ended, rest on these tests.
-test/load.py does much the same to the built program, with real locks.
+turns to publish, and that a restart picks up where the last worker ended, even on a full disk, rest
+on these tests. test/load.py does much the same to the built program, with real locks.

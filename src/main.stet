@@ -35,7 +35,7 @@ claim never uses publishing.publish except [intake.save, merging.run_lane]
 // So nothing is written without waiting its turn.
 claim never uses io.save_with except [folder.save_paced]
 
-// These only save under a number that the ledger has just given out, so no file is overwritten.
+// A data file is only saved under a number that the ledger gave out, so none is overwritten.
 claim never uses folder.save_paced except [Folder.publish, Folder.save_file]
 claim never uses Folder.save_file except [intake.save, merging.run_lane]
 

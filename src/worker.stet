@@ -26,6 +26,7 @@ pub fn run(folder: Folder, settings: Settings) -> Bool {
   // Each of these claims what it prints, so only `acknowledge` can say that a batch was saved.
   claim never uses Stdout except [intake.announce, intake.acknowledge, intake.refuse]
 
+  // Nothing is read or changed until other workers are kept out.
   claim before run_tasks(_, _) { Folder.lock returned _ }
 
   // The limits that are kept are those that were set.
