@@ -1,37 +1,16 @@
 # Notes
 
 ## Open questions
-- **Is the "disk allowance" a speed or an amount of space?** The spec doesn't say, so there's an
-  option for each. Saving and merging share both, and neither is limited unless it's set.
-- **Should a reading that arrives after a deletion, inside the deleted period, be kept?** It is
-  kept. That lets the crew delete a faulty period and send the right values, and a mistyped
-  deletion can't swallow next year's readings. But a late reading from a sensor that was faulty
-  shows up until the period is deleted again.
-- **Where do batches come from?** From standard input, numbered by the sender. The numbers are what
-  keeps a batch that's sent twice from bringing deleted readings back.
-- **Should a refused batch stop the ones after it?** It doesn't, so one bad line can't halt intake.
-  But if 5 is refused and 6 is saved, `ready 6` doesn't tell a sender that missed the refusal, and
-  sending 5 again as 7 undoes what 6 corrected or deleted. A mistyped number that's far too high
-  also gets every lower one refused. Accepting only the next number would end all three.
-- **May giving up a damaged file break rule 2?** It does: the values that its corrections replaced
-  show again, until they're deleted. The alternative is to delete the file's whole period with it,
-  which loses good readings.
-- **How far should changes by hand be trusted?** A files.json with no checksum is believed, so a
-  wrong period in it hides a file from searches. So is a file that's restored under the name of
-  another with the same size, count and period, as a batch and its corrections may have. Either can
-  show a corrected value again. A command for repairs, and each file's checksum in the list, would
-  close both, and would change the list's format.
 - **Should the worker go on past an old file that it may not write?** It needs that right to lock
   the file before removing it. So a file that was restored read-only, or as another user, stops the
   worker once it's been merged, and at each start until that's mended. It could be left there.
 - **Should a stranger with a data file's name be removed?** It is, even 20270109.readings. The
   alternative is to leave any file that doesn't end as a data file does, and so damaged ones too.
-- **Should a leap second be refused?** It counts as the second after it, so one of those two
-  seconds' readings replaces the other. Refusing it would refuse its whole batch.
 
 ## Rules that must always hold
 1. Merging never changes which readings a search returns.
-2. A reading that I deleted never comes back, and nor does a value that I corrected.
+2. A reading that I deleted never comes back, and nor does a value that I corrected, unless I change
+   the folder by hand.
 3. A batch that was acknowledged survives a crash or a power cut. One that wasn't is there whole or
    not at all.
 4. A file that I'm reading is never removed.
@@ -40,13 +19,18 @@
 7. Little files don't pile up without limit: intake slows, and then waits, until merging catches up.
 
 ## Other rules
-- A batch whose number isn't above the last saved one is refused, even if it's the same batch again.
-  Numbers may have gaps.
+- The disk allowance is both an amount of space and a rate. Neither is limited unless it's set.
+- Batches come on standard input, numbered by the sender. One whose number isn't above the last
+  saved one is refused, even if it's the same batch again. Numbers may have gaps.
+- A refused batch doesn't stop later ones.
+- A reading that's sent after a deletion is kept, even inside the deleted period.
 - One mistake refuses a whole batch. If its number can't be read, the answer is `refused ?`.
 - A batch's lines take effect in order. It's held in memory until its `end`.
 - A sensor's name is one word, with no `*` or control character.
 - Times are RFC 3339 with a zone, to the microsecond, and are printed in UTC. A finer one is
   refused. A reading at 9999-12-31T23:59:59.999999Z can't be deleted, since no UNTIL is later.
+- A leap second counts as the second after it, so of a sensor's readings for those two, the one
+  that's sent later replaces the other.
 - Values are finite 64-bit floats, so `41.50` is printed as `41.5`, and `-0` as `0`.
 - A search sees one list from start to finish. That may include a batch that's about to be
   acknowledged, which a power cut could still undo.
@@ -60,8 +44,10 @@
   than `--space`. Only one worker can use a folder at a time.
 - A search fails on a files.json that's damaged or lacks a saved batch, and so does `files`. One
   that only lacks a merge is noticed when a file that it names is found missing.
-- A files.json with no checksum is trusted, and gets one when the worker next starts. Builds from
-  before there was a checksum can't read a list until it's taken out.
+- Changes by hand are trusted: a files.json with no checksum, and a restored file that has the size,
+  count and period that it's listed with.
+- A files.json with no checksum gets one when the worker next starts. Builds from before there was a
+  checksum can't read a list until it's taken out.
 - Unlisted files with a data file's name are removed. Files with other names are left alone.
 - Any other disk error, such as a full disk, stops the worker. It's safe to start again, and it
   needs no room to start and remove its old files.

@@ -39,6 +39,9 @@ prints
 - Batch numbers have to rise. The worker starts with `ready N`, where N is the last batch that it
   saved, and answers each batch with `saved N` or `refused N REASON`. After a crash, start it again
   and send the batches that come after N.
+- A refused batch doesn't stop later ones, and numbers may have gaps. So **`ready N` doesn't say
+  that every lower batch was saved.** A refused batch that's sent again, under a new number, **takes
+  effect after the later ones,** and can undo what they corrected or deleted.
 
 | Option | Default | What it sets |
 |-|-|-|
@@ -61,6 +64,9 @@ The empty file FOLDER/last-batch.N says that batch N was saved, and every comman
 that ends before that. To go back to an old copy of files.json, make sure that the files that it
 names are there, and remove last-batch.N. The worker then **removes the files that the old list
 doesn't name**, and you send the later batches again.
+
+Changes by hand are trusted. **Giving up a damaged file, a wrong period in the list, or restoring
+the wrong file can show corrected values again.**
 
 The exit code is 0 if all went well, 1 if the worker refused a batch or met a damaged file, 2 for a
 wrong command line, and 3 if the command couldn't finish.
