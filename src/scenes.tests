@@ -1,4 +1,5 @@
 // Helpers for tests that run the real main on a simulated machine, with its data in the folder d.
+import file_details
 import io
 import server/scenarios { CommandResult, main_host, run_command }
 import ./main
@@ -45,6 +46,10 @@ pub fn markers() -> List<Text> {
 
 pub fn files_on_disk() -> List<Text> {
   names_on_disk().filter(name => name != "files.json" and not name.starts_with("last-batch."))
+}
+
+pub fn set_mode(name: Str, mode: Int) {
+  main_host().run_function(() => file_details.chmod("d/{name}", mode) catch e { panic("{e}") })
 }
 
 // Batch n has one reading, at second n.
