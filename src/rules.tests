@@ -2,11 +2,11 @@
 import io
 import sim
 import tasks
-import server/scenarios { becomes_true, main_host, read_file_bytes, start_command }
+import server/scenarios { CommandResult, becomes_true, main_host, read_file_bytes, start_command }
 import ./list_file
 import ./scenes {
-  at, batch, delete, files_on_disk, listed_files, markers, reading, row, search, small_batches,
-  small_rows, with_tool, work,
+  at, batch, delete, files_on_disk, listed_files, markers, reading, row, search, set_mode,
+  small_batches, small_rows, with_tool, work,
 }
 
 with scenarios
@@ -78,6 +78,54 @@ test "every search agrees with a plain model, while merges run and the worker re
     expect search("--sensor el --from {at(3)} --until {at(8)}")
       == model.rows((name, second) => name == "el" and 3 <= second < 8)
     expect files_on_disk() == listed_files().sorted()
+  })
+}
+
+table Access | mode: Int {
+  writable   | 0o644
+  read_only  | 0o444
+  write_only | 0o200
+  no_access  | 0
+}
+
+// Before a run's batches are sent, the listed files are given these modes in turn.
+data RestoredRun { modes: [Access; 3], batches: [[Line; 2]; 3] }
+
+test "whatever modes the files are restored with, every batch is saved and nothing is lost" (
+  runs: [RestoredRun; 3],
+) {
+  set_time_limit(120s)
+  with_tool(() => {
+    _ = work("")
+    var model = Model {}, last = 0, modes = Map<Text, Access>()
+    for run in runs {
+      for position, name in listed_files().first_items(run.modes.size) {
+        set_mode(name, run.modes[position].mode)
+        modes[name] = run.modes[position]
+      }
+
+      var input = "", answers = "ready {last}\n"
+      for lines in run.batches {
+        last += 1
+        input += batch(last, lines.map(line => model.apply(line)).join(""))
+        answers += "saved {last}\n"
+      }
+
+      result = work(input)
+      expect result.stdout == answers
+      expect result.exit_code == if result.stderr.contains("can't be read") { 1 } else { 0 }
+
+      // An old file stays only for its mode, and it's named once.
+      listed = listed_files()
+      for name in files_on_disk().filter(name => not listed.has(name)) {
+        expect modes.get(name) is some(access) and access != :writable
+        expect result.stderr.count("{name} is no longer needed") == 1
+      }
+    }
+
+    for name in files_on_disk() { set_mode(name, 0o644) }
+    expect work("") == CommandResult { stdout: "ready {last}\n" }
+    expect search() == model.rows((_, _) => true) and files_on_disk() == listed_files().sorted()
   })
 }
 
