@@ -1,9 +1,8 @@
 # Notes
 
 ## Open questions
-- **Should the worker go on past an old file that it may not write?** It needs that right to lock
-  the file before removing it. So a file that was restored read-only, or as another user, stops the
-  worker once it's been merged, and at each start until that's mended. It could be left there.
+- **Should the worker go on if files.json is restored read-only?** It stops, with exit code 3, until
+  that's mended. It could replace the list anyway, but then no mode would keep it from writing.
 - **Should a stranger with a data file's name be removed?** It is, even 20270109.readings. The
   alternative is to leave any file that doesn't end as a data file does, and so damaged ones too.
 
@@ -13,7 +12,7 @@
    the folder by hand.
 3. A batch that was acknowledged survives a crash or a power cut. One that wasn't is there whole or
    not at all.
-4. A file that I'm reading is never removed.
+4. A file that I'm reading is never removed, whoever owns it.
 5. The file list is always whole and current, and every file that it names is there.
 6. Saving and merging together stay within the disk allowance.
 7. Little files don't pile up without limit: intake slows, and then waits, until merging catches up.
@@ -38,10 +37,15 @@
   needs an open file for each data file in its period.
 - A file that's damaged stays listed and is left out of merges until the worker restarts, while
   intake goes on. Restore it from a backup, or stop the worker and take it out of files.json, and
-  the next worker removes it. A merge that finds a file missing stops the worker.
+  the next worker removes it. A listed file that the worker may not read is treated the same way. A
+  merge that finds a file missing stops the worker.
+- An old file that the worker can't safely remove stays. That includes one that it may not write,
+  since it then can't lock readers out. It's named once on standard error, and counts toward
+  `--space`, but no batch waits for it. It doesn't change the exit code, and the next start tries
+  again.
 - The worker won't start if files.json is lost, damaged or out of date, if a listed file is missing,
-  if a file's number is above 2^62, or if the listed files and those that readers hold take more
-  than `--space`. Only one worker can use a folder at a time.
+  if a file's number is above 2^62, or if the listed files and the old ones that it can't remove yet
+  take more than `--space`. Only one worker can use a folder at a time.
 - A search fails on a files.json that's damaged or lacks a saved batch, and so does `files`. One
   that only lacks a merge is noticed when a file that it names is found missing.
 - Changes by hand are trusted: a files.json with no checksum, and a restored file that has the size,

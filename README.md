@@ -45,7 +45,7 @@ prints
 
 | Option | Default | What it sets |
 |-|-|-|
-| `--space SIZE` | no limit | How much the data files may take, counting merges under way and old files that readers hold |
+| `--space SIZE` | no limit | How much the data files may take, counting merges under way and old files that can't be removed yet |
 | `--rate SIZE` | no limit | How much saving and merging together may write each second |
 | `--file-size SIZE` | 256M | The largest file that merging builds |
 | `--backlog N` | 32 | Intake waits when this many files are due for merging, and slows down from half as many |
@@ -65,11 +65,15 @@ that ends before that. To go back to an old copy of files.json, make sure that t
 names are there, and remove last-batch.N. The worker then **removes the files that the old list
 doesn't name**, and you send the later batches again.
 
+A data file that's restored read-only, or as another user's, is searched and merged as usual, but
+can't be removed afterward. The worker names it on standard error and goes on, and it counts toward
+`--space`. Make it writable, and the next worker removes it.
+
 Changes by hand are trusted. **Giving up a damaged file, a wrong period in the list, or restoring
 the wrong file can show corrected values again.**
 
-The exit code is 0 if all went well, 1 if the worker refused a batch or met a damaged file, 2 for a
-wrong command line, and 3 if the command couldn't finish.
+The exit code is 0 if all went well, 1 if the worker refused a batch or met a file that's damaged or
+that it may not read, 2 for a wrong command line, and 3 if the command couldn't finish.
 
 ## How it merges
 

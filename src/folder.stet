@@ -224,9 +224,32 @@ fn take_each(take held: Map<Entry, Held>, entries: [Entry]) -> List<Held> {
   files
 }
 
+// A file is `stuck` if this user may not remove it, or may not write it. Without that right it
+// can't be locked, so a reader may be there.
+pub type Removal = gone | held | stuck
+
+// Removes a file that isn't listed, if that's safe.
+pub fn Folder.try_remove(self, number: FileNumber) -> Removal {
+  claim before Folder.remove_unless_held(_, removed) { removed == number }
+  claim if succeeds {
+    (result is :gone) == (Folder.remove_unless_held returned true)
+      and (result is :held) == (Folder.remove_unless_held returned false)
+  }
+
+  // No file's mode or owner stops the worker.
+  claim never fails io.Error { reason: :denied, .. }
+
+  is_gone = @remove_unless_held(number) catch io.Error { reason: :denied | :read_only, .. } {
+    Log.line("telemerge: {file_name(number)} is no longer needed, but it can't be removed")
+    return :stuck
+  }
+
+  if is_gone { :gone } else { :held }
+}
+
 // Returns false, and does nothing, if a reader holds the file. The lock is kept until the file is
 // gone, so a reader can't take hold of it in between.
-pub fn Folder.remove_unless_held(self, number: FileNumber) -> Bool {
+fn Folder.remove_unless_held(self, number: FileNumber) -> Bool {
   claim before io.remove(removed, _) {
     removed == @data_path(number)
       and (last io.File.lock(locked, _, false) returned _ and locked.name == removed.display())
@@ -264,8 +287,8 @@ pub fn Folder.lock(self) -> io.Lock {
 }
 
 // `unlisted` has each data file that was replaced, or was saved and never published, and the space
-// that it still takes. That's 0 unless a reader holds it.
-pub data Recovered { list: Catalog, unlisted: Map<FileNumber, Size> }
+// that it still takes. That's 0 unless a reader holds it, or it's one of the `stuck`.
+pub data Recovered { list: Catalog, unlisted: Map<FileNumber, Size>, stuck: Set<FileNumber> }
 
 // Picks up after the last worker, however it ended.
 pub fn Folder.recover(self) -> Recovered {
@@ -289,7 +312,7 @@ pub fn Folder.recover(self) -> Recovered {
     last Folder.make_durable(_, list) returned _ and list.last_batch == to
   }
 
-  claim before Folder.remove_unless_held(_, number) {
+  claim before Folder.try_remove(_, number) {
     last Folder.make_durable(_, list) returned _
       and every file in list.files { file.number != number }
   }
@@ -319,13 +342,15 @@ pub fn Folder.recover(self) -> Recovered {
   @make_durable(list)
 
   // These go before any other work, since they may be what filled the disk or the allowance.
-  var unlisted = Map<FileNumber, Size>()
+  var unlisted = Map<FileNumber, Size>(), stuck = Set<FileNumber>()
   for number, bytes in on_disk {
-    unlisted[number] = if @remove_unless_held(number) { 0 } else { bytes }
+    removal = @try_remove(number)
+    unlisted[number] = if removal is :gone { 0 } else { bytes }
+    if removal is :stuck { stuck.add(number) }
   }
 
   if saved < list.last_batch { @move_marker(saved, list.last_batch) }
-  Recovered { list, unlisted }
+  Recovered { list, unlisted, stuck }
 }
 
 // The last worker may have been killed after its list appeared, and before that was durable. Saving

@@ -40,8 +40,11 @@ CannotStart is Shown {
 // Only a slip by hand gets this high, and counting on from it could overflow.
 const max_starting_number = 1 << 62
 
-// A file that's on the disk, and isn't listed. `is_held` is set once a reader has been found there.
-data Retired { number: FileNumber, bytes: Size, is_held: Bool = false }
+// Why a file couldn't be removed. This worker tries a held one again, and never a stuck one.
+pub type Obstacle = held | stuck
+
+// A file that's on the disk, and isn't listed.
+data Retired { number: FileNumber, bytes: Size, obstacle: Obstacle? = none }
 
 // A batch's file, from when it's admitted until it's listed.
 data Saving { number: FileNumber, bytes: Size }
@@ -57,7 +60,7 @@ pub shared port Ledger = State {
   record,
   retired_files,
   has_unswept,
-  note_held,
+  note_kept,
   note_removed,
   end_input,
   check_finished,
@@ -97,6 +100,7 @@ pub fn State.new(
   allowance: Size,
   list: Catalog,
   unlisted: Map<FileNumber, Size>,
+  stuck: Set<FileNumber>,
 ) -> State {
   proved require every file in list.files { not unlisted.has(file.number) }
   claim if succeeds { result.list == list and result.space.allowance == allowance }
@@ -108,7 +112,9 @@ pub fn State.new(
   claim never panics
   claim if succeeds { result.next_file + 1_000_000_000_000_000 <= Int.max_value() }
 
-  retired = unlisted.map((number, bytes) => Retired { number, bytes })
+  retired = unlisted.map((number, bytes) => {
+    Retired { number, bytes, obstacle: if stuck.has(number) { :stuck } else { none } }
+  })
 
   // A new file never takes the name of one that's there, even if the list was mended by hand.
   var next_file = not_too_high(list.next_file)
@@ -160,6 +166,11 @@ fn State.start_save(edit self, bytes: Size) -> Admission {
     result is :admitted(_)
   }
 
+  // No batch waits for a file that's stuck.
+  claim if result is :not_yet {
+    old (@has_merging_to_do() or any file in @retired { file.obstacle != :stuck })
+  }
+
   if @intake_pace() is :stop and @may_free_space() { return :not_yet }
 
   // The largest file has to be able to be rewritten, or deleting from it could never free anything.
@@ -175,7 +186,7 @@ fn State.start_save(edit self, bytes: Size) -> Admission {
   :admitted(number)
 }
 
-fn State.may_free_space(self) -> Bool { not @retired.is_empty() or @has_merging_to_do() }
+fn State.may_free_space(self) -> Bool { not @retired_files().is_empty() or @has_merging_to_do() }
 
 fn State.has_merging_to_do(self) -> Bool {
   not @merging.is_empty() or @next_inputs(:general) is not none
@@ -279,17 +290,18 @@ fn State.is_unused(self, new_file: Entry?) -> Bool {
     and @retired.all(file => file.number != number)
 }
 
+// Returns the files that the sweeper may yet remove.
 fn State.retired_files(self) -> List<FileNumber> {
   claim every file in @list.files { not result.has(file.number) }
 
-  @retired.map(file => file.number)
+  @retired.filter(file => file.obstacle != :stuck).map(file => file.number)
 }
 
-fn State.has_unswept(self) -> Bool { @retired.any(file => not file.is_held) }
+fn State.has_unswept(self) -> Bool { @retired.any(file => file.obstacle is none) }
 
-fn State.note_held(edit self, number: FileNumber) {
+fn State.note_kept(edit self, number: FileNumber, obstacle: Obstacle) {
   for edit file in @retired {
-    if file.number == number { file.is_held = true }
+    if file.number == number { file.obstacle = obstacle }
   }
 
   changed.wake_all()

@@ -6,8 +6,8 @@ test "no merge begins once the worker has finished, even if a reader then makes 
   list = Catalog.empty()
     .after(:saved(1, file, []))
     .after(:saved(2, none, [Deletion { sensor: none, period, batch: 2 }]))
-  var state = State.new(Planner.new(50), 4, 250, list, Map.of_pairs([(1, 100)]))
-  state.note_held(1)
+  var state = State.new(Planner.new(50), 4, 250, list, Map.of_pairs([(1, 100)]), Set())
+  state.note_kept(1, :held)
   state.end_input()
 
   has_finished = each(false, true)

@@ -22,7 +22,8 @@ import ./worker
 // So the claims in `answer` cover every acknowledgment, and those in `remove_unless_held` cover
 // every removal but that of a half-written file.
 claim never uses intake.acknowledge except [intake.answer]
-claim never uses Folder.remove_unless_held except [sweeping.run, Folder.recover]
+claim never uses Folder.remove_unless_held except [Folder.try_remove]
+claim never uses Folder.try_remove except [sweeping.run, Folder.recover]
 
 // Both of these refuse a list that's out of date.
 claim never uses Folder.read_any_list except [Folder.read_list, Folder.recover]

@@ -632,7 +632,7 @@ test "old files that nobody holds don't count against a lower allowance" {
 }
 
 fn cannot_remove(name: Str) -> Text {
-  "telemerge: {name} is no longer needed, but it can't be removed: access is denied\n"
+  "telemerge: {name} is no longer needed, but it can't be removed\n"
 }
 
 test "a file that's restored read-only stays once it's merged, and the worker goes on" {

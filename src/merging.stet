@@ -63,7 +63,7 @@ fn write_output(folder: Folder, merge: Merge) -> Entry? {
   summary = save_merged(folder, merge) catch e {
     bad_path = match e {
       Damaged { file } => file
-      io.Error { path, reason: :other, .. } => path
+      io.Error { path, reason: :other | :denied, .. } => path
       else => fail e
     }
 

@@ -6,24 +6,25 @@ import ./ledger { Ledger, changed }
 // Nothing tells the worker when a reader lets go, so it tries again this often.
 const retry_interval = 1s
 
-// Runs until the worker is finished. A file that's still held then is left for the next worker.
+// Runs until the worker is finished. A file that's stuck, or still held then, is left for the next
+// worker.
 pub fn run(folder: Folder) {
   // Only a retired file is removed, and its space is given back only once it's gone.
-  claim before Folder.remove_unless_held(_, number) {
+  claim before Folder.try_remove(_, number) {
     last Ledger.retired_files returned numbers and numbers.has(number)
   }
 
   claim before Ledger.note_removed(number) {
-    last Folder.remove_unless_held(_, removed) returned true and removed == number
+    last Folder.try_remove(_, removed) returned :gone and removed == number
   }
 
   while not tasks.is_canceled() {
     _ = changed.wait_until(retry_interval, () => Ledger.has_unswept() or Ledger.check_finished())
     for number in Ledger.retired_files() {
-      if folder.remove_unless_held(number) {
-        Ledger.note_removed(number)
-      } else {
-        Ledger.note_held(number)
+      match folder.try_remove(number) {
+        :gone => Ledger.note_removed(number)
+        :held => Ledger.note_kept(number, :held)
+        :stuck => Ledger.note_kept(number, :stuck)
       }
     }
 

@@ -31,7 +31,7 @@ pub fn run(folder: Folder, settings: Settings) -> Bool {
 
   // The limits that are kept are those that were set.
   claim before Limit.new(rate, _) { rate == settings.rate }
-  claim before State.new(_, backlog_limit, allowance, _, _) {
+  claim before State.new(_, backlog_limit, allowance, _, _, _) {
     backlog_limit == settings.backlog_limit and allowance == settings.allowance
   }
 
@@ -40,11 +40,11 @@ pub fn run(folder: Folder, settings: Settings) -> Bool {
 }
 
 fn run_tasks(folder: Folder, settings: Settings) -> Bool {
-  Recovered { list, unlisted } = folder.recover()
+  Recovered { list, unlisted, stuck } = folder.recover()
 
   // Room for one file is kept free for merging, so that mustn't be most of the allowance.
   planner = Planner.new(min(settings.max_file_bytes, settings.allowance / 4))
-  state = State.new(planner, settings.backlog_limit, settings.allowance, list, unlisted)
+  state = State.new(planner, settings.backlog_limit, settings.allowance, list, unlisted, stuck)
   with Ledger = state, PublishingTurn = semaphore.Semaphore.new(1) {
     (saved_all, _, _, _) = tasks.all(
       () => intake.run(folder),
