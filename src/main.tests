@@ -9,7 +9,7 @@ import server/scenarios {
 }
 import ./scenes {
   at, batch, delete, files_on_disk, listed_files, markers, reading, row, search, set_mode,
-  small_batches, small_rows, with_tool, work,
+  small_batches, small_rows, stranger, with_tool, work,
 }
 
 with scenarios
@@ -700,8 +700,6 @@ test "a file that's being read isn't removed, whoever owns it" {
     })
   })
 }
-
-fn stranger(name: Str) -> Text { "telemerge: {name} isn't a data file, so it's left alone\n" }
 
 test "strangers with data files' names are named at each start, and left as they are" {
   with_tool(() => {

@@ -1,12 +1,17 @@
 // Tests of the rules in NOTES.md, against a plain model and under faults and races.
+import file_details
 import io
 import sim
 import tasks
-import server/scenarios { CommandResult, becomes_true, main_host, read_file_bytes, start_command }
+import server/scenarios {
+  CommandResult, HostProcess, becomes_true, main_host, read_file_bytes, start_command,
+}
+import ./catalog { FileNumber }
+import ./folder { file_name }
 import ./list_file
 import ./scenes {
   at, batch, delete, files_on_disk, listed_files, markers, reading, row, search, set_mode,
-  small_batches, small_rows, with_tool, work,
+  small_batches, small_rows, stranger, with_tool, work,
 }
 
 with scenarios
@@ -126,6 +131,102 @@ test "whatever modes the files are restored with, every batch is saved and nothi
     for name in files_on_disk() { set_mode(name, 0o644) }
     expect work("") == CommandResult { stdout: "ready {last}\n" }
     expect search() == model.rows((_, _) => true) and files_on_disk() == listed_files().sorted()
+  })
+}
+
+type Stranger = text | empty_file | subfolder | link_to_list | broken_link
+
+fn Stranger.create(self, path: Path) {
+  match self {
+    :text => io.create_new(path, replacing: none).add("mine")
+    :empty_file => _ = io.create_new(path, replacing: none)
+    :subfolder => file_details.make_folder(path, 0o755)
+    :link_to_list => file_details.make_symlink("files.json", path)
+    :broken_link => file_details.make_symlink("nowhere", path)
+  }
+}
+
+fn Stranger.is_at(self, path: Path) -> Bool {
+  match self {
+    :text => io.read(path) == "mine".bytes
+    :empty_file => io.read(path).is_empty()
+    :subfolder => io.stat(path)?.kind == :folder
+    :link_to_list => file_details.link_target(path) == "files.json".bytes
+    :broken_link => file_details.link_target(path) == "nowhere".bytes and not io.exists("d/nowhere")
+  }
+}
+
+// Returns false if the name is taken.
+fn Stranger.plant(self, number: FileNumber) -> Bool {
+  main_host().run_function(() => {
+    @create("d/{file_name(number)}") catch e {
+      expect e.reason == :exists
+      return false
+    }
+
+    true
+  })
+}
+
+fn Stranger.is_intact(self, number: FileNumber) -> Bool {
+  main_host().run_function(() => @is_at("d/{file_name(number)}") catch e { panic("{e}") })
+}
+
+// The worker gets to most of these numbers.
+type LowNumber = Int where 1 <= it <= 12
+data Visit { stranger: Stranger, number: LowNumber, restarts: Bool, lines: [Line; 2] }
+
+test "whatever strangers come, and whenever, they stay as they are and change no answer" (
+  visits: [Visit; 6],
+) {
+  set_time_limit(120s)
+  with_tool(() => {
+    main_host().edit_disk(disk => disk.folders["d"] = true)
+    var model = Model {}, planted = Map<FileNumber, Stranger>(), worker: HostProcess? = none
+    for done, visit in visits {
+      if visit.stranger.plant(visit.number) { planted[visit.number] = visit.stranger }
+      if visit.restarts { main_host().kill() }
+      running = if not visit.restarts and worker is some(same) {
+        same
+      } else {
+        start_command("work d")
+      }
+
+      worker = running
+      running.type_text(batch(done + 1, visit.lines.map(line => model.apply(line)).join("")))
+      expect becomes_true(1m, () => running.stdout().contains("saved {done + 1}\n"))
+      expect search() == model.rows((_, _) => true)
+    }
+
+    main_host().kill()
+    names = planted.keys().sorted().map(number => file_name(number))
+    expect work("")
+      == CommandResult { stdout: "ready 6\n", stderr: names.map(name => stranger(name)).join("") }
+    expect planted.all((number, kind) => kind.is_intact(number))
+    expect files_on_disk() == (listed_files() + names).sorted()
+    expect search() == model.rows((_, _) => true)
+  })
+}
+
+test "wherever the worker is paused, a stranger that takes its next file's name isn't overwritten" {
+  set_time_limit(120s)
+  with_tool(() => {
+    _ = work(small_batches(1, 3))
+
+    // File 4 is the batch's, and 5 is the merge's.
+    number = each(4, 5)
+    operation = each(1..=300)
+    (result, was_planted) = sim.pause_at_file_operation(
+      operation,
+      1m,
+      () => work(small_batches(4, 4)),
+      _ => Stranger.text.plant(number),
+    )
+
+    if operation == 300 { expect was_planted is none }
+    if was_planted == true { expect Stranger.text.is_intact(number) }
+    expect result.exit_code == 0 and result.stdout == "ready 3\nsaved 4\n"
+    expect search() == small_rows(1, 4) and listed_files().size == 1
   })
 }
 

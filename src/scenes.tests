@@ -48,6 +48,9 @@ pub fn files_on_disk() -> List<Text> {
   names_on_disk().filter(name => name != "files.json" and not name.starts_with("last-batch."))
 }
 
+// What the worker says of a stranger.
+pub fn stranger(name: Str) -> Text { "telemerge: {name} isn't a data file, so it's left alone\n" }
+
 pub fn set_mode(name: Str, mode: Int) {
   main_host().run_function(() => file_details.chmod("d/{name}", mode) catch e { panic("{e}") })
 }
