@@ -3,8 +3,10 @@
 ## Open questions
 - **Should the worker go on if files.json is restored read-only?** It stops, with exit code 3, until
   that's mended. It could replace the list anyway, but then no mode would keep it from writing.
-- **Should a stranger with a data file's name be removed?** It is, even 20270109.readings. The
-  alternative is to leave any file that doesn't end as a data file does, and so damaged ones too.
+- **Is an unlisted file that the worker may not read a stranger?** It can't see how the file ends,
+  so it goes by the number. Below the list's `next_file` it's an old file, and counts toward
+  `--space`. Otherwise it's a stranger. Either way it stays, and is named. A start that can read it
+  judges it anew.
 
 ## Rules that must always hold
 1. Merging never changes which readings a search returns.
@@ -16,6 +18,7 @@
 5. The file list is always whole and current, and every file that it names is there.
 6. Saving and merging together stay within the disk allowance.
 7. Little files don't pile up without limit: intake slows, and then waits, until merging catches up.
+8. The worker never removes or overwrites a stranger.
 
 ## Other rules
 - The disk allowance is both an amount of space and a rate. Neither is limited unless it's set.
@@ -37,14 +40,14 @@
   needs an open file for each data file in its period.
 - A file that's damaged stays listed and is left out of merges until the worker restarts, while
   intake goes on. Restore it from a backup, or stop the worker and take it out of files.json, and
-  the next worker removes it. A listed file that the worker may not read is treated the same way. A
-  merge that finds a file missing stops the worker.
+  the next worker removes it, unless its end is damaged. A listed file that the worker may not read
+  is treated the same way. A merge that finds a file missing stops the worker.
 - An old file that the worker can't safely remove stays. That includes one that it may not write,
   since it then can't lock readers out. It's named once on standard error, and counts toward
   `--space`, but no batch waits for it. It doesn't change the exit code, and the next start tries
   again.
 - The worker won't start if files.json is lost, damaged or out of date, if a listed file is missing,
-  if a file's number is above 2^62, or if the listed files and the old ones that it can't remove yet
+  if a data file's number is above 2^62, or if the listed files and the old ones that it can't remove yet
   take more than `--space`. Only one worker can use a folder at a time.
 - A search fails on a files.json that's damaged or lacks a saved batch, and so does `files`. One
   that only lacks a merge is noticed when a file that it names is found missing.
@@ -52,7 +55,11 @@
   count and period that it's listed with.
 - A files.json with no checksum gets one when the worker next starts. Builds from before there was a
   checksum can't read a list until it's taken out.
-- Unlisted files with a data file's name are removed. Files with other names are left alone.
+- An unlisted file is removed only if it both has a data file's name and ends as a data file does:
+  with an index that matches its checksum. Anything else with such a name is a stranger, including a
+  subfolder or a link. Files with other names are left alone.
+- A stranger is named once on standard error at each start, and doesn't count toward `--space`. It
+  doesn't stop the worker or change its exit code, and new files skip its number.
 - Any other disk error, such as a full disk, stops the worker. It's safe to start again, and it
   needs no room to start and remove its old files.
 - At the end of its input, the worker finishes the merges that are due, and then exits. A signal

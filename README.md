@@ -69,6 +69,11 @@ A data file that's restored read-only, or as another user's, is searched and mer
 can't be removed afterward. The worker names it on standard error and goes on, and it counts toward
 `--space`. Make it writable, and the next worker removes it.
 
+The worker removes an unlisted file only if it has a data file's name, such as 20270109.readings,
+and also ends as a data file does. Anything else with such a name is a *stranger*, which it names at
+each start and leaves alone. That has two limits: **a copy of a real data file under such a name is
+still removed,** and a damaged file that you've given up may have to be removed by hand.
+
 Changes by hand are trusted. **Giving up a damaged file, a wrong period in the list, or restoring
 the wrong file can show corrected values again.**
 

@@ -1,12 +1,12 @@
 // The folder that holds the file list and the data files. Every file operation on it is here.
-import file_changes
+import file_changes { SaveBatch, SaveOptions }
 import io
 import tasks
 import ./catalog { Catalog, Entry, FileNumber }
 import ./list_file { Flaw }
 import ./periods { Period }
 import ./readings { BatchNumber, Deletion }
-import ./sorted_file { Damaged }
+import ./sorted_file { Damaged, ends_as_data_file }
 import ./throttle
 
 const data_suffix = ".readings"
@@ -117,8 +117,11 @@ pub fn Folder.publish(self, list: Catalog) {
   claim before io.save_with(path, _, _) { path == @list_path() }
   claim before list_file.encode(encoded) { encoded == list }
 
-  save_paced(@list_path(), add => add(list_file.encode(list)))
+  io.save_with(@list_path(), write => throttle.pace(write, add => add(list_file.encode(list))))
 }
+
+// A stranger has the name that a new data file was to have, so it needs another number.
+pub data NameTaken {}
 
 // Saves a data file with the bytes that `fill` passes on. It's durable when this returns.
 pub fn Folder.save_file<E>(
@@ -127,20 +130,24 @@ pub fn Folder.save_file<E>(
   fill: fn(fn([u8]) fails io.Error | tasks.CancelReason) fails E | io.Error | tasks.CancelReason,
 ) {
   claim if succeeds {
-    io.save_with(path: @data_path(number), durable: true) returned _
+    SaveBatch.stage returned _ and file_changes.save_many returned _
   }
 
-  claim before io.save_with(path, _, _) { path == @data_path(number) }
+  // It replaces nothing, even if that takes the name while the file is being written.
+  claim before SaveBatch.stage(_, folder, name, options, _) {
+    folder.name == @path.display() and name == file_name(number) and options.overwrite is :nothing
+  }
 
-  save_paced(@data_path(number), fill)
-}
+  // The save would only find this out once it had written the whole file.
+  if io.exists(@data_path(number)) { fail NameTaken {} }
 
-// Every byte that the worker writes goes through here, and so counts toward its rate.
-fn save_paced<E>(
-  path: Path,
-  fill: fn(fn([u8]) fails io.Error | tasks.CancelReason) fails E | io.Error | tasks.CancelReason,
-) {
-  io.save_with(path, add => throttle.pace(add, fill))
+  folder = io.Folder.open_to_edit(@path)
+  options = SaveOptions { mode: 0o666, overwrite: :nothing }
+  file_changes.save_many((edit saves) => {
+    saves.stage(folder, file_name(number), options, add => throttle.pace(add, fill))
+  }) catch io.Error { reason: :exists, .. } {
+    fail NameTaken {}
+  }
 }
 
 // A data file that can't be removed until this is dropped. Only `try_hold` makes one, and a scan
@@ -224,58 +231,108 @@ fn take_each(take held: Map<Entry, Held>, entries: [Entry]) -> List<Held> {
   files
 }
 
-// A file is `stuck` if this user may not remove it, or may not write it. Without that right it
-// can't be locked, so a reader may be there.
-pub type Removal = gone | held | stuck
+// Whether what has this name is a plain file that ends as a data file does. If not, it's a
+// stranger.
+fn Folder.has_data_file(self, number: FileNumber) -> Bool {
+  claim never uses files except [files.read]
 
-// Removes a file that isn't listed, if that's safe.
+  path = @data_path(number)
+  io.stat_no_follow(path)?.kind == :file and ends_as_data_file(io.open(path))
+}
+
+// One that can't be read may be either. It's taken for an old data file if it has a number that the
+// list is past, since it then has to count toward the allowance.
+fn Folder.is_stranger(self, number: FileNumber, list: Catalog) -> Bool {
+  not (@has_data_file(number) catch io.Error { reason: :denied | :other | :missing, .. } {
+    number < list.next_file
+  })
+}
+
+fn report_stranger(number: FileNumber) {
+  Log.line("telemerge: {file_name(number)} isn't a data file, so it's left alone")
+}
+
+// A file is `stuck` if this user may not remove it, or may not write it. Without that right it
+// can't be locked, so a reader may be there. So is one whose end the disk can't read.
+pub type Removal = gone | held | stuck | stranger
+
+// Removes a file that isn't listed, if that's safe, and names one that will stay.
 pub fn Folder.try_remove(self, number: FileNumber) -> Removal {
   claim before Folder.remove_unless_held(_, removed) { removed == number }
-  claim if succeeds {
-    (result is :gone) == (Folder.remove_unless_held returned true)
-      and (result is :held) == (Folder.remove_unless_held returned false)
-  }
+  claim if succeeds and result is not :stuck { Folder.remove_unless_held returned result }
 
   // No file's mode or owner stops the worker.
   claim never fails io.Error { reason: :denied, .. }
 
-  is_gone = @remove_unless_held(number) catch io.Error { reason: :denied | :read_only, .. } {
-    Log.line("telemerge: {file_name(number)} is no longer needed, but it can't be removed")
-    return :stuck
+  removal = @remove_unless_held(number) catch io.Error { reason: :denied | :read_only, .. } {
+    Removal.stuck
   }
 
-  if is_gone { :gone } else { :held }
+  match removal {
+    :gone | :held => {}
+    :stuck =>
+      Log.line("telemerge: {file_name(number)} is no longer needed, but it can't be removed")
+    :stranger => report_stranger(number)
+  }
+
+  removal
 }
 
-// Returns false, and does nothing, if a reader holds the file. The lock is kept until the file is
-// gone, so a reader can't take hold of it in between.
-fn Folder.remove_unless_held(self, number: FileNumber) -> Bool {
+// The lock is kept until the file is gone, so a reader can't take hold of it in between.
+fn Folder.remove_unless_held(self, number: FileNumber) -> Removal {
   claim before io.remove(removed, _) {
     removed == @data_path(number)
       and (last io.File.lock(locked, _, false) returned _ and locked.name == removed.display())
       and not io.File.unlock called
   }
 
-  claim never uses files except [io.open_to_write, io.File.lock, io.File.unlock, io.remove]
-  claim if succeeds and result {
-    io.remove returned _ or io.open_to_write failed io.Error { reason: :missing, .. }
+  // A stranger may have taken the name since the file was listed, so every removal looks first.
+  claim before io.remove(removed, _) {
+    (last io.stat_no_follow(found) returned some(stat) and found == removed and stat.kind is :file)
+      and (last ends_as_data_file(checked) returned true and checked.name == removed.display())
   }
 
+  claim never uses files except [
+    files.read,
+    io.open_to_write,
+    io.File.lock,
+    io.File.unlock,
+    io.remove,
+  ]
+
+  claim if succeeds and result is :gone {
+    io.remove returned _
+      or io.stat_no_follow returned none
+      or io.open_to_write failed io.Error { reason: :missing, .. }
+  }
+
+  // A file stops counting toward the space only if it's gone, or it isn't a data file.
+  claim if succeeds and result is :stranger {
+    ends_as_data_file returned false
+      or any io.stat_no_follow(_) returned some(stat) { stat.kind is not :file }
+  }
+
+  claim if succeeds and result is :held { io.File.lock failed io.Error { reason: :busy, .. } }
+
   path = @data_path(number)
+  stat = io.stat_no_follow(path) else return :gone
+  if stat.kind is not :file { return :stranger }
   file = io.open_to_write(
     path,
     create: false,
     durable: false,
   ) catch io.Error { reason: :missing, .. } {
-    return true
+    return :gone
   }
 
-  file.lock(0s) catch io.Error { reason: :busy, .. } { return false }
+  file.lock(0s) catch io.Error { reason: :busy, .. } { return :held }
+  is_data = ends_as_data_file(file) catch io.Error { reason: :other, .. } { return :stuck }
+  if not is_data { return :stranger }
 
   // This is durable, so a power cut can't bring back a file whose space has been given to another.
   io.remove(path)
   file.unlock()
-  true
+  :gone
 }
 
 // Makes the folder if it's missing, and keeps other workers out until the result is dropped.
@@ -317,6 +374,11 @@ pub fn Folder.recover(self) -> Recovered {
       and every file in list.files { file.number != number }
   }
 
+  // No stranger is handed on, so none counts toward the space.
+  claim if succeeds {
+    every number, _ in result.unlisted { Folder.is_stranger(number: number) returned false }
+  }
+
   _ = file_changes.remove_temps(@path)
   var on_disk = Map<FileNumber, Size>()
   for entry in io.list(@path) {
@@ -326,25 +388,33 @@ pub fn Folder.recover(self) -> Recovered {
   // A list that's lost, or restored from an old copy, mustn't make good files look like leftovers.
   saved = @read_marker()
   list = @read_any_list() catch io.Error { reason: :missing, .. } {
-    if not on_disk.is_empty() or saved > 0 { fail Trouble.no_list(@path.display()) }
-    Catalog.empty()
+    empty = Catalog.empty()
+    if saved > 0 or on_disk.any((number, _) => not @is_stranger(number, empty)) {
+      fail Trouble.no_list(@path.display())
+    }
+
+    empty
   }
 
   @check_not_behind(list, saved)
-  for done, file in list.files {
-    invariant every i in 0..done { not on_disk.has(list.files[i].number) }
-
-    if on_disk.swap_remove(file.number) is none {
-      fail Trouble.missing_file(@shown_path(file.number))
-    }
+  for file in list.files {
+    if not on_disk.has(file.number) { fail Trouble.missing_file(@shown_path(file.number)) }
   }
 
+  listed = Set.of(list.files.map(file => file.number))
+  on_disk.retain((number, _) => not listed.has(number))
   @make_durable(list)
 
   // These go before any other work, since they may be what filled the disk or the allowance.
   var unlisted = Map<FileNumber, Size>(), stuck = Set<FileNumber>()
   for number, bytes in on_disk {
+    if @is_stranger(number, list) {
+      report_stranger(number)
+      continue
+    }
+
     removal = @try_remove(number)
+    if removal is :stranger { continue }
     unlisted[number] = if removal is :gone { 0 } else { bytes }
     if removal is :stuck { stuck.add(number) }
   }

@@ -3,7 +3,7 @@ import io
 import tasks
 import ./batches { Arrival, Batch, Parser }
 import ./catalog { Entry, FileNumber }
-import ./folder { Folder }
+import ./folder { Folder, NameTaken }
 import ./ledger { Admission, Ledger, changed }
 import ./publishing { publish }
 import ./readings { BatchNumber }
@@ -103,12 +103,26 @@ fn save(folder: Folder, batch: Batch) {
   (contents, summary) = encode(batch)
   var entry: Entry? = none
   if summary is some(Summary { bytes, readings, period }) {
-    number = wait_for_admission(bytes)
-    folder.save_file(number, add => add(contents))
+    number = save_contents(folder, contents, bytes)
     entry = Entry { number, bytes, readings, period, clean_through: batch.number }
   }
 
   publish(folder, :saved(batch.number, entry, batch.deletions))
+}
+
+// Saves a batch's file under the first number whose name is free, and returns that.
+fn save_contents(folder: Folder, contents: [u8], bytes: Size) -> FileNumber {
+  claim before Ledger.cancel_save { Folder.save_file failed _ }
+
+  loop {
+    number = wait_for_admission(bytes)
+    folder.save_file(number, add => add(contents)) catch NameTaken(_) {
+      Ledger.cancel_save()
+      continue
+    }
+
+    return number
+  }
 }
 
 // No input is read meanwhile, so the sender is held back too.

@@ -54,6 +54,7 @@ pub shared port Ledger = State {
   current_list,
   intake_pace,
   start_save,
+  cancel_save,
   start_merge,
   abandon,
   has_unreadable,
@@ -186,6 +187,15 @@ fn State.start_save(edit self, bytes: Size) -> Admission {
   :admitted(number)
 }
 
+// Gives back the space of a batch's file that couldn't be given its name.
+fn State.cancel_save(edit self) {
+  claim @saving is none and @list == old @list
+
+  @space.cancel_save()
+  @saving = none
+  changed.wake_all()
+}
+
 fn State.may_free_space(self) -> Bool { not @retired_files().is_empty() or @has_merging_to_do() }
 
 fn State.has_merging_to_do(self) -> Bool {
@@ -219,9 +229,9 @@ fn State.start_merge(edit self, lane: Lane) -> Merge? {
   Merge { inputs, output, deletions: @list.deletions, clean_through: @list.last_batch }
 }
 
-// Gives up a merge because of one bad input. That file stays listed, for someone to restore, and
-// the others are free to be merged without it.
-fn State.abandon(edit self, merge: Merge, unreadable: FileNumber) {
+// Gives up a merge. If that's because of a bad input, the file stays listed, for someone to
+// restore, and the others are free to be merged without it.
+fn State.abandon(edit self, merge: Merge, unreadable: FileNumber?) {
   claim @list == old @list and @retired == old @retired
   claim every file: Entry {
     @merging.has(file)
@@ -230,7 +240,7 @@ fn State.abandon(edit self, merge: Merge, unreadable: FileNumber) {
 
   reserved = free_inputs(edit @merging, merge.inputs.map(file => file.number))
   @space.finish_merge(reserved, 0)
-  @unreadable.add(unreadable)
+  if unreadable is some(number) { @unreadable.add(number) }
   changed.wake_all()
 }
 

@@ -33,14 +33,15 @@ claim never uses Folder.publish except [publishing.publish, Folder.recover]
 claim never uses Ledger.record except [publishing.publish]
 claim never uses publishing.publish except [intake.save, merging.run_lane]
 
-// So nothing is written without waiting its turn.
-claim never uses io.save_with except [folder.save_paced]
+// Both of these wait their turns to write. Only the list is ever saved over another file.
+claim never uses io.save_with except [Folder.publish]
+claim never uses file_changes.SaveBatch.stage except [Folder.save_file]
 
-// A data file is only saved under a number that the ledger gave out, so none is overwritten.
-claim never uses folder.save_paced except [Folder.publish, Folder.save_file]
+// A data file is only saved under a number that the ledger gave out.
 claim never uses Folder.save_file except [intake.save, merging.run_lane]
 
-// Space is given back only where it's claimed that the file is gone, or that the merge has failed.
+// Space is given back only where it's claimed that the file is gone, or that its save has failed.
+claim never uses Ledger.cancel_save except [intake.save_contents]
 claim never uses Ledger.note_removed except [sweeping.run]
 claim never uses Ledger.abandon except [merging.run_lane]
 
@@ -50,6 +51,9 @@ claim never uses Folder.recover except [worker.run]
 claim never uses files except [
   files.read,
   io.save_with,
+  io.Folder.open_to_edit,
+  file_changes.save_many,
+  file_changes.SaveBatch.stage,
   io.make_folders,
   io.sync,
   io.lock,

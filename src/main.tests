@@ -159,7 +159,11 @@ test "a later worker removes what was held or never published, and no other file
       expect files_on_disk() == ["00000001.readings", "00000005.readings"]
     })
 
-    write_file("d/00000006.readings", "saved just before a crash")
+    // This stands for a file that was saved just before a crash.
+    write_file(
+      "d/00000006.readings",
+      read_file_bytes("d/00000001.readings") else panic("it's there"),
+    )
     write_file("d/6.readings", "someone else's")
     _ = work(small_batches(5, 5))
     expect files_on_disk() == ["00000005.readings", "00000007.readings", "6.readings"]
@@ -762,5 +766,17 @@ test "a copy of a data file is removed, but not one that's cut short or a text t
     write_file("d/00000004.readings", "Every data file ends with the letters TMERGE01")
     expect work("").stderr == stranger("00000003.readings") + stranger("00000004.readings")
     expect files_on_disk() == ["00000001.readings", "00000003.readings", "00000004.readings"]
+  })
+}
+
+test "an old file that the worker may not even read still counts toward the space" {
+  with_tool(() => {
+    leave_an_old_file()
+    set_mode("00000001.readings", 0)
+    expect work(large_batch(3, 100, 100), "--space 6000") == CommandResult {
+      exit_code: 1,
+      stdout: "ready 2\nrefused 3 there's no room within --space\n",
+      stderr: cannot_remove("00000001.readings"),
+    }
   })
 }

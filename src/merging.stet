@@ -2,7 +2,7 @@
 import io
 import tasks
 import ./catalog { Entry, FileNumber }
-import ./folder { Folder, Snapshot, file_name }
+import ./folder { Folder, NameTaken, Snapshot, file_name }
 import ./ledger { Ledger, Merge, changed }
 import ./periods { Period, Time }
 import ./planner { Lane }
@@ -32,9 +32,16 @@ pub fn run_lane(folder: Folder, lane: Lane) {
     })
 
     merge = next else return
-    output = write_output(folder, merge) catch Unreadable(input) {
-      Log.line("telemerge: {file_name(input.number)} can't be read, so it's left out of merges")
-      Ledger.abandon(merge, input.number)
+    output = write_output(folder, merge) catch e {
+      match e {
+        Unreadable { number } => {
+          Log.line("telemerge: {file_name(number)} can't be read, so it's left out of merges")
+          Ledger.abandon(merge, number)
+        }
+        NameTaken(_) => Ledger.abandon(merge, none)  // It begins again, with the next number.
+        else => fail e
+      }
+
       continue
     }
 

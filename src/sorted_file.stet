@@ -132,6 +132,9 @@ pub fn list_blocks(file: io.File, readings: Size, period: Period) -> List<(Text,
   blocks
 }
 
+// Whether the file ends with a trailer and the index that it describes. Its blocks may be damaged.
+pub fn ends_as_data_file(file: io.File) -> Bool { read_index(file) is not none }
+
 // Returns the index and where it starts, or none if it's damaged.
 fn read_index(file: io.File) -> (List<u8>, Size)? {
   end = try Size.of(file.size() - trailer_bytes)

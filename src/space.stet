@@ -40,6 +40,8 @@ pub fn Space.finish_save(edit self, bytes: Size) {
   @stored += bytes
 }
 
+pub fn Space.cancel_save(edit self) { @for_saving = 0 }
+
 pub fn Space.start_merge(edit self, bytes: Size) {
   require bytes <= @room()
 

@@ -9,20 +9,21 @@ const retry_interval = 1s
 // Runs until the worker is finished. A file that's stuck, or still held then, is left for the next
 // worker.
 pub fn run(folder: Folder) {
-  // Only a retired file is removed, and its space is given back only once it's gone.
+  // Only a retired file is removed, and its space is given back only once it's gone, or a stranger
+  // has its name.
   claim before Folder.try_remove(_, number) {
     last Ledger.retired_files returned numbers and numbers.has(number)
   }
 
   claim before Ledger.note_removed(number) {
-    last Folder.try_remove(_, removed) returned :gone and removed == number
+    last Folder.try_remove(_, removed) returned :gone | :stranger and removed == number
   }
 
   while not tasks.is_canceled() {
     _ = changed.wait_until(retry_interval, () => Ledger.has_unswept() or Ledger.check_finished())
     for number in Ledger.retired_files() {
       match folder.try_remove(number) {
-        :gone => Ledger.note_removed(number)
+        :gone | :stranger => Ledger.note_removed(number)
         :held => Ledger.note_kept(number, :held)
         :stuck => Ledger.note_kept(number, :stuck)
       }
