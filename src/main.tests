@@ -780,3 +780,54 @@ test "an old file that the worker may not even read still counts toward the spac
     }
   })
 }
+
+test "a file that's wholly deleted needs no room to go, and a batch waits for its space" {
+  with_tool(() => {
+    // The file takes 292 bytes.
+    _ = work(large_batch(1, 0, 10))
+    expect work(batch(2, delete("*", 0, 3000)) + batch(3, reading("az", 5, 7)), "--space 400")
+      == CommandResult { stdout: "ready 1\nsaved 2\nsaved 3\n" }
+    expect search() == row("az", 5, 7) and files_on_disk() == ["00000002.readings"]
+  })
+}
+
+test "the space of wholly deleted files lets a partly deleted one be rewritten" {
+  with_tool(() => {
+    // Three files of 2,452 bytes fill the allowance.
+    _ = work(List.filled_by(3, i => large_batch(i + 1, i * 100, 100)).join(""))
+    expect work(batch(4, delete("*", 0, 299)) + large_batch(5, 300, 100), "--space 7356")
+      == CommandResult { stdout: "ready 3\nsaved 4\nsaved 5\n" }
+    expect search().lines().size == 101 and data_bytes() == 76 + 2452
+  })
+}
+
+test "a file that isn't wholly inside one `delete *` still needs room" {
+  with_tool(() => {
+    _ = work(large_batch(1, 0, 10))
+    (lines, left) = each(
+      (delete("*", 1, 10), 1),
+      (delete("*", 0, 9), 1),
+      (delete("el", 0, 10), 10),
+      (delete("*", 0, 5) + delete("*", 6, 10), 1),
+    )
+
+    expect work(batch(2, lines) + small_batches(3, 3), "--space 400").stdout
+      == "ready 1\nsaved 2\nrefused 3 there's no room within --space\n"
+    expect search().lines().size == left and listed_files() == ["00000001.readings"]
+  })
+}
+
+test "a wholly deleted file leaves the list at once, but stays while a reader holds it" {
+  with_tool(() => {
+    _ = work(large_batch(1, 0, 10))
+    worker = start_command("work d --space 400")
+    holding("00000001.readings", () => {
+      worker.type_text(batch(2, delete("*", 0, 10)) + small_batches(3, 3))
+      expect becomes_true(1s, () => listed_files() == [])
+      expect consistently(30s, () => files_on_disk() == ["00000001.readings"])
+      expect worker.stdout() == "ready 1\nsaved 2\n"
+    })
+
+    expect becomes_true(2s, () => worker.stdout().ends_with("saved 3\n"))
+  })
+}
