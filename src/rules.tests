@@ -6,9 +6,10 @@ import tasks
 import server/scenarios {
   CommandResult, HostProcess, becomes_true, main_host, read_file_bytes, start_command,
 }
-import ./catalog { FileNumber }
+import ./catalog { Catalog, FileNumber }
 import ./folder { file_name }
 import ./list_file
+import ./periods { Period, parse_time }
 import ./scenes {
   at, batch, delete, files_on_disk, listed_files, markers, reading, row, search, set_mode,
   small_batches, small_rows, stranger, with_tool, work,
@@ -230,6 +231,56 @@ test "wherever the worker is paused, a stranger that takes its next file's name 
   })
 }
 
+// The list is read directly, since a simulation may cut the power after the next command.
+fn saved_list() -> Catalog {
+  list_file.decode(read_file_bytes("d/files.json") else panic("it was published")) catch e {
+    panic("{e}")
+  }
+}
+
+fn listed_bytes() -> Int { saved_list().files.sum(file => Int(file.bytes)) }
+
+test "with no room at all, `delete *` frees each file in its period, and changes no other reading" (
+  batches: [[Line; 2]; 5],
+  a: Second,
+  b: Second,
+) {
+  set_time_limit(120s)
+  with_tool(() => {
+    var model = Model {}, input = ""
+    for done, lines in batches {
+      input += batch(done + 1, lines.map(line => model.apply(line)).join(""))
+    }
+
+    _ = work(input, "--file-size 1")
+    deletion = batch(6, model.apply(:erase(none, a, b)))
+    expect work(deletion, "--space {max(listed_bytes(), 1)}")
+      == CommandResult { stdout: "ready 5\nsaved 6\n" }
+    expect search() == model.rows((_, _) => true)
+
+    period = Period.between(parse_time(at(min(a, b))), parse_time(at(max(a, b) + 1)))
+      else panic("it isn't empty")
+    expect not saved_list().files
+      .any(file => period.has(file.period.first) and period.has(file.period.last))
+    expect files_on_disk() == listed_files().sorted()
+  })
+}
+
+test "whatever fails as files are freed, no other reading is lost and none comes back" {
+  set_time_limit(120s)
+  with_tool(() => {
+    // The three files take 228 bytes.
+    _ = work(small_batches(1, 3))
+    input = batch(4, delete("*", 1, 3)) + batch(5, reading("az", 2, 7))
+    rows = [small_rows(1, 3), small_rows(3, 3), row("az", 2, 7) + small_rows(3, 3)]
+    acknowledged = last_number(simulate(() => work(input, "--space 228")).stdout) else 3
+    expect rows[acknowledged - 3..].first_items(2).has(search())
+
+    _ = work(input, "--space 228")
+    expect search() == rows[2] and files_on_disk() == listed_files().sorted()
+  })
+}
+
 // Batch 4 makes a pile, and 5 and 6 arrive as that's merged.
 fn eventful_batches() -> Text {
   small_batches(4, 4)
@@ -277,15 +328,9 @@ test "whatever the last worker left, the next needs no room to start and to remo
     _ = work(small_batches(1, 3))
     _ = simulate(() => work(eventful_batches()))
 
-    // The list is read directly, since the simulation may cut the power after the next command.
-    list = list_file.decode(
-      read_file_bytes("d/files.json") else panic("it was published")
-    ) catch e {
-      panic("{e}")
-    }
-
+    space = listed_bytes()
     main_host().edit_disk(disk => disk.free_bytes = 0)
-    result = work("", "--space {list.files.sum(file => Int(file.bytes))}")
+    result = work("", "--space {space}")
     expect result.exit_code == 0 and files_on_disk() == listed_files().sorted()
 
     // The list that it went by is durable, though there was no room to write it again.
