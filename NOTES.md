@@ -7,6 +7,9 @@
   so it goes by the number. Below the list's `next_file` it's an old file, and counts toward
   `--space`. Otherwise it's a stranger. Either way it stays, and is named. A start that can read it
   judges it anew.
+- **Should a batch get the room that its own `delete *` would free?** It doesn't. A batch is saved
+  whole or not at all, so nothing may be freed until its readings are on the disk. When the
+  allowance is full, send the deletion in a batch by itself.
 
 ## Rules that must always hold
 1. Merging never changes which readings a search returns.
@@ -19,6 +22,7 @@
 6. Saving and merging together stay within the disk allowance.
 7. Little files don't pile up without limit: intake slows, and then waits, until merging catches up.
 8. The worker never removes or overwrites a stranger.
+9. Freeing space loses no reading that I didn't delete, and brings back none that I did.
 
 ## Other rules
 - The disk allowance is both an amount of space and a rate. Neither is limited unless it's set.
@@ -68,8 +72,11 @@
   `--space`, or the largest file if that's more. files.json isn't counted.
 - A batch that doesn't fit waits while a merge or a reader might free some space, and is then
   refused. A batch that has only deletions needs no room and isn't slowed. Nothing is ever deleted
-  to make room. A deletion frees a file's space only if there's room for a second copy of the file,
-  even if it deletes all of it. So a lowered `--space` may have to be raised again first.
+  to make room.
+- A file whose whole period lies inside one later `delete *` needs no room in order to go, and goes
+  even if it's damaged. A batch that needs its space waits for it. Any other deletion frees a file's
+  space only if there's room for a second copy of the file, so a lowered `--space` may have to be
+  raised again first.
 - `--rate` counts the bytes of data files and lists, and not reads. Each save or merge that's
   writing gets an equal part. It's an average, since the system is handed up to 256K at once.
 - Intake pauses for up to a second before each batch as the backlog grows. While it waits, it says

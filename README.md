@@ -87,6 +87,9 @@ files that reach back into a full file's period are kept apart from current ones
 deleted readings is rewritten without them, when no four files are waiting. Two merges can run at
 once, and one of those is kept for little files.
 
+A file whose whole period lies inside one later `delete *` is simply dropped, which needs no room.
+So when `--space` is full, send a batch that has just a `delete *` for the oldest months.
+
 On a four-core test machine, 20 million readings in 2,000 batches were saved and merged into 8 files
 in 33 s, mostly spent waiting for the disk, with under 15 MB of memory. A search for one sensor's
 200,000 readings took 0.07 s.

@@ -2,7 +2,7 @@
 // Publishing a new list is the only thing that changes what a search sees.
 import json { Json }
 import ./periods { Period, Time }
-import ./readings { BatchNumber, Deletion }
+import ./readings { BatchNumber, Deletion, Reading }
 
 // A number that has been listed is never used again, so a reader with an old list can't open the
 // wrong file.
@@ -24,6 +24,22 @@ pub fn Entry.awaits(self, deletion: Deletion) -> Bool {
   }
 
   @clean_through < deletion.batch and @period.overlaps(deletion.period)
+}
+
+// Whether the deletion hides all of the file's readings, so that it can go without being read.
+pub fn Entry.is_emptied_by(self, deletion: Deletion) -> Bool {
+  claim every sensor: Text {
+    every reading: Reading {
+      if result and @period.has(reading.time) and reading.batch <= @clean_through {
+        deletion.hides(sensor, reading)
+      }
+    }
+  }
+
+  deletion.sensor is none
+    and @clean_through < deletion.batch
+    and deletion.period.has(@period.first)
+    and deletion.period.has(@period.last)
 }
 
 pub data Catalog {
@@ -49,6 +65,26 @@ pub fn Catalog.files_in(self, period: Period) -> List<Entry> {
   }
 
   @files.filter(file => file.period.overlaps(period))
+}
+
+// Returns the files whose whole period lies inside one later `delete *`.
+pub fn Catalog.emptied_files(self) -> List<Entry> {
+  claim every file in result {
+    @files.has(file) and any deletion in @deletions { file.is_emptied_by(deletion) }
+  }
+
+  claim every file in @files {
+    every deletion in @deletions {
+      if deletion.sensor is none
+          and deletion.batch > file.clean_through
+          and deletion.period.covers(file.period) {
+        result.has(file)
+      }
+    }
+  }
+
+  of_every_sensor = @deletions.filter(deletion => deletion.sensor is none)
+  @files.filter(file => of_every_sensor.any(deletion => file.is_emptied_by(deletion)))
 }
 
 pub type Change =

@@ -64,6 +64,7 @@ spec fn History.remembers_deletions(self) -> Bool {
 spec fn History.has_numbers_in_order(self) -> Bool {
   (every deletion in @deleted { deletion.batch <= @list.last_batch })
     and (every file in @list.files { file.clean_through <= @list.last_batch })
+    and (every each in @stored { each.reading.batch <= each.file.clean_through })
     and every file in @list.files {
       every other in @list.files {
         if file.number == other.number { file == other }
@@ -75,7 +76,9 @@ spec fn History.has_numbers_in_order(self) -> Bool {
 // began.
 spec fn History.can_finish(self, merge: Merge) -> Bool {
   merge.clean_through <= @list.last_batch
-    and (every file in merge.inputs { @list.files.has(file) })
+    and (every file in merge.inputs {
+      @list.files.has(file) and file.clean_through <= merge.clean_through
+    })
     and (every deletion in merge.deletions { @deleted.has(deletion) })
     and every each in @stored {
       every deletion in @deleted {
@@ -241,6 +244,27 @@ pub proof fn publishing_a_merge_keeps_it_sound(
   }
 
   prove every other in others { now.can_finish(other) }
+}
+
+// See `merging.drop_emptied_files`, `State.files_to_drop` and `State.start_merge`.
+pub proof fn dropping_emptied_files_keeps_it_sound(
+  was: History,
+  files: List<Entry>,
+  numbers: List<FileNumber>,
+  list: Catalog,
+) {
+  require was.is_sound() and numbers == files.map(file => file.number)
+  require every file in files { was.list.emptied_files().has(file) }
+  require every merge in was.merges {
+    every input in merge.inputs { not files.has(input) }
+  }
+
+  require list == was.list.after(:merged(numbers, none))
+  claim History {
+    ..was,
+    list,
+    stored: was.stored.filter(each => not files.has(each.file)),
+  }.is_sound()
 }
 
 // A merge that's abandoned, or lost in a crash, has changed nothing.

@@ -57,6 +57,7 @@ pub shared port Ledger = State {
   cancel_save,
   start_merge,
   abandon,
+  files_to_drop,
   has_unreadable,
   record,
   retired_files,
@@ -172,6 +173,9 @@ fn State.start_save(edit self, bytes: Size) -> Admission {
     old (@has_merging_to_do() or any file in @retired { file.obstacle != :stuck })
   }
 
+  // No batch is refused while a wholly deleted file still takes up room.
+  claim if result is :no_room { @list.emptied_files() == [] }
+
   if @intake_pace() is :stop and @may_free_space() { return :not_yet }
 
   // The largest file has to be able to be rewritten, or deleting from it could never free anything.
@@ -199,11 +203,24 @@ fn State.cancel_save(edit self) {
 fn State.may_free_space(self) -> Bool { not @retired_files().is_empty() or @has_merging_to_do() }
 
 fn State.has_merging_to_do(self) -> Bool {
-  not @merging.is_empty() or @next_inputs(:general) is not none
+  not @merging.is_empty()
+    or not @list.emptied_files().is_empty()
+    or @next_inputs(:general) is not none
+}
+
+// Returns the wholly deleted files that no merge has. None will take them, so they needn't be
+// marked as busy while they're dropped.
+fn State.files_to_drop(self) -> List<Entry> {
+  claim every file: Entry {
+    result.has(file) == (@list.emptied_files().has(file) and not @merging.has(file))
+  }
+
+  @list.emptied_files().filter(file => not @merging.has(file))
 }
 
 fn State.next_inputs(self, lane: Lane) -> List<Entry>? {
-  busy = Set.of(@merging.map(file => file.number)).union(@unreadable)
+  taken = @merging + @list.emptied_files()
+  busy = Set.of(taken.map(file => file.number)).union(@unreadable)
   @planner.choose(@list, busy, lane, @space.room())
 }
 
@@ -218,6 +235,10 @@ fn State.start_merge(edit self, lane: Lane) -> Merge? {
   claim if result is some(merge) {
     merge.is_from(@list)
       and every file in merge.inputs { not (old @merging).any(busy => busy.number == file.number) }
+  }
+
+  claim if result is some(merge) {
+    every file in merge.inputs { not @list.emptied_files().has(file) }
   }
 
   if @is_finished { return none }

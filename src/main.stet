@@ -31,7 +31,12 @@ claim never uses Folder.read_any_list except [Folder.read_list, Folder.recover]
 // The list only changes by `publish`, so the steps in history.stet are all that there are.
 claim never uses Folder.publish except [publishing.publish, Folder.recover]
 claim never uses Ledger.record except [publishing.publish]
-claim never uses publishing.publish except [intake.save, merging.run_lane]
+
+claim never uses publishing.publish except [
+  intake.save,
+  merging.run_lane,
+  merging.drop_emptied_files,
+]
 
 // Both of these wait their turns to write. Only the list is ever saved over another file.
 claim never uses io.save_with except [Folder.publish]

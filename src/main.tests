@@ -831,3 +831,30 @@ test "a wholly deleted file leaves the list at once, but stays while a reader ho
     expect becomes_true(2s, () => worker.stdout().ends_with("saved 3\n"))
   })
 }
+
+test "a wholly deleted file goes without being read, so a damaged one does too" {
+  with_tool(() => {
+    _ = work(small_batches(1, 2))
+    good = read_file_bytes("d/00000001.readings") else panic("it was saved")
+    write_file("d/00000001.readings", concat([[good[0] ^ 1], good[1..]]))
+    expect work(batch(3, delete("*", 1, 2))) == CommandResult { stdout: "ready 2\nsaved 3\n" }
+    expect search() == small_rows(2, 2) and files_on_disk() == ["00000002.readings"]
+  })
+}
+
+test "a file that's wholly deleted in the middle of its merge goes when that has ended" {
+  with_tool(() => {
+    worker = start_command("work d --rate 1000")
+    worker.type_text(medium_batches(1, 4))
+    expect becomes_true(1m, () => worker.stdout().contains("saved 4"))
+    until = each(40, 100)
+    worker.type_text(batch(5, delete("*", 0, until)) + small_batches(6, 6))
+    expect becomes_true(1m, () => worker.stdout().contains("saved 5"))
+    rows = search("--from {at(20)}")
+    expect listed_files().has("00000001.readings") and rows.lines().size == 100 - until
+
+    worker.close_input()
+    expect worker.wait_for_exit(1m) == 0 and search() == small_rows(6, 6) + rows
+    expect saved_list().contains(`"deletions":[]`) and files_on_disk() == listed_files().sorted()
+  })
+}

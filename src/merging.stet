@@ -1,4 +1,4 @@
-// Carries out the merges that the planner chooses.
+// Carries out the merges that the planner chooses, and drops the files that are wholly deleted.
 import io
 import tasks
 import ./catalog { Entry, FileNumber }
@@ -46,6 +46,27 @@ pub fn run_lane(folder: Folder, lane: Lane) {
     }
 
     publish(folder, :merged(merge.inputs.map(file => file.number), output))
+  }
+}
+
+// Takes wholly deleted files out of the list, until the worker is finished. That's a merge with
+// nothing to read or write, so it needs no room, and doesn't wait for a lane.
+pub fn drop_emptied_files(folder: Folder) {
+  claim before publish(_, change) {
+    last Ledger.files_to_drop returned files
+      and change is :merged(numbers, none)
+      and numbers == files.map(file => file.number)
+  }
+
+  loop {
+    var files = List<Entry>()
+    _ = changed.wait_until(() => {
+      files = Ledger.files_to_drop()
+      not files.is_empty() or Ledger.check_finished()
+    })
+
+    if files.is_empty() { return }
+    publish(folder, :merged(files.map(file => file.number), none))
   }
 }
 

@@ -46,10 +46,11 @@ fn run_tasks(folder: Folder, settings: Settings) -> Bool {
   planner = Planner.new(min(settings.max_file_bytes, settings.allowance / 4))
   state = State.new(planner, settings.backlog_limit, settings.allowance, list, unlisted, stuck)
   with Ledger = state, PublishingTurn = semaphore.Semaphore.new(1) {
-    (saved_all, _, _, _) = tasks.all(
+    (saved_all, _, _, _, _) = tasks.all(
       () => intake.run(folder),
       () => merging.run_lane(folder, :quick),
       () => merging.run_lane(folder, :general),
+      () => merging.drop_emptied_files(folder),
       () => sweeping.run(folder),
     )
 
