@@ -858,3 +858,13 @@ test "a file that's wholly deleted in the middle of its merge goes when that has
     expect saved_list().contains(`"deletions":[]`) and files_on_disk() == listed_files().sorted()
   })
 }
+
+test "a folder may be named with a final dot, whether or not it's there yet" {
+  with_tool(() => {
+    expect run_command("work d/.", input: small_batches(1, 1))
+      == CommandResult { stdout: "ready 0\nsaved 1\n" }
+    expect run_command("work d/.", input: small_batches(2, 2))
+      == CommandResult { stdout: "ready 1\nsaved 2\n" }
+    expect search() == small_rows(1, 2)
+  })
+}
