@@ -337,8 +337,7 @@ fn Folder.remove_unless_held(self, number: FileNumber) -> Removal {
 
 // Makes the folder if it's missing, and keeps other workers out until the result is dropped.
 pub fn Folder.lock(self) -> io.Lock {
-  io.make_folders(@path)
-  io.lock("{@path}/", 0s) catch io.Error { reason: :busy, .. } {
+  io.Folder.open_or_create(@path).lock(0s) catch io.Error { reason: :busy, .. } {
     fail Trouble.in_use(@path.display())
   }
 }

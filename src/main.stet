@@ -56,12 +56,12 @@ claim never uses Folder.recover except [worker.run]
 claim never uses files except [
   files.read,
   io.save_with,
+  io.Folder.open_or_create,
   io.Folder.open_to_edit,
   file_changes.save_many,
   file_changes.SaveBatch.stage,
-  io.make_folders,
   io.sync,
-  io.lock,
+  io.Folder.lock,
   io.File.lock,
   file_changes.remove_temps,
   Folder.move_marker,

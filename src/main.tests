@@ -868,3 +868,24 @@ test "a folder may be named with a final dot, whether or not it's there yet" {
     expect search() == small_rows(1, 2)
   })
 }
+
+test "however the folder is spelled, it's locked, and a bad file in it is set aside" {
+  with_tool(() => {
+    worker =
+      start_command("work {each("d/.", "d/", "./d/.", "d/./.", "d//.", "d/./", "/here/d/.")}")
+    worker.type_text(small_batches(1, 1))
+    expect becomes_true(1s, () => worker.stdout() == "ready 0\nsaved 1\n")
+    expect work("") == failure(`"d": another worker is using this folder`)
+
+    if each(false, true) {
+      set_mode("00000001.readings", 0)
+    } else {
+      write_file("d/00000001.readings", "noise")
+    }
+
+    worker.type_text(small_batches(2, 5))
+    worker.close_input()
+    expect worker.wait_for_exit(1m) == 1
+    expect listed_files().size == 2 and files_on_disk().size == 2
+  })
+}
