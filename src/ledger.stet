@@ -73,6 +73,8 @@ pub type State {
   backlog_limit: BacklogLimit,
   space: Space,
   list: Catalog,
+  // Every task that wakes asks for these, and finding them compares each file with each deletion.
+  emptied: List<Entry>,
   next_file: FileNumber,
   saving: Saving? = none,
   merging: List<Entry> = [],
@@ -85,6 +87,7 @@ pub type State {
   claim @space.stored == @list.files.sum(file => file.bytes) + @retired.sum(file => file.bytes)
   claim @space.for_saving == (@saving?.bytes else 0)
   claim @space.for_merging == @merging.sum(file => file.bytes)
+  claim @emptied == @list.emptied_files()
   // A file that's waiting to be removed isn't listed.
   claim every gone in @retired {
     every file in @list.files { file.number != gone.number }
@@ -124,7 +127,7 @@ pub fn State.new(
   for file in retired { next_file = max(next_file, not_too_high(file.number) + 1) }
   stored = list.files.sum(file => i128(file.bytes)) + retired.sum(file => i128(file.bytes))
   space = Space.of(allowance, stored) else fail CannotStart.over_allowance(stored)
-  State { planner, backlog_limit, space, list, next_file, retired }
+  State { planner, backlog_limit, space, list, emptied: list.emptied_files(), next_file, retired }
 }
 
 fn not_too_high(number: FileNumber) -> FileNumber {
@@ -203,9 +206,7 @@ fn State.cancel_save(edit self) {
 fn State.may_free_space(self) -> Bool { not @retired_files().is_empty() or @has_merging_to_do() }
 
 fn State.has_merging_to_do(self) -> Bool {
-  not @merging.is_empty()
-    or not @list.emptied_files().is_empty()
-    or @next_inputs(:general) is not none
+  not @merging.is_empty() or not @emptied.is_empty() or @next_inputs(:general) is not none
 }
 
 // Returns the wholly deleted files that no merge has. None will take them, so they needn't be
@@ -215,12 +216,11 @@ fn State.files_to_drop(self) -> List<Entry> {
     result.has(file) == (@list.emptied_files().has(file) and not @merging.has(file))
   }
 
-  @list.emptied_files().filter(file => not @merging.has(file))
+  @emptied.filter(file => not @merging.has(file))
 }
 
 fn State.next_inputs(self, lane: Lane) -> List<Entry>? {
-  taken = @merging + @list.emptied_files()
-  busy = Set.of(taken.map(file => file.number)).union(@unreadable)
+  busy = Set.of((@merging + @emptied).map(file => file.number)).union(@unreadable)
   @planner.choose(@list, busy, lane, @space.room())
 }
 
@@ -302,6 +302,7 @@ fn State.record(edit self, change: Change) {
   }
 
   @list = @list.after(change)
+  @emptied = @list.emptied_files()
   changed.wake_all()
 }
 
