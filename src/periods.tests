@@ -3,6 +3,8 @@ test parse_time {
   "1969-12-31T21:00:00.000001-03:00" => 1
   "1970-01-01T00:00:00.0000001Z"     => none
   "1970-01-01T00:00:00.0000000001Z"  => none
+  "1972-06-30T23:59:60Z"             => 78_796_800_000_000
+  "1972-07-01T00:00:00Z"             => 78_796_800_000_000
   "1970-01-01T00:00:00"              => none
   "2027-02-30T00:00:00Z"             => none
 }

@@ -122,3 +122,16 @@ rows = [f"{sensor} {stamp} 1\n" for sensor in "abcd" for stamp in stamps[:250_00
 worker = start("work", "large")
 answers, _ = worker.communicate("batch 1\n" + "".join("reading " + row for row in rows) + "end\n")
 assert answers == "ready 0\nsaved 1\n" and output("search", "large") == "".join(rows)
+
+# With the allowance exactly full, deleting it all makes room, and strangers are left as they are.
+full = str(os.path.getsize("large/00000001.readings"))
+os.mkfifo("large/00000002.readings")
+with open("large/00000003.readings", "w") as stranger:
+    stranger.writelines(rows)
+worker = start("work", "large/.", "--space", full)
+answers, _ = worker.communicate(
+    f"batch 2\ndelete * {stamps[0]} {stamps[250_000]}\nend\nbatch 3\nreading {rows[0]}end\n"
+)
+assert answers == "ready 1\nsaved 2\nsaved 3\n" and worker.returncode == 0
+assert output("search", "large") == rows[0] and not os.path.exists("large/00000001.readings")
+assert open("large/00000003.readings").readlines() == rows
