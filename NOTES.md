@@ -5,8 +5,8 @@
   that's mended. It could replace the list anyway, but then no mode would keep it from writing.
 - **Is an unlisted file that the worker may not read a stranger?** It can't see how the file ends,
   so it goes by the number. Below the list's `next_file` it's an old file, and counts toward
-  `--space`. Otherwise it's a stranger. Either way it stays, and is named. A start that can read it
-  judges it anew.
+  `--space`. Otherwise it's a stranger. Either way it stays, and is named. So an unreadable stranger
+  with a low number does count, until it's made readable.
 - **Should a batch get the room that its own `delete *` would free?** It doesn't. A batch is saved
   whole or not at all, so nothing may be freed until its readings are on the disk. When the
   allowance is full, send the deletion in a batch by itself.
@@ -51,8 +51,8 @@
   `--space`, but no batch waits for it. It doesn't change the exit code, and the next start tries
   again.
 - The worker won't start if files.json is lost, damaged or out of date, if a listed file is missing,
-  if a data file's number is above 2^62, or if the listed files and the old ones that it can't remove yet
-  take more than `--space`. Only one worker can use a folder at a time.
+  if a data file's number is above 2^62, or if the listed files and the old ones that it can't
+  remove yet take more than `--space`. Only one worker can use a folder at a time.
 - A search fails on a files.json that's damaged or lacks a saved batch, and so does `files`. One
   that only lacks a merge is noticed when a file that it names is found missing.
 - Changes by hand are trusted: a files.json with no checksum, and a restored file that has the size,

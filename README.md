@@ -97,12 +97,15 @@ in 33 s, mostly spent waiting for the disk, with under 15 MB of memory. A search
 ## What's proved
 
 - **Merging doesn't change a search, and deleted readings don't come back.** src/history.stet
-  follows a folder through any series of saves and merges, including deletions that arrive during a
-  merge and those that the list has forgotten. Reading just the files of a period, with just the
-  listed deletions, gives the newest undeleted reading for each time, of all that was ever saved.
-  That's a proof about steps on the real list, starting from an empty folder. What it needs of the
-  worker is in the next three points. They're proved one function at a time, and no single proof
-  joins them to it.
+  follows a folder through any series of saves, merges and drops of wholly deleted files, including
+  deletions that arrive during a merge and those that the list has forgotten. Reading just the files
+  of a period, with just the listed deletions, gives the newest undeleted reading for each time, of
+  all that was ever saved. That's a proof about steps on the real list, starting from an empty
+  folder. What it needs of the worker is in the next four points. They're proved one function at a
+  time, and no single proof joins them to it.
+- **A file is dropped unread only if all of it is deleted,** and no merge has it. No batch is refused
+  for lack of room while such a file is listed. That it then goes, and that the batch is saved, are
+  only tested.
 - **A file is listed truthfully.** Its period has every reading that its encoder was given. It's
   marked as clean through its own batch, or through the last batch of the list whose deletions its
   merge applied. A merge scans all of its inputs, and replaces just those. That it hands the encoder
@@ -126,12 +129,19 @@ in 33 s, mostly spent waiting for the disk, with under 15 MB of memory. A search
   still there. A data file is removed only under an exclusive lock on that same file, and only if
   the worker's list no longer has it. A merge's inputs leave that list only after one without them
   is saved. That the two locks keep each other out is up to the system, and is tested.
+- **A removal checks for a stranger first, and a new data file replaces nothing.** A data file is
+  removed only after it was found to be a plain file that ends as one does. The check of its end,
+  and naming strangers, are only tested. The check and the removal are two steps, so a stranger that
+  took an old file's name in the instant between them would be lost.
+- **A removal that's denied doesn't fail,** and a batch waits only for merging, or for an old file
+  that isn't marked as stuck. Marking it, and setting aside a listed file that can't be read, are
+  only tested.
 - **The worker never books more space or speed than it's allowed.** The space that it books is
   exactly that of the listed files, those waiting to be removed, the batch that's being saved and
   the inputs of the merges under way. A save leaves room to rewrite the largest file, and a removed
-  file's space is given back only once it's gone. Reading the options, measuring the old files at a
-  start, that a file on the disk has the size that was booked, and that writes wait for their turns
-  and share them equally, are only tested.
+  file's space is given back only once it's gone, or a stranger has its name. Reading the options,
+  measuring the old files at a start, that a file on the disk has the size that was booked, and that
+  writes wait for their turns and share them equally, are only tested.
 - **Intake waits at `--backlog`** while there's merging to do, and below that, a batch that leaves
   the room above is let in. Counting the backlog, the pauses before it's reached, and that merging
   then catches up, are only tested.
@@ -152,6 +162,7 @@ in 33 s, mostly spent waiting for the disk, with under 15 MB of memory. A search
 
 The tests compare whole runs with a plain model, try kills, power cuts and disk errors at the
 worker's file operations, and race searches against merges. They pause a search and the worker at
-each file operation, change each bit of a list, and put old lists back. That saves and merges take
-turns to publish, and that a restart picks up where the last worker ended, even on a full disk, rest
-on these tests. test/load.py does much the same to the built program, with real locks.
+each file operation, change each bit of a list, put old lists back, change files' modes and plant
+strangers. That saves and merges take turns to publish, and that a restart picks up where the last
+worker ended, even on a full disk, rest on these tests. test/load.py does much the same to the built
+program, with real locks. Modes and owners are only tried on a simulated disk.

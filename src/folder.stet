@@ -231,8 +231,7 @@ fn take_each(take held: Map<Entry, Held>, entries: [Entry]) -> List<Held> {
   files
 }
 
-// Whether what has this name is a plain file that ends as a data file does. If not, it's a
-// stranger.
+// Whether what has this name is a plain file that ends as a data file does.
 fn Folder.has_data_file(self, number: FileNumber) -> Bool {
   claim never uses files except [files.read]
 
@@ -240,8 +239,8 @@ fn Folder.has_data_file(self, number: FileNumber) -> Bool {
   io.stat_no_follow(path)?.kind == :file and ends_as_data_file(io.open(path))
 }
 
-// One that can't be read may be either. It's taken for an old data file if it has a number that the
-// list is past, since it then has to count toward the allowance.
+// Anything else with such a name is a stranger. A file that can't be read may be either. If the
+// list is past its number, it's taken for an old data file, so that the allowance isn't exceeded.
 fn Folder.is_stranger(self, number: FileNumber, list: Catalog) -> Bool {
   not (@has_data_file(number) catch io.Error { reason: :denied | :other | :missing, .. } {
     number < list.next_file
@@ -252,8 +251,8 @@ fn report_stranger(number: FileNumber) {
   Log.line("telemerge: {file_name(number)} isn't a data file, so it's left alone")
 }
 
-// A file is `stuck` if this user may not remove it, or may not write it. Without that right it
-// can't be locked, so a reader may be there. So is one whose end the disk can't read.
+// A file is `stuck` if the disk can't read its end, or if this user may not remove it or write it.
+// Without the right to write, it can't be locked, so a reader may be there.
 pub type Removal = gone | held | stuck | stranger
 
 // Removes a file that isn't listed, if that's safe, and names one that will stay.
