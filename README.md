@@ -103,9 +103,9 @@ in 33 s, mostly spent waiting for the disk, with under 15 MB of memory. A search
   all that was ever saved. That's a proof about steps on the real list, starting from an empty
   folder. What it needs of the worker is in the next four points. They're proved one function at a
   time, and no single proof joins them to it.
-- **A file is dropped unread only if all of it is deleted,** and no merge has it. No batch is refused
-  for lack of room while such a file is listed. That it then goes, and that the batch is saved, are
-  only tested.
+- **A file is dropped unread only if all of it is deleted,** and no merge has it. No batch is
+  refused for lack of room while such a file is listed. That it then goes, and that the batch is
+  saved, are only tested.
 - **A file is listed truthfully.** Its period has every reading that its encoder was given. It's
   marked as clean through its own batch, or through the last batch of the list whose deletions its
   merge applied. A merge scans all of its inputs, and replaces just those. That it hands the encoder
