@@ -1,15 +1,10 @@
 # Notes
 
 ## Open questions
-- **Should the worker go on if files.json is restored read-only?** It stops, with exit code 3, until
-  that's mended. It could replace the list anyway, but then no mode would keep it from writing.
-- **Is an unlisted file that the worker may not read a stranger?** It can't see how the file ends,
-  so it goes by the number. Below the list's `next_file` it's an old file, and counts toward
-  `--space`. Otherwise it's a stranger. Either way it stays, and is named. So an unreadable stranger
-  with a low number does count, until it's made readable.
-- **Should a batch get the room that its own `delete *` would free?** It doesn't. A batch is saved
-  whole or not at all, so nothing may be freed until its readings are on the disk. When the
-  allowance is full, send the deletion in a batch by itself.
+- **Which gives way, the exact MEAN or the 2%?** They clash only if one sensor's values in one hour
+  are spread over hundreds of powers of ten, with no wide gaps. An exact sum of those doesn't fit in
+  2%. I kept the MEAN exact, so such an hour can take about 5% of its former size. A few wild values
+  among ordinary ones are no trouble.
 
 ## Rules that must always hold
 1. Merging never changes which readings a search returns.
@@ -22,7 +17,11 @@
 6. Saving and merging together stay within the disk allowance.
 7. Little files don't pile up without limit: intake slows, and then waits, until merging catches up.
 8. The worker never removes or overwrites a stranger.
-9. Freeing space loses no reading that I didn't delete, and brings back none that I did.
+9. Freeing space loses no reading that I didn't delete or condense, and brings back none that I did.
+10. Neither condensing nor merging changes any summary by a single digit, even across a crash.
+11. A value that I deleted or corrected never counts in a summary.
+12. Condensing stays within `--space` and `--rate`, however sparse the readings are.
+13. Nothing is condensed unless I send `condense`, and the boundary never moves back.
 
 ## Other rules
 - The disk allowance is both an amount of space and a rate. Neither is limited unless it's set.
@@ -64,15 +63,20 @@
   subfolder or a link. Files with other names are left alone.
 - A stranger is named once on standard error at each start, and doesn't count toward `--space`. It
   doesn't stop the worker or change its exit code, and new files skip its number.
+- An unlisted file that the worker may not read is judged by its number. Below the list's
+  `next_file` it's an old file, and counts toward `--space`. Otherwise it's a stranger. Either way
+  it stays, and is named.
+- A read-only files.json stops the worker, with exit code 3.
 - Any other disk error, such as a full disk, stops the worker. It's safe to start again, and it
   needs no room to start and remove its old files.
 - At the end of its input, the worker finishes the merges that are due, and then exits. A signal
   ends it at once, and loses nothing that was acknowledged.
 - Saves leave room under `--space` for merging: `--file-size`, which is cut to a quarter of
   `--space`, or the largest file if that's more. files.json isn't counted.
-- A batch that doesn't fit waits while a merge or a reader might free some space, and is then
-  refused. A batch that has only deletions needs no room and isn't slowed. Nothing is ever deleted
-  to make room.
+- A batch that doesn't fit waits while merging, condensing or a reader might free some space, and is
+  then refused. A batch that has no readings needs no room and isn't slowed. Nothing is ever deleted
+  or condensed to make room.
+- A batch doesn't get the room that its own `delete` or `condense` would free.
 - A file whose whole period lies inside one later `delete *` needs no room in order to go, and goes
   even if it's damaged. A batch that needs its space waits for it. Any other deletion frees a file's
   space only if there's room for a second copy of the file, so a lowered `--space` may have to be
@@ -82,3 +86,17 @@
 - Intake pauses for up to a second before each batch as the backlog grows. While it waits, it says
   so on standard error once a minute.
 - In a size, K, M and G are powers of 1,024.
+- A summary's MEAN is the exact mean, rounded once to the nearest 64-bit float. HOURS has no upper
+  limit. A summary says nothing of the boundary.
+- A batch that reaches before the boundary is refused even if a later line of its own deletes that
+  reading. The refusal names the boundary that its first such line met.
+- `condense` is checked against the clock as its line is read, even if it's before the boundary.
+- A search needs no file that's wholly before the boundary. Its notice has no `telemerge:` in front.
+- `files` takes a condensed hour for one reading at the hour's start. Until the worker has caught
+  up, it also counts the raw readings that are still on the disk.
+- Condensing rewrites one file at a time, and needs room only for what that file becomes. Sparse
+  readings can make a file a little larger. That's done only if it leaves the room that saves leave
+  for merging. Until there's room, the file stays as it is, and searches and summaries are the same.
+- A file that shares an hour before the boundary with a damaged file's period isn't condensed until
+  that one is restored, given up or wholly deleted.
+- Once a `condense` is saved, builds from before there was one can't read files.json.
