@@ -1,6 +1,8 @@
 // telemerge work FOLDER [--file-size SIZE] [--space SIZE] [--rate SIZE] [--backlog N]
 // telemerge search FOLDER [--sensor NAME] [--from TIME] [--until TIME]
+// telemerge summary FOLDER --every HOURS [--sensor NAME] [--from TIME] [--until TIME]
 // telemerge files FOLDER
+import big
 import cli
 import file_changes
 import io
@@ -12,9 +14,10 @@ import ./folder { Folder, file_name }
 import ./intake
 import ./ledger { Ledger }
 import ./merging
-import ./periods { Period, Time, format_time, parse_time }
+import ./periods { Period, Time, format_time, is_whole_hour, parse_time }
 import ./publishing
 import ./scanning { Query }
+import ./summaries { StepHours, Steps }
 import ./sweeping
 import ./throttle { BytesPerSecond }
 import ./worker
@@ -70,9 +73,10 @@ claim never uses files except [
 
 // Keeps sensor readings in sorted files, and merges them in the background.
 type Command =
-  | work(folder: cli.File, Work)      // save the batches on standard input, and merge files
-  | search(folder: cli.File, Search)  // print readings, by sensor and then by time
-  | files(folder: cli.File)           // print the current file list
+  | work(folder: cli.File, Work)        // save the batches on standard input, and merge files
+  | search(folder: cli.File, Search)    // print readings, by sensor and then by time
+  | summary(folder: cli.File, Summary)  // print the count, least, greatest and mean of each step
+  | files(folder: cli.File)             // print the current file list
 
 Command is cli.Cli
 
@@ -120,6 +124,35 @@ type TimeText = Text where parse_time(it) is not none, "must be a time like 2027
 
 fn to_time(text: TimeText) -> Time { parse_time(text) else panic("a TimeText is a time") }
 
+data Summary {
+  step: HoursText,      // the length of a step, counted from --from or else from the year 0000
+  sensor: SensorName?,  // only this sensor
+  from: HourText?,      // only at or after this whole UTC hour
+  until: HourText?,     // only before this whole UTC hour
+}
+
+Summary is cli.Cli {
+  step as "--every HOURS", sensor as "--sensor NAME", from as "--from TIME", until as "--until TIME"
+}
+
+type HourText = TimeText where is_whole_hour(to_time(it)), "must be a whole UTC hour"
+type HoursText = Text where parse_hours(it) is not none, "must be a whole number from 1 up"
+
+fn parse_hours(text: Str) -> StepHours? {
+  number = try big.Integer.parse_decimal(text, system.no_limit)
+  if number.sign() < 1 { return none }
+
+  // Any number that's too large for an Int makes one step of all time, just as the largest does.
+  StepHours.of(number.to_int() else Int.max_value())
+}
+
+fn Summary.steps(self) -> Steps {
+  Steps {
+    origin: @from.map(text => to_time(text)) else Period.all_time().first,
+    hours: parse_hours(@step) else panic("an HoursText is a number of hours"),
+  }
+}
+
 const finished_with_problems: u8 = 1
 const could_not_finish: u8 = 3
 
@@ -139,6 +172,13 @@ fn print_readings(folder: Folder, query: Query) {
   }))
 }
 
+fn print_summary(folder: Folder, query: Query, steps: Steps) {
+  snapshot = folder.snapshot(query.period)
+  io.with_stdout(add => summaries.summarize(snapshot, query, steps, (sensor, start, totals) => {
+    add("{sensor} {format_time(start)} {totals.columns()}\n")
+  }))
+}
+
 fn print_files(folder: Folder) {
   list = folder.read_list()
   io.with_stdout(add => {
@@ -149,6 +189,10 @@ fn print_files(folder: Folder) {
   })
 }
 
+fn report_empty_period() -> u8 {
+  cli.report(cli.invalid("telemerge", "--until has to be after --from"))
+}
+
 fn run(command: Command) -> u8 {
   match command {
     :work(folder, work) => {
@@ -156,9 +200,17 @@ fn run(command: Command) -> u8 {
     }
     :search(folder, search) => {
       period = Period.between(search.from.map(to_time), search.until.map(to_time))
-        else return cli.report(cli.invalid("telemerge", "--until has to be after --from"))
+        else return report_empty_period()
 
       print_readings(Folder(folder.path()), Query { sensor: search.sensor, period })
+    }
+    :summary(folder, summary) => {
+      from = summary.from.map(text => to_time(text))
+      period = Period.between(from, summary.until.map(text => to_time(text)))
+        else return report_empty_period()
+
+      query = Query { sensor: summary.sensor, period }
+      print_summary(Folder(folder.path()), query, summary.steps())
     }
     :files(folder) => print_files(Folder(folder.path()))
   }

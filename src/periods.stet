@@ -3,6 +3,7 @@ import time
 
 const earliest_micros = time.min_millis * 1000
 const latest_micros = time.max_millis * 1000 + 999
+pub const hour_micros = 3_600_000_000
 
 // Microseconds since 1970, in the years that RFC 3339 can write.
 pub type Time = Int where earliest_micros <= it <= latest_micros
@@ -27,6 +28,15 @@ fn is_finer_than_micros(text: [u8]) -> Bool {
 
 pub fn format_time(at: Time) -> Text {
   time.format(Moment.checked_from_micros(at) else panic("every Time is a Moment"))
+}
+
+pub fn is_whole_hour(at: Time) -> Bool { at.floor_mod(hour_micros) == 0 }
+
+// Returns the start of the UTC hour that the time is in.
+pub fn hour_of(at: Time) -> Time {
+  claim is_whole_hour(result) and result <= at < result + hour_micros
+
+  at - at.floor_mod(hour_micros)
 }
 
 // Returns the period that begins at `from` and ends just before `until`, or none if that's empty.

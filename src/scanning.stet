@@ -8,9 +8,9 @@ import ./sorted_file { Block, list_blocks, read_block }
 pub data Query { sensor: Text?, period: Period }
 
 // `file` is a position in the snapshot's files.
-data Location { file: Size, block: Block }
+pub data Location { file: Size, block: Block }
 
-type Locations = Map<Text, List<Location>>
+pub type Locations = Map<Text, List<Location>>
 
 // Calls `visit` with a sensor's name and some of its readings, about a block at a time. It may be
 // given none.
@@ -46,7 +46,7 @@ pub fn scan<E>(snapshot: Snapshot, query: Query, visit: fn(Str, [Reading]) fails
 spec fn readings_read() -> [Reading] { read_block.calls.flat_map(call => call.result else []) }
 spec fn readings_shown() -> [Reading] { show.calls.flat_map(call => call.result else []) }
 
-fn scan_sensor<E>(
+pub fn scan_sensor<E>(
   snapshot: Snapshot,
   sensor: Str,
   blocks: [Location],
@@ -114,7 +114,7 @@ fn show<E>(
 }
 
 // Finds each sensor's blocks that the query needs.
-fn locate(files: [Held], query: Query) -> Locations {
+pub fn locate(files: [Held], query: Query) -> Locations {
   claim if succeeds {
     every position in 0..files.size { was_located(result, files, position, query) }
   }

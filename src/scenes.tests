@@ -3,6 +3,7 @@ import file_details
 import io
 import server/scenarios { CommandResult, main_host, run_command }
 import ./main
+import ./periods { Time, format_time }
 
 pub fn with_tool(scene: fn()) { scenarios.run(main.main, autostart: false, scene) }
 
@@ -31,6 +32,16 @@ pub fn search(options: Str = "") -> Text {
   expect result.exit_code == 0 and result.stderr == ""
   result.stdout
 }
+
+pub fn summary(options: Str = "--every 1") -> Text {
+  result = run_command("summary d {options}")
+  expect result.exit_code == 0 and result.stderr == ""
+  result.stdout
+}
+
+// Minutes are counted from the start of 2026-03-01, which is a year behind the simulated clock.
+pub fn minute(number: Int) -> Text { format_time(Time((1_772_323_200 + number * 60) * 1_000_000)) }
+pub fn hour(number: Int) -> Text { minute(number * 60) }
 
 pub fn listed_files() -> List<Text> {
   run_command("files d").stdout.lines().map(line => copy line.cut(' ').0)

@@ -1,6 +1,7 @@
 // What a summary needs to know of some readings. Nothing is rounded until the mean is asked for, so
 // it makes no difference how the readings were grouped, or in what order they were added up.
 import big { Integer }
+import ./periods { Time }
 import ./readings { Reading }
 
 // Every F64 is a whole multiple of 2^-1074.
@@ -11,6 +12,9 @@ pub type Count = Int where it >= 1
 // `least` and `greatest` are ordered bits, which compare as the values do. `sum` is in units of
 // 2^-1074.
 pub data Totals { count: Count, least: u64, greatest: u64, sum: Integer }
+
+// The totals of a sensor's readings in one UTC hour.
+pub data Hour { start: Time, totals: Totals }
 
 fn ordered(reading: Reading) -> u64 { F64.from_bits(reading.value).ordered_bits() }
 

@@ -1,0 +1,63 @@
+// Works out the totals of each sensor's hours, and of the steps that those make up.
+import ./folder { Snapshot }
+import ./periods { Period, Time, hour_micros, hour_of }
+import ./scanning { Location, Query, locate, scan_sensor }
+import ./totals { Hour, Totals }
+
+pub type StepHours = Int where it >= 1
+
+// Steps of equal length, one after another from `origin`.
+pub data Steps { origin: Time, hours: StepHours }
+
+// Returns the start of the step that the time is in.
+fn Steps.start_of(self, at: Time) -> Time {
+  require @origin <= at
+  claim result <= at < result + @hours * hour_micros
+  claim result >= @origin and (result - @origin) % hour_micros == 0
+  claim (result - @origin) / hour_micros % @hours == 0
+
+  // This counts in hours, since a step's microseconds may not fit in an Int.
+  elapsed = (at - @origin) / hour_micros
+  @origin + (elapsed - elapsed % @hours) * hour_micros
+}
+
+// Calls `visit` for each sensor and step that has readings, in that order. The query's period and
+// the steps are made of whole hours.
+pub fn summarize<E>(
+  snapshot: Snapshot,
+  query: Query,
+  steps: Steps,
+  visit: fn(Str, Time, Totals) fails E,
+) {
+  raw = locate(snapshot.files, query)
+  for sensor in raw.keys().sorted() {
+    hours = add_up_readings(snapshot, sensor, raw.get(sensor) else [], query.period)
+    for step in hours.chunks_by(hour => steps.start_of(hour.start)) {
+      var totals = copy step[0].totals
+      for hour in step[1..] { totals = totals.plus(hour.totals) }
+      visit(sensor, steps.start_of(step[0].start), totals)
+    }
+  }
+}
+
+// Returns the totals of the current readings in these blocks, for each hour in order.
+fn add_up_readings(
+  snapshot: Snapshot,
+  sensor: Str,
+  blocks: [Location],
+  period: Period,
+) -> List<Hour> {
+  var hours = List<Hour>()
+  scan_sensor(snapshot, sensor, blocks, period, (_, readings) => {
+    for run in readings.chunks_by(reading => hour_of(reading.time)) {
+      hour = Hour { start: hour_of(run[0].time), totals: Totals.of(run) }
+      if edit hours.last() is some(last) and last.start == hour.start {
+        last.totals = last.totals.plus(hour.totals)
+      } else {
+        hours.push(hour)
+      }
+    }
+  })
+
+  hours
+}
