@@ -3,18 +3,21 @@
 //     batch 17
 //     reading az.current 2027-01-09T03:00:00Z 41.5
 //     delete el.bearing 2027-01-02T00:00:00Z 2027-01-03T00:00:00Z
+//     condense 2026-01-01T00:00:00Z
 //     end
-import ./periods { Period, Time, parse_time }
+import ./periods { Period, Time, is_before, is_whole_hour, later, parse_time }
 import ./readings { BatchNumber, Deletion, Reading, is_ordered }
 
 // A sensor's readings, in order of time and with no time twice. There's at least one.
 pub data Series { sensor: Text, readings: List<Reading> }
 
-// The series are in order of name. The deletions have already been applied to them.
+// The series are in order of name. The deletions have already been applied to them. `boundary` is
+// where the batch leaves the folder's.
 pub type Batch {
   pub readonly number: BatchNumber,
   pub readonly series: List<Series>,
   pub readonly deletions: List<Deletion>,
+  pub readonly boundary: Time? = none,
 }
   claim every each in @series { is_ordered(each.readings) }
   claim every j in 0..@series.size {
@@ -29,20 +32,33 @@ pub type Batch {
 pub table Problem | message: Str {
   not_utf8        | "the line isn't UTF-8"
   bad_start       | "expected `batch NUMBER`, with a number from 1 up"
-  bad_line        | "expected `reading SENSOR TIME VALUE`, `delete SENSOR FROM UNTIL` or `end`"
+  bad_line        | "expected `reading SENSOR TIME VALUE`, `delete SENSOR FROM UNTIL`, `condense UNTIL` or `end`"
   bad_sensor      | "a sensor's name can't have * or a control character in it"
   bad_time        | "expected a time like 2027-01-09T03:00:00Z, no finer than a microsecond"
   bad_value       | "expected a finite number as the value"
   empty_period    | "the period has to end after it begins"
+  not_whole_hour  | "expected a whole UTC hour to condense until"
+  in_the_future   | "the time to condense until is later than the clock"
   no_end          | "the batch has no `end`"
 }
 
 pub data Mistake { line_number: Int, problem: Problem }
 
 // A batch with a mistake in it is dropped whole. It has no number if its first line was wrong.
-pub type Arrival = whole(Batch) | malformed(number: BatchNumber?, Mistake)
+// One that's `too_early` has no mistake, but would change part of a condensed hour.
+pub type Arrival =
+  | whole(Batch)
+  | malformed(number: BatchNumber?, Mistake)
+  | too_early(number: BatchNumber, boundary: Time)
 
-type Draft { number: BatchNumber, by_sensor: Map<Text, List<Reading>>, deletions: List<Deletion> }
+type Draft {
+  number: BatchNumber,
+  by_sensor: Map<Text, List<Reading>>,
+  deletions: List<Deletion>,
+  boundary: Time?,
+  // The boundary as it was at the first line that came before it.
+  crossed: Time? = none,
+}
   claim every _, readings in @by_sensor {
     every reading in readings { reading.batch == @number }
   }
@@ -54,8 +70,8 @@ pub type Parser { state: State = :between, line_number: Int = 0 }
 
 pub fn Parser.new() -> Parser { Parser {} }
 
-// Returns a batch if this line ends one.
-pub fn Parser.add_line(edit self, line: [u8]) -> Arrival? {
+// Returns a batch if this line ends one. `boundary` is where the saved batches have left it.
+pub fn Parser.add_line(edit self, line: [u8], boundary: Time?) -> Arrival? {
   @line_number += 1
   text = line.utf8() else {
     @reject(:not_utf8)
@@ -67,7 +83,7 @@ pub fn Parser.add_line(edit self, line: [u8]) -> Arrival? {
     [] => {}
     ["batch", ..] => {
       unfinished = @finish()
-      @begin(words)
+      @begin(words, boundary)
       return unfinished
     }
     ["end"] => {
@@ -90,9 +106,9 @@ pub fn Parser.finish(edit self) -> Arrival? {
   @take_batch()
 }
 
-fn Parser.begin(edit self, words: [Str]) {
+fn Parser.begin(edit self, words: [Str], boundary: Time?) {
   if words is [_, digits] and digits.to_int() is some(number) and number >= 1 {
-    @state = :drafting(Draft { number, by_sensor: Map(), deletions: [] })
+    @state = :drafting(Draft { number, by_sensor: Map(), deletions: [], boundary })
   } else {
     @reject(:bad_start)
   }
@@ -111,7 +127,11 @@ fn Parser.reject(edit self, problem: Problem) {
 fn Parser.take_batch(edit self) -> Arrival? {
   match replace(edit @state, :between) {
     :between => none
-    :drafting(draft) => :whole(draft.into_batch())
+    :drafting(draft) => if draft.crossed is some(boundary) {
+      :too_early(draft.number, boundary)
+    } else {
+      :whole(draft.into_batch())
+    }
     :skipping(number, mistake) => :malformed(number, mistake)
   }
 }
@@ -122,19 +142,41 @@ fn Draft.add(edit self, words: [Str]) {
       number = value.to_float() else fail Problem.bad_value
       reading = Reading { time: read_time(time), batch: @number, value: number.bits() }
       if not @by_sensor.has(sensor) { check_sensor(sensor) }
+      @reach(reading.time)
       @by_sensor.get_or_insert(sensor, []).push(reading)
     }
     ["delete", sensor, from, until] => {
-      period = Period.between(read_time(from), read_time(until)) else fail Problem.empty_period
+      (start, end) = (read_time(from), read_time(until))
+      period = Period.between(start, end) else fail Problem.empty_period
       if sensor != "*" { check_sensor(sensor) }
+      if not is_whole_hour(start) { @reach(start) }
+      if not is_whole_hour(end) { @reach(end) }
       @delete(Deletion {
         sensor: if sensor == "*" { none } else { sensor },
         period,
         batch: @number,
       })
     }
+    ["condense", until] => @condense(read_time(until), Clock.now())
     else => fail Problem.bad_line
   }
+}
+
+// Notes a line that needs the raw readings at this time.
+fn Draft.reach(edit self, at: Time) {
+  claim @crossed
+    == (old @crossed else if @boundary is some(end) and at < end { @boundary } else { none })
+
+  if @crossed is none and is_before(at, @boundary) { @crossed = @boundary }
+}
+
+fn Draft.condense(edit self, until: Time, now: Moment) {
+  claim succeeds == (until % 3_600_000_000 == 0 and until <= now.micros())
+  claim @boundary == if succeeds { max(until, old @boundary else until) } else { old @boundary }
+
+  if not is_whole_hour(until) { fail Problem.not_whole_hour }
+  if until > now.micros() { fail Problem.in_the_future }
+  @boundary = later(@boundary, until)
 }
 
 // A saved deletion only hides earlier batches, so this batch's earlier lines are removed here.
@@ -175,6 +217,7 @@ spec fn has_each_time(series: [Series], sensor: Str, readings: [Reading]) -> Boo
 
 fn Draft.into_batch(take self) -> Batch {
   claim result.number == (old self).number and result.deletions == (old self).deletions
+  claim result.boundary == (old self).boundary
 
   // No sensor is left out, and no time.
   claim every sensor, readings in (old self).by_sensor {
@@ -188,7 +231,7 @@ fn Draft.into_batch(take self) -> Batch {
   }
 
   series.sort_by(each => each.sensor[..])
-  Batch { number: @number, series, deletions: @deletions }
+  Batch { number: @number, series, deletions: @deletions, boundary: @boundary }
 }
 
 fn last_for_each_time(take readings: List<Reading>) -> List<Reading> {

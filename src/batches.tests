@@ -6,7 +6,7 @@ fn parse(input: Str) -> List<Arrival> {
   }
 
   for line in text.lines() {
-    if parser.add_line(line.bytes) is some(arrival) { arrivals.push(arrival) }
+    if parser.add_line(line.bytes, none) is some(arrival) { arrivals.push(arrival) }
   }
 
   if parser.finish() is some(arrival) { arrivals.push(arrival) }
@@ -51,6 +51,11 @@ test "a mistake drops its own batch, and no other" {
     ("reading a\u{1b}z T1 1", Problem.bad_sensor),
     ("delete az.* T1 T2 ", Problem.bad_sensor),
     ("delete az T2 T2 ", Problem.empty_period),
+    ("condense", Problem.bad_line),
+    ("condense noon", Problem.bad_time),
+    ("condense 2026-03-01T05:30:00Z", Problem.not_whole_hour),
+    ("condense 2026-03-01T05:00:00+05:30", Problem.not_whole_hour),
+    ("condense 9999-01-01T00:00:00Z", Problem.in_the_future),
   )
 
   expect parse("batch 1\n{line}\nnonsense\nend\nbatch 2\nend")
@@ -67,6 +72,6 @@ test "a batch needs a first line and a last one" {
 
 test "a line that isn't UTF-8 is a mistake" {
   var parser = Parser.new()
-  expect parser.add_line("batch 1") is none and parser.add_line([0xff]) is none
-  expect parser.add_line("end") == malformed(1, 2, :not_utf8)
+  expect parser.add_line("batch 1", none) is none and parser.add_line([0xff], none) is none
+  expect parser.add_line("end", none) == malformed(1, 2, :not_utf8)
 }

@@ -1,7 +1,7 @@
 // The file list: which files are current, and which deletions a reader still has to apply to them.
 // Publishing a new list is the only thing that changes what a search sees.
 import json { Json }
-import ./periods { Period, Time }
+import ./periods { Period, Time, is_before, later }
 import ./readings { BatchNumber, Deletion, Reading }
 
 // A number that has been listed is never used again, so a reader with an old list can't open the
@@ -47,6 +47,8 @@ pub data Catalog {
   next_file: FileNumber,
   files: List<Entry>,
   deletions: List<Deletion>,
+  // Only the totals of the hours before this are wanted, whatever the files still hold.
+  boundary: Time? = none,
 }
 
 pub Catalog is Json { is_saved = true }
@@ -65,6 +67,21 @@ pub fn Catalog.files_in(self, period: Period) -> List<Entry> {
   }
 
   @files.filter(file => file.period.overlaps(period))
+}
+
+// A search sees nothing before the boundary, and a summary sees all of its period.
+pub type View = search | summary
+
+pub fn Catalog.files_for(self, view: View, period: Period) -> List<Entry> {
+  match view {
+    :search => @files_in(period.since(@boundary) else return [])
+    :summary => @files_in(period)
+  }
+}
+
+// What a sender or a search is told when it reaches before the boundary.
+pub fn condensed_notice(boundary: Time) -> Text {
+  "readings before {periods.format_time(boundary)} are condensed"
 }
 
 // Returns the files whose whole period lies inside one later `delete *`.
@@ -88,42 +105,49 @@ pub fn Catalog.emptied_files(self) -> List<Entry> {
 }
 
 pub type Change =
-  | saved(batch: BatchNumber, file: Entry?, deletions: List<Deletion>)
+  | saved(batch: BatchNumber, file: Entry?, deletions: List<Deletion>, boundary: Time?)
   | merged(inputs: List<FileNumber>, output: Entry?)
 
 // Whether a batch with this number may be saved. Saving one twice could undo a later deletion.
 pub fn Catalog.accepts(self, batch: BatchNumber) -> Bool { batch > @last_batch }
 
 pub fn Catalog.after(self, change: Change) -> Catalog {
-  require if change is :saved(batch, _, _) { @accepts(batch) }
+  require if change is :saved(batch, _, _, _) { @accepts(batch) }
   claim result.last_batch >= @last_batch and result.next_file >= @next_file
-  claim if change is :saved(batch, _, _) { result.last_batch == batch }
+  claim if change is :saved(batch, _, _, _) { result.last_batch == batch }
+
+  // Only a batch moves the boundary, and never back.
+  claim every at: Time {
+    is_before(at, result.boundary)
+      == (is_before(at, @boundary) or (change is :saved(_, _, _, until) and is_before(at, until)))
+  }
 
   // The list gains the new file, and loses a merge's inputs and nothing else.
   claim every file: Entry {
     result.files.has(file) == match change {
-      :saved(_, added, _) => @files.has(file) or added == file
+      :saved(_, added, _, _) => @files.has(file) or added == file
       :merged(inputs, added) => (@files.has(file) and not inputs.has(file.number)) or added == file
     }
   }
 
   claim result.files.sum(file => file.bytes)
     == @files.sum(file => file.bytes) + match change {
-      :saved(_, added, _) => added?.bytes else 0
+      :saved(_, added, _, _) => added?.bytes else 0
       :merged(inputs, added) => (added?.bytes else 0)
         - @files.filter(file => inputs.has(file.number)).sum(file => file.bytes)
     }
 
   // A deletion is remembered for as long as any listed file could hold what it deleted.
   claim every deletion: Deletion {
-    is_known = @deletions.has(deletion) or (change is :saved(_, _, new) and new.has(deletion))
+    is_known = @deletions.has(deletion) or (change is :saved(_, _, new, _) and new.has(deletion))
     result.deletions.has(deletion)
       == (is_known and any file in result.files { file.awaits(deletion) })
   }
 
   var next = copy self
   match change {
-    :saved(batch, file, deletions) => {
+    :saved(batch, file, deletions, boundary) => {
+      next.boundary = later(next.boundary, boundary)
       next.last_batch = batch
       next.deletions.extend(deletions)
       next.add_file(file)

@@ -2,9 +2,9 @@
 import file_changes { SaveBatch, SaveOptions }
 import io
 import tasks
-import ./catalog { Catalog, Entry, FileNumber }
+import ./catalog { Catalog, Entry, FileNumber, View }
 import ./list_file { Flaw }
-import ./periods { Period }
+import ./periods { Period, Time }
 import ./readings { BatchNumber, Deletion }
 import ./sorted_file { Damaged, ends_as_data_file }
 import ./throttle
@@ -187,16 +187,18 @@ pub fn Folder.hold(self, entry: Entry) -> Held {
   @try_hold(entry) else fail Trouble.missing_file(@shown_path(entry.number))
 }
 
-// The files and deletions of one list. They stay as they are, whatever the worker does next.
-pub data Snapshot { files: List<Held>, deletions: List<Deletion> }
+// The files, deletions and boundary of one list. They stay as they are, whatever the worker does
+// next.
+pub data Snapshot { files: List<Held>, deletions: List<Deletion>, boundary: Time? = none }
 
-// Holds the current files that have readings in the period.
-pub fn Folder.snapshot(self, period: Period) -> Snapshot {
-  // The files and the deletions come from the same list.
+// Holds the current files that the view needs for the period.
+pub fn Folder.snapshot(self, view: View, period: Period) -> Snapshot {
+  // The files, the deletions and the boundary come from the same list.
   claim if succeeds {
     last Folder.read_list returned list
-      and result.files.map(file => file.entry) == list.files_in(period)
+      and result.files.map(file => file.entry) == list.files_for(view, period)
       and result.deletions == list.deletions
+      and result.boundary == list.boundary
   }
 
   var held = Map<Entry, Held>(), gone = Set<FileNumber>()
@@ -204,7 +206,7 @@ pub fn Folder.snapshot(self, period: Period) -> Snapshot {
     invariant every entry, file in held { file.entry == entry }
 
     list = @read_list()
-    wanted = list.files_in(period)
+    wanted = list.files_for(view, period)
 
     // A file is removed only after a list without it is published. So if one is gone, there's a
     // newer list, and the files that both lists have needn't be opened again.
@@ -216,7 +218,8 @@ pub fn Folder.snapshot(self, period: Period) -> Snapshot {
     }
 
     if wanted.all(entry => held.has(entry)) {
-      return Snapshot { files: take_each(held, wanted), deletions: list.deletions }
+      files = take_each(held, wanted)
+      return Snapshot { files, deletions: list.deletions, boundary: list.boundary }
     }
   }
 }

@@ -173,7 +173,7 @@ pub proof fn saving_keeps_it_sound(
   require readings == []
     or any series in batch.series { series.sensor == was.sensor and series.readings == readings }
   require is_new_file(file, readings, batch.number, was.list)
-  require list == was.list.after(:saved(batch.number, file, batch.deletions))
+  require list == was.list.after(:saved(batch.number, file, batch.deletions, batch.boundary))
   claim History {
     ..was,
     sent: was.sent + readings,

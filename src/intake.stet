@@ -2,7 +2,7 @@
 import io
 import tasks
 import ./batches { Arrival, Batch, Parser }
-import ./catalog { Entry, FileNumber }
+import ./catalog { Entry, FileNumber, condensed_notice }
 import ./folder { Folder, NameTaken }
 import ./ledger { Admission, Ledger, changed }
 import ./publishing { publish }
@@ -13,10 +13,13 @@ const reminder_interval = 1m
 
 // Runs until the input ends, and returns whether every batch was saved.
 pub fn run(folder: Folder) -> Bool {
-  var parser = Parser.new(), saved_all = true
+  var parser = Parser.new(), saved_all = true, boundary = Ledger.current_list().boundary
   announce(Ledger.current_list().last_batch)
   io.each_stdin_line(line => {
-    if parser.add_line(line) is some(arrival) and not answer(folder, arrival) { saved_all = false }
+    if parser.add_line(line, boundary) is some(arrival) {
+      if not answer(folder, arrival) { saved_all = false }
+      boundary = Ledger.current_list().boundary
+    }
   })
 
   if parser.finish() is some(arrival) and not answer(folder, arrival) { saved_all = false }
@@ -27,12 +30,12 @@ pub fn run(folder: Folder) -> Bool {
 // Returns whether the batch was saved.
 fn answer(folder: Folder, arrival: Arrival) -> Bool {
   claim before acknowledge(number) {
-    any publish(_, change) returned _ { change is :saved(saved, _, _) and saved == number }
+    any publish(_, change) returned _ { change is :saved(saved, _, _, _) and saved == number }
   }
 
   // The marker is never ahead of the list, or behind an acknowledgment.
   claim before Folder.move_marker(_, _, number) {
-    any publish(_, change) returned _ { change is :saved(saved, _, _) and saved == number }
+    any publish(_, change) returned _ { change is :saved(saved, _, _, _) and saved == number }
   }
 
   claim before acknowledge(number) { Folder.move_marker(to: number) returned _ }
@@ -58,8 +61,12 @@ fn answer(folder: Folder, arrival: Arrival) -> Bool {
       refuse(number, "line {mistake.line_number}: {mistake.problem.message}")
       false
     }
-    :whole(batch) if not list.accepts(batch.number) => {
-      refuse(batch.number, "the number has to be above {list.last_batch}, which is already saved")
+    :whole(Batch { number, .. }) | :too_early(number, _) if not list.accepts(number) => {
+      refuse(number, "the number has to be above {list.last_batch}, which is already saved")
+      false
+    }
+    :too_early(number, boundary) => {
+      refuse(number, condensed_notice(boundary))
       false
     }
     :whole(batch) => {
@@ -77,23 +84,24 @@ fn answer(folder: Folder, arrival: Arrival) -> Bool {
 
 data NoRoom {}
 
-// A batch of deletions has no file, so it's never held back or short of room.
+// A batch with no readings has no file, so it's never held back or short of room.
 fn save(folder: Folder, batch: Batch) {
   // Nothing is written until the ledger has let it in.
   claim before Folder.save_file(_, number, _) { Ledger.start_save returned :admitted(number) }
 
   // A file is never listed before it's durable.
   claim before publish(_, change) {
-    if change is :saved(_, some(entry), _) {
+    if change is :saved(_, some(entry), _, _) {
       any Folder.save_file(_, number, _) returned _ { number == entry.number }
     }
   }
 
   // The file is listed with a period that has all of its readings, and as clean through this batch.
   claim before publish(_, change) {
-    change is :saved(number, file, deletions)
+    change is :saved(number, file, deletions, boundary)
       and number == batch.number
       and deletions == batch.deletions
+      and boundary == batch.boundary
       and (if file is some(entry) { entry.clean_through == batch.number })
       and every series in batch.series {
         every reading in series.readings { file is some(entry) and entry.period.has(reading.time) }
@@ -107,7 +115,7 @@ fn save(folder: Folder, batch: Batch) {
     entry = Entry { number, bytes, readings, period, clean_through: batch.number }
   }
 
-  publish(folder, :saved(batch.number, entry, batch.deletions))
+  publish(folder, :saved(batch.number, entry, batch.deletions, batch.boundary))
 }
 
 // Saves a batch's file under the first number whose name is free, and returns that.

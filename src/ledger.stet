@@ -287,7 +287,7 @@ fn State.record(edit self, change: Change) {
   }
 
   match change {
-    :saved(_, file, _) => {
+    :saved(_, file, _, _) => {
       @space.finish_save(file?.bytes else 0)
       @saving = none
     }
@@ -309,7 +309,7 @@ fn State.record(edit self, change: Change) {
 // Whether a change's new file is one that was booked, and has a number of its own.
 fn State.expects(self, change: Change) -> Bool {
   match change {
-    :saved(_, file, _) =>
+    :saved(_, file, _, _) =>
       file?.number == @saving?.number and file?.bytes == @saving?.bytes and @is_unused(file)
     :merged(_, output) => @is_unused(output)
   }

@@ -9,6 +9,7 @@ import io
 import settings
 import system
 import ./batches { is_sensor_name }
+import ./catalog { condensed_notice }
 import ./easing { BacklogLimit }
 import ./folder { Folder, file_name }
 import ./intake
@@ -156,16 +157,24 @@ fn Summary.steps(self) -> Steps {
 const finished_with_problems: u8 = 1
 const could_not_finish: u8 = 3
 
-fn print_readings(folder: Folder, query: Query) {
+fn print_readings(folder: Folder, query: Query, has_from: Bool) {
   claim before scanning.scan(scanned, asked, _) {
-    asked == query
-      and any Folder.snapshot(_, period) returned held {
-        period == query.period and identical(held, scanned)
+    asked.sensor == query.sensor
+      and any Folder.snapshot(_, view, period) returned held {
+        view is :search
+          and period == query.period
+          and identical(held, scanned)
+          and query.period.since(held.boundary) == asked.period
       }
   }
 
-  snapshot = folder.snapshot(query.period)
-  io.with_stdout(add => scanning.scan(snapshot, query, (sensor, readings) => {
+  snapshot = folder.snapshot(:search, query.period)
+  if snapshot.boundary is some(boundary) and (query.period.first < boundary or not has_from) {
+    io.print_error(condensed_notice(boundary))
+  }
+
+  period = query.period.since(snapshot.boundary) else return
+  io.with_stdout(add => scanning.scan(snapshot, Query { ..query, period }, (sensor, readings) => {
     for reading in readings {
       add("{sensor} {format_time(reading.time)} {F64.from_bits(reading.value)}\n")
     }
@@ -173,7 +182,7 @@ fn print_readings(folder: Folder, query: Query) {
 }
 
 fn print_summary(folder: Folder, query: Query, steps: Steps) {
-  snapshot = folder.snapshot(query.period)
+  snapshot = folder.snapshot(:summary, query.period)
   io.with_stdout(add => summaries.summarize(snapshot, query, steps, (sensor, start, totals) => {
     add("{sensor} {format_time(start)} {totals.columns()}\n")
   }))
@@ -202,7 +211,8 @@ fn run(command: Command) -> u8 {
       period = Period.between(search.from.map(to_time), search.until.map(to_time))
         else return report_empty_period()
 
-      print_readings(Folder(folder.path()), Query { sensor: search.sensor, period })
+      query = Query { sensor: search.sensor, period }
+      print_readings(Folder(folder.path()), query, search.from is not none)
     }
     :summary(folder, summary) => {
       from = summary.from.map(text => to_time(text))

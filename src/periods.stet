@@ -39,6 +39,19 @@ pub fn hour_of(at: Time) -> Time {
   at - at.floor_mod(hour_micros)
 }
 
+// With no boundary, nothing is before it.
+pub fn is_before(at: Time, boundary: Time?) -> Bool { boundary is some(end) and at < end }
+
+pub fn later(one: Time?, other: Time?) -> Time? {
+  claim every at: Time {
+    is_before(at, result) == (is_before(at, one) or is_before(at, other))
+  }
+
+  claim result == one or result == other
+
+  if one is some(at) and not is_before(at, other) { one } else { other }
+}
+
 // Returns the period that begins at `from` and ends just before `until`, or none if that's empty.
 // An end that's left out is open.
 pub fn Period.between(from: Time?, until: Time?) -> Period? {
@@ -56,6 +69,17 @@ pub fn Period.between(from: Time?, until: Time?) -> Period? {
 pub fn Period.all_time() -> Period { Period { first: earliest_micros, last: latest_micros } }
 
 pub fn Period.has(self, at: Time) -> Bool { @first <= at <= @last }
+
+// Returns the part that isn't before the boundary, if there is any.
+pub fn Period.since(self, boundary: Time?) -> Period? {
+  claim every at: Time {
+    (result is some(part) and part.has(at))
+      == (@has(at) and if boundary is some(start) { start <= at })
+  }
+
+  first = max(@first, boundary else @first)
+  if first > @last { none } else { Period { first, last: @last } }
+}
 
 pub fn Period.overlaps(self, other: Period) -> Bool {
   claim every at: Time {

@@ -10,7 +10,7 @@ fn list_of(files: [(Size, Time, Time)]) -> Catalog {
   for (bytes, first, last) in files {
     period = Period { first, last }
     entry = Entry { number: list.next_file, bytes, readings: 1, period, clean_through: 1 }
-    list = list.after(:saved(list.last_batch + 1, entry, []))
+    list = list.after(:saved(list.last_batch + 1, entry, [], none))
   }
 
   list
@@ -66,7 +66,7 @@ test "late files are merged with each other, and not with current ones" {
 
 test "a file with deleted readings is rewritten, even if it's over the largest size" {
   deletion = Deletion { sensor: none, period: Period { first: 12, last: 13 }, batch: 9 }
-  list = list_of(in_a_row(3, 70_000)).after(:saved(9, none, [deletion]))
+  list = list_of(in_a_row(3, 70_000)).after(:saved(9, none, [deletion], none))
   expect chosen(list) == [2]
   expect chosen(list, room: 69_999) == [] and chosen(list, busy: [2]) == []
 }
@@ -85,7 +85,7 @@ test "whenever there's a backlog, the next merge makes it smaller" (
     Deletion { sensor: none, period: Period { first: min(a, b), last: max(a, b) }, batch }
   })
 
-  list = saved.after(:saved(batch, none, deletions))
+  list = saved.after(:saved(batch, none, deletions, none))
   backlog = planner.backlog(list, Set())
   if backlog > 0 {
     inputs = chosen(list, room: planner.max_file_bytes).map(number => FileNumber(number))

@@ -11,7 +11,7 @@ pub shared port PublishingTurn = semaphore.Semaphore
 pub fn publish(folder: Folder, change: Change) {
   claim if succeeds {
     any Folder.publish(_, list) returned _ {
-      if change is :saved(batch, file, _) {
+      if change is :saved(batch, file, _, _) {
         list.last_batch == batch and (if file is some(entry) { list.files.has(entry) })
       }
     }

@@ -43,6 +43,17 @@ pub fn summary(options: Str = "--every 1") -> Text {
 pub fn minute(number: Int) -> Text { format_time(Time((1_772_323_200 + number * 60) * 1_000_000)) }
 pub fn hour(number: Int) -> Text { minute(number * 60) }
 
+pub fn put(sensor: Str, at_minute: Int, value: F64) -> Text {
+  "reading {sensor} {minute(at_minute)} {value}\n"
+}
+
+pub fn condense(until_hour: Int) -> Text { "condense {hour(until_hour)}\n" }
+
+// What a sender or a search is told of a boundary.
+pub fn notice(boundary_hour: Int) -> Text {
+  "readings before {hour(boundary_hour)} are condensed\n"
+}
+
 pub fn listed_files() -> List<Text> {
   run_command("files d").stdout.lines().map(line => copy line.cut(' ').0)
 }

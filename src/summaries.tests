@@ -1,12 +1,8 @@
 // These tests run the real main on a simulated machine.
 import server/scenarios { CommandResult, remove_file, run_command, write_file }
-import ./scenes { batch, hour, minute, summary, with_tool, work }
+import ./scenes { batch, hour, minute, put, summary, with_tool, work }
 
 with scenarios
-
-fn put(sensor: Str, at_minute: Int, value: F64) -> Text {
-  "reading {sensor} {minute(at_minute)} {value}\n"
-}
 
 test "steps are counted from --from, or else from the year 0000, and --until cuts the last short" {
   with_tool(() => {
