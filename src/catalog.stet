@@ -8,6 +8,10 @@ import ./readings { BatchNumber, Deletion, Reading }
 // wrong file.
 pub type FileNumber = Int where it >= 1
 
+// How many of a file's readings are condensed hours, and when the others begin, if it has any.
+pub data Condensed { hours: Size, first_raw: Time? }
+
+// A condensed hour counts as one reading, at the hour's start.
 pub data Entry {
   number: FileNumber,
   bytes: Size,
@@ -15,6 +19,7 @@ pub data Entry {
   period: Period,
   // The file has nothing that this batch, or an earlier one, deleted.
   clean_through: BatchNumber,
+  condensed: Condensed? = none,
 }
 
 // Whether the file may still hold readings that the deletion hides.

@@ -110,7 +110,7 @@ fn save(folder: Folder, batch: Batch) {
 
   (contents, summary) = encode(batch)
   var entry: Entry? = none
-  if summary is some(Summary { bytes, readings, period }) {
+  if summary is some(Summary { bytes, readings, period, .. }) {
     number = save_contents(folder, contents, bytes)
     entry = Entry { number, bytes, readings, period, clean_through: batch.number }
   }

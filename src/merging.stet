@@ -7,7 +7,7 @@ import ./ledger { Ledger, Merge, changed }
 import ./periods { Period, Time }
 import ./planner { Lane }
 import ./publishing { publish }
-import ./scanning { Query, scan }
+import ./scanning { Query, locate, scan, stored_hours }
 import ./sorted_file { Damaged, Encoder, Summary }
 
 // Runs one merge after another, until the worker is finished.
@@ -99,8 +99,15 @@ fn write_output(folder: Folder, merge: Merge) -> Entry? {
     fail Unreadable { number: input.number }
   }
 
-  Summary { bytes, readings, period } = try summary
-  Entry { number: merge.output, bytes, readings, period, clean_through: merge.clean_through }
+  Summary { bytes, readings, period, condensed } = try summary
+  Entry {
+    number: merge.output,
+    bytes,
+    readings,
+    period,
+    clean_through: merge.clean_through,
+    condensed,
+  }
 }
 
 fn save_merged(folder: Folder, merge: Merge) -> Summary? {
@@ -131,6 +138,8 @@ fn save_merged(folder: Folder, merge: Merge) -> Summary? {
   summary
 }
 
+const everything = Query { sensor: none, period: Period.all_time() }
+
 // Passes the bytes of the merged file to `add`.
 fn encode_merged(snapshot: Snapshot, add: fn([u8]) fails io.Error | tasks.CancelReason) -> Summary {
   claim before scan(scanned, query, _) {
@@ -146,15 +155,28 @@ fn encode_merged(snapshot: Snapshot, add: fn([u8]) fails io.Error | tasks.Cancel
   claim if fails NothingLeft(_) { Encoder.finish returned none }
 
   var encoder = Encoder.new(), encoded = List<u8>()
-  scan(snapshot, Query { sensor: none, period: Period.all_time() }, (sensor, readings) => {
+  scan(snapshot, everything, (sensor, readings) => {
     encoder.add(sensor, readings, edit encoded)
-    add(encoded)
-    encoded.clear()
-    _ = tasks.yield_now()
-    if tasks.cancel_reason() is some(reason) { fail reason }
+    pass_on(edit encoded, add)
   })
+
+  if snapshot.files.any(held => held.entry.condensed is not none) {
+    condensed = locate(snapshot.files, everything, :hours)
+    for sensor in condensed.keys().sorted() {
+      hours = stored_hours(snapshot, sensor, condensed.get(sensor) else [], everything.period)
+      encoder.add_hours(sensor, hours, edit encoded)
+      pass_on(edit encoded, add)
+    }
+  }
 
   summary = encoder.finish(edit encoded) else fail NothingLeft {}
   add(encoded)
   summary
+}
+
+fn pass_on(edit encoded: List<u8>, add: fn([u8]) fails io.Error | tasks.CancelReason) {
+  add(encoded)
+  encoded.clear()
+  _ = tasks.yield_now()
+  if tasks.cancel_reason() is some(reason) { fail reason }
 }

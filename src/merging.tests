@@ -7,7 +7,8 @@ with Fs, Disk, FileInfo, FileControl = FakeDisk.new()
 test "an input that the disk can't read is set aside, and no output is left" {
   var encoder = Encoder.new(), contents = List<u8>()
   encoder.add("az", [Reading { time: 1, batch: 1, value: 0 }], edit contents)
-  Summary { bytes, readings, period } = encoder.finish(edit contents) else panic("it has a reading")
+  Summary { bytes, readings, period, .. } =
+    encoder.finish(edit contents) else panic("it has a reading")
   io.make_folders("d")
   io.save("d/00000001.readings", contents)
   input = Entry { number: 1, bytes, readings, period, clean_through: 1 }

@@ -1,9 +1,10 @@
-// Reads a snapshot's current readings, in the order of a data file.
+// Reads a snapshot's current readings and condensed hours, in the order of a data file.
 import ./combiner { Combiner, is_answer }
 import ./folder { Held, Snapshot }
 import ./periods { Period }
 import ./readings { Reading, is_ordered }
-import ./sorted_file { Block, list_blocks, read_block }
+import ./sorted_file { Block, Kind, list_blocks, read_block, read_hours }
+import ./totals { Hour }
 
 pub data Query { sensor: Text?, period: Period }
 
@@ -16,22 +17,25 @@ pub type Locations = Map<Text, List<Location>>
 // given none.
 pub fn scan<E>(snapshot: Snapshot, query: Query, visit: fn(Str, [Reading]) fails E) {
   // Each sensor that was located is scanned, with all of its blocks and the snapshot's deletions.
-  claim before locate(files, asked) { asked == query and identical(files, snapshot.files) }
+  claim before locate(files, asked, kind) {
+    asked == query and kind is :raw and identical(files, snapshot.files)
+  }
+
   claim before scan_sensor(scanned, sensor, blocks, period, _) {
     identical(scanned, snapshot)
       and period == query.period
-      and any locate(_, _) returned locations {
+      and any locate(_, _, _) returned locations {
         locations.get(sensor) is some(found) and found == blocks
       }
   }
 
   claim if succeeds {
-    any locate(_, _) returned locations {
+    any locate(_, _, _) returned locations {
       every name, _ in locations { scan_sensor(sensor: name) returned _ }
     }
   }
 
-  locations = locate(snapshot.files, query)
+  locations = locate(snapshot.files, query, :raw)
   sensors = locations.keys().sorted()
   for done, sensor in sensors {
     invariant every i in 0..done { scan_sensor(sensor: sensors[i]) returned _ }
@@ -71,9 +75,9 @@ pub fn scan_sensor<E>(
   }
 
   var combiner = Combiner.new(sensor, snapshot.deletions)
-  in_order = blocks.sorted_by(location => location.block.period.first)
-  for done, location in in_order {
-    invariant every i in 0..done { was_read(in_order[i], snapshot.files) }
+  by_start = blocks.sorted_by(location => location.block.period.first)
+  for done, location in by_start {
+    invariant every i in 0..done { was_read(by_start[i], snapshot.files) }
     invariant combiner.sensor == sensor and combiner.deletions == snapshot.deletions
     invariant combiner.given == readings_read().filter(reading => period.has(reading.time))
     invariant combiner.returned == readings_shown()
@@ -85,7 +89,7 @@ pub fn scan_sensor<E>(
     prove readings_shown() == earlier + final
   }
 
-  prove every location in blocks { in_order.has(location) }
+  prove every location in blocks { by_start.has(location) }
   spec before = readings_shown()
   rest = show(sensor, combiner.finish(), visit)
   prove readings_shown() == before + rest
@@ -113,32 +117,70 @@ fn show<E>(
   readings
 }
 
-// Finds each sensor's blocks that the query needs.
-pub fn locate(files: [Held], query: Query) -> Locations {
+// Returns the condensed hours in these blocks that start in the period and aren't deleted, in
+// order.
+pub fn stored_hours(
+  snapshot: Snapshot,
+  sensor: Str,
+  blocks: [Location],
+  period: Period,
+) -> List<Hour> {
+  var hours = List<Hour>()
+  for location in blocks {
+    held = snapshot.files[location.file]
+
+    // Earlier deletions were counted in. A later one removes an hour whole, or not at all.
+    later = snapshot.deletions.filter(each => held.entry.awaits(each) and each.applies_to(sensor))
+    for hour in take read_hours(held.file, location.block) {
+      if period.has(hour.start) and not later.any(deletion => deletion.period.has(hour.start)) {
+        hours.push(hour)
+      }
+    }
+  }
+
+  in_order(hours)
+}
+
+// Of two hours with the same start, this keeps the one that came first.
+pub fn in_order(take hours: List<Hour>) -> List<Hour> {
+  hours.sort_by_int(hour => hour.start)
+  hours.dedup_by(hour => hour.start)
+  hours
+}
+
+// Finds each sensor's blocks of one kind that the query needs.
+pub fn locate(files: [Held], query: Query, kind: Kind) -> Locations {
   claim if succeeds {
-    every position in 0..files.size { was_located(result, files, position, query) }
+    every position in 0..files.size { was_located(result, files, position, query, kind) }
   }
 
   var locations = Locations()
   for position, held in files {
-    invariant every earlier in 0..position { was_located(locations, files, earlier, query) }
+    invariant every earlier in 0..position { was_located(locations, files, earlier, query, kind) }
     invariant every sensor: Text {
       every location: Location {
         if is_located(locations, sensor, location) { location.file < position }
       }
     }
 
-    blocks = list_blocks(held.file, held.entry.readings, held.entry.period)
-    add_locations(edit locations, position, blocks, query)
+    blocks = list_blocks(held.file, held.entry.readings, held.entry.period, held.entry.condensed)
+    add_locations(edit locations, position, blocks, query, kind)
   }
 
   locations
 }
 
 // The file's index was read, and its locations are just those of its blocks that are needed.
-spec fn was_located(locations: Locations, files: [Held], position: Int, query: Query) -> Bool {
-  any list_blocks(file, _, _) returned blocks {
-    files.get(position)?.file.name == file.name and has_just(locations, position, blocks, query)
+spec fn was_located(
+  locations: Locations,
+  files: [Held],
+  position: Int,
+  query: Query,
+  kind: Kind,
+) -> Bool {
+  any list_blocks(file, _, _, _) returned blocks {
+    files.get(position)?.file.name == file.name
+      and has_just(locations, position, blocks, query, kind)
   }
 }
 
@@ -147,12 +189,14 @@ spec fn has_just(
   position: Int,
   blocks: [(Text, Block)],
   query: Query,
+  kind: Kind,
 ) -> Bool {
   every sensor: Text {
     every location: Location {
       if location.file == position {
         is_located(locations, sensor, location)
-          == (blocks.has((sensor, location.block)) and is_needed(sensor, location.block, query))
+          == (blocks.has((sensor, location.block))
+            and is_needed(sensor, location.block, query, kind))
       }
     }
   }
@@ -162,23 +206,31 @@ spec fn is_located(locations: Locations, sensor: Str, location: Location) -> Boo
   locations.get(sensor) is some(found) and found.has(location)
 }
 
-spec fn is_needed(sensor: Str, block: Block, query: Query) -> Bool {
-  (query.sensor is none or query.sensor == sensor)
+spec fn is_needed(sensor: Str, block: Block, query: Query, kind: Kind) -> Bool {
+  block.kind == kind
+    and (query.sensor is none or query.sensor == sensor)
     and max(block.period.first, query.period.first) <= min(block.period.last, query.period.last)
 }
 
-fn add_locations(edit locations: Locations, file: Size, blocks: [(Text, Block)], query: Query) {
+fn add_locations(
+  edit locations: Locations,
+  file: Size,
+  blocks: [(Text, Block)],
+  query: Query,
+  kind: Kind,
+) {
   claim every sensor: Text {
     every location: Location {
       is_located(locations, sensor, location)
         == (is_located(old locations, sensor, location)
           or (location.file == file
             and blocks.has((sensor, location.block))
-            and is_needed(sensor, location.block, query)))
+            and is_needed(sensor, location.block, query, kind)))
     }
   }
 
   for (sensor, block) in blocks {
+    if block.kind != kind { continue }
     if (query.sensor is none or query.sensor == sensor) and block.period.overlaps(query.period) {
       locations.get_or_insert(sensor, []).push(Location { file, block })
     }

@@ -6,24 +6,33 @@
 //                    readings (2), the first time (8), the last time (8), the block's CRC-32C (4)
 //     the trailer    the size of the index (8), its CRC-32C (4), "TMERGE01"
 //
-// Sizes are fixed and blocks are filled, so a merged file is never larger than its inputs. That's
-// how a merge can reserve its space before it begins.
+// Blocks of condensed hours (hour_format.stet) come after the others, in the same order. In place
+// of the number of readings, the index has a 0 (2), the number of hours (2) and the block's size
+// (4).
+//
+// A reading or an hour keeps its size, and blocks are filled, so a merged file is never larger than
+// its inputs. That's how a merge can reserve its space before it begins.
 import crc
 import cursor
 import io
+import ./catalog { Condensed }
+import ./hour_format { put_hour, read_hour }
 import ./periods { Period, Time }
 import ./readings { BatchNumber, Reading, is_ordered }
+import ./totals { Hour }
 
 const block_readings = 2048
 const reading_bytes = 24
 const trailer_bytes = 20
 const magic = "TMERGE01"
 
+pub type Kind = raw | hours
+
 // What the index says of a block.
-pub data Block { offset: Size, count: u16, period: Period, checksum: u32 }
+pub data Block { kind: Kind, offset: Size, bytes: Size, count: u16, period: Period, checksum: u32 }
 
 // What a finished file holds.
-pub data Summary { bytes: Size, readings: Size, period: Period }
+pub data Summary { bytes: Size, readings: Size, period: Period, condensed: Condensed? }
 
 // The summary's period has all of these readings. So if there's no summary, there are none.
 pub spec fn spans(summary: Summary?, readings: [Reading]) -> Bool {
@@ -40,8 +49,11 @@ pub type Encoder {
   sensor: Text = "",
   unfilled: List<Reading> = [],
   index: List<u8> = [],
+  block_bytes: Size = 0,
   readings: Size = 0,
+  hours: Size = 0,
   period: Period? = none,
+  first_raw: Time? = none,
   pub readonly given: ProofOnly<List<Reading>> = proof_only([]),
 }
   claim every reading in @given {
@@ -70,6 +82,22 @@ pub fn Encoder.add(edit self, sensor: Str, readings: [Reading], edit out: List<u
   }
 }
 
+// Takes all of a sensor's hours, in order, and adds their blocks to `out`.
+pub fn Encoder.add_hours(edit self, sensor: Str, hours: [Hour], edit out: List<u8>) {
+  claim @given == old @given
+
+  @end_block(edit out)
+  for block in hours.chunks(block_readings) {
+    start = out.size
+    for hour in block { put_hour(edit out, hour) }
+    period = Period { first: block[0].start, last: block[block.size - 1].start }
+    put_entry(edit @index, sensor, :hours, block.size, period, out[start..])
+    @block_bytes += out.size - start
+    @hours += block.size
+    @period = (@period else period).joined(period)
+  }
+}
+
 // Adds the rest of the file to `out`. Returns none if it has no readings, and so isn't needed.
 pub fn Encoder.finish(edit self, edit out: List<u8>) -> Summary? {
   claim spans(result, old @given)
@@ -80,8 +108,12 @@ pub fn Encoder.finish(edit self, edit out: List<u8>) -> Summary? {
   out.put_le64(u64(@index.size))
   out.put_le32(crc.crc32c(0, @index))
   out.extend(magic)
-  bytes = @readings * reading_bytes + @index.size + trailer_bytes
-  Summary { bytes, readings: @readings, period }
+  bytes = @block_bytes + @index.size + trailer_bytes
+  Summary { bytes, readings: @readings + @hours, period, condensed: condensed(@hours, @first_raw) }
+}
+
+fn condensed(hours: Size, first_raw: Time?) -> Condensed? {
+  if hours == 0 { none } else { Condensed { hours, first_raw } }
 }
 
 fn Encoder.end_block(edit self, edit out: List<u8>) {
@@ -99,20 +131,46 @@ fn Encoder.end_block(edit self, edit out: List<u8>) {
     out.put_le64(reading.value)
   }
 
-  @index.put_le64(u64(@sensor.size))
-  @index.extend(@sensor)
-  @index.put_le16(u16(@unfilled.size))
-  @index.put_le64(u64.wrap(period.first))
-  @index.put_le64(u64.wrap(period.last))
-  @index.put_le32(crc.crc32c(0, out[start..]))
+  put_entry(edit @index, @sensor, :raw, @unfilled.size, period, out[start..])
+  @block_bytes += out.size - start
   @readings += @unfilled.size
   @period = (@period else period).joined(period)
+  @first_raw = min(@first_raw else period.first, period.first)
   @unfilled.clear()
+}
+
+fn put_entry(
+  edit index: List<u8>,
+  sensor: Str,
+  kind: Kind,
+  count: Size,
+  period: Period,
+  block: [u8],
+) {
+  index.put_le64(u64(sensor.size))
+  index.extend(sensor)
+  match kind {
+    :raw => index.put_le16(u16(count))
+    :hours => {
+      index.put_le16(0)
+      index.put_le16(u16(count))
+      index.put_le32(u32(block.size))
+    }
+  }
+
+  index.put_le64(u64.wrap(period.first))
+  index.put_le64(u64.wrap(period.last))
+  index.put_le32(crc.crc32c(0, block))
 }
 
 // Returns each block in the file's index, with the name of its sensor. The index has to agree with
 // what the list says of the file, since checksums wouldn't show that the wrong file was restored.
-pub fn list_blocks(file: io.File, readings: Size, period: Period) -> List<(Text, Block)> {
+pub fn list_blocks(
+  file: io.File,
+  readings: Size,
+  period: Period,
+  listed_as: Condensed?,
+) -> List<(Text, Block)> {
   claim if succeeds {
     every listed in result { period.covers(listed.1.period) }
   }
@@ -120,13 +178,22 @@ pub fn list_blocks(file: io.File, readings: Size, period: Period) -> List<(Text,
   damaged = Damaged { file: file.name }
   (index, start) = read_index(file) else fail damaged
   var entries = cursor.new(index), offset: Size = 0, blocks = List<(Text, Block)>()
+  var raw: Size = 0, hours: Size = 0, first_raw: Time? = none
   while not entries.is_at_end() {
     (sensor, block) = (read_entry(edit entries, offset) catch _ { none }) else fail damaged
-    offset += Int(block.count) * reading_bytes
+    offset += block.bytes
     blocks.push((copy sensor, block))
+    match block.kind {
+      :raw => {
+        raw += block.count
+        first_raw = min(first_raw else block.period.first, block.period.first)
+      }
+      :hours => hours += block.count
+    }
   }
 
-  if offset != start or offset / reading_bytes != readings { fail damaged }
+  if offset != start or raw + hours != readings { fail damaged }
+  if condensed(hours, first_raw) != listed_as { fail damaged }
   if blocks.map(((_, block)) => block.period.first).min() != period.first { fail damaged }
   if blocks.map(((_, block)) => block.period.last).max() != period.last { fail damaged }
   blocks
@@ -150,11 +217,18 @@ fn read_index(file: io.File) -> (List<u8>, Size)? {
 fn read_entry(edit entries: cursor.Cursor, offset: Size) -> (Str, Block)? {
   name_size = try Size.of(entries.le64())
   sensor = try entries.bytes(name_size).utf8()
-  count = entries.le16()
+  var kind = Kind.raw, count = entries.le16(), bytes: Size = Int(count) * reading_bytes
+  if count == 0 {
+    kind = :hours
+    count = entries.le16()
+    bytes = entries.le32()
+  }
+
   first = try Time.of(Int.wrap(entries.le64()))
   last = try Time.of(Int.wrap(entries.le64()))
   if first > last { return none }
-  (sensor, Block { offset, count, period: Period { first, last }, checksum: entries.le32() })
+  period = Period { first, last }
+  (sensor, Block { kind, offset, bytes, count, period, checksum: entries.le32() })
 }
 
 pub fn read_block(file: io.File, block: Block) -> List<Reading> {
@@ -166,8 +240,7 @@ pub fn read_block(file: io.File, block: Block) -> List<Reading> {
     every reading in result { block.period.has(reading.time) }
   }
 
-  size = Int(block.count) * reading_bytes
-  bytes = file.read_exact(block.offset, size) else fail Damaged { file: file.name }
+  bytes = file.read_exact(block.offset, block.bytes) else fail Damaged { file: file.name }
   decode_block(bytes, block) else fail Damaged { file: file.name }
 }
 
@@ -193,4 +266,24 @@ fn decode_block(bytes: [u8], block: Block) -> List<Reading>? {
   if readings.first()?.time != block.period.first { return none }
   if readings.last()?.time != block.period.last { return none }
   readings
+}
+
+pub fn read_hours(file: io.File, block: Block) -> List<Hour> {
+  bytes = file.read_exact(block.offset, block.bytes) else fail Damaged { file: file.name }
+  decode_hours(bytes, block) else fail Damaged { file: file.name }
+}
+
+fn decode_hours(bytes: [u8], block: Block) -> List<Hour>? {
+  if crc.crc32c(0, bytes) != block.checksum { return none }
+  var fields = cursor.new(bytes), hours = List<Hour>()
+  while not fields.is_at_end() {
+    hour = try (read_hour(edit fields) catch _ { none })
+    if hours.last() is some(previous) and previous.start >= hour.start { return none }
+    hours.push(hour)
+  }
+
+  if hours.size != block.count { return none }
+  if hours.first()?.start != block.period.first { return none }
+  if hours.last()?.start != block.period.last { return none }
+  hours
 }

@@ -1,5 +1,7 @@
 import codec
 import system { FakeDisk }
+import ./periods { hour_micros }
+import ./totals { Totals }
 
 with Fs, Disk, FileInfo, FileControl = FakeDisk.new()
 
@@ -28,7 +30,7 @@ fn decode(take bytes: List<u8>, expected: Contents) -> Contents {
   Fs.files["data"] = bytes
   file = io.open("data")
   var contents = Contents()
-  for (sensor, block) in list_blocks(file, expected.size, period) {
+  for (sensor, block) in list_blocks(file, expected.size, period, none) {
     for reading in read_block(file, block) { contents.push((sensor, reading)) }
   }
 
@@ -102,4 +104,59 @@ test "a file is the same, whatever pieces its readings come in" {
   }
 
   expect encoder.finish(edit out)?.bytes == out.size and out == encode(contents)
+}
+
+fn hours_from(first: Int, count: Int) -> List<Hour> {
+  count_up(first, count).map(number => {
+    readings = List.filled_by(number % 3 + 1, i => Reading { time: 0, batch: 1, value: u64(i) })
+    Hour { start: number * hour_micros, totals: Totals.of(readings) }
+  })
+}
+
+// The file also has one raw reading, after all of the hours.
+fn encode_hours(hours: [Hour]) -> (List<u8>, Summary) {
+  var encoder = Encoder.new(), out = List<u8>()
+  encoder.add("az", [Reading { time: 9000 * hour_micros, batch: 1, value: 0 }], edit out)
+  encoder.add_hours("az", hours, edit out)
+  summary = encoder.finish(edit out) else panic("it has a reading")
+  expect summary.bytes == out.size and summary.readings == hours.size + 1
+  expect summary.condensed == Condensed { hours: hours.size, first_raw: 9000 * hour_micros }
+  (out, summary)
+}
+
+fn decode_all_hours(take bytes: List<u8>, listed: Summary) -> List<Hour> {
+  Fs.files["data"] = bytes
+  file = io.open("data")
+  var hours = List<Hour>()
+  for (_, block) in list_blocks(file, listed.readings, listed.period, listed.condensed) {
+    match block.kind {
+      :raw => _ = read_block(file, block)
+      :hours => hours += read_hours(file, block)
+    }
+  }
+
+  hours
+}
+
+test "hours read back, however their blocks are filled, and only if they're listed" {
+  hours = hours_from(5, each(1, block_readings, 2 * block_readings + 1))
+  (bytes, summary) = encode_hours(hours)
+  expect decode_all_hours(bytes, summary) == hours
+  expect decode_all_hours(bytes, Summary { ..summary, condensed: none }) fails Damaged { .. }
+}
+
+test "a change to any byte of a file with hours is noticed" {
+  (whole, summary) = encode_hours(hours_from(0, 3))
+  for at in 0..whole.size {
+    var changed = copy whole
+    changed[at] ^= 1
+    expect decode_all_hours(changed, summary) fails Damaged { .. }
+  }
+}
+
+test "a merged file of hours is no larger than its inputs" {
+  first = hours_from(0, each(1, block_readings, block_readings + 1))
+  second = hours_from(4000, each(1, block_readings - 1))
+  expect encode_hours(first + second).0.size
+    <= encode_hours(first).0.size + encode_hours(second).0.size
 }

@@ -1,7 +1,7 @@
 // Works out the totals of each sensor's hours, and of the steps that those make up.
 import ./folder { Snapshot }
 import ./periods { Period, Time, hour_micros, hour_of }
-import ./scanning { Location, Query, locate, scan_sensor }
+import ./scanning { Location, Query, in_order, locate, scan_sensor, stored_hours }
 import ./totals { Hour, Totals }
 
 pub type StepHours = Int where it >= 1
@@ -29,9 +29,15 @@ pub fn summarize<E>(
   steps: Steps,
   visit: fn(Str, Time, Totals) fails E,
 ) {
-  raw = locate(snapshot.files, query)
-  for sensor in raw.keys().sorted() {
-    hours = add_up_readings(snapshot, sensor, raw.get(sensor) else [], query.period)
+  raw = locate(snapshot.files, query, :raw)
+  condensed = locate(snapshot.files, query, :hours)
+  for sensor in Set.of(raw.keys() + condensed.keys()).keys().sorted() {
+    // A condensed hour stands for all of its readings, though some may still be in other files.
+    hours = in_order(
+      stored_hours(snapshot, sensor, condensed.get(sensor) else [], query.period)
+        + add_up_readings(snapshot, sensor, raw.get(sensor) else [], query.period)
+    )
+
     for step in hours.chunks_by(hour => steps.start_of(hour.start)) {
       var totals = copy step[0].totals
       for hour in step[1..] { totals = totals.plus(hour.totals) }
