@@ -22,6 +22,10 @@ pub data Entry {
   condensed: Condensed? = none,
 }
 
+pub fn Entry.first_raw(self) -> Time? {
+  if @condensed is some(part) { part.first_raw } else { @period.first }
+}
+
 // Whether the file may still hold readings that the deletion hides.
 pub fn Entry.awaits(self, deletion: Deletion) -> Bool {
   claim every at: Time {

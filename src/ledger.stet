@@ -1,8 +1,9 @@
 // What the worker's tasks know in common: the published list, and the work that's under way.
 import tasks
 import ./catalog { Catalog, Change, Entry, FileNumber }
+import ./condenser { Condenser, Job, Need }
 import ./easing { BacklogLimit, Pace }
-import ./planner { Lane, Planner, total_bytes }
+import ./planner { Lane, Planner, pile_size, total_bytes }
 import ./readings { BatchNumber, Deletion }
 import ./space { Space }
 
@@ -10,19 +11,24 @@ import ./space { Space }
 pub const changed = tasks.Notify.new()
 
 // `deletions` are those of the list that the merge began from, whose last batch was
-// `clean_through`.
+// `clean_through`. A merge with a `job` condenses its one input.
 pub data Merge {
   inputs: List<Entry>,
   output: FileNumber,
   deletions: List<Deletion>,
   clean_through: BatchNumber,
+  job: Job? = none,
 }
 
 pub spec fn Merge.is_from(self, list: Catalog) -> Bool {
   @deletions == list.deletions
     and @clean_through == list.last_batch
+    and (if @job is some(job) { list.boundary == job.boundary and @inputs == [job.file] })
     and every file in @inputs { list.files.has(file) }
 }
+
+// Why a merge was given up.
+pub type Setback = name_taken | unreadable(FileNumber) | too_large(Need)
 
 pub type Admission = admitted(FileNumber) | not_yet | no_room
 
@@ -78,6 +84,9 @@ pub type State {
   next_file: FileNumber,
   saving: Saving? = none,
   merging: List<Entry> = [],
+  condenser: Condenser = Condenser.new(),
+  // Only the general lane condenses, so two files never get the same hour.
+  job: Job? = none,
   unreadable: Set<FileNumber> = Set(),
   retired: List<Retired>,
   is_input_over: Bool = false,
@@ -86,7 +95,7 @@ pub type State {
   // The space that's booked is just what the listed, retired and unfinished files need.
   claim @space.stored == @list.files.sum(file => file.bytes) + @retired.sum(file => file.bytes)
   claim @space.for_saving == (@saving?.bytes else 0)
-  claim @space.for_merging == @merging.sum(file => file.bytes)
+  claim @space.for_merging == @merging.sum(file => file.bytes) + (@job?.growth() else 0)
   claim @emptied == @list.emptied_files()
   // A file that's waiting to be removed isn't listed.
   claim every gone in @retired {
@@ -182,8 +191,9 @@ fn State.start_save(edit self, bytes: Size) -> Admission {
   if @intake_pace() is :stop and @may_free_space() { return :not_yet }
 
   // The largest file has to be able to be rewritten, or deleting from it could never free anything.
+  // Room that a file is growing into won't come back.
   largest = @list.files.map(file => file.bytes).max() else 0
-  headroom = max(@planner.max_file_bytes, max(largest, bytes))
+  headroom = max(@planner.max_file_bytes, max(largest, bytes)) + max(@job?.growth() else 0, 0)
   if not @space.try_start_save(bytes, headroom) {
     return if @may_free_space() { :not_yet } else { :no_room }
   }
@@ -206,7 +216,10 @@ fn State.cancel_save(edit self) {
 fn State.may_free_space(self) -> Bool { not @retired_files().is_empty() or @has_merging_to_do() }
 
 fn State.has_merging_to_do(self) -> Bool {
-  not @merging.is_empty() or not @emptied.is_empty() or @next_inputs(:general) is not none
+  not @merging.is_empty()
+    or not @emptied.is_empty()
+    or @next_inputs(:general) is not none
+    or @next_job() is not none
 }
 
 // Returns the wholly deleted files that no merge has. None will take them, so they needn't be
@@ -219,9 +232,17 @@ fn State.files_to_drop(self) -> List<Entry> {
   @emptied.filter(file => not @merging.has(file))
 }
 
+fn State.busy_files(self) -> Set<FileNumber> {
+  Set.of((@merging + @emptied).map(file => file.number)).union(@unreadable)
+}
+
 fn State.next_inputs(self, lane: Lane) -> List<Entry>? {
-  busy = Set.of((@merging + @emptied).map(file => file.number)).union(@unreadable)
-  @planner.choose(@list, busy, lane, @space.room())
+  @planner.choose(@list, @busy_files(), lane, @space.room())
+}
+
+fn State.next_job(self) -> Job? {
+  if @job is not none { return none }
+  @condenser.choose(@list, @busy_files(), @unreadable, @emptied, @space.room())
 }
 
 fn State.start_merge(edit self, lane: Lane) -> Merge? {
@@ -242,36 +263,55 @@ fn State.start_merge(edit self, lane: Lane) -> Merge? {
   }
 
   if @is_finished { return none }
-  inputs = try @next_inputs(lane)
-  @space.start_merge(total_bytes(inputs))
+  planned = @next_inputs(lane)
+
+  // Only a pile comes before condensing, which also erases what was deleted.
+  job = if lane is :general and (planned?.size else 0) < pile_size { @next_job() } else { none }
+  inputs: List<Entry> = if job is some(chosen) { [chosen.file] } else { try planned }
+  @space.start_merge(job?.max_bytes else total_bytes(inputs))
+  if job is some(chosen) {
+    @job = chosen
+    @condenser.note_started(chosen.file.number)
+  }
+
   @merging.extend(inputs)
   output = @next_file
   @next_file += 1
-  Merge { inputs, output, deletions: @list.deletions, clean_through: @list.last_batch }
+  Merge { inputs, output, deletions: @list.deletions, clean_through: @list.last_batch, job }
 }
 
 // Gives up a merge. If that's because of a bad input, the file stays listed, for someone to
 // restore, and the others are free to be merged without it.
-fn State.abandon(edit self, merge: Merge, unreadable: FileNumber?) {
+fn State.abandon(edit self, merge: Merge, setback: Setback) {
   claim @list == old @list and @retired == old @retired
   claim every file: Entry {
     @merging.has(file)
       == ((old @merging).has(file) and not merge.inputs.any(input => input.number == file.number))
   }
 
-  reserved = free_inputs(edit @merging, merge.inputs.map(file => file.number))
+  reserved = free_inputs(edit @merging, edit @job, merge.inputs.map(file => file.number))
   @space.finish_merge(reserved, 0)
-  if unreadable is some(number) { @unreadable.add(number) }
+  if setback is :unreadable(number) { @unreadable.add(number) }
+  if merge.job?.file.number is some(number) {
+    if setback is :too_large(need) {
+      @condenser.note_need(number, need)
+    } else {
+      @condenser.forget(number)
+    }
+  }
+
   changed.wake_all()
 }
 
 // Takes a merge's inputs out of `merging`, and returns the space that was reserved for them.
-fn free_inputs(edit merging: List<Entry>, numbers: [FileNumber]) -> Int {
-  claim merging.sum(file => file.bytes) + result == (old merging).sum(file => file.bytes)
+fn free_inputs(edit merging: List<Entry>, edit job: Job?, numbers: [FileNumber]) -> Int {
+  claim merging.sum(file => file.bytes) + (job?.growth() else 0) + result
+    == (old merging).sum(file => file.bytes) + ((old job)?.growth() else 0)
 
   inputs = merging.filter(file => numbers.has(file.number))
   merging.retain(file => not numbers.has(file.number))
-  total_bytes(inputs)
+  ended = if job is some(running) and numbers.has(running.file.number) { job.take() } else { none }
+  total_bytes(inputs) + (ended?.growth() else 0)
 }
 
 fn State.has_unreadable(self) -> Bool { not @unreadable.is_empty() }
@@ -287,12 +327,15 @@ fn State.record(edit self, change: Change) {
   }
 
   match change {
-    :saved(_, file, _, _) => {
+    :saved(_, file, deletions, boundary) => {
+      if not deletions.is_empty() or boundary != @list.boundary { @condenser.try_again() }
       @space.finish_save(file?.bytes else 0)
       @saving = none
     }
     :merged(numbers, output) => {
-      reserved = free_inputs(edit @merging, numbers)
+      if @job is some(job) and numbers.has(job.file.number) { @condenser.try_again() }
+      for number in numbers { @condenser.forget(number) }
+      reserved = free_inputs(edit @merging, edit @job, numbers)
       @space.finish_merge(reserved, output?.bytes else 0)
       replaced = @list.files.filter(file => numbers.has(file.number))
       retired = replaced.map(file => Retired { number: file.number, bytes: file.bytes })
@@ -322,14 +365,23 @@ fn State.is_unused(self, new_file: Entry?) -> Bool {
     and @retired.all(file => file.number != number)
 }
 
-// Returns the files that the sweeper may yet remove.
+// Returns the files that the sweeper may remove now.
 fn State.retired_files(self) -> List<FileNumber> {
   claim every file in @list.files { not result.has(file.number) }
 
-  @retired.filter(file => file.obstacle != :stuck).map(file => file.number)
+  @retired
+    .filter(file => file.obstacle != :stuck and not @is_neighbor(file.number))
+    .map(file => file.number)
 }
 
-fn State.has_unswept(self) -> Bool { @retired.any(file => file.obstacle is none) }
+fn State.has_unswept(self) -> Bool {
+  @retired.any(file => file.obstacle is none and not @is_neighbor(file.number))
+}
+
+// Such a file may be merged away before the job has taken hold of it.
+fn State.is_neighbor(self, number: FileNumber) -> Bool {
+  @job is some(job) and job.neighbors.any(file => file.number == number)
+}
 
 fn State.note_kept(edit self, number: FileNumber, obstacle: Obstacle) {
   for edit file in @retired {

@@ -1,14 +1,17 @@
-// Carries out the merges that the planner chooses, and drops the files that are wholly deleted.
+// Carries out the merges that the planner and the condenser choose, and drops the files that are
+// wholly deleted.
 import io
 import tasks
 import ./catalog { Entry, FileNumber }
+import ./condenser { Job, Need }
+import ./condensing { condense_hours, copy_hours }
 import ./folder { Folder, NameTaken, Snapshot, file_name }
 import ./ledger { Ledger, Merge, changed }
-import ./periods { Period, Time }
+import ./periods { Period, Time, is_before }
 import ./planner { Lane }
 import ./publishing { publish }
-import ./scanning { Query, locate, scan, stored_hours }
-import ./sorted_file { Damaged, Encoder, Summary }
+import ./scanning { Query, everything, give_way, scan }
+import ./sorted_file { Damaged, Encoder, Summary, reading_bytes }
 
 // Runs one merge after another, until the worker is finished.
 pub fn run_lane(folder: Folder, lane: Lane) {
@@ -36,9 +39,11 @@ pub fn run_lane(folder: Folder, lane: Lane) {
       match e {
         Unreadable { number } => {
           Log.line("telemerge: {file_name(number)} can't be read, so it's left out of merges")
-          Ledger.abandon(merge, number)
+          Ledger.abandon(merge, :unreadable(number))
         }
-        NameTaken(_) => Ledger.abandon(merge, none)  // It begins again, with the next number.
+        // It begins again, with the next number.
+        NameTaken(_) => Ledger.abandon(merge, :name_taken)
+        Need(need) => Ledger.abandon(merge, :too_large(need))
         else => fail e
       }
 
@@ -95,7 +100,8 @@ fn write_output(folder: Folder, merge: Merge) -> Entry? {
       else => fail e
     }
 
-    input = merge.inputs.first_where(file => folder.shown_path(file.number) == bad_path) else fail e
+    files = merge.inputs + (merge.job?.neighbors else [])
+    input = files.first_where(file => folder.shown_path(file.number) == bad_path) else fail e
     fail Unreadable { number: input.number }
   }
 
@@ -112,8 +118,10 @@ fn write_output(folder: Folder, merge: Merge) -> Entry? {
 
 fn save_merged(folder: Folder, merge: Merge) -> Summary? {
   // All of the inputs are read, with the merge's deletions.
-  claim before encode_merged(snapshot, _) {
-    snapshot.files.map(held => held.entry) == merge.inputs and snapshot.deletions == merge.deletions
+  claim before encode_merged(snapshot, _, job, _) {
+    snapshot.files.map(held => held.entry) == merge.inputs
+      and snapshot.deletions == merge.deletions
+      and job == merge.job
   }
 
   // The file is durable before it's listed, and it's left out only if it would be empty.
@@ -127,10 +135,12 @@ fn save_merged(folder: Folder, merge: Merge) -> Summary? {
 
   files = merge.inputs.map(input => folder.hold(input))
   snapshot = Snapshot { files, deletions: merge.deletions }
+  nearby = if merge.job is some(job) { merge.inputs + job.neighbors } else { [] }
+  around = Snapshot { files: nearby.map(file => folder.hold(file)), deletions: merge.deletions }
   var summary: Summary? = none
   folder.save_file(
     merge.output,
-    add => summary = encode_merged(snapshot, add),
+    add => summary = encode_merged(snapshot, around, merge.job, add),
   ) catch NothingLeft(_) {
     return none
   }
@@ -138,14 +148,19 @@ fn save_merged(folder: Folder, merge: Merge) -> Summary? {
   summary
 }
 
-const everything = Query { sensor: none, period: Period.all_time() }
-
-// Passes the bytes of the merged file to `add`.
-fn encode_merged(snapshot: Snapshot, add: fn([u8]) fails io.Error | tasks.CancelReason) -> Summary {
+// Passes the bytes of the merged file to `add`. If it's too large for the job, this goes on without
+// writing, and fails with what it needs.
+fn encode_merged(
+  snapshot: Snapshot,
+  around: Snapshot,
+  job: Job?,
+  add: fn([u8]) fails io.Error | tasks.CancelReason,
+) -> Summary {
+  // Only condensing leaves out a raw reading for its time, and only before the boundary.
   claim before scan(scanned, query, _) {
     identical(scanned, snapshot)
       and query.sensor is none
-      and every at: Time { query.period.has(at) }
+      and every at: Time { query.period.has(at) == not is_before(at, job?.boundary) }
   }
 
   // There's one encoder, so its summary spans all that was written.
@@ -154,29 +169,42 @@ fn encode_merged(snapshot: Snapshot, add: fn([u8]) fails io.Error | tasks.Cancel
   claim if succeeds { Encoder.finish returned some(result) }
   claim if fails NothingLeft(_) { Encoder.finish returned none }
 
-  var encoder = Encoder.new(), encoded = List<u8>()
-  scan(snapshot, everything, (sensor, readings) => {
-    encoder.add(sensor, readings, edit encoded)
-    pass_on(edit encoded, add)
+  var encoder = Encoder.new(), output = Output { max_bytes: job?.max_bytes }, taken_in = 0
+  period = Period.all_time().since(job?.boundary) else panic("the boundary itself is left")
+  scan(snapshot, Query { ..everything, period }, (sensor, readings) => {
+    encoder.add(sensor, readings, edit output.encoded)
+    output.pass_on(add)
   })
 
-  if snapshot.files.any(held => held.entry.condensed is not none) {
-    condensed = locate(snapshot.files, everything, :hours)
-    for sensor in condensed.keys().sorted() {
-      hours = stored_hours(snapshot, sensor, condensed.get(sensor) else [], everything.period)
-      encoder.add_hours(sensor, hours, edit encoded)
-      pass_on(edit encoded, add)
-    }
+  if job is some(Job { hours: due, .. }) {
+    taken_in = condense_hours(snapshot, around, due, (sensor, hours) => {
+      encoder.add_hours(sensor, hours, edit output.encoded)
+      output.pass_on(add)
+    })
+  } else {
+    copy_hours(snapshot, (sensor, hours) => {
+      encoder.add_hours(sensor, hours, edit output.encoded)
+      output.pass_on(add)
+    })
   }
 
-  summary = encoder.finish(edit encoded) else fail NothingLeft {}
-  add(encoded)
+  summary = encoder.finish(edit output.encoded) else fail NothingLeft {}
+  output.pass_on(add)
+  if not output.fits() {
+    fail Need { bytes: summary.bytes, frees: taken_in * reading_bytes }
+  }
+
   summary
 }
 
-fn pass_on(edit encoded: List<u8>, add: fn([u8]) fails io.Error | tasks.CancelReason) {
-  add(encoded)
-  encoded.clear()
-  _ = tasks.yield_now()
-  if tasks.cancel_reason() is some(reason) { fail reason }
+// An ordinary merge has no `max_bytes`, since it can't outgrow its inputs.
+type Output { max_bytes: Size?, encoded: List<u8> = [], total: Size = 0 }
+
+fn Output.fits(self) -> Bool { @total <= (@max_bytes else @total) }
+
+fn Output.pass_on(edit self, add: fn([u8]) fails io.Error | tasks.CancelReason) {
+  @total += @encoded.size
+  if @fits() { add(@encoded) }
+  @encoded.clear()
+  give_way()
 }

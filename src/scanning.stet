@@ -1,4 +1,5 @@
 // Reads a snapshot's current readings and condensed hours, in the order of a data file.
+import tasks
 import ./combiner { Combiner, is_answer }
 import ./folder { Held, Snapshot }
 import ./periods { Period }
@@ -7,6 +8,14 @@ import ./sorted_file { Block, Kind, list_blocks, read_block, read_hours }
 import ./totals { Hour }
 
 pub data Query { sensor: Text?, period: Period }
+
+pub const everything = Query { sensor: none, period: Period.all_time() }
+
+// Lets the other tasks run during a long scan, and stops if one of them has failed.
+pub fn give_way() {
+  _ = tasks.yield_now()
+  if tasks.cancel_reason() is some(reason) { fail reason }
+}
 
 // `file` is a position in the snapshot's files.
 pub data Location { file: Size, block: Block }

@@ -22,7 +22,7 @@ import ./readings { BatchNumber, Reading, is_ordered }
 import ./totals { Hour }
 
 const block_readings = 2048
-const reading_bytes = 24
+pub const reading_bytes = 24
 const trailer_bytes = 20
 const magic = "TMERGE01"
 

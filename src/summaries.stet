@@ -1,7 +1,7 @@
 // Works out the totals of each sensor's hours, and of the steps that those make up.
 import ./folder { Snapshot }
 import ./periods { Period, Time, hour_micros, hour_of }
-import ./scanning { Location, Query, in_order, locate, scan_sensor, stored_hours }
+import ./scanning { Location, Query, give_way, in_order, locate, scan_sensor, stored_hours }
 import ./totals { Hour, Totals }
 
 pub type StepHours = Int where it >= 1
@@ -47,7 +47,7 @@ pub fn summarize<E>(
 }
 
 // Returns the totals of the current readings in these blocks, for each hour in order.
-fn add_up_readings(
+pub fn add_up_readings(
   snapshot: Snapshot,
   sensor: Str,
   blocks: [Location],
@@ -63,6 +63,8 @@ fn add_up_readings(
         hours.push(hour)
       }
     }
+
+    give_way()
   })
 
   hours
