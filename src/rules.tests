@@ -3,16 +3,13 @@ import file_details
 import io
 import sim
 import tasks
-import server/scenarios {
-  CommandResult, HostProcess, becomes_true, main_host, read_file_bytes, start_command,
-}
-import ./catalog { Catalog, FileNumber }
+import server/scenarios { CommandResult, HostProcess, becomes_true, main_host, start_command }
+import ./catalog { FileNumber }
 import ./folder { file_name }
-import ./list_file
 import ./periods { Period, parse_time }
 import ./scenes {
-  at, batch, delete, files_on_disk, listed_files, markers, reading, row, search, set_mode,
-  small_batches, small_rows, stranger, with_tool, work,
+  at, batch, delete, files_on_disk, listed_bytes, listed_files, markers, reading, row, saved_list,
+  search, set_mode, small_batches, small_rows, stranger, with_tool, work,
 }
 
 with scenarios
@@ -230,15 +227,6 @@ test "wherever the worker is paused, a stranger that takes its next file's name 
     expect search() == small_rows(1, 4) and listed_files().size == 1
   })
 }
-
-// The list is read directly, since a simulation may cut the power after the next command.
-fn saved_list() -> Catalog {
-  list_file.decode(read_file_bytes("d/files.json") else panic("it was published")) catch e {
-    panic("{e}")
-  }
-}
-
-fn listed_bytes() -> Int { saved_list().files.sum(file => Int(file.bytes)) }
 
 test "with no room at all, `delete *` frees each file in its period, and changes no other reading" (
   batches: [[Line; 2]; 5],

@@ -1,7 +1,9 @@
 // Helpers for tests that run the real main on a simulated machine, with its data in the folder d.
 import file_details
 import io
-import server/scenarios { CommandResult, main_host, run_command }
+import server/scenarios { CommandResult, main_host, read_file_bytes, run_command }
+import ./catalog { Catalog }
+import ./list_file
 import ./main
 import ./periods { Time, format_time }
 
@@ -57,6 +59,15 @@ pub fn notice(boundary_hour: Int) -> Text {
 pub fn listed_files() -> List<Text> {
   run_command("files d").stdout.lines().map(line => copy line.cut(' ').0)
 }
+
+// The list is read directly, since a simulation may cut the power after the next command.
+pub fn saved_list() -> Catalog {
+  list_file.decode(read_file_bytes("d/files.json") else panic("it was published")) catch e {
+    panic("{e}")
+  }
+}
+
+pub fn listed_bytes() -> Int { saved_list().files.sum(file => Int(file.bytes)) }
 
 fn names_on_disk() -> List<Text> {
   main_host().run_function(() => io.list_names("d") catch e { panic("{e}") })
