@@ -1,7 +1,12 @@
 // Tests of what `condense` does in the background, on the real main and a simulated machine.
-import server/scenarios { CommandResult, read_file_bytes, run_command, write_file }
+import tasks
+import server/scenarios {
+  CommandResult, becomes_true, consistently, read_file_bytes, run_command, start_command,
+  write_file,
+}
 import ./scenes {
-  batch, condense, files_on_disk, hour, listed_files, minute, put, summary, with_tool, work,
+  batch, condense, data_bytes, files_on_disk, holding, hour, listed_files, minute, put, saved_list,
+  summary, with_tool, work,
 }
 
 with scenarios
@@ -69,5 +74,162 @@ test "a damaged file holds up the hours that it may share, and no others" {
     expect listed_readings() == 2 + 2 + 1
     write_file("d/00000002.readings", good)
     expect work("").exit_code == 0 and summary() == before and listed_readings() == 2
+  })
+}
+
+// One reading a minute, which takes 1,440 bytes an hour.
+fn dense(sensor: Str, from: Int, until: Int) -> Text {
+  List.filled_by(until - from, i => put(sensor, from + i, F64(i) * 0.1)).join("")
+}
+
+// The fake disk frees a removed file only at its next operation, so the folder is listed first.
+fn final_bytes() -> Int {
+  expect files_on_disk() == listed_files().sorted()
+  data_bytes()
+}
+
+// Runs a worker to its end, and checks all the while that the data files are within the space.
+fn work_within(space: Int, input: Str, options: Str = "") -> Text {
+  worker = start_command("work d --space {space} --rate 20K {options}", piped_input: input.bytes)
+  while worker.exit_code() is none {
+    expect data_bytes() <= space
+    _ = tasks.sleep(1ms)
+  }
+
+  expect worker.stderr() == ""
+  worker.stdout()
+}
+
+test "when saves have filled the space, `condense` needs none, and a later batch waits for it" {
+  with_tool(() => {
+    // With a late reading in each, every file overlaps all of the others.
+    is_late = each(false, true)
+    hours = List.filled_by(9, h => {
+      dense("az", h * 60, h * 60 + 60) + if is_late { put("el", h, 1.0) } else { "" }
+    })
+
+    input = List.filled_by(9, h => batch(h + 1, hours[h])).join("")
+    expect work_within(12_000, input).ends_with("refused 9 there's no room within --space\n")
+    saved = saved_list().last_batch
+    before = summary()
+
+    // A batch doesn't get the room that it would itself free.
+    next = dense("az", saved * 60, saved * 60 + 60)
+    input_again =
+      batch(10, condense(saved - 1) + next) + batch(11, condense(saved - 1)) + batch(12, next)
+    expect work_within(12_000, input_again)
+      == "ready {saved}\nrefused 10 there's no room within --space\nsaved 11\nsaved 12\n"
+    expect summary("--every 1 --until {hour(saved)}") == before
+    expect listed_readings() == 120 + saved - 1 + if is_late { 1 } else { 0 }
+  })
+}
+
+test "a file needs room only for what it becomes" {
+  with_tool(() => {
+    _ = work(batch(1, dense("az", 0, 120)))
+    before = summary()
+    full = final_bytes()
+    expect work_within(full + 100, batch(2, condense(2))) == "ready 1\nsaved 2\n"
+    expect final_bytes() == full and summary() == before
+    expect work_within(full + 150, "") == "ready 2\n"
+    expect final_bytes() <= 150 and summary() == before
+  })
+}
+
+test "condensing waits for the room that a reader holds" {
+  with_tool(() => {
+    _ = work(batch(1, dense("az", 0, 120)) + batch(2, dense("el", 0, 120)), "--file-size 1")
+    worker = start_command("work d --file-size 1 --space {final_bytes() + 2000}")
+    holding("00000001.readings", () => {
+      worker.type_text(batch(3, condense(1)))
+      expect becomes_true(1s, () => listed_readings() == 61 + 120)
+      expect consistently(10s, () => listed_readings() == 61 + 120)
+    })
+
+    expect becomes_true(2s, () => listed_readings() == 61 + 61)
+  })
+}
+
+test "sparse readings make a file grow only if it could then still be rewritten" {
+  with_tool(() => {
+    // Each sensor needs another entry in the index, for its hour.
+    lines = List.filled_by(20, i => put("s{i}", 0, 1.0) + put("s{i}", 60, 2.0)).join("")
+    _ = work(batch(1, lines))
+    (before, size) = (summary(), final_bytes())
+    (space, grows) = each((2 * size, false), (5 * size / 2, false), (3 * size, true))
+    expect work_within(space, batch(2, condense(1))) == "ready 1\nsaved 2\n"
+    expect (final_bytes() > size) == grows and summary() == before
+
+    left = final_bytes()
+    _ = work_within(space, batch(3, "delete s0 {hour(0)} {hour(2)}\n"))
+    expect final_bytes() < left and summary("--every 1 --sensor s0") == ""
+  })
+}
+
+test "a file may grow by what its neighbors then drop" {
+  with_tool(() => {
+    // Each file takes 76 bytes, and the hour's takes 94.
+    _ = work(List.filled_by(9, i => batch(i + 1, put("az", i, F64(i)))).join(""), "--file-size 1")
+    _ = work_within(9 * 76 + 94, batch(10, condense(1)), "--file-size 1")
+    expect final_bytes() == 94 and summary() == "az {hour(0)} 9 0 8 4\n"
+  })
+}
+
+type SensorNumber = Int where 0 <= it <= 3
+type Minute = Int where 0 <= it <= 239
+type Spare = Int where 0 <= it <= 900
+
+test "however sparse the readings and tight the space, condensing ends, and stays within it" (
+  batches: [[(SensorNumber, Minute, u64); 4]; 4],
+  until: SensorNumber,
+  spare: Spare,
+) {
+  set_time_limit(120s)
+  with_tool(() => {
+    for done, readings in batches {
+      lines = readings.map(((sensor, at, bits)) => put("s{sensor}", at, F64.from_bits(bits >> 2)))
+      _ = work(batch(done + 1, lines.join("")), "--file-size 1")
+    }
+
+    before = summary()
+    expect work_within(final_bytes() + spare, batch(5, condense(until + 1))) == "ready 4\nsaved 5\n"
+    expect summary() == before and files_on_disk() == listed_files().sorted()
+  })
+}
+
+test "condensing keeps to the rate" {
+  with_tool(() => {
+    _ = work(batch(1, List.filled_by(500, h => put("az", h * 60, 1.0)).join("")))
+    start = Clock.monotonic()
+    expect work(batch(2, condense(500)), "--rate 1000").exit_code == 0
+
+    // The hours take 8,558 bytes, and the three lists about 600.
+    expect final_bytes() == 8558 and 9s <= Clock.monotonic() - start <= 10s
+  })
+}
+
+test "batches take effect while a file is condensed, and its neighbors may be merged away" {
+  with_tool(() => {
+    // File 1 takes about 14 s to condense, and file 2 has a correction to its first hour.
+    _ = work(batch(1, put("az", 0, 999.0) + put("az", 1, 3.0) + dense("el", 0, 660)))
+    _ = work(batch(2, put("az", 0, 1.0) + put("az", 700, 0.0)))
+    worker = start_command("work d --rate 1000")
+    worker.type_text(batch(3, condense(1)))
+    for number in 4..=6 {
+      worker.type_text(batch(number, put("az", 700 + number, 0.0)))
+    }
+
+    worker.type_text(batch(7, condense(2) + "delete el {hour(0)} {hour(1)}\n"))
+    expect becomes_true(1m, () => {
+      worker.stdout().contains("saved 7") and not listed_files().has("00000002.readings")
+    })
+
+    expect listed_files().has("00000001.readings")
+    during = summary()
+    expect during.starts_with("az {hour(0)} 2 1 3 2\naz {hour(11)} 4 0 0 0\nel {hour(1)} 60 ")
+
+    worker.close_input()
+    expect worker.wait_for_exit(10m) == 0 and summary() == during
+    expect listed_readings() == 1 + 4 + 1 + 540 and files_on_disk() == listed_files().sorted()
   })
 }

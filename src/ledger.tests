@@ -15,3 +15,19 @@ test "no merge begins once the worker has finished, even if a reader then makes 
   state.note_removed(1)
   expect (state.start_merge(:general) is none) == has_finished
 }
+
+test "a job's neighbor isn't removed until the job has ended" {
+  period = Period { first: 0, last: 9 }
+  file = Entry { number: 1, bytes: 100, readings: 2, period, clean_through: 1 }
+  list = Catalog.empty()
+    .after(:saved(1, file, [], none))
+    .after(:saved(2, Entry { ..file, number: 2 }, [], 3_600_000_000))
+  var state = State.new(Planner.new(1000), 4, 5000, list, Map(), Set())
+  merge = state.start_merge(:general) else panic("a file is due")
+  expect merge.job?.neighbors == [list.files[1]]
+
+  state.record(:merged([2], none))
+  expect state.retired_files() == [] and not state.has_unswept()
+  state.abandon(merge, :name_taken)
+  expect state.retired_files() == [2] and state.has_unswept() and state.space.for_merging == 0
+}

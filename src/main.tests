@@ -1,6 +1,5 @@
 // These tests run the real main on a simulated machine.
 import file_details
-import io
 import sim
 import tasks
 import server/scenarios {
@@ -8,8 +7,8 @@ import server/scenarios {
   read_file_bytes, remove_file, run_command, set_disk_fault, start_command, write_file,
 }
 import ./scenes {
-  at, batch, delete, files_on_disk, listed_files, markers, reading, row, search, set_mode,
-  small_batches, small_rows, stranger, with_tool, work,
+  at, batch, data_bytes, delete, files_on_disk, holding, listed_files, markers, reading, row,
+  search, set_mode, small_batches, small_rows, stranger, with_tool, work,
 }
 
 with scenarios
@@ -123,15 +122,6 @@ test "deleted readings are erased, and then the deletion is forgotten" {
     _ = work(batch(6, delete("*", 0, 9)))
     expect listed_files() == [] and search() == ""
     expect read_file("d/files.json")?.contains(`"deletions":[]`) == true
-  })
-}
-
-// Holds a file as any reader does, while `meanwhile` runs.
-fn holding(name: Str, meanwhile: fn()) {
-  main_host().run_function(() => {
-    file = io.open("d/{name}") catch e { panic("{e}") }
-    file.lock(shared: true) catch e { panic("{e}") }
-    meanwhile()
   })
 }
 
@@ -299,13 +289,6 @@ test "intake pauses before it stops" {
     unpaused = waits[3]
     expect unpaused < 334ms
     expect 334ms <= waits[4] - unpaused < 400ms and 667ms <= waits[5] - unpaused < 750ms
-  })
-}
-
-// Counts files that are still being written too.
-fn data_bytes() -> Int {
-  main_host().edit_disk(disk => {
-    disk.files.map((name, bytes) => if name.contains("files.json") { 0 } else { bytes.size }).sum()
   })
 }
 

@@ -88,6 +88,22 @@ pub fn set_mode(name: Str, mode: Int) {
   main_host().run_function(() => file_details.chmod("d/{name}", mode) catch e { panic("{e}") })
 }
 
+// Counts files that are still being written too.
+pub fn data_bytes() -> Int {
+  main_host().edit_disk(disk => {
+    disk.files.map((name, bytes) => if name.contains("files.json") { 0 } else { bytes.size }).sum()
+  })
+}
+
+// Holds a file as any reader does, while `meanwhile` runs.
+pub fn holding(name: Str, meanwhile: fn()) {
+  main_host().run_function(() => {
+    file = io.open("d/{name}") catch e { panic("{e}") }
+    file.lock(shared: true) catch e { panic("{e}") }
+    meanwhile()
+  })
+}
+
 // Batch n has one reading, at second n.
 pub fn small_batches(first: Int, last: Int) -> Text {
   List.filled_by(last - first + 1, i => batch(first + i, reading("az", first + i, 0))).join("")
