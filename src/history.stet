@@ -1,5 +1,5 @@
 // The proof that a search answers from everything that was ever sent, though files are merged and
-// the list forgets deletions. Nothing here runs.
+// the list forgets deletions. hour_history.stet adds what's before the boundary. Nothing here runs.
 //
 // It follows one sensor, which may be any. `is_sound` holds of an empty folder, each of the
 // worker's steps keeps it, and it makes a search right. The steps use the real `Catalog.after`, and
@@ -8,7 +8,7 @@ import ./batches { Batch }
 import ./catalog { Catalog, Entry, FileNumber }
 import ./combiner { is_answer, is_deleted }
 import ./ledger { Merge }
-import ./periods { Period }
+import ./periods { Period, is_before }
 import ./readings { Deletion, Reading, covers }
 
 pub type SensorName = Text where it.size <= Size.max_items()  // as every real Text is
@@ -44,9 +44,14 @@ spec fn History.has_only_what_was_sent(self) -> Bool {
 
 spec fn History.has_lost_nothing(self) -> Bool {
   every reading in @sent {
-    is_deleted(reading, @sensor, @deleted) or any each in @stored {
-      each.reading.time == reading.time and each.reading.batch >= reading.batch
-    }
+    is_before(reading.time, @list.boundary) or @accounts_for(reading)
+  }
+}
+
+// The reading was deleted, or a file has it or a correction to it.
+pub spec fn History.accounts_for(self, reading: Reading) -> Bool {
+  is_deleted(reading, @sensor, @deleted) or any each in @stored {
+    each.reading.time == reading.time and each.reading.batch >= reading.batch
   }
 }
 
@@ -76,6 +81,7 @@ spec fn History.has_numbers_in_order(self) -> Bool {
 // began.
 spec fn History.can_finish(self, merge: Merge) -> Bool {
   merge.clean_through <= @list.last_batch
+    and (if merge.job is some(job) { @list.boundary is some(end) and job.boundary <= end })
     and (every file in merge.inputs {
       @list.files.has(file) and file.clean_through <= merge.clean_through
     })
@@ -89,7 +95,7 @@ spec fn History.can_finish(self, merge: Merge) -> Bool {
     }
 }
 
-spec fn History.readings_in(self, files: [Entry]) -> [Reading] {
+pub spec fn History.readings_in(self, files: [Entry]) -> [Reading] {
   claim every each in @stored {
     if files.has(each.file) { result.has(each.reading) }
   }
@@ -101,11 +107,16 @@ spec fn History.readings_in(self, files: [Entry]) -> [Reading] {
   @stored.filter(each => files.has(each.file)).map(each => each.reading)
 }
 
-spec fn during(readings: [Reading], period: Period) -> [Reading] {
+pub spec fn during(readings: [Reading], period: Period) -> [Reading] {
   readings.filter(reading => period.has(reading.time))
 }
 
-spec fn stored_in(file: Entry?, readings: [Reading]) -> [Stored] {
+// A merge that condenses gives up the raw readings before its boundary.
+pub spec fn left_raw(readings: [Reading], merge: Merge) -> [Reading] {
+  readings.filter(reading => not is_before(reading.time, merge.job?.boundary))
+}
+
+pub spec fn stored_in(file: Entry?, readings: [Reading]) -> [Stored] {
   claim every each in result { file == each.file and readings.has(each.reading) }
   claim every reading in readings {
     if file is some(entry) { result.has(Stored { file: entry, reading }) }
@@ -124,17 +135,18 @@ spec fn is_new_file(file: Entry?, readings: [Reading], clean_through: Int, list:
     }
 }
 
-// A search reads the files of its period, and applies the deletions that are still listed
-// (`Folder.snapshot`, `scan`). That gives just what it would if nothing had ever been merged, and
-// no deletion forgotten.
+// A search reads the files of its period from the boundary on, and applies the deletions that are
+// still listed (`Folder.snapshot`, `scan`). That gives just what it would if nothing had ever been
+// merged, and no deletion forgotten.
 pub proof fn a_search_answers_from_all_that_was_sent(
   now: History,
+  asked: Period,
   period: Period,
   files: [Entry],
   answer: [Reading],
 ) {
   require now.is_sound()
-  require files == now.list.files_in(period)
+  require asked.since(now.list.boundary) == period and files == now.list.files_for(:search, asked)
   require is_answer(answer, during(now.readings_in(files), period), now.sensor, now.list.deletions)
   claim is_answer(answer, during(now.sent, period), now.sensor, now.deleted)
 
@@ -201,7 +213,12 @@ pub proof fn publishing_a_merge_keeps_it_sound(
 ) {
   require was.is_sound() and was.merges.has(merge)
   require numbers == merge.inputs.map(input => input.number)
-  require is_answer(merged, was.readings_in(merge.inputs), was.sensor, merge.deletions)
+  require is_answer(
+    merged,
+    left_raw(was.readings_in(merge.inputs), merge),
+    was.sensor,
+    merge.deletions,
+  )
   require is_new_file(file, merged, merge.clean_through, was.list)
   require list == was.list.after(:merged(numbers, file))
   claim History {
@@ -219,6 +236,17 @@ pub proof fn publishing_a_merge_keeps_it_sound(
   prove every listed in was.list.files { numbers.has(listed.number) == merge.inputs.has(listed) }
   prove every each in kept { list.files.has(each.file) }
 
+  prove every reading in merged {
+    not is_deleted(reading, was.sensor, merge.deletions)
+      and any each in was.stored { merge.inputs.has(each.file) and each.reading == reading }
+  }
+
+  prove every each in was.stored {
+    if merge.inputs.has(each.file) and not is_before(each.reading.time, merge.job?.boundary) {
+      is_deleted(each.reading, was.sensor, merge.deletions) or covers(merged, each.reading)
+    }
+  }
+
   // Only a deletion that came after the merge began can hide anything in its output.
   prove every reading in merged {
     every deletion in was.deleted {
@@ -229,6 +257,7 @@ pub proof fn publishing_a_merge_keeps_it_sound(
   }
 
   prove now.has_only_what_was_sent()
+  prove now.has_lost_nothing()
   prove every each in now.stored {
     every deletion in was.deleted {
       if deletion.hides(was.sensor, each.reading) {
