@@ -82,6 +82,16 @@ pub fn Catalog.files_in(self, period: Period) -> List<Entry> {
 pub type View = search | summary
 
 pub fn Catalog.files_for(self, view: View, period: Period) -> List<Entry> {
+  claim every file in @files {
+    every at: Time {
+      if file.period.has(at)
+          and period.has(at)
+          and (view is :summary or not is_before(at, @boundary)) {
+        result.has(file)
+      }
+    }
+  }
+
   match view {
     :search => @files_in(period.since(@boundary) else return [])
     :summary => @files_in(period)

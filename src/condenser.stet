@@ -40,6 +40,8 @@ pub fn Condenser.choose(
       and not busy.has(job.file.number)
   }
 
+  claim if result is some(job) { hours_due(job.file, job.boundary) == job.hours }
+
   // No file that has anything in those hours is left out, unless all of it is deleted.
   claim if result is some(job) {
     every file in list.files {
@@ -70,6 +72,18 @@ pub fn Condenser.choose(
 
 // Returns the whole hours before the boundary in which the file may have raw readings.
 fn hours_due(file: Entry, boundary: Time) -> Period? {
+  claim every at: Time {
+    if file.first_raw() is some(start) and start <= at <= file.period.last and at < boundary {
+      result is some(hours) and hours.has(at)
+    }
+  }
+
+  claim if result is some(hours) {
+    hours.last < boundary
+      and hours.first % hour_micros == 0
+      and if boundary % hour_micros == 0 { (hours.last + 1) % hour_micros == 0 }
+  }
+
   first = try file.first_raw()
   last = min(hour_of(file.period.last) + hour_micros, boundary) - 1
   if first > last { none } else { Period { first: hour_of(first), last } }

@@ -262,6 +262,15 @@ fn State.start_merge(edit self, lane: Lane) -> Merge? {
     every file in merge.inputs { not @list.emptied_files().has(file) }
   }
 
+  // A job books all that it may write, and knows of every file that could share its hours.
+  claim if result?.job is some(job) {
+    @space.for_merging == old @space.for_merging + job.max_bytes and every file in @list.files {
+      if file.period.overlaps(job.hours) {
+        file == job.file or job.neighbors.has(file) or @list.emptied_files().has(file)
+      }
+    }
+  }
+
   if @is_finished { return none }
   planned = @next_inputs(lane)
 

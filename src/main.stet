@@ -182,6 +182,13 @@ fn print_readings(folder: Folder, query: Query, has_from: Bool) {
 }
 
 fn print_summary(folder: Folder, query: Query, steps: Steps) {
+  claim before summaries.summarize(scanned, asked, _, _) {
+    asked == query
+      and any Folder.snapshot(_, view, period) returned held {
+        view is :summary and period == query.period and identical(held, scanned)
+      }
+  }
+
   snapshot = folder.snapshot(:summary, query.period)
   io.with_stdout(add => summaries.summarize(snapshot, query, steps, (sensor, start, totals) => {
     add("{sensor} {format_time(start)} {totals.columns()}\n")

@@ -124,6 +124,13 @@ fn save_merged(folder: Folder, merge: Merge) -> Summary? {
       and job == merge.job
   }
 
+  claim before encode_merged(_, around, _, _) {
+    if merge.job is some(job) {
+      around.files.map(held => held.entry) == merge.inputs + job.neighbors
+        and around.deletions == merge.deletions
+    }
+  }
+
   // The file is durable before it's listed, and it's left out only if it would be empty.
   claim if succeeds {
     if result is some(summary) {
@@ -133,10 +140,9 @@ fn save_merged(folder: Folder, merge: Merge) -> Summary? {
     }
   }
 
-  files = merge.inputs.map(input => folder.hold(input))
-  snapshot = Snapshot { files, deletions: merge.deletions }
+  snapshot = hold_all(folder, merge.inputs, merge)
   nearby = if merge.job is some(job) { merge.inputs + job.neighbors } else { [] }
-  around = Snapshot { files: nearby.map(file => folder.hold(file)), deletions: merge.deletions }
+  around = hold_all(folder, nearby, merge)
   var summary: Summary? = none
   folder.save_file(
     merge.output,
@@ -146,6 +152,14 @@ fn save_merged(folder: Folder, merge: Merge) -> Summary? {
   }
 
   summary
+}
+
+fn hold_all(folder: Folder, files: [Entry], merge: Merge) -> Snapshot {
+  claim if succeeds {
+    result.files.map(held => held.entry) == files and result.deletions == merge.deletions
+  }
+
+  Snapshot { files: files.map(file => folder.hold(file)), deletions: merge.deletions }
 }
 
 // Passes the bytes of the merged file to `add`. If it's too large for the job, this goes on without
