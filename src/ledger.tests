@@ -31,3 +31,22 @@ test "a job's neighbor isn't removed until the job has ended" {
   state.abandon(merge, :name_taken)
   expect state.retired_files() == [2] and state.has_unswept() and state.space.for_merging == 0
 }
+
+test "a save doesn't count on the room that a file is growing into" {
+  file = Entry {
+    number: 1,
+    bytes: 100,
+    readings: 2,
+    period: Period { first: 0, last: 9 },
+    clean_through: 1,
+  }
+
+  list = Catalog.empty().after(:saved(1, file, [], 3_600_000_000))
+  var state = State.new(Planner.new(400), 4, 600, list, Map(), Set())
+  first_try = state.start_merge(:general) else panic("a file is due")
+  state.abandon(first_try, :too_large(Need { bytes: 130, frees: 0 }))
+  expect state.start_merge(:general)?.job?.max_bytes == 130
+
+  // Once the file has grown, 70 more bytes leave just the 400 that merging needs.
+  expect state.start_save(71) is :not_yet and state.start_save(70) is :admitted(_)
+}

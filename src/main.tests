@@ -639,6 +639,15 @@ test "a file that's restored read-only stays once it's merged, and the worker go
   })
 }
 
+test "a read-only list stops the worker, and searches go on" {
+  with_tool(() => {
+    _ = work(small_batches(1, 1))
+    set_mode("files.json", 0o444)
+    result = work(small_batches(2, 2))
+    expect result.exit_code == 3 and result.stdout == "" and search() == small_rows(1, 1)
+  })
+}
+
 test "a listed file that the worker may not read is treated as a damaged one" {
   with_tool(() => {
     _ = work(batch(1, reading("az", 0, 1)))
