@@ -1,7 +1,8 @@
 # telemerge
 
 Saves an observatory's sensor readings as small sorted files, and merges those in the background so
-that searches stay fast. Searches can run at any time, beside the worker.
+that searches stay fast. Searches can run at any time, beside the worker. It also summarizes
+readings by the hour, and can condense old ones to just what those summaries need.
 
 ## Trying it
 
@@ -36,6 +37,8 @@ prints
   is a correction.
 - `delete SENSOR FROM UNTIL` removes the readings that were sent before it, from FROM up to but not
   including UNTIL. `*` is every sensor.
+- `condense UNTIL` gives up every sensor's raw readings before UNTIL, and keeps each hour's totals.
+  **That can't be undone.** See "Condensing" below.
 - Batch numbers have to rise. The worker starts with `ready N`, where N is the last batch that it
   saved, and answers each batch with `saved N` or `refused N REASON`. After a crash, start it again
   and send the batches that come after N.
@@ -52,6 +55,11 @@ prints
 
 **`search FOLDER [--sensor NAME] [--from TIME] [--until TIME]`** prints readings, by sensor and then
 by time.
+
+**`summary FOLDER --every HOURS [--sensor NAME] [--from TIME] [--until TIME]`** prints `SENSOR START
+COUNT LEAST GREATEST MEAN` for each sensor and step that has readings. Both times have to be whole
+UTC hours. Steps are counted from `--from`, or else from the start of the year 0000, so `--every 24`
+gives UTC days. `--until` cuts the last step short. MEAN is exact, but for one rounding.
 
 **`files FOLDER`** prints each current file's name, first and last times, readings and bytes. The
 list itself is FOLDER/files.json. Another program can hold a file as a search does, with a shared
@@ -75,10 +83,34 @@ each start and leaves alone. That has two limits: **a copy of a real data file u
 still removed,** and a damaged file that you've given up may have to be removed by hand.
 
 Changes by hand are trusted. **Giving up a damaged file, a wrong period in the list, or restoring
-the wrong file can show corrected values again.**
+the wrong file can show corrected values again,** in summaries too.
 
 The exit code is 0 if all went well, 1 if the worker refused a batch or met a file that's damaged or
 that it may not read, 2 for a wrong command line, and 3 if the command couldn't finish.
+
+## Condensing
+
+**Condensing can't be undone.** Before you send it, send any late readings and corrections for that
+time, and save the output of a search if you may want the raw readings again.
+
+UNTIL has to be a whole UTC hour, no later than the machine's clock. The latest so far is the
+*boundary*, which takes effect with its batch. Summaries stay the same to the last digit, but
+
+- a search prints nothing before the boundary. If it reaches back that far, it says
+  `readings before BOUNDARY are condensed` on standard error, and still exits with 0.
+- a batch with a `reading` before the boundary is refused in those words. So is one with a `delete`
+  that begins or ends inside a condensed hour. Whole hours can still be deleted.
+- `files` counts a sensor's condensed hour as one reading.
+
+The worker frees the space in the background, and finishes before it exits, unless a reader or a
+damaged file holds it up. With a reading every 10 seconds, about 0.5% is left. Sparse readings may
+free nothing. When `--space` is full, send `condense` in a batch by itself, and the next batch waits
+for the room.
+
+Files are rewritten one at a time. The first file with a share of an hour gets the totals of all of
+it, and the others then drop their shares. Two years of three sensors, 19 million readings in 454
+MB, were summarized in 0.8 s, and condensed to 2.5 MB in 1.4 s. Both hold one sensor's hours in
+memory, at about 2.5 MB a year.
 
 ## How it merges
 
@@ -99,36 +131,49 @@ in 33 s, mostly spent waiting for the disk, with under 15 MB of memory. A search
 - **Merging doesn't change a search, and deleted readings don't come back.** src/history.stet
   follows a folder through any series of saves, merges and drops of wholly deleted files, including
   deletions that arrive during a merge and those that the list has forgotten. Reading just the files
-  of a period, with just the listed deletions, gives the newest undeleted reading for each time, of
-  all that was ever saved. That's a proof about steps on the real list, starting from an empty
-  folder. What it needs of the worker is in the next four points. They're proved one function at a
-  time, and no single proof joins them to it.
+  of a period, with just the listed deletions, gives the newest undeleted reading for each time from
+  the boundary on, of all that was ever saved. That's a proof about steps on the real list, starting
+  from an empty folder. What it needs of the worker is in the next four points. They're proved one
+  function at a time, and no single proof joins them to it.
 - **A file is dropped unread only if all of it is deleted,** and no merge has it. No batch is
   refused for lack of room while such a file is listed. That it then goes, and that the batch is
   saved, are only tested.
 - **A file is listed truthfully.** Its period has every reading that its encoder was given. It's
   marked as clean through its own batch, or through the last batch of the list whose deletions its
-  merge applied. A merge scans all of its inputs, and replaces just those. That it hands the encoder
-  what it scanned, and that a file's bytes read back as what was encoded, are only tested.
+  merge applied. A merge scans all of its inputs, leaving out only what it condenses, and replaces
+  just those. That it hands the encoder what it scanned, and that a file's bytes read back as what
+  was encoded, are only tested.
 - **A search or a merge reads the right readings.** A search takes its files and its deletions from
-  one list, and has every file of its period. A scan reads just the blocks that the files' indexes
-  give for its sensor and period, cuts them to the period, and comes up with the newest undeleted
-  reading for each time, in order. Reading the options, printing the readings and the order of the
-  sensors are only tested.
+  one list, and has every file of its period from the boundary on. A scan reads just the blocks that
+  the files' indexes give for its sensor and period, cuts them to the period, and comes up with the
+  newest undeleted reading for each time, in order. Reading the options, printing the readings and
+  the order of the sensors are only tested.
 - **A batch has one value for each sensor and time,** and all that's in it carries its number. A
   `delete` leaves none of the batch's earlier lines in its period, and the batch loses no other
   sensor or time. Reading the lines, and that it's the last of them that wins, are only tested.
+- **Condensing and merging don't change which readings a summary counts.** src/hour_history.stet
+  adds condensed hours to the same steps, including a condensing that's cut short or overtaken by a
+  deletion. Each hour, condensed or not, is made of the newest undeleted readings of all that was
+  ever saved. It's also proved that a file's condensing opens every file that could share its hours.
+  That the code then picks and writes the hours as those steps do, and refuses each batch that
+  would change part of a condensed hour, are only tested.
+- **Totals combine without rounding.** The count, least and greatest of a run of readings are right,
+  joining two totals is exact, and an hour goes to the step that it's in. Adding up a run's values,
+  saving the sum, the mean and printing are only tested.
+- **The boundary moves only with a saved batch, and never back.** `condense` takes just the whole
+  hours that aren't after the clock.
 - **`saved N` comes after the save.** It's printed only after a list that has batch N is durably
   saved, and so is last-batch.N. A batch's or a merge's file is durably saved, under its own name,
   before it's listed. That each save is handed all of the right bytes is only tested.
 - **`refused` means that the batch wasn't listed.** A batch that was read without a mistake is
-  refused only if its number is too low, or if it was found to have no room.
+  refused only if its number is too low, or if it was found to reach before the boundary or to have
+  no room.
 - **A restart doesn't change the list.** It saves only the list that it read, or an empty one if
   there's none, and removes no file that the list has.
-- **A file that's being read isn't removed.** A scan only gets a file that was locked, and then found
-  still there. A data file is removed only under an exclusive lock on that same file, and only if
-  the worker's list no longer has it. A merge's inputs leave that list only after one without them
-  is saved. That the two locks keep each other out is up to the system, and is tested.
+- **A file that's being read isn't removed.** A scan only gets a file that was locked, and then
+  found still there. A data file is removed only under an exclusive lock on that same file, and only
+  if the worker's list no longer has it. A merge's inputs leave that list only after one without
+  them is saved. That the two locks keep each other out is up to the system, and is tested.
 - **A removal checks for a stranger first, and a new data file replaces nothing.** A data file is
   removed only after it was found to be a plain file that ends as one does. The check of its end,
   and naming strangers, are only tested. The check and the removal are two steps, so a stranger that
@@ -138,10 +183,12 @@ in 33 s, mostly spent waiting for the disk, with under 15 MB of memory. A search
   only tested.
 - **The worker never books more space or speed than it's allowed.** The space that it books is
   exactly that of the listed files, those waiting to be removed, the batch that's being saved and
-  the inputs of the merges under way. A save leaves room to rewrite the largest file, and a removed
-  file's space is given back only once it's gone, or a stranger has its name. Reading the options,
-  measuring the old files at a start, that a file on the disk has the size that was booked, and that
-  writes wait for their turns and share them equally, are only tested.
+  the inputs of the merges under way, or for a file that's being condensed, the limit that it was
+  given. That lets it grow only if there would still be room to rewrite any file that's now listed.
+  A save leaves room to rewrite the largest file, and a removed file's space is given back only once
+  it's gone, or a stranger has its name. Reading the options, measuring the old files at a start,
+  that a file on the disk has the size that was booked, that condensing stops writing at its limit,
+  and that writes wait for their turns and share them equally, are only tested.
 - **Intake waits at `--backlog`** while there's merging to do, and below that, a batch that leaves
   the room above is let in. Counting the backlog, the pauses before it's reached, and that merging
   then catches up, are only tested.
@@ -165,4 +212,5 @@ worker's file operations, and race searches against merges. They pause a search 
 each file operation, change each bit of a list, put old lists back, change files' modes and plant
 strangers. That saves and merges take turns to publish, and that a restart picks up where the last
 worker ended, even on a full disk, rest on these tests. test/load.py does much the same to the built
-program, with real locks. Modes and owners are only tried on a simulated disk.
+program, with real locks. test/condense.py checks its summaries against exact fractions, and that
+condensing frees 98% of a full allowance. Modes and owners are only tried on a simulated disk.
