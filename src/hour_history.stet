@@ -149,6 +149,8 @@ pub proof fn a_raw_hour_is_right(
 
   raw = now.raw
   found = during(raw.readings_in(files), hour)
+
+  // If the hour was ever condensed, it has been erased since, and all of its readings with it.
   prove every each in now.kept {
     if each.hour.overlaps(hour) { each.hour == hour and is_all_deleted(raw, hour) }
   }
@@ -213,7 +215,6 @@ pub proof fn saving_keeps_it_sound(
   prove every each in was.kept {
     stands(raw, each.hour, each.readings, each.file.clean_through)
   } by {
-    prove is_held_by(each.file, raw, each.hour, each.file.clean_through)
     a_batch_leaves_an_hour_standing(
       was.raw, raw, batch, readings, each.hour, each.readings, each.file.clean_through,
     )
@@ -227,9 +228,6 @@ pub proof fn saving_keeps_it_sound(
     )
   }
 
-  prove now.has_lost_nothing()
-  prove now.has_right_hours()
-  prove now.has_right_pending()
   prove every merge in raw.merges { now.can_finish(merge) }
 }
 
@@ -267,13 +265,12 @@ proof fn a_batch_leaves_an_hour_standing(
   require every reading in was.sent { reading.batch <= was.list.last_batch }
   claim stands(now, hour, readings, mark)
 
+  // The batch deletes all of the hour or none of it, and adds nothing to it.
   prove every deletion in batch.deletions {
     if deletion.period.overlaps(hour) { deletion.period.covers(hour) }
   }
 
   prove every reading in added { not hour.has(reading.time) }
-  prove if is_erased(now.deleted, now.sensor, hour, mark) { is_all_deleted(now, hour) }
-  prove if not is_erased(now.deleted, now.sensor, hour, mark) { is_right(now, hour, readings) }
 }
 
 // See `condense_hours` and `copy_hours`. `made` has the hours that the merge will write.
@@ -314,10 +311,7 @@ pub proof fn starting_a_merge_keeps_it_sound(
     if was.is_added_up(each, files) { a_raw_hour_is_right(was, each.hour, files, each.readings) }
   }
 
-  prove every each in made { stands(raw, each.hour, each.readings, merge.clean_through) }
-  prove now.has_lost_nothing()
   prove now.has_right_hours()
-  prove now.has_right_pending()
   prove now.can_finish(merge)
   prove every other in was.raw.merges { now.can_finish(other) }
 }
@@ -518,7 +512,6 @@ pub proof fn dropping_emptied_files_keeps_it_sound(
 
   now = HourHistory { ..was, raw, kept: was.kept.filter(each => not files.has(each.file)) }
   prove every listed in was.raw.list.files { numbers.has(listed.number) == files.has(listed) }
-  prove remembers(was.raw, raw, [])
   prove every each in now.kept {
     stands(raw, each.hour, each.readings, each.file.clean_through)
   } by {
