@@ -141,8 +141,8 @@ in 33 s, mostly spent waiting for the disk, with under 15 MB of memory. A search
 - **A file is listed truthfully.** Its period has every reading that its encoder was given. It's
   marked as clean through its own batch, or through the last batch of the list whose deletions its
   merge applied. A merge scans all of its inputs, leaving out only what it condenses, and replaces
-  just those. That it hands the encoder what it scanned, and that a file's bytes read back as what
-  was encoded, are only tested.
+  just those. That it hands the encoder what it scanned, that a file's bytes read back as what was
+  encoded, and that its period has its condensed hours too, are only tested.
 - **A search or a merge reads the right readings.** A search takes its files and its deletions from
   one list, and has every file of its period from the boundary on. A scan reads just the blocks that
   the files' indexes give for its sensor and period, cuts them to the period, and comes up with the
@@ -213,4 +213,4 @@ each file operation, change each bit of a list, put old lists back, change files
 strangers. That saves and merges take turns to publish, and that a restart picks up where the last
 worker ended, even on a full disk, rest on these tests. test/load.py does much the same to the built
 program, with real locks. test/condense.py checks its summaries against exact fractions, and that
-condensing frees 98% of a full allowance. Modes and owners are only tried on a simulated disk.
+condensing leaves under 2% of a full folder. Modes and owners are only tried on a simulated disk.

@@ -40,6 +40,7 @@ pub fn Condenser.choose(
       and not busy.has(job.file.number)
   }
 
+  claim if result is some(job) { leaves_room(job.max_bytes - job.file.bytes, list, room) }
   claim if result is some(job) { hours_due(job.file, job.boundary) == job.hours }
 
   // No file that has anything in those hours is left out, unless all of it is deleted.
@@ -89,14 +90,15 @@ fn hours_due(file: Entry, boundary: Time) -> Period? {
   if first > last { none } else { Period { first: hour_of(first), last } }
 }
 
+// A file that grows leaves room to rewrite any that's listed.
+spec fn leaves_room(growth: Int, list: Catalog, room: Int) -> Bool {
+  growth <= 0 or every file in list.files { file.bytes <= room - growth }
+}
+
 // Returns how much room to give the file, or none if it has to wait for more.
 fn Condenser.booking(self, file: Entry, list: Catalog, room: Size) -> Size? {
   claim if result is some(bytes) { bytes <= room }
-
-  // A file that grows leaves room to rewrite any that's listed.
-  claim if result is some(bytes) and bytes > file.bytes {
-    every other in list.files { other.bytes <= room - (bytes - file.bytes) }
-  }
+  claim if result is some(bytes) { leaves_room(bytes - file.bytes, list, room) }
 
   if @needs.get(file.number) is some(need) {
     if need.fits(file, list, room) { return need.bytes }
