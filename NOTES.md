@@ -1,10 +1,7 @@
 # Notes
 
 ## Open questions
-- **Which gives way, the exact MEAN or the 2%?** They clash only if one sensor's values in one hour
-  are spread over hundreds of powers of ten, with no wide gaps. An exact sum of those doesn't fit in
-  2%. I kept the MEAN exact, so such an hour can take about 5% of its former size. A few wild values
-  among ordinary ones are no trouble.
+None.
 
 ## Rules that must always hold
 1. Merging never changes which readings a search returns.
@@ -22,6 +19,9 @@
 11. A value that I deleted or corrected never counts in a summary.
 12. Condensing stays within `--space` and `--rate`, however sparse the readings are.
 13. Nothing is condensed unless I send `condense`, and the boundary never moves back.
+14. Once its batch is saved, no search or summary has a reading that a `delete` with a limit names.
+15. Such a line removes no reading of another sensor, outside its period, or on the good side of its
+    limit.
 
 ## Other rules
 - The disk allowance is both an amount of space and a rate. Neither is limited unless it's set.
@@ -88,6 +88,8 @@
 - In a size, K, M and G are powers of 1,024.
 - A summary's MEAN is the exact mean, rounded once to the nearest 64-bit float. HOURS has no upper
   limit. A summary says nothing of the boundary.
+- MEAN stays exact even where a condensed hour then takes more than 2% of its former size. That
+  takes values that are spread over hundreds of powers of ten, and such an hour can take about 5%.
 - A batch that reaches before the boundary is refused even if a later line of its own deletes that
   reading. The refusal names the boundary that its first such line met.
 - `condense` is checked against the clock as its line is read, even if it's before the boundary.
@@ -100,3 +102,12 @@
 - A file that shares an hour before the boundary with a damaged file's period isn't condensed until
   that one is restored, given up or wholly deleted.
 - Once a `condense` is saved, builds from before there was one can't read files.json.
+- A `delete` with a limit goes by the value that a reading has at that line. A spike that was
+  corrected stays corrected, and deleting a spike that was a correction leaves nothing at its time.
+- A spike that's deleted by its value leaves a blank of the same size, for as long as another file
+  may have an older value for its time. It goes at the first rewrite that finds none. Likewise, an
+  hour may be condensed as an empty one. `files` counts the bytes of both, but neither as a reading.
+- A spike that a later line of its own batch deletes by value still needs its room, for such a
+  blank, if its time is in a listed file's period.
+- Builds from before there were limits can't read files.json while it has a deletion with a limit,
+  or a file with a blank or an empty hour.
