@@ -20,13 +20,16 @@ pub data Entry {
   // The file has nothing that this batch, or an earlier one, deleted.
   clean_through: BatchNumber,
   condensed: Condensed? = none,
+  // How many of `readings` are blanks. A build that would take those for values refuses a list that
+  // has this, so it's left out when there are none.
+  blanks: Size? = none,
 }
 
 pub fn Entry.first_raw(self) -> Time? {
   if @condensed is some(part) { part.first_raw } else { @period.first }
 }
 
-// Whether the file may still hold readings that the deletion hides.
+// Whether the file may still hold readings that the deletion removes.
 pub fn Entry.awaits(self, deletion: Deletion) -> Bool {
   claim every at: Time {
     if @period.has(at) and deletion.period.has(at) and deletion.batch > @clean_through { result }
@@ -46,6 +49,7 @@ pub fn Entry.is_emptied_by(self, deletion: Deletion) -> Bool {
   }
 
   deletion.sensor is none
+    and deletion.limit is none
     and @clean_through < deletion.batch
     and deletion.period.has(@period.first)
     and deletion.period.has(@period.last)
@@ -112,6 +116,7 @@ pub fn Catalog.emptied_files(self) -> List<Entry> {
   claim every file in @files {
     every deletion in @deletions {
       if deletion.sensor is none
+          and deletion.limit is none
           and deletion.batch > file.clean_through
           and deletion.period.covers(file.period) {
         result.has(file)

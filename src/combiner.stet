@@ -58,7 +58,7 @@ pub fn Combiner.add(edit self, start: Time, block: [Reading]) -> List<Reading> {
   near = take_through(edit @pending, block[block.size - 1].time)
   split = near.find_where(reading => reading.time >= start) else near.size
   final = copy near[..split]
-  kept = without_deleted(block, @sensor, @deletions)
+  kept = apply_deletions(block, @sensor, @deletions)
   joined = overlay(near[split..], kept)
   spec far = @pending.reversed()
   proof joining_keeps_the_answer(
@@ -102,7 +102,8 @@ fn take_through(edit pending: List<Reading>, end: Time) -> List<Reading> {
   pending.split_off(kept).reversed()
 }
 
-fn without_deleted(block: [Reading], sensor: Str, deletions: [Deletion]) -> List<Reading> {
+// Leaves out the readings that are hidden, and blanks those that are deleted for their values.
+fn apply_deletions(block: [Reading], sensor: Str, deletions: [Deletion]) -> List<Reading> {
   proved require is_ordered(block) and block.size > 0
   claim is_ordered(result)
   claim every reading in result {
@@ -116,7 +117,12 @@ fn without_deleted(block: [Reading], sensor: Str, deletions: [Deletion]) -> List
   // Few deletions touch any one block, so those are found first.
   period = Period { first: block[0].time, last: block[block.size - 1].time }
   near = deletions.filter(each => each.period.overlaps(period) and each.applies_to(sensor))
-  block.filter(reading => not near.any(deletion => deletion.hides(sensor, reading)))
+  if near.is_empty() { return copy block }
+  block
+    .filter(reading => not near.any(deletion => deletion.hides(sensor, reading)))
+    .map(reading => {
+      if near.any(deletion => deletion.blanks(sensor, reading)) { reading.blank() } else { reading }
+    })
 }
 
 // A block only has to be joined with the middle part of an answer, whose times it could share.

@@ -1,14 +1,18 @@
+import ./readings { Level, without_blanks }
+
 // With only a few times, blocks and deletions often meet.
 type Tick = Int where 0 <= it <= 7
-type Step = save(List<Tick>) | delete(Tick, Tick)
+type Step = save(List<Tick>) | delete(Tick, Tick) | delete_above(Tick, Tick, Tick)
 
 test "overlapping blocks give what their batches did, one after another" (steps: List<Step>) {
   var blocks = List<List<Reading>>(), deletions = List<Deletion>(), model = Map<Int, Reading>()
   for batch, step in steps {
     match step {
       :save(ticks) => {
-        block =
-          Set.of(ticks).keys().sorted().map(time => Reading { time, batch, value: u64(batch) })
+        block = Set.of(ticks)
+          .keys()
+          .sorted()
+          .map(time => Reading { time, batch, value: F64((batch * 5 + time) % 8).bits() })
         for reading in block { model[reading.time] = reading }
         if not block.is_empty() { blocks.push(block) }
       }
@@ -16,6 +20,16 @@ test "overlapping blocks give what their batches did, one after another" (steps:
         period = Period { first: min(a, b), last: max(a, b) }
         deletions.push(Deletion { sensor: "az", period, batch })
         model.retain((time, _) => time < min(a, b) or time > max(a, b))
+      }
+      :delete_above(a, b, level) => {
+        period = Period { first: min(a, b), last: max(a, b) }
+        deletions.push(Deletion { sensor: "az", period, batch, limit: :above(Level(F64(level))) })
+
+        model.retain(
+          (time, reading) => time < min(a, b)
+            or time > max(a, b)
+            or F64.from_bits(reading.value) <= F64(level)
+        )
       }
     }
   }
@@ -25,7 +39,8 @@ test "overlapping blocks give what their batches did, one after another" (steps:
     found += combiner.add(block[0].time, block)
   }
 
-  expect found + combiner.finish() == model.values().sorted_by(reading => reading.time)
+  expect without_blanks(found + combiner.finish())
+    == model.values().sorted_by(reading => reading.time)
 }
 
 test "a reading is let go as soon as no later block can replace it" {

@@ -110,9 +110,9 @@ fn save(folder: Folder, batch: Batch) {
 
   (contents, summary) = encode(batch)
   var entry: Entry? = none
-  if summary is some(Summary { bytes, readings, period, .. }) {
+  if summary is some(Summary { bytes, readings, period, blanks, .. }) {
     number = save_contents(folder, contents, bytes)
-    entry = Entry { number, bytes, readings, period, clean_through: batch.number }
+    entry = Entry { number, bytes, readings, period, clean_through: batch.number, blanks }
   }
 
   publish(folder, :saved(batch.number, entry, batch.deletions, batch.boundary))

@@ -1,6 +1,6 @@
 import ./catalog { Entry }
 import ./periods { Period }
-import ./readings { Deletion }
+import ./readings { Deletion, Level }
 
 const members = `"last_batch":3,"next_file":2,`
   + `"files":[{"number":1,"bytes":100,"readings":2,"period":{"first":10,"last":19},"clean_through":1}],`
@@ -31,6 +31,15 @@ test "a list reads back, unless it contradicts itself" (list: Catalog) {
 test "a list is saved as JSON with a checksum, and is read with or without one" {
   expect encode(sample()) == `{"checksum":"4ee2f487",` + members + "\n"
   expect decode("\{" + members) == sample()
+}
+
+test "a limit is saved as a number, and reads back to the last bit" {
+  (value, text) =
+    each((900.0, "900"), (-40.5, "-40.5"), (0.1, "0.1"), (5e-324, "5e-324"), (-0.0, "-0.0"))
+  var list = sample()
+  list.deletions[0].limit = :below(Level(value))
+  expect encode(list).contains(`"batch":3,"limit":{"below":` + text + "}}")
+  expect decode(encode(list)) == list
 }
 
 test "a change to any bit is noticed, and so is a list that's cut short" {

@@ -17,6 +17,7 @@ import ./ledger { Ledger }
 import ./merging
 import ./periods { Period, Time, format_time, is_whole_hour, parse_time }
 import ./publishing
+import ./readings { without_blanks }
 import ./scanning { Query }
 import ./summaries { StepHours, Steps }
 import ./sweeping
@@ -175,7 +176,7 @@ fn print_readings(folder: Folder, query: Query, has_from: Bool) {
 
   period = query.period.since(snapshot.boundary) else return
   io.with_stdout(add => scanning.scan(snapshot, Query { ..query, period }, (sensor, readings) => {
-    for reading in readings {
+    for reading in without_blanks(readings) {
       add("{sensor} {format_time(reading.time)} {F64.from_bits(reading.value)}\n")
     }
   }))
@@ -200,7 +201,8 @@ fn print_files(folder: Folder) {
   io.with_stdout(add => {
     for file in list.files.sorted_by(file => (file.period.first, file.number)) {
       period = "{format_time(file.period.first)} {format_time(file.period.last)}"
-      add("{file_name(file.number)} {period} {file.readings} {file.bytes}\n")
+      readings = file.readings - (file.blanks else 0)
+      add("{file_name(file.number)} {period} {readings} {file.bytes}\n")
     }
   })
 }

@@ -105,7 +105,7 @@ fn write_output(folder: Folder, merge: Merge) -> Entry? {
     fail Unreadable { number: input.number }
   }
 
-  Summary { bytes, readings, period, condensed } = try summary
+  Summary { bytes, readings, period, condensed, blanks } = try summary
   Entry {
     number: merge.output,
     bytes,
@@ -113,6 +113,7 @@ fn write_output(folder: Folder, merge: Merge) -> Entry? {
     period,
     clean_through: merge.clean_through,
     condensed,
+    blanks,
   }
 }
 

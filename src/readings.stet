@@ -7,18 +7,62 @@ import ./periods { Period, Time }
 pub type BatchNumber = Int where it >= 0
 
 // One reading of a sensor. It keeps its batch's number for good, which lets any files be merged, in
-// any order. The value is the bits of an F64, which merging never looks at.
+// any order. The value is the bits of an F64.
 pub data Reading { time: Time, batch: BatchNumber, value: u64 }
 
-// Removes what earlier batches said about a period, for one sensor or, with none, for all.
-pub data Deletion { sensor: Text?, period: Period, batch: BatchNumber }
+// A reading that's deleted for its value may be a correction, and the value that it replaced may
+// still be in another file. So it leaves a blank, which says that its time has no reading, and wins
+// over earlier batches as the correction did. These bits are a NaN, which no sender can write.
+const blank_value: u64 = 0xffff_ffff_ffff_ffff
+
+pub fn Reading.blank(self) -> Reading { Reading { ..self, value: blank_value } }
+pub fn Reading.is_blank(self) -> Bool { @value == blank_value }
+
+pub fn without_blanks(readings: [Reading]) -> List<Reading> {
+  readings.filter(reading => not reading.is_blank())
+}
+
+// The bits of a finite F64, as in a Reading. The list has it as a number, for people to read.
+pub data Level { bits: u64 } where F64.from_bits(bits).is_finite()
+
+pub fn Level.new(value: F64) -> Level { Level { bits: value.bits() } }
+
+pub Level is StandIn {
+  fn stand_in(self) -> F64 { F64.from_bits(@bits) }
+  fn from_stand_in(take value: F64) -> Level? {
+    if value.is_finite() { Level(value) } else { none }
+  }
+}
+
+pub type Limit = above(Level) | below(Level)
+
+pub fn Limit.is_passed_by(self, reading: Reading) -> Bool {
+  match self {
+    :above(level) => F64.from_bits(reading.value) > F64.from_bits(level.bits)
+    :below(level) => F64.from_bits(reading.value) < F64.from_bits(level.bits)
+  }
+}
+
+// Removes what earlier batches said about a period, for one sensor or, with none, for all. With a
+// limit, it removes only the readings that are past that.
+pub data Deletion { sensor: Text?, period: Period, batch: BatchNumber, limit: Limit? = none }
 
 pub fn Deletion.applies_to(self, sensor: Str) -> Bool {
   if @sensor is some(name) { name == sensor } else { true }
 }
 
-pub fn Deletion.hides(self, sensor: Str, reading: Reading) -> Bool {
+fn Deletion.reaches(self, sensor: Str, reading: Reading) -> Bool {
   reading.batch < @batch and @period.has(reading.time) and @applies_to(sensor)
+}
+
+// A reading that's hidden can simply be dropped, since all that it replaced is hidden too.
+pub fn Deletion.hides(self, sensor: Str, reading: Reading) -> Bool {
+  @limit is none and @reaches(sensor, reading)
+}
+
+// Whether it deletes the reading for its value, which leaves a blank.
+pub fn Deletion.blanks(self, sensor: Str, reading: Reading) -> Bool {
+  @limit is some(limit) and @reaches(sensor, reading) and limit.is_passed_by(reading)
 }
 
 // The readings are in order of time, with no time twice.

@@ -15,3 +15,31 @@ test "a deletion hides only its sensor's earlier batches, in its period" {
   expect not deletion.hides("az", at(2, 5)) and not deletion.hides("el", at(2, 4))
   expect Deletion { ..deletion, sensor: none }.hides("el", at(2, 4))
 }
+
+test "a deletion with a limit blanks only its sensor's earlier readings in its period, past the limit" {
+  period = Period { first: 2, last: 3 }
+  deletion = Deletion { sensor: "az", period, batch: 5, limit: :above(Level(900.0)) }
+  spike = Reading { time: 2, batch: 4, value: F64(999).bits() }
+  expect deletion.blanks("az", spike) and not deletion.hides("az", spike)
+  expect not deletion.blanks("el", spike)
+  expect not deletion.blanks("az", Reading { ..spike, time: each(1, 4) })
+  expect not deletion.blanks("az", Reading { ..spike, batch: 5 })
+  expect not deletion.blanks("az", Reading { ..spike, value: each(900.0, -999.0).bits() })
+}
+
+test "a value that equals a limit isn't past it, and -0 equals 0" {
+  (value, limit, is_above, is_below) = each(
+    (900.0, 900.0, false, false),
+    (900.0000000000001, 900.0, true, false),
+    (-0.0, 0.0, false, false),
+    (0.0, -0.0, false, false),
+    (-5e-324, 0.0, false, true),
+    (-999.0, -40.5, false, true),
+    (-1.0, -40.5, true, false),
+    (F64.max_value(), -F64.max_value(), true, false),
+  )
+
+  reading = Reading { time: 0, batch: 1, value: value.bits() }
+  expect Limit.above(Level(limit)).is_passed_by(reading) == is_above
+  expect Limit.below(Level(limit)).is_passed_by(reading) == is_below
+}

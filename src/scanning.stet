@@ -23,7 +23,7 @@ pub data Location { file: Size, block: Block }
 pub type Locations = Map<Text, List<Location>>
 
 // Calls `visit` with a sensor's name and some of its readings, about a block at a time. It may be
-// given none.
+// given none, and some may be blanks.
 pub fn scan<E>(snapshot: Snapshot, query: Query, visit: fn(Str, [Reading]) fails E) {
   // Each sensor that was located is scanned, with all of its blocks and the snapshot's deletions.
   claim before locate(files, asked, kind) {

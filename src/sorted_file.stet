@@ -32,7 +32,13 @@ pub type Kind = raw | hours
 pub data Block { kind: Kind, offset: Size, bytes: Size, count: u16, period: Period, checksum: u32 }
 
 // What a finished file holds.
-pub data Summary { bytes: Size, readings: Size, period: Period, condensed: Condensed? }
+pub data Summary {
+  bytes: Size,
+  readings: Size,
+  period: Period,
+  condensed: Condensed?,
+  blanks: Size?,
+}
 
 // The summary's period has all of these readings. So if there's no summary, there are none.
 pub spec fn spans(summary: Summary?, readings: [Reading]) -> Bool {
@@ -52,6 +58,7 @@ pub type Encoder {
   block_bytes: Size = 0,
   readings: Size = 0,
   hours: Size = 0,
+  blanks: Size = 0,
   period: Period? = none,
   first_raw: Time? = none,
   pub readonly given: ProofOnly<List<Reading>> = proof_only([]),
@@ -109,7 +116,13 @@ pub fn Encoder.finish(edit self, edit out: List<u8>) -> Summary? {
   out.put_le32(crc.crc32c(0, @index))
   out.extend(magic)
   bytes = @block_bytes + @index.size + trailer_bytes
-  Summary { bytes, readings: @readings + @hours, period, condensed: condensed(@hours, @first_raw) }
+  Summary {
+    bytes,
+    readings: @readings + @hours,
+    period,
+    condensed: condensed(@hours, @first_raw),
+    blanks: if @blanks == 0 { none } else { @blanks },
+  }
 }
 
 fn condensed(hours: Size, first_raw: Time?) -> Condensed? {
@@ -134,6 +147,7 @@ fn Encoder.end_block(edit self, edit out: List<u8>) {
   put_entry(edit @index, @sensor, :raw, @unfilled.size, period, out[start..])
   @block_bytes += out.size - start
   @readings += @unfilled.size
+  @blanks += @unfilled.count(reading => reading.is_blank())
   @period = (@period else period).joined(period)
   @first_raw = min(@first_raw else period.first, period.first)
   @unfilled.clear()

@@ -1,6 +1,7 @@
 // Works out the totals of each sensor's hours, and of the steps that those make up.
 import ./folder { Snapshot }
 import ./periods { Period, Time, hour_micros, hour_of }
+import ./readings { without_blanks }
 import ./scanning { Location, Query, give_way, in_order, locate, scan_sensor, stored_hours }
 import ./totals { Hour, Totals }
 
@@ -55,7 +56,8 @@ pub fn add_up_readings(
 ) -> List<Hour> {
   var hours = List<Hour>()
   scan_sensor(snapshot, sensor, blocks, period, (_, readings) => {
-    for run in readings.chunks_by(reading => hour_of(reading.time)) {
+    values = without_blanks(readings)
+    for run in values.chunks_by(reading => hour_of(reading.time)) {
       hour = Hour { start: hour_of(run[0].time), totals: Totals.of(run) }
       if edit hours.last() is some(last) and last.start == hour.start {
         last.totals = last.totals.plus(hour.totals)
