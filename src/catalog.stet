@@ -20,8 +20,8 @@ pub data Entry {
   // The file has nothing that this batch, or an earlier one, deleted.
   clean_through: BatchNumber,
   condensed: Condensed? = none,
-  // How many of `readings` are blanks. A build that would take those for values refuses a list that
-  // has this, so it's left out when there are none.
+  // How many of `readings` are blanks or empty hours. A build that would misread those refuses a
+  // list that has this, so it's left out when there are none.
   blanks: Size? = none,
 }
 

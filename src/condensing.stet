@@ -46,15 +46,18 @@ pub fn condense_hours<E>(
     var hours =
       add_up_readings(around, sensor, touching(all_raw.get(sensor) else [], counts), period)
     hours.retain(hour => counts.has(hour.start))
-    taken_in += hours.sum(hour => Int(hour.totals.count)) - counts.values().sum()
+    taken_in += hours.sum(hour => Int(hour.totals?.count else 0)) - counts.values().sum()
+
+    // An hour with nothing left is written too, since the blanks that emptied it are about to go.
+    empty = counts.keys().map(start => Hour { start, totals: none })
     kept = stored_hours(inputs, sensor, own_hours.get(sensor) else [], everything.period)
-    visit(sensor, in_order(kept + hours))
+    visit(sensor, in_order(kept + hours + empty))
   }
 
   taken_in
 }
 
-// Returns how many current readings the blocks have in each hour that has any.
+// Returns how many current readings the blocks have in each hour that has any, or has a blank.
 fn count_by_hour(
   snapshot: Snapshot,
   sensor: Str,
@@ -64,7 +67,7 @@ fn count_by_hour(
   var counts = Map<Time, Int>()
   scan_sensor(snapshot, sensor, blocks, period, (_, readings) => {
     for run in readings.chunks_by(reading => hour_of(reading.time)) {
-      counts.get_or_insert(hour_of(run[0].time), 0) += run.size
+      counts.get_or_insert(hour_of(run[0].time), 0) += run.count(reading => not reading.is_blank())
     }
 
     give_way()

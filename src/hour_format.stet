@@ -1,6 +1,8 @@
 // How a data file holds a condensed hour. All numbers are little-endian.
 //
-//     each hour      its start (8 bytes), the count (LEB128), the least value (8)
+//     each hour      its start (8 bytes), the count (LEB128)
+//     and unless the count is 0
+//                    the least value (8)
 //     and unless the count is 1
 //                    the greatest value (8), the number of terms in the sum (1), the terms
 //     each term      a shift (2) and a signed number (8): that number times 2^(shift - 1074)
@@ -18,12 +20,13 @@ const term_bits = 62
 
 pub fn put_hour(edit out: List<u8>, hour: Hour) {
   out.put_le64(u64.wrap(hour.start))
-  leb128.put(edit out, u64(hour.totals.count))
-  out.put_le64(F64.from_ordered_bits(hour.totals.least).bits())
-  if hour.totals.count == 1 { return }
+  leb128.put(edit out, u64(hour.totals?.count else 0))
+  totals = hour.totals else return
+  out.put_le64(F64.from_ordered_bits(totals.least).bits())
+  if totals.count == 1 { return }
 
-  out.put_le64(F64.from_ordered_bits(hour.totals.greatest).bits())
-  terms = split(hour.totals.sum)
+  out.put_le64(F64.from_ordered_bits(totals.greatest).bits())
+  terms = split(totals.sum)
   out.push(u8(terms.size))
   for (shift, digits) in terms {
     out.put_le16(u16(shift))
@@ -47,9 +50,12 @@ fn split(sum: Integer) -> List<(Size, Int)> {
 
 pub fn read_hour(edit fields: cursor.Cursor) -> Hour? {
   start = try Time.of(Int.wrap(fields.le64()))
-  count = try Count.of(fields.varint())
-  least = fields.le64()
   if not is_whole_hour(start) { return none }
+  written = fields.varint()
+  if written == 0 { return Hour { start, totals: none } }
+
+  count = try Count.of(written)
+  least = fields.le64()
   first = Totals.of([Reading { time: start, batch: 0, value: least }])
   if count == 1 { return Hour { start, totals: first } }
 

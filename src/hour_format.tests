@@ -26,6 +26,11 @@ test "an hour reads back exactly, and is smaller than its readings were" (bits: 
   expect decoded(bytes) == hour_with(values) and bytes.size < 24 * values.size
 }
 
+test "an empty hour reads back, and is just its start and a count of 0" {
+  empty = Hour { start: -3_600_000_000, totals: none }
+  expect decoded(encoded(empty)) == empty and codec.hex(encoded(empty)) == "005c6c29ffffffff00"
+}
+
 test "wild values among ordinary ones leave an hour under 1% of its size" {
   wild = [F64.max_value(), -1e150, 5e-324].map(value => value * each(1.0, -1.0))
   hour = hour_with(List.filled_by(357, i => F64(i) * 0.37) + wild)

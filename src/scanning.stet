@@ -138,7 +138,8 @@ pub fn stored_hours(
   for location in blocks {
     held = snapshot.files[location.file]
 
-    // Earlier deletions were counted in. A later one removes an hour whole, or not at all.
+    // Earlier deletions were counted in. A later one removes an hour whole, or not at all. One with
+    // a limit is refused if it reaches a condensed hour.
     later = snapshot.deletions.filter(each => held.entry.awaits(each) and each.applies_to(sensor))
     for hour in take read_hours(held.file, location.block) {
       if period.has(hour.start) and not later.any(deletion => deletion.period.has(hour.start)) {

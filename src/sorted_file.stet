@@ -101,6 +101,7 @@ pub fn Encoder.add_hours(edit self, sensor: Str, hours: [Hour], edit out: List<u
     put_entry(edit @index, sensor, :hours, block.size, period, out[start..])
     @block_bytes += out.size - start
     @hours += block.size
+    @blanks += block.count(hour => hour.totals is none)
     @period = (@period else period).joined(period)
   }
 }

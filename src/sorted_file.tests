@@ -160,3 +160,16 @@ test "a merged file of hours is no larger than its inputs" {
   expect encode_hours(first + second).0.size
     <= encode_hours(first).0.size + encode_hours(second).0.size
 }
+
+test "blanks and empty hours are counted, if there are any" {
+  expect encode_hours(hours_from(0, 2)).1.blanks is none
+
+  var encoder = Encoder.new(), out = List<u8>()
+  reading = Reading { time: 9000 * hour_micros, batch: 1, value: 0 }
+  encoder.add("az", [reading], edit out)
+  encoder.add("el", [reading.blank()], edit out)
+  hours = hours_from(0, 2) + [Hour { start: 2 * hour_micros, totals: none }]
+  encoder.add_hours("az", hours, edit out)
+  summary = encoder.finish(edit out) else panic("it has a reading")
+  expect summary.readings == 5 and summary.blanks == 2 and decode_all_hours(out, summary) == hours
+}

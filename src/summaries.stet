@@ -3,7 +3,7 @@ import ./folder { Snapshot }
 import ./periods { Period, Time, hour_micros, hour_of }
 import ./readings { without_blanks }
 import ./scanning { Location, Query, give_way, in_order, locate, scan_sensor, stored_hours }
-import ./totals { Hour, Totals }
+import ./totals { Hour, Totals, joined }
 
 pub type StepHours = Int where it >= 1
 
@@ -41,8 +41,8 @@ pub fn summarize<E>(
 
     for step in hours.chunks_by(hour => steps.start_of(hour.start)) {
       var totals = copy step[0].totals
-      for hour in step[1..] { totals = totals.plus(hour.totals) }
-      visit(sensor, steps.start_of(step[0].start), totals)
+      for hour in step[1..] { totals = joined(totals, hour.totals) }
+      if totals is some(found) { visit(sensor, steps.start_of(step[0].start), found) }
     }
   }
 }
@@ -60,7 +60,7 @@ pub fn add_up_readings(
     for run in values.chunks_by(reading => hour_of(reading.time)) {
       hour = Hour { start: hour_of(run[0].time), totals: Totals.of(run) }
       if edit hours.last() is some(last) and last.start == hour.start {
-        last.totals = last.totals.plus(hour.totals)
+        last.totals = joined(last.totals, hour.totals)
       } else {
         hours.push(hour)
       }

@@ -13,8 +13,9 @@ pub type Count = Int where it >= 1
 // 2^-1074.
 pub data Totals { count: Count, least: u64, greatest: u64, sum: Integer }
 
-// The totals of a sensor's readings in one UTC hour.
-pub data Hour { start: Time, totals: Totals }
+// The totals of a sensor's readings in one UTC hour. A condensed hour has none if all of its
+// readings were deleted, but other files may still have values that those had replaced.
+pub data Hour { start: Time, totals: Totals? }
 
 fn ordered(reading: Reading) -> u64 { F64.from_bits(reading.value).ordered_bits() }
 
@@ -67,6 +68,10 @@ pub fn Totals.plus(self, other: Totals) -> Totals {
     greatest: max(@greatest, other.greatest),
     sum: @sum.add(other.sum),
   }
+}
+
+pub fn joined(one: Totals?, other: Totals?) -> Totals? {
+  if one is some(left) and other is some(right) { left.plus(right) } else { one else other }
 }
 
 // The exact mean lies between two F64s, the least and the greatest, so the nearest F64 does too.
