@@ -3,16 +3,17 @@
 //     batch 17
 //     reading az.current 2027-01-09T03:00:00Z 41.5
 //     delete el.bearing 2027-01-02T00:00:00Z 2027-01-03T00:00:00Z
+//     delete az.current 2027-01-08T00:00:00Z 2027-01-09T00:00:00Z above 900
 //     condense 2026-01-01T00:00:00Z
 //     end
 import ./periods { Period, Time, is_before, is_whole_hour, later, parse_time }
-import ./readings { BatchNumber, Deletion, Reading, is_ordered }
+import ./readings { BatchNumber, Deletion, Level, Limit, Reading, is_ordered }
 
 // A sensor's readings, in order of time and with no time twice. There's at least one.
 pub data Series { sensor: Text, readings: List<Reading> }
 
-// The series are in order of name. The deletions have already been applied to them. `boundary` is
-// where the batch leaves the folder's.
+// The series are in order of name. The deletions have already been applied to them, which may have
+// left blanks. `boundary` is where the batch leaves the folder's.
 pub type Batch {
   pub readonly number: BatchNumber,
   pub readonly series: List<Series>,
@@ -36,6 +37,8 @@ pub table Problem | message: Str {
   bad_sensor      | "a sensor's name can't have * or a control character in it"
   bad_time        | "expected a time like 2027-01-09T03:00:00Z, no finer than a microsecond"
   bad_value       | "expected a finite number as the value"
+  bad_limit       | "expected `above LIMIT` or `below LIMIT` after the period, with a finite number"
+  limit_for_all   | "a `delete` with a limit has to name one sensor"
   empty_period    | "the period has to end after it begins"
   not_whole_hour  | "expected a whole UTC hour to condense until"
   in_the_future   | "the time to condense until is later than the clock"
@@ -157,6 +160,15 @@ fn Draft.add(edit self, words: [Str]) {
         batch: @number,
       })
     }
+    ["delete", sensor, from, until, ..] => {
+      limit = read_limit(words[4..])
+      start = read_time(from)
+      period = Period.between(start, read_time(until)) else fail Problem.empty_period
+      if sensor == "*" { fail Problem.limit_for_all }
+      check_sensor(sensor)
+      @reach(start)
+      @delete(Deletion { sensor, period, batch: @number, limit })
+    }
     ["condense", until] => @condense(read_time(until), Clock.now())
     else => fail Problem.bad_line
   }
@@ -179,7 +191,8 @@ fn Draft.condense(edit self, until: Time, now: Moment) {
   @boundary = later(@boundary, until)
 }
 
-// A saved deletion only hides earlier batches, so this batch's earlier lines are removed here.
+// A saved deletion only reaches earlier batches, so it's applied to this batch's earlier lines
+// here.
 fn Draft.delete(edit self, take deletion: Deletion) {
   proved require deletion.batch == @number
   claim @deletions == old @deletions + [old deletion]
@@ -199,7 +212,14 @@ fn Draft.delete(edit self, take deletion: Deletion) {
   }
 
   for sensor, edit readings in @by_sensor {
-    if deletion.applies_to(sensor) {
+    if not deletion.applies_to(sensor) { continue }
+    if deletion.limit is some(limit) {
+      for edit reading in readings {
+        if deletion.period.has(reading.time) and limit.is_passed_by(reading) {
+          reading = reading.blank()
+        }
+      }
+    } else {
       readings.retain(reading => not deletion.period.has(reading.time))
     }
   }
@@ -258,6 +278,16 @@ proof fn dedup_keeps_each_time(readings: [Reading]) {
 }
 
 fn read_time(text: Str) -> Time { parse_time(text) else fail Problem.bad_time }
+
+fn read_limit(words: [Str]) -> Limit {
+  [side, number] = words else fail Problem.bad_limit
+  level = Level(number.to_float() else fail Problem.bad_limit)
+  match side {
+    "above" => :above(level)
+    "below" => :below(level)
+    else => fail Problem.bad_limit
+  }
+}
 
 // A * inside a name is refused so that `delete az.*` can't be acknowledged and delete nothing.
 pub fn is_sensor_name(name: Str) -> Bool {

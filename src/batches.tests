@@ -51,6 +51,15 @@ test "a mistake drops its own batch, and no other" {
     ("reading a\u{1b}z T1 1", Problem.bad_sensor),
     ("delete az.* T1 T2 ", Problem.bad_sensor),
     ("delete az T2 T2 ", Problem.empty_period),
+    ("delete az T1 T2 above nan", Problem.bad_limit),
+    ("delete az T1 T2 below -inf", Problem.bad_limit),
+    ("delete az T1 T2 above 1e999", Problem.bad_limit),
+    ("delete az T1 T2 over 900", Problem.bad_limit),
+    ("delete az T1 T2 above", Problem.bad_limit),
+    ("delete az T1 T2 above 900 below 0", Problem.bad_limit),
+    ("delete * T1 T2 above 900", Problem.limit_for_all),
+    ("delete az.* T1 T2 above 900", Problem.bad_sensor),
+    ("delete az T2 T2 above 900", Problem.empty_period),
     ("condense", Problem.bad_line),
     ("condense noon", Problem.bad_time),
     ("condense 2026-03-01T05:30:00Z", Problem.not_whole_hour),

@@ -49,6 +49,11 @@ pub fn put(sensor: Str, at_minute: Int, value: F64) -> Text {
   "reading {sensor} {minute(at_minute)} {value}\n"
 }
 
+// The limit is written as in `above 900`.
+pub fn delete_past(sensor: Str, from_minute: Int, until_minute: Int, limit: Str) -> Text {
+  "delete {sensor} {minute(from_minute)} {minute(until_minute)} {limit}\n"
+}
+
 pub fn condense(until_hour: Int) -> Text { "condense {hour(until_hour)}\n" }
 
 // What a sender or a search is told of a boundary.

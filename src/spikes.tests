@@ -1,0 +1,139 @@
+// Tests of a `delete` with a limit, on the real main and a simulated machine.
+import server/scenarios { CommandResult, read_file }
+import ./scenes {
+  batch, condense, delete_past, hour, listed_bytes, minute, notice, put, search, summary, with_tool,
+  work,
+}
+
+with scenarios
+
+const bearing = "el.bearing"
+
+test "the ticket's first example" {
+  with_tool(() => {
+    values = [
+      (180, 40.0),
+      (190, 999.0),
+      (200, 900.0),
+      (210, -999.0),
+      (220, 41.0),
+      (240, 999.0),
+      (250, 42.0),
+    ]
+    readings =
+      values.map(((at, value)) => put(bearing, at, value)).join("") + put("az.current", 190, 999.0)
+    expect work(batch(1, readings) + batch(2, delete_past(bearing, 180, 240, "above 900")))
+      == CommandResult { stdout: "ready 0\nsaved 1\nsaved 2\n" }
+    expect search() == """
+      az.current 2026-03-01T03:10:00.000Z 999
+      el.bearing 2026-03-01T03:00:00.000Z 40
+      el.bearing 2026-03-01T03:20:00.000Z 900
+      el.bearing 2026-03-01T03:30:00.000Z -999
+      el.bearing 2026-03-01T03:40:00.000Z 41
+      el.bearing 2026-03-01T04:00:00.000Z 999
+      el.bearing 2026-03-01T04:10:00.000Z 42
+
+      """
+
+    third = put(bearing, 225, -5.0)
+      + "reading {bearing} {minute(226)} -0\n"
+      + delete_past(bearing, 180, 300, "below 0")
+      + put(bearing, 230, -1.0)
+    expect work(batch(3, third) + batch(4, delete_past("dome.motor", 180, 300, "above 0")))
+      == CommandResult { stdout: "ready 2\nsaved 3\nsaved 4\n" }
+    early = "az.current {hour(3)} 1 999 999 999\nel.bearing {hour(3)} 5 -1 900 196\n"
+    expect summary() == early + "el.bearing {hour(4)} 2 42 999 520.5\n"
+
+    last = batch(5, condense(4))
+      + batch(6, delete_past(bearing, 180, 300, "above 100"))
+      + batch(7, delete_past(bearing, 240, 300, "above 1e2"))
+    expect work(last)
+      == CommandResult { exit_code: 1, stdout: "ready 4\nsaved 5\nrefused 6 {notice(4)}saved 7\n" }
+    expect summary() == early + "el.bearing {hour(4)} 1 42 42 42\n"
+  })
+}
+
+test "the ticket's second example" {
+  with_tool(() => {
+    values = [(180, 10.0), (190, 999.0), (200, 20.0), (210, -999.0)]
+    input = batch(1, values.map(((at, value)) => put(bearing, at, value)).join(""))
+      + batch(2, condense(4) + delete_past(bearing, 180, 240, "below 15"))
+      + batch(
+        3,
+        delete_past(bearing, 180, 240, "above 100")
+          + delete_past(bearing, 180, 240, "below -40.5")
+          + condense(4),
+      )
+    expect work(input)
+      == CommandResult { exit_code: 1, stdout: "ready 0\nsaved 1\nrefused 2 {notice(4)}saved 3\n" }
+    expect summary() == "el.bearing {hour(3)} 2 10 20 15\n"
+  })
+}
+
+test "a wrong limit, or one for every sensor, is refused with its line's number, and nothing changes" {
+  with_tool(() => {
+    _ = work(batch(1, put("az", 0, 999.0)))
+    list = read_file("d/files.json")
+    (sensor, limit) = each(
+      ("az", "above nan"),
+      ("az", "above 1e999"),
+      ("az", "over 900"),
+      ("az", "above"),
+      ("*", "above 900"),
+    )
+    result =
+      work(batch(2, delete_past("az", 0, 1, "above 0") + delete_past(sensor, 0, 1440, limit)))
+    expect result.exit_code == 1 and result.stdout.starts_with("ready 1\nrefused 2 line 3: ")
+    expect read_file("d/files.json") == list and search() == "az {hour(0)} 999\n"
+  })
+}
+
+test "a limit goes by the latest value, and never uncovers an earlier one" {
+  with_tool(() => {
+    lines = [
+      put("az", 0, 40.0) + put("az", 1, 999.0),
+      put("az", 0, 999.0) + put("az", 1, 41.0),
+      delete_past("az", 0, 60, "above 900"),
+    ]
+    input = each(
+      batch(1, lines[0]) + batch(2, lines[1]) + batch(3, lines[2]),
+      batch(1, lines[0]) + batch(2, lines[1] + lines[2]),
+      batch(1, lines[0] + lines[1]) + batch(2, lines[2]),
+      batch(1, lines.join("")),
+    )
+
+    options = each("", "--file-size 1")
+    expect work(input, options).exit_code == 0
+    expect search() == "az {minute(1)} 41\n" and summary() == "az {hour(0)} 1 41 41 41\n"
+    expect work(batch(4, put("az", 0, 999.0)), options).exit_code == 0
+    expect search() == "az {minute(0)} 999\naz {minute(1)} 41\n"
+  })
+}
+
+test "it needs no room, and takes effect though no file can be rewritten" {
+  with_tool(() => {
+    _ = work(
+      batch(1, put("az", 0, 40.0) + put("az", 1, 41.0)) + batch(2, put("az", 0, 999.0)),
+      "--file-size 1",
+    )
+    full = listed_bytes()
+    expect work(batch(3, delete_past("az", 0, 60, "above 900")), "--space {full}")
+      == CommandResult { stdout: "ready 2\nsaved 3\n" }
+    expect search() == "az {minute(1)} 41\n" and listed_bytes() == full
+  })
+}
+
+test "condensing an hour that a limit has emptied doesn't uncover what its spike had replaced" {
+  with_tool(() => {
+    // The file that ends first is condensed first.
+    (old_end, new_end) = each((70, 80), (80, 70))
+    input = batch(1, put("az", 0, 40.0) + put("el", old_end, 1.0))
+      + batch(2, put("az", 0, 999.0) + put("el", new_end, 1.0))
+    _ = work(input, "--file-size 1")
+    deletion = delete_past("az", 0, 60, "above 900")
+    if each(false, true) { _ = work(batch(3, deletion), "--file-size 1") }
+    expect work(batch(4, deletion + condense(1)), "--file-size 1").exit_code == 0
+    expect summary() == "el {hour(1)} 2 1 1 1\n"
+      and summary("--every 24") == "el {hour(0)} 2 1 1 1\n"
+  })
+}
