@@ -103,7 +103,7 @@ fn take_through(edit pending: List<Reading>, end: Time) -> List<Reading> {
 }
 
 // Leaves out the readings that are hidden, and blanks those that are deleted for their values.
-fn apply_deletions(block: [Reading], sensor: Str, deletions: [Deletion]) -> List<Reading> {
+pub fn apply_deletions(block: [Reading], sensor: Str, deletions: [Deletion]) -> List<Reading> {
   proved require is_ordered(block) and block.size > 0
   claim is_ordered(result)
   claim every reading in result {

@@ -4,6 +4,7 @@
 // in another, and there may be no room to rewrite them all at once. So the first of them to be
 // condensed gets the totals of the whole hour, from its neighbors too. A summary then ignores that
 // hour's raw readings, and each neighbor drops them when its own turn comes.
+import ./blanks { NeededBlanks }
 import ./folder { Snapshot }
 import ./periods { Period, Time, hour_of }
 import ./scanning {
@@ -26,6 +27,7 @@ pub fn copy_hours<E>(inputs: Snapshot, visit: fn(Str, [Hour]) fails E) {
 pub fn condense_hours<E>(
   inputs: Snapshot,
   around: Snapshot,
+  blanks: NeededBlanks,
   period: Period,
   visit: fn(Str, [Hour]) fails E,
 ) -> Int {
@@ -37,7 +39,7 @@ pub fn condense_hours<E>(
 
   var taken_in = 0
   for sensor in Set.of(own_hours.keys() + own_raw.keys()).keys().sorted() {
-    var counts = count_by_hour(inputs, sensor, own_raw.get(sensor) else [], period)
+    var counts = count_by_hour(inputs, blanks, sensor, own_raw.get(sensor) else [], period)
 
     // If an hour is already condensed, the other files may no longer have all of its readings.
     blocks = touching(all_hours.get(sensor) else [], counts)
@@ -57,16 +59,19 @@ pub fn condense_hours<E>(
   taken_in
 }
 
-// Returns how many current readings the blocks have in each hour that has any, or has a blank.
+// Returns how many current readings the blocks have in each hour that has any, or has a blank
+// that's needed.
 fn count_by_hour(
   snapshot: Snapshot,
+  blanks: NeededBlanks,
   sensor: Str,
   blocks: [Location],
   period: Period,
 ) -> Map<Time, Int> {
   var counts = Map<Time, Int>()
   scan_sensor(snapshot, sensor, blocks, period, (_, readings) => {
-    for run in readings.chunks_by(reading => hour_of(reading.time)) {
+    kept = blanks.keep(sensor, readings)
+    for run in kept.chunks_by(reading => hour_of(reading.time)) {
       counts.get_or_insert(hour_of(run[0].time), 0) += run.count(reading => not reading.is_blank())
     }
 

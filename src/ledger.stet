@@ -11,9 +11,11 @@ import ./space { Space }
 pub const changed = tasks.Notify.new()
 
 // `deletions` are those of the list that the merge began from, whose last batch was
-// `clean_through`. A merge with a `job` condenses its one input.
+// `clean_through`, and `overlapping` has its other files that could share a time with an input. A
+// merge with a `job` condenses its one input.
 pub data Merge {
   inputs: List<Entry>,
+  overlapping: List<Entry>,
   output: FileNumber,
   deletions: List<Deletion>,
   clean_through: BatchNumber,
@@ -286,7 +288,20 @@ fn State.start_merge(edit self, lane: Lane) -> Merge? {
   @merging.extend(inputs)
   output = @next_file
   @next_file += 1
-  Merge { inputs, output, deletions: @list.deletions, clean_through: @list.last_batch, job }
+  overlapping = @list.files.filter(file => {
+    inputs.any(input => input.period.overlaps(file.period))
+      and not inputs.has(file)
+      and not @emptied.has(file)
+  })
+
+  Merge {
+    inputs,
+    overlapping,
+    output,
+    deletions: @list.deletions,
+    clean_through: @list.last_batch,
+    job,
+  }
 }
 
 // Gives up a merge. If that's because of a bad input, the file stays listed, for someone to

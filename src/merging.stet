@@ -2,6 +2,7 @@
 // wholly deleted.
 import io
 import tasks
+import ./blanks { NeededBlanks, find_needed_blanks }
 import ./catalog { Entry, FileNumber }
 import ./condenser { Job, Need }
 import ./condensing { condense_hours, copy_hours }
@@ -119,13 +120,13 @@ fn write_output(folder: Folder, merge: Merge) -> Entry? {
 
 fn save_merged(folder: Folder, merge: Merge) -> Summary? {
   // All of the inputs are read, with the merge's deletions.
-  claim before encode_merged(snapshot, _, job, _) {
+  claim before encode_merged(snapshot, _, _, job, _) {
     snapshot.files.map(held => held.entry) == merge.inputs
       and snapshot.deletions == merge.deletions
       and job == merge.job
   }
 
-  claim before encode_merged(_, around, _, _) {
+  claim before encode_merged(_, around, _, _, _) {
     if merge.job is some(job) {
       around.files.map(held => held.entry) == merge.inputs + job.neighbors
         and around.deletions == merge.deletions
@@ -144,10 +145,11 @@ fn save_merged(folder: Folder, merge: Merge) -> Summary? {
   snapshot = hold_all(folder, merge.inputs, merge)
   nearby = if merge.job is some(job) { merge.inputs + job.neighbors } else { [] }
   around = hold_all(folder, nearby, merge)
+  blanks = find_needed_blanks(folder, snapshot, merge.overlapping)
   var summary: Summary? = none
   folder.save_file(
     merge.output,
-    add => summary = encode_merged(snapshot, around, merge.job, add),
+    add => summary = encode_merged(snapshot, around, blanks, merge.job, add),
   ) catch NothingLeft(_) {
     return none
   }
@@ -168,6 +170,7 @@ fn hold_all(folder: Folder, files: [Entry], merge: Merge) -> Snapshot {
 fn encode_merged(
   snapshot: Snapshot,
   around: Snapshot,
+  blanks: NeededBlanks,
   job: Job?,
   add: fn([u8]) fails io.Error | tasks.CancelReason,
 ) -> Summary {
@@ -187,12 +190,12 @@ fn encode_merged(
   var encoder = Encoder.new(), output = Output { max_bytes: job?.max_bytes }, taken_in = 0
   period = Period.all_time().since(job?.boundary) else panic("the boundary itself is left")
   scan(snapshot, Query { ..everything, period }, (sensor, readings) => {
-    encoder.add(sensor, readings, edit output.encoded)
+    encoder.add(sensor, blanks.keep(sensor, readings), edit output.encoded)
     output.pass_on(add)
   })
 
   if job is some(Job { hours: due, .. }) {
-    taken_in = condense_hours(snapshot, around, due, (sensor, hours) => {
+    taken_in = condense_hours(snapshot, around, blanks, due, (sensor, hours) => {
       encoder.add_hours(sensor, hours, edit output.encoded)
       output.pass_on(add)
     })

@@ -12,7 +12,7 @@ test "an input that the disk can't read is set aside, and no output is left" {
   io.make_folders("d")
   io.save("d/00000001.readings", contents)
   input = Entry { number: 1, bytes, readings, period, clean_through: 1 }
-  merge = Merge { inputs: [input], output: 2, deletions: [], clean_through: 1 }
+  merge = Merge { inputs: [input], overlapping: [], output: 2, deletions: [], clean_through: 1 }
 
   Disk.read_at.answer_next(:failed(:other))
   with Throttle = Limit.new(none, Clock.monotonic()) {

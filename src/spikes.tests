@@ -1,8 +1,8 @@
 // Tests of a `delete` with a limit, on the real main and a simulated machine.
-import server/scenarios { CommandResult, read_file }
+import server/scenarios { CommandResult, read_file, read_file_bytes, run_command, write_file }
 import ./scenes {
-  batch, condense, delete_past, hour, listed_bytes, minute, notice, put, search, summary, with_tool,
-  work,
+  batch, condense, delete_past, files_on_disk, hour, listed_bytes, listed_files, saved_list, minute,
+  notice, put, search, summary, with_tool, work,
 }
 
 with scenarios
@@ -135,5 +135,78 @@ test "condensing an hour that a limit has emptied doesn't uncover what its spike
     expect work(batch(4, deletion + condense(1)), "--file-size 1").exit_code == 0
     expect summary() == "el {hour(1)} 2 1 1 1\n"
       and summary("--every 24") == "el {hour(0)} 2 1 1 1\n"
+  })
+}
+
+fn listed_blanks() -> Int { saved_list().files.sum(file => Int(file.blanks else 0)) }
+
+// Returns each file's count of readings, as `files` prints it.
+fn listed_readings() -> List<Text> {
+  run_command("files d").stdout.lines().map(line => copy (line.words().get(3) else ""))
+}
+
+test "spikes are erased and the deletion is forgotten, though other files overlap theirs" {
+  with_tool(() => {
+    // The spike at minute 1 has been corrected, and the one at minute 2 was sent twice.
+    input = batch(
+      1,
+      put("el", 0, 1.0) + put("el", 1, 1.0) + put("az", 2, 999.0) + put("az", 5, 40.0),
+    )
+      + batch(2, [1, 2, 3].map(at => put("az", at, 999.0)).join(""))
+      + batch(3, put("az", 1, 41.0))
+    _ = work(input, "--file-size 1")
+    expect work(batch(4, delete_past("az", 0, 60, "above 900")), "--file-size 1").exit_code == 0
+    expect search("--sensor az") == "az {minute(1)} 41\naz {minute(5)} 40\n"
+    expect listed_readings() == ["3", "1"] and listed_blanks() == 0 and files_on_disk().size == 2
+    expect read_file("d/files.json")?.contains("limit") == false
+    expect read_file("d/files.json")?.contains("blanks") == false
+  })
+}
+
+test "a blank stays while another file has the value that it covers, and goes with that" {
+  with_tool(() => {
+    input = batch(1, put("az", 0, 40.0) + put("az", 1, 41.0))
+      + batch(2, put("az", 0, 999.0) + put("az", 1, 42.0) + put("az", 2, 999.0))
+      + batch(3, delete_past("az", 0, 60, "above 900"))
+    _ = work(input, "--file-size 1")
+    expect listed_blanks() == 1 and listed_readings().sorted() == ["1", "2"]
+    expect saved_list().deletions == [] and search() == "az {minute(1)} 42\n"
+
+    _ = work("")
+    expect listed_blanks() == 0 and listed_readings() == ["1"] and search() == "az {minute(1)} 42\n"
+  })
+}
+
+test "a damaged file holds up no deletion, and what it had replaced stays away once it's restored" {
+  with_tool(() => {
+    input = batch(1, put("az", 0, 40.0) + put("az", 1, 41.0))
+      + batch(2, put("az", 0, 999.0) + put("az", 2, 999.0))
+    _ = work(input, "--file-size 1")
+    good = read_file_bytes("d/00000001.readings") else panic("it was saved")
+    var damaged = copy good
+    damaged[each(0, good.size - 1)] ^= 1
+    write_file("d/00000001.readings", damaged)
+    expect work(batch(3, delete_past("az", 0, 60, "above 900")), "--file-size 1") == CommandResult {
+      exit_code: 1,
+      stdout: "ready 2\nsaved 3\n",
+      stderr: "telemerge: 00000001.readings can't be read, so it's left out of merges\n",
+    }
+
+    expect not listed_files().has("00000002.readings") and listed_blanks() == 1
+    write_file("d/00000001.readings", good)
+    expect search() == "az {minute(1)} 41\n"
+    expect work("", "--file-size 1").exit_code == 0 and search() == "az {minute(1)} 41\n"
+  })
+}
+
+test "hours of nothing but spikes aren't kept as empty ones, if they replaced nothing" {
+  with_tool(() => {
+    input = batch(1, put("el", 0, 1.0) + put("el", 119, 1.0))
+      + batch(2, put("az", 1, 999.0) + put("az", 61, 999.0))
+    _ = work(input, "--file-size 1")
+    _ = work(batch(3, delete_past("az", 0, 120, "above 900") + condense(2)), "--file-size 1")
+    expect listed_readings() == ["2"]
+      and listed_blanks() == 0
+      and summary("--every 1 --sensor az") == ""
   })
 }

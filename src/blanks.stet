@@ -1,0 +1,103 @@
+// Finds out which of a merge's blanks are still needed. One is spare if no other file has an older
+// value for its time. It then stays spare, since a batch only adds newer values, and a merge none.
+import io
+import ./catalog { Entry }
+import ./combiner { apply_deletions }
+import ./folder { Folder, Snapshot, Trouble }
+import ./periods { Period, Time }
+import ./readings { Deletion, Reading, without_blanks }
+import ./scanning { Location, Locations, everything, give_way, locate }
+import ./sorted_file { Damaged, read_block }
+
+// The times are by sensor.
+pub type NeededBlanks = all | just(times: Map<Text, Set<Time>>)
+
+// Returns the readings without the spare blanks.
+pub fn NeededBlanks.keep(self, sensor: Str, readings: [Reading]) -> List<Reading> {
+  :just(times) = self else return copy readings
+  needed = times.get(sensor) else return without_blanks(readings)
+  readings.filter(reading => not reading.is_blank() or needed.has(reading.time))
+}
+
+// This comes before a merge writes, so that it doesn't hold other files while it waits for --rate.
+pub fn find_needed_blanks(folder: Folder, inputs: Snapshot, overlapping: [Entry]) -> NeededBlanks {
+  if not inputs.files.any(held => may_have_blanks(held.entry, inputs.deletions)) { return :all }
+  if overlapping.is_empty() { return :just(Map()) }
+
+  others = overlapping.map(file => OtherFile {
+    period: file.period,
+    opened: try_open(folder, file, inputs.deletions),
+  })
+
+  var times = Map<Text, Set<Time>>()
+  for sensor, blocks in locate(inputs.files, everything, :raw) {
+    for location in blocks {
+      blanks = read_current(inputs, sensor, location).filter(reading => reading.is_blank())
+      for other in others {
+        for blank in other.needs(sensor, blanks) {
+          times.get_or_insert(sensor, Set()).add(blank.time)
+        }
+      }
+    }
+  }
+
+  :just(times)
+}
+
+fn may_have_blanks(file: Entry, deletions: [Deletion]) -> Bool {
+  file.blanks is not none or deletions.any(each => each.limit is not none and file.awaits(each))
+}
+
+// A file that can't be read may have a value for any time in its period. So no merge fails because
+// of one that's damaged, or that the other lane has just merged away.
+type OtherFile { period: Period, opened: Opened? }
+type Opened { snapshot: Snapshot, blocks: Locations }
+
+fn try_open(folder: Folder, file: Entry, deletions: [Deletion]) -> Opened? {
+  {
+    snapshot = Snapshot { files: [folder.hold(file)], deletions }
+    blocks = locate(snapshot.files, everything, :raw)
+    Opened { snapshot, blocks }
+  } catch Damaged(_) | Trouble(_) | io.Error(_) {
+    none
+  }
+}
+
+// Returns the blanks for which the file may have an older value that isn't deleted.
+fn OtherFile.needs(self, sensor: Str, blanks: [Reading]) -> List<Reading> {
+  inside = within(blanks, @period)
+  if inside.is_empty() { return [] }
+  opened = @opened else return copy inside
+  opened.needs(sensor, inside) catch Damaged(_) | io.Error(_) { copy inside }
+}
+
+fn Opened.needs(self, sensor: Str, blanks: [Reading]) -> List<Reading> {
+  blocks = @blocks.get(sensor) else return []
+  var needed = List<Reading>()
+  for location in blocks {
+    near = within(blanks, location.block.period)
+    if near.is_empty() { continue }
+    stored = read_current(@snapshot, sensor, location)
+    needed += near.filter(blank => {
+      within(stored, Period { first: blank.time, last: blank.time })
+        .any(other => other.batch < blank.batch and not other.is_blank())
+    })
+  }
+
+  needed
+}
+
+fn read_current(snapshot: Snapshot, sensor: Str, location: Location) -> List<Reading> {
+  give_way()
+  apply_deletions(
+    read_block(snapshot.files[location.file].file, location.block),
+    sensor,
+    snapshot.deletions,
+  )
+}
+
+// The readings have to be in order.
+fn within(readings: [Reading], period: Period) -> [Reading] {
+  rest = readings[readings.partition_point(reading => reading.time < period.first)..]
+  rest[..rest.partition_point(reading => reading.time <= period.last)]
+}
