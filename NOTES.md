@@ -107,7 +107,5 @@ None.
 - A spike that's deleted by its value leaves a blank of the same size, for as long as another file
   may have an older value for its time. It goes at the first rewrite that finds none. Likewise, an
   hour may be condensed as an empty one. `files` counts the bytes of both, but neither as a reading.
-- A spike that a later line of its own batch deletes by value still needs its room, for such a
-  blank, if its time is in a listed file's period.
 - Builds from before there were limits can't read files.json while it has a deletion with a limit,
   or a file with a blank or an empty hour.

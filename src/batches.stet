@@ -7,13 +7,13 @@
 //     condense 2026-01-01T00:00:00Z
 //     end
 import ./periods { Period, Time, is_before, is_whole_hour, later, parse_time }
-import ./readings { BatchNumber, Deletion, Level, Limit, Reading, is_ordered }
+import ./readings { BatchNumber, Deletion, Level, Limit, Reading, is_ordered, without_blanks }
 
 // A sensor's readings, in order of time and with no time twice. There's at least one.
 pub data Series { sensor: Text, readings: List<Reading> }
 
-// The series are in order of name. The deletions have already been applied to them, which may have
-// left blanks. `boundary` is where the batch leaves the folder's.
+// The series are in order of name. The deletions have already been applied to them. `boundary` is
+// where the batch leaves the folder's.
 pub type Batch {
   pub readonly number: BatchNumber,
   pub readonly series: List<Series>,
@@ -133,7 +133,7 @@ fn Parser.take_batch(edit self) -> Arrival? {
     :drafting(draft) => if draft.crossed is some(boundary) {
       :too_early(draft.number, boundary)
     } else {
-      :whole(draft.into_batch())
+      :whole(draft.into_batch().with_blanks_deleted())
     }
     :skipping(number, mistake) => :malformed(number, mistake)
   }
@@ -252,6 +252,24 @@ fn Draft.into_batch(take self) -> Batch {
 
   series.sort_by(each => each.sensor[..])
   Batch { number: @number, series, deletions: @deletions, boundary: @boundary }
+}
+
+// A line that its own batch deleted by value may have corrected an earlier batch. A blank would
+// need room in a file, so the batch deletes that time instead.
+fn Batch.with_blanks_deleted(take self) -> Batch {
+  var series = List<Series>(), deletions = copy @deletions
+  for each in @series {
+    for reading in each.readings {
+      if not reading.is_blank() { continue }
+      period = Period { first: reading.time, last: reading.time }
+      deletions.push(Deletion { sensor: each.sensor, period, batch: @number })
+    }
+
+    readings = without_blanks(each.readings)
+    if not readings.is_empty() { series.push(Series { sensor: each.sensor, readings }) }
+  }
+
+  Batch { number: @number, series, deletions, boundary: @boundary }
 }
 
 fn last_for_each_time(take readings: List<Reading>) -> List<Reading> {

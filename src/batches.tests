@@ -41,6 +41,25 @@ test "a deletion removes the lines above it, and not those below" {
     == [Deletion { sensor: none, period: Period { first: 1_000_000, last: 2_999_999 }, batch: 7 }]
 }
 
+test "a limit judges the last line above it for each time, and deletes the times that it empties" {
+  lines = "reading az T1 1\nreading az T1 9\nreading az T2 9\nreading az T2 2\nreading az T3 9\nreading el T1 9"
+  [:whole(batch)] = parse("batch 7\n{lines}\ndelete az T1 T4 above 5\nreading az T3 8\nend")
+    else panic("it's one good batch")
+  expect batch.series == [
+    Series { sensor: "az", readings: [at(2, 2.0), at(3, 8.0)] },
+    Series { sensor: "el", readings: [at(1, 9.0)] },
+  ]
+  expect batch.deletions == [
+    Deletion {
+      sensor: "az",
+      period: Period { first: 1_000_000, last: 3_999_999 },
+      batch: 7,
+      limit: :above(Level(5.0)),
+    },
+    Deletion { sensor: "az", period: Period { first: 1_000_000, last: 1_000_000 }, batch: 7 },
+  ]
+}
+
 test "a mistake drops its own batch, and no other" {
   (line, problem) = each(
     ("reading az T1 nan", Problem.bad_value),

@@ -110,9 +110,9 @@ fn save(folder: Folder, batch: Batch) {
 
   (contents, summary) = encode(batch)
   var entry: Entry? = none
-  if summary is some(Summary { bytes, readings, period, blanks, .. }) {
+  if summary is some(Summary { bytes, readings, period, .. }) {
     number = save_contents(folder, contents, bytes)
-    entry = Entry { number, bytes, readings, period, clean_through: batch.number, blanks }
+    entry = Entry { number, bytes, readings, period, clean_through: batch.number }
   }
 
   publish(folder, :saved(batch.number, entry, batch.deletions, batch.boundary))

@@ -210,3 +210,15 @@ test "hours of nothing but spikes aren't kept as empty ones, if they replaced no
       and summary("--every 1 --sensor az") == ""
   })
 }
+
+test "a spike that its own batch deletes needs no room, even if it's a correction" {
+  with_tool(() => {
+    _ = work(batch(1, put("az", 0, 40.0) + put("az", 1, 41.0)))
+    lines = put("az", 0, 999.0) + put("az", 2, 999.0) + delete_past("az", 0, 60, "above 900")
+    expect work(batch(2, lines), "--space {listed_bytes()}")
+      == CommandResult { stdout: "ready 1\nsaved 2\n" }
+    expect search() == "az {minute(1)} 41\n"
+    expect work("").exit_code == 0 and search() == "az {minute(1)} 41\n"
+    expect listed_readings() == ["1"] and listed_blanks() == 0 and saved_list().deletions == []
+  })
+}
