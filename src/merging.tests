@@ -1,4 +1,5 @@
 import system { FakeDisk }
+import ./periods { Period }
 import ./readings { Reading }
 import ./throttle { Limit, Throttle }
 
@@ -19,5 +20,23 @@ test "an input that the disk can't read is set aside, and no output is left" {
     expect write_output(Folder("d"), merge) fails Unreadable { number: 1 }
     expect io.list_names("d") == ["00000001.readings"]
     expect write_output(Folder("d"), merge) == Entry { ..input, number: 2 }
+  }
+}
+
+test "a blank is kept if a file that may have had its time is gone, as when it's merged away" {
+  var encoder = Encoder.new(), contents = List<u8>()
+  encoder.add("az", [1, 5].map(time => Reading { time, batch: 2, value: 0 }.blank()), edit contents)
+  Summary { bytes, readings, period, blanks, .. } =
+    encoder.finish(edit contents) else panic("it has blanks")
+  io.make_folders("d")
+  io.save("d/00000002.readings", contents)
+  input = Entry { number: 2, bytes, readings, period, clean_through: 2, blanks }
+  gone = Entry { ..input, number: 1, period: Period { first: 0, last: 1 } }
+  merge = Merge { inputs: [input], overlapping: [gone], output: 3, deletions: [], clean_through: 2 }
+
+  with Throttle = Limit.new(none, Clock.monotonic()) {
+    output = write_output(Folder("d"), merge) else panic("a blank is left")
+    expect output.blanks == 1 and output.period == Period { first: 1, last: 1 }
+    expect write_output(Folder("d"), Merge { ..merge, overlapping: [], output: 4 }) is none
   }
 }

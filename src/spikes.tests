@@ -1,4 +1,6 @@
 // Tests of a `delete` with a limit, on the real main and a simulated machine.
+import sim
+import tasks
 import server/scenarios { CommandResult, read_file, read_file_bytes, run_command, write_file }
 import ./scenes {
   batch, condense, delete_past, files_on_disk, hour, listed_bytes, listed_files, saved_list, minute,
@@ -220,5 +222,73 @@ test "a spike that its own batch deletes needs no room, even if it's a correctio
     expect search() == "az {minute(1)} 41\n"
     expect work("").exit_code == 0 and search() == "az {minute(1)} 41\n"
     expect listed_readings() == ["1"] and listed_blanks() == 0 and saved_list().deletions == []
+  })
+}
+
+// In each of two hours, a spike in one file corrects a value in another. Only the 41 is to stay.
+fn spread_spikes() {
+  input = batch(1, put("az", 0, 40.0) + put("az", 120, 41.0))
+    + batch(2, put("az", 0, 999.0) + put("az", 60, 42.0))
+    + batch(3, put("az", 60, 999.0) + put("az", 61, 999.0))
+  expect work(input, "--file-size 1").exit_code == 0 and summary("--every 24") == with_spikes()
+}
+
+fn with_spikes() -> Text { "az {hour(0)} 4 41 999 759.5\n" }
+fn without_spikes() -> Text { "az {hour(0)} 1 41 41 41\n" }
+fn delete_spikes() -> Text { batch(4, delete_past("az", 0, 180, "above 900")) }
+
+test "whatever fails as spikes are erased and condensed, they stay away, and so does what they replaced" {
+  set_time_limit(120s)
+  with_tool(() => {
+    spread_spikes()
+    input = delete_spikes() + batch(5, condense(2))
+    interrupted = simulate(() => work(input, "--file-size 1"))
+    found = summary("--every 24")
+    expect found == without_spikes()
+      or (found == with_spikes() and not interrupted.stdout.contains("saved 4"))
+
+    _ = work(input, "--file-size 1")
+    expect summary("--every 24") == without_spikes() and files_on_disk() == listed_files().sorted()
+  })
+}
+
+test "summaries that race with the erasing of spikes, and with merges, each see one whole list" {
+  set_time_limit(120s)
+  with_tool(() => {
+    spread_spikes()
+    input =
+      delete_spikes() + batch(5, put("el", 1, 0.0)) + batch(6, put("el", 2, 0.0) + condense(1))
+    (worker, seen) = simulate(
+      only: [],
+      () => tasks.all(
+        () => work(input),
+        () => tasks.map_index(2, _ => List.filled_by(4, _ => summary("--every 24 --sensor az"))),
+      ),
+    )
+
+    expect worker.exit_code == 0 and summary("--every 24 --sensor az") == without_spikes()
+    for results in seen {
+      versions =
+        results.map(rows => [with_spikes(), without_spikes()].find_where(known => rows == known))
+      expect not versions.has(none) and versions.filter_map(found => found).is_sorted()
+    }
+  })
+}
+
+test "a summary is right wherever the worker is paused as it erases spikes" {
+  set_time_limit(120s)
+  with_tool(() => {
+    spread_spikes()
+    operation = each(1..=400)
+    (_, found) = sim.pause_at_file_operation(
+      operation,
+      1m,
+      () => work(delete_spikes(), "--file-size 1"),
+      _ => (saved_list().last_batch, summary("--every 24")),
+    )
+    if operation == 400 { expect found is none }  // So no operation was left out.
+    if found is some((last_batch, rows)) {
+      expect rows == if last_batch == 4 { without_spikes() } else { with_spikes() }
+    }
   })
 }

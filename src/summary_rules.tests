@@ -1,13 +1,17 @@
 // Tests of the rules for summaries and condensing, against a plain model and under faults and
 // races.
+import io
 import sim
 import tasks
 import server/scenarios { becomes_true, main_host, run_command, start_command }
+import ./catalog { Entry }
+import ./folder { file_name }
 import ./periods
 import ./scenes {
-  batch, condense, files_on_disk, hour, listed_bytes, listed_files, minute, notice, put, saved_list,
-  summary, with_tool, work,
+  batch, condense, delete_past, files_on_disk, hour, listed_bytes, listed_files, minute, notice,
+  put, saved_list, summary, with_tool, work,
 }
+import ./sorted_file { list_blocks, read_hours }
 
 with scenarios
 
@@ -15,7 +19,15 @@ with scenarios
 type Sensor = az | el
 type Slot = Int where 0 <= it <= 14
 type HourNumber = Int where 0 <= it <= 4
-type Line = read(Sensor, Slot) | erase(Sensor?, Slot, Slot) | erase_hour(Sensor?, HourNumber)
+type Level = Int where -50 <= it <= 50
+type Side = above | below
+
+type Line =
+  | read(Sensor, Slot)
+  | erase(Sensor?, Slot, Slot)
+  | erase_hour(Sensor?, HourNumber)
+  | erase_past(Sensor, Slot, Slot, Side, Level)
+
 type Lines = List<Line> where it.size <= 6
 
 // The lines above a `condense`, and those below it.
@@ -57,6 +69,16 @@ fn Model.apply(edit self, line: Line) -> Text {
     }
     :erase(sensor, a, b) => @erase(sensor, min(a, b) * 20, max(a, b) * 20 + 20)
     :erase_hour(sensor, number) => @erase(sensor, number * 60, number * 60 + 60)
+    :erase_past(sensor, a, b, side, level) => {
+      (from, until) = (min(a, b) * 20, max(a, b) * 20 + 20)
+      @refuse_if_early(from)
+      @values.retain(((name, at), value) => {
+        is_past = if side is :above { value > level } else { value < level }
+        not (name == sensor.name and from <= at < until and is_past)
+      })
+
+      delete_past(sensor.name, from, until, "{side.name} {level}")
+    }
   }
 }
 
@@ -117,6 +139,25 @@ fn has_raw_before_boundary() -> Bool {
   )
 }
 
+// Counts the condensed hours in the files themselves, apart from the empty ones.
+fn hours_with_readings() -> Int {
+  saved_list().files.sum(entry => main_host().run_function(() => {
+    count_hours(entry) catch e { panic("{e}") }
+  }))
+}
+
+fn count_hours(entry: Entry) -> Int {
+  file = io.open("d/{file_name(entry.number)}")
+  var count = 0
+  for (_, block) in list_blocks(file, entry.readings, entry.period, entry.condensed) {
+    if block.kind is :hours {
+      count += read_hours(file, block).count(each => each.totals is not none)
+    }
+  }
+
+  count
+}
+
 test "every answer agrees with a plain model, while files are condensed and the worker restarts" (
   first: [[Line; 4]; 3],
   steps: Steps,
@@ -149,8 +190,42 @@ test "every answer agrees with a plain model, while files are condensed and the 
     expect worker.wait_for_exit(10m) is not none and worker.stderr() == ""
     model.check()
     expect not has_raw_before_boundary() and files_on_disk() == listed_files().sorted()
-    expect saved_list().files.sum(file => file.condensed?.hours else 0)
-      == model.summary(1, 0, model.boundary else 0).lines().size
+    expect hours_with_readings() == model.summary(1, 0, model.boundary else 0).lines().size
+  })
+}
+
+// The steps above seldom correct a reading and then delete it by value, so these do little else.
+// Each has readings in the first three hours, and perhaps a limit for all three.
+type EarlySlot = Int where 0 <= it <= 7
+data Round { slots: [EarlySlot; 3], limit: (Side, Level)?, is_tight: Bool }
+
+test "corrections that are deleted by value agree with the model, however much room there is" (
+  rounds: [Round; 5],
+  size: HourNumber,
+  boundaries: [HourNumber; 2],
+) {
+  set_time_limit(120s)
+  options = "--file-size {["1", "1", "200", "400", "1M"][size]}"
+  with_tool(() => {
+    var model = Model {}
+    for done, round in rounds {
+      readings = round.slots.map(slot => Line.read(:az, slot))
+      expect work(model.send(2 * done + 1, readings, none, none).0, options).exit_code == 0
+      (side, level) = round.limit else continue
+      deletion = model.send(2 * done + 2, [:erase_past(:az, 0, 7, side, level)], none, none).0
+
+      // With no room, the deletion waits in the list for a later worker.
+      space = if round.is_tight { "--space {max(listed_bytes(), 1)}" } else { "" }
+      expect work(deletion, "{options} {space}").exit_code == 0
+      model.check()
+    }
+
+    for done, until in boundaries {
+      expect work(model.send(11 + done, [], until, none).0, options).exit_code == 0
+      model.check()
+    }
+
+    expect saved_list().deletions == [] and not has_raw_before_boundary()
   })
 }
 
