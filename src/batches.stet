@@ -6,6 +6,7 @@
 //     delete az.current 2027-01-08T00:00:00Z 2027-01-09T00:00:00Z above 900
 //     condense 2026-01-01T00:00:00Z
 //     end
+import ./combiner { names_value }
 import ./periods { Period, Time, is_before, is_whole_hour, later, parse_time }
 import ./readings { BatchNumber, Deletion, Level, Limit, Reading, is_ordered, without_blanks }
 
@@ -191,6 +192,12 @@ fn Draft.condense(edit self, until: Time, now: Moment) {
   @boundary = later(@boundary, until)
 }
 
+spec fn is_named(deletion: Deletion, sensor: Str, reading: Reading) -> Bool {
+  (deletion.sensor is none or deletion.sensor == sensor)
+    and deletion.period.first <= reading.time <= deletion.period.last
+    and names_value(deletion, reading)
+}
+
 // A saved deletion only reaches earlier batches, so it's applied to this batch's earlier lines
 // here.
 fn Draft.delete(edit self, take deletion: Deletion) {
@@ -198,33 +205,46 @@ fn Draft.delete(edit self, take deletion: Deletion) {
   claim @deletions == old @deletions + [old deletion]
   claim every sensor, readings in @by_sensor {
     every reading in readings {
-      not ((old deletion).applies_to(sensor) and (old deletion).period.has(reading.time))
+      not is_named(old deletion, sensor, reading)
+        or (reading.is_blank() and (old deletion).limit is not none)
     }
   }
 
-  // No other line is lost.
+  // No other line is lost, and one that's past a limit leaves a blank.
   claim every sensor, readings in old @by_sensor {
     @by_sensor.get(sensor) is some(kept) and every reading in readings {
-      kept.has(reading)
-        or (((old deletion).sensor is none or (old deletion).sensor == sensor)
-          and (old deletion).period.first <= reading.time <= (old deletion).period.last)
+      if is_named(old deletion, sensor, reading) {
+        (old deletion).limit is none or kept.has(reading.blank())
+      } else {
+        kept.has(reading)
+      }
     }
   }
 
   for sensor, edit readings in @by_sensor {
-    if not deletion.applies_to(sensor) { continue }
-    if deletion.limit is some(limit) {
-      for edit reading in readings {
-        if deletion.period.has(reading.time) and limit.is_passed_by(reading) {
-          reading = reading.blank()
-        }
-      }
-    } else {
-      readings.retain(reading => not deletion.period.has(reading.time))
-    }
+    if deletion.applies_to(sensor) { delete_lines(edit readings, deletion.period, deletion.limit) }
   }
 
   @deletions.push(deletion)
+}
+
+// A later line for the same time may still replace a blank, as it would have the value.
+fn delete_lines(edit readings: List<Reading>, period: Period, limit: Limit?) {
+  claim readings
+    == if limit is some(level) {
+      (old readings).map(reading => if period.has(reading.time) and level.is_passed_by(reading) {
+        reading.blank()
+      } else {
+        reading
+      })
+    } else {
+      (old readings).filter(reading => not period.has(reading.time))
+    }
+
+  level = limit else return readings.retain(reading => not period.has(reading.time))
+  for edit reading in readings {
+    if period.has(reading.time) and level.is_passed_by(reading) { reading = reading.blank() }
+  }
 }
 
 spec fn has_each_time(series: [Series], sensor: Str, readings: [Reading]) -> Bool {
@@ -256,13 +276,38 @@ fn Draft.into_batch(take self) -> Batch {
 
 // A line that its own batch deleted by value may have corrected an earlier batch. A blank would
 // need room in a file, so the batch deletes that time instead.
-fn Batch.with_blanks_deleted(take self) -> Batch {
+fn Batch.with_blanks_deleted(self) -> Batch {
+  claim result.number == @number and result.boundary == @boundary
+  claim every kept in result.series {
+    any each in @series {
+      each.sensor == kept.sensor and kept.readings == without_blanks(each.readings)
+    }
+  }
+
+  // Each value is kept, and the only new deletions are those of the blanks' times.
+  claim every each in @series {
+    every reading in each.readings {
+      if reading.is_blank() {
+        result.deletions.has(deletion_of(each.sensor, reading))
+      } else {
+        any kept in result.series { kept.sensor == each.sensor and kept.readings.has(reading) }
+      }
+    }
+  }
+
+  claim every deletion in @deletions { result.deletions.has(deletion) }
+  claim every deletion in result.deletions {
+    @deletions.has(deletion) or any each in @series {
+      any reading in each.readings {
+        reading.is_blank() and deletion == deletion_of(each.sensor, reading)
+      }
+    }
+  }
+
   var series = List<Series>(), deletions = copy @deletions
   for each in @series {
     for reading in each.readings {
-      if not reading.is_blank() { continue }
-      period = Period { first: reading.time, last: reading.time }
-      deletions.push(Deletion { sensor: each.sensor, period, batch: @number })
+      if reading.is_blank() { deletions.push(deletion_of(each.sensor, reading)) }
     }
 
     readings = without_blanks(each.readings)
@@ -270,6 +315,10 @@ fn Batch.with_blanks_deleted(take self) -> Batch {
   }
 
   Batch { number: @number, series, deletions, boundary: @boundary }
+}
+
+fn deletion_of(sensor: Str, blank: Reading) -> Deletion {
+  Deletion { sensor, period: Period { first: blank.time, last: blank.time }, batch: blank.batch }
 }
 
 fn last_for_each_time(take readings: List<Reading>) -> List<Reading> {

@@ -12,8 +12,14 @@ import ./sorted_file { Damaged, read_block }
 // The times are by sensor.
 pub type NeededBlanks = all | just(times: Map<Text, Set<Time>>)
 
+spec fn NeededBlanks.has(self, sensor: Str, at: Time) -> Bool {
+  if self is :just(times) { times.get(sensor) is some(needed) and needed.has(at) }
+}
+
 // Returns the readings without the spare blanks.
 pub fn NeededBlanks.keep(self, sensor: Str, readings: [Reading]) -> List<Reading> {
+  claim result == readings.filter(reading => not reading.is_blank() or @has(sensor, reading.time))
+
   :just(times) = self else return copy readings
   needed = times.get(sensor) else return without_blanks(readings)
   readings.filter(reading => not reading.is_blank() or needed.has(reading.time))

@@ -3,11 +3,30 @@
 import ./periods { Period, Time }
 import ./readings { Deletion, Reading, covers, is_ordered, overlay }
 
-pub spec fn is_deleted(reading: Reading, sensor: Str, deletions: [Deletion]) -> Bool {
+pub spec fn is_hidden(reading: Reading, sensor: Str, deletions: [Deletion]) -> Bool {
   any deletion in deletions { deletion.hides(sensor, reading) }
 }
 
-// What a search of `stored` should return: for each time, the newest reading that isn't deleted.
+// It's hidden, or it's deleted for its value, or it's the blank that such a reading left.
+pub spec fn is_deleted(reading: Reading, sensor: Str, deletions: [Deletion]) -> Bool {
+  reading.is_blank() or any deletion in deletions { deletion.removes(sensor, reading) }
+}
+
+// The reading was deleted, or was replaced by one that was.
+pub spec fn is_buried(
+  reading: Reading,
+  all: [Reading],
+  sensor: Str,
+  deletions: [Deletion],
+) -> Bool {
+  any other in all {
+    other.time == reading.time
+      and other.batch >= reading.batch
+      and is_deleted(other, sensor, deletions)
+  }
+}
+
+// What a search of `stored` should return: for each time, the newest reading, unless it's deleted.
 pub spec fn is_answer(
   answer: [Reading],
   stored: [Reading],
@@ -18,9 +37,65 @@ pub spec fn is_answer(
     and (every reading in answer {
       stored.has(reading) and not is_deleted(reading, sensor, deletions)
     })
-    and (every reading in stored {
-      is_deleted(reading, sensor, deletions) or covers(answer, reading)
+    and (every reading in answer {
+      every other in stored {
+        if other.time == reading.time { other.batch <= reading.batch }
+      }
     })
+    and (every reading in stored {
+      is_buried(reading, stored, sensor, deletions) or covers(answer, reading)
+    })
+}
+
+// It's one of the readings, or the blank of one that's deleted.
+pub spec fn comes_from(
+  reading: Reading,
+  all: [Reading],
+  sensor: Str,
+  deletions: [Deletion],
+) -> Bool {
+  if reading.is_blank() {
+    any source in all {
+      source.time == reading.time
+        and source.batch == reading.batch
+        and is_deleted(source, sensor, deletions)
+    }
+  } else {
+    all.has(reading)
+  }
+}
+
+// It comes from the readings, and the deletions have nothing more to do to it.
+spec fn is_left(reading: Reading, all: [Reading], sensor: Str, deletions: [Deletion]) -> Bool {
+  comes_from(reading, all, sensor, deletions)
+    and not is_hidden(reading, sensor, deletions)
+    and (reading.is_blank() or not is_deleted(reading, sensor, deletions))
+}
+
+// What a scan of `stored` should find: the answer, and a blank for each time whose newest reading
+// is deleted for its value.
+pub spec fn is_scan(
+  found: [Reading],
+  stored: [Reading],
+  sensor: Str,
+  deletions: [Deletion],
+) -> Bool {
+  is_ordered(found)
+    and (every reading in found { is_left(reading, stored, sensor, deletions) })
+    and (every reading in stored {
+      is_hidden(reading, sensor, deletions) or covers(found, reading)
+    })
+}
+
+// A search or a summary leaves the blanks out of a scan.
+pub proof fn a_scan_without_blanks_is_the_answer(
+  found: [Reading],
+  stored: [Reading],
+  sensor: Str,
+  deletions: [Deletion],
+) {
+  require is_scan(found, stored, sensor, deletions)
+  claim is_answer(found.filter(reading => not reading.is_blank()), stored, sensor, deletions)
 }
 
 // Takes blocks in order of their starts. It holds on to a reading only while a block that's
@@ -37,7 +112,7 @@ pub type Combiner {
   pub readonly given: ProofOnly<List<Reading>> = proof_only([]),
   pub readonly returned: ProofOnly<List<Reading>> = proof_only([]),
 }
-  claim is_answer(@returned + @pending.reversed(), @given, @sensor, @deletions)
+  claim is_scan(@returned + @pending.reversed(), @given, @sensor, @deletions)
   claim every reading in @returned { reading.time < @reached }
 
 pub fn Combiner.new(sensor: Str, deletions: [Deletion]) -> Combiner {
@@ -81,7 +156,7 @@ pub fn Combiner.add(edit self, start: Time, block: [Reading]) -> List<Reading> {
 
 // Returns the rest of the readings.
 pub fn Combiner.finish(take self) -> List<Reading> {
-  claim is_answer(
+  claim is_scan(
     (old self).returned + result,
     (old self).given,
     (old self).sensor,
@@ -105,14 +180,7 @@ fn take_through(edit pending: List<Reading>, end: Time) -> List<Reading> {
 // Leaves out the readings that are hidden, and blanks those that are deleted for their values.
 pub fn apply_deletions(block: [Reading], sensor: Str, deletions: [Deletion]) -> List<Reading> {
   proved require is_ordered(block) and block.size > 0
-  claim is_ordered(result)
-  claim every reading in result {
-    block.has(reading) and not is_deleted(reading, sensor, deletions)
-  }
-
-  claim every reading in block {
-    is_deleted(reading, sensor, deletions) or result.has(reading)
-  }
+  claim is_scan(result, block, sensor, deletions)
 
   // Few deletions touch any one block, so those are found first.
   period = Period { first: block[0].time, last: block[block.size - 1].time }
@@ -137,12 +205,8 @@ proof fn joining_keeps_the_answer(
   sensor: Str,
   deletions: [Deletion],
 ) {
-  require is_answer(earlier + middle + later, stored, sensor, deletions)
-  require every reading in kept {
-    block.has(reading) and not is_deleted(reading, sensor, deletions)
-  }
-
-  require every reading in block { is_deleted(reading, sensor, deletions) or kept.has(reading) }
+  require is_scan(earlier + middle + later, stored, sensor, deletions)
+  require is_scan(kept, block, sensor, deletions)
   require every reading in kept {
     (every other in earlier { other.time < reading.time })
       and (every other in later { reading.time < other.time })
@@ -152,11 +216,11 @@ proof fn joining_keeps_the_answer(
   require every reading in joined { middle.has(reading) or kept.has(reading) }
   require every reading in middle { covers(joined, reading) }
   require every reading in kept { covers(joined, reading) }
-  claim is_answer(earlier + joined + later, stored + block, sensor, deletions)
+  claim is_scan(earlier + joined + later, stored + block, sensor, deletions)
 }
 
 // Merging some of the files doesn't change what a search returns, whatever is in the others, and
-// whatever was deleted while the merge ran.
+// whatever was deleted while the merge ran. history.stet adds that it may leave out spare blanks.
 pub proof fn merging_keeps_the_answer(
   inputs: [Reading],
   merged: [Reading],
@@ -166,7 +230,7 @@ pub proof fn merging_keeps_the_answer(
   deleted_since: [Deletion],
   answer: [Reading],
 ) {
-  require is_answer(merged, inputs, sensor, deleted_before)
+  require is_scan(merged, inputs, sensor, deleted_before)
   claim if is_answer(answer, merged + others, sensor, deleted_before + deleted_since) {
     is_answer(answer, inputs + others, sensor, deleted_before + deleted_since)
   }
@@ -191,6 +255,16 @@ pub proof fn the_answer_is_unique(
   claim every reading in other { one.has(reading) }
 }
 
+// Which values a deletion names. Claims use this, and the code doesn't, so a slip in one would
+// show.
+pub spec fn names_value(deletion: Deletion, reading: Reading) -> Bool {
+  match deletion.limit {
+    none => true
+    some(:above(level)) => F64.from_bits(reading.value) > F64.from_bits(level.bits)
+    some(:below(level)) => F64.from_bits(reading.value) < F64.from_bits(level.bits)
+  }
+}
+
 // Deleting a corrected reading doesn't uncover the value that it corrected, and nothing else does.
 pub proof fn nothing_comes_back(
   stored: [Reading],
@@ -208,14 +282,16 @@ pub proof fn nothing_comes_back(
   claim every shown in answer {
     every deletion in deletions {
       if (deletion.sensor is none or deletion.sensor == sensor)
-          and deletion.period.first <= shown.time <= deletion.period.last {
+          and deletion.period.first <= shown.time <= deletion.period.last
+          and names_value(deletion, shown) {
         shown.batch >= deletion.batch
       }
     }
   }
 }
 
-// A reading is only ever left out for a later value, or for a later deletion that names it.
+// A reading is only ever left out for a later value, or for a later deletion that names it or
+// the value that replaced it.
 pub proof fn nothing_else_is_lost(
   stored: [Reading],
   sensor: Str,
@@ -225,10 +301,15 @@ pub proof fn nothing_else_is_lost(
   require is_answer(answer, stored, sensor, deletions)
   claim every reading in stored {
     (any shown in answer { shown.time == reading.time and shown.batch >= reading.batch })
-      or any deletion in deletions {
-        (deletion.sensor is none or deletion.sensor == sensor)
-          and deletion.period.first <= reading.time <= deletion.period.last
-          and deletion.batch > reading.batch
+      or any latest in stored {
+        latest.time == reading.time
+          and latest.batch >= reading.batch
+          and (latest.is_blank() or any deletion in deletions {
+            (deletion.sensor is none or deletion.sensor == sensor)
+              and deletion.period.first <= latest.time <= deletion.period.last
+              and deletion.batch > latest.batch
+              and names_value(deletion, latest)
+          })
       }
   }
 }

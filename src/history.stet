@@ -6,7 +6,7 @@
 // each names the functions whose claims say that the worker does what the step requires.
 import ./batches { Batch }
 import ./catalog { Catalog, Entry, FileNumber }
-import ./combiner { is_answer, is_deleted }
+import ./combiner { comes_from, is_answer, is_buried, is_deleted, is_hidden, is_scan }
 import ./ledger { Merge }
 import ./periods { Period, is_before }
 import ./readings { Deletion, Reading, covers }
@@ -16,6 +16,9 @@ pub type SensorName = Text where it.size <= Size.max_items()  // as every real T
 // One reading in a listed file.
 pub spec data Stored { file: Entry, reading: Reading }
 
+// A blank that a merge under way has found to be spare.
+pub spec data Spare { merge: Merge, blank: Reading }
+
 // `sent` and `deleted` have all that was ever saved, which the program doesn't keep.
 pub spec data History {
   sensor: SensorName,
@@ -24,6 +27,7 @@ pub spec data History {
   list: Catalog,
   stored: List<Stored>,
   merges: List<Merge>,
+  spare: List<Spare>,
 }
 
 pub spec fn History.is_sound(self) -> Bool {
@@ -31,12 +35,13 @@ pub spec fn History.is_sound(self) -> Bool {
     and @has_lost_nothing()
     and @remembers_deletions()
     and @has_numbers_in_order()
+    and (every each in @spare { @can_drop(each) })
     and every merge in @merges { @can_finish(merge) }
 }
 
 spec fn History.has_only_what_was_sent(self) -> Bool {
   (every each in @stored {
-    @sent.has(each.reading)
+    comes_from(each.reading, @sent, @sensor, @deleted)
       and @list.files.has(each.file)
       and each.file.period.has(each.reading.time)
   }) and every deletion in @list.deletions { @deleted.has(deletion) }
@@ -48,9 +53,20 @@ spec fn History.has_lost_nothing(self) -> Bool {
   }
 }
 
-// The reading was deleted, or a file has it or a correction to it.
+// The reading or a correction to it was deleted, and no file has an older value that could show.
+pub spec fn History.is_gone(self, reading: Reading) -> Bool {
+  is_buried(reading, @sent, @sensor, @deleted) and every each in @stored {
+    if is_older(each.reading, reading) { is_deleted(each.reading, @sensor, @deleted) }
+  }
+}
+
+spec fn is_older(one: Reading, other: Reading) -> Bool {
+  one.time == other.time and one.batch < other.batch
+}
+
+// The reading is gone, or a file has it, a correction to it or a blank in its place.
 pub spec fn History.accounts_for(self, reading: Reading) -> Bool {
-  is_deleted(reading, @sensor, @deleted) or any each in @stored {
+  @is_gone(reading) or any each in @stored {
     each.reading.time == reading.time and each.reading.batch >= reading.batch
   }
 }
@@ -59,7 +75,7 @@ pub spec fn History.accounts_for(self, reading: Reading) -> Bool {
 spec fn History.remembers_deletions(self) -> Bool {
   every each in @stored {
     every deletion in @deleted {
-      if deletion.hides(@sensor, each.reading) {
+      if deletion.removes(@sensor, each.reading) {
         @list.deletions.has(deletion) and each.file.clean_through < deletion.batch
       }
     }
@@ -68,6 +84,7 @@ spec fn History.remembers_deletions(self) -> Bool {
 
 spec fn History.has_numbers_in_order(self) -> Bool {
   (every deletion in @deleted { deletion.batch <= @list.last_batch })
+    and (every reading in @sent { reading.batch <= @list.last_batch })
     and (every file in @list.files { file.clean_through <= @list.last_batch })
     and (every each in @stored { each.reading.batch <= each.file.clean_through })
     and every file in @list.files {
@@ -75,6 +92,15 @@ spec fn History.has_numbers_in_order(self) -> Bool {
         if file.number == other.number { file == other }
       }
     }
+}
+
+// Outside of the merge's inputs, no file has a value that the blank covers.
+spec fn History.can_drop(self, spare: Spare) -> Bool {
+  is_buried(spare.blank, @sent, @sensor, @deleted) and every each in @stored {
+    if is_older(each.reading, spare.blank) and not spare.merge.inputs.has(each.file) {
+      is_deleted(each.reading, @sensor, @deleted)
+    }
+  }
 }
 
 // A merge under way knows of each deletion in its inputs, apart from those that came after it
@@ -88,7 +114,7 @@ spec fn History.can_finish(self, merge: Merge) -> Bool {
     and (every deletion in merge.deletions { @deleted.has(deletion) })
     and every each in @stored {
       every deletion in @deleted {
-        if merge.inputs.has(each.file) and deletion.hides(@sensor, each.reading) {
+        if merge.inputs.has(each.file) and deletion.removes(@sensor, each.reading) {
           merge.deletions.has(deletion) or merge.clean_through < deletion.batch
         }
       }
@@ -155,10 +181,58 @@ pub proof fn a_search_answers_from_all_that_was_sent(
     if period.has(each.reading.time) { found.has(each.reading) }
   }
 
+  what_is_stored_answers_for_what_was_sent(now, period, found, answer)
+}
+
+// `found` has all that the files hold for the period, but perhaps not what's hidden.
+pub proof fn what_is_stored_answers_for_what_was_sent(
+  now: History,
+  period: Period,
+  found: [Reading],
+  answer: [Reading],
+) {
+  require now.is_sound() and is_answer(answer, found, now.sensor, now.list.deletions)
+  require every reading in now.sent {
+    if period.has(reading.time) { now.accounts_for(reading) }
+  }
+
+  require every reading in found {
+    period.has(reading.time) and any each in now.stored { each.reading == reading }
+  }
+
+  require every each in now.stored {
+    if period.has(each.reading.time) {
+      found.has(each.reading) or is_hidden(each.reading, now.sensor, now.deleted)
+    }
+  }
+
+  claim is_answer(answer, during(now.sent, period), now.sensor, now.deleted)
+
+  sent = during(now.sent, period)
   prove every reading in found {
-    now.sent.has(reading)
+    comes_from(reading, sent, now.sensor, now.deleted)
       and is_deleted(reading, now.sensor, now.deleted)
         == is_deleted(reading, now.sensor, now.list.deletions)
+  }
+
+  prove every reading in answer {
+    sent.has(reading) and not is_deleted(reading, now.sensor, now.deleted)
+  }
+
+  prove every reading in answer {
+    every each in now.stored { not is_older(reading, each.reading) }
+  }
+
+  prove every reading in answer {
+    every other in sent { not is_older(reading, other) }
+  }
+
+  prove every reading in found {
+    covers(answer, reading) or is_buried(reading, sent, now.sensor, now.deleted)
+  }
+
+  prove every reading in sent {
+    covers(answer, reading) or is_buried(reading, sent, now.sensor, now.deleted)
   }
 }
 
@@ -170,6 +244,7 @@ pub proof fn an_empty_folder_is_sound(sensor: SensorName) {
     list: Catalog.empty(),
     stored: [],
     merges: [],
+    spare: [],
   }.is_sound()
 }
 
@@ -195,10 +270,142 @@ pub proof fn saving_keeps_it_sound(
   }.is_sound()
 }
 
+// The blank stands for one of the inputs' readings, and covers no value in the files that overlap
+// them. See `find_needed_blanks`.
+spec fn History.looks_spare(self, merge: Merge, blank: Reading) -> Bool {
+  (any each in @stored {
+    merge.inputs.has(each.file)
+      and each.reading.blank() == blank
+      and is_deleted(each.reading, @sensor, merge.deletions)
+  })
+    and every each in @stored {
+      if merge.overlapping.has(each.file) and is_older(each.reading, blank) {
+        is_deleted(each.reading, @sensor, merge.deletions)
+      }
+    }
+}
+
 // See `State.start_merge`.
-pub proof fn starting_a_merge_keeps_it_sound(was: History, merge: Merge) {
+pub proof fn starting_a_merge_keeps_it_sound(was: History, merge: Merge, spare: List<Spare>) {
   require was.is_sound() and merge.is_from(was.list)
-  claim History { ..was, merges: was.merges + [merge] }.is_sound()
+  require every each in spare { each.merge == merge and was.looks_spare(merge, each.blank) }
+  claim History { ..was, merges: was.merges + [merge], spare: was.spare + spare }.is_sound()
+
+  prove every each in was.stored {
+    if was.list.emptied_files().has(each.file) { is_hidden(each.reading, was.sensor, was.deleted) }
+  }
+
+  prove every each in spare { was.can_drop(each) }
+}
+
+// The merge writes what it scanned, less the blanks that it found to be spare.
+pub spec fn History.is_output(self, merge: Merge, found: [Reading], merged: [Reading]) -> Bool {
+  is_scan(found, left_raw(@readings_in(merge.inputs), merge), @sensor, merge.deletions)
+    and (every reading in merged { found.has(reading) })
+    and every reading in found {
+      merged.has(reading) or @spare.has(Spare { merge, blank: reading })
+    }
+}
+
+// The merge needs nothing in its output to stand for the reading.
+pub spec fn History.may_leave_out(self, merge: Merge, reading: Reading) -> Bool {
+  is_hidden(reading, @sensor, @deleted) or any each in @spare {
+    each.merge == merge and each.blank.time == reading.time and each.blank.batch >= reading.batch
+  }
+}
+
+pub spec fn are_apart(one: Merge, other: Merge) -> Bool {
+  not one.inputs.any(input => other.inputs.has(input))
+}
+
+pub spec fn History.after_merge(
+  self,
+  merge: Merge,
+  merged: [Reading],
+  file: Entry?,
+  list: Catalog,
+) -> History {
+  History {
+    ..self,
+    list,
+    stored: @stored.filter(each => not merge.inputs.has(each.file)) + stored_in(file, merged),
+    merges: @merges.filter(other => are_apart(other, merge)),
+    spare: @spare.filter(each => are_apart(each.merge, merge)),
+  }
+}
+
+// A merge loses track of no reading, unless it has to be condensed.
+pub proof fn a_merge_accounts_for_what_it_drops(
+  was: History,
+  merge: Merge,
+  found: [Reading],
+  merged: [Reading],
+  file: Entry?,
+  list: Catalog,
+  reading: Reading,
+) {
+  require was.is_sound() and was.merges.has(merge) and was.is_output(merge, found, merged)
+  require merged == [] or file is not none
+  require was.sent.has(reading) and was.accounts_for(reading)
+  require every each in was.stored {
+    if merge.inputs.has(each.file)
+        and each.reading.time == reading.time
+        and is_before(reading.time, merge.job?.boundary) {
+      was.may_leave_out(merge, each.reading)
+    }
+  }
+
+  claim was.after_merge(merge, merged, file, list).accounts_for(reading)
+
+  now = was.after_merge(merge, merged, file, list)
+  prove was.can_finish(merge)
+  prove every each in now.stored {
+    (was.stored.has(each) and not merge.inputs.has(each.file)) or found.has(each.reading)
+  }
+
+  prove every other in found {
+    not is_before(other.time, merge.job?.boundary)
+      and (other.is_blank() or any each in was.stored { each.reading == other })
+  }
+
+  if was.is_gone(reading) or is_hidden(reading, was.sensor, was.deleted) {
+    prove now.is_gone(reading)
+  } else if was.stored.first_where(
+    each => each.reading.time == reading.time and each.reading.batch >= reading.batch
+  ) is some(holder) {
+    prove not is_hidden(holder.reading, was.sensor, was.deleted)
+    if not merge.inputs.has(holder.file) {
+      prove now.stored.has(holder)
+    } else if is_before(reading.time, merge.job?.boundary) {
+      prove was.may_leave_out(merge, holder.reading)
+      prove now.is_gone(reading)
+    } else {
+      prove left_raw(was.readings_in(merge.inputs), merge).has(holder.reading)
+      prove covers(found, reading)
+      if found.first_where(other => other.time == reading.time and other.batch >= reading.batch)
+          is some(newest) {
+        if merged.has(newest) {
+          prove any each in now.stored { each.reading == newest }
+        } else {
+          prove was.can_drop(Spare { merge, blank: newest })
+          prove every other in found { not is_older(other, reading) }
+          prove now.is_gone(reading)
+        }
+      }
+    }
+  }
+}
+
+proof fn coming_from_carries_over(
+  reading: Reading,
+  inputs: [Reading],
+  was: History,
+  deletions: [Deletion],
+) {
+  require comes_from(reading, inputs, was.sensor, deletions)
+  require every input in inputs { comes_from(input, was.sent, was.sensor, was.deleted) }
+  require every deletion in deletions { was.deleted.has(deletion) }
+  claim comes_from(reading, was.sent, was.sensor, was.deleted)
 }
 
 // See `merging.run_lane` and what it calls. Batches may have been saved since the merge began, and
@@ -207,72 +414,82 @@ pub proof fn publishing_a_merge_keeps_it_sound(
   was: History,
   merge: Merge,
   numbers: List<FileNumber>,
+  found: [Reading],
   merged: [Reading],
   file: Entry?,
   list: Catalog,
 ) {
   require was.is_sound() and was.merges.has(merge)
   require numbers == merge.inputs.map(input => input.number)
-  require is_answer(
-    merged,
-    left_raw(was.readings_in(merge.inputs), merge),
-    was.sensor,
-    merge.deletions,
-  )
+  require was.is_output(merge, found, merged)
   require is_new_file(file, merged, merge.clean_through, was.list)
   require list == was.list.after(:merged(numbers, file))
-  claim History {
-    ..was,
-    list,
-    stored: was.stored.filter(each => not merge.inputs.has(each.file)) + stored_in(file, merged),
-    merges: was.merges.filter(other => not other.inputs.any(input => merge.inputs.has(input))),
-  }.is_sound()
+  claim was.after_merge(merge, merged, file, list).is_sound()
 
-  kept = was.stored.filter(each => not merge.inputs.has(each.file))
-  added = stored_in(file, merged)
-  others = was.merges.filter(other => not other.inputs.any(input => merge.inputs.has(input)))
-  now = History { ..was, list, stored: kept + added, merges: others }
+  now = was.after_merge(merge, merged, file, list)
   prove was.can_finish(merge)
   prove every listed in was.list.files { numbers.has(listed.number) == merge.inputs.has(listed) }
-  prove every each in kept { list.files.has(each.file) }
-
-  prove every reading in merged {
-    not is_deleted(reading, was.sensor, merge.deletions)
-      and any each in was.stored { merge.inputs.has(each.file) and each.reading == reading }
+  prove every each in now.stored {
+    (was.stored.has(each) and not merge.inputs.has(each.file))
+      or (file == each.file and merged.has(each.reading))
   }
 
-  prove every each in was.stored {
-    if merge.inputs.has(each.file) and not is_before(each.reading.time, merge.job?.boundary) {
-      is_deleted(each.reading, was.sensor, merge.deletions) or covers(merged, each.reading)
+  prove every each in now.stored { list.files.has(each.file) }
+
+  inputs = left_raw(was.readings_in(merge.inputs), merge)
+  prove every reading in inputs {
+    any each in was.stored { merge.inputs.has(each.file) and each.reading == reading }
+  }
+
+  prove every reading in merged { comes_from(reading, inputs, was.sensor, merge.deletions) }
+  prove every reading in merged {
+    any each in was.stored {
+      merge.inputs.has(each.file)
+        and each.reading.time == reading.time
+        and each.reading.batch == reading.batch
+        and (reading.is_blank() or each.reading == reading)
     }
   }
 
-  // Only a deletion that came after the merge began can hide anything in its output.
+  prove every reading in merged { comes_from(reading, was.sent, was.sensor, was.deleted) } by {
+    coming_from_carries_over(reading, inputs, was, merge.deletions)
+  }
+
+  // Only a deletion that came after the merge began can remove anything in its output.
   prove every reading in merged {
     every deletion in was.deleted {
-      if deletion.hides(was.sensor, reading) {
+      if deletion.removes(was.sensor, reading) {
         was.list.deletions.has(deletion) and merge.clean_through < deletion.batch
       }
     }
   }
 
   prove now.has_only_what_was_sent()
+  prove every reading in was.sent {
+    if not is_before(reading.time, was.list.boundary) { now.accounts_for(reading) }
+  } by {
+    a_merge_accounts_for_what_it_drops(was, merge, found, merged, file, list, reading)
+  }
+
   prove now.has_lost_nothing()
   prove every each in now.stored {
     every deletion in was.deleted {
-      if deletion.hides(was.sensor, each.reading) {
+      if deletion.removes(was.sensor, each.reading) {
         was.list.deletions.has(deletion) and each.file.awaits(deletion)
       }
     }
   }
 
   prove now.remembers_deletions()
-  prove every other in others { was.can_finish(other) }
-  prove every other in others {
+  prove now.has_numbers_in_order()
+  prove every each in now.spare { was.can_drop(each) and are_apart(each.merge, merge) }
+  prove every each in now.spare { now.can_drop(each) }
+  prove every other in now.merges { was.can_finish(other) }
+  prove every other in now.merges {
     every input in other.inputs { list.files.has(input) and file != input }
   }
 
-  prove every other in others { now.can_finish(other) }
+  prove every other in now.merges { now.can_finish(other) }
 }
 
 // See `merging.drop_emptied_files`, `State.files_to_drop` and `State.start_merge`.

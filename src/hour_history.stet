@@ -3,11 +3,14 @@
 // steps. Nothing here runs.
 import ./batches { Batch }
 import ./catalog { Entry, FileNumber }
-import ./combiner { is_answer, is_deleted }
-import ./history { History, during, left_raw, stored_in }
+import ./combiner { is_answer, is_hidden }
+import ./history {
+  History, Spare, a_merge_accounts_for_what_it_drops, during, stored_in,
+  what_is_stored_answers_for_what_was_sent,
+}
 import ./ledger { Merge }
 import ./periods { Period, Time, hour_micros, is_before }
-import ./readings { BatchNumber, Deletion, Reading, covers }
+import ./readings { BatchNumber, Deletion, Reading }
 
 // A condensed hour, with the readings that its totals were made from. It's in a listed file, or on
 // its way to a merge's output.
@@ -34,9 +37,9 @@ pub spec fn is_right(raw: History, hour: Period, readings: [Reading]) -> Bool {
   is_answer(readings, during(raw.sent, hour), raw.sensor, raw.deleted)
 }
 
-spec fn is_all_deleted(raw: History, hour: Period) -> Bool {
+spec fn is_all_hidden(raw: History, hour: Period) -> Bool {
   every reading in raw.sent {
-    if hour.has(reading.time) { is_deleted(reading, raw.sensor, raw.deleted) }
+    if hour.has(reading.time) { is_hidden(reading, raw.sensor, raw.deleted) }
   }
 }
 
@@ -47,11 +50,11 @@ spec fn stands(raw: History, hour: Period, readings: [Reading], mark: BatchNumbe
     and mark <= raw.list.last_batch
     and (every deletion in raw.deleted {
       if erases(deletion, raw.sensor, hour, mark) {
-        deletion.period.covers(hour) and raw.list.deletions.has(deletion)
+        deletion.limit is none and deletion.period.covers(hour) and raw.list.deletions.has(deletion)
       }
     })
     and if is_erased(raw.deleted, raw.sensor, hour, mark) {
-      is_all_deleted(raw, hour)
+      is_all_hidden(raw, hour)
     } else {
       is_right(raw, hour, readings)
     }
@@ -59,7 +62,6 @@ spec fn stands(raw: History, hour: Period, readings: [Reading], mark: BatchNumbe
 
 pub spec fn HourHistory.is_sound(self) -> Bool {
   @raw.is_sound()
-    and (every reading in @raw.sent { reading.batch <= @raw.list.last_batch })
     and @has_lost_nothing()
     and @has_right_hours()
     and @has_right_pending()
@@ -90,17 +92,18 @@ spec fn HourHistory.has_right_pending(self) -> Bool {
   }
 }
 
-// Whatever the merge will leave out is deleted, or is in an hour that outlives its inputs.
+// Whatever the merge will leave out is deleted and covers nothing, or is in an hour that outlives
+// its inputs.
 spec fn HourHistory.can_finish(self, merge: Merge) -> Bool {
   (every each in @kept {
     if merge.inputs.has(each.file) {
-      is_all_deleted(@raw, each.hour)
+      is_all_hidden(@raw, each.hour)
         or any copied in @pending { copied.merge == merge and copied.hour == each.hour }
     }
   })
     and every each in @raw.stored {
       if merge.inputs.has(each.file) and is_before(each.reading.time, merge.job?.boundary) {
-        is_deleted(each.reading, @raw.sensor, @raw.deleted)
+        @raw.may_leave_out(merge, each.reading)
           or @is_kept(each.reading.time)
           or any made in @pending { made.merge == merge and made.hour.has(each.reading.time) }
       }
@@ -152,7 +155,7 @@ pub proof fn a_raw_hour_is_right(
 
   // If the hour was ever condensed, it has been erased since, and all of its readings with it.
   prove every each in now.kept {
-    if each.hour.overlaps(hour) { each.hour == hour and is_all_deleted(raw, hour) }
+    if each.hour.overlaps(hour) { each.hour == hour and is_all_hidden(raw, hour) }
   }
 
   prove every reading in raw.sent {
@@ -161,15 +164,11 @@ pub proof fn a_raw_hour_is_right(
 
   prove every each in raw.stored {
     if hour.has(each.reading.time) {
-      found.has(each.reading) or is_deleted(each.reading, raw.sensor, raw.deleted)
+      found.has(each.reading) or is_hidden(each.reading, raw.sensor, raw.deleted)
     }
   }
 
-  prove every reading in found {
-    raw.sent.has(reading)
-      and is_deleted(reading, raw.sensor, raw.deleted)
-        == is_deleted(reading, raw.sensor, raw.list.deletions)
-  }
+  what_is_stored_answers_for_what_was_sent(raw, hour, found, answer)
 }
 
 pub proof fn an_empty_folder_is_sound(raw: History) {
@@ -179,11 +178,13 @@ pub proof fn an_empty_folder_is_sound(raw: History) {
 
 // Each step takes `raw` from history.stet's step of the same name, which shows that it's sound.
 
-// The batch changes no part of an hour before the boundary. See `Draft.reach`.
+// The batch changes no part of an hour before the boundary, and no limit reaches one. See
+// `Draft.reach`.
 spec fn keeps_to(boundary: Time?, readings: [Reading], deletions: [Deletion]) -> Bool {
   (every reading in readings { not is_before(reading.time, boundary) })
     and every deletion in deletions {
-      (deletion.period.first % hour_micros == 0 or not is_before(deletion.period.first, boundary))
+      ((deletion.limit is none and deletion.period.first % hour_micros == 0)
+          or not is_before(deletion.period.first, boundary))
         and if boundary is some(end) {
           (deletion.period.last + 1) % hour_micros == 0 or deletion.period.last + 1 >= end
         }
@@ -267,7 +268,7 @@ proof fn a_batch_leaves_an_hour_standing(
 
   // The batch deletes all of the hour or none of it, and adds nothing to it.
   prove every deletion in batch.deletions {
-    if deletion.period.overlaps(hour) { deletion.period.covers(hour) }
+    if deletion.period.overlaps(hour) { deletion.limit is none and deletion.period.covers(hour) }
   }
 
   prove every reading in added { not hour.has(reading.time) }
@@ -278,11 +279,13 @@ pub proof fn starting_a_merge_keeps_it_sound(
   was: HourHistory,
   merge: Merge,
   made: List<Pending>,
+  spare: List<Spare>,
   files: [Entry],
   raw: History,
 ) {
   require was.is_sound() and raw.is_sound() and merge.is_from(was.raw.list)
-  require raw == History { ..was.raw, merges: was.raw.merges + [merge] }
+  require raw
+    == History { ..was.raw, merges: was.raw.merges + [merge], spare: was.raw.spare + spare }
   require every each in made {
     each.merge == merge and (was.is_copied(each) or was.is_added_up(each, files))
   }
@@ -295,10 +298,11 @@ pub proof fn starting_a_merge_keeps_it_sound(
     }
   }
 
-  // It also writes an hour for each reading that it gives up, unless there already is one.
+  // It also writes an hour, if only an empty one, for each reading or needed blank that it gives
+  // up, unless there already is one.
   require every each in was.raw.stored {
     if merge.inputs.has(each.file) and is_before(each.reading.time, merge.job?.boundary) {
-      is_deleted(each.reading, raw.sensor, merge.deletions)
+      raw.may_leave_out(merge, each.reading)
         or was.is_kept(each.reading.time)
         or any added in made { added.hour.has(each.reading.time) }
     }
@@ -359,6 +363,7 @@ pub proof fn publishing_a_merge_keeps_it_sound(
   was: HourHistory,
   merge: Merge,
   numbers: List<FileNumber>,
+  found: [Reading],
   merged: [Reading],
   file: Entry?,
   written: List<Kept>,
@@ -366,21 +371,9 @@ pub proof fn publishing_a_merge_keeps_it_sound(
 ) {
   require was.is_sound() and raw.is_sound() and was.raw.merges.has(merge)
   require numbers == merge.inputs.map(input => input.number)
-  require is_answer(
-    merged,
-    left_raw(was.raw.readings_in(merge.inputs), merge),
-    raw.sensor,
-    merge.deletions,
-  )
-  require merged == [] or file is not none
-  require raw == History {
-    ..was.raw,
-    list: was.raw.list.after(:merged(numbers, file)),
-    stored: was.raw.stored.filter(each => not merge.inputs.has(each.file))
-      + stored_in(file, merged),
-    merges: was.raw.merges.filter(other => not other.inputs.any(input => merge.inputs.has(input))),
-  }
-
+  require was.raw.is_output(merge, found, merged) and (merged == [] or file is not none)
+  require raw
+    == was.raw.after_merge(merge, merged, file, was.raw.list.after(:merged(numbers, file)))
   require every each in written {
     file == each.file
       and each.file.clean_through == merge.clean_through
@@ -440,23 +433,32 @@ pub proof fn publishing_a_merge_keeps_it_sound(
 
   // No hour goes with the inputs, unless all of it is deleted.
   prove every each in was.kept {
-    is_all_deleted(raw, each.hour) or any other in now.kept { other.hour == each.hour }
+    is_all_hidden(raw, each.hour) or any other in now.kept { other.hour == each.hour }
   }
 
   prove every reading in raw.sent {
     if was.is_kept(reading.time) {
-      is_deleted(reading, raw.sensor, raw.deleted) or now.is_kept(reading.time)
+      is_hidden(reading, raw.sensor, raw.deleted) or now.is_kept(reading.time)
     }
   }
 
   prove every each in was.raw.stored {
-    if merge.inputs.has(each.file) and not is_before(each.reading.time, merge.job?.boundary) {
-      is_deleted(each.reading, raw.sensor, merge.deletions) or covers(merged, each.reading)
+    if was.is_kept(each.reading.time) {
+      is_hidden(each.reading, raw.sensor, raw.deleted) or now.is_kept(each.reading.time)
     }
   }
 
   prove every each in was.raw.stored {
-    raw.accounts_for(each.reading) or now.is_kept(each.reading.time)
+    if merge.inputs.has(each.file) and is_before(each.reading.time, merge.job?.boundary) {
+      was.raw.may_leave_out(merge, each.reading) or now.is_kept(each.reading.time)
+    }
+  }
+
+  prove every reading in raw.sent {
+    if not now.is_kept(reading.time) { raw.accounts_for(reading) }
+  } by {
+    prove was.raw.accounts_for(reading)
+    a_merge_accounts_for_what_it_drops(was.raw, merge, found, merged, file, raw.list, reading)
   }
 
   prove now.has_lost_nothing()
@@ -467,12 +469,6 @@ pub proof fn publishing_a_merge_keeps_it_sound(
   prove every other in raw.merges {
     was.can_finish(other)
       and every input in other.inputs { file != input and not merge.inputs.has(input) }
-  }
-
-  prove every each in was.raw.stored {
-    if was.is_kept(each.reading.time) {
-      is_deleted(each.reading, raw.sensor, raw.deleted) or now.is_kept(each.reading.time)
-    }
   }
 
   prove every other in raw.merges { now.can_finish(other) } by {
@@ -486,6 +482,10 @@ pub proof fn publishing_a_merge_keeps_it_sound(
 
     prove every each in was.pending {
       if each.merge == other { now.pending.has(each) }
+    }
+
+    prove every each in was.raw.spare {
+      if each.merge == other { raw.spare.has(each) }
     }
   }
 }
@@ -530,17 +530,17 @@ pub proof fn dropping_emptied_files_keeps_it_sound(
   }
 
   prove every each in was.kept {
-    if files.has(each.file) { is_all_deleted(raw, each.hour) }
+    if files.has(each.file) { is_all_hidden(raw, each.hour) }
   }
 
   prove every reading in raw.sent {
     if was.is_kept(reading.time) {
-      is_deleted(reading, raw.sensor, raw.deleted) or now.is_kept(reading.time)
+      is_hidden(reading, raw.sensor, raw.deleted) or now.is_kept(reading.time)
     }
   }
 
   prove every each in was.raw.stored {
-    if files.has(each.file) { is_deleted(each.reading, raw.sensor, raw.deleted) }
+    if files.has(each.file) { is_hidden(each.reading, raw.sensor, raw.deleted) }
   }
 
   prove now.has_lost_nothing()

@@ -26,7 +26,14 @@ pub spec fn Merge.is_from(self, list: Catalog) -> Bool {
   @deletions == list.deletions
     and @clean_through == list.last_batch
     and (if @job is some(job) { list.boundary == job.boundary and @inputs == [job.file] })
-    and every file in @inputs { list.files.has(file) }
+    and (every file in @inputs { list.files.has(file) })
+    and every file in list.files {
+      every input in @inputs {
+        if input.period.overlaps(file.period) {
+          @inputs.has(file) or @overlapping.has(file) or list.emptied_files().has(file)
+        }
+      }
+    }
 }
 
 // Why a merge was given up.

@@ -133,6 +133,13 @@ fn save_merged(folder: Folder, merge: Merge) -> Summary? {
     }
   }
 
+  // Its blanks are judged against every file that overlaps it.
+  claim before find_needed_blanks(_, inputs, others) {
+    inputs.files.map(held => held.entry) == merge.inputs
+      and inputs.deletions == merge.deletions
+      and others == merge.overlapping
+  }
+
   // The file is durable before it's listed, and it's left out only if it would be empty.
   claim if succeeds {
     if result is some(summary) {

@@ -65,6 +65,10 @@ pub fn Deletion.blanks(self, sensor: Str, reading: Reading) -> Bool {
   @limit is some(limit) and @reaches(sensor, reading) and limit.is_passed_by(reading)
 }
 
+pub spec fn Deletion.removes(self, sensor: Str, reading: Reading) -> Bool {
+  @hides(sensor, reading) or (@blanks(sensor, reading) and not reading.is_blank())
+}
+
 // The readings are in order of time, with no time twice.
 pub spec fn is_ordered(readings: [Reading]) -> Bool {
   every j in 0..readings.size {

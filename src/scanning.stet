@@ -1,6 +1,6 @@
 // Reads a snapshot's current readings and condensed hours, in the order of a data file.
 import tasks
-import ./combiner { Combiner, is_answer }
+import ./combiner { Combiner, is_scan }
 import ./folder { Held, Snapshot }
 import ./periods { Period }
 import ./readings { Reading, is_ordered }
@@ -66,10 +66,10 @@ pub fn scan_sensor<E>(
   period: Period,
   visit: fn(Str, [Reading]) fails E,
 ) {
-  // What's shown is the answer for the period, from what was read.
+  // What's shown is the answer for the period and its blanks, from what was read.
   claim if succeeds {
     stored = readings_read().filter(reading => period.has(reading.time))
-    is_answer(readings_shown(), stored, sensor, snapshot.deletions)
+    is_scan(readings_shown(), stored, sensor, snapshot.deletions)
   }
 
   claim before show(name, _, _) { name == sensor }
