@@ -177,10 +177,6 @@ pub proof fn a_search_answers_from_all_that_was_sent(
   claim is_answer(answer, during(now.sent, period), now.sensor, now.deleted)
 
   found = during(now.readings_in(files), period)
-  prove every each in now.stored {
-    if period.has(each.reading.time) { found.has(each.reading) }
-  }
-
   what_is_stored_answers_for_what_was_sent(now, period, found, answer)
 }
 
@@ -368,6 +364,8 @@ pub proof fn a_merge_accounts_for_what_it_drops(
       and (other.is_blank() or any each in was.stored { each.reading == other })
   }
 
+  // These cases show why it holds. A reading that's gone stays gone, since a merge adds no value.
+  // Any other follows the file that holds it, or its correction.
   if was.is_gone(reading) or is_hidden(reading, was.sensor, was.deleted) {
     prove now.is_gone(reading)
   } else if was.stored.first_where(
@@ -387,6 +385,7 @@ pub proof fn a_merge_accounts_for_what_it_drops(
         if merged.has(newest) {
           prove any each in now.stored { each.reading == newest }
         } else {
+          // The blank was spare, so its older values were all in the inputs, and go with them.
           prove was.can_drop(Spare { merge, blank: newest })
           prove every other in found { not is_older(other, reading) }
           prove now.is_gone(reading)

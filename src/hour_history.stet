@@ -158,10 +158,6 @@ pub proof fn a_raw_hour_is_right(
     if each.hour.overlaps(hour) { each.hour == hour and is_all_hidden(raw, hour) }
   }
 
-  prove every reading in raw.sent {
-    if hour.has(reading.time) { raw.accounts_for(reading) }
-  }
-
   prove every each in raw.stored {
     if hour.has(each.reading.time) {
       found.has(each.reading) or is_hidden(each.reading, raw.sensor, raw.deleted)
@@ -270,8 +266,6 @@ proof fn a_batch_leaves_an_hour_standing(
   prove every deletion in batch.deletions {
     if deletion.period.overlaps(hour) { deletion.limit is none and deletion.period.covers(hour) }
   }
-
-  prove every reading in added { not hour.has(reading.time) }
 }
 
 // See `condense_hours` and `copy_hours`. `made` has the hours that the merge will write.
@@ -343,21 +337,6 @@ spec fn HourHistory.is_added_up(self, made: Pending, files: [Entry]) -> Bool {
     )
 }
 
-// A change that only replaces files leaves an hour standing, as long as a listed file holds it.
-proof fn replacing_files_leaves_an_hour_standing(
-  was: History,
-  now: History,
-  hour: Period,
-  readings: [Reading],
-  mark: BatchNumber,
-) {
-  require stands(was, hour, readings, mark) and remembers(was, now, [])
-  require any holder in now.list.files { is_held_by(holder, now, hour, mark) }
-  require now.sensor == was.sensor and now.sent == was.sent and now.deleted == was.deleted
-  require now.list.last_batch == was.list.last_batch and is_before(hour.last, now.list.boundary)
-  claim stands(now, hour, readings, mark)
-}
-
 // `written` has the merge's pending hours, now in its output.
 pub proof fn publishing_a_merge_keeps_it_sound(
   was: HourHistory,
@@ -401,7 +380,6 @@ pub proof fn publishing_a_merge_keeps_it_sound(
     pending: was.pending.filter(each => raw.merges.has(each.merge)),
   }
 
-  prove was.can_finish(merge)
   prove every listed in was.raw.list.files {
     numbers.has(listed.number) == merge.inputs.has(listed)
   }
@@ -416,19 +394,10 @@ pub proof fn publishing_a_merge_keeps_it_sound(
 
   prove every each in now.kept {
     stands(raw, each.hour, each.readings, each.file.clean_through)
-  } by {
-    prove is_held_by(each.file, raw, each.hour, each.file.clean_through)
-    replacing_files_leaves_an_hour_standing(
-      was.raw, raw, each.hour, each.readings, each.file.clean_through,
-    )
   }
 
   prove every each in now.pending {
     stands(raw, each.hour, each.readings, each.merge.clean_through)
-  } by {
-    replacing_files_leaves_an_hour_standing(
-      was.raw, raw, each.hour, each.readings, each.merge.clean_through,
-    )
   }
 
   // No hour goes with the inputs, unless all of it is deleted.
@@ -448,22 +417,11 @@ pub proof fn publishing_a_merge_keeps_it_sound(
     }
   }
 
-  prove every each in was.raw.stored {
-    if merge.inputs.has(each.file) and is_before(each.reading.time, merge.job?.boundary) {
-      was.raw.may_leave_out(merge, each.reading) or now.is_kept(each.reading.time)
-    }
-  }
-
   prove every reading in raw.sent {
     if not now.is_kept(reading.time) { raw.accounts_for(reading) }
   } by {
-    prove was.raw.accounts_for(reading)
     a_merge_accounts_for_what_it_drops(was.raw, merge, found, merged, file, raw.list, reading)
   }
-
-  prove now.has_lost_nothing()
-  prove now.has_right_hours()
-  prove now.has_right_pending()
 
   // The other merges have other inputs, so they lose nothing.
   prove every other in raw.merges {
@@ -474,18 +432,6 @@ pub proof fn publishing_a_merge_keeps_it_sound(
   prove every other in raw.merges { now.can_finish(other) } by {
     prove every each in raw.stored {
       if other.inputs.has(each.file) { was.raw.stored.has(each) }
-    }
-
-    prove every each in now.kept {
-      if other.inputs.has(each.file) { was.kept.has(each) }
-    }
-
-    prove every each in was.pending {
-      if each.merge == other { now.pending.has(each) }
-    }
-
-    prove every each in was.raw.spare {
-      if each.merge == other { raw.spare.has(each) }
     }
   }
 }
@@ -516,17 +462,10 @@ pub proof fn dropping_emptied_files_keeps_it_sound(
     stands(raw, each.hour, each.readings, each.file.clean_through)
   } by {
     prove is_held_by(each.file, raw, each.hour, each.file.clean_through)
-    replacing_files_leaves_an_hour_standing(
-      was.raw, raw, each.hour, each.readings, each.file.clean_through,
-    )
   }
 
   prove every each in now.pending {
     stands(raw, each.hour, each.readings, each.merge.clean_through)
-  } by {
-    replacing_files_leaves_an_hour_standing(
-      was.raw, raw, each.hour, each.readings, each.merge.clean_through,
-    )
   }
 
   prove every each in was.kept {
@@ -543,9 +482,6 @@ pub proof fn dropping_emptied_files_keeps_it_sound(
     if files.has(each.file) { is_hidden(each.reading, raw.sensor, raw.deleted) }
   }
 
-  prove now.has_lost_nothing()
-  prove now.has_right_hours()
-  prove now.has_right_pending()
   prove every merge in raw.merges { now.can_finish(merge) }
 }
 
