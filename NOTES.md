@@ -104,8 +104,9 @@ None.
 - Once a `condense` is saved, builds from before there was one can't read files.json.
 - A `delete` with a limit goes by the value that a reading has at that line. A spike that was
   corrected stays corrected, and deleting a spike that was a correction leaves nothing at its time.
-- A spike that's deleted by its value leaves a blank of the same size, for as long as another file
-  may have an older value for its time. It goes at the first rewrite that finds none. Likewise, an
-  hour may be condensed as an empty one. `files` counts the bytes of both, but neither as a reading.
+- A spike that's deleted by its value leaves a blank of the same size if another file has an older
+  value for its time, or can't be read. The blank goes at the first rewrite that finds neither.
+  Likewise, an hour may be condensed as an empty one, which stays until that hour is deleted.
+  `files` counts the bytes of both, but neither as a reading, so a file may have 0 readings.
 - Builds from before there were limits can't read files.json while it has a deletion with a limit,
   or a file with a blank or an empty hour.

@@ -37,6 +37,9 @@ prints
   is a correction.
 - `delete SENSOR FROM UNTIL` removes the readings that were sent before it, from FROM up to but not
   including UNTIL. `*` is every sensor.
+- `delete SENSOR FROM UNTIL above LIMIT` removes just those of them whose value is above LIMIT, and
+  `below LIMIT` those below it. A value that equals LIMIT stays. It needs one sensor's name, and raw
+  readings, so send it before you condense.
 - `condense UNTIL` gives up every sensor's raw readings before UNTIL, and keeps each hour's totals.
   **That can't be undone.** See "Condensing" below.
 - Batch numbers have to rise. The worker starts with `ready N`, where N is the last batch that it
@@ -91,7 +94,7 @@ that it may not read, 2 for a wrong command line, and 3 if the command couldn't 
 ## Condensing
 
 **Condensing can't be undone.** Before you send it, send any late readings and corrections for that
-time, and save the output of a search if you may want the raw readings again.
+time, delete its spikes, and save the output of a search if you may want the raw readings again.
 
 UNTIL has to be a whole UTC hour, no later than the machine's clock. The latest so far is the
 *boundary*, which takes effect with its batch. Summaries stay the same to the last digit, but
@@ -99,7 +102,8 @@ UNTIL has to be a whole UTC hour, no later than the machine's clock. The latest 
 - a search prints nothing before the boundary. If it reaches back that far, it says
   `readings before BOUNDARY are condensed` on standard error, and still exits with 0.
 - a batch with a `reading` before the boundary is refused in those words. So is one with a `delete`
-  that begins or ends inside a condensed hour. Whole hours can still be deleted.
+  that begins or ends inside a condensed hour, or that has a limit and begins before the boundary.
+  Whole hours can still be deleted, without a limit.
 - `files` counts a sensor's condensed hour as one reading.
 
 The worker frees the space in the background, and finishes before it exits, unless a reader or a
@@ -122,6 +126,13 @@ once, and one of those is kept for little files.
 A file whose whole period lies inside one later `delete *` is simply dropped, which needs no room.
 So when `--space` is full, send a batch that has just a `delete *` for the oldest months.
 
+A `delete` with a limit is one entry in the list, however many spikes it matches in earlier batches.
+A spike may be a correction whose old value is in another file. The rewrite then leaves a *blank* in
+its place, which keeps that value from showing again, and an hour that has nothing else is condensed
+as an empty one. Deleting three million of 19 million readings by value took 1.6 s and 5 MB of
+memory. A spike in the line's own batch costs as much as a `delete` of its own would: half a million
+of those, all corrections, took 5 s and 250 MB.
+
 On a four-core test machine, 20 million readings in 2,000 batches were saved and merged into 8 files
 in 33 s, mostly spent waiting for the disk, with under 15 MB of memory. A search for one sensor's
 200,000 readings took 0.07 s.
@@ -131,10 +142,15 @@ in 33 s, mostly spent waiting for the disk, with under 15 MB of memory. A search
 - **Merging doesn't change a search, and deleted readings don't come back.** src/history.stet
   follows a folder through any series of saves, merges and drops of wholly deleted files, including
   deletions that arrive during a merge and those that the list has forgotten. Reading just the files
-  of a period, with just the listed deletions, gives the newest undeleted reading for each time from
-  the boundary on, of all that was ever saved. That's a proof about steps on the real list, starting
-  from an empty folder. What it needs of the worker is in the next four points. They're proved one
-  function at a time, and no single proof joins them to it.
+  of a period, with just the listed deletions, gives the newest reading for each time from the
+  boundary on, of all that was ever saved, or nothing if that one is deleted. That's a proof about
+  steps on the real list, starting from an empty folder. What it needs of the worker is in the next
+  five points. They're proved one function at a time, and no single proof joins them to it.
+- **A `delete` with a limit removes just the readings that it names,** which are its sensor's, in
+  its period and past the limit, and uncovers no value that they had replaced. The steps let a merge
+  leave out a blank only if it covers nothing in another file. It's proved that a merge is told of
+  every file that could share its times. Finding the old values in those is only tested, and so are
+  reading the limit and saving it in the list.
 - **A file is dropped unread only if all of it is deleted,** and no merge has it. No batch is
   refused for lack of room while such a file is listed. That it then goes, and that the batch is
   saved, are only tested.
@@ -146,17 +162,19 @@ in 33 s, mostly spent waiting for the disk, with under 15 MB of memory. A search
 - **A search or a merge reads the right readings.** A search takes its files and its deletions from
   one list, and has every file of its period from the boundary on. A scan reads just the blocks that
   the files' indexes give for its sensor and period, cuts them to the period, and comes up with the
-  newest undeleted reading for each time, in order. Reading the options, printing the readings and
-  the order of the sensors are only tested.
+  newest reading for each time, in order, or with nothing or a blank if that's deleted. Reading the
+  options, printing the readings but not the blanks, and the order of the sensors are only tested.
 - **A batch has one value for each sensor and time,** and all that's in it carries its number. A
-  `delete` leaves none of the batch's earlier lines in its period, and the batch loses no other
-  sensor or time. Reading the lines, and that it's the last of them that wins, are only tested.
+  `delete` leaves none of the batch's earlier lines that it names, and the batch loses no other
+  sensor or time. A time that a limit leaves empty is deleted from earlier batches too. Reading the
+  lines, and that it's the last of them that wins, are only tested.
 - **Condensing and merging don't change which readings a summary counts.** src/hour_history.stet
   adds condensed hours to the same steps, including a condensing that's cut short or overtaken by a
-  deletion. Each hour, condensed or not, is made of the newest undeleted readings of all that was
+  deletion. Each hour, condensed or not, is made of the readings that still count, of all that was
   ever saved. It's also proved that a file's condensing opens every file that could share its hours.
-  That the code then picks and writes the hours as those steps do, and refuses each batch that
-  would change part of a condensed hour, are only tested.
+  That the code then picks and writes the hours as those steps do, including the empty ones, and
+  refuses each batch that would change part of a condensed hour or apply a limit to one, are only
+  tested.
 - **Totals combine without rounding.** The count, least and greatest of a run of readings are right,
   joining two totals is exact, and an hour goes to the step that it's in. Adding up a run's values,
   saving the sum, the mean and printing are only tested.
@@ -213,4 +231,5 @@ each file operation, change each bit of a list, put old lists back, change files
 strangers. That saves and merges take turns to publish, and that a restart picks up where the last
 worker ended, even on a full disk, rest on these tests. test/load.py does much the same to the built
 program, with real locks. test/condense.py checks its summaries against exact fractions, and that
-condensing leaves under 2% of a full folder. Modes and owners are only tried on a simulated disk.
+condensing leaves under 2% of a full folder. test/spikes.py deletes by value from overlapping files,
+with real kills. Modes and owners are only tried on a simulated disk.
