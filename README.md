@@ -139,77 +139,92 @@ in 33 s, mostly spent waiting for the disk, with under 15 MB of memory. A search
 
 ## What's proved
 
-- **Merging doesn't change a search, and deleted readings don't come back.** src/history.stet
-  follows a folder through any series of saves, merges and drops of wholly deleted files, including
-  deletions that arrive during a merge and those that the list has forgotten. Reading just the files
-  of a period, with just the listed deletions, gives the newest reading for each time from the
-  boundary on, of all that was ever saved, or nothing if that one is deleted. That's a proof about
-  steps on the real list, starting from an empty folder. What it needs of the worker is in the next
-  five points. They're proved one function at a time, and no single proof joins them to it.
-- **A `delete` with a limit removes just the readings that it names,** which are its sensor's, in
-  its period and past the limit, and uncovers no value that they had replaced. The steps let a merge
-  leave out a blank only if it covers nothing in another file. It's proved that a merge is told of
-  every file that could share its times. Finding the old values in those is only tested, and so are
-  reading the limit and saving it in the list.
-- **A file is dropped unread only if all of it is deleted,** and no merge has it. No batch is
-  refused for lack of room while such a file is listed. That it then goes, and that the batch is
-  saved, are only tested.
-- **A file is listed truthfully.** Its period has every reading that its encoder was given. It's
-  marked as clean through its own batch, or through the last batch of the list whose deletions its
-  merge applied. A merge scans all of its inputs, leaving out only what it condenses, and replaces
-  just those. That it hands the encoder what it scanned, that a file's bytes read back as what was
-  encoded, and that its period has its condensed hours too, are only tested.
+Each rule is proved, apart from what it says is only tested. Three gaps apply to all of them.
+
+- The proofs assume that only one worker changes the folder, and that nobody moves or replaces the
+  folder while it runs. REVIEWS.md shows how a saved batch can be lost otherwise.
+- Reading the options and a batch's lines is only tested. So are printing a search or a summary, and
+  that files.json and the data files are written with the right bytes and read back the same.
+- Nothing is proved about how long the work takes, or that a wait ends.
+
+### Searches and deletions
+
+- **Merging doesn't change a search, and deleted readings don't come back.** For each time from the
+  boundary on, a search gives the newest reading that was ever saved, or nothing if that one is
+  deleted. src/history.stet proves this of a model of the worker, which uses the real file list and
+  takes any series of saves, merges and crashes, with deletions arriving at any moment. The next
+  five rules are what the model needs of the real worker. They're proved one function at a time, and
+  no single proof joins them to it.
+- **A `delete` with a limit removes just the readings that it names:** its sensor's, in its period
+  and past the limit. In the model, it also uncovers no value that they had replaced, because a
+  blank stays while another file has an older value. A real merge is told of every file that could
+  have one. Finding the older values in those files is only tested.
+- **A file is dropped unread only if all of it is deleted,** and no merge is using it. No batch is
+  refused for lack of room while such a file is listed. That the file then goes, and that the batch
+  is saved, are only tested.
+- **A file's listed period covers the readings that were written to it,** and the list never takes a
+  file to be free of a deletion that came after its save or merge began. A merge scans all of its
+  inputs, apart from the time that it condenses, and replaces just those files. That it writes what
+  it scanned, and that the period covers condensed hours too, are only tested.
 - **A search or a merge reads the right readings.** A search takes its files and its deletions from
-  one list, and has every file of its period from the boundary on. A scan reads just the blocks that
-  the files' indexes give for its sensor and period, cuts them to the period, and comes up with the
-  newest reading for each time, in order, or with nothing or a blank if that's deleted. Reading the
-  options, printing the readings but not the blanks, and the order of the sensors are only tested.
-- **A batch has one value for each sensor and time,** and all that's in it carries its number. A
-  `delete` leaves none of the batch's earlier lines that it names, and the batch loses no other
-  sensor or time. A time that a limit leaves empty is deleted from earlier batches too. Reading the
-  lines, and that it's the last of them that wins, are only tested.
-- **Condensing and merging don't change which readings a summary counts.** src/hour_history.stet
-  adds condensed hours to the same steps, including a condensing that's cut short or overtaken by a
-  deletion. Each hour, condensed or not, is made of the readings that still count, of all that was
-  ever saved. It's also proved that a file's condensing opens every file that could share its hours.
-  That the code then picks and writes the hours as those steps do, including the empty ones, and
-  refuses each batch that would change part of a condensed hour or apply a limit to one, are only
-  tested.
-- **Totals combine without rounding.** The count, least and greatest of a run of readings are right,
-  joining two totals is exact, and an hour goes to the step that it's in. Adding up a run's values,
-  saving the sum, the mean and printing are only tested.
+  one list, and has every file of its period from the boundary on. It reads each block that the
+  files' indexes give for its sensor and period. From those it gets the newest reading for each
+  time, in order, or nothing or a blank if that's deleted. That blanks aren't printed, and the order
+  of the sensors, are only tested.
+- **A batch has one value for each sensor and time.** A `delete` removes the batch's earlier lines
+  that it names, and no others. If a limit leaves a time empty, that time is deleted from earlier
+  batches too. That the last line for a time is the one that wins is only tested.
+
+### Summaries and condensing
+
+- **In the model, condensing and merging don't change which readings a summary counts.** Each hour,
+  condensed or not, is made of just the readings that weren't corrected or deleted, even if
+  condensing is cut short or a deletion arrives meanwhile (src/hour_history.stet). The real code is
+  proved to open every file that could share the hours. **The rest of it is only tested:** which
+  hours condensing writes, including empty ones, which hours and readings `summary` counts, and
+  refusing a batch that would change part of a condensed hour or apply a limit to one.
+- **The count, least and greatest of a set of readings are right, and two totals are joined without
+  rounding.** The step that's worked out for an hour is the one that it's in. Gathering readings
+  into hours and hours into steps, adding up their values, and so MEAN, are only tested.
 - **The boundary moves only with a saved batch, and never back.** `condense` takes just the whole
   hours that aren't after the clock.
-- **`saved N` comes after the save.** It's printed only after a list that has batch N is durably
-  saved, and so is last-batch.N. A batch's or a merge's file is durably saved, under its own name,
-  before it's listed. That each save is handed all of the right bytes is only tested.
+
+### Saving and removing
+
+- **`saved N` comes after the save.** It's printed only once a list that has batch N, and
+  last-batch.N, are safely on the disk. A data file is safely there before it's listed.
 - **`refused` means that the batch wasn't listed.** A batch that was read without a mistake is
   refused only if its number is too low, or if it was found to reach before the boundary or to have
   no room.
 - **A restart doesn't change the list.** It saves only the list that it read, or an empty one if
   there's none, and removes no file that the list has.
-- **A file that's being read isn't removed.** A scan only gets a file that was locked, and then
-  found still there. A data file is removed only under an exclusive lock on that same file, and only
-  if the worker's list no longer has it. A merge's inputs leave that list only after one without
-  them is saved. That the two locks keep each other out is up to the system, and is tested.
+- **A file that's being read isn't removed.** A reader locks a file, and checks that it's still
+  there, before it reads. The worker removes a data file only under an exclusive lock, and only once
+  a list without it is saved. That the two locks keep each other out is up to the system, and is
+  tested.
 - **A removal checks for a stranger first, and a new data file replaces nothing.** A data file is
   removed only after it was found to be a plain file that ends as one does. The check of its end,
   and naming strangers, are only tested. The check and the removal are two steps, so a stranger that
   took an old file's name in the instant between them would be lost.
-- **A removal that's denied doesn't fail,** and a batch waits only for merging, or for an old file
-  that isn't marked as stuck. Marking it, and setting aside a listed file that can't be read, are
-  only tested.
-- **The worker never books more space or speed than it's allowed.** The space that it books is
-  exactly that of the listed files, those waiting to be removed, the batch that's being saved and
-  the inputs of the merges under way, or for a file that's being condensed, the limit that it was
-  given. That lets it grow only if there would still be room to rewrite any file that's now listed.
-  A save leaves room to rewrite the largest file, and a removed file's space is given back only once
-  it's gone, or a stranger has its name. Reading the options, measuring the old files at a start,
-  that a file on the disk has the size that was booked, that condensing stops writing at its limit,
-  and that writes wait for their turns and share them equally, are only tested.
-- **Intake waits at `--backlog`** while there's merging to do, and below that, a batch that leaves
-  the room above is let in. Counting the backlog, the pauses before it's reached, and that merging
-  then catches up, are only tested.
+- **Being denied the right to remove a file doesn't stop the worker,** and no batch waits for a file
+  that's marked as one that can't be removed. Marking it, and setting aside a listed file that can't
+  be read, are only tested.
+
+### Space, speed and backlog
+
+- **The worker never books more than `--space`.** It books the listed files, the old ones that are
+  waiting to be removed, and the room for each save and merge under way. An old file's space is
+  given back only once it's gone, or a stranger has its name. Measuring the old files at a start,
+  that a file has the size that was booked, and that condensing stops writing at its limit, are only
+  tested.
+- **A save leaves room to rewrite the largest file,** and to build the largest that merging may. For
+  condensing, less is proved: a file grows only if there would still be room to rewrite any file at
+  its present size.
+- **The worker never books writes faster than `--rate`.** That each write waits for its turn, and
+  that writers share the rate equally, are only tested.
+- **A batch with readings waits at `--backlog`** while there's merging to do. Below that, it's let
+  in if it leaves the room that a save has to. Counting the backlog, telling whether there's merging
+  to do, the pauses before the limit, and that merging then catches up, are only tested.
 - **A merge takes only listed files that no other merge has.** Which ones it picks, and that a
   backlog comes first, are only tested.
 
