@@ -80,3 +80,68 @@ I saw each of these. The documents allow them, but they could hurt.
   word.
 - **A summary of more files than may be open at once fails,** with exit code 3. I saw it with 1,500
   files and a hard limit of 1,024. A soft limit is no trouble.
+
+## 2027-01-09, at 7ce5412
+
+The code hasn't changed since the review above, so its three bugs stand. I looked where it didn't,
+and found no lost reading and no wrong answer.
+
+### What I tried
+- Modes and owners on a real disk, with root's privileges dropped: read-only, unreadable, immutable
+  and others' files, a sticky folder, hard links, and links that lead out of the folder.
+- About 700 runs with one system call made to fail or to kill the worker, each followed by a
+  restart. Searches and summaries with failing calls too, and a sync that took 130 s.
+- 200 random histories with kills, and files that were damaged and later restored, while 88,000
+  searches and summaries ran beside the worker. Each matched an exact model, or named the damage.
+- A files.json of 1.15 GB, 60,000 batches through one worker (memory stayed at 5 MB), closed
+  standard streams, extreme options, and nearly every Unicode character in a name in the list.
+- Senders that use `delete` routinely, and the same readings sent twice.
+- Not tried: a real power cut or a really full disk. In a trace of a save, the syncs were in order.
+
+### Bugs, worst first
+
+**1. A `delete` with a limit that's repeated in every batch makes intake and summaries take
+minutes,** even if it matches nothing. A sender might add such lines as a standing filter for
+spikes, and then have a day to catch up on.
+
+1. Send two years: 730 daily batches from 2026-01-01, with `az`, `el` and `dome` reading 40 every 10
+   seconds. That makes 10 files and 454 MB.
+2. Send the next day as 1,440 batches of a minute each, without pausing. End each with
+   `delete SENSOR 2026-01-01T00:00:00Z UNTIL above 900` and the same with `below -900`, for each of
+   the three sensors, where UNTIL is the end of that minute.
+3. Once the last is saved, run `summary FOLDER --every 24`.
+
+Right: seconds. The lines remove nothing, and the last batch's six say all that the others do of the
+two years. With each FROM at its own minute, the batches are saved in 1.4 s, and the same summary
+takes 0.4 s. README.md gives 1.6 s for one such line on a folder of this size.
+
+Seen: saving took 2 min 19 s, the summary 2 min 11 s, and the worker 4 min 29 s in all. The answers
+were right. If a file in the period is damaged, the slowness outlasts the worker. With one year, and
+its last file cut short before step 2, a summary that didn't need that file took 72 s after the
+worker had exited, against 0.2 s before.
+
+**2. Many plain `delete` lines in a large batch take 25 to 100 times as long as in a batch of their
+own.** This is the crew's way from before there were limits, with a line for each spike. Unlike bug
+2 above, it needs no limit and no other files.
+
+In a new folder, send one batch with a million readings of `el.bearing`, every 10 seconds from
+2026-01-01T00:00:00Z. End it with a one-second `delete` for every tenth reading.
+
+Right: about a second, which is what it takes with the deletes in a second batch, for the same
+result.
+
+Seen: 1 min 41 s. With 20,000 deletes it took 29 s, and with 5,000, 7.6 s.
+
+### For the owner to decide
+I saw each of these. The documents allow them, but they could hurt.
+
+- **Values that were corrected can keep their space, so that sending readings again fills
+  `--space`.** With `--space 100M`, I sent two million readings (48 MB) in 200 batches, and then a
+  correction for each. 73 of those 200 batches were refused for lack of room. The folder stayed at
+  79 MB, since two files aren't merged if together they're over `--file-size`, even where one
+  replaces the other.
+- **A `delete` that matches nothing still rewrites every file in its period,** even if the folder
+  has no such sensor. One such line on 227 MB kept the worker writing for 108 s at `--rate 2M`.
+- **`--sensor a --sensor b` prints only b's readings,** without a word about a.
+- **Merging doesn't keep a data file's mode.** After `chmod 600` on all of the folder's files, the
+  next merge put their readings in a file with mode 644, while files.json kept its 600.
