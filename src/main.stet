@@ -58,6 +58,25 @@ claim never uses Ledger.abandon except [merging.run_lane]
 // Only the worker that has locked the folder changes it.
 claim never uses Folder.recover except [worker.run]
 
+// A name may come to lead to another folder, so files are changed only through the one that was
+// opened and locked. `remove_temps` has no such form, and takes nothing that's in use.
+claim never uses io.Folder.open_or_create except [Folder.lock]
+claim never uses files except [
+  files.read,
+  io.Folder.open_or_create,
+  io.Folder.lock,
+  io.Folder.save_with,
+  io.Folder.open_to_write,
+  io.Folder.rename,
+  io.Folder.remove,
+  io.Folder.sync,
+  io.File.lock,
+  io.File.unlock,
+  file_changes.save_many,
+  file_changes.SaveBatch.stage,
+  file_changes.remove_temps,
+]
+
 claim never uses files except [
   files.read,
   io.save_with,

@@ -1,8 +1,9 @@
 // Tests of a folder that's replaced under a worker, on the real main and a simulated machine.
 import file_details
 import io
+import sim
 import server/scenarios { CommandResult, becomes_true, main_host, run_command, start_command }
-import ./scenes { search, small_batches, small_rows, with_tool, work }
+import ./scenes { batch, delete, search, small_batches, small_rows, with_tool, work }
 
 with scenarios
 
@@ -80,5 +81,52 @@ test "a replacement that's a batch behind still opens" {
     expect worker.stdout() == "ready 0\nsaved 1\nsaved 2\n" and worker.stderr() == replaced
     expect work(small_batches(2, 3)) == CommandResult { stdout: "ready 1\nsaved 2\nsaved 3\n" }
     expect search() == small_rows(1, 3)
+  })
+}
+
+fn contents_of(folder: Path) -> List<(Text, List<u8>)> {
+  main_host().run_function(() => {
+    io.list_names(folder).map(name => (copy name, io.read("{folder}/{name}"))) catch e {
+      panic("{e}")
+    }
+  })
+}
+
+test "wherever its folder is replaced, a worker keeps to one folder, and no saved batch is lost" {
+  set_time_limit(120s)
+  with_tool(() => {
+    switch = each(Switch.all)
+    switch.prepare()
+    _ = work(small_batches(1, 3))
+
+    // This saves, merges, rewrites, drops and removes files.
+    input = small_batches(4, 4) + batch(5, delete("az", 1, 2)) + batch(6, delete("*", 0, 9))
+    operation = each(1..=500)
+    (result, copied) = sim.pause_at_file_operation(
+      operation,
+      1m,
+      () => work(input),
+      _ => {
+        copy_to_new()
+        switch.carry_out()
+        contents_of("d")
+      },
+    )
+
+    if operation == 500 { expect copied is none }  // So no operation was left out.
+    replacement = copied else return
+    if contents_of("d") == replacement {
+      expect (result.exit_code, result.stderr) == (3, replaced)
+        or (result.exit_code == 0 and result.stdout.ends_with("saved 6\n"))
+    } else {
+      // It hadn't opened the folder yet, so the replacement is the one that it started on.
+      expect contents_of("old") == replacement and result.exit_code == 0
+    }
+
+    next = work("")
+    expect next.exit_code == 0 and next.stderr == ""
+    last = next.stdout.trim().trim_prefix("ready ").to_int() else panic("it says where to go on")
+    expect not result.stdout.contains("saved {last + 1}")
+    expect search() == [small_rows(1, 3), small_rows(1, 4), small_rows(2, 4), ""][last - 3]
   })
 }
