@@ -22,6 +22,7 @@ None.
 14. Once its batch is saved, no search or summary has a reading that a `delete` with a limit names.
 15. Such a line removes no reading of another sensor, outside its period, or on the good side of its
     limit.
+16. An acknowledged batch is never lost to another worker.
 
 ## Other rules
 - The disk allowance is both an amount of space and a rate. Neither is limited unless it's set.
@@ -52,6 +53,9 @@ None.
 - The worker won't start if files.json is lost, damaged or out of date, if a listed file is missing,
   if a data file's number is above 2^62, or if the listed files and the old ones that it can't
   remove yet take more than `--space`. Only one worker can use a folder at a time.
+- A worker whose folder has been replaced notices at its next batch, merge or removal, even a batch
+  that it would refuse. One that has no more work exits as usual. The batch that it was saving may
+  be in the old folder, unacknowledged.
 - A search fails on a files.json that's damaged or lacks a saved batch, and so does `files`. One
   that only lacks a merge is noticed when a file that it names is found missing.
 - Changes by hand are trusted: a files.json with no checksum, and a restored file that has the size,

@@ -85,6 +85,13 @@ and also ends as a data file does. Anything else with such a name is a *stranger
 each start and leaves alone. That has two limits: **a copy of a real data file under such a name is
 still removed,** and a damaged file that you've given up may have to be removed by hand.
 
+**Stop the worker before you copy its folder to replace it.** Once FOLDER no longer leads to the
+folder that a worker started on, that worker leaves the replacement alone. When it next has work, it
+says so and exits with 3. That has two limits. It looks at FOLDER just before it says `saved N`, so
+if the replacement comes in the instant between, batch N may be only in the old folder, as is any
+batch that was saved after the copy. And a replacement in the instant that a worker starts may be
+cleared of half-written temporary files that nobody is using.
+
 Changes by hand are trusted. **Giving up a damaged file, a wrong period in the list, or restoring
 the wrong file can show corrected values again,** in summaries too.
 
@@ -141,8 +148,8 @@ in 33 s, mostly spent waiting for the disk, with under 15 MB of memory. A search
 
 Each rule is proved, apart from what it says is only tested. Three gaps apply to all of them.
 
-- The proofs assume that only one worker changes the folder, and that nobody moves or replaces the
-  folder while it runs. REVIEWS.md shows how a saved batch can be lost otherwise.
+- The proofs assume that only one worker changes the folder. Its lock sees to that, which is up to
+  the system, and is tested.
 - Reading the options and a batch's lines is only tested. So are printing a search or a summary, and
   that files.json and the data files are written with the right bytes and read back the same.
 - Nothing is proved about how long the work takes, or that a wait ends.
@@ -193,6 +200,9 @@ Each rule is proved, apart from what it says is only tested. Three gaps apply to
 
 - **`saved N` comes after the save.** It's printed only once a list that has batch N, and
   last-batch.N, are safely on the disk. A data file is safely there before it's listed.
+- **A worker changes only the folder that it locked,** apart from clearing temporary files as it
+  starts. It says `saved N` only if FOLDER still led there after the save. That it stops at its
+  other work too, and says why, is only tested.
 - **`refused` means that the batch wasn't listed.** A batch that was read without a mistake is
   refused only if its number is too low, or if it was found to reach before the boundary or to have
   no room.
@@ -243,7 +253,8 @@ Each rule is proved, apart from what it says is only tested. Three gaps apply to
 The tests compare whole runs with a plain model, try kills, power cuts and disk errors at the
 worker's file operations, and race searches against merges. They pause a search and the worker at
 each file operation, change each bit of a list, put old lists back, change files' modes and plant
-strangers. That saves and merges take turns to publish, and that a restart picks up where the last
+strangers. They replace the folder at each of the worker's file operations, and test/replace.py does
+so on a real disk. That saves and merges take turns to publish, and that a restart picks up where the last
 worker ended, even on a full disk, rest on these tests. test/load.py does much the same to the built
 program, with real locks. test/condense.py checks its summaries against exact fractions, and that
 condensing leaves under 2% of a full folder. test/spikes.py deletes by value from overlapping files,

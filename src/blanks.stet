@@ -3,7 +3,7 @@
 import io
 import ./catalog { Entry }
 import ./combiner { apply_deletions }
-import ./folder { Folder, Snapshot, Trouble }
+import ./folder { LockedFolder, Snapshot, Trouble }
 import ./periods { Period, Time }
 import ./readings { Deletion, Reading, without_blanks }
 import ./scanning { Location, Locations, everything, give_way, locate }
@@ -26,7 +26,11 @@ pub fn NeededBlanks.keep(self, sensor: Str, readings: [Reading]) -> List<Reading
 }
 
 // This comes before a merge writes, so that it doesn't hold other files while it waits for --rate.
-pub fn find_needed_blanks(folder: Folder, inputs: Snapshot, overlapping: [Entry]) -> NeededBlanks {
+pub fn find_needed_blanks(
+  folder: LockedFolder,
+  inputs: Snapshot,
+  overlapping: [Entry],
+) -> NeededBlanks {
   if not inputs.files.any(held => may_have_blanks(held.entry, inputs.deletions)) { return :all }
   if overlapping.is_empty() { return :just(Map()) }
 
@@ -59,7 +63,7 @@ fn may_have_blanks(file: Entry, deletions: [Deletion]) -> Bool {
 type OtherFile { period: Period, opened: Opened? }
 type Opened { snapshot: Snapshot, blocks: Locations }
 
-fn try_open(folder: Folder, file: Entry, deletions: [Deletion]) -> Opened? {
+fn try_open(folder: LockedFolder, file: Entry, deletions: [Deletion]) -> Opened? {
   {
     snapshot = Snapshot { files: [folder.hold(file)], deletions }
     blocks = locate(snapshot.files, everything, :raw)

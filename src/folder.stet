@@ -1,5 +1,6 @@
 // The folder that holds the file list and the data files. Every file operation on it is here.
 import file_changes { SaveBatch, SaveOptions }
+import file_details
 import io
 import tasks
 import ./catalog { Catalog, Entry, FileNumber, View }
@@ -11,11 +12,17 @@ import ./throttle
 
 const data_suffix = ".readings"
 const marker_prefix = "last-batch."
+const list_name = "files.json"
 
 pub type Folder { path: Path }
 
+// The folder that a worker started on. Its path may come to lead to another, so every change goes
+// through `opened`, and can't reach that one.
+pub type LockedFolder { folder: Folder, opened: io.Folder, lock: io.Lock }
+
 pub type Trouble =
   | in_use(folder: Text)
+  | replaced(folder: Text)
   | no_list(folder: Text)
   | bad_list(file: Text, Flaw)
   | old_list(file: Text, listed: BatchNumber, saved: BatchNumber)
@@ -25,6 +32,7 @@ Trouble is Shown {
   fn text(self) -> LogLine {
     match self {
       :in_use(folder) => "{folder}: another worker is using this folder"
+      :replaced(folder) => "{folder}: this is no longer the folder that the worker started on"
       :no_list(folder) => "{folder}: batches were saved here, but there's no files.json"
       :bad_list(file, reason) => "{file}: the file list is damaged: {reason}"
       :old_list(file, listed, saved) =>
@@ -45,15 +53,16 @@ fn file_number(name: Str) -> FileNumber? {
 
 fn marked_batch(name: Str) -> BatchNumber? {
   number = try BatchNumber.of(try (try name.strip_prefix(marker_prefix)).to_int())
-  if "{marker_prefix}{number}" == name { number } else { none }
+  if marker_name(number) == name { number } else { none }
 }
 
-fn Folder.marker_path(self, batch: BatchNumber) -> Path { "{@path}/{marker_prefix}{batch}" }
-fn Folder.list_path(self) -> Path { "{@path}/files.json" }
+fn marker_name(batch: BatchNumber) -> Text { "{marker_prefix}{batch}" }
+fn Folder.list_path(self) -> Path { "{@path}/{list_name}" }
 fn Folder.data_path(self, number: FileNumber) -> Path { "{@path}/{file_name(number)}" }
 
 // Returns a data file's path as failures give it.
-pub fn Folder.shown_path(self, number: FileNumber) -> Text { @data_path(number).display() }
+fn Folder.shown_path(self, number: FileNumber) -> Text { @data_path(number).display() }
+pub fn LockedFolder.shown_path(self, number: FileNumber) -> Text { @folder.shown_path(number) }
 
 // Returns the current list, and refuses one that was restored from an old copy.
 pub fn Folder.read_list(self) -> Catalog {
@@ -87,44 +96,84 @@ fn Folder.read_marker(self) -> BatchNumber {
   names.filter_map(name => marked_batch(name)).max() else 0
 }
 
-// Call this once a list that ends at batch `to` is durable, so that the marker is never ahead of
-// it.
-pub fn Folder.move_marker(self, from: BatchNumber, to: BatchNumber) {
-  // It's durable when this returns, so no power cut takes it back behind an acknowledgment.
-  claim if succeeds { io.sync(@path) returned _ }
-  claim before io.sync(_) { io.rename returned _ or io.open_to_write returned _ }
-
-  claim never uses files except [io.rename, io.open_to_write, io.sync]
-  claim before io.rename(source, target, _) {
-    source == @marker_path(from) and target == @marker_path(to)
+// Makes the folder if it's missing, and keeps other workers out until the result is dropped.
+pub fn Folder.lock(self) -> LockedFolder {
+  claim if succeeds {
+    last io.Folder.lock(locked, _, false) returned _ and identical(locked, result.opened)
   }
 
-  io.rename(
-    @marker_path(from),
-    @marker_path(to),
+  opened = io.Folder.open_or_create(@path)
+  lock = opened.lock(0s) catch io.Error { reason: :busy, .. } {
+    fail Trouble.in_use(@path.display())
+  }
+
+  LockedFolder { folder: self, opened, lock }
+}
+
+// Fails if the path no longer leads to this folder. What was read by that path may then have come
+// from another, and what's saved here won't be found.
+pub fn LockedFolder.check_in_place(self) {
+  claim if succeeds {
+    last io.stat(path) returned some(there)
+      and path == @folder.path
+      and last io.Folder.stat(opened, "") returned some(own)
+      and identical(opened, @opened)
+      and (there.device, there.inode) == (own.device, own.inode)
+  }
+
+  if not (@opened.stat() is some(own) and io.stat(@folder.path)?.is_same_file(own) == true) {
+    fail Trouble.replaced(@folder.path.display())
+  }
+}
+
+// Call this once a list that ends at batch `to` is durable, so that the marker is never ahead of
+// it.
+pub fn LockedFolder.move_marker(self, from: BatchNumber, to: BatchNumber) {
+  // It's durable when this returns, so no power cut takes it back behind an acknowledgment.
+  claim if succeeds { io.Folder.sync(_, "") returned _ }
+  claim before io.Folder.sync(_, _) {
+    io.Folder.rename returned _ or io.Folder.open_to_write returned _
+  }
+
+  claim never uses files except [io.Folder.rename, io.Folder.open_to_write, io.Folder.sync]
+  claim before io.Folder.rename(_, source, target, _, _) {
+    source == marker_name(from) and target == marker_name(to)
+  }
+
+  @opened.rename(
+    marker_name(from),
+    marker_name(to),
     durable: false,
   ) catch io.Error { reason: :missing, .. } {
-    _ = io.open_to_write(@marker_path(to), durable: false)
+    _ = @opened.open_to_write(marker_name(to), durable: false)
   }
 
   // The file is empty, so only its name has to be synced.
-  io.sync(@path)
+  @opened.sync()
 }
 
 // Replaces the list in one step. It's durable when this returns.
-pub fn Folder.publish(self, list: Catalog) {
-  claim if succeeds { io.save_with(path: @list_path(), durable: true) returned _ }
-  claim before io.save_with(path, _, _) { path == @list_path() }
+pub fn LockedFolder.publish(self, list: Catalog) {
+  claim if succeeds { io.Folder.save_with(durable: true) returned _ }
+  claim before io.Folder.save_with(_, name, _, _, _) {
+    last file_details.resolve_inside_text(_, asked, _) returned found
+      and asked == list_name
+      and found == name
+  }
+
   claim before list_file.encode(encoded) { encoded == list }
 
-  io.save_with(@list_path(), write => throttle.pace(write, add => add(list_file.encode(list))))
+  // A search follows a link by the list's name, and an open folder wouldn't.
+  name = file_details.resolve_inside_text(@folder.path, list_name, :follow)
+  @check_in_place()
+  @opened.save_with(name, write => throttle.pace(write, add => add(list_file.encode(list))))
 }
 
 // A stranger has the name that a new data file was to have, so it needs another number.
 pub data NameTaken {}
 
 // Saves a data file with the bytes that `fill` passes on. It's durable when this returns.
-pub fn Folder.save_file<E>(
+pub fn LockedFolder.save_file<E>(
   self,
   number: FileNumber,
   fill: fn(fn([u8]) fails io.Error | tasks.CancelReason) fails E | io.Error | tasks.CancelReason,
@@ -135,16 +184,17 @@ pub fn Folder.save_file<E>(
 
   // It replaces nothing, even if that takes the name while the file is being written.
   claim before SaveBatch.stage(_, folder, name, options, _) {
-    folder.name == @path.display() and name == file_name(number) and options.overwrite is :nothing
+    identical(folder, @opened) and name == file_name(number) and options.overwrite is :nothing
   }
 
-  // The save would only find this out once it had written the whole file.
-  if io.exists(@data_path(number)) { fail NameTaken {} }
+  @check_in_place()
 
-  folder = io.Folder.open_to_edit(@path)
+  // The save would only find this out once it had written the whole file.
+  if @opened.exists(file_name(number)) { fail NameTaken {} }
+
   options = SaveOptions { mode: 0o666, overwrite: :nothing }
   file_changes.save_many((edit saves) => {
-    saves.stage(folder, file_name(number), options, add => throttle.pace(add, fill))
+    saves.stage(@opened, file_name(number), options, add => throttle.pace(add, fill))
   }) catch io.Error { reason: :exists, .. } {
     fail NameTaken {}
   }
@@ -181,10 +231,12 @@ fn Folder.try_hold(self, entry: Entry) -> Held? {
 }
 
 // Holds a file that's known to be listed.
-pub fn Folder.hold(self, entry: Entry) -> Held {
+pub fn LockedFolder.hold(self, entry: Entry) -> Held {
   claim if succeeds { result.entry == entry }
 
-  @try_hold(entry) else fail Trouble.missing_file(@shown_path(entry.number))
+  held = @folder.try_hold(entry)
+  @check_in_place()
+  held else fail Trouble.missing_file(@shown_path(entry.number))
 }
 
 // The files, deletions and boundary of one list. They stay as they are, whatever the worker does
@@ -259,9 +311,9 @@ fn report_stranger(number: FileNumber) {
 pub type Removal = gone | held | stuck | stranger
 
 // Removes a file that isn't listed, if that's safe, and names one that will stay.
-pub fn Folder.try_remove(self, number: FileNumber) -> Removal {
-  claim before Folder.remove_unless_held(_, removed) { removed == number }
-  claim if succeeds and result is not :stuck { Folder.remove_unless_held returned result }
+pub fn LockedFolder.try_remove(self, number: FileNumber) -> Removal {
+  claim before LockedFolder.remove_unless_held(_, removed) { removed == number }
+  claim if succeeds and result is not :stuck { LockedFolder.remove_unless_held returned result }
 
   // No file's mode or owner stops the worker.
   claim never fails io.Error { reason: :denied, .. }
@@ -281,46 +333,48 @@ pub fn Folder.try_remove(self, number: FileNumber) -> Removal {
 }
 
 // The lock is kept until the file is gone, so a reader can't take hold of it in between.
-fn Folder.remove_unless_held(self, number: FileNumber) -> Removal {
-  claim before io.remove(removed, _) {
-    removed == @data_path(number)
-      and (last io.File.lock(locked, _, false) returned _ and locked.name == removed.display())
+fn LockedFolder.remove_unless_held(self, number: FileNumber) -> Removal {
+  claim before io.Folder.remove(_, removed, _) {
+    removed == file_name(number)
+      and (last io.File.lock(locked, _, false) returned _
+        and locked.name == @opened.name_of(removed))
       and not io.File.unlock called
   }
 
   // A stranger may have taken the name since the file was listed, so every removal looks first.
-  claim before io.remove(removed, _) {
-    (last io.stat_no_follow(found) returned some(stat) and found == removed and stat.kind is :file)
-      and (last ends_as_data_file(checked) returned true and checked.name == removed.display())
+  claim before io.Folder.remove(_, removed, _) {
+    (last io.Folder.stat(_, found) returned some(stat) and found == removed and stat.kind is :file)
+      and (last ends_as_data_file(checked) returned true
+        and checked.name == @opened.name_of(removed))
   }
 
   claim never uses files except [
     files.read,
-    io.open_to_write,
+    io.Folder.open_to_write,
     io.File.lock,
     io.File.unlock,
-    io.remove,
+    io.Folder.remove,
   ]
 
   claim if succeeds and result is :gone {
-    io.remove returned _
-      or io.stat_no_follow returned none
-      or io.open_to_write failed io.Error { reason: :missing, .. }
+    io.Folder.remove returned _
+      or io.Folder.stat returned none
+      or io.Folder.open_to_write failed io.Error { reason: :missing, .. }
   }
 
   // A file stops counting toward the space only if it's gone, or it isn't a data file.
   claim if succeeds and result is :stranger {
     ends_as_data_file returned false
-      or any io.stat_no_follow(_) returned some(stat) { stat.kind is not :file }
+      or any io.Folder.stat(_, _) returned some(stat) { stat.kind is not :file }
   }
 
   claim if succeeds and result is :held { io.File.lock failed io.Error { reason: :busy, .. } }
 
-  path = @data_path(number)
-  stat = io.stat_no_follow(path) else return :gone
+  name = file_name(number)
+  stat = @opened.stat(name) else return :gone
   if stat.kind is not :file { return :stranger }
-  file = io.open_to_write(
-    path,
+  file = @opened.open_to_write(
+    name,
     create: false,
     durable: false,
   ) catch io.Error { reason: :missing, .. } {
@@ -332,16 +386,9 @@ fn Folder.remove_unless_held(self, number: FileNumber) -> Removal {
   if not is_data { return :stranger }
 
   // This is durable, so a power cut can't bring back a file whose space has been given to another.
-  io.remove(path)
+  @opened.remove(name)
   file.unlock()
   :gone
-}
-
-// Makes the folder if it's missing, and keeps other workers out until the result is dropped.
-pub fn Folder.lock(self) -> io.Lock {
-  io.Folder.open_or_create(@path).lock(0s) catch io.Error { reason: :busy, .. } {
-    fail Trouble.in_use(@path.display())
-  }
 }
 
 // `unlisted` has each data file that was replaced, or was saved and never published, and the space
@@ -349,7 +396,7 @@ pub fn Folder.lock(self) -> io.Lock {
 pub data Recovered { list: Catalog, unlisted: Map<FileNumber, Size>, stuck: Set<FileNumber> }
 
 // Picks up after the last worker, however it ended.
-pub fn Folder.recover(self) -> Recovered {
+pub fn LockedFolder.recover(self) -> Recovered {
   // Nothing is taken for a leftover unless the list has the last batch that was marked as saved.
   claim if succeeds {
     last Folder.read_marker returned saved and saved <= result.list.last_batch
@@ -360,18 +407,18 @@ pub fn Folder.recover(self) -> Recovered {
   }
 
   // A restart changes nothing in the list, and only a folder that has none gets an empty one.
-  claim before Folder.publish(_, list) {
+  claim before LockedFolder.publish(_, list) {
     Folder.read_any_list returned list
       or (list == Catalog.empty() and Folder.read_any_list failed io.Error { reason: :missing, .. })
   }
 
-  claim if succeeds { Folder.make_durable(list: result.list) returned _ }
-  claim before Folder.move_marker(_, _, to) {
-    last Folder.make_durable(_, list) returned _ and list.last_batch == to
+  claim if succeeds { LockedFolder.make_durable(list: result.list) returned _ }
+  claim before LockedFolder.move_marker(_, _, to) {
+    last LockedFolder.make_durable(_, list) returned _ and list.last_batch == to
   }
 
-  claim before Folder.try_remove(_, number) {
-    last Folder.make_durable(_, list) returned _
+  claim before LockedFolder.try_remove(_, number) {
+    last LockedFolder.make_durable(_, list) returned _
       and every file in list.files { file.number != number }
   }
 
@@ -380,24 +427,25 @@ pub fn Folder.recover(self) -> Recovered {
     every number, _ in result.unlisted { Folder.is_stranger(number: number) returned false }
   }
 
-  _ = file_changes.remove_temps(@path)
+  @check_in_place()
+  _ = file_changes.remove_temps(@folder.path)
   var on_disk = Map<FileNumber, Size>()
-  for entry in io.list(@path) {
+  for entry in @opened.list() {
     if file_number(entry.name) is some(number) { on_disk[number] = entry.stat.size }
   }
 
   // A list that's lost, or restored from an old copy, mustn't make good files look like leftovers.
-  saved = @read_marker()
-  list = @read_any_list() catch io.Error { reason: :missing, .. } {
+  saved = @folder.read_marker()
+  list = @folder.read_any_list() catch io.Error { reason: :missing, .. } {
     empty = Catalog.empty()
-    if saved > 0 or on_disk.any((number, _) => not @is_stranger(number, empty)) {
-      fail Trouble.no_list(@path.display())
+    if saved > 0 or on_disk.any((number, _) => not @folder.is_stranger(number, empty)) {
+      fail Trouble.no_list(@folder.path.display())
     }
 
     empty
   }
 
-  @check_not_behind(list, saved)
+  @folder.check_not_behind(list, saved)
   for file in list.files {
     if not on_disk.has(file.number) { fail Trouble.missing_file(@shown_path(file.number)) }
   }
@@ -409,7 +457,7 @@ pub fn Folder.recover(self) -> Recovered {
   // These go before any other work, since they may be what filled the disk or the allowance.
   var unlisted = Map<FileNumber, Size>(), stuck = Set<FileNumber>()
   for number, bytes in on_disk {
-    if @is_stranger(number, list) {
+    if @folder.is_stranger(number, list) {
       report_stranger(number)
       continue
     }
@@ -426,15 +474,15 @@ pub fn Folder.recover(self) -> Recovered {
 
 // The last worker may have been killed after its list appeared, and before that was durable. Saving
 // it again is surest, and gives it a checksum, but a full disk mustn't keep old files from going.
-fn Folder.make_durable(self, list: Catalog) {
+fn LockedFolder.make_durable(self, list: Catalog) {
   claim if succeeds {
-    Folder.publish(list: list) returned _
-      or (io.sync(@list_path()) returned _ and io.sync(@path) returned _)
+    LockedFolder.publish(list: list) returned _
+      or (io.Folder.sync(_, list_name) returned _ and io.Folder.sync(_, "") returned _)
   }
 
   @publish(list) catch e {
-    if e is not io.Error { reason: :full, .. } or not io.exists(@list_path()) { fail e }
-    io.sync(@list_path())
-    io.sync(@path)
+    if e is not io.Error { reason: :full, .. } or not @opened.exists(list_name) { fail e }
+    @opened.sync(list_name)
+    @opened.sync()
   }
 }

@@ -8,9 +8,14 @@ type PieceSize = Int where 1 <= it <= 600
 type PieceSizes = List<PieceSize> where 1 <= it.size <= 5
 
 // Saves the contents in pieces that go round the given sizes, and returns how long that took.
-fn save_in_pieces(number: FileNumber, contents: [u8], sizes: PieceSizes) -> Duration {
+fn save_in_pieces(
+  folder: LockedFolder,
+  number: FileNumber,
+  contents: [u8],
+  sizes: PieceSizes,
+) -> Duration {
   start = Clock.monotonic()
-  Folder("d").save_file(number, add => {
+  folder.save_file(number, add => {
     var rest = contents
     while not rest.is_empty() {
       for size in sizes {
@@ -31,11 +36,13 @@ test "two files get half of the rate each, whatever pieces their bytes come in" 
   other: PieceSizes,
 ) {
   sim.set_max_delay(0ms)
-  io.make_folders("d")
+  folder = Folder("d").lock()
   contents = List.filled_by(2050, i => u8.wrap(i * 7))
   with Throttle = Limit.new(10_000, Clock.monotonic()) {
-    (first, second) =
-      tasks.all(() => save_in_pieces(1, contents, one), () => save_in_pieces(2, contents, other))
+    (first, second) = tasks.all(
+      () => save_in_pieces(folder, 1, contents, one),
+      () => save_in_pieces(folder, 2, contents, other),
+    )
 
     // Together they take 410 ms, and a turn is 10 ms.
     expect 400ms <= min(first, second) and max(first, second) == 410ms

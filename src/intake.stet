@@ -3,7 +3,7 @@ import io
 import tasks
 import ./batches { Arrival, Batch, Parser }
 import ./catalog { Entry, FileNumber, condensed_notice }
-import ./folder { Folder, NameTaken }
+import ./folder { LockedFolder, NameTaken }
 import ./ledger { Admission, Ledger, changed }
 import ./publishing { publish }
 import ./readings { BatchNumber }
@@ -12,7 +12,7 @@ import ./sorted_file { Encoder, Summary, spans }
 const reminder_interval = 1m
 
 // Runs until the input ends, and returns whether every batch was saved.
-pub fn run(folder: Folder) -> Bool {
+pub fn run(folder: LockedFolder) -> Bool {
   var parser = Parser.new(), saved_all = true, boundary = Ledger.current_list().boundary
   announce(Ledger.current_list().last_batch)
   io.each_stdin_line(line => {
@@ -28,17 +28,22 @@ pub fn run(folder: Folder) -> Bool {
 }
 
 // Returns whether the batch was saved.
-fn answer(folder: Folder, arrival: Arrival) -> Bool {
+fn answer(folder: LockedFolder, arrival: Arrival) -> Bool {
   claim before acknowledge(number) {
     any publish(_, change) returned _ { change is :saved(saved, _, _, _) and saved == number }
   }
 
   // The marker is never ahead of the list, or behind an acknowledgment.
-  claim before Folder.move_marker(_, _, number) {
+  claim before LockedFolder.move_marker(_, _, number) {
     any publish(_, change) returned _ { change is :saved(saved, _, _, _) and saved == number }
   }
 
-  claim before acknowledge(number) { Folder.move_marker(to: number) returned _ }
+  claim before acknowledge(number) { LockedFolder.move_marker(to: number) returned _ }
+
+  // Once the batch was saved, the folder's path still led to it.
+  claim before acknowledge(_) {
+    after LockedFolder.move_marker(_, _, _) returned _ { LockedFolder.check_in_place returned _ }
+  }
 
   // The sender is told the truth either way, about the batch that it sent.
   claim before save(_, batch) { arrival is :whole(sent) and identical(sent, batch) }
@@ -55,6 +60,7 @@ fn answer(folder: Folder, arrival: Arrival) -> Bool {
     }
   }
 
+  folder.check_in_place()
   list = Ledger.current_list()
   match arrival {
     :malformed(number, mistake) => {
@@ -76,6 +82,7 @@ fn answer(folder: Folder, arrival: Arrival) -> Bool {
       }
 
       folder.move_marker(list.last_batch, batch.number)
+      folder.check_in_place()
       acknowledge(batch.number)
       true
     }
@@ -85,14 +92,14 @@ fn answer(folder: Folder, arrival: Arrival) -> Bool {
 data NoRoom {}
 
 // A batch with no readings has no file, so it's never held back or short of room.
-fn save(folder: Folder, batch: Batch) {
+fn save(folder: LockedFolder, batch: Batch) {
   // Nothing is written until the ledger has let it in.
-  claim before Folder.save_file(_, number, _) { Ledger.start_save returned :admitted(number) }
+  claim before LockedFolder.save_file(_, number, _) { Ledger.start_save returned :admitted(number) }
 
   // A file is never listed before it's durable.
   claim before publish(_, change) {
     if change is :saved(_, some(entry), _, _) {
-      any Folder.save_file(_, number, _) returned _ { number == entry.number }
+      any LockedFolder.save_file(_, number, _) returned _ { number == entry.number }
     }
   }
 
@@ -119,8 +126,8 @@ fn save(folder: Folder, batch: Batch) {
 }
 
 // Saves a batch's file under the first number whose name is free, and returns that.
-fn save_contents(folder: Folder, contents: [u8], bytes: Size) -> FileNumber {
-  claim before Ledger.cancel_save { Folder.save_file failed _ }
+fn save_contents(folder: LockedFolder, contents: [u8], bytes: Size) -> FileNumber {
+  claim before Ledger.cancel_save { LockedFolder.save_file failed _ }
 
   loop {
     number = wait_for_admission(bytes)

@@ -11,7 +11,7 @@ import system
 import ./batches { is_sensor_name }
 import ./catalog { condensed_notice }
 import ./easing { BacklogLimit }
-import ./folder { Folder, file_name }
+import ./folder { Folder, LockedFolder, file_name }
 import ./intake
 import ./ledger { Ledger }
 import ./merging
@@ -27,14 +27,14 @@ import ./worker
 // So the claims in `answer` cover every acknowledgment, and those in `remove_unless_held` cover
 // every removal but that of a half-written file.
 claim never uses intake.acknowledge except [intake.answer]
-claim never uses Folder.remove_unless_held except [Folder.try_remove]
-claim never uses Folder.try_remove except [sweeping.run, Folder.recover]
+claim never uses LockedFolder.remove_unless_held except [LockedFolder.try_remove]
+claim never uses LockedFolder.try_remove except [sweeping.run, LockedFolder.recover]
 
 // Both of these refuse a list that's out of date.
-claim never uses Folder.read_any_list except [Folder.read_list, Folder.recover]
+claim never uses Folder.read_any_list except [Folder.read_list, LockedFolder.recover]
 
 // The list only changes by `publish`, so the steps in history.stet are all that there are.
-claim never uses Folder.publish except [publishing.publish, Folder.recover]
+claim never uses LockedFolder.publish except [publishing.publish, LockedFolder.recover]
 claim never uses Ledger.record except [publishing.publish]
 
 claim never uses publishing.publish except [
@@ -44,11 +44,11 @@ claim never uses publishing.publish except [
 ]
 
 // Both of these wait their turns to write. Only the list is ever saved over another file.
-claim never uses io.save_with except [Folder.publish]
-claim never uses file_changes.SaveBatch.stage except [Folder.save_file]
+claim never uses io.Folder.save_with except [LockedFolder.publish]
+claim never uses file_changes.SaveBatch.stage except [LockedFolder.save_file]
 
 // A data file is only saved under a number that the ledger gave out.
-claim never uses Folder.save_file except [intake.save, merging.run_lane]
+claim never uses LockedFolder.save_file except [intake.save, merging.run_lane]
 
 // Space is given back only where it's claimed that the file is gone, or that its save has failed.
 claim never uses Ledger.cancel_save except [intake.save_contents]
@@ -56,40 +56,24 @@ claim never uses Ledger.note_removed except [sweeping.run]
 claim never uses Ledger.abandon except [merging.run_lane]
 
 // Only the worker that has locked the folder changes it.
-claim never uses Folder.recover except [worker.run]
+claim never uses LockedFolder.recover except [worker.run]
 
 // A name may come to lead to another folder, so files are changed only through the one that was
 // opened and locked. `remove_temps` has no such form, and takes nothing that's in use.
 claim never uses io.Folder.open_or_create except [Folder.lock]
+
 claim never uses files except [
   files.read,
   io.Folder.open_or_create,
   io.Folder.lock,
   io.Folder.save_with,
-  io.Folder.open_to_write,
-  io.Folder.rename,
-  io.Folder.remove,
   io.Folder.sync,
   io.File.lock,
-  io.File.unlock,
   file_changes.save_many,
   file_changes.SaveBatch.stage,
   file_changes.remove_temps,
-]
-
-claim never uses files except [
-  files.read,
-  io.save_with,
-  io.Folder.open_or_create,
-  io.Folder.open_to_edit,
-  file_changes.save_many,
-  file_changes.SaveBatch.stage,
-  io.sync,
-  io.Folder.lock,
-  io.File.lock,
-  file_changes.remove_temps,
-  Folder.move_marker,
-  Folder.remove_unless_held,
+  LockedFolder.move_marker,
+  LockedFolder.remove_unless_held,
 ]
 
 // Keeps sensor readings in sorted files, and merges them in the background.

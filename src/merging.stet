@@ -6,7 +6,7 @@ import ./blanks { NeededBlanks, find_needed_blanks }
 import ./catalog { Entry, FileNumber }
 import ./condenser { Job, Need }
 import ./condensing { condense_hours, copy_hours }
-import ./folder { Folder, NameTaken, Snapshot, file_name }
+import ./folder { LockedFolder, NameTaken, Snapshot, file_name }
 import ./ledger { Ledger, Merge, changed }
 import ./periods { Period, Time, is_before }
 import ./planner { Lane }
@@ -15,7 +15,7 @@ import ./scanning { Query, everything, give_way, scan }
 import ./sorted_file { Damaged, Encoder, Summary, reading_bytes }
 
 // Runs one merge after another, until the worker is finished.
-pub fn run_lane(folder: Folder, lane: Lane) {
+pub fn run_lane(folder: LockedFolder, lane: Lane) {
   // What's published is the output of a merge that the ledger began, in place of just its inputs.
   claim before publish(_, change) {
     last write_output(_, merge) returned output
@@ -26,7 +26,7 @@ pub fn run_lane(folder: Folder, lane: Lane) {
 
   claim before write_output(_, merge) { Ledger.start_merge returned some(merge) }
   claim before Ledger.abandon(merge, _) { write_output(merge: merge) failed _ }
-  claim never uses Folder.save_file except [write_output]
+  claim never uses LockedFolder.save_file except [write_output]
 
   loop {
     var next: Merge? = none
@@ -57,7 +57,7 @@ pub fn run_lane(folder: Folder, lane: Lane) {
 
 // Takes wholly deleted files out of the list, until the worker is finished. That's a merge with
 // nothing to read or write, so it needs no room, and doesn't wait for a lane.
-pub fn drop_emptied_files(folder: Folder) {
+pub fn drop_emptied_files(folder: LockedFolder) {
   claim before publish(_, change) {
     last Ledger.files_to_drop returned files
       and change is :merged(numbers, none)
@@ -80,8 +80,8 @@ data NothingLeft {}
 data Unreadable { number: FileNumber }
 
 // Returns none if all of the inputs' readings were deleted.
-fn write_output(folder: Folder, merge: Merge) -> Entry? {
-  claim before Folder.save_file(_, number, _) { number == merge.output }
+fn write_output(folder: LockedFolder, merge: Merge) -> Entry? {
+  claim before LockedFolder.save_file(_, number, _) { number == merge.output }
 
   // The file is marked by the list that the merge began from, whatever has been deleted since.
   claim if succeeds and result is some(entry) {
@@ -118,7 +118,7 @@ fn write_output(folder: Folder, merge: Merge) -> Entry? {
   }
 }
 
-fn save_merged(folder: Folder, merge: Merge) -> Summary? {
+fn save_merged(folder: LockedFolder, merge: Merge) -> Summary? {
   // All of the inputs are read, with the merge's deletions.
   claim before encode_merged(snapshot, _, _, job, _) {
     snapshot.files.map(held => held.entry) == merge.inputs
@@ -143,7 +143,7 @@ fn save_merged(folder: Folder, merge: Merge) -> Summary? {
   // The file is durable before it's listed, and it's left out only if it would be empty.
   claim if succeeds {
     if result is some(summary) {
-      encode_merged returned summary and Folder.save_file(number: merge.output) returned _
+      encode_merged returned summary and LockedFolder.save_file(number: merge.output) returned _
     } else {
       encode_merged failed NothingLeft(_)
     }
@@ -164,7 +164,7 @@ fn save_merged(folder: Folder, merge: Merge) -> Summary? {
   summary
 }
 
-fn hold_all(folder: Folder, files: [Entry], merge: Merge) -> Snapshot {
+fn hold_all(folder: LockedFolder, files: [Entry], merge: Merge) -> Snapshot {
   claim if succeeds {
     result.files.map(held => held.entry) == files and result.deletions == merge.deletions
   }

@@ -2,15 +2,15 @@
 // on the one before it.
 import semaphore
 import ./catalog { Change }
-import ./folder { Folder }
+import ./folder { LockedFolder }
 import ./ledger { Ledger }
 
 pub shared port PublishingTurn = semaphore.Semaphore
 
 // If this fails, the disk may have either list, so the worker has to stop and read it again.
-pub fn publish(folder: Folder, change: Change) {
+pub fn publish(folder: LockedFolder, change: Change) {
   claim if succeeds {
-    any Folder.publish(_, list) returned _ {
+    any LockedFolder.publish(_, list) returned _ {
       if change is :saved(batch, file, _, _) {
         list.last_batch == batch and (if file is some(entry) { list.files.has(entry) })
       }
@@ -18,7 +18,7 @@ pub fn publish(folder: Folder, change: Change) {
   }
 
   // The disk and the ledger both get the current list with just this change.
-  claim before Folder.publish(_, list) {
+  claim before LockedFolder.publish(_, list) {
     last Ledger.current_list returned current and list == current.after(change)
   }
 
@@ -26,7 +26,7 @@ pub fn publish(folder: Folder, change: Change) {
 
   // Replaced files are only handed to the sweeper once a list without them is durable.
   claim before Ledger.record(_) {
-    last Folder.publish(_, list) returned _
+    last LockedFolder.publish(_, list) returned _
       and (if change is :merged(inputs, output) {
         every file in list.files { output == file or not inputs.has(file.number) }
       })

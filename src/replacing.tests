@@ -130,3 +130,15 @@ test "wherever its folder is replaced, a worker keeps to one folder, and no save
     expect search() == [small_rows(1, 3), small_rows(1, 4), small_rows(2, 4), ""][last - 3]
   })
 }
+
+test "a list that's a link to another file in the folder is saved there" {
+  with_tool(() => {
+    _ = work(small_batches(1, 1))
+    by_hand(() => {
+      io.rename("d/files.json", "d/restored.json")
+      file_details.make_symlink("restored.json", "d/files.json")
+    })
+
+    expect work(small_batches(2, 2)).exit_code == 0 and search() == small_rows(1, 2)
+  })
+}

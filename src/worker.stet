@@ -5,7 +5,7 @@
 import semaphore
 import tasks
 import ./easing { BacklogLimit }
-import ./folder { Folder, Recovered }
+import ./folder { Folder, LockedFolder, Recovered }
 import ./intake
 import ./ledger { Ledger, State }
 import ./merging
@@ -35,11 +35,17 @@ pub fn run(folder: Folder, settings: Settings) -> Bool {
     backlog_limit == settings.backlog_limit and allowance == settings.allowance
   }
 
-  _lock = folder.lock()
-  with Throttle = Limit.new(settings.rate, Clock.monotonic()) { run_tasks(folder, settings) }
+  locked = folder.lock()
+  with Throttle = Limit.new(settings.rate, Clock.monotonic()) {
+    run_tasks(locked, settings) catch e {
+      // A folder that's replaced can cause all sorts of failures, so it's named in their place.
+      locked.check_in_place()
+      fail e
+    }
+  }
 }
 
-fn run_tasks(folder: Folder, settings: Settings) -> Bool {
+fn run_tasks(folder: LockedFolder, settings: Settings) -> Bool {
   Recovered { list, unlisted, stuck } = folder.recover()
 
   // Room for one file is kept free for merging, so that mustn't be most of the allowance.
