@@ -23,6 +23,7 @@ None.
 15. Such a line removes no reading of another sensor, outside its period, or on the good side of its
     limit.
 16. An acknowledged batch is never lost to another worker.
+17. Freeing space changes no search or summary, and stays within `--space` and `--rate`.
 
 ## Other rules
 - The disk allowance is both an amount of space and a rate. Neither is limited unless it's set.
@@ -77,10 +78,13 @@ None.
   ends it at once, and loses nothing that was acknowledged.
 - Saves leave room under `--space` for merging: `--file-size`, which is cut to a quarter of
   `--space`, or the largest file if that's more. files.json isn't counted.
-- A batch that doesn't fit waits while merging, condensing or a reader might free some space, and is
-  then refused. A batch that has no readings needs no room and isn't slowed. Nothing is ever deleted
-  or condensed to make room.
-- A batch doesn't get the room that its own `delete` or `condense` would free.
+- A batch that doesn't fit waits while merging, condensing, corrected values or a reader might free
+  some space, and is then refused. A batch that has no readings needs no room and isn't slowed.
+  Nothing is ever deleted or condensed to make room.
+- A batch doesn't get the room that its own corrections, `delete` or `condense` would free.
+- Apart from ordinary merges, corrected values are freed only while a batch waits for room. A file
+  is rewritten even for one such value, or for a blank that's no longer needed, and even if the
+  batch then still doesn't fit. A value whose correction is in a block that can't be read stays.
 - A file whose whole period lies inside one later `delete *` needs no room in order to go, and goes
   even if it's damaged. A batch that needs its space waits for it. Any other deletion frees a file's
   space only if there's room for a second copy of the file, so a lowered `--space` may have to be

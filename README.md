@@ -133,6 +133,11 @@ once, and one of those is kept for little files.
 A file whose whole period lies inside one later `delete *` is simply dropped, which needs no room.
 So when `--space` is full, send a batch that has just a `delete *` for the oldest months.
 
+A corrected value keeps its space until its file is merged with the correction's, or until a batch
+doesn't fit in `--space`. The batch then waits while files are rewritten without such values, oldest
+first, until it fits. As with a deletion, that needs room for a second copy of the file. Files with
+nothing to free are only read, and not again until one that overlaps them has changed.
+
 A `delete` with a limit is one entry in the list, however many spikes it matches in earlier batches.
 A spike may be a correction whose old value is in another file. The rewrite then leaves a *blank* in
 its place, which keeps that value from showing again, and an hour that has nothing else is condensed

@@ -6,7 +6,7 @@ import ./combiner { apply_deletions }
 import ./folder { LockedFolder, Snapshot, Trouble }
 import ./periods { Period, Time }
 import ./readings { Deletion, Reading, without_blanks }
-import ./scanning { Location, Locations, everything, give_way, locate }
+import ./scanning { Location, Locations, everything, give_way, locate, scan }
 import ./sorted_file { Damaged, read_block }
 
 // The times are by sensor.
@@ -54,6 +54,18 @@ pub fn find_needed_blanks(
   :just(times)
 }
 
+// Whether a merge of the inputs would leave out any of their blanks.
+pub fn NeededBlanks.leaves_out_any(self, inputs: Snapshot) -> Bool {
+  if self is :all { return false }
+  var has_spare = false
+  scan(inputs, everything, (sensor, readings) => {
+    if @keep(sensor, readings).size < readings.size { has_spare = true }
+    give_way()
+  })
+
+  has_spare
+}
+
 fn may_have_blanks(file: Entry, deletions: [Deletion]) -> Bool {
   file.blanks is not none or deletions.any(each => each.limit is not none and file.awaits(each))
 }
@@ -61,9 +73,9 @@ fn may_have_blanks(file: Entry, deletions: [Deletion]) -> Bool {
 // A file that can't be read may have a value for any time in its period. So no merge fails because
 // of one that's damaged, or that the other lane has just merged away.
 type OtherFile { period: Period, opened: Opened? }
-type Opened { snapshot: Snapshot, blocks: Locations }
+pub data Opened { snapshot: Snapshot, blocks: Locations }
 
-fn try_open(folder: LockedFolder, file: Entry, deletions: [Deletion]) -> Opened? {
+pub fn try_open(folder: LockedFolder, file: Entry, deletions: [Deletion]) -> Opened? {
   {
     snapshot = Snapshot { files: [folder.hold(file)], deletions }
     blocks = locate(snapshot.files, everything, :raw)
@@ -97,7 +109,7 @@ fn Opened.needs(self, sensor: Str, blanks: [Reading]) -> List<Reading> {
   needed
 }
 
-fn read_current(snapshot: Snapshot, sensor: Str, location: Location) -> List<Reading> {
+pub fn read_current(snapshot: Snapshot, sensor: Str, location: Location) -> List<Reading> {
   give_way()
   apply_deletions(
     read_block(snapshot.files[location.file].file, location.block),
@@ -107,7 +119,7 @@ fn read_current(snapshot: Snapshot, sensor: Str, location: Location) -> List<Rea
 }
 
 // The readings have to be in order.
-fn within(readings: [Reading], period: Period) -> [Reading] {
+pub fn within(readings: [Reading], period: Period) -> [Reading] {
   rest = readings[readings.partition_point(reading => reading.time < period.first)..]
   rest[..rest.partition_point(reading => reading.time <= period.last)]
 }

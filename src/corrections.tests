@@ -1,8 +1,11 @@
 // Tests of freeing corrected values' space, on the real main and a simulated machine.
 import tasks
-import server/scenarios { CommandResult, main_host, start_command }
+import server/scenarios {
+  CommandResult, becomes_true, consistently, main_host, read_file_bytes, start_command, write_file,
+}
 import ./scenes {
-  batch, data_bytes, delete_past, hour, minute, put, saved_list, search, summary, with_tool, work,
+  batch, data_bytes, delete_past, files_on_disk, holding, hour, listed_bytes, listed_files, minute,
+  put, saved_list, search, summary, with_tool, work,
 }
 
 with scenarios
@@ -33,6 +36,130 @@ test "files that only share a period have nothing to free" {
       == CommandResult { exit_code: 1, stdout: answers(1, 5) + refusal(6) }
     expect summary()
       == List.filled_by(5, i => "s{i + 1} {hour(3)} 10 {40 + i} {40 + i} {40 + i}\n").join("")
+  })
+}
+
+// Files 3 and 4 correct all of file 1 and the first value in file 2. They take 952 bytes in all.
+fn correct_two_hours() {
+  input = batch(1, ten("az", 0, 40))
+    + batch(2, ten("az", 1, 40))
+    + batch(3, ten("az", 0, 41))
+    + batch(4, put("az", 60, 50.0))
+  _ = work(input, "--file-size 1")
+  expect listed_bytes() == 952 and summary() == two_hours()
+}
+
+fn two_hours() -> Text { "az {hour(0)} 10 41 41 41\naz {hour(1)} 10 40 50 41\n" }
+fn tight(space: Int) -> Text { "--file-size 1 --space {space}" }
+
+test "files are rewritten only until the batch fits, and only if there's room for a second copy" {
+  with_tool(() => {
+    correct_two_hours()
+    (space, answer, rewritten) =
+      each((1536, "saved 5\n", 0), (1244, "saved 5\n", 1), (1243, refusal(5), 0))
+    before = listed_files()
+    expect work(batch(5, ten("el", 0, 1)), tight(space)).stdout == "ready 4\n" + answer
+    expect before.count(name => not listed_files().has(name)) == rewritten
+    expect summary("--every 1 --sensor az") == two_hours()
+  })
+}
+
+test "a batch doesn't get the room that it would itself free" {
+  with_tool(() => {
+    _ = work(batch(1, ten("az", 0, 40)))
+    expect work(batch(2, ten("az", 0, 41)), tight(875)).stdout == "ready 1\n" + refusal(2)
+    expect work(batch(2, ten("az", 0, 41)), tight(876)).stdout == answers(2, 2)
+  })
+}
+
+test "with nothing to free, batches are refused without a write, however the times interleave" {
+  with_tool(() => {
+    for number in 1..=3 {
+      lines = List.filled_by(10, i => put("az", i * 3 + number, 40.0)).join("")
+      _ = work(batch(number, lines), "--file-size 1")
+    }
+
+    // At this rate, the list takes 4 s, and a file would take 3 s more.
+    (before, start) = (listed_files(), Clock.monotonic())
+    input = batch(4, ten("el", 0, 1)) + batch(5, ten("el", 0, 1))
+    expect work(input, "{tight(1200)} --rate 100").stdout == "ready 3\n" + refusal(4) + refusal(5)
+    expect Clock.monotonic() - start < 5s and listed_files() == before
+  })
+}
+
+test "a blank goes too, once the value that it covered has" {
+  with_tool(() => {
+    input = batch(1, ten("az", 0, 40))
+      + batch(2, ten("az", 0, 999))
+      + batch(3, delete_past("az", 0, 60, "above 900"))
+    _ = work(input, "--file-size 1")
+    expect listed_bytes() == 2 * 292 and search() == ""
+    expect work(batch(4, ten("el", 0, 1)) + batch(5, ten("el", 1, 1)), tight(876)).stdout
+      == answers(4, 5)
+    expect search("--sensor az") == "" and listed_bytes() == 2 * 292
+  })
+}
+
+test "a batch waits for a reader that holds the corrected values" {
+  with_tool(() => {
+    correct_two_hours()
+    worker = start_command("work d {tight(1244)}")
+    holding("00000001.readings", () => {
+      worker.type_text(batch(5, ten("el", 0, 1)))
+      expect consistently(30s, () => not worker.stdout().contains(" 5"))
+      expect files_on_disk().has("00000001.readings")
+    })
+
+    expect becomes_true(2s, () => worker.stdout() == answers(5, 5))
+  })
+}
+
+test "a value stays if its correction can't be read" {
+  with_tool(() => {
+    correct_two_hours()
+    good = read_file_bytes("d/00000003.readings") else panic("it was saved")
+    var damaged = copy good
+    damaged[each(0, good.size - 1)] ^= 1
+    write_file("d/00000003.readings", damaged)
+    expect work(batch(5, ten("el", 0, 1)), tight(1244)).stdout == "ready 4\n" + refusal(5)
+    expect listed_files().has("00000001.readings")
+
+    write_file("d/00000003.readings", good)
+    expect work(batch(5, ten("el", 0, 1)), tight(1244)).stdout == answers(5, 5)
+    expect summary("--every 1 --sensor az") == two_hours()
+  })
+}
+
+// This only fits once both of the old files have been freed.
+fn needy_batch() -> Text { batch(5, ten("el", 0, 1) + put("el", 10, 1.0)) }
+
+test "whatever fails as corrected values are freed, none comes back, and nothing else is lost" {
+  set_time_limit(120s)
+  with_tool(() => {
+    correct_two_hours()
+    _ = simulate(() => work(needy_batch(), tight(1268)))
+    expect summary("--every 1 --sensor az") == two_hours()
+
+    _ = work(needy_batch(), tight(1268))
+    expect summary() == two_hours() + "el {hour(0)} 11 1 1 1\n" and listed_bytes() == 952
+    expect files_on_disk() == listed_files().sorted()
+  })
+}
+
+test "summaries that race with the freeing of corrected values don't change" {
+  set_time_limit(120s)
+  with_tool(() => {
+    correct_two_hours()
+    (worker, seen) = simulate(
+      only: [],
+      () => tasks.all(
+        () => work(needy_batch(), tight(1268)),
+        () => tasks.map_index(2, _ => List.filled_by(4, _ => summary("--every 1 --sensor az"))),
+      ),
+    )
+
+    expect worker.stdout == answers(5, 5)
+    expect seen.all(results => results.all(rows => rows == two_hours()))
   })
 }
 

@@ -5,6 +5,7 @@ import ./condenser { Condenser, Job, Need }
 import ./easing { BacklogLimit, Pace }
 import ./planner { Lane, Planner, pile_size, total_bytes }
 import ./readings { BatchNumber, Deletion }
+import ./reclaimer { Reclaim, Reclaimer }
 import ./space { Space }
 
 // Woken by every change that a task could be waiting for.
@@ -12,7 +13,7 @@ pub const changed = tasks.Notify.new()
 
 // `deletions` are those of the list that the merge began from, whose last batch was
 // `clean_through`, and `overlapping` has its other files that could share a time with an input. A
-// merge with a `job` condenses its one input.
+// merge with a `job` condenses its one input, and one with `correctors` reclaims space from it.
 pub data Merge {
   inputs: List<Entry>,
   overlapping: List<Entry>,
@@ -20,12 +21,16 @@ pub data Merge {
   deletions: List<Deletion>,
   clean_through: BatchNumber,
   job: Job? = none,
+  correctors: List<Entry>? = none,
 }
 
 pub spec fn Merge.is_from(self, list: Catalog) -> Bool {
   @deletions == list.deletions
     and @clean_through == list.last_batch
     and (if @job is some(job) { list.boundary == job.boundary and @inputs == [job.file] })
+    and (if @correctors is some(others) {
+      @job is none and @inputs.size == 1 and every file in others { list.files.has(file) }
+    })
     and (every file in @inputs { list.files.has(file) })
     and every file in list.files {
       every input in @inputs {
@@ -37,7 +42,7 @@ pub spec fn Merge.is_from(self, list: Catalog) -> Bool {
 }
 
 // Why a merge was given up.
-pub type Setback = name_taken | unreadable(FileNumber) | too_large(Need)
+pub type Setback = name_taken | unreadable(FileNumber) | too_large(Need) | nothing_to_free
 
 pub type Admission = admitted(FileNumber) | not_yet | no_room
 
@@ -96,6 +101,9 @@ pub type State {
   condenser: Condenser = Condenser.new(),
   // Only the general lane condenses, so two files never get the same hour.
   job: Job? = none,
+  reclaimer: Reclaimer = Reclaimer.new(),
+  // A waiting batch asks for one file at a time, so none is rewritten once it would fit.
+  is_room_wanted: Bool = false,
   unreadable: Set<FileNumber> = Set(),
   retired: List<Retired>,
   is_input_over: Bool = false,
@@ -191,11 +199,20 @@ fn State.start_save(edit self, bytes: Size) -> Admission {
 
   // No batch waits for a file that's stuck.
   claim if result is :not_yet {
-    old (@has_merging_to_do() or any file in @retired { file.obstacle != :stuck })
+    @has_merging_to_do() or any file in @retired { file.obstacle != :stuck }
   }
 
   // No batch is refused while a wholly deleted file still takes up room.
   claim if result is :no_room { @list.emptied_files() == [] }
+
+  // Nor while a file that there's room to rewrite could have corrected values.
+  claim if result is :no_room {
+    every file in @list.files {
+      @unreadable.has(file.number)
+        or file.bytes > @space.room()
+        or @reclaimer.has_checked(file, @list)
+    }
+  }
 
   if @intake_pace() is :stop and @may_free_space() { return :not_yet }
 
@@ -204,13 +221,20 @@ fn State.start_save(edit self, bytes: Size) -> Admission {
   largest = @list.files.map(file => file.bytes).max() else 0
   headroom = max(@planner.max_file_bytes, max(largest, bytes)) + max(@job?.growth() else 0, 0)
   if not @space.try_start_save(bytes, headroom) {
+    if not @has_merging_to_do() and not @has_unswept() { @ask_for_room() }
     return if @may_free_space() { :not_yet } else { :no_room }
   }
 
   number = @next_file
   @next_file += 1
   @saving = Saving { number, bytes }
+  @is_room_wanted = false
   :admitted(number)
+}
+
+fn State.ask_for_room(edit self) {
+  @is_room_wanted = @reclaimer.choose(@list, @busy_files(), @space.room()) is not none
+  if @is_room_wanted { changed.wake_all() }
 }
 
 // Gives back the space of a batch's file that couldn't be given its name.
@@ -229,6 +253,7 @@ fn State.has_merging_to_do(self) -> Bool {
     or not @emptied.is_empty()
     or @next_inputs(:general) is not none
     or @next_job() is not none
+    or @next_reclaim() is not none
 }
 
 // Returns the wholly deleted files that no merge has. None will take them, so they needn't be
@@ -252,6 +277,11 @@ fn State.next_inputs(self, lane: Lane) -> List<Entry>? {
 fn State.next_job(self) -> Job? {
   if @job is not none { return none }
   @condenser.choose(@list, @busy_files(), @unreadable, @emptied, @space.room())
+}
+
+fn State.next_reclaim(self) -> Reclaim? {
+  if not @is_room_wanted { return none }
+  @reclaimer.choose(@list, @busy_files(), @space.room())
 }
 
 fn State.start_merge(edit self, lane: Lane) -> Merge? {
@@ -280,12 +310,23 @@ fn State.start_merge(edit self, lane: Lane) -> Merge? {
     }
   }
 
+  // Nothing is reclaimed unless a batch has asked, and it has to ask again for the next file.
+  claim if result?.correctors is not none { old @is_room_wanted and not @is_room_wanted }
+
   if @is_finished { return none }
   planned = @next_inputs(lane)
 
   // Only a pile comes before condensing, which also erases what was deleted.
   job = if lane is :general and (planned?.size else 0) < pile_size { @next_job() } else { none }
-  inputs: List<Entry> = if job is some(chosen) { [chosen.file] } else { try planned }
+  reclaim = if lane is :general and planned is none and job is none {
+    @next_reclaim()
+  } else {
+    none
+  }
+
+  single = job?.file else reclaim?.file
+  inputs: List<Entry> = if single is some(file) { [file] } else { try planned }
+  if lane is :general { @is_room_wanted = false }
   @space.start_merge(job?.max_bytes else total_bytes(inputs))
   if job is some(chosen) {
     @job = chosen
@@ -308,6 +349,7 @@ fn State.start_merge(edit self, lane: Lane) -> Merge? {
     deletions: @list.deletions,
     clean_through: @list.last_batch,
     job,
+    correctors: reclaim?.correctors,
   }
 }
 
@@ -323,6 +365,12 @@ fn State.abandon(edit self, merge: Merge, setback: Setback) {
   reserved = free_inputs(edit @merging, edit @job, merge.inputs.map(file => file.number))
   @space.finish_merge(reserved, 0)
   if setback is :unreadable(number) { @unreadable.add(number) }
+
+  // A file that was merged away meanwhile may not have been read.
+  if setback is :nothing_to_free and merge.overlapping.all(file => @list.files.has(file)) {
+    for file in merge.inputs { @reclaimer.note_checked(file.number, merge.clean_through) }
+  }
+
   if merge.job?.file.number is some(number) {
     if setback is :too_large(need) {
       @condenser.note_need(number, need)
@@ -377,6 +425,7 @@ fn State.record(edit self, change: Change) {
 
   @list = @list.after(change)
   @emptied = @list.emptied_files()
+  if change is :merged(_, _) { @reclaimer.note_merged(@list) }
   changed.wake_all()
 }
 

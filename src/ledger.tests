@@ -50,3 +50,25 @@ test "a save doesn't count on the room that a file is growing into" {
   // Once the file has grown, 70 more bytes leave just the 400 that merging needs.
   expect state.start_save(71) is :not_yet and state.start_save(70) is :admitted(_)
 }
+
+test "a file with nothing to free is checked again only if one that overlaps it has changed" {
+  period = Period { first: 0, last: 9 }
+  file = Entry { number: 1, bytes: 100, readings: 2, period, clean_through: 1 }
+  other = Entry { ..file, number: 2, bytes: 500, clean_through: 2 }
+  list = Catalog.empty().after(:saved(1, file, [], none)).after(:saved(2, other, [], none))
+  var state = State.new(Planner.new(1), 4, 700, list, Map(), Set())
+  expect state.start_merge(:general) is none and state.start_save(100) is :not_yet
+  merge = state.start_merge(:general) else panic("the batch has asked for room")
+  expect merge.inputs == [file] and merge.correctors == [other]
+
+  // The other file may have gone before it was read.
+  is_merged_away = each(false, true)
+  if is_merged_away {
+    state.record(:merged([2], none))
+    state.note_removed(2)
+  }
+
+  state.abandon(merge, :nothing_to_free)
+  expect state.reclaimer.choose(list, Set(), 100)?.file == if is_merged_away { file } else { none }
+  expect state.start_save(1000) is :no_room
+}

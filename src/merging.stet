@@ -1,11 +1,12 @@
-// Carries out the merges that the planner and the condenser choose, and drops the files that are
-// wholly deleted.
+// Carries out the merges that the planner, the condenser and the reclaimer choose, and drops the
+// files that are wholly deleted.
 import io
 import tasks
 import ./blanks { NeededBlanks, find_needed_blanks }
 import ./catalog { Entry, FileNumber }
 import ./condenser { Job, Need }
 import ./condensing { condense_hours, copy_hours }
+import ./corrections { Corrected, find_corrected }
 import ./folder { LockedFolder, NameTaken, Snapshot, file_name }
 import ./ledger { Ledger, Merge, changed }
 import ./periods { Period, Time, is_before }
@@ -45,6 +46,7 @@ pub fn run_lane(folder: LockedFolder, lane: Lane) {
         // It begins again, with the next number.
         NameTaken(_) => Ledger.abandon(merge, :name_taken)
         Need(need) => Ledger.abandon(merge, :too_large(need))
+        NothingToFree(_) => Ledger.abandon(merge, :nothing_to_free)
         else => fail e
       }
 
@@ -77,6 +79,7 @@ pub fn drop_emptied_files(folder: LockedFolder) {
 }
 
 data NothingLeft {}
+data NothingToFree {}
 data Unreadable { number: FileNumber }
 
 // Returns none if all of the inputs' readings were deleted.
@@ -120,13 +123,13 @@ fn write_output(folder: LockedFolder, merge: Merge) -> Entry? {
 
 fn save_merged(folder: LockedFolder, merge: Merge) -> Summary? {
   // All of the inputs are read, with the merge's deletions.
-  claim before encode_merged(snapshot, _, _, job, _) {
+  claim before encode_merged(snapshot, _, _, _, job, _) {
     snapshot.files.map(held => held.entry) == merge.inputs
       and snapshot.deletions == merge.deletions
       and job == merge.job
   }
 
-  claim before encode_merged(_, around, _, _, _) {
+  claim before encode_merged(_, around, _, _, _, _) {
     if merge.job is some(job) {
       around.files.map(held => held.entry) == merge.inputs + job.neighbors
         and around.deletions == merge.deletions
@@ -138,6 +141,15 @@ fn save_merged(folder: LockedFolder, merge: Merge) -> Summary? {
     inputs.files.map(held => held.entry) == merge.inputs
       and inputs.deletions == merge.deletions
       and others == merge.overlapping
+  }
+
+  // A value is left out as corrected only by the files that the ledger named.
+  claim before encode_merged(_, _, _, corrected, _, _) {
+    corrected.is_empty() or any find_corrected(_, input, others) returned found {
+      identical(found, corrected)
+        and input.files.map(held => held.entry) == merge.inputs
+        and merge.correctors == others
+    }
   }
 
   // The file is durable before it's listed, and it's left out only if it would be empty.
@@ -153,10 +165,16 @@ fn save_merged(folder: LockedFolder, merge: Merge) -> Summary? {
   nearby = if merge.job is some(job) { merge.inputs + job.neighbors } else { [] }
   around = hold_all(folder, nearby, merge)
   blanks = find_needed_blanks(folder, snapshot, merge.overlapping)
+  var corrected = Corrected.nothing()
+  if merge.correctors is some(others) {
+    corrected = find_corrected(folder, snapshot, others)
+    if corrected.is_empty() and not blanks.leaves_out_any(snapshot) { fail NothingToFree {} }
+  }
+
   var summary: Summary? = none
   folder.save_file(
     merge.output,
-    add => summary = encode_merged(snapshot, around, blanks, merge.job, add),
+    add => summary = encode_merged(snapshot, around, blanks, corrected, merge.job, add),
   ) catch NothingLeft(_) {
     return none
   }
@@ -178,6 +196,7 @@ fn encode_merged(
   snapshot: Snapshot,
   around: Snapshot,
   blanks: NeededBlanks,
+  corrected: Corrected,
   job: Job?,
   add: fn([u8]) fails io.Error | tasks.CancelReason,
 ) -> Summary {
@@ -197,7 +216,7 @@ fn encode_merged(
   var encoder = Encoder.new(), output = Output { max_bytes: job?.max_bytes }, taken_in = 0
   period = Period.all_time().since(job?.boundary) else panic("the boundary itself is left")
   scan(snapshot, Query { ..everything, period }, (sensor, readings) => {
-    encoder.add(sensor, blanks.keep(sensor, readings), edit output.encoded)
+    encoder.add(sensor, corrected.keep(sensor, blanks.keep(sensor, readings)), edit output.encoded)
     output.pass_on(add)
   })
 
