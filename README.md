@@ -165,12 +165,16 @@ Each rule is proved, apart from what it says is only tested. Three gaps apply to
   boundary on, a search gives the newest reading that was ever saved, or nothing if that one is
   deleted. src/history.stet proves this of a model of the worker, which uses the real file list and
   takes any series of saves, merges and crashes, with deletions arriving at any moment. The next
-  five rules are what the model needs of the real worker. They're proved one function at a time, and
+  six rules are what the model needs of the real worker. They're proved one function at a time, and
   no single proof joins them to it.
 - **A `delete` with a limit removes just the readings that it names:** its sensor's, in its period
   and past the limit. In the model, it also uncovers no value that they had replaced, because a
   blank stays while another file has an older value. A real merge is told of every file that could
   have one. Finding the older values in those files is only tested.
+- **Freeing corrected values changes no answer.** In the model, a merge may leave out any value for
+  which another listed file has a later one. No batch is refused while a readable file that there's
+  room to rewrite is still to be compared with those that overlap it. The comparing, leaving out
+  just what it found, and that nothing is rewritten in vain, are only tested.
 - **A file is dropped unread only if all of it is deleted,** and no merge is using it. No batch is
   refused for lack of room while such a file is listed. That the file then goes, and that the batch
   is saved, are only tested.

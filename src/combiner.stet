@@ -220,7 +220,7 @@ proof fn joining_keeps_the_answer(
 }
 
 // Merging some of the files doesn't change what a search returns, whatever is in the others, and
-// whatever was deleted while the merge ran. history.stet adds that it may leave out spare blanks.
+// whatever was deleted while the merge ran. history.stet adds what else it may leave out.
 pub proof fn merging_keeps_the_answer(
   inputs: [Reading],
   merged: [Reading],

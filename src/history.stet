@@ -16,8 +16,8 @@ pub type SensorName = Text where it.size <= Size.max_items()  // as every real T
 // One reading in a listed file.
 pub spec data Stored { file: Entry, reading: Reading }
 
-// A blank that a merge under way has found to be spare.
-pub spec data Spare { merge: Merge, blank: Reading }
+// A blank or a corrected value that a merge under way has found that it can leave out.
+pub spec data Spare { merge: Merge, reading: Reading }
 
 // `sent` and `deleted` have all that was ever saved, which the program doesn't keep.
 pub spec data History {
@@ -94,10 +94,18 @@ spec fn History.has_numbers_in_order(self) -> Bool {
     }
 }
 
-// Outside of the merge's inputs, no file has a value that the blank covers.
 spec fn History.can_drop(self, spare: Spare) -> Bool {
-  is_buried(spare.blank, @sent, @sensor, @deleted) and every each in @stored {
-    if is_older(each.reading, spare.blank) and not spare.merge.inputs.has(each.file) {
+  @covers_nothing(spare) or @is_corrected(spare)
+}
+
+spec fn History.is_corrected(self, spare: Spare) -> Bool {
+  spare.merge.job is none and any later in @sent { is_older(spare.reading, later) }
+}
+
+// Outside of the merge's inputs, no file has a value that the blank covers.
+spec fn History.covers_nothing(self, spare: Spare) -> Bool {
+  is_buried(spare.reading, @sent, @sensor, @deleted) and every each in @stored {
+    if is_older(each.reading, spare.reading) and not spare.merge.inputs.has(each.file) {
       is_deleted(each.reading, @sensor, @deleted)
     }
   }
@@ -281,10 +289,20 @@ spec fn History.looks_spare(self, merge: Merge, blank: Reading) -> Bool {
     }
 }
 
+// One of the merge's correctors has a later value or blank for its time. See `find_corrected`.
+spec fn History.looks_corrected(self, merge: Merge, reading: Reading) -> Bool {
+  merge.correctors is some(others)
+    and any each in @stored { others.has(each.file) and is_older(reading, each.reading) }
+}
+
 // See `State.start_merge`.
 pub proof fn starting_a_merge_keeps_it_sound(was: History, merge: Merge, spare: List<Spare>) {
   require was.is_sound() and merge.is_from(was.list)
-  require every each in spare { each.merge == merge and was.looks_spare(merge, each.blank) }
+  require every each in spare {
+    each.merge == merge
+      and (was.looks_spare(merge, each.reading) or was.looks_corrected(merge, each.reading))
+  }
+
   claim History { ..was, merges: was.merges + [merge], spare: was.spare + spare }.is_sound()
 
   prove every each in was.stored {
@@ -294,19 +312,19 @@ pub proof fn starting_a_merge_keeps_it_sound(was: History, merge: Merge, spare: 
   prove every each in spare { was.can_drop(each) }
 }
 
-// The merge writes what it scanned, less the blanks that it found to be spare.
+// The merge writes what it scanned, less what it found to be spare.
 pub spec fn History.is_output(self, merge: Merge, found: [Reading], merged: [Reading]) -> Bool {
   is_scan(found, left_raw(@readings_in(merge.inputs), merge), @sensor, merge.deletions)
     and (every reading in merged { found.has(reading) })
-    and every reading in found {
-      merged.has(reading) or @spare.has(Spare { merge, blank: reading })
-    }
+    and every reading in found { merged.has(reading) or @spare.has(Spare { merge, reading }) }
 }
 
 // The merge needs nothing in its output to stand for the reading.
 pub spec fn History.may_leave_out(self, merge: Merge, reading: Reading) -> Bool {
   is_hidden(reading, @sensor, @deleted) or any each in @spare {
-    each.merge == merge and each.blank.time == reading.time and each.blank.batch >= reading.batch
+    each.merge == merge
+      and each.reading.time == reading.time
+      and each.reading.batch >= reading.batch
   }
 }
 
@@ -342,7 +360,10 @@ pub proof fn a_merge_accounts_for_what_it_drops(
 ) {
   require was.is_sound() and was.merges.has(merge) and was.is_output(merge, found, merged)
   require merged == [] or file is not none
-  require was.sent.has(reading) and was.accounts_for(reading)
+  require was.sent.has(reading) and every other in was.sent {
+    if other.time == reading.time { was.accounts_for(other) }
+  }
+
   require every each in was.stored {
     if merge.inputs.has(each.file)
         and each.reading.time == reading.time
@@ -384,9 +405,22 @@ pub proof fn a_merge_accounts_for_what_it_drops(
           is some(newest) {
         if merged.has(newest) {
           prove any each in now.stored { each.reading == newest }
+        } else if was.sent.first_where(other => is_older(newest, other)) is some(later) {
+          // The correction isn't in the inputs, so whatever accounts for it stays as it is.
+          prove was.accounts_for(later)
+          prove every other in found { not is_older(newest, other) and not is_older(other, newest) }
+          if was.is_gone(later) or is_hidden(later, was.sensor, was.deleted) {
+            prove now.is_gone(reading)
+          } else if was.stored.first_where(
+            each => each.reading.time == later.time and each.reading.batch >= later.batch
+          ) is some(corrector) {
+            prove not is_hidden(corrector.reading, was.sensor, was.deleted)
+            prove not covers(found, corrector.reading)
+            prove now.stored.has(corrector)
+          }
         } else {
           // The blank was spare, so its older values were all in the inputs, and go with them.
-          prove was.can_drop(Spare { merge, blank: newest })
+          prove was.covers_nothing(Spare { merge, reading: newest })
           prove every other in found { not is_older(other, reading) }
           prove now.is_gone(reading)
         }
