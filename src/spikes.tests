@@ -201,6 +201,43 @@ test "a damaged file holds up no deletion, and what it had replaced stays away o
   })
 }
 
+test "a standing filter doesn't pile up in the list, though a damaged file keeps it there" {
+  with_tool(() => {
+    _ = work(batch(1, put("az", 0, 999.0) + put("az", 1, 40.0)))
+    good = read_file_bytes("d/00000001.readings") else panic("it was saved")
+    write_file("d/00000001.readings", good[1..])
+    input = List.filled_by(10, i => {
+      filter = ["above 900", "below -900"].map(limit => delete_past("az", 0, i + 3, limit))
+      batch(i + 2, put("az", i + 2, -999.0) + filter.join(""))
+    })
+
+    expect work(input.join("")).stdout.ends_with("saved 11\n")
+      and saved_list().deletions.count(each => each.limit is not none) == 2
+    write_file("d/00000001.readings", good)
+    expect search() == "az {minute(1)} 40\n"
+  })
+}
+
+test "a filter's later lines take the place of its earlier ones only as far as they reach" {
+  with_tool(() => {
+    first = [(0, 40.0), (1, 950.0), (2, -999.0)].map(((at, value)) => put("az", at, value)).join("")
+    input = batch(1, first + put("el", 0, 999.0))
+      + batch(
+        2,
+        put("az", 6, 41.0)
+          + delete_past("az", 0, 12, "above 900")
+          + delete_past("az", 0, 12, "below -900"),
+      )
+      + batch(3, put("az", 3, 960.0) + put("az", 4, 999.0) + put("az", 12, 42.0))
+      + batch(4, delete_past("az", 0, 18, "above 990") + put("az", 5, 995.0))
+      + batch(5, delete_past("az", 6, 24, "above 990"))
+    expect work(input).exit_code == 0
+    left = [(0, 40), (3, 960), (5, 995), (6, 41), (12, 42)]
+    expect search()
+      == left.map(((at, value)) => "az {minute(at)} {value}\n").join("") + "el {minute(0)} 999\n"
+  })
+}
+
 test "hours of nothing but spikes aren't kept as empty ones, if they replaced nothing" {
   with_tool(() => {
     input = batch(1, put("el", 0, 1.0) + put("el", 119, 1.0))

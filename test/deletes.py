@@ -1,0 +1,98 @@
+#!/usr/bin/env python3
+"""Checks that deletions cost about the same however they're sent, and give the same answers.
+
+It compares the program's own processor time, which a busy machine or a slow disk hardly changes.
+slow/deletes.sh runs it on years of readings.
+"""
+import os
+import resource
+import shutil
+import subprocess
+import tempfile
+import time
+from functools import cache
+
+PROGRAM = os.environ["PROGRAM"]
+DAYS, MINUTES_PER_BATCH = (365, 1) if "FULL_SIZE" in os.environ else (30, 10)
+DAY, SENSORS = 86_400, ["az", "el", "dome"]
+
+
+@cache
+def date(day):
+    return time.strftime("%Y-%m-%d", time.gmtime(1_767_225_600 + day * DAY))
+
+
+def at(second):
+    return f"{date(second // DAY)}T{second % DAY // 3600:02}:{second % 3600 // 60:02}:{second % 60:02}Z"
+
+
+def readings(sensors, seconds, value=40):
+    return "".join(f"reading {sensor} {stamp} {value}\n" for stamp in map(at, seconds) for sensor in sensors)
+
+
+def delete(sensor, first, until, limit=""):
+    return f"delete {sensor} {at(first)} {at(until)} {limit}\n"
+
+
+def write_batches(file, first_number, batches):
+    for number, lines in enumerate(batches, first_number):
+        file.write(f"batch {number}\n{lines}end\n")
+    file.seek(0)
+
+
+def fill(folder, batches):
+    with tempfile.TemporaryFile("w+", dir=".") as text:
+        write_batches(text, 1, batches)
+        subprocess.run([PROGRAM, "work", folder], stdin=text, stdout=subprocess.DEVNULL, check=True)
+
+
+def processor_time():
+    return resource.getrusage(resource.RUSAGE_CHILDREN).ru_utime
+
+
+def measure(folder, batches, options, period):
+    """Sends the batches to a copy of the folder, and summarizes it as soon as the last is saved."""
+    shutil.copytree(folder, "copy")
+    with tempfile.TemporaryFile("w+", dir=".") as text:
+        write_batches(text, 10_000, batches)
+        before, start = processor_time(), time.time()
+        with subprocess.Popen([PROGRAM, "work", "copy", *options], stdin=text, stdout=subprocess.PIPE, text=True) as worker:
+            assert worker.stdout.readline().startswith("ready ")
+            for number in range(10_000, 10_000 + len(batches)):
+                assert worker.stdout.readline() == f"saved {number}\n"
+            saved = time.time()
+            rows = subprocess.check_output([PROGRAM, "summary", "copy", "--every", "24", *period])
+            summarized = time.time()
+    print(f"  saved in {saved - start:.1f} s, summarized in {summarized - saved:.1f} s, done in {time.time() - start:.1f} s")
+    shutil.rmtree("copy")
+    return rows, processor_time() - before
+
+
+def compare(name, folder, easy, hard, options=(), period=()):
+    print(f"{name}, the easy way and then the hard way:", flush=True)
+    (rows, usual), (found, taken) = (measure(folder, batches, options, period) for batches in (easy, hard))
+    assert found == rows
+    assert taken < 3 * usual + 1, f"{name} took {taken:.1f} s against {usual:.1f} s"
+
+
+def filtered_minutes(start_of):
+    """Returns the day after the folder's last, with a filter at the end of each minute."""
+    minutes = [
+        readings(SENSORS, range(first, first + 60, 10))
+        + "".join(
+            delete(sensor, start_of(first), first + 60, limit) for sensor in SENSORS for limit in ["above 900", "below -900"]
+        )
+        for first in range(2 * DAYS * DAY, (2 * DAYS + 1) * DAY, 60)
+    ]
+    return ["".join(minutes[first : first + MINUTES_PER_BATCH]) for first in range(0, 1440, MINUTES_PER_BATCH)]
+
+
+fill("dense", (readings(SENSORS, range(day * DAY, (day + 1) * DAY, 10)) for day in range(2 * DAYS)))
+own_minutes, standing = filtered_minutes(lambda first: first), filtered_minutes(lambda _: 0)
+compare("A standing filter", "dense", own_minutes, standing)
+
+# The last file is cut short, and the summary ends before its period.
+shutil.copytree("dense", "damaged")
+name, first_time = subprocess.check_output([PROGRAM, "files", "damaged"], text=True).splitlines()[-1].split()[:2]
+os.truncate(f"damaged/{name}", 100)
+compare("A standing filter and a damaged file", "damaged", own_minutes, standing, period=["--until", first_time])
