@@ -1,3 +1,5 @@
+import ./readings { Level, Limit }
+
 fn entry(number: FileNumber, first: Time, last: Time, clean_through: BatchNumber) -> Entry {
   Entry { number, bytes: 100, readings: 2, period: Period { first, last }, clean_through }
 }
@@ -26,4 +28,45 @@ test "a merge that began before a deletion doesn't clear it" {
 test "a batch is accepted once, and numbers may have gaps" {
   expect not two_files().accepts(1) and not two_files().accepts(2)
   expect two_files().accepts(3) and two_files().accepts(70)
+}
+
+type Tick = Int where 0 <= it <= 2
+type Sensor = az | el
+type Side = above | below
+data Line { sensor: Sensor?, ends: (Tick, Tick), limit: (Side, Tick)? }
+
+fn Line.in_batch(self, batch: BatchNumber) -> Deletion {
+  (a, b) = @ends
+  Deletion {
+    sensor: @sensor.map(sensor => copy sensor.name),
+    period: Period { first: min(a, b), last: max(a, b) },
+    batch,
+    limit: @limit.map(((side, level)) => match side {
+      :above => Limit.above(Level(F64(level)))
+      :below => Limit.below(Level(F64(level)))
+    }),
+  }
+}
+
+// Whether the one hides each reading that the other does, and removes each that it blanks.
+fn does_all_of(one: Deletion, other: Deletion) -> Bool {
+  readings =
+    List.filled_by(15, i => Reading { time: i % 3, batch: 1, value: F64(i / 3 - 1).bits() })
+  ["az", "el"].all(sensor => readings.all(reading => {
+    one.hides(sensor, reading)
+      or (not other.hides(sensor, reading)
+        and (one.blanks(sensor, reading) or not other.blanks(sensor, reading)))
+  }))
+}
+
+test "a deletion stays listed just until a later one does all that it does" (lines: List<Line>) {
+  var list = two_files(), sent = List<Deletion>()
+  for done, line in lines {
+    sent.push(line.in_batch(done + 3))
+    list = list.after(:saved(done + 3, none, sent[done..], none))
+  }
+
+  expect list.deletions == sent.filter(each => {
+    not sent.any(later => later.batch > each.batch and does_all_of(later, each))
+  })
 }

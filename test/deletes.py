@@ -75,12 +75,14 @@ def compare(name, folder, easy, hard, options=(), period=()):
     assert taken < 3 * usual + 1, f"{name} took {taken:.1f} s against {usual:.1f} s"
 
 
-def filtered_minutes(start_of):
+def filtered_minutes(start_of, level_of=lambda _: 900):
     """Returns the day after the folder's last, with a filter at the end of each minute."""
     minutes = [
         readings(SENSORS, range(first, first + 60, 10))
         + "".join(
-            delete(sensor, start_of(first), first + 60, limit) for sensor in SENSORS for limit in ["above 900", "below -900"]
+            delete(sensor, start_of(first), first + 60, limit)
+            for sensor in SENSORS
+            for limit in [f"above {level_of(first)}", f"below -{level_of(first)}"]
         )
         for first in range(2 * DAYS * DAY, (2 * DAYS + 1) * DAY, 60)
     ]
@@ -96,3 +98,12 @@ shutil.copytree("dense", "damaged")
 name, first_time = subprocess.check_output([PROGRAM, "files", "damaged"], text=True).splitlines()[-1].split()[:2]
 os.truncate(f"damaged/{name}", 100)
 compare("A standing filter and a damaged file", "damaged", own_minutes, standing, period=["--until", first_time])
+
+# None of these lines makes an earlier one needless, and one reading in ten is a spike that they match.
+fill("spiky", (
+    readings(SENSORS, range(day * DAY, (day + 1) * DAY, 20)) + readings(SENSORS, range(day * DAY + 10, (day + 1) * DAY, 180), 999)
+    for day in range(2 * DAYS)
+))
+once = own_minutes + ["".join(delete(sensor, 0, 2 * DAYS * DAY, "above 900") for sensor in SENSORS)]
+compare("A moving window", "spiky", once, filtered_minutes(lambda first: first % DAY))
+compare("A rising limit", "spiky", once, filtered_minutes(lambda _: 0, lambda first: 900 + first % DAY / 1000))
