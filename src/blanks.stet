@@ -3,6 +3,7 @@
 import io
 import ./catalog { Entry }
 import ./combiner { apply_deletions }
+import ./deletion_index { DeletionIndex }
 import ./folder { LockedFolder, Snapshot, Trouble }
 import ./periods { Period, Time }
 import ./readings { Deletion, Reading, without_blanks }
@@ -31,7 +32,6 @@ pub fn find_needed_blanks(
   inputs: Snapshot,
   overlapping: [Entry],
 ) -> NeededBlanks {
-  if not inputs.files.any(held => may_have_blanks(held.entry, inputs.deletions)) { return :all }
   if overlapping.is_empty() { return :just(Map()) }
 
   others = overlapping.map(file => OtherFile {
@@ -66,7 +66,7 @@ pub fn NeededBlanks.leaves_out_any(self, inputs: Snapshot) -> Bool {
   has_spare
 }
 
-fn may_have_blanks(file: Entry, deletions: [Deletion]) -> Bool {
+pub fn may_have_blanks(file: Entry, deletions: [Deletion]) -> Bool {
   file.blanks is not none or deletions.any(each => each.limit is not none and file.awaits(each))
 }
 
@@ -75,7 +75,7 @@ fn may_have_blanks(file: Entry, deletions: [Deletion]) -> Bool {
 type OtherFile { period: Period, opened: Opened? }
 pub data Opened { snapshot: Snapshot, blocks: Locations }
 
-pub fn try_open(folder: LockedFolder, file: Entry, deletions: [Deletion]) -> Opened? {
+pub fn try_open(folder: LockedFolder, file: Entry, deletions: DeletionIndex) -> Opened? {
   {
     snapshot = Snapshot { files: [folder.hold(file)], deletions }
     blocks = locate(snapshot.files, everything, :raw)

@@ -1,5 +1,6 @@
 // Works out a sensor's current readings from blocks that may overlap. Searches and merges both get
 // their readings here.
+import ./deletion_index { DeletionIndex }
 import ./periods { Period, Time }
 import ./readings { Deletion, Reading, covers, is_ordered, overlay }
 
@@ -103,7 +104,7 @@ pub proof fn a_scan_without_blanks_is_the_answer(
 // many there are.
 pub type Combiner {
   pub readonly sensor: Text,
-  pub readonly deletions: List<Deletion>,
+  pub readonly deletions: DeletionIndex,
   // Where the latest block began.
   pub readonly reached: Int = Int.min_value(),
   // The latest is first. One late reading can make a block span years, so a lot may be pending, and
@@ -112,12 +113,12 @@ pub type Combiner {
   pub readonly given: ProofOnly<List<Reading>> = proof_only([]),
   pub readonly returned: ProofOnly<List<Reading>> = proof_only([]),
 }
-  claim is_scan(@returned + @pending.reversed(), @given, @sensor, @deletions)
+  claim is_scan(@returned + @pending.reversed(), @given, @sensor, @deletions.all)
   claim every reading in @returned { reading.time < @reached }
 
-pub fn Combiner.new(sensor: Str, deletions: [Deletion]) -> Combiner {
+pub fn Combiner.new(sensor: Str, deletions: DeletionIndex) -> Combiner {
   claim result.given == [] and result.returned == []
-  claim result.sensor == sensor and result.deletions == deletions
+  claim result.sensor == sensor and result.deletions.all == deletions.all
 
   Combiner { sensor, deletions }
 }
@@ -128,7 +129,7 @@ pub fn Combiner.add(edit self, start: Time, block: [Reading]) -> List<Reading> {
   proved require is_ordered(block)
   require start >= @reached and block.size > 0 and block[0].time >= start
   claim @given == old @given + block and @returned == old @returned + result
-  claim @sensor == old @sensor and @deletions == old @deletions
+  claim @sensor == old @sensor and @deletions.all == old @deletions.all
 
   near = take_through(edit @pending, block[block.size - 1].time)
   split = near.find_where(reading => reading.time >= start) else near.size
@@ -145,7 +146,7 @@ pub fn Combiner.add(edit self, start: Time, block: [Reading]) -> List<Reading> {
     kept,
     joined,
     @sensor,
-    @deletions,
+    @deletions.all,
   )
   @pending += joined.reversed()
   @reached = start
@@ -160,7 +161,7 @@ pub fn Combiner.finish(take self) -> List<Reading> {
     (old self).returned + result,
     (old self).given,
     (old self).sensor,
-    (old self).deletions,
+    (old self).deletions.all,
   )
 
   @pending.reversed()
@@ -178,19 +179,16 @@ fn take_through(edit pending: List<Reading>, end: Time) -> List<Reading> {
 }
 
 // Leaves out the readings that are hidden, and blanks those that are deleted for their values.
-pub fn apply_deletions(block: [Reading], sensor: Str, deletions: [Deletion]) -> List<Reading> {
+pub fn apply_deletions(block: [Reading], sensor: Str, deletions: DeletionIndex) -> List<Reading> {
   proved require is_ordered(block) and block.size > 0
-  claim is_scan(result, block, sensor, deletions)
+  claim is_scan(result, block, sensor, deletions.all)
 
-  // Few deletions touch any one block, so those are found first.
   period = Period { first: block[0].time, last: block[block.size - 1].time }
-  near = deletions.filter(each => each.period.overlaps(period) and each.applies_to(sensor))
+  near = deletions.near(sensor, period)
   if near.is_empty() { return copy block }
-  block
-    .filter(reading => not near.any(deletion => deletion.hides(sensor, reading)))
-    .map(reading => {
-      if near.any(deletion => deletion.blanks(sensor, reading)) { reading.blank() } else { reading }
-    })
+  block.filter(reading => not near.any(tree => tree.has(sensor, :hides(reading)))).map(reading => {
+    if near.any(tree => tree.has(sensor, :changes(reading))) { reading.blank() } else { reading }
+  })
 }
 
 // A block only has to be joined with the middle part of an answer, whose times it could share.

@@ -34,7 +34,7 @@ test "overlapping blocks give what their batches did, one after another" (steps:
     }
   }
 
-  var combiner = Combiner.new("az", deletions), found = List<Reading>()
+  var combiner = Combiner.new("az", DeletionIndex(deletions)), found = List<Reading>()
   for block in blocks.sorted_by(block => block[0].time) {
     found += combiner.add(block[0].time, block)
   }
@@ -45,7 +45,7 @@ test "overlapping blocks give what their batches did, one after another" (steps:
 
 test "a reading is let go as soon as no later block can replace it" {
   block = [1, 2, 3].map(time => Reading { time, batch: 1, value: 0 })
-  var combiner = Combiner.new("az", [])
+  var combiner = Combiner.new("az", DeletionIndex([]))
   expect combiner.add(1, block) == []
   expect combiner.add(3, [Reading { time: 3, batch: 2, value: 0 }]) == block[..2]
 }

@@ -4,9 +4,10 @@ import file_details
 import io
 import tasks
 import ./catalog { Catalog, Entry, FileNumber, View }
+import ./deletion_index { DeletionIndex }
 import ./list_file { Flaw }
 import ./periods { Period, Time }
-import ./readings { BatchNumber, Deletion }
+import ./readings { BatchNumber }
 import ./sorted_file { Damaged, ends_as_data_file }
 import ./throttle
 
@@ -241,7 +242,7 @@ pub fn LockedFolder.hold(self, entry: Entry) -> Held {
 
 // The files, deletions and boundary of one list. They stay as they are, whatever the worker does
 // next.
-pub data Snapshot { files: List<Held>, deletions: List<Deletion>, boundary: Time? = none }
+pub data Snapshot { files: List<Held>, deletions: DeletionIndex, boundary: Time? = none }
 
 // Holds the current files that the view needs for the period.
 pub fn Folder.snapshot(self, view: View, period: Period) -> Snapshot {
@@ -249,7 +250,7 @@ pub fn Folder.snapshot(self, view: View, period: Period) -> Snapshot {
   claim if succeeds {
     last Folder.read_list returned list
       and result.files.map(file => file.entry) == list.files_for(view, period)
-      and result.deletions == list.deletions
+      and result.deletions.all == list.deletions
       and result.boundary == list.boundary
   }
 
@@ -271,7 +272,7 @@ pub fn Folder.snapshot(self, view: View, period: Period) -> Snapshot {
 
     if wanted.all(entry => held.has(entry)) {
       files = take_each(held, wanted)
-      return Snapshot { files, deletions: list.deletions, boundary: list.boundary }
+      return Snapshot { files, deletions: DeletionIndex(list.deletions), boundary: list.boundary }
     }
   }
 }

@@ -2,11 +2,12 @@
 // files that are wholly deleted.
 import io
 import tasks
-import ./blanks { NeededBlanks, find_needed_blanks }
+import ./blanks { NeededBlanks, find_needed_blanks, may_have_blanks }
 import ./catalog { Entry, FileNumber }
 import ./condenser { Job, Need }
 import ./condensing { condense_hours, copy_hours }
 import ./corrections { Corrected, find_corrected }
+import ./deletion_index { DeletionIndex }
 import ./folder { LockedFolder, NameTaken, Snapshot, file_name }
 import ./ledger { Ledger, Merge, changed }
 import ./periods { Period, Time, is_before }
@@ -125,21 +126,21 @@ fn save_merged(folder: LockedFolder, merge: Merge) -> Summary? {
   // All of the inputs are read, with the merge's deletions.
   claim before encode_merged(snapshot, _, _, _, job, _) {
     snapshot.files.map(held => held.entry) == merge.inputs
-      and snapshot.deletions == merge.deletions
+      and snapshot.deletions.all == merge.deletions
       and job == merge.job
   }
 
   claim before encode_merged(_, around, _, _, _, _) {
     if merge.job is some(job) {
       around.files.map(held => held.entry) == merge.inputs + job.neighbors
-        and around.deletions == merge.deletions
+        and around.deletions.all == merge.deletions
     }
   }
 
   // Its blanks are judged against every file that overlaps it.
   claim before find_needed_blanks(_, inputs, others) {
     inputs.files.map(held => held.entry) == merge.inputs
-      and inputs.deletions == merge.deletions
+      and inputs.deletions.all == merge.deletions
       and others == merge.overlapping
   }
 
@@ -161,10 +162,16 @@ fn save_merged(folder: LockedFolder, merge: Merge) -> Summary? {
     }
   }
 
-  snapshot = hold_all(folder, merge.inputs, merge)
+  deletions = DeletionIndex(merge.deletions)
+  snapshot = hold_all(folder, merge.inputs, deletions)
   nearby = if merge.job is some(job) { merge.inputs + job.neighbors } else { [] }
-  around = hold_all(folder, nearby, merge)
-  blanks = find_needed_blanks(folder, snapshot, merge.overlapping)
+  around = hold_all(folder, nearby, deletions)
+  blanks = if merge.inputs.any(file => may_have_blanks(file, merge.deletions)) {
+    find_needed_blanks(folder, snapshot, merge.overlapping)
+  } else {
+    NeededBlanks.all
+  }
+
   var corrected = Corrected.nothing()
   if merge.correctors is some(others) {
     corrected = find_corrected(folder, snapshot, others)
@@ -182,12 +189,12 @@ fn save_merged(folder: LockedFolder, merge: Merge) -> Summary? {
   summary
 }
 
-fn hold_all(folder: LockedFolder, files: [Entry], merge: Merge) -> Snapshot {
+fn hold_all(folder: LockedFolder, files: [Entry], deletions: DeletionIndex) -> Snapshot {
   claim if succeeds {
-    result.files.map(held => held.entry) == files and result.deletions == merge.deletions
+    result.files.map(held => held.entry) == files and result.deletions.all == deletions.all
   }
 
-  Snapshot { files: files.map(file => folder.hold(file)), deletions: merge.deletions }
+  Snapshot { files: files.map(file => folder.hold(file)), deletions }
 }
 
 // Passes the bytes of the merged file to `add`. If it's too large for the job, this goes on without

@@ -43,6 +43,15 @@ pub fn Limit.is_passed_by(self, reading: Reading) -> Bool {
   }
 }
 
+// Whether every value that's past the other is past this one.
+fn Limit.covers(self, other: Limit) -> Bool {
+  match (self, other) {
+    (:above(own), :above(level)) => F64.from_bits(own.bits) <= F64.from_bits(level.bits)
+    (:below(own), :below(level)) => F64.from_bits(own.bits) >= F64.from_bits(level.bits)
+    else => false
+  }
+}
+
 // Removes what earlier batches said about a period, for one sensor or, with none, for all. With a
 // limit, it removes only the readings that are past that.
 pub data Deletion { sensor: Text?, period: Period, batch: BatchNumber, limit: Limit? = none }
@@ -67,6 +76,43 @@ pub fn Deletion.blanks(self, sensor: Str, reading: Reading) -> Bool {
 
 pub spec fn Deletion.removes(self, sensor: Str, reading: Reading) -> Bool {
   @hides(sensor, reading) or (@blanks(sensor, reading) and not reading.is_blank())
+}
+
+// Whether it does all that the other does.
+pub fn Deletion.covers(self, other: Deletion) -> Bool {
+  claim every sensor: Text {
+    every reading: Reading {
+      (if result and other.hides(sensor, reading) { @hides(sensor, reading) })
+        and if result and other.removes(sensor, reading) { @removes(sensor, reading) }
+    }
+  }
+
+  @batch >= other.batch
+    and @period.first <= other.period.first
+    and other.period.last <= @period.last
+    and (@sensor is none or @sensor == other.sensor)
+    and (@limit is none
+      or (@limit is some(own) and other.limit is some(limit) and own.covers(limit)))
+}
+
+// Returns a deletion that does all that both do, and perhaps more.
+pub fn Deletion.joined(self, other: Deletion) -> Deletion {
+  claim every each: Deletion {
+    if @covers(each) or other.covers(each) { result.covers(each) }
+  }
+
+  claim result.covers(self) and result.covers(other)
+
+  Deletion {
+    sensor: if @sensor == other.sensor { @sensor } else { none },
+    period: @period.joined(other.period),
+    batch: max(@batch, other.batch),
+    limit: match (@limit, other.limit) {
+      (some(own), some(limit)) if own.covers(limit) => own
+      (some(own), some(limit)) if limit.covers(own) => limit
+      else => none
+    },
+  }
 }
 
 // The readings are in order of time, with no time twice.

@@ -69,7 +69,7 @@ pub fn scan_sensor<E>(
   // What's shown is the answer for the period and its blanks, from what was read.
   claim if succeeds {
     stored = readings_read().filter(reading => period.has(reading.time))
-    is_scan(readings_shown(), stored, sensor, snapshot.deletions)
+    is_scan(readings_shown(), stored, sensor, snapshot.deletions.all)
   }
 
   claim before show(name, _, _) { name == sensor }
@@ -87,7 +87,7 @@ pub fn scan_sensor<E>(
   by_start = blocks.sorted_by(location => location.block.period.first)
   for done, location in by_start {
     invariant every i in 0..done { was_read(by_start[i], snapshot.files) }
-    invariant combiner.sensor == sensor and combiner.deletions == snapshot.deletions
+    invariant combiner.sensor == sensor and combiner.deletions.all == snapshot.deletions.all
     invariant combiner.given == readings_read().filter(reading => period.has(reading.time))
     invariant combiner.returned == readings_shown()
 
@@ -140,9 +140,10 @@ pub fn stored_hours(
 
     // Earlier deletions were counted in. A later one removes an hour whole, or not at all. One with
     // a limit is refused if it reaches a condensed hour.
-    later = snapshot.deletions.filter(each => held.entry.awaits(each) and each.applies_to(sensor))
+    near = snapshot.deletions.near(sensor, location.block.period)
     for hour in take read_hours(held.file, location.block) {
-      if period.has(hour.start) and not later.any(deletion => deletion.period.has(hour.start)) {
+      mark = Reading { time: hour.start, batch: held.entry.clean_through, value: 0 }
+      if period.has(hour.start) and not near.any(tree => tree.has(sensor, :hides(mark))) {
         hours.push(hour)
       }
     }

@@ -1,0 +1,32 @@
+import ./readings { Level, Limit }
+
+type Tick = Int where 0 <= it <= 15
+type Sensor = az | el
+data Line { sensor: Sensor?, first: Tick, length: Tick, batch: Tick, kind: Kind, level: Tick }
+
+fn Line.deletion(self) -> Deletion {
+  Deletion {
+    sensor: @sensor.map(sensor => copy sensor.name),
+    period: Period { first: @first, last: @first + @length / 4 },
+    batch: @batch,
+    limit: match @kind {
+      :plain => none
+      :above => Limit.above(Level(F64(@level)))
+      :below => Limit.below(Level(F64(@level)))
+    },
+  }
+}
+
+test "a tree of many levels answers as a look at each deletion would" (
+  lines: [Line; 40],
+  asked: Line,
+) {
+  deletions = lines.map(line => line.deletion())
+  (tree, other) = (Tree.new(deletions), asked.deletion())
+  reading = Reading { time: asked.first, batch: asked.batch, value: F64(asked.level).bits() }
+  for question in [Question.hides(reading), :changes(reading), :meets(other.period)] {
+    expect tree.has("az", question) == deletions.any(each => answers(each, "az", question))
+  }
+
+  expect DeletionIndex(deletions).covers(other) == deletions.any(each => each.covers(other))
+}
