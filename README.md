@@ -139,6 +139,7 @@ first, until it fits. As with a deletion, that needs room for a second copy of t
 nothing to free are only read, and not again until one that overlaps them has changed.
 
 A `delete` with a limit is one entry in the list, however many spikes it matches in earlier batches.
+It takes the place of any earlier one that it includes, so a standing filter doesn't pile up there.
 A spike may be a correction whose old value is in another file. The rewrite then leaves a *blank* in
 its place, which keeps that value from showing again, and an hour that has nothing else is condensed
 as an empty one. Deleting three million of 19 million readings by value took 1.6 s and 5 MB of

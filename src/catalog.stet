@@ -1,8 +1,9 @@
 // The file list: which files are current, and which deletions a reader still has to apply to them.
 // Publishing a new list is the only thing that changes what a search sees.
 import json { Json }
+import ./deletion_index { DeletionIndex }
 import ./periods { Period, Time, is_before, later }
-import ./readings { BatchNumber, Deletion, Reading }
+import ./readings { BatchNumber, Deletion, Reading, is_covered }
 
 // A number that has been listed is never used again, so a reader with an old list can't open the
 // wrong file.
@@ -161,11 +162,25 @@ pub fn Catalog.after(self, change: Change) -> Catalog {
         - @files.filter(file => inputs.has(file.number)).sum(file => file.bytes)
     }
 
-  // A deletion is remembered for as long as any listed file could hold what it deleted.
+  // A deletion is listed while any listed file could hold what it deleted, until a later batch has
+  // one that does all that it does.
   claim every deletion: Deletion {
-    is_known = @deletions.has(deletion) or (change is :saved(_, _, new, _) and new.has(deletion))
+    is_known = match change {
+      :saved(_, _, new, _) =>
+        new.has(deletion) or (@deletions.has(deletion) and not is_covered(deletion, new))
+      :merged(_, _) => @deletions.has(deletion)
+    }
+
     result.deletions.has(deletion)
       == (is_known and any file in result.files { file.awaits(deletion) })
+  }
+
+  // So nothing that a listed file awaits is ever left undone.
+  claim every deletion: Deletion {
+    if (is_covered(deletion, @deletions) or (change is :saved(_, _, new, _) and new.has(deletion)))
+        and any file in result.files { file.awaits(deletion) } {
+      is_covered(deletion, result.deletions)
+    }
   }
 
   var next = copy self
@@ -173,7 +188,7 @@ pub fn Catalog.after(self, change: Change) -> Catalog {
     :saved(batch, file, deletions, boundary) => {
       next.boundary = later(next.boundary, boundary)
       next.last_batch = batch
-      next.deletions.extend(deletions)
+      add_deletions(edit next.deletions, deletions)
       next.add_file(file)
     }
     :merged(inputs, output) => {
@@ -182,8 +197,41 @@ pub fn Catalog.after(self, change: Change) -> Catalog {
     }
   }
 
+  spec known = next.deletions
   next.deletions.retain(deletion => next.files.any(file => file.awaits(deletion)))
+  proof a_cover_is_awaited_too(known, next.files, next.deletions)
   next
+}
+
+// A sender may repeat its filters in every batch, and only the latest have to be kept.
+fn add_deletions(edit listed: List<Deletion>, new: [Deletion]) {
+  claim every deletion: Deletion {
+    listed.has(deletion)
+      == (new.has(deletion) or ((old listed).has(deletion) and not is_covered(deletion, new)))
+  }
+
+  claim every deletion: Deletion {
+    if is_covered(deletion, old listed) or new.has(deletion) { is_covered(deletion, listed) }
+  }
+
+  if not listed.is_empty() and not new.is_empty() {
+    index = DeletionIndex(new)
+    listed.retain(deletion => not index.covers(deletion))
+  }
+
+  listed.extend(new)
+}
+
+proof fn a_cover_is_awaited_too(known: [Deletion], files: [Entry], kept: [Deletion]) {
+  require every each in known {
+    if any file in files { file.awaits(each) } { kept.has(each) }
+  }
+
+  claim every deletion: Deletion {
+    if is_covered(deletion, known) and any file in files { file.awaits(deletion) } {
+      is_covered(deletion, kept)
+    }
+  }
 }
 
 fn Catalog.add_file(edit self, file: Entry?) {

@@ -3,7 +3,7 @@
 // Alike deletions are kept in a tree by their times. Each branch has a bound, which is a deletion
 // that does all that the branch's do, so a question that the bound fails skips the whole branch.
 import ./periods { Period }
-import ./readings { Deletion, Reading }
+import ./readings { Deletion, Reading, is_covered }
 
 const leaf_size = 8
 
@@ -153,7 +153,7 @@ pub fn DeletionIndex.near(self, sensor: Str, period: Period) -> List<Frozen<Tree
 
 // Whether one of the deletions does all that this one does.
 pub fn DeletionIndex.covers(self, deletion: Deletion) -> Bool {
-  claim result == any each in @all { each.covers(deletion) }
+  claim result == is_covered(deletion, @all)
 
   @trees_for(deletion.sensor).any(tree => tree.has("", :covers(deletion)))
 }

@@ -9,7 +9,7 @@ import ./catalog { Catalog, Entry, FileNumber }
 import ./combiner { comes_from, is_answer, is_buried, is_deleted, is_hidden, is_scan }
 import ./ledger { Merge }
 import ./periods { Period, is_before }
-import ./readings { Deletion, Reading, covers }
+import ./readings { Deletion, Reading, covers, is_covered }
 
 pub type SensorName = Text where it.size <= Size.max_items()  // as every real Text is
 
@@ -71,12 +71,13 @@ pub spec fn History.accounts_for(self, reading: Reading) -> Bool {
   }
 }
 
-// While a file has a deleted reading, the deletion is listed and the file isn't marked as clean.
+// While a file has a deleted reading, the list has a deletion that does as much, and the file isn't
+// marked as clean.
 spec fn History.remembers_deletions(self) -> Bool {
   every each in @stored {
     every deletion in @deleted {
       if deletion.removes(@sensor, each.reading) {
-        @list.deletions.has(deletion) and each.file.clean_through < deletion.batch
+        is_covered(deletion, @list.deletions) and each.file.clean_through < deletion.batch
       }
     }
   }
@@ -123,7 +124,7 @@ spec fn History.can_finish(self, merge: Merge) -> Bool {
     and every each in @stored {
       every deletion in @deleted {
         if merge.inputs.has(each.file) and deletion.removes(@sensor, each.reading) {
-          merge.deletions.has(deletion) or merge.clean_through < deletion.batch
+          is_covered(deletion, merge.deletions) or merge.clean_through < deletion.batch
         }
       }
     }
@@ -492,7 +493,7 @@ pub proof fn publishing_a_merge_keeps_it_sound(
   prove every reading in merged {
     every deletion in was.deleted {
       if deletion.removes(was.sensor, reading) {
-        was.list.deletions.has(deletion) and merge.clean_through < deletion.batch
+        is_covered(deletion, was.list.deletions) and merge.clean_through < deletion.batch
       }
     }
   }
@@ -508,7 +509,7 @@ pub proof fn publishing_a_merge_keeps_it_sound(
   prove every each in now.stored {
     every deletion in was.deleted {
       if deletion.removes(was.sensor, each.reading) {
-        was.list.deletions.has(deletion) and each.file.awaits(deletion)
+        is_covered(deletion, was.list.deletions) and each.file.awaits(deletion)
       }
     }
   }

@@ -10,7 +10,7 @@ import ./history {
 }
 import ./ledger { Merge }
 import ./periods { Period, Time, hour_micros, is_before }
-import ./readings { BatchNumber, Deletion, Reading }
+import ./readings { BatchNumber, Deletion, Reading, is_covered }
 
 // A condensed hour, with the readings that its totals were made from. It's in a listed file, or on
 // its way to a merge's output.
@@ -50,7 +50,9 @@ spec fn stands(raw: History, hour: Period, readings: [Reading], mark: BatchNumbe
     and mark <= raw.list.last_batch
     and (every deletion in raw.deleted {
       if erases(deletion, raw.sensor, hour, mark) {
-        deletion.limit is none and deletion.period.covers(hour) and raw.list.deletions.has(deletion)
+        deletion.limit is none
+          and deletion.period.covers(hour)
+          and is_covered(deletion, raw.list.deletions)
       }
     })
     and if is_erased(raw.deleted, raw.sensor, hour, mark) {
@@ -234,9 +236,12 @@ spec fn is_held_by(holder: Entry, raw: History, hour: Period, mark: BatchNumber)
 }
 
 spec fn remembers(was: History, now: History, added: [Deletion]) -> Bool {
-  every deletion in was.list.deletions + added {
+  every deletion in was.deleted + added {
     every file in now.list.files {
-      if file.awaits(deletion) { now.list.deletions.has(deletion) }
+      if file.awaits(deletion)
+          and (is_covered(deletion, was.list.deletions) or added.has(deletion)) {
+        is_covered(deletion, now.list.deletions)
+      }
     }
   }
 }

@@ -95,6 +95,10 @@ pub fn Deletion.covers(self, other: Deletion) -> Bool {
       or (@limit is some(own) and other.limit is some(limit) and own.covers(limit)))
 }
 
+pub spec fn is_covered(deletion: Deletion, deletions: [Deletion]) -> Bool {
+  any each in deletions { each.covers(deletion) }
+}
+
 // Returns a deletion that does all that both do, and perhaps more.
 pub fn Deletion.joined(self, other: Deletion) -> Deletion {
   claim every each: Deletion {
