@@ -32,6 +32,7 @@ pub type Tree {
       == (@leaves.has(each) or any branch in @branches { branch.members.has(each) })
   }
 
+// allow(deep-input): each level halves the deletions, so there are fewer than 64.
 fn Tree.new(deletions: [Deletion]) -> Tree {
   require deletions.size > 0
   claim result.members == deletions

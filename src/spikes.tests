@@ -329,3 +329,36 @@ test "a summary is right wherever the worker is paused as it erases spikes" {
     }
   })
 }
+
+test "spikes that their own batch deletes don't each take an entry in the list" {
+  with_tool(() => {
+    _ = work(batch(1, put("az", 0, 40.0) + put("az", 1, 41.0) + put("az", 2000, 42.0)))
+    spikes = List.filled_by(1000, i => put("az", i * 2, 999.0)).join("")
+
+    // With no room to rewrite the file, the deletions stay listed.
+    _ = work(batch(2, spikes + delete_past("az", 0, 2000, "above 900")), "--space {listed_bytes()}")
+    expect saved_list().deletions.size == 3
+    expect search() == "az {minute(1)} 41\n" + "az {minute(2000)} 42\n"
+  })
+}
+
+fn puts(sensor: Str, values: [(Int, F64)]) -> Text {
+  values.map(((at, value)) => put(sensor, at, value)).join("")
+}
+
+test "a batch's own deletions judge just the lines above them, and uncover nothing" {
+  with_tool(() => {
+    second = puts("el", [(0, 999.0), (1, 999.0), (4, 999.0), (6, 999.0), (6, 43.0)])
+      + puts("el", [(10, 45.0), (8, 44.0), (12, 46.0)])
+      + put("az", 8, 999.0)
+      + delete_past("el", 0, 120, "above 900")
+      + delete_past("el", 8, 10, "")
+      + delete_past("el", 12, 14, "")
+      + puts("el", [(12, 47.0), (4, 998.0)])
+    first = puts("el", [(0, 40.0), (2, 41.0), (4, 42.0), (14, 47.0)])
+    expect work(batch(1, first) + batch(2, second)).exit_code == 0
+    left = [(2, 41), (4, 998), (6, 43), (10, 45), (12, 47), (14, 47)]
+    expect search()
+      == "az {minute(8)} 999\n" + left.map(((at, value)) => "el {minute(at)} {value}\n").join("")
+  })
+}

@@ -107,3 +107,9 @@ fill("spiky", (
 once = own_minutes + ["".join(delete(sensor, 0, 2 * DAYS * DAY, "above 900") for sensor in SENSORS)]
 compare("A moving window", "spiky", once, filtered_minutes(lambda first: first % DAY))
 compare("A rising limit", "spiky", once, filtered_minutes(lambda _: 0, lambda first: 900 + first % DAY / 1000))
+
+# A stuck sensor's readings are all deleted by their value, in a folder that has many other sensors.
+many = [f"s{number}" for number in range(1000)]
+fill("wide", (readings(many, range(day * DAY, (day + 1) * DAY, 600 * 365 // DAYS)) for day in range(DAYS)))
+stuck, spikes = readings(["new"], range(0, 500_000 * 30, 30), 999), delete("new", 0, 500_000 * 30, "above 900")
+compare("Spikes in their own batch", "wide", [stuck, spikes], [stuck + spikes])
