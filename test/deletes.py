@@ -40,10 +40,10 @@ def write_batches(file, first_number, batches):
     file.seek(0)
 
 
-def fill(folder, batches):
+def fill(folder, batches, options=()):
     with tempfile.TemporaryFile("w+", dir=".") as text:
         write_batches(text, 1, batches)
-        subprocess.run([PROGRAM, "work", folder], stdin=text, stdout=subprocess.DEVNULL, check=True)
+        subprocess.run([PROGRAM, "work", folder, *options], stdin=text, stdout=subprocess.DEVNULL, check=True)
 
 
 def processor_time():
@@ -113,3 +113,10 @@ many = [f"s{number}" for number in range(1000)]
 fill("wide", (readings(many, range(day * DAY, (day + 1) * DAY, 600 * 365 // DAYS)) for day in range(DAYS)))
 stuck, spikes = readings(["new"], range(0, 500_000 * 30, 30), 999), delete("new", 0, 500_000 * 30, "above 900")
 compare("Spikes in their own batch", "wide", [stuck, spikes], [stuck + spikes])
+
+# The list is saved again for each file that's rewritten. Here there are many, and the spikes come at
+# odd times, and correct some of the readings.
+small_files = ["--file-size", "400K"]
+fill("split", (readings(["new"], range(first, first + 3 * DAY, 30)) for first in range(0, 174 * DAY, 3 * DAY)), small_files)
+stuck = readings(["new"], (tick * 30 + tick * tick % 7 for tick in range(500_000)), 999)
+compare("Spikes among many files", "split", [stuck, spikes], [stuck + spikes], small_files)
