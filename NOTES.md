@@ -117,4 +117,5 @@ None.
   Likewise, an hour may be condensed as an empty one, which stays until that hour is deleted.
   `files` counts the bytes of both, but neither as a reading, so a file may have 0 readings.
 - Builds from before there were limits can't read files.json while it has a deletion with a limit,
-  or a file with a blank or an empty hour.
+  or a file with a blank or an empty hour. Nor can those from before `"at"`, while it has the times
+  of several spikes that their own batch deleted.

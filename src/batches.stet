@@ -7,8 +7,10 @@
 //     condense 2026-01-01T00:00:00Z
 //     end
 import ./combiner { names_value }
-import ./periods { Period, Time, is_before, is_whole_hour, later, parse_time }
-import ./readings { BatchNumber, Deletion, Level, Limit, Reading, is_ordered, without_blanks }
+import ./periods { Period, Time, hour_micros, is_before, is_whole_hour, later, parse_time }
+import ./readings {
+  BatchNumber, Deletion, Level, Limit, Reading, Times, is_ordered, without_blanks,
+}
 
 // A sensor's readings, in order of time and with no time twice. There's at least one.
 pub data Series { sensor: Text, readings: List<Reading> }
@@ -288,7 +290,7 @@ fn Batch.with_blanks_deleted(self) -> Batch {
   claim every each in @series {
     every reading in each.readings {
       if reading.is_blank() {
-        result.deletions.has(deletion_of(each.sensor, reading))
+        any deletion in result.deletions { clears(deletion, each.sensor, reading.time) }
       } else {
         any kept in result.series { kept.sensor == each.sensor and kept.readings.has(reading) }
       }
@@ -297,19 +299,12 @@ fn Batch.with_blanks_deleted(self) -> Batch {
 
   claim every deletion in @deletions { result.deletions.has(deletion) }
   claim every deletion in result.deletions {
-    @deletions.has(deletion) or any each in @series {
-      any reading in each.readings {
-        reading.is_blank() and deletion == deletion_of(each.sensor, reading)
-      }
-    }
+    @deletions.has(deletion) or any each in @series { clears_only_blanks(deletion, each) }
   }
 
   var series = List<Series>(), deletions = copy @deletions
   for each in @series {
-    for reading in each.readings {
-      if reading.is_blank() { deletions.push(deletion_of(each.sensor, reading)) }
-    }
-
+    deletions += deletions_of_blanks(each, @number)
     readings = without_blanks(each.readings)
     if not readings.is_empty() { series.push(Series { sensor: each.sensor, readings }) }
   }
@@ -317,8 +312,65 @@ fn Batch.with_blanks_deleted(self) -> Batch {
   Batch { number: @number, series, deletions, boundary: @boundary }
 }
 
-fn deletion_of(sensor: Str, blank: Reading) -> Deletion {
-  Deletion { sensor, period: Period { first: blank.time, last: blank.time }, batch: blank.batch }
+// It names the sensor's reading at that time, whatever its value.
+spec fn clears(deletion: Deletion, sensor: Str, at: Time) -> Bool {
+  deletion.sensor == sensor
+    and deletion.period.first <= at <= deletion.period.last
+    and (deletion.limit is none or (deletion.limit is some(:at(times)) and times.has(at)))
+}
+
+spec fn clears_only_blanks(deletion: Deletion, series: Series) -> Bool {
+  deletion.sensor == series.sensor and every named: Reading {
+    if is_named(deletion, series.sensor, named) {
+      any reading in series.readings { reading.is_blank() and reading.time == named.time }
+    }
+  }
+}
+
+// An entry for each time would make the list huge, and one for all would have every file in between
+// rewritten. So there's one for each day.
+fn deletions_of_blanks(series: Series, batch: BatchNumber) -> List<Deletion> {
+  claim every deletion in result {
+    deletion.batch == batch and clears_only_blanks(deletion, series)
+  }
+
+  claim every reading in series.readings {
+    if reading.is_blank() {
+      any deletion in result { clears(deletion, series.sensor, reading.time) }
+    }
+  }
+
+  blanks = series.readings.filter(reading => reading.is_blank())
+  var deletions = List<Deletion>()
+  days = blanks.group_by(reading => day_of(reading.time))
+  for _, day in days {
+    invariant every deletion in deletions {
+      deletion.batch == batch and clears_only_blanks(deletion, series)
+    }
+
+    invariant every reading in blanks {
+      _rest.has(day_of(reading.time))
+        or any deletion in deletions { clears(deletion, series.sensor, reading.time) }
+    }
+
+    deletions.push(deletion_at(series.sensor, day.map(reading => reading.time), batch))
+  }
+
+  deletions
+}
+
+fn day_of(at: Time) -> Int { at.floor_div(24 * hour_micros) }
+
+fn deletion_at(sensor: Str, times: Times, batch: BatchNumber) -> Deletion {
+  require times.size > 0
+  claim result.sensor == sensor and result.batch == batch
+  claim every at in times { clears(result, sensor, at) }
+  claim every named: Reading {
+    if is_named(result, sensor, named) { times.has(named.time) }
+  }
+
+  period = Period { first: times[0], last: times[times.size - 1] }
+  Deletion { sensor, period, batch, limit: if times.size == 1 { none } else { :at(times) } }
 }
 
 fn last_for_each_time(take readings: List<Reading>) -> List<Reading> {

@@ -260,6 +260,7 @@ pub spec fn names_value(deletion: Deletion, reading: Reading) -> Bool {
     none => true
     some(:above(level)) => F64.from_bits(reading.value) > F64.from_bits(level.bits)
     some(:below(level)) => F64.from_bits(reading.value) < F64.from_bits(level.bits)
+    some(:at(times)) => times.has(reading.time)
   }
 }
 

@@ -9,7 +9,7 @@ const leaf_size = 8
 
 // Asks for a deletion that hides a reading, that hides or blanks one, that has something of a
 // period, or that does all that another does.
-pub type Question = hides(Reading) | changes(Reading) | meets(Period) | covers(Deletion)
+pub type Question = hides(Reading) | changes(Reading) | meets(Period) | covers(read Deletion)
 
 pub fn answers(deletion: Deletion, sensor: Str, question: Question) -> Bool {
   match question {
@@ -69,7 +69,7 @@ pub fn Tree.has(self, sensor: Str, question: Question) -> Bool {
 }
 
 // A bound over different sensors or kinds would rule little out, so each has a tree of its own.
-type Kind = plain | above | below
+type Kind = plain | above | below | at
 data Group { sensor: Text?, kind: Kind }
 
 fn group_of(deletion: Deletion) -> Group {
@@ -77,6 +77,7 @@ fn group_of(deletion: Deletion) -> Group {
     none => Kind.plain
     some(:above(_)) => :above
     some(:below(_)) => :below
+    some(:at(_)) => :at
   }
 
   Group { sensor: deletion.sensor, kind }

@@ -13,6 +13,7 @@ fn Line.deletion(self) -> Deletion {
       :plain => none
       :above => Limit.above(Level(F64(@level)))
       :below => Limit.below(Level(F64(@level)))
+      :at => Limit.at([@first, @first + @level])
     },
   }
 }

@@ -53,3 +53,13 @@ test "a change to any bit is noticed, and so is a list that's cut short" {
     }
   }
 }
+
+test "a deletion's times are saved as numbers, and are refused if they're out of order" {
+  var list = sample()
+  list.deletions[0].limit = :at([5, 9, 15])
+  expect encode(list).contains(`"batch":3,"limit":{"at":[5,9,15]}}`)
+    and decode(encode(list)) == list
+  expect decode(
+    "\{" + members.replace(`"batch":3}]`, `"batch":3,"limit":{"at":[9,5]}}]`)
+  ) fails :bad_json(_)
+}

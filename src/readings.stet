@@ -34,21 +34,32 @@ pub Level is StandIn {
   }
 }
 
-pub type Limit = above(Level) | below(Level)
+pub type Times = List<Time> where it.is_sorted()
+
+// No sender writes `at`, which takes any value at just those times. It's how a batch deletes what
+// its own spikes had corrected.
+pub type Limit = above(Level) | below(Level) | at(Times)
 
 pub fn Limit.is_passed_by(self, reading: Reading) -> Bool {
   match self {
     :above(level) => F64.from_bits(reading.value) > F64.from_bits(level.bits)
     :below(level) => F64.from_bits(reading.value) < F64.from_bits(level.bits)
+    :at(times) => has_time(times, reading.time)
   }
 }
 
-// Whether every value that's past the other is past this one.
+fn has_time(times: Times, at: Time) -> Bool {
+  claim result == times.has(at)
+
+  times.get(times.partition_point(each => each < at)) == at
+}
+
+// Whether every reading that's past the other is past this one.
 fn Limit.covers(self, other: Limit) -> Bool {
   match (self, other) {
     (:above(own), :above(level)) => F64.from_bits(own.bits) <= F64.from_bits(level.bits)
     (:below(own), :below(level)) => F64.from_bits(own.bits) >= F64.from_bits(level.bits)
-    else => false
+    else => self == other
   }
 }
 
@@ -112,8 +123,8 @@ pub fn Deletion.joined(self, other: Deletion) -> Deletion {
     period: @period.joined(other.period),
     batch: max(@batch, other.batch),
     limit: match (@limit, other.limit) {
-      (some(own), some(limit)) if own.covers(limit) => own
-      (some(own), some(limit)) if limit.covers(own) => limit
+      (some(own), some(limit)) if own.covers(limit) => copy own
+      (some(own), some(limit)) if limit.covers(own) => copy limit
       else => none
     },
   }
