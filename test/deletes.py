@@ -13,7 +13,8 @@ import time
 from functools import cache
 
 PROGRAM = os.environ["PROGRAM"]
-DAYS, MINUTES_PER_BATCH = (365, 1) if "FULL_SIZE" in os.environ else (30, 10)
+FULL_SIZE = "FULL_SIZE" in os.environ
+DAYS, MINUTES_PER_BATCH = (365, 1) if FULL_SIZE else (30, 10)
 DAY, SENSORS = 86_400, ["az", "el", "dome"]
 
 
@@ -120,3 +121,8 @@ small_files = ["--file-size", "400K"]
 fill("split", (readings(["new"], range(first, first + 3 * DAY, 30)) for first in range(0, 174 * DAY, 3 * DAY)), small_files)
 stuck = readings(["new"], (tick * 30 + tick * tick % 7 for tick in range(500_000)), 999)
 compare("Spikes among many files", "split", [stuck, spikes], [stuck + spikes], small_files)
+
+os.mkdir("empty")
+ticks = range(0, 10 * (1_000_000 if FULL_SIZE else 300_000), 10)
+lines, singles = readings(["az"], ticks), "".join(delete("az", tick, tick + 1) for tick in ticks[::10])
+compare("Many deletes in a large batch", "empty", [lines, singles], [lines + singles])
