@@ -103,3 +103,52 @@ test "a line that isn't UTF-8 is a mistake" {
   expect parser.add_line("batch 1", none) is none and parser.add_line([0xff], none) is none
   expect parser.add_line("end", none) == malformed(1, 2, :not_utf8)
 }
+
+type Sensor = az | el
+type Tick = Int where 0 <= it <= 7
+type Line = read(Sensor, Tick, Tick) | erase(Sensor?, Tick) | erase_above(Sensor, Tick, Tick)
+
+test "a batch does what its lines would, one after another" (lines: [Line; 60]) {
+  // A time that has none in this is deleted from earlier batches too.
+  var model = Map<(Text, Int), F64?>(), text = "batch 7\n"
+  for line in lines {
+    match line {
+      :read(sensor, second, value) => {
+        model[(copy sensor.name, second)] = F64(value)
+        text += "reading {sensor.name} T{second} {value}\n"
+      }
+      :erase(sensor, second) => {
+        for name in ["az", "el"] {
+          if sensor is none or sensor?.name == name { model[(copy name, second)] = none }
+        }
+
+        text += "delete {sensor?.name else "*"} T{second} T{second + 1} \n"
+      }
+      :erase_above(sensor, first, level) => {
+        for (name, second), edit value in model {
+          if name == sensor.name and second >= first and (value else 0.0) > F64(level) {
+            value = none
+          }
+        }
+
+        text += "delete {sensor.name} T{first} T9 above {level}\n"
+      }
+    }
+  }
+
+  [:whole(batch)] = parse(text + "end") else panic("it's one good batch")
+  for name in ["az", "el"] {
+    saved = batch.series.filter(series => series.sensor == name).flat_map(series => series.readings)
+    expect saved
+      == List.filled_by(8, i => i).filter_map(i => at(i, try try model.get((copy name, i))))
+
+    // No limit is passed by this value.
+    for second in 0..=7 {
+      earlier = Reading { ..at(second, 0.0), batch: 6 }
+      is_deleted =
+        batch.deletions.any(each => each.hides(name, earlier) or each.blanks(name, earlier))
+      entry = model.get((copy name, second))
+      if entry is not some(some(_)) { expect is_deleted == (entry is not none) }
+    }
+  }
+}

@@ -126,3 +126,15 @@ os.mkdir("empty")
 ticks = range(0, 10 * (1_000_000 if FULL_SIZE else 300_000), 10)
 lines, singles = readings(["az"], ticks), "".join(delete("az", tick, tick + 1) for tick in ticks[::10])
 compare("Many deletes in a large batch", "empty", [lines, singles], [lines + singles])
+
+# Deletes of every kind come between the readings, and reach back over earlier lines.
+rounds = []
+for tick in range(10, 150_000):
+    sensor = SENSORS[tick % 3]
+    rounds.append((
+        readings(SENSORS, [tick], tick % 1000),
+        delete("*", tick - 9, tick - 8) * (tick % 5 == 0)
+        + delete(sensor, tick - 3, tick - 1)
+        + "".join(delete(name, 0, tick + 1, "above 990") + delete(name, tick, tick + 1, "below 9") for name in SENSORS),
+    ))
+compare("Deletes between the readings", "empty", ["".join(part) for part in zip(*rounds)], ["".join(map("".join, rounds))])
