@@ -6,10 +6,11 @@
 //     delete az.current 2027-01-08T00:00:00Z 2027-01-09T00:00:00Z above 900
 //     condense 2026-01-01T00:00:00Z
 //     end
-import ./combiner { names_value }
+import ./combiner { apply_deletions, names_value }
+import ./deletion_index { DeletionIndex }
 import ./periods { Period, Time, hour_micros, is_before, is_whole_hour, later, parse_time }
 import ./readings {
-  BatchNumber, Deletion, Level, Limit, Reading, Times, is_ordered, without_blanks,
+  BatchNumber, Deletion, Level, Limit, Reading, Times, covers, is_ordered, without_blanks,
 }
 
 // A sensor's readings, in order of time and with no time twice. There's at least one.
@@ -57,6 +58,8 @@ pub type Arrival =
   | malformed(number: BatchNumber?, Mistake)
   | too_early(number: BatchNumber, boundary: Time)
 
+// A saved deletion only reaches earlier batches, so a batch's are applied to its own lines when it
+// ends. Until then, each `delete` line counts as the start of a batch, numbered from 1.
 type Draft {
   number: BatchNumber,
   by_sensor: Map<Text, List<Reading>>,
@@ -66,9 +69,15 @@ type Draft {
   crossed: Time? = none,
 }
   claim every _, readings in @by_sensor {
-    every reading in readings { reading.batch == @number }
+    is_in_turn(readings) and every reading in readings { reading.batch <= @deletions.size }
   }
-  claim every deletion in @deletions { deletion.batch == @number }
+  claim every i in 0..@deletions.size { @deletions[i].batch == i + 1 }
+
+spec fn is_in_turn(lines: [Reading]) -> Bool {
+  every j in 0..lines.size {
+    every i in 0..j { lines[i].batch <= lines[j].batch }
+  }
+}
 
 type State = between | drafting(Draft) | skipping(number: BatchNumber?, Mistake)
 
@@ -146,10 +155,10 @@ fn Draft.add(edit self, words: [Str]) {
   match words {
     ["reading", sensor, time, value] => {
       number = value.to_float() else fail Problem.bad_value
-      reading = Reading { time: read_time(time), batch: @number, value: number.bits() }
+      at = read_time(time)
       if not @by_sensor.has(sensor) { check_sensor(sensor) }
-      @reach(reading.time)
-      @by_sensor.get_or_insert(sensor, []).push(reading)
+      @reach(at)
+      @read(sensor, at, number)
     }
     ["delete", sensor, from, until] => {
       (start, end) = (read_time(from), read_time(until))
@@ -157,11 +166,7 @@ fn Draft.add(edit self, words: [Str]) {
       if sensor != "*" { check_sensor(sensor) }
       if not is_whole_hour(start) { @reach(start) }
       if not is_whole_hour(end) { @reach(end) }
-      @delete(Deletion {
-        sensor: if sensor == "*" { none } else { sensor },
-        period,
-        batch: @number,
-      })
+      @delete(if sensor == "*" { none } else { sensor }, period, none)
     }
     ["delete", sensor, from, until, ..] => {
       limit = read_limit(words[4..])
@@ -170,7 +175,7 @@ fn Draft.add(edit self, words: [Str]) {
       if sensor == "*" { fail Problem.limit_for_all }
       check_sensor(sensor)
       @reach(start)
-      @delete(Deletion { sensor, period, batch: @number, limit })
+      @delete(sensor, period, limit)
     }
     ["condense", until] => @condense(read_time(until), Clock.now())
     else => fail Problem.bad_line
@@ -194,86 +199,113 @@ fn Draft.condense(edit self, until: Time, now: Moment) {
   @boundary = later(@boundary, until)
 }
 
+fn Draft.read(edit self, sensor: Str, time: Time, value: F64) {
+  // No earlier `delete` reaches it.
+  claim @by_sensor.get(sensor)?.last() is some(line)
+    and (line.time, line.value) == (time, value.bits())
+    and every deletion in @deletions { deletion.batch <= line.batch }
+
+  line = Reading { time, batch: @deletions.size, value: value.bits() }
+  @by_sensor.get_or_insert(sensor, []).push(line)
+}
+
+fn Draft.delete(edit self, take sensor: Text?, period: Period, take limit: Limit?) {
+  // It reaches every earlier line.
+  claim @deletions.last() is some(added)
+    and @deletions == old @deletions + [added]
+    and (added.sensor, added.period, added.limit) == (old sensor, period, old limit)
+    and every _, lines in @by_sensor {
+      every line in lines { line.batch < added.batch }
+    }
+
+  @deletions.push(Deletion { sensor, period, batch: @deletions.size + 1, limit })
+}
+
 spec fn is_named(deletion: Deletion, sensor: Str, reading: Reading) -> Bool {
   (deletion.sensor is none or deletion.sensor == sensor)
     and deletion.period.first <= reading.time <= deletion.period.last
     and names_value(deletion, reading)
 }
 
-// A saved deletion only reaches earlier batches, so it's applied to this batch's earlier lines
-// here.
-fn Draft.delete(edit self, take deletion: Deletion) {
-  proved require deletion.batch == @number
-  claim @deletions == old @deletions + [old deletion]
-  claim every sensor, readings in @by_sensor {
-    every reading in readings {
-      not is_named(old deletion, sensor, reading)
-        or (reading.is_blank() and (old deletion).limit is not none)
-    }
-  }
-
-  // No other line is lost, and one that's past a limit leaves a blank.
-  claim every sensor, readings in old @by_sensor {
-    @by_sensor.get(sensor) is some(kept) and every reading in readings {
-      if is_named(old deletion, sensor, reading) {
-        (old deletion).limit is none or kept.has(reading.blank())
-      } else {
-        kept.has(reading)
-      }
-    }
-  }
-
-  for sensor, edit readings in @by_sensor {
-    if deletion.applies_to(sensor) { delete_lines(edit readings, deletion.period, deletion.limit) }
-  }
-
-  @deletions.push(deletion)
-}
-
-// A later line for the same time may still replace a blank, as it would have the value.
-fn delete_lines(edit readings: List<Reading>, period: Period, limit: Limit?) {
-  claim readings
-    == if limit is some(level) {
-      (old readings).map(reading => if period.has(reading.time) and level.is_passed_by(reading) {
-        reading.blank()
-      } else {
-        reading
-      })
-    } else {
-      (old readings).filter(reading => not period.has(reading.time))
-    }
-
-  level = limit else return readings.retain(reading => not period.has(reading.time))
-  for edit reading in readings {
-    if period.has(reading.time) and level.is_passed_by(reading) { reading = reading.blank() }
+spec fn is_named_later(line: Reading, sensor: Str, deletions: [Deletion]) -> Bool {
+  any deletion in deletions {
+    line.batch < deletion.batch and is_named(deletion, sensor, line)
   }
 }
 
-spec fn has_each_time(series: [Series], sensor: Str, readings: [Reading]) -> Bool {
-  readings.is_empty() or any each in series {
-    each.sensor == sensor and every reading in readings {
-      any kept in each.readings { kept.time == reading.time }
-    }
+// A later `delete` with no limit names the line, so it leaves no blank.
+spec fn is_erased(line: Reading, sensor: Str, deletions: [Deletion]) -> Bool {
+  any deletion in deletions {
+    line.batch < deletion.batch and deletion.limit is none and is_named(deletion, sensor, line)
   }
+}
+
+// Each reading is its time's latest line, or a blank if a `delete` names that. No time is lost.
+spec fn are_left(
+  readings: [Reading],
+  lines: [Reading],
+  sensor: Str,
+  deletions: [Deletion],
+) -> Bool {
+  (every reading in readings {
+    any line in lines {
+      line.time == reading.time
+        and (every other in lines { other.time != line.time or other.batch <= line.batch })
+        and not is_erased(line, sensor, deletions)
+        and if is_named_later(line, sensor, deletions) {
+          reading.is_blank()
+        } else {
+          reading.value == line.value
+        }
+    }
+  })
+    and every line in lines {
+      is_erased(line, sensor, deletions) or any reading in readings { reading.time == line.time }
+    }
 }
 
 fn Draft.into_batch(take self) -> Batch {
-  claim result.number == (old self).number and result.deletions == (old self).deletions
-  claim result.boundary == (old self).boundary
+  claim result.number == (old self).number and result.boundary == (old self).boundary
+  claim result.deletions
+    == (old self).deletions.map(deletion => Deletion { ..deletion, batch: (old self).number })
 
-  // No sensor is left out, and no time.
-  claim every sensor, readings in (old self).by_sensor {
-    has_each_time(result.series, sensor, readings)
+  claim every each in result.series {
+    (old self).by_sensor.get(each.sensor) is some(lines)
+      and are_left(each.readings, lines, each.sensor, (old self).deletions)
   }
 
+  // No sensor is left out, unless all of its lines are deleted.
+  claim every sensor, lines in (old self).by_sensor {
+    are_left([], lines, sensor, (old self).deletions)
+      or any each in result.series { each.sensor == sensor }
+  }
+
+  index = DeletionIndex(@deletions)
   var series = List<Series>()
-  for sensor, edit readings in @by_sensor {
-    if readings.is_empty() { continue }
-    series.push(Series { sensor, readings: last_for_each_time(replace(edit readings, [])) })
+  for sensor, lines in @by_sensor {
+    readings = settle(lines, sensor, index, @number)
+    if not readings.is_empty() { series.push(Series { sensor, readings }) }
   }
 
   series.sort_by(each => each.sensor[..])
-  Batch { number: @number, series, deletions: @deletions, boundary: @boundary }
+  deletions = @deletions.map(deletion => Deletion { ..deletion, batch: @number })
+  Batch { number: @number, series, deletions, boundary: @boundary }
+}
+
+// Returns what the batch's deletions leave of a sensor's lines.
+fn settle(
+  lines: [Reading],
+  sensor: Str,
+  deletions: DeletionIndex,
+  number: BatchNumber,
+) -> List<Reading> {
+  proved require is_in_turn(lines)
+  claim is_ordered(result) and every reading in result { reading.batch == number }
+  claim are_left(result, lines, sensor, deletions.all)
+
+  latest = last_for_each_time(lines)
+  if latest.is_empty() { return [] }
+  apply_deletions(latest, sensor, deletions).map(reading => Reading { ..reading, batch: number })
 }
 
 // A line that its own batch deleted by value may have corrected an earlier batch. A blank would
@@ -374,11 +406,10 @@ fn deletion_at(sensor: Str, times: Times, batch: BatchNumber) -> Deletion {
 }
 
 fn last_for_each_time(take readings: List<Reading>) -> List<Reading> {
+  proved require is_in_turn(readings)
   claim is_ordered(result)
   claim every reading in result { (old readings).has(reading) }
-  claim every reading in old readings {
-    any kept in result { kept.time == reading.time }
-  }
+  claim every reading in old readings { covers(result, reading) }
 
   // The sort is stable, so this keeps the last line for each time.
   readings.reverse()
@@ -389,9 +420,13 @@ fn last_for_each_time(take readings: List<Reading>) -> List<Reading> {
 }
 
 proof fn dedup_keeps_each_time(readings: [Reading]) {
-  claim every reading in readings {
-    any kept in readings.deduped_by(each => each.time) { kept.time == reading.time }
+  require every j in 0..readings.size {
+    every i in 0..j {
+      readings[i].time != readings[j].time or readings[i].batch >= readings[j].batch
+    }
   }
+
+  claim every reading in readings { covers(readings.deduped_by(each => each.time), reading) }
 
   if readings.size > 0 { dedup_keeps_each_time(readings[..readings.size - 1]) }
 }
