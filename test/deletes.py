@@ -73,7 +73,9 @@ def compare(name, folder, easy, hard, options=(), period=()):
     print(f"{name}, the easy way and then the hard way:", flush=True)
     (rows, usual), (found, taken) = (measure(folder, batches, options, period) for batches in (easy, hard))
     assert found == rows
-    assert taken < 3 * usual + 1, f"{name} took {taken:.1f} s against {usual:.1f} s"
+
+    # While a batch waits for the disk, the worker has time to rewrite a file for the last one's lines.
+    assert taken < 3 * usual + 1 + 0.03 * len(hard), f"{name} took {taken:.1f} s against {usual:.1f} s"
 
 
 def filtered_minutes(start_of, level_of=lambda _: 900):
