@@ -210,7 +210,8 @@ fn Draft.read(edit self, sensor: Str, time: Time, value: F64) {
 }
 
 fn Draft.delete(edit self, take sensor: Text?, period: Period, take limit: Limit?) {
-  // It reaches every earlier line.
+  // It reaches every earlier line, and none is touched yet.
+  claim identical(@by_sensor, old @by_sensor)
   claim @deletions.last() is some(added)
     and @deletions == old @deletions + [added]
     and (added.sensor, added.period, added.limit) == (old sensor, period, old limit)
@@ -282,8 +283,8 @@ fn Draft.into_batch(take self) -> Batch {
 
   index = DeletionIndex(@deletions)
   var series = List<Series>()
-  for sensor, lines in @by_sensor {
-    readings = settle(lines, sensor, index, @number)
+  for sensor, edit lines in @by_sensor {
+    readings = settle(replace(edit lines, []), sensor, index, @number)
     if not readings.is_empty() { series.push(Series { sensor, readings }) }
   }
 
@@ -294,18 +295,20 @@ fn Draft.into_batch(take self) -> Batch {
 
 // Returns what the batch's deletions leave of a sensor's lines.
 fn settle(
-  lines: [Reading],
+  take lines: List<Reading>,
   sensor: Str,
   deletions: DeletionIndex,
   number: BatchNumber,
 ) -> List<Reading> {
   proved require is_in_turn(lines)
   claim is_ordered(result) and every reading in result { reading.batch == number }
-  claim are_left(result, lines, sensor, deletions.all)
+  claim are_left(result, old lines, sensor, deletions.all)
 
   latest = last_for_each_time(lines)
   if latest.is_empty() { return [] }
-  apply_deletions(latest, sensor, deletions).map(reading => Reading { ..reading, batch: number })
+  var left = apply_deletions(latest, sensor, deletions)
+  for edit reading in left { reading.batch = number }
+  left
 }
 
 // A line that its own batch deleted by value may have corrected an earlier batch. A blank would
