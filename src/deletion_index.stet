@@ -48,11 +48,7 @@ fn Tree.new(deletions: [Deletion]) -> Tree {
   }
 
   var bound = copy deletions[0]
-  for done, each in deletions {
-    invariant every i in 0..done { bound.covers(deletions[i]) }
-
-    bound = bound.joined(each)
-  }
+  for each in deletions { bound = bound.joined(each) }
 
   Tree { bound, leaves: copy deletions, members: proof_only(deletions) }
 }

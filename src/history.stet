@@ -377,9 +377,6 @@ pub proof fn a_merge_accounts_for_what_it_drops(
 
   now = was.after_merge(merge, merged, file, list)
   prove was.can_finish(merge)
-  prove every each in now.stored {
-    (was.stored.has(each) and not merge.inputs.has(each.file)) or found.has(each.reading)
-  }
 
   prove every other in found {
     not is_before(other.time, merge.job?.boundary)

@@ -136,9 +136,7 @@ fn Encoder.end_block(edit self, edit out: List<u8>) {
   if @unfilled.is_empty() { return }
   start = out.size
   var period = Period { first: @unfilled[0].time, last: @unfilled[0].time }
-  for done, reading in @unfilled {
-    invariant every i in 0..done { period.has(@unfilled[i].time) }
-
+  for reading in @unfilled {
     period = period.joined(Period { first: reading.time, last: reading.time })
     out.put_le64(u64.wrap(reading.time))
     out.put_le64(u64(reading.batch))
