@@ -119,8 +119,7 @@ free nothing. When `--space` is full, send `condense` in a batch by itself, and 
 for the room.
 
 Files are rewritten one at a time. The first file with a share of an hour gets the totals of all of
-it, and the others then drop their shares. Two years of three sensors, 19 million readings in 454
-MB, were summarized in 0.8 s, and condensed to 2.5 MB in 1.4 s. Both hold one sensor's hours in
+it, and the others then drop their shares. Condensing and `summary` both hold one sensor's hours in
 memory, at about 2.5 MB a year.
 
 ## How it merges
@@ -136,19 +135,35 @@ So when `--space` is full, send a batch that has just a `delete *` for the oldes
 A corrected value keeps its space until its file is merged with the correction's, or until a batch
 doesn't fit in `--space`. The batch then waits while files are rewritten without such values, oldest
 first, until it fits. As with a deletion, that needs room for a second copy of the file. Files with
-nothing to free are only read, and not again until one that overlaps them has changed.
+nothing to free are only read, and the worker remembers that for the next batch.
 
 A `delete` with a limit is one entry in the list, however many spikes it matches in earlier batches.
 It takes the place of any earlier one that it includes, so a standing filter doesn't pile up there.
 A spike may be a correction whose old value is in another file. The rewrite then leaves a *blank* in
 its place, which keeps that value from showing again, and an hour that has nothing else is condensed
-as an empty one. Deleting three million of 19 million readings by value took 1.6 s and 5 MB of
-memory. A spike in the line's own batch costs as much as a `delete` of its own would: half a million
-of those, all corrections, took 5 s and 250 MB.
+as an empty one.
 
-On a four-core test machine, 20 million readings in 2,000 batches were saved and merged into 8 files
-in 33 s, mostly spent waiting for the disk, with under 15 MB of memory. A search for one sensor's
-200,000 readings took 0.07 s.
+## Timings
+
+These are from a four-core test machine. The two years are of three sensors, 19 million readings in
+454 MB. slow/deletes.sh repeats the last four.
+
+| Work | Time | Memory |
+|-|-|-|
+| Saving 20 million readings in 2,000 batches, and merging them into 8 files | 12 s, mostly waiting for the disk | 8 MB |
+| Searching those for one sensor's 200,000 | 0.01 s | 4 MB |
+| Saving two million readings and correcting each, under `--space 100M` | 1 s | 6 MB |
+| Summarizing two years | 0.3 s | 10 MB |
+| Condensing them to 2 MB | 0.5 s | 10 MB |
+| Deleting three million of them by value | 1 s | 5 MB |
+| Correcting half a million of them to spikes, which the same batch deletes | 1 s | 50 MB |
+| A day's 1,440 batches, each with six filters over the two years, with or without a damaged file | 9 s, and 0.4 s for a summary meanwhile | |
+| The same, with each filter kept to its own minute | 1 s, and 0.2 s | |
+| Half a million spikes deleted in their own batch, in a year of 1,000 sensors | 1.3 s, with a summary meanwhile | |
+| A million readings and 100,000 plain deletes in one batch | 0.3 s | |
+
+**A `delete` has every file in its period rewritten, even if it matches nothing.** So a standing
+filter over the whole history keeps the worker writing, which is what slows those 1,440 batches.
 
 ## What's proved
 
@@ -172,15 +187,17 @@ Each rule is proved, apart from what it says is only tested. Three gaps apply to
   and past the limit. In the model, it also uncovers no value that they had replaced, because a
   blank stays while another file has an older value. A real merge is told of every file that could
   have one. Finding the older values in those files is only tested.
-- **Freeing corrected values changes no answer.** In the model, a merge may leave out any value for
-  which another listed file has a later one. No batch is refused while a readable file that there's
-  room to rewrite is still to be compared with those that overlap it. The comparing, leaving out
-  just what it found, and that nothing is rewritten in vain, are only tested.
+- **In the model, freeing corrected values changes no answer:** a rewrite may leave out any value
+  for which a listed file has a later one. A batch is refused for lack of room only once each
+  readable file that there's room to rewrite is marked as compared with those that overlap it. The
+  comparing, the marking, leaving out just what was found, and that nothing is rewritten in vain,
+  are only tested.
 - **A file is dropped unread only if all of it is deleted,** and no merge is using it. No batch is
   refused for lack of room while such a file is listed. That the file then goes, and that the batch
   is saved, are only tested.
 - **A file's listed period covers the readings that were written to it,** and the list never takes a
-  file to be free of a deletion that came after its save or merge began. A merge scans all of its
+  file to be free of a deletion that came after its save or merge began. While a file awaits a
+  deletion, the list keeps it, or a later one that does all that it does. A merge scans all of its
   inputs, apart from the time that it condenses, and replaces just those files. That it writes what
   it scanned, and that the period covers condensed hours too, are only tested.
 - **A search or a merge reads the right readings.** A search takes its files and its deletions from
@@ -264,8 +281,10 @@ The tests compare whole runs with a plain model, try kills, power cuts and disk 
 worker's file operations, and race searches against merges. They pause a search and the worker at
 each file operation, change each bit of a list, put old lists back, change files' modes and plant
 strangers. They replace the folder at each of the worker's file operations, and test/replace.py does
-so on a real disk. That saves and merges take turns to publish, and that a restart picks up where the last
-worker ended, even on a full disk, rest on these tests. test/load.py does much the same to the built
-program, with real locks. test/condense.py checks its summaries against exact fractions, and that
-condensing leaves under 2% of a full folder. test/spikes.py deletes by value from overlapping files,
-with real kills. Modes and owners are only tried on a simulated disk.
+so on a real disk. That saves and merges take turns to publish, and that a restart picks up where
+the last worker ended, even on a full disk, rest on these tests. test/load.py does much the same to
+the built program, with real locks. test/condense.py checks its summaries against exact fractions,
+and that condensing leaves under 2% of a full folder. test/spikes.py deletes by value from
+overlapping files, with real kills. test/recalibrate.py corrects two million readings within
+`--space`. test/deletes.py checks that deletions cost about the same however they're sent. Modes and
+owners are only tried on a simulated disk.
