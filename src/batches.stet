@@ -284,6 +284,12 @@ fn Draft.into_batch(take self) -> Batch {
   index = DeletionIndex(@deletions)
   var series = List<Series>()
   for sensor, edit lines in @by_sensor {
+    // Each sensor comes once. The prover finds this by itself, but slowly.
+    invariant every each in series { not _rest.has(each.sensor) }
+    invariant every j in 0..series.size {
+      every i in 0..j { series[i].sensor != series[j].sensor }
+    }
+
     readings = settle(replace(edit lines, []), sensor, index, @number)
     if not readings.is_empty() { series.push(Series { sensor, readings }) }
   }

@@ -28,6 +28,7 @@ pub fn run(folder: Folder, settings: Settings) -> Bool {
 
   // Nothing is read or changed until other workers are kept out.
   claim before run_tasks(_, _) { Folder.lock returned _ }
+  claim Folder.lock.calls.size <= 1
 
   // The limits that are kept are those that were set.
   claim before Limit.new(rate, _) { rate == settings.rate }
