@@ -4,26 +4,22 @@
 None.
 
 ## Rules that must always hold
-1. Merging never changes which readings a search returns.
-2. A reading that I deleted never comes back, and nor does a value that I corrected, unless I change
-   the folder by hand.
-3. A batch that was acknowledged survives a crash or a power cut. One that wasn't is there whole or
-   not at all.
-4. A file that I'm reading is never removed, whoever owns it.
-5. The file list is always whole and current, and every file that it names is there.
-6. Saving and merging together stay within the disk allowance.
-7. Little files don't pile up without limit: intake slows, and then waits, until merging catches up.
+1. Merging and freeing space change no search and no summary, and condensing changes no summary by a
+   single digit, even across a crash. None of them loses a reading that I didn't delete or condense.
+2. Once its batch is saved, a reading that I deleted, with or without a limit, or a value that I
+   corrected is never in a search or a summary again, unless I change the folder by hand.
+3. A `delete` with a limit removes no reading of another sensor, outside its period, or on the good
+   side of its limit.
+4. Nothing is condensed unless I send `condense`, and the boundary never moves back.
+5. A batch that was acknowledged survives a crash, a power cut and any other worker. One that wasn't
+   is there whole or not at all.
+6. The file list is always whole and current, and every file that it names is there.
+7. A file that I'm reading is never removed, whoever owns it.
 8. The worker never removes or overwrites a stranger.
-9. Freeing space loses no reading that I didn't delete or condense, and brings back none that I did.
-10. Neither condensing nor merging changes any summary by a single digit, even across a crash.
-11. A value that I deleted or corrected never counts in a summary.
-12. Condensing stays within `--space` and `--rate`, however sparse the readings are.
-13. Nothing is condensed unless I send `condense`, and the boundary never moves back.
-14. Once its batch is saved, no search or summary has a reading that a `delete` with a limit names.
-15. Such a line removes no reading of another sensor, outside its period, or on the good side of its
-    limit.
-16. An acknowledged batch is never lost to another worker.
-17. Freeing space changes no search or summary, and stays within `--space` and `--rate`.
+9. Saving, merging, condensing and freeing space together stay within `--space` and `--rate`,
+   however sparse the readings are.
+10. Little files don't pile up without limit: intake slows, and then waits, until merging catches
+    up.
 
 ## Other rules
 - The disk allowance is both an amount of space and a rate. Neither is limited unless it's set.
@@ -105,8 +101,8 @@ None.
 - `files` takes a condensed hour for one reading at the hour's start. Until the worker has caught
   up, it also counts the raw readings that are still on the disk.
 - Condensing rewrites one file at a time, and needs room only for what that file becomes. Sparse
-  readings can make a file a little larger. That's done only if it leaves the room that saves leave
-  for merging. Until there's room, the file stays as it is, and searches and summaries are the same.
+  readings can make a file a little larger. That's done only if it leaves room to rewrite any listed
+  file. Until there's room, the file stays as it is, and searches and summaries are the same.
 - A file that shares an hour before the boundary with a damaged file's period isn't condensed until
   that one is restored, given up or wholly deleted.
 - Once a `condense` is saved, builds from before there was one can't read files.json.
