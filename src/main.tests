@@ -8,7 +8,7 @@ import server/scenarios {
 }
 import ./scenes {
   at, batch, data_bytes, delete, files_on_disk, holding, listed_files, markers, reading, row,
-  search, set_mode, small_batches, small_rows, stranger, with_tool, work,
+  search, set_mode, small_batches, small_rows, stranger, summary, with_tool, work,
 }
 
 with scenarios
@@ -879,5 +879,79 @@ test "however the folder is spelled, it's locked, and a bad file in it is set as
     worker.close_input()
     expect worker.wait_for_exit(1m) == 1
     expect listed_files().size == 2 and files_on_disk().size == 2
+  })
+}
+
+test "times in any zone, a leap second and -0 are saved, among batches that are refused" {
+  with_tool(() => {
+    input = """
+      batch 1
+      reading el 2026-03-01T00:00:10-03:00 12.50
+      reading az 2026-03-01T03:00:00.000001Z -0
+      reading az 2026-03-01T03:00:20Z 41.5
+      end
+      batch 1
+      reading az 2026-03-01T03:00:20Z 7
+      end
+      batch 2
+      reading az 2026-03-01T03:00:30Z nan
+      end
+      batch x
+      end
+      batch 5
+      reading az 2016-12-31T23:59:60Z 1
+      reading az 2017-01-01T00:00:00Z 2
+      end
+      batch 6
+      reading az 2026-03-01T03:00:40Z 9
+
+      """
+    result = work(input, "--file-size 1")
+    expect result.exit_code == 1 and result.stdout == """
+      ready 0
+      saved 1
+      refused 1 the number has to be above 1, which is already saved
+      refused 2 line 10: expected a finite number as the value
+      refused ? line 12: expected `batch NUMBER`, with a number from 1 up
+      saved 5
+      refused 6 line 19: the batch has no `end`
+
+      """
+    expect run_command("files d").stdout == """
+      00000002.readings 2017-01-01T00:00:00.000Z 2017-01-01T00:00:00.000Z 1 76
+      00000001.readings 2026-03-01T03:00:00.000001Z 2026-03-01T03:00:20.000Z 3 156
+
+      """
+    expect search() == """
+      az 2017-01-01T00:00:00.000Z 2
+      az 2026-03-01T03:00:00.000001Z 0
+      az 2026-03-01T03:00:20.000Z 41.5
+      el 2026-03-01T03:00:10.000Z 12.5
+
+      """
+
+    // An option that's given twice takes its last value.
+    period = "--from 2026-03-01T00:00:00.000001-03:00 --until 2026-03-01T03:00:20Z"
+    expect search("--sensor el --sensor az {period}") == "az 2026-03-01T03:00:00.000001Z 0\n"
+    expect summary("--every 5 --sensor az --from 2026-03-01T01:00:00Z --until 2026-03-01T04:00:00Z")
+      == "az 2026-03-01T01:00:00.000Z 2 0 41.5 20.75\n"
+
+    empty = run_command("search d --from 2026-03-01T03:00:00Z --until 2026-03-01T00:00:00-03:00")
+    expect empty.exit_code == 2 and empty.stdout == "" and empty.stderr.contains("--until")
+  })
+}
+
+test "a list that's written by hand is trusted, unless the marker is ahead of it" {
+  with_tool(() => {
+    write_file("d/files.json", `{"last_batch":7,"next_file":1,"files":[],"deletions":[]}` + "\n")
+    if each(false, true) {
+      write_file("d/last-batch.9", "")
+      expect work(batch(10, "")) == out_of_date(7, 9)
+    } else {
+      expect work(batch(7, "") + batch(8, "reading az 2026-03-01T03:00:00Z 1\n")) == CommandResult {
+        exit_code: 1,
+        stdout: "ready 7\nrefused 7 the number has to be above 7, which is already saved\nsaved 8\n",
+      }
+    }
   })
 }
