@@ -12,9 +12,8 @@ import ./sorted_file { Damaged }
 
 // For each sensor, the periods in which all of the input's readings are corrected. They're in
 // order, and don't overlap.
-pub type Corrected { runs: Map<Text, List<Period>> = Map() }
+pub type Corrected { runs: Map<Text, List<Period>> }
 
-pub fn Corrected.nothing() -> Corrected { Corrected {} }
 pub fn Corrected.is_empty(self) -> Bool { @runs.is_empty() }
 
 // Returns the readings without the corrected ones.

@@ -100,13 +100,13 @@ spec fn History.can_drop(self, spare: Spare) -> Bool {
 }
 
 spec fn History.is_corrected(self, spare: Spare) -> Bool {
-  spare.merge.job is none and any later in @sent { is_older(spare.reading, later) }
+  spare.merge.plan is not :condense(_) and any later in @sent { is_older(spare.reading, later) }
 }
 
 // Outside of the merge's inputs, no file has a value that the blank covers.
 spec fn History.covers_nothing(self, spare: Spare) -> Bool {
   is_buried(spare.reading, @sent, @sensor, @deleted) and every each in @stored {
-    if is_older(each.reading, spare.reading) and not spare.merge.inputs.has(each.file) {
+    if is_older(each.reading, spare.reading) and not spare.merge.inputs().has(each.file) {
       is_deleted(each.reading, @sensor, @deleted)
     }
   }
@@ -116,14 +116,14 @@ spec fn History.covers_nothing(self, spare: Spare) -> Bool {
 // began.
 spec fn History.can_finish(self, merge: Merge) -> Bool {
   merge.clean_through <= @list.last_batch
-    and (if merge.job is some(job) { @list.boundary is some(end) and job.boundary <= end })
-    and (every file in merge.inputs {
+    and (if merge.plan is :condense(job) { @list.boundary is some(end) and job.boundary <= end })
+    and (every file in merge.inputs() {
       @list.files.has(file) and file.clean_through <= merge.clean_through
     })
     and (every deletion in merge.deletions { @deleted.has(deletion) })
     and every each in @stored {
       every deletion in @deleted {
-        if merge.inputs.has(each.file) and deletion.removes(@sensor, each.reading) {
+        if merge.inputs().has(each.file) and deletion.removes(@sensor, each.reading) {
           is_covered(deletion, merge.deletions) or merge.clean_through < deletion.batch
         }
       }
@@ -148,7 +148,7 @@ pub spec fn during(readings: [Reading], period: Period) -> [Reading] {
 
 // A merge that condenses gives up the raw readings before its boundary.
 pub spec fn left_raw(readings: [Reading], merge: Merge) -> [Reading] {
-  readings.filter(reading => not is_before(reading.time, merge.job?.boundary))
+  readings.filter(reading => not is_before(reading.time, merge.boundary()))
 }
 
 pub spec fn stored_in(file: Entry?, readings: [Reading]) -> [Stored] {
@@ -279,7 +279,7 @@ pub proof fn saving_keeps_it_sound(
 // them. See `find_needed_blanks`.
 spec fn History.looks_spare(self, merge: Merge, blank: Reading) -> Bool {
   (any each in @stored {
-    merge.inputs.has(each.file)
+    merge.inputs().has(each.file)
       and each.reading.blank() == blank
       and is_deleted(each.reading, @sensor, merge.deletions)
   })
@@ -292,8 +292,9 @@ spec fn History.looks_spare(self, merge: Merge, blank: Reading) -> Bool {
 
 // One of the merge's correctors has a later value or blank for its time. See `find_corrected`.
 spec fn History.looks_corrected(self, merge: Merge, reading: Reading) -> Bool {
-  merge.correctors is some(others)
-    and any each in @stored { others.has(each.file) and is_older(reading, each.reading) }
+  merge.plan is :reclaim(reclaim) and any each in @stored {
+    reclaim.correctors.has(each.file) and is_older(reading, each.reading)
+  }
 }
 
 // See `State.start_merge`.
@@ -315,7 +316,7 @@ pub proof fn starting_a_merge_keeps_it_sound(was: History, merge: Merge, spare: 
 
 // The merge writes what it scanned, less what it found to be spare.
 pub spec fn History.is_output(self, merge: Merge, found: [Reading], merged: [Reading]) -> Bool {
-  is_scan(found, left_raw(@readings_in(merge.inputs), merge), @sensor, merge.deletions)
+  is_scan(found, left_raw(@readings_in(merge.inputs()), merge), @sensor, merge.deletions)
     and (every reading in merged { found.has(reading) })
     and every reading in found { merged.has(reading) or @spare.has(Spare { merge, reading }) }
 }
@@ -330,7 +331,7 @@ pub spec fn History.may_leave_out(self, merge: Merge, reading: Reading) -> Bool 
 }
 
 pub spec fn are_apart(one: Merge, other: Merge) -> Bool {
-  not one.inputs.any(input => other.inputs.has(input))
+  not one.inputs().any(input => other.inputs().has(input))
 }
 
 pub spec fn History.after_merge(
@@ -343,7 +344,7 @@ pub spec fn History.after_merge(
   History {
     ..self,
     list,
-    stored: @stored.filter(each => not merge.inputs.has(each.file)) + stored_in(file, merged),
+    stored: @stored.filter(each => not merge.inputs().has(each.file)) + stored_in(file, merged),
     merges: @merges.filter(other => are_apart(other, merge)),
     spare: @spare.filter(each => are_apart(each.merge, merge)),
   }
@@ -366,9 +367,9 @@ pub proof fn a_merge_accounts_for_what_it_drops(
   }
 
   require every each in was.stored {
-    if merge.inputs.has(each.file)
+    if merge.inputs().has(each.file)
         and each.reading.time == reading.time
-        and is_before(reading.time, merge.job?.boundary) {
+        and is_before(reading.time, merge.boundary()) {
       was.may_leave_out(merge, each.reading)
     }
   }
@@ -379,7 +380,7 @@ pub proof fn a_merge_accounts_for_what_it_drops(
   prove was.can_finish(merge)
 
   prove every other in found {
-    not is_before(other.time, merge.job?.boundary)
+    not is_before(other.time, merge.boundary())
       and (other.is_blank() or any each in was.stored { each.reading == other })
   }
 
@@ -391,13 +392,13 @@ pub proof fn a_merge_accounts_for_what_it_drops(
     each => each.reading.time == reading.time and each.reading.batch >= reading.batch
   ) is some(holder) {
     prove not is_hidden(holder.reading, was.sensor, was.deleted)
-    if not merge.inputs.has(holder.file) {
+    if not merge.inputs().has(holder.file) {
       prove now.stored.has(holder)
-    } else if is_before(reading.time, merge.job?.boundary) {
+    } else if is_before(reading.time, merge.boundary()) {
       prove was.may_leave_out(merge, holder.reading)
       prove now.is_gone(reading)
     } else {
-      prove left_raw(was.readings_in(merge.inputs), merge).has(holder.reading)
+      prove left_raw(was.readings_in(merge.inputs()), merge).has(holder.reading)
       prove covers(found, reading)
       if found.first_where(other => other.time == reading.time and other.batch >= reading.batch)
           is some(newest) {
@@ -451,7 +452,7 @@ pub proof fn publishing_a_merge_keeps_it_sound(
   list: Catalog,
 ) {
   require was.is_sound() and was.merges.has(merge)
-  require numbers == merge.inputs.map(input => input.number)
+  require numbers == merge.inputs().map(input => input.number)
   require was.is_output(merge, found, merged)
   require is_new_file(file, merged, merge.clean_through, was.list)
   require list == was.list.after(:merged(numbers, file))
@@ -459,23 +460,23 @@ pub proof fn publishing_a_merge_keeps_it_sound(
 
   now = was.after_merge(merge, merged, file, list)
   prove was.can_finish(merge)
-  prove every listed in was.list.files { numbers.has(listed.number) == merge.inputs.has(listed) }
+  prove every listed in was.list.files { numbers.has(listed.number) == merge.inputs().has(listed) }
   prove every each in now.stored {
-    (was.stored.has(each) and not merge.inputs.has(each.file))
+    (was.stored.has(each) and not merge.inputs().has(each.file))
       or (file == each.file and merged.has(each.reading))
   }
 
   prove every each in now.stored { list.files.has(each.file) }
 
-  inputs = left_raw(was.readings_in(merge.inputs), merge)
+  inputs = left_raw(was.readings_in(merge.inputs()), merge)
   prove every reading in inputs {
-    any each in was.stored { merge.inputs.has(each.file) and each.reading == reading }
+    any each in was.stored { merge.inputs().has(each.file) and each.reading == reading }
   }
 
   prove every reading in merged { comes_from(reading, inputs, was.sensor, merge.deletions) }
   prove every reading in merged {
     any each in was.stored {
-      merge.inputs.has(each.file)
+      merge.inputs().has(each.file)
         and each.reading.time == reading.time
         and each.reading.batch == reading.batch
         and (reading.is_blank() or each.reading == reading)
@@ -517,7 +518,7 @@ pub proof fn publishing_a_merge_keeps_it_sound(
   prove every each in now.spare { now.can_drop(each) }
   prove every other in now.merges { was.can_finish(other) }
   prove every other in now.merges {
-    every input in other.inputs { list.files.has(input) and file != input }
+    every input in other.inputs() { list.files.has(input) and file != input }
   }
 
   prove every other in now.merges { now.can_finish(other) }
@@ -533,7 +534,7 @@ pub proof fn dropping_emptied_files_keeps_it_sound(
   require was.is_sound() and numbers == files.map(file => file.number)
   require every file in files { was.list.emptied_files().has(file) }
   require every merge in was.merges {
-    every input in merge.inputs { not files.has(input) }
+    every input in merge.inputs() { not files.has(input) }
   }
 
   require list == was.list.after(:merged(numbers, none))

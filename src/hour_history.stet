@@ -89,7 +89,7 @@ spec fn HourHistory.has_right_hours(self) -> Bool {
 spec fn HourHistory.has_right_pending(self) -> Bool {
   every each in @pending {
     @raw.merges.has(each.merge)
-      and (any input in each.merge.inputs { input.period.overlaps(each.hour) })
+      and (any input in each.merge.inputs() { input.period.overlaps(each.hour) })
       and stands(@raw, each.hour, each.readings, each.merge.clean_through)
   }
 }
@@ -98,13 +98,13 @@ spec fn HourHistory.has_right_pending(self) -> Bool {
 // its inputs.
 spec fn HourHistory.can_finish(self, merge: Merge) -> Bool {
   (every each in @kept {
-    if merge.inputs.has(each.file) {
+    if merge.inputs().has(each.file) {
       is_all_hidden(@raw, each.hour)
         or any copied in @pending { copied.merge == merge and copied.hour == each.hour }
     }
   })
     and every each in @raw.stored {
-      if merge.inputs.has(each.file) and is_before(each.reading.time, merge.job?.boundary) {
+      if merge.inputs().has(each.file) and is_before(each.reading.time, merge.boundary()) {
         @raw.may_leave_out(merge, each.reading)
           or @is_kept(each.reading.time)
           or any made in @pending { made.merge == merge and made.hour.has(each.reading.time) }
@@ -291,7 +291,7 @@ pub proof fn starting_a_merge_keeps_it_sound(
 
   // It writes each hour of its inputs that isn't erased.
   require every each in was.kept {
-    if merge.inputs.has(each.file) {
+    if merge.inputs().has(each.file) {
       is_erased(merge.deletions, raw.sensor, each.hour, each.file.clean_through)
         or any copied in made { copied.hour == each.hour }
     }
@@ -300,7 +300,7 @@ pub proof fn starting_a_merge_keeps_it_sound(
   // It also writes an hour, if only an empty one, for each reading or needed blank that it gives
   // up, unless there already is one.
   require every each in was.raw.stored {
-    if merge.inputs.has(each.file) and is_before(each.reading.time, merge.job?.boundary) {
+    if merge.inputs().has(each.file) and is_before(each.reading.time, merge.boundary()) {
       raw.may_leave_out(merge, each.reading)
         or was.is_kept(each.reading.time)
         or any added in made { added.hour.has(each.reading.time) }
@@ -321,7 +321,7 @@ pub proof fn starting_a_merge_keeps_it_sound(
 
 spec fn HourHistory.is_copied(self, made: Pending) -> Bool {
   any each in @kept {
-    made.merge.inputs.has(each.file)
+    made.merge.inputs().has(each.file)
       and each.hour == made.hour
       and each.readings == made.readings
       and not is_erased(made.merge.deletions, @raw.sensor, each.hour, each.file.clean_through)
@@ -330,8 +330,8 @@ spec fn HourHistory.is_copied(self, made: Pending) -> Bool {
 
 spec fn HourHistory.is_added_up(self, made: Pending, files: [Entry]) -> Bool {
   is_hour(made.hour)
-    and is_before(made.hour.last, made.merge.job?.boundary)
-    and (any input in made.merge.inputs { input.period.overlaps(made.hour) })
+    and is_before(made.hour.last, made.merge.boundary())
+    and (any input in made.merge.inputs() { input.period.overlaps(made.hour) })
     and @lacks(made.hour)
     and are_enough(files, @raw, made.hour)
     and is_answer(
@@ -354,7 +354,7 @@ pub proof fn publishing_a_merge_keeps_it_sound(
   raw: History,
 ) {
   require was.is_sound() and raw.is_sound() and was.raw.merges.has(merge)
-  require numbers == merge.inputs.map(input => input.number)
+  require numbers == merge.inputs().map(input => input.number)
   require was.raw.is_output(merge, found, merged) and (merged == [] or file is not none)
   require raw
     == was.raw.after_merge(merge, merged, file, was.raw.list.after(:merged(numbers, file)))
@@ -374,11 +374,11 @@ pub proof fn publishing_a_merge_keeps_it_sound(
   require if file is some(entry) { not was.raw.list.files.has(entry) }
   claim HourHistory {
     raw,
-    kept: was.kept.filter(each => not merge.inputs.has(each.file)) + written,
+    kept: was.kept.filter(each => not merge.inputs().has(each.file)) + written,
     pending: was.pending.filter(each => raw.merges.has(each.merge)),
   }.is_sound()
 
-  stayed = was.kept.filter(each => not merge.inputs.has(each.file))
+  stayed = was.kept.filter(each => not merge.inputs().has(each.file))
   now = HourHistory {
     raw,
     kept: stayed + written,
@@ -386,7 +386,7 @@ pub proof fn publishing_a_merge_keeps_it_sound(
   }
 
   prove every listed in was.raw.list.files {
-    numbers.has(listed.number) == merge.inputs.has(listed)
+    numbers.has(listed.number) == merge.inputs().has(listed)
   }
 
   prove remembers(was.raw, raw, [])
@@ -431,12 +431,12 @@ pub proof fn publishing_a_merge_keeps_it_sound(
   // The other merges have other inputs, so they lose nothing.
   prove every other in raw.merges {
     was.can_finish(other)
-      and every input in other.inputs { file != input and not merge.inputs.has(input) }
+      and every input in other.inputs() { file != input and not merge.inputs().has(input) }
   }
 
   prove every other in raw.merges { now.can_finish(other) } by {
     prove every each in raw.stored {
-      if other.inputs.has(each.file) { was.raw.stored.has(each) }
+      if other.inputs().has(each.file) { was.raw.stored.has(each) }
     }
   }
 }

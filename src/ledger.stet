@@ -3,6 +3,7 @@ import tasks
 import ./catalog { Catalog, Change, Entry, FileNumber }
 import ./condenser { Condenser, Job, Need }
 import ./easing { BacklogLimit, Pace }
+import ./periods { Time }
 import ./planner { Lane, Planner, pile_size, total_bytes }
 import ./readings { BatchNumber, Deletion }
 import ./reclaimer { Reclaim, Reclaimer }
@@ -11,31 +12,47 @@ import ./space { Space }
 // Woken by every change that a task could be waiting for.
 pub const changed = tasks.Notify.new()
 
+// The three kinds of merge. An ordinary one joins its files, or erases what was deleted from one.
+// The others rewrite one file, to condense it or to reclaim the space of its corrected values.
+pub type Plan = ordinary(inputs: List<Entry>) | condense(Job) | reclaim(Reclaim)
+
+pub fn Plan.inputs(self) -> List<Entry> {
+  match self {
+    :ordinary(inputs) => inputs
+    :condense(job) => [job.file]
+    :reclaim(reclaim) => [reclaim.file]
+  }
+}
+
 // `deletions` are those of the list that the merge began from, whose last batch was
-// `clean_through`, and `overlapping` has its other files that could share a time with an input. A
-// merge with a `job` condenses its one input, and one with `correctors` reclaims space from it.
+// `clean_through`, and `overlapping` has its other files that could share a time with an input.
 pub data Merge {
-  inputs: List<Entry>,
+  plan: Plan,
   overlapping: List<Entry>,
   output: FileNumber,
   deletions: List<Deletion>,
   clean_through: BatchNumber,
-  job: Job? = none,
-  correctors: List<Entry>? = none,
+}
+
+pub fn Merge.inputs(self) -> List<Entry> { @plan.inputs() }
+
+// A merge that condenses gives up the raw readings before this time, and the others give up none.
+pub spec fn Merge.boundary(self) -> Time? {
+  if @plan is :condense(job) { job.boundary } else { none }
 }
 
 pub spec fn Merge.is_from(self, list: Catalog) -> Bool {
   @deletions == list.deletions
     and @clean_through == list.last_batch
-    and (if @job is some(job) { list.boundary == job.boundary and @inputs == [job.file] })
-    and (if @correctors is some(others) {
-      @job is none and @inputs.size == 1 and every file in others { list.files.has(file) }
+    and (if @plan is :condense(job) { list.boundary == job.boundary })
+    and (if @plan is :reclaim(reclaim) {
+      every file in reclaim.correctors { list.files.has(file) }
     })
-    and (every file in @inputs { list.files.has(file) })
+    and (every file in @inputs() { list.files.has(file) })
     and every file in list.files {
-      every input in @inputs {
+      every input in @inputs() {
         if input.period.overlaps(file.period) {
-          @inputs.has(file) or @overlapping.has(file) or list.emptied_files().has(file)
+          @inputs().has(file) or @overlapping.has(file) or list.emptied_files().has(file)
         }
       }
     }
@@ -284,25 +301,37 @@ fn State.next_reclaim(self) -> Reclaim? {
   @reclaimer.choose(@list, @busy_files(), @space.room())
 }
 
+// Piles come first, since intake waits for them. Condensing comes before the planner's other
+// merges, since it also erases what was deleted. Reclaiming is a last resort.
+fn State.next_plan(self, lane: Lane) -> Plan? {
+  planned = @next_inputs(lane)
+  if lane is :quick { return :ordinary(try planned) }
+  if planned is some(pile) and pile.size >= pile_size { return :ordinary(pile) }
+  if @next_job() is some(job) { return :condense(job) }
+  if planned is some(inputs) { return :ordinary(inputs) }
+  :reclaim(try @next_reclaim())
+}
+
 fn State.start_merge(edit self, lane: Lane) -> Merge? {
   claim @list == old @list
   claim if result is some(merge) {
-    @merging == old @merging + merge.inputs
+    @merging == old @merging + merge.inputs()
       and merge.output == old @next_file
       and @next_file > merge.output
   }
 
   claim if result is some(merge) {
-    merge.is_from(@list)
-      and every file in merge.inputs { not (old @merging).any(busy => busy.number == file.number) }
+    merge.is_from(@list) and every file in merge.inputs() {
+      not (old @merging).any(busy => busy.number == file.number)
+    }
   }
 
   claim if result is some(merge) {
-    every file in merge.inputs { not @list.emptied_files().has(file) }
+    every file in merge.inputs() { not @list.emptied_files().has(file) }
   }
 
   // A job books all that it may write, and knows of every file that could share its hours.
-  claim if result?.job is some(job) {
+  claim if result?.plan is some(:condense(job)) {
     @space.for_merging == old @space.for_merging + job.max_bytes and every file in @list.files {
       if file.period.overlaps(job.hours) {
         file == job.file or job.neighbors.has(file) or @list.emptied_files().has(file)
@@ -311,28 +340,22 @@ fn State.start_merge(edit self, lane: Lane) -> Merge? {
   }
 
   // Nothing is reclaimed unless a batch has asked, and it has to ask again for the next file.
-  claim if result?.correctors is not none { old @is_room_wanted and not @is_room_wanted }
+  claim if result?.plan is some(:reclaim(_)) { old @is_room_wanted and not @is_room_wanted }
 
   if @is_finished { return none }
-  planned = @next_inputs(lane)
-
-  // Only a pile comes before condensing, which also erases what was deleted.
-  job = if lane is :general and (planned?.size else 0) < pile_size { @next_job() } else { none }
-  reclaim = if lane is :general and planned is none and job is none {
-    @next_reclaim()
-  } else {
-    none
+  plan = try @next_plan(lane)
+  match plan {
+    :ordinary(files) => @space.start_merge(total_bytes(files))
+    :condense(job) => {
+      @space.start_merge(job.max_bytes)
+      @job = job
+      @condenser.note_started(job.file.number)
+    }
+    :reclaim(reclaim) => @space.start_merge(reclaim.file.bytes)
   }
 
-  single = job?.file else reclaim?.file
-  inputs: List<Entry> = if single is some(file) { [file] } else { try planned }
   if lane is :general { @is_room_wanted = false }
-  @space.start_merge(job?.max_bytes else total_bytes(inputs))
-  if job is some(chosen) {
-    @job = chosen
-    @condenser.note_started(chosen.file.number)
-  }
-
+  inputs = plan.inputs()
   @merging.extend(inputs)
   output = @next_file
   @next_file += 1
@@ -342,15 +365,7 @@ fn State.start_merge(edit self, lane: Lane) -> Merge? {
       and not @emptied.has(file)
   })
 
-  Merge {
-    inputs,
-    overlapping,
-    output,
-    deletions: @list.deletions,
-    clean_through: @list.last_batch,
-    job,
-    correctors: reclaim?.correctors,
-  }
+  Merge { plan, overlapping, output, deletions: @list.deletions, clean_through: @list.last_batch }
 }
 
 // Gives up a merge. If that's because of a bad input, the file stays listed, for someone to
@@ -359,23 +374,23 @@ fn State.abandon(edit self, merge: Merge, setback: Setback) {
   claim @list == old @list and @retired == old @retired
   claim every file: Entry {
     @merging.has(file)
-      == ((old @merging).has(file) and not merge.inputs.any(input => input.number == file.number))
+      == ((old @merging).has(file) and not merge.inputs().any(input => input.number == file.number))
   }
 
-  reserved = free_inputs(edit @merging, edit @job, merge.inputs.map(file => file.number))
+  reserved = free_inputs(edit @merging, edit @job, merge.inputs().map(file => file.number))
   @space.finish_merge(reserved, 0)
   if setback is :unreadable(number) { @unreadable.add(number) }
-
-  // A file that was merged away meanwhile may not have been read.
-  if setback is :nothing_to_free and merge.overlapping.all(file => @list.files.has(file)) {
-    for file in merge.inputs { @reclaimer.note_checked(file.number, merge.clean_through) }
-  }
-
-  if merge.job?.file.number is some(number) {
-    if setback is :too_large(need) {
-      @condenser.note_need(number, need)
+  match merge.plan {
+    :ordinary(_) => {}
+    :condense(job) => if setback is :too_large(need) {
+      @condenser.note_need(job.file.number, need)
     } else {
-      @condenser.forget(number)
+      @condenser.forget(job.file.number)
+    }
+    // A file that was merged away meanwhile may not have been read.
+    :reclaim(reclaim) => if setback is :nothing_to_free
+        and merge.overlapping.all(file => @list.files.has(file)) {
+      @reclaimer.note_checked(reclaim.file.number, merge.clean_through)
     }
   }
 

@@ -24,7 +24,7 @@ test "a job's neighbor isn't removed until the job has ended" {
     .after(:saved(2, Entry { ..file, number: 2 }, [], 3_600_000_000))
   var state = State.new(Planner.new(1000), 4, 5000, list, Map(), Set())
   merge = state.start_merge(:general) else panic("a file is due")
-  expect merge.job?.neighbors == [list.files[1]]
+  expect merge.plan is :condense(job) and job.neighbors == [list.files[1]]
 
   state.record(:merged([2], none))
   expect state.retired_files() == [] and not state.has_unswept()
@@ -45,7 +45,7 @@ test "a save doesn't count on the room that a file is growing into" {
   var state = State.new(Planner.new(400), 4, 600, list, Map(), Set())
   first_try = state.start_merge(:general) else panic("a file is due")
   state.abandon(first_try, :too_large(Need { bytes: 130, frees: 0 }))
-  expect state.start_merge(:general)?.job?.max_bytes == 130
+  expect state.start_merge(:general)?.plan is some(:condense(job)) and job.max_bytes == 130
 
   // Once the file has grown, 70 more bytes leave just the 400 that merging needs.
   expect state.start_save(71) is :not_yet and state.start_save(70) is :admitted(_)
@@ -59,7 +59,7 @@ test "a file with nothing to free is checked again only if one that overlaps it 
   var state = State.new(Planner.new(1), 4, 700, list, Map(), Set())
   expect state.start_merge(:general) is none and state.start_save(100) is :not_yet
   merge = state.start_merge(:general) else panic("the batch has asked for room")
-  expect merge.inputs == [file] and merge.correctors == [other]
+  expect merge.plan == :reclaim(Reclaim { file, correctors: [other] })
 
   // The other file may have gone before it was read.
   is_merged_away = each(false, true)

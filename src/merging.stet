@@ -1,7 +1,6 @@
 // Carries out the merges that the planner, the condenser and the reclaimer choose, and drops the
 // files that are wholly deleted.
 import io
-import tasks
 import ./blanks { NeededBlanks, find_needed_blanks, may_have_blanks }
 import ./catalog { Entry, FileNumber }
 import ./condenser { Job, Need }
@@ -10,10 +9,12 @@ import ./corrections { Corrected, find_corrected }
 import ./deletion_index { DeletionIndex }
 import ./folder { LockedFolder, NameTaken, Snapshot, file_name }
 import ./ledger { Ledger, Merge, changed }
+import ./merge_output { TooLarge, save_output }
 import ./periods { Period, Time, is_before }
 import ./planner { Lane }
 import ./publishing { publish }
-import ./scanning { Query, everything, give_way, scan }
+import ./reclaimer { Reclaim }
+import ./scanning { Query, everything, scan }
 import ./sorted_file { Damaged, Encoder, Summary, reading_bytes }
 
 // Runs one merge after another, until the worker is finished.
@@ -23,7 +24,7 @@ pub fn run_lane(folder: LockedFolder, lane: Lane) {
     last write_output(_, merge) returned output
       and change is :merged(numbers, listed)
       and listed == output
-      and numbers == merge.inputs.map(file => file.number)
+      and numbers == merge.inputs().map(file => file.number)
   }
 
   claim before write_output(_, merge) { Ledger.start_merge returned some(merge) }
@@ -54,7 +55,7 @@ pub fn run_lane(folder: LockedFolder, lane: Lane) {
       continue
     }
 
-    publish(folder, :merged(merge.inputs.map(file => file.number), output))
+    publish(folder, :merged(merge.inputs().map(file => file.number), output))
   }
 }
 
@@ -79,7 +80,6 @@ pub fn drop_emptied_files(folder: LockedFolder) {
   }
 }
 
-data NothingLeft {}
 data NothingToFree {}
 data Unreadable { number: FileNumber }
 
@@ -105,7 +105,7 @@ fn write_output(folder: LockedFolder, merge: Merge) -> Entry? {
       else => fail e
     }
 
-    files = merge.inputs + (merge.job?.neighbors else [])
+    files = merge.inputs() + if merge.plan is :condense(job) { job.neighbors } else { [] }
     input = files.first_where(file => folder.shown_path(file.number) == bad_path) else fail e
     fail Unreadable { number: input.number }
   }
@@ -123,70 +123,122 @@ fn write_output(folder: LockedFolder, merge: Merge) -> Entry? {
 }
 
 fn save_merged(folder: LockedFolder, merge: Merge) -> Summary? {
-  // All of the inputs are read, with the merge's deletions.
-  claim before encode_merged(snapshot, _, _, _, job, _) {
-    snapshot.files.map(held => held.entry) == merge.inputs
-      and snapshot.deletions.all == merge.deletions
-      and job == merge.job
+  // Each kind gets all of the inputs, with the merge's deletions, and what the ledger planned.
+  claim before save_ordinary(_, saved, inputs) {
+    saved == merge and holds(inputs, merge.inputs(), merge) and merge.plan is :ordinary(_)
   }
 
-  claim before encode_merged(_, around, _, _, _, _) {
-    if merge.job is some(job) {
-      around.files.map(held => held.entry) == merge.inputs + job.neighbors
-        and around.deletions.all == merge.deletions
-    }
+  claim before save_condensed(_, saved, input, job) {
+    saved == merge and holds(input, merge.inputs(), merge) and merge.plan == :condense(job)
   }
 
-  // Its blanks are judged against every file that overlaps it.
+  claim before save_reclaimed(_, saved, input, reclaim) {
+    saved == merge and holds(input, merge.inputs(), merge) and merge.plan == :reclaim(reclaim)
+  }
+
+  claim if succeeds {
+    save_ordinary returned result
+      or save_condensed returned result
+      or save_reclaimed returned result
+  }
+
+  // The blanks are judged against every file that overlaps the inputs.
   claim before find_needed_blanks(_, inputs, others) {
-    inputs.files.map(held => held.entry) == merge.inputs
-      and inputs.deletions.all == merge.deletions
-      and others == merge.overlapping
+    holds(inputs, merge.inputs(), merge) and others == merge.overlapping
   }
+
+  claim before Encoder.add(_, _, _, _) { not Encoder.finish called }
+
+  inputs = hold_all(folder, merge.inputs(), DeletionIndex(merge.deletions))
+  match merge.plan {
+    :ordinary(_) => save_ordinary(folder, merge, inputs)
+    :condense(job) => save_condensed(folder, merge, inputs, job)
+    :reclaim(reclaim) => save_reclaimed(folder, merge, inputs, reclaim)
+  }
+}
+
+// The snapshot has just these files, and the merge's deletions.
+spec fn holds(snapshot: Snapshot, files: [Entry], merge: Merge) -> Bool {
+  snapshot.files.map(held => held.entry) == files and snapshot.deletions.all == merge.deletions
+}
+
+// Writes the inputs' current readings, and the condensed hours that they have.
+fn save_ordinary(folder: LockedFolder, merge: Merge, inputs: Snapshot) -> Summary? {
+  claim before scan(scanned, query, _) { identical(scanned, inputs) and query.is_everything() }
+  claim if succeeds { save_output(number: merge.output) returned result }
+
+  blanks = blanks_to_keep(folder, merge, inputs)
+  save_output(folder, merge.output, none, write => {
+    scan(
+      inputs,
+      everything,
+      (sensor, found) => write(sensor, :readings(blanks.keep(sensor, found))),
+    )
+    copy_hours(inputs, (sensor, hours) => write(sensor, :hours(hours)))
+  })
+}
+
+// Writes the input's readings from the boundary on, and hours in place of the earlier ones. If
+// that's too large for the job, this fails with what it needs.
+fn save_condensed(folder: LockedFolder, merge: Merge, input: Snapshot, job: Job) -> Summary? {
+  // Only condensing leaves out a raw reading for its time, and only before the boundary.
+  claim before scan(scanned, query, _) {
+    identical(scanned, input)
+      and query.sensor is none
+      and every at: Time { query.period.has(at) == not is_before(at, job.boundary) }
+  }
+
+  claim before condense_hours(_, around, _, _, _) {
+    around.files.map(held => held.entry) == merge.inputs() + job.neighbors
+      and around.deletions.all == input.deletions.all
+  }
+
+  claim if succeeds { save_output(number: merge.output) returned result }
+
+  around = hold_all(folder, merge.inputs() + job.neighbors, input.deletions)
+  blanks = blanks_to_keep(folder, merge, input)
+  period = Period.all_time().since(job.boundary) else panic("the boundary itself is left")
+  recent = Query { ..everything, period }
+  var taken_in = 0
+  save_output(folder, merge.output, job.max_bytes, write => {
+    scan(input, recent, (sensor, found) => write(sensor, :readings(blanks.keep(sensor, found))))
+    taken_in = condense_hours(input, around, blanks, job.hours, (sensor, hours) => {
+      write(sensor, :hours(hours))
+    })
+  }) catch TooLarge { bytes } {
+    fail Need { bytes, frees: taken_in * reading_bytes }
+  }
+}
+
+// Writes the input without the values that the correctors have replaced. If that would free
+// nothing, this fails before it writes.
+fn save_reclaimed(
+  folder: LockedFolder,
+  merge: Merge,
+  input: Snapshot,
+  reclaim: Reclaim,
+) -> Summary? {
+  claim before scan(scanned, query, _) { identical(scanned, input) and query.is_everything() }
 
   // A value is left out as corrected only by the files that the ledger named.
-  claim before encode_merged(_, _, _, corrected, _, _) {
-    corrected.is_empty() or any find_corrected(_, input, others) returned found {
-      identical(found, corrected)
-        and input.files.map(held => held.entry) == merge.inputs
-        and merge.correctors == others
+  claim before Corrected.keep(corrected, _, _) {
+    any find_corrected(_, searched, others) returned found {
+      identical(found, corrected) and identical(searched, input) and others == reclaim.correctors
     }
   }
 
-  // The file is durable before it's listed, and it's left out only if it would be empty.
-  claim if succeeds {
-    if result is some(summary) {
-      encode_merged returned summary and LockedFolder.save_file(number: merge.output) returned _
-    } else {
-      encode_merged failed NothingLeft(_)
-    }
-  }
+  claim if succeeds { save_output(number: merge.output) returned result }
 
-  deletions = DeletionIndex(merge.deletions)
-  snapshot = hold_all(folder, merge.inputs, deletions)
-  nearby = if merge.job is some(job) { merge.inputs + job.neighbors } else { [] }
-  around = hold_all(folder, nearby, deletions)
-  blanks = if merge.inputs.any(file => may_have_blanks(file, merge.deletions)) {
-    find_needed_blanks(folder, snapshot, merge.overlapping)
-  } else {
-    NeededBlanks.all
-  }
+  blanks = blanks_to_keep(folder, merge, input)
+  corrected = find_corrected(folder, input, reclaim.correctors)
+  if corrected.is_empty() and not blanks.leaves_out_any(input) { fail NothingToFree {} }
+  save_output(folder, merge.output, none, write => {
+    scan(input, everything, (sensor, found) => {
+      write(sensor, :readings(corrected.keep(sensor, blanks.keep(sensor, found))))
+    })
 
-  var corrected = Corrected.nothing()
-  if merge.correctors is some(others) {
-    corrected = find_corrected(folder, snapshot, others)
-    if corrected.is_empty() and not blanks.leaves_out_any(snapshot) { fail NothingToFree {} }
-  }
-
-  var summary: Summary? = none
-  folder.save_file(
-    merge.output,
-    add => summary = encode_merged(snapshot, around, blanks, corrected, merge.job, add),
-  ) catch NothingLeft(_) {
-    return none
-  }
-
-  summary
+    copy_hours(input, (sensor, hours) => write(sensor, :hours(hours)))
+  })
 }
 
 fn hold_all(folder: LockedFolder, files: [Entry], deletions: DeletionIndex) -> Snapshot {
@@ -197,65 +249,7 @@ fn hold_all(folder: LockedFolder, files: [Entry], deletions: DeletionIndex) -> S
   Snapshot { files: files.map(file => folder.hold(file)), deletions }
 }
 
-// Passes the bytes of the merged file to `add`. If it's too large for the job, this goes on without
-// writing, and fails with what it needs.
-fn encode_merged(
-  snapshot: Snapshot,
-  around: Snapshot,
-  blanks: NeededBlanks,
-  corrected: Corrected,
-  job: Job?,
-  add: fn([u8]) fails io.Error | tasks.CancelReason,
-) -> Summary {
-  // Only condensing leaves out a raw reading for its time, and only before the boundary.
-  claim before scan(scanned, query, _) {
-    identical(scanned, snapshot)
-      and query.sensor is none
-      and every at: Time { query.period.has(at) == not is_before(at, job?.boundary) }
-  }
-
-  // There's one encoder, so its summary spans all that was written.
-  claim Encoder.new.calls.size <= 1
-  claim before Encoder.add(_, _, _, _) { not Encoder.finish called }
-  claim if succeeds { Encoder.finish returned some(result) }
-  claim if fails NothingLeft(_) { Encoder.finish returned none }
-
-  var encoder = Encoder.new(), output = Output { max_bytes: job?.max_bytes }, taken_in = 0
-  period = Period.all_time().since(job?.boundary) else panic("the boundary itself is left")
-  scan(snapshot, Query { ..everything, period }, (sensor, readings) => {
-    encoder.add(sensor, corrected.keep(sensor, blanks.keep(sensor, readings)), edit output.encoded)
-    output.pass_on(add)
-  })
-
-  if job is some(Job { hours: due, .. }) {
-    taken_in = condense_hours(snapshot, around, blanks, due, (sensor, hours) => {
-      encoder.add_hours(sensor, hours, edit output.encoded)
-      output.pass_on(add)
-    })
-  } else {
-    copy_hours(snapshot, (sensor, hours) => {
-      encoder.add_hours(sensor, hours, edit output.encoded)
-      output.pass_on(add)
-    })
-  }
-
-  summary = encoder.finish(edit output.encoded) else fail NothingLeft {}
-  output.pass_on(add)
-  if not output.fits() {
-    fail Need { bytes: summary.bytes, frees: taken_in * reading_bytes }
-  }
-
-  summary
-}
-
-// An ordinary merge has no `max_bytes`, since it can't outgrow its inputs.
-type Output { max_bytes: Size?, encoded: List<u8> = [], total: Size = 0 }
-
-fn Output.fits(self) -> Bool { @total <= (@max_bytes else @total) }
-
-fn Output.pass_on(edit self, add: fn([u8]) fails io.Error | tasks.CancelReason) {
-  @total += @encoded.size
-  if @fits() { add(@encoded) }
-  @encoded.clear()
-  give_way()
+fn blanks_to_keep(folder: LockedFolder, merge: Merge, inputs: Snapshot) -> NeededBlanks {
+  if not merge.inputs().any(file => may_have_blanks(file, merge.deletions)) { return :all }
+  find_needed_blanks(folder, inputs, merge.overlapping)
 }

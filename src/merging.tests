@@ -1,6 +1,5 @@
 import system { FakeDisk }
 import ./folder { Folder }
-import ./periods { Period }
 import ./readings { Reading }
 import ./throttle { Limit, Throttle }
 
@@ -14,7 +13,13 @@ test "an input that the disk can't read is set aside, and no output is left" {
   folder = Folder("d").lock()
   io.save("d/00000001.readings", contents)
   input = Entry { number: 1, bytes, readings, period, clean_through: 1 }
-  merge = Merge { inputs: [input], overlapping: [], output: 2, deletions: [], clean_through: 1 }
+  merge = Merge {
+    plan: :ordinary([input]),
+    overlapping: [],
+    output: 2,
+    deletions: [],
+    clean_through: 1,
+  }
 
   Disk.read_at.answer_next(:failed(:other))
   with Throttle = Limit.new(none, Clock.monotonic()) {
@@ -33,7 +38,13 @@ test "a blank is kept if a file that may have had its time is gone, as when it's
   io.save("d/00000002.readings", contents)
   input = Entry { number: 2, bytes, readings, period, clean_through: 2, blanks }
   gone = Entry { ..input, number: 1, period: Period { first: 0, last: 1 } }
-  merge = Merge { inputs: [input], overlapping: [gone], output: 3, deletions: [], clean_through: 2 }
+  merge = Merge {
+    plan: :ordinary([input]),
+    overlapping: [gone],
+    output: 3,
+    deletions: [],
+    clean_through: 2,
+  }
 
   with Throttle = Limit.new(none, Clock.monotonic()) {
     output = write_output(folder, merge) else panic("a blank is left")

@@ -2,7 +2,7 @@
 import tasks
 import ./combiner { Combiner, is_scan }
 import ./folder { Held, Snapshot }
-import ./periods { Period }
+import ./periods { Period, Time }
 import ./readings { Reading, is_ordered }
 import ./sorted_file { Block, Kind, list_blocks, read_block, read_hours }
 import ./totals { Hour }
@@ -10,6 +10,10 @@ import ./totals { Hour }
 pub data Query { sensor: Text?, period: Period }
 
 pub const everything = Query { sensor: none, period: Period.all_time() }
+
+pub spec fn Query.is_everything(self) -> Bool {
+  @sensor is none and every at: Time { @period.has(at) }
+}
 
 // Lets the other tasks run during a long scan, and stops if one of them has failed.
 pub fn give_way() {
