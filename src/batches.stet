@@ -6,11 +6,11 @@
 //     delete az.current 2027-01-08T00:00:00Z 2027-01-09T00:00:00Z above 900
 //     condense 2026-01-01T00:00:00Z
 //     end
-import ./combiner { apply_deletions, names_value }
+import ./combiner { apply_deletions, is_selected }
 import ./deletion_index { DeletionIndex }
 import ./periods { Period, Time, hour_micros, is_before, is_whole_hour, later, parse_time }
 import ./readings {
-  BatchNumber, Deletion, Level, Limit, Reading, Times, covers, is_ordered, without_blanks,
+  BatchNumber, Deletion, Level, Reading, Selection, Times, covers, is_ordered, without_blanks,
 }
 
 // A sensor's readings, in order of time and with no time twice. There's at least one.
@@ -209,23 +209,23 @@ fn Draft.read(edit self, sensor: Str, time: Time, value: F64) {
   @by_sensor.get_or_insert(sensor, []).push(line)
 }
 
-fn Draft.delete(edit self, take sensor: Text?, period: Period, take limit: Limit?) {
+fn Draft.delete(edit self, take sensor: Text?, period: Period, take selection: Selection?) {
   // It reaches every earlier line, and none is touched yet.
   claim identical(@by_sensor, old @by_sensor)
   claim @deletions.last() is some(added)
     and @deletions == old @deletions + [added]
-    and (added.sensor, added.period, added.limit) == (old sensor, period, old limit)
+    and (added.sensor, added.period, added.selection) == (old sensor, period, old selection)
     and every _, lines in @by_sensor {
       every line in lines { line.batch < added.batch }
     }
 
-  @deletions.push(Deletion { sensor, period, batch: @deletions.size + 1, limit })
+  @deletions.push(Deletion { sensor, period, batch: @deletions.size + 1, selection })
 }
 
 spec fn is_named(deletion: Deletion, sensor: Str, reading: Reading) -> Bool {
   (deletion.sensor is none or deletion.sensor == sensor)
     and deletion.period.first <= reading.time <= deletion.period.last
-    and names_value(deletion, reading)
+    and is_selected(deletion, reading)
 }
 
 spec fn is_named_later(line: Reading, sensor: Str, deletions: [Deletion]) -> Bool {
@@ -237,7 +237,7 @@ spec fn is_named_later(line: Reading, sensor: Str, deletions: [Deletion]) -> Boo
 // A later `delete` with no limit names the line, so it leaves no blank.
 spec fn is_erased(line: Reading, sensor: Str, deletions: [Deletion]) -> Bool {
   any deletion in deletions {
-    line.batch < deletion.batch and deletion.limit is none and is_named(deletion, sensor, line)
+    line.batch < deletion.batch and deletion.selection is none and is_named(deletion, sensor, line)
   }
 }
 
@@ -357,7 +357,7 @@ fn Batch.with_blanks_deleted(self) -> Batch {
 spec fn clears(deletion: Deletion, sensor: Str, at: Time) -> Bool {
   deletion.sensor == sensor
     and deletion.period.first <= at <= deletion.period.last
-    and (deletion.limit is none or (deletion.limit is some(:at(times)) and times.has(at)))
+    and (deletion.selection is none or (deletion.selection is some(:at(times)) and times.has(at)))
 }
 
 spec fn clears_only_blanks(deletion: Deletion, series: Series) -> Bool {
@@ -411,7 +411,7 @@ fn deletion_at(sensor: Str, times: Times, batch: BatchNumber) -> Deletion {
   }
 
   period = Period { first: times[0], last: times[times.size - 1] }
-  Deletion { sensor, period, batch, limit: if times.size == 1 { none } else { :at(times) } }
+  Deletion { sensor, period, batch, selection: if times.size == 1 { none } else { :at(times) } }
 }
 
 fn last_for_each_time(take readings: List<Reading>) -> List<Reading> {
@@ -442,7 +442,7 @@ proof fn dedup_keeps_each_time(readings: [Reading]) {
 
 fn read_time(text: Str) -> Time { parse_time(text) else fail Problem.bad_time }
 
-fn read_limit(words: [Str]) -> Limit {
+fn read_limit(words: [Str]) -> Selection {
   [side, number] = words else fail Problem.bad_limit
   level = Level(number.to_float() else fail Problem.bad_limit)
   match side {

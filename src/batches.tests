@@ -54,7 +54,7 @@ test "a limit judges the last line above it for each time, and deletes the times
       sensor: "az",
       period: Period { first: 1_000_000, last: 3_999_999 },
       batch: 7,
-      limit: :above(Level(5.0)),
+      selection: :above(Level(5.0)),
     },
     Deletion { sensor: "az", period: Period { first: 1_000_000, last: 1_000_000 }, batch: 7 },
   ]

@@ -67,7 +67,7 @@ pub fn NeededBlanks.leaves_out_any(self, inputs: Snapshot) -> Bool {
 }
 
 pub fn may_have_blanks(file: Entry, deletions: [Deletion]) -> Bool {
-  file.blanks is not none or deletions.any(each => each.limit is not none and file.awaits(each))
+  file.blanks is not none or deletions.any(each => each.selection is not none and file.awaits(each))
 }
 
 // A file that can't be read may have a value for any time in its period. So no merge fails because

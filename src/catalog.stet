@@ -50,7 +50,7 @@ pub fn Entry.is_emptied_by(self, deletion: Deletion) -> Bool {
   }
 
   deletion.sensor is none
-    and deletion.limit is none
+    and deletion.selection is none
     and @clean_through < deletion.batch
     and deletion.period.has(@period.first)
     and deletion.period.has(@period.last)
@@ -117,7 +117,7 @@ pub fn Catalog.emptied_files(self) -> List<Entry> {
   claim every file in @files {
     every deletion in @deletions {
       if deletion.sensor is none
-          and deletion.limit is none
+          and deletion.selection is none
           and deletion.batch > file.clean_through
           and deletion.period.covers(file.period) {
         result.has(file)

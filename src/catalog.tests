@@ -1,4 +1,4 @@
-import ./readings { Level, Limit }
+import ./readings { Level, Selection }
 
 fn entry(number: FileNumber, first: Time, last: Time, clean_through: BatchNumber) -> Entry {
   Entry { number, bytes: 100, readings: 2, period: Period { first, last }, clean_through }
@@ -41,9 +41,9 @@ fn Line.in_batch(self, batch: BatchNumber) -> Deletion {
     sensor: @sensor.map(sensor => copy sensor.name),
     period: Period { first: min(a, b), last: max(a, b) },
     batch,
-    limit: @limit.map(((side, level)) => match side {
-      :above => Limit.above(Level(F64(level)))
-      :below => Limit.below(Level(F64(level)))
+    selection: @limit.map(((side, level)) => match side {
+      :above => Selection.above(Level(F64(level)))
+      :below => Selection.below(Level(F64(level)))
     }),
   }
 }

@@ -253,10 +253,10 @@ pub proof fn the_answer_is_unique(
   claim every reading in other { one.has(reading) }
 }
 
-// Which values a deletion names. Claims use this, and the code doesn't, so a slip in one would
-// show.
-pub spec fn names_value(deletion: Deletion, reading: Reading) -> Bool {
-  match deletion.limit {
+// Whether the deletion takes such a reading from its period. Claims use this, and the code doesn't,
+// so a slip in one would show.
+pub spec fn is_selected(deletion: Deletion, reading: Reading) -> Bool {
+  match deletion.selection {
     none => true
     some(:above(level)) => F64.from_bits(reading.value) > F64.from_bits(level.bits)
     some(:below(level)) => F64.from_bits(reading.value) < F64.from_bits(level.bits)
@@ -282,7 +282,7 @@ pub proof fn nothing_comes_back(
     every deletion in deletions {
       if (deletion.sensor is none or deletion.sensor == sensor)
           and deletion.period.first <= shown.time <= deletion.period.last
-          and names_value(deletion, shown) {
+          and is_selected(deletion, shown) {
         shown.batch >= deletion.batch
       }
     }
@@ -307,7 +307,7 @@ pub proof fn nothing_else_is_lost(
             (deletion.sensor is none or deletion.sensor == sensor)
               and deletion.period.first <= latest.time <= deletion.period.last
               and deletion.batch > latest.batch
-              and names_value(deletion, latest)
+              and is_selected(deletion, latest)
           })
       }
   }

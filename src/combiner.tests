@@ -23,7 +23,12 @@ test "overlapping blocks give what their batches did, one after another" (steps:
       }
       :delete_above(a, b, level) => {
         period = Period { first: min(a, b), last: max(a, b) }
-        deletions.push(Deletion { sensor: "az", period, batch, limit: :above(Level(F64(level))) })
+        deletions.push(Deletion {
+          sensor: "az",
+          period,
+          batch,
+          selection: :above(Level(F64(level))),
+        })
 
         model.retain(
           (time, reading) => time < min(a, b)

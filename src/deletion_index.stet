@@ -69,7 +69,7 @@ type Kind = plain | above | below | at
 data Group { sensor: Text?, kind: Kind }
 
 fn group_of(deletion: Deletion) -> Group {
-  kind = match deletion.limit {
+  kind = match deletion.selection {
     none => Kind.plain
     some(:above(_)) => :above
     some(:below(_)) => :below

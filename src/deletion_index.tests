@@ -1,4 +1,4 @@
-import ./readings { Level, Limit }
+import ./readings { Level, Selection }
 
 type Tick = Int where 0 <= it <= 15
 type Sensor = az | el
@@ -9,11 +9,11 @@ fn Line.deletion(self) -> Deletion {
     sensor: @sensor.map(sensor => copy sensor.name),
     period: Period { first: @first, last: @first + @length / 4 },
     batch: @batch,
-    limit: match @kind {
+    selection: match @kind {
       :plain => none
-      :above => Limit.above(Level(F64(@level)))
-      :below => Limit.below(Level(F64(@level)))
-      :at => Limit.at([@first, @first + @level])
+      :above => Selection.above(Level(F64(@level)))
+      :below => Selection.below(Level(F64(@level)))
+      :at => Selection.at([@first, @first + @level])
     },
   }
 }

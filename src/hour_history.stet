@@ -50,7 +50,7 @@ spec fn stands(raw: History, hour: Period, readings: [Reading], mark: BatchNumbe
     and mark <= raw.list.last_batch
     and (every deletion in raw.deleted {
       if erases(deletion, raw.sensor, hour, mark) {
-        deletion.limit is none
+        deletion.selection is none
           and deletion.period.covers(hour)
           and is_covered(deletion, raw.list.deletions)
       }
@@ -181,7 +181,7 @@ pub proof fn an_empty_folder_is_sound(raw: History) {
 spec fn keeps_to(boundary: Time?, readings: [Reading], deletions: [Deletion]) -> Bool {
   (every reading in readings { not is_before(reading.time, boundary) })
     and every deletion in deletions {
-      ((deletion.limit is none and deletion.period.first % hour_micros == 0)
+      ((deletion.selection is none and deletion.period.first % hour_micros == 0)
           or not is_before(deletion.period.first, boundary))
         and if boundary is some(end) {
           (deletion.period.last + 1) % hour_micros == 0 or deletion.period.last + 1 >= end
@@ -269,7 +269,9 @@ proof fn a_batch_leaves_an_hour_standing(
 
   // The batch deletes all of the hour or none of it, and adds nothing to it.
   prove every deletion in batch.deletions {
-    if deletion.period.overlaps(hour) { deletion.limit is none and deletion.period.covers(hour) }
+    if deletion.period.overlaps(hour) {
+      deletion.selection is none and deletion.period.covers(hour)
+    }
   }
 }
 

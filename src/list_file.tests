@@ -37,7 +37,7 @@ test "a limit is saved as a number, and reads back to the last bit" {
   (value, text) =
     each((900.0, "900"), (-40.5, "-40.5"), (0.1, "0.1"), (5e-324, "5e-324"), (-0.0, "-0.0"))
   var list = sample()
-  list.deletions[0].limit = :below(Level(value))
+  list.deletions[0].selection = :below(Level(value))
   expect encode(list).contains(`"batch":3,"limit":{"below":` + text + "}}")
   expect decode(encode(list)) == list
 }
@@ -56,7 +56,7 @@ test "a change to any bit is noticed, and so is a list that's cut short" {
 
 test "a deletion's times are saved as numbers, and are refused if they're out of order" {
   var list = sample()
-  list.deletions[0].limit = :at([5, 9, 15])
+  list.deletions[0].selection = :at([5, 9, 15])
   expect encode(list).contains(`"batch":3,"limit":{"at":[5,9,15]}}`)
     and decode(encode(list)) == list
   expect decode(

@@ -1,5 +1,6 @@
 // Readings and deletions, and which readings count when several files have something to say about
 // the same sensor and time.
+import json { Json }
 import ./periods { Period, Time }
 
 // Senders number their batches in rising order, so of two batches the higher is the later. 0 comes
@@ -36,15 +37,15 @@ pub Level is StandIn {
 
 pub type Times = List<Time> where it.is_sorted()
 
-// No sender writes `at`, which takes any value at just those times. It's how a batch deletes what
-// its own spikes had corrected.
-pub type Limit = above(Level) | below(Level) | at(Times)
+// Which of its period's readings a deletion takes. A sender's limit selects them by value. A batch
+// selects them by time, to delete what its own spikes had corrected.
+pub type Selection = above(Level) | below(Level) | at(Times)
 
-pub fn Limit.is_passed_by(self, reading: Reading) -> Bool {
+pub fn Selection.has(self, at: Time, value: u64) -> Bool {
   match self {
-    :above(level) => F64.from_bits(reading.value) > F64.from_bits(level.bits)
-    :below(level) => F64.from_bits(reading.value) < F64.from_bits(level.bits)
-    :at(times) => has_time(times, reading.time)
+    :above(level) => F64.from_bits(value) > F64.from_bits(level.bits)
+    :below(level) => F64.from_bits(value) < F64.from_bits(level.bits)
+    :at(times) => has_time(times, at)
   }
 }
 
@@ -54,8 +55,8 @@ fn has_time(times: Times, at: Time) -> Bool {
   times.get(times.partition_point(each => each < at)) == at
 }
 
-// Whether every reading that's past the other is past this one.
-fn Limit.covers(self, other: Limit) -> Bool {
+// Whether it has every reading that the other has.
+fn Selection.covers(self, other: Selection) -> Bool {
   match (self, other) {
     (:above(own), :above(level)) => F64.from_bits(own.bits) <= F64.from_bits(level.bits)
     (:below(own), :below(level)) => F64.from_bits(own.bits) >= F64.from_bits(level.bits)
@@ -64,8 +65,15 @@ fn Limit.covers(self, other: Limit) -> Bool {
 }
 
 // Removes what earlier batches said about a period, for one sensor or, with none, for all. With a
-// limit, it removes only the readings that are past that.
-pub data Deletion { sensor: Text?, period: Period, batch: BatchNumber, limit: Limit? = none }
+// selection, it removes only those readings.
+pub data Deletion {
+  sensor: Text?,
+  period: Period,
+  batch: BatchNumber,
+  selection: Selection? = none,
+}
+
+pub Deletion is Json { selection as "limit" }
 
 pub fn Deletion.applies_to(self, sensor: Str) -> Bool {
   if @sensor is some(name) { name == sensor } else { true }
@@ -77,12 +85,14 @@ fn Deletion.reaches(self, sensor: Str, reading: Reading) -> Bool {
 
 // A reading that's hidden can simply be dropped, since all that it replaced is hidden too.
 pub fn Deletion.hides(self, sensor: Str, reading: Reading) -> Bool {
-  @limit is none and @reaches(sensor, reading)
+  @selection is none and @reaches(sensor, reading)
 }
 
-// Whether it deletes the reading for its value, which leaves a blank.
+// Whether its selection has the reading, which then leaves a blank.
 pub fn Deletion.blanks(self, sensor: Str, reading: Reading) -> Bool {
-  @limit is some(limit) and @reaches(sensor, reading) and limit.is_passed_by(reading)
+  @selection is some(selection)
+    and @reaches(sensor, reading)
+    and selection.has(reading.time, reading.value)
 }
 
 pub spec fn Deletion.removes(self, sensor: Str, reading: Reading) -> Bool {
@@ -102,8 +112,8 @@ pub fn Deletion.covers(self, other: Deletion) -> Bool {
     and @period.first <= other.period.first
     and other.period.last <= @period.last
     and (@sensor is none or @sensor == other.sensor)
-    and (@limit is none
-      or (@limit is some(own) and other.limit is some(limit) and own.covers(limit)))
+    and (@selection is none
+      or (@selection is some(own) and other.selection is some(theirs) and own.covers(theirs)))
 }
 
 pub spec fn is_covered(deletion: Deletion, deletions: [Deletion]) -> Bool {
@@ -122,9 +132,9 @@ pub fn Deletion.joined(self, other: Deletion) -> Deletion {
     sensor: if @sensor == other.sensor { @sensor } else { none },
     period: @period.joined(other.period),
     batch: max(@batch, other.batch),
-    limit: match (@limit, other.limit) {
-      (some(own), some(limit)) if own.covers(limit) => copy own
-      (some(own), some(limit)) if limit.covers(own) => copy limit
+    selection: match (@selection, other.selection) {
+      (some(own), some(theirs)) if own.covers(theirs) => copy own
+      (some(own), some(theirs)) if theirs.covers(own) => copy theirs
       else => none
     },
   }

@@ -18,7 +18,7 @@ test "a deletion hides only its sensor's earlier batches, in its period" {
 
 test "a deletion with a limit blanks only its sensor's earlier readings in its period, past the limit" {
   period = Period { first: 2, last: 3 }
-  deletion = Deletion { sensor: "az", period, batch: 5, limit: :above(Level(900.0)) }
+  deletion = Deletion { sensor: "az", period, batch: 5, selection: :above(Level(900.0)) }
   spike = Reading { time: 2, batch: 4, value: F64(999).bits() }
   expect deletion.blanks("az", spike) and not deletion.hides("az", spike)
   expect not deletion.blanks("el", spike)
@@ -39,7 +39,6 @@ test "a value that equals a limit isn't past it, and -0 equals 0" {
     (F64.max_value(), -F64.max_value(), true, false),
   )
 
-  reading = Reading { time: 0, batch: 1, value: value.bits() }
-  expect Limit.above(Level(limit)).is_passed_by(reading) == is_above
-  expect Limit.below(Level(limit)).is_passed_by(reading) == is_below
+  expect Selection.above(Level(limit)).has(0, value.bits()) == is_above
+  expect Selection.below(Level(limit)).has(0, value.bits()) == is_below
 }

@@ -212,7 +212,7 @@ test "a standing filter doesn't pile up in the list, though a damaged file keeps
     })
 
     expect work(input.join("")).stdout.ends_with("saved 11\n")
-      and saved_list().deletions.count(each => each.limit is not none) == 2
+      and saved_list().deletions.count(each => each.selection is not none) == 2
     write_file("d/00000001.readings", good)
     expect search() == "az {minute(1)} 40\n"
   })
