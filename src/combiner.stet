@@ -186,8 +186,8 @@ pub fn apply_deletions(block: [Reading], sensor: Str, deletions: DeletionIndex) 
   period = Period { first: block[0].time, last: block[block.size - 1].time }
   near = deletions.near(sensor, period)
   if near.is_empty() { return copy block }
-  block.filter(reading => not near.any(tree => tree.has(sensor, :hides(reading)))).map(reading => {
-    if near.any(tree => tree.has(sensor, :changes(reading))) { reading.blank() } else { reading }
+  block.filter(reading => not near.takes_all(reading.time, reading.batch)).map(reading => {
+    if near.takes(reading.time, reading.value, reading.batch) { reading.blank() } else { reading }
   })
 }
 

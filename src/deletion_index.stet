@@ -2,29 +2,32 @@
 //
 // Alike deletions are kept in a tree by their times. Each branch has a bound, which is a deletion
 // that does all that the branch's do, so a question that the bound fails skips the whole branch.
-import ./periods { Period }
-import ./readings { Deletion, Reading, is_covered }
+import ./periods { Period, Time }
+import ./readings { BatchNumber, Deletion, is_covered }
 
 const leaf_size = 8
 
-// Asks for a deletion that hides a reading, that hides or blanks one, that has something of a
-// period, or that does all that another does.
-pub type Question = hides(Reading) | changes(Reading) | meets(Period) | covers(read Deletion)
+// What a deletion is wanted for. See the methods of the same names on `Nearby` and `DeletionIndex`.
+type Question =
+  | takes(sensor: Str, at: Time, value: u64, after: BatchNumber)
+  | takes_all(sensor: Str, at: Time, after: BatchNumber)
+  | near(sensor: Str, period: Period)
+  | covers(read Deletion)
 
-pub fn answers(deletion: Deletion, sensor: Str, question: Question) -> Bool {
+fn answers(deletion: Deletion, question: Question) -> Bool {
   match question {
-    :hides(reading) => deletion.hides(sensor, reading)
-    :changes(reading) => deletion.hides(sensor, reading) or deletion.blanks(sensor, reading)
-    :meets(period) => deletion.period.overlaps(period) and deletion.applies_to(sensor)
+    :takes(sensor, at, value, after) => deletion.batch > after and deletion.takes(sensor, at, value)
+    :takes_all(sensor, at, after) => deletion.batch > after and deletion.takes_all(sensor, at)
+    :near(sensor, period) => deletion.period.overlaps(period) and deletion.applies_to(sensor)
     :covers(other) => deletion.covers(other)
   }
 }
 
-pub type Tree {
+type Tree {
   bound: Deletion,
   leaves: List<Deletion> = [],
   branches: List<Tree> = [],
-  pub readonly members: ProofOnly<List<Deletion>>,
+  members: ProofOnly<List<Deletion>>,
 }
   claim every each in @members { @bound.covers(each) }
   claim every each: Deletion {
@@ -53,15 +56,15 @@ fn Tree.new(deletions: [Deletion]) -> Tree {
   Tree { bound, leaves: copy deletions, members: proof_only(deletions) }
 }
 
-pub fn Tree.has(self, sensor: Str, question: Question) -> Bool {
-  claim result == any each in @members { answers(each, sensor, question) }
+fn Tree.has(self, question: Question) -> Bool {
+  claim result == any each in @members { answers(each, question) }
 
-  if not answers(@bound, sensor, question) { return false }
+  if not answers(@bound, question) { return false }
   for branch in @branches {
-    if branch.has(sensor, question) { return true }
+    if branch.has(question) { return true }
   }
 
-  @leaves.any(each => answers(each, sensor, question))
+  @leaves.any(each => answers(each, question))
 }
 
 // A bound over different sensors or kinds would rule little out, so each has a tree of its own.
@@ -134,24 +137,53 @@ fn DeletionIndex.trees_for(self, sensor: Text?) -> List<Frozen<Tree>> {
   found
 }
 
-// Returns the trees that could do anything to the sensor's readings in the period.
-pub fn DeletionIndex.near(self, sensor: Str, period: Period) -> List<Frozen<Tree>> {
-  claim every tree in result {
-    every each in tree.members { @all.has(each) }
-  }
+// Returns the part of the index that's needed to ask about the sensor's times in the period.
+pub fn DeletionIndex.near(self, sensor: Str, period: Period) -> Nearby {
+  claim result.all == @all and result.sensor == sensor and result.period == period
 
-  claim every each in @all {
-    if each.applies_to(sensor) and each.period.overlaps(period) {
-      any tree in result { tree.members.has(each) }
-    }
-  }
-
-  @trees_for(sensor).filter(tree => tree.has(sensor, :meets(period)))
+  trees = @trees_for(sensor).filter(tree => tree.has(:near(sensor, period)))
+  Nearby { trees, sensor, period: proof_only(period), all: @all }
 }
 
 // Whether one of the deletions does all that this one does.
 pub fn DeletionIndex.covers(self, deletion: Deletion) -> Bool {
   claim result == is_covered(deletion, @all)
 
-  @trees_for(deletion.sensor).any(tree => tree.has("", :covers(deletion)))
+  @trees_for(deletion.sensor).any(tree => tree.has(:covers(deletion)))
+}
+
+// The deletions that could do anything to one sensor's readings in one period.
+pub type Nearby {
+  trees: List<Frozen<Tree>>,
+  pub readonly sensor: Str,
+  pub readonly period: ProofOnly<Period>,
+  pub readonly all: ProofOnly<List<Deletion>>,
+}
+  claim every tree in @trees {
+    every each in tree.members { @all.has(each) }
+  }
+  claim every each in @all {
+    if each.applies_to(@sensor) and each.period.overlaps(@period) {
+      any tree in @trees { tree.members.has(each) }
+    }
+  }
+
+pub fn Nearby.is_empty(self) -> Bool { @trees.is_empty() }
+
+// Whether a deletion from after the batch takes this value at this time.
+pub fn Nearby.takes(self, at: Time, value: u64, after: BatchNumber) -> Bool {
+  claim if @period.has(at) {
+    result == any each in @all { each.batch > after and each.takes(@sensor, at, value) }
+  }
+
+  @trees.any(tree => tree.has(:takes(@sensor, at, value, after)))
+}
+
+// Whether one with no selection takes this time.
+pub fn Nearby.takes_all(self, at: Time, after: BatchNumber) -> Bool {
+  claim if @period.has(at) {
+    result == any each in @all { each.batch > after and each.takes_all(@sensor, at) }
+  }
+
+  @trees.any(tree => tree.has(:takes_all(@sensor, at, after)))
 }

@@ -24,9 +24,12 @@ test "a tree of many levels answers as a look at each deletion would" (
 ) {
   deletions = lines.map(line => line.deletion())
   (tree, other) = (Tree.new(deletions), asked.deletion())
-  reading = Reading { time: asked.first, batch: asked.batch, value: F64(asked.level).bits() }
-  for question in [Question.hides(reading), :changes(reading), :meets(other.period)] {
-    expect tree.has("az", question) == deletions.any(each => answers(each, "az", question))
+  for question in [
+    Question.takes("az", asked.first, F64(asked.level).bits(), asked.batch),
+    :takes_all("az", asked.first, asked.batch),
+    :near("az", other.period),
+  ] {
+    expect tree.has(question) == deletions.any(each => answers(each, question))
   }
 
   expect DeletionIndex(deletions).covers(other) == deletions.any(each => each.covers(other))

@@ -146,8 +146,7 @@ pub fn stored_hours(
     // a limit is refused if it reaches a condensed hour.
     near = snapshot.deletions.near(sensor, location.block.period)
     for hour in take read_hours(held.file, location.block) {
-      mark = Reading { time: hour.start, batch: held.entry.clean_through, value: 0 }
-      if period.has(hour.start) and not near.any(tree => tree.has(sensor, :hides(mark))) {
+      if period.has(hour.start) and not near.takes_all(hour.start, held.entry.clean_through) {
         hours.push(hour)
       }
     }
