@@ -6,11 +6,11 @@
 //     delete az.current 2027-01-08T00:00:00Z 2027-01-09T00:00:00Z above 900
 //     condense 2026-01-01T00:00:00Z
 //     end
-import ./combiner { apply_deletions, is_selected }
+import ./combiner { is_selected }
 import ./deletion_index { DeletionIndex }
 import ./periods { Period, Time, hour_micros, is_before, is_whole_hour, later, parse_time }
 import ./readings {
-  BatchNumber, Deletion, Level, Reading, Selection, Times, covers, is_ordered, without_blanks,
+  BatchNumber, Deletion, Level, Reading, Selection, Times, is_ordered, without_blanks,
 }
 
 // A sensor's readings, in order of time and with no time twice. There's at least one.
@@ -58,24 +58,31 @@ pub type Arrival =
   | malformed(number: BatchNumber?, Mistake)
   | too_early(number: BatchNumber, boundary: Time)
 
+// A `reading` line, and how many of its batch's `delete` lines are above it.
+data Line { time: Time, value: u64, deletes_above: Size }
+
+fn Line.reading(self, batch: BatchNumber) -> Reading {
+  Reading { time: @time, batch, value: @value }
+}
+
 // A saved deletion only reaches earlier batches, so a batch's are applied to its own lines when it
-// ends. Until then, each `delete` line counts as the start of a batch, numbered from 1.
+// ends.
 type Draft {
   number: BatchNumber,
-  by_sensor: Map<Text, List<Reading>>,
+  by_sensor: Map<Text, List<Line>>,
   deletions: List<Deletion>,
   boundary: Time?,
   // The boundary as it was at the first line that came before it.
   crossed: Time? = none,
 }
-  claim every _, readings in @by_sensor {
-    is_in_turn(readings) and every reading in readings { reading.batch <= @deletions.size }
+  claim every _, lines in @by_sensor {
+    is_in_turn(lines) and every line in lines { line.deletes_above <= @deletions.size }
   }
-  claim every i in 0..@deletions.size { @deletions[i].batch == i + 1 }
+  claim every deletion in @deletions { deletion.batch == @number }
 
-spec fn is_in_turn(lines: [Reading]) -> Bool {
+spec fn is_in_turn(lines: [Line]) -> Bool {
   every j in 0..lines.size {
-    every i in 0..j { lines[i].batch <= lines[j].batch }
+    every i in 0..j { lines[i].deletes_above <= lines[j].deletes_above }
   }
 }
 
@@ -203,9 +210,9 @@ fn Draft.read(edit self, sensor: Str, time: Time, value: F64) {
   // No earlier `delete` reaches it.
   claim @by_sensor.get(sensor)?.last() is some(line)
     and (line.time, line.value) == (time, value.bits())
-    and every deletion in @deletions { deletion.batch <= line.batch }
+    and line.deletes_above == @deletions.size
 
-  line = Reading { time, batch: @deletions.size, value: value.bits() }
+  line = Line { time, value: value.bits(), deletes_above: @deletions.size }
   @by_sensor.get_or_insert(sensor, []).push(line)
 }
 
@@ -216,44 +223,41 @@ fn Draft.delete(edit self, take sensor: Text?, period: Period, take selection: S
     and @deletions == old @deletions + [added]
     and (added.sensor, added.period, added.selection) == (old sensor, period, old selection)
     and every _, lines in @by_sensor {
-      every line in lines { line.batch < added.batch }
+      every line in lines { line.deletes_above < @deletions.size }
     }
 
-  @deletions.push(Deletion { sensor, period, batch: @deletions.size + 1, selection })
+  @deletions.push(Deletion { sensor, period, batch: @number, selection })
 }
 
-spec fn is_named(deletion: Deletion, sensor: Str, reading: Reading) -> Bool {
+spec fn is_named(deletion: Deletion, sensor: Str, at: Time, value: u64) -> Bool {
   (deletion.sensor is none or deletion.sensor == sensor)
-    and deletion.period.first <= reading.time <= deletion.period.last
-    and is_selected(deletion, reading)
+    and deletion.period.first <= at <= deletion.period.last
+    and is_selected(deletion, at, value)
 }
 
-spec fn is_named_later(line: Reading, sensor: Str, deletions: [Deletion]) -> Bool {
-  any deletion in deletions {
-    line.batch < deletion.batch and is_named(deletion, sensor, line)
+spec fn is_named_below(line: Line, sensor: Str, deletions: [Deletion]) -> Bool {
+  any i in line.deletes_above..deletions.size {
+    is_named(deletions[i], sensor, line.time, line.value)
   }
 }
 
-// A later `delete` with no limit names the line, so it leaves no blank.
-spec fn is_erased(line: Reading, sensor: Str, deletions: [Deletion]) -> Bool {
-  any deletion in deletions {
-    line.batch < deletion.batch and deletion.selection is none and is_named(deletion, sensor, line)
+// A `delete` with no limit names the line from below, so it leaves no blank.
+spec fn is_erased(line: Line, sensor: Str, deletions: [Deletion]) -> Bool {
+  any i in line.deletes_above..deletions.size {
+    deletions[i].selection is none and is_named(deletions[i], sensor, line.time, line.value)
   }
 }
 
 // Each reading is its time's latest line, or a blank if a `delete` names that. No time is lost.
-spec fn are_left(
-  readings: [Reading],
-  lines: [Reading],
-  sensor: Str,
-  deletions: [Deletion],
-) -> Bool {
+spec fn are_left(readings: [Reading], lines: [Line], sensor: Str, deletions: [Deletion]) -> Bool {
   (every reading in readings {
     any line in lines {
       line.time == reading.time
-        and (every other in lines { other.time != line.time or other.batch <= line.batch })
+        and (every other in lines {
+          other.time != line.time or other.deletes_above <= line.deletes_above
+        })
         and not is_erased(line, sensor, deletions)
-        and if is_named_later(line, sensor, deletions) {
+        and if is_named_below(line, sensor, deletions) {
           reading.is_blank()
         } else {
           reading.value == line.value
@@ -267,8 +271,7 @@ spec fn are_left(
 
 fn Draft.into_batch(take self) -> Batch {
   claim result.number == (old self).number and result.boundary == (old self).boundary
-  claim result.deletions
-    == (old self).deletions.map(deletion => Deletion { ..deletion, batch: (old self).number })
+  claim result.deletions == (old self).deletions
 
   claim every each in result.series {
     (old self).by_sensor.get(each.sensor) is some(lines)
@@ -295,13 +298,12 @@ fn Draft.into_batch(take self) -> Batch {
   }
 
   series.sort_by(each => each.sensor[..])
-  deletions = @deletions.map(deletion => Deletion { ..deletion, batch: @number })
-  Batch { number: @number, series, deletions, boundary: @boundary }
+  Batch { number: @number, series, deletions: @deletions, boundary: @boundary }
 }
 
 // Returns what the batch's deletions leave of a sensor's lines.
 fn settle(
-  take lines: List<Reading>,
+  take lines: List<Line>,
   sensor: Str,
   deletions: DeletionIndex,
   number: BatchNumber,
@@ -312,9 +314,10 @@ fn settle(
 
   latest = last_for_each_time(lines)
   if latest.is_empty() { return [] }
-  var left = apply_deletions(latest, sensor, deletions)
-  for edit reading in left { reading.batch = number }
-  left
+  near =
+    deletions.near(sensor, Period { first: latest[0].time, last: latest[latest.size - 1].time })
+  if near.is_empty() { return latest.map(line => line.reading(number)) }
+  latest.filter_map(line => near.leaves(line.reading(number), :below_deletions(line.deletes_above)))
 }
 
 // A line that its own batch deleted by value may have corrected an earlier batch. A blank would
@@ -362,7 +365,7 @@ spec fn clears(deletion: Deletion, sensor: Str, at: Time) -> Bool {
 
 spec fn clears_only_blanks(deletion: Deletion, series: Series) -> Bool {
   deletion.sensor == series.sensor and every named: Reading {
-    if is_named(deletion, series.sensor, named) {
+    if is_named(deletion, series.sensor, named.time, named.value) {
       any reading in series.readings { reading.is_blank() and reading.time == named.time }
     }
   }
@@ -407,37 +410,47 @@ fn deletion_at(sensor: Str, times: Times, batch: BatchNumber) -> Deletion {
   claim result.sensor == sensor and result.batch == batch
   claim every at in times { clears(result, sensor, at) }
   claim every named: Reading {
-    if is_named(result, sensor, named) { times.has(named.time) }
+    if is_named(result, sensor, named.time, named.value) { times.has(named.time) }
   }
 
   period = Period { first: times[0], last: times[times.size - 1] }
   Deletion { sensor, period, batch, selection: if times.size == 1 { none } else { :at(times) } }
 }
 
-fn last_for_each_time(take readings: List<Reading>) -> List<Reading> {
-  proved require is_in_turn(readings)
-  claim is_ordered(result)
-  claim every reading in result { (old readings).has(reading) }
-  claim every reading in old readings { covers(result, reading) }
+fn last_for_each_time(take lines: List<Line>) -> List<Line> {
+  proved require is_in_turn(lines)
+  claim every j in 0..result.size {
+    every i in 0..j { result[i].time < result[j].time }
+  }
+
+  claim every line in result { (old lines).has(line) }
+  claim every line in old lines { has_as_late(result, line) }
 
   // The sort is stable, so this keeps the last line for each time.
-  readings.reverse()
-  readings.sort_by_int(reading => reading.time)
-  proof dedup_keeps_each_time(readings)
-  readings.dedup_by(reading => reading.time)
-  readings
+  lines.reverse()
+  lines.sort_by_int(line => line.time)
+  proof dedup_keeps_each_time(lines)
+  lines.dedup_by(line => line.time)
+  lines
 }
 
-proof fn dedup_keeps_each_time(readings: [Reading]) {
-  require every j in 0..readings.size {
+// One of the lines is for the same time as this one, and is below as many deletes.
+spec fn has_as_late(lines: [Line], line: Line) -> Bool {
+  any other in lines {
+    other.time == line.time and other.deletes_above >= line.deletes_above
+  }
+}
+
+proof fn dedup_keeps_each_time(lines: [Line]) {
+  require every j in 0..lines.size {
     every i in 0..j {
-      readings[i].time != readings[j].time or readings[i].batch >= readings[j].batch
+      lines[i].time != lines[j].time or lines[i].deletes_above >= lines[j].deletes_above
     }
   }
 
-  claim every reading in readings { covers(readings.deduped_by(each => each.time), reading) }
+  claim every line in lines { has_as_late(lines.deduped_by(each => each.time), line) }
 
-  if readings.size > 0 { dedup_keeps_each_time(readings[..readings.size - 1]) }
+  if lines.size > 0 { dedup_keeps_each_time(lines[..lines.size - 1]) }
 }
 
 fn read_time(text: Str) -> Time { parse_time(text) else fail Problem.bad_time }

@@ -106,13 +106,13 @@ test "a line that isn't UTF-8 is a mistake" {
 
 type Sensor = az | el
 type Tick = Int where 0 <= it <= 7
-type Line = read(Sensor, Tick, Tick) | erase(Sensor?, Tick) | erase_above(Sensor, Tick, Tick)
+type Step = read(Sensor, Tick, Tick) | erase(Sensor?, Tick) | erase_above(Sensor, Tick, Tick)
 
-test "a batch does what its lines would, one after another" (lines: [Line; 60]) {
+test "a batch does what its lines would, one after another" (steps: [Step; 60]) {
   // A time that has none in this is deleted from earlier batches too.
   var model = Map<(Text, Int), F64?>(), text = "batch 7\n"
-  for line in lines {
-    match line {
+  for step in steps {
+    match step {
       :read(sensor, second, value) => {
         model[(copy sensor.name, second)] = F64(value)
         text += "reading {sensor.name} T{second} {value}\n"

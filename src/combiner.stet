@@ -186,9 +186,7 @@ pub fn apply_deletions(block: [Reading], sensor: Str, deletions: DeletionIndex) 
   period = Period { first: block[0].time, last: block[block.size - 1].time }
   near = deletions.near(sensor, period)
   if near.is_empty() { return copy block }
-  block.filter(reading => not near.takes_all(reading.time, reading.batch)).map(reading => {
-    if near.takes(reading.time, reading.value, reading.batch) { reading.blank() } else { reading }
-  })
+  block.filter_map(reading => near.leaves(reading, :in_batch(reading.batch)))
 }
 
 // A block only has to be joined with the middle part of an answer, whose times it could share.
@@ -255,12 +253,12 @@ pub proof fn the_answer_is_unique(
 
 // Whether the deletion takes such a reading from its period. Claims use this, and the code doesn't,
 // so a slip in one would show.
-pub spec fn is_selected(deletion: Deletion, reading: Reading) -> Bool {
+pub spec fn is_selected(deletion: Deletion, at: Time, value: u64) -> Bool {
   match deletion.selection {
     none => true
-    some(:above(level)) => F64.from_bits(reading.value) > F64.from_bits(level.bits)
-    some(:below(level)) => F64.from_bits(reading.value) < F64.from_bits(level.bits)
-    some(:at(times)) => times.has(reading.time)
+    some(:above(level)) => F64.from_bits(value) > F64.from_bits(level.bits)
+    some(:below(level)) => F64.from_bits(value) < F64.from_bits(level.bits)
+    some(:at(times)) => times.has(at)
   }
 }
 
@@ -282,7 +280,7 @@ pub proof fn nothing_comes_back(
     every deletion in deletions {
       if (deletion.sensor is none or deletion.sensor == sensor)
           and deletion.period.first <= shown.time <= deletion.period.last
-          and is_selected(deletion, shown) {
+          and is_selected(deletion, shown.time, shown.value) {
         shown.batch >= deletion.batch
       }
     }
@@ -307,7 +305,7 @@ pub proof fn nothing_else_is_lost(
             (deletion.sensor is none or deletion.sensor == sensor)
               and deletion.period.first <= latest.time <= deletion.period.last
               and deletion.batch > latest.batch
-              and is_selected(deletion, latest)
+              and is_selected(deletion, latest.time, latest.value)
           })
       }
   }

@@ -79,26 +79,23 @@ pub fn Deletion.applies_to(self, sensor: Str) -> Bool {
   if @sensor is some(name) { name == sensor } else { true }
 }
 
-// Whether its sensor, period and selection have such a reading, whichever was sent first.
-pub fn Deletion.takes(self, sensor: Str, at: Time, value: u64) -> Bool {
-  @period.has(at)
-    and @applies_to(sensor)
-    and if @selection is some(selection) { selection.has(at, value) } else { true }
+// Whether it takes such a reading from its period.
+pub fn Deletion.selects(self, at: Time, value: u64) -> Bool {
+  if @selection is some(selection) { selection.has(at, value) } else { true }
 }
 
-// The same, for a deletion that takes all of its period.
-pub fn Deletion.takes_all(self, sensor: Str, at: Time) -> Bool {
-  @selection is none and @period.has(at) and @applies_to(sensor)
+fn Deletion.reaches(self, sensor: Str, reading: Reading) -> Bool {
+  reading.batch < @batch and @period.has(reading.time) and @applies_to(sensor)
 }
 
 // A reading that's hidden can simply be dropped, since all that it replaced is hidden too.
 pub fn Deletion.hides(self, sensor: Str, reading: Reading) -> Bool {
-  reading.batch < @batch and @takes_all(sensor, reading.time)
+  @selection is none and @reaches(sensor, reading)
 }
 
 // Whether its selection has the reading, which then leaves a blank.
 pub fn Deletion.blanks(self, sensor: Str, reading: Reading) -> Bool {
-  @selection is not none and reading.batch < @batch and @takes(sensor, reading.time, reading.value)
+  @selection is not none and @reaches(sensor, reading) and @selects(reading.time, reading.value)
 }
 
 pub spec fn Deletion.removes(self, sensor: Str, reading: Reading) -> Bool {

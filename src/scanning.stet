@@ -1,6 +1,7 @@
 // Reads a snapshot's current readings and condensed hours, in the order of a data file.
 import tasks
 import ./combiner { Combiner, is_scan }
+import ./deletion_index { Sent }
 import ./folder { Held, Snapshot }
 import ./periods { Period, Time }
 import ./readings { Reading, is_ordered }
@@ -145,10 +146,9 @@ pub fn stored_hours(
     // Earlier deletions were counted in. A later one removes an hour whole, or not at all. One with
     // a limit is refused if it reaches a condensed hour.
     near = snapshot.deletions.near(sensor, location.block.period)
+    sent = Sent.in_batch(held.entry.clean_through)
     for hour in take read_hours(held.file, location.block) {
-      if period.has(hour.start) and not near.takes_all(hour.start, held.entry.clean_through) {
-        hours.push(hour)
-      }
+      if period.has(hour.start) and not near.hides(hour.start, sent) { hours.push(hour) }
     }
   }
 
