@@ -1,25 +1,23 @@
 // Tests of what `condense` does at once, on the real main and a simulated machine.
 import server/scenarios { CommandResult, read_file, run_command, write_file }
-import ./scenes { batch, condense, hour, minute, notice, put, search, summary, with_tool, work }
+import ./scenes {
+  batch, condense, delete, hour, minute, notice, reading, search, summary, with_tool, work,
+}
 
 with scenarios
 
-fn erase(sensor: Str, from: Int, until: Int) -> Text {
-  "delete {sensor} {minute(from)} {minute(until)}\n"
-}
-
 test "the ticket's example" {
   with_tool(() => {
-    first = put("az", 180, 10.0)
-      + put("az", 190, 999.0)
-      + put("az", 200, 500.0)
+    first = reading("az", 180, 10)
+      + reading("az", 190, 999)
+      + reading("az", 200, 500)
       + "reading az 2026-03-01T03:59:59.999999Z 14\n"
-      + put("az", 240, 24.0)
-      + put("az", 300, 30.0)
-      + put("az", 330, 31.0)
-      + put("el", 210, -1.5)
-      + put("el", 270, 2.5)
-    expect work(batch(1, first) + batch(2, put("az", 190, 12.0) + erase("az", 195, 205)))
+      + reading("az", 240, 24)
+      + reading("az", 300, 30)
+      + reading("az", 330, 31)
+      + reading("el", 210, -1.5)
+      + reading("el", 270, 2.5)
+    expect work(batch(1, first) + batch(2, reading("az", 190, 12) + delete("az", 195, 205)))
       == CommandResult { stdout: "ready 0\nsaved 1\nsaved 2\n" }
     expect summary() == """
       az 2026-03-01T03:00:00.000Z 3 10 14 12
@@ -30,10 +28,10 @@ test "the ticket's example" {
 
       """
 
-    second = batch(3, put("el", 225, 0.5) + condense(5))
-      + batch(4, condense(4) + put("az", 300, 33.0))
-      + batch(5, put("az", 310, 7.0) + "reading az 2026-03-01T04:59:59Z 1\n")
-      + batch(6, erase("az", 210, 360))
+    second = batch(3, reading("el", 225, 0.5) + condense(5))
+      + batch(4, condense(4) + reading("az", 300, 33))
+      + batch(5, reading("az", 310, 7) + "reading az 2026-03-01T04:59:59Z 1\n")
+      + batch(6, delete("az", 210, 360))
     expect work(second) == CommandResult {
       exit_code: 1,
       stdout: "ready 2\nsaved 3\nsaved 4\nrefused 5 {notice(5)}refused 6 {notice(5)}",
@@ -51,9 +49,9 @@ test "the ticket's example" {
 
       """
 
-    third = batch(7, erase("az", 180, 240))
-      + batch(8, condense(6) + put("az", 345, 1.0))
-      + batch(9, put("az", 345, 40.0))
+    third = batch(7, delete("az", 180, 240))
+      + batch(8, condense(6) + reading("az", 345, 1))
+      + batch(9, reading("az", 345, 40))
     expect work(third)
       == CommandResult { exit_code: 1, stdout: "ready 4\nsaved 7\nrefused 8 {notice(6)}saved 9\n" }
     expect summary("--every 24") == "az {hour(0)} 4 24 40 32\nel {hour(0)} 3 -1.5 2.5 0.5\n"
@@ -62,7 +60,7 @@ test "the ticket's example" {
 
 test "a wrong `condense` is refused with its line's number, and nothing changes" {
   with_tool(() => {
-    _ = work(batch(1, put("az", 0, 1.0)))
+    _ = work(batch(1, reading("az", 0, 1)))
     list = read_file("d/files.json")
 
     // The simulated clock is just after 09:00 on 2027-03-01.
@@ -77,16 +75,16 @@ test "a wrong `condense` is refused with its line's number, and nothing changes"
 test "each line meets the boundary as the lines above it left it" {
   with_tool(() => {
     (lines, answer) = each(
-      (put("az", 120, 1.0), "saved 2\n"),
-      (put("az", 119, 1.0), "refused 2 {notice(2)}"),
-      (put("az", 119, 1.0) + erase("az", 60, 120), "refused 2 {notice(2)}"),
-      (put("az", 119, 1.0) + condense(3) + put("az", 0, 1.0), "refused 2 {notice(2)}"),
-      (put("az", 121, 1.0) + erase("az", 125, 130) + condense(3), "saved 2\n"),
-      (condense(3) + erase("az", 125, 240) + condense(4), "refused 2 {notice(3)}"),
-      (condense(1) + put("az", 119, 1.0), "refused 2 {notice(2)}"),
-      (erase("*", 0, 60) + erase("az", 60, 121), "saved 2\n"),
-      (erase("*", 0, 119), "refused 2 {notice(2)}"),
-      (erase("*", 1, 120), "refused 2 {notice(2)}"),
+      (reading("az", 120, 1), "saved 2\n"),
+      (reading("az", 119, 1), "refused 2 {notice(2)}"),
+      (reading("az", 119, 1) + delete("az", 60, 120), "refused 2 {notice(2)}"),
+      (reading("az", 119, 1) + condense(3) + reading("az", 0, 1), "refused 2 {notice(2)}"),
+      (reading("az", 121, 1) + delete("az", 125, 130) + condense(3), "saved 2\n"),
+      (condense(3) + delete("az", 125, 240) + condense(4), "refused 2 {notice(3)}"),
+      (condense(1) + reading("az", 119, 1), "refused 2 {notice(2)}"),
+      (delete("*", 0, 60) + delete("az", 60, 121), "saved 2\n"),
+      (delete("*", 0, 119), "refused 2 {notice(2)}"),
+      (delete("*", 1, 120), "refused 2 {notice(2)}"),
     )
 
     expect work(batch(1, condense(2)) + batch(2, lines)).stdout == "ready 0\nsaved 1\n{answer}"
@@ -95,21 +93,22 @@ test "each line meets the boundary as the lines above it left it" {
 
 test "a mistake, or too low a number, is reported in place of the boundary" {
   with_tool(() => {
-    early = put("az", 0, 1.0)
-    expect work(batch(1, condense(2)) + batch(1, early) + batch(2, early + put("*", 0, 1.0))).stdout
-      == """
-        ready 0
-        saved 1
-        refused 1 the number has to be above 1, which is already saved
-        refused 2 line 9: a sensor's name can't have * or a control character in it
+    early = reading("az", 0, 1)
+    expect work(
+      batch(1, condense(2)) + batch(1, early) + batch(2, early + reading("*", 0, 1))
+    ).stdout == """
+      ready 0
+      saved 1
+      refused 1 the number has to be above 1, which is already saved
+      refused 2 line 9: a sensor's name can't have * or a control character in it
 
-        """
+      """
   })
 }
 
 test "a search names the boundary only if it reaches before it" {
   with_tool(() => {
-    _ = work(batch(1, put("az", 119, 1.0) + put("az", 120, 2.0) + condense(2)))
+    _ = work(batch(1, reading("az", 119, 1) + reading("az", 120, 2) + condense(2)))
     expect search("--from {hour(2)}") == "az {hour(2)} 2\n"
     expect run_command("search d --from {minute(119)}")
       == CommandResult { stdout: "az {hour(2)} 2\n", stderr: notice(2) }
@@ -128,7 +127,7 @@ test "a search with no --from names even a boundary that nothing could be before
 
 test "a search doesn't need a file that's wholly before the boundary" {
   with_tool(() => {
-    _ = work(batch(1, put("az", 0, 1.0)) + batch(2, put("az", 60, 2.0)))
+    _ = work(batch(1, reading("az", 0, 1)) + batch(2, reading("az", 60, 2)))
     write_file("d/00000001.readings", "noise")
     _ = work(batch(3, condense(1)))
     expect run_command("search d")

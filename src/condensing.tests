@@ -5,8 +5,8 @@ import server/scenarios {
   write_file,
 }
 import ./scenes {
-  batch, condense, data_bytes, files_on_disk, holding, hour, listed_files, minute, put, saved_list,
-  summary, with_tool, work,
+  batch, condense, data_bytes, delete, files_on_disk, holding, hour, listed_files, reading,
+  saved_list, summary, with_tool, work,
 }
 
 with scenarios
@@ -22,8 +22,8 @@ fn listed_readings() -> Int { listed(3) }
 
 test "a condensed hour is one reading, and its summary is as it was" {
   with_tool(() => {
-    huge = put("az", 0, 1.5e308) + put("az", 59, 1.5e308)
-    _ = work(batch(1, huge + put("az", 60, 1.0) + put("az", 61, 2.0) + put("el", 5, 0.1)))
+    huge = reading("az", 0, 1.5e308) + reading("az", 59, 1.5e308)
+    _ = work(batch(1, huge + reading("az", 60, 1) + reading("az", 61, 2) + reading("el", 5, 0.1)))
     before = summary()
     expect before.starts_with("az {hour(0)} 2 1.5e+308 1.5e+308 1.5e+308\n")
 
@@ -36,10 +36,10 @@ test "a condensed hour is one reading, and its summary is as it was" {
 
 test "an hour that's spread over files is counted once, without what was corrected or deleted" {
   with_tool(() => {
-    input = batch(1, put("az", 1, 999.0) + put("az", 2, 500.0))
-      + batch(2, put("az", 1, 1.0) + put("az", 60, 7.0))
-      + batch(3, put("az", 3, 2.0))
-      + batch(4, "delete az {minute(2)} {minute(3)}\n" + condense(1))
+    input = batch(1, reading("az", 1, 999) + reading("az", 2, 500))
+      + batch(2, reading("az", 1, 1) + reading("az", 60, 7))
+      + batch(3, reading("az", 3, 2))
+      + batch(4, delete("az", 2, 3) + condense(1))
     expect work(input, each("", "--file-size 1")).exit_code == 0
     expect summary() == "az {hour(0)} 2 1 2 1.5\naz {hour(1)} 1 7 7 7\n" and listed_readings() == 2
   })
@@ -47,11 +47,11 @@ test "an hour that's spread over files is counted once, without what was correct
 
 test "a deletion erases whole condensed hours" {
   with_tool(() => {
-    lines = [0, 1, 60, 61].map(at => put("az", at, 1.0) + put("el", at, 2.0)).join("")
+    lines = [0, 1, 60, 61].map(at => reading("az", at, 1) + reading("el", at, 2)).join("")
     _ = work(batch(1, lines + condense(2)))
-    _ = work(batch(2, "delete az {hour(0)} {hour(1)}\ndelete el {hour(1)} {minute(121)}\n"))
+    _ = work(batch(2, delete("az", 0, 60) + delete("el", 60, 121)))
     expect summary() == "az {hour(1)} 2 1 1 1\nel {hour(0)} 2 2 2 2\n" and listed_readings() == 2
-    _ = work(batch(3, "delete * {hour(0)} {hour(2)}\n"), "--space {listed(4)}")
+    _ = work(batch(3, delete("*", 0, 120)), "--space {listed(4)}")
     expect summary() == "" and files_on_disk() == []
   })
 }
@@ -59,7 +59,7 @@ test "a deletion erases whole condensed hours" {
 test "a damaged file holds up the hours that it may share, and no others" {
   with_tool(() => {
     for number, at in [0, 5, 60] {
-      _ = work(batch(number + 1, put("az", at, 1.0) + put("az", at + 1, 2.0)), "--file-size 1")
+      _ = work(batch(number + 1, reading("az", at, 1) + reading("az", at + 1, 2)), "--file-size 1")
     }
 
     before = summary()
@@ -79,7 +79,7 @@ test "a damaged file holds up the hours that it may share, and no others" {
 
 // One reading a minute, which takes 1,440 bytes an hour.
 fn dense(sensor: Str, from: Int, until: Int) -> Text {
-  List.filled_by(until - from, i => put(sensor, from + i, F64(i) * 0.1)).join("")
+  List.filled_by(until - from, i => reading(sensor, from + i, F64(i) * 0.1)).join("")
 }
 
 // The fake disk frees a removed file only at its next operation, so the folder is listed first.
@@ -105,7 +105,7 @@ test "when saves have filled the space, `condense` needs none, and a later batch
     // With a late reading in each, every file overlaps all of the others.
     is_late = each(false, true)
     hours = List.filled_by(9, h => {
-      dense("az", h * 60, h * 60 + 60) + if is_late { put("el", h, 1.0) } else { "" }
+      dense("az", h * 60, h * 60 + 60) + if is_late { reading("el", h, 1) } else { "" }
     })
 
     input = List.filled_by(9, h => batch(h + 1, hours[h])).join("")
@@ -153,7 +153,7 @@ test "condensing waits for the room that a reader holds" {
 test "sparse readings make a file grow only if it could then still be rewritten" {
   with_tool(() => {
     // Each sensor needs another entry in the index, for its hour.
-    lines = List.filled_by(20, i => put("s{i}", 0, 1.0) + put("s{i}", 60, 2.0)).join("")
+    lines = List.filled_by(20, i => reading("s{i}", 0, 1) + reading("s{i}", 60, 2)).join("")
     _ = work(batch(1, lines))
     (before, size) = (summary(), final_bytes())
     (space, grows) = each((2 * size, false), (5 * size / 2, false), (3 * size, true))
@@ -161,7 +161,7 @@ test "sparse readings make a file grow only if it could then still be rewritten"
     expect (final_bytes() > size) == grows and summary() == before
 
     left = final_bytes()
-    _ = work_within(space, batch(3, "delete s0 {hour(0)} {hour(2)}\n"))
+    _ = work_within(space, batch(3, delete("s0", 0, 120)))
     expect final_bytes() < left and summary("--every 1 --sensor s0") == ""
   })
 }
@@ -169,7 +169,7 @@ test "sparse readings make a file grow only if it could then still be rewritten"
 test "a file may grow by what its neighbors then drop" {
   with_tool(() => {
     // Each file takes 76 bytes, and the hour's takes 94.
-    _ = work(List.filled_by(9, i => batch(i + 1, put("az", i, F64(i)))).join(""), "--file-size 1")
+    _ = work(List.filled_by(9, i => batch(i + 1, reading("az", i, i))).join(""), "--file-size 1")
     _ = work_within(9 * 76 + 94, batch(10, condense(1)), "--file-size 1")
     expect final_bytes() == 94 and summary() == "az {hour(0)} 9 0 8 4\n"
   })
@@ -187,7 +187,8 @@ test "however sparse the readings and tight the space, condensing ends, and stay
   set_time_limit(120s)
   with_tool(() => {
     for done, readings in batches {
-      lines = readings.map(((sensor, at, bits)) => put("s{sensor}", at, F64.from_bits(bits >> 2)))
+      lines =
+        readings.map(((sensor, at, bits)) => reading("s{sensor}", at, F64.from_bits(bits >> 2)))
       _ = work(batch(done + 1, lines.join("")), "--file-size 1")
     }
 
@@ -199,7 +200,7 @@ test "however sparse the readings and tight the space, condensing ends, and stay
 
 test "condensing keeps to the rate" {
   with_tool(() => {
-    _ = work(batch(1, List.filled_by(500, h => put("az", h * 60, 1.0)).join("")))
+    _ = work(batch(1, List.filled_by(500, h => reading("az", h * 60, 1)).join("")))
     start = Clock.monotonic()
     expect work(batch(2, condense(500)), "--rate 1000").exit_code == 0
 
@@ -211,15 +212,15 @@ test "condensing keeps to the rate" {
 test "batches take effect while a file is condensed, and its neighbors may be merged away" {
   with_tool(() => {
     // File 1 takes about 14 s to condense, and file 2 has a correction to its first hour.
-    _ = work(batch(1, put("az", 0, 999.0) + put("az", 1, 3.0) + dense("el", 0, 660)))
-    _ = work(batch(2, put("az", 0, 1.0) + put("az", 700, 0.0)))
+    _ = work(batch(1, reading("az", 0, 999) + reading("az", 1, 3) + dense("el", 0, 660)))
+    _ = work(batch(2, reading("az", 0, 1) + reading("az", 700, 0)))
     worker = start_command("work d --rate 1000")
     worker.type_text(batch(3, condense(1)))
     for number in 4..=6 {
-      worker.type_text(batch(number, put("az", 700 + number, 0.0)))
+      worker.type_text(batch(number, reading("az", 700 + number, 0)))
     }
 
-    worker.type_text(batch(7, condense(2) + "delete el {hour(0)} {hour(1)}\n"))
+    worker.type_text(batch(7, condense(2) + delete("el", 0, 60)))
     expect becomes_true(1m, () => {
       worker.stdout().contains("saved 7") and not listed_files().has("00000002.readings")
     })

@@ -4,15 +4,15 @@ import server/scenarios {
   CommandResult, becomes_true, consistently, main_host, read_file_bytes, start_command, write_file,
 }
 import ./scenes {
-  batch, data_bytes, delete_past, files_on_disk, holding, hour, listed_bytes, listed_files, minute,
-  put, saved_list, search, summary, with_tool, work,
+  batch, data_bytes, delete, files_on_disk, holding, hour, listed_bytes, listed_files, reading, row,
+  saved_list, search, summary, with_tool, work,
 }
 
 with scenarios
 
 // Ten readings from the start of the hour, whose file takes 292 bytes.
 fn ten(sensor: Str, at_hour: Int, value: Int) -> Text {
-  List.filled_by(10, i => put(sensor, at_hour * 60 + i, F64(value))).join("")
+  List.filled_by(10, i => reading(sensor, at_hour * 60 + i, value)).join("")
 }
 
 fn answers(first: Int, last: Int) -> Text {
@@ -44,7 +44,7 @@ fn correct_two_hours() {
   input = batch(1, ten("az", 0, 40))
     + batch(2, ten("az", 1, 40))
     + batch(3, ten("az", 0, 41))
-    + batch(4, put("az", 60, 50.0))
+    + batch(4, reading("az", 60, 50))
   _ = work(input, "--file-size 1")
   expect listed_bytes() == 952 and summary() == two_hours()
 }
@@ -75,7 +75,7 @@ test "a batch doesn't get the room that it would itself free" {
 test "with nothing to free, batches are refused without a write, however the times interleave" {
   with_tool(() => {
     for number in 1..=3 {
-      lines = List.filled_by(10, i => put("az", i * 3 + number, 40.0)).join("")
+      lines = List.filled_by(10, i => reading("az", i * 3 + number, 40)).join("")
       _ = work(batch(number, lines), "--file-size 1")
     }
 
@@ -91,7 +91,7 @@ test "a blank goes too, once the value that it covered has" {
   with_tool(() => {
     input = batch(1, ten("az", 0, 40))
       + batch(2, ten("az", 0, 999))
-      + batch(3, delete_past("az", 0, 60, "above 900"))
+      + batch(3, delete("az", 0, 60, "above 900"))
     _ = work(input, "--file-size 1")
     expect listed_bytes() == 2 * 292 and search() == ""
     expect work(batch(4, ten("el", 0, 1)) + batch(5, ten("el", 1, 1)), tight(876)).stdout
@@ -131,7 +131,7 @@ test "a value stays if its correction can't be read" {
 }
 
 // This only fits once both of the old files have been freed.
-fn needy_batch() -> Text { batch(5, ten("el", 0, 1) + put("el", 10, 1.0)) }
+fn needy_batch() -> Text { batch(5, ten("el", 0, 1) + reading("el", 10, 1)) }
 
 test "whatever fails as corrected values are freed, none comes back, and nothing else is lost" {
   set_time_limit(120s)
@@ -188,11 +188,11 @@ test "a batch is refused only when the files hold nothing but current readings" 
         :send | :send_spikes => for at in step.first..step.first + 10 by step.stride {
           value = if step.action is :send { number } else { 999 }
           next[(copy step.sensor.name, at)] = value
-          lines += put(step.sensor.name, at, F64(value))
+          lines += reading(step.sensor.name, at, value)
         }
         :delete_spikes => {
           next.retain(((name, _), value) => name != step.sensor.name or value != 999)
-          lines = delete_past(step.sensor.name, 0, 60, "above 900")
+          lines = delete(step.sensor.name, 0, 60, "above 900")
         }
         :restart => {
           main_host().kill()
@@ -220,7 +220,7 @@ test "a batch is refused only when the files hold nothing but current readings" 
 
       was_full = is_full
       rows = model.entry_list().sorted_by(entry => entry.key)
-      expect search() == rows.map(row => "{row.key.0} {minute(row.key.1)} {row.value}\n").join("")
+      expect search() == rows.map(each => row(each.key.0, each.key.1, each.value)).join("")
     }
   })
 }

@@ -7,7 +7,7 @@ import server/scenarios {
   read_file_bytes, remove_file, run_command, set_disk_fault, start_command, write_file,
 }
 import ./scenes {
-  at, batch, data_bytes, delete, files_on_disk, holding, listed_files, markers, reading, row,
+  batch, data_bytes, delete, files_on_disk, holding, listed_files, markers, minute, reading, row,
   search, set_mode, small_batches, small_rows, stranger, summary, with_tool, work,
 }
 
@@ -22,7 +22,7 @@ test "each batch is acknowledged, and becomes a listed file" {
     input = batch(1, reading("az", 9, 1) + reading("az", 5, 2)) + batch(4, reading("el", 1, 3))
     expect work(input) == CommandResult { stdout: "ready 0\nsaved 1\nsaved 4\n" }
     expect run_command("files d").stdout
-      == "00000002.readings {at(1)} {at(1)} 1 76\n00000001.readings {at(5)} {at(9)} 2 100\n"
+      == "00000002.readings {minute(1)} {minute(1)} 1 76\n00000001.readings {minute(5)} {minute(9)} 2 100\n"
     expect work("") == CommandResult { stdout: "ready 4\n" }
   })
 }
@@ -76,11 +76,11 @@ test "a search sees late readings, corrections and deletions" {
     _ = work(batch(1, reading("el", 5, 1) + reading("az", 5, 2) + reading("az", 7, 3)))
     _ = work(batch(2, reading("az", 1, 4) + reading("az", 5, 5)))
     expect search() == row("az", 1, 4) + row("az", 5, 5) + row("az", 7, 3) + row("el", 5, 1)
-    expect search("--sensor az --from {at(5)} --until {at(7)}") == row("az", 5, 5)
+    expect search("--sensor az --from {minute(5)} --until {minute(7)}") == row("az", 5, 5)
 
     // The value that was corrected doesn't show through.
     _ = work(batch(3, delete("az", 5, 7)))
-    expect search("--from {at(2)}") == row("az", 7, 3) + row("el", 5, 1)
+    expect search("--from {minute(2)}") == row("az", 7, 3) + row("el", 5, 1)
 
     // Nor does sending the batch again bring it back.
     expect work(batch(2, reading("az", 5, 5))).exit_code == 1
@@ -93,7 +93,7 @@ test "a search refuses what it can't answer in full" {
   with_tool(() => {
     expect run_command("search d") == failure(`"d/files.json": no such file or folder`)
     _ = work(batch(1, reading("az", 1, 1)))
-    for options in ["--from noon", "--sensor 'az*'", "--from {at(1)} --until {at(1)}"] {
+    for options in ["--from noon", "--sensor 'az*'", "--from {minute(1)} --until {minute(1)}"] {
       expect run_command("search d {options}").exit_code == 2
     }
 
@@ -117,7 +117,7 @@ test "little files are merged while the worker waits for input" {
 test "deleted readings are erased, and then the deletion is forgotten" {
   with_tool(() => {
     _ = work(small_batches(1, 4) + batch(5, delete("az", 2, 4)))
-    expect run_command("files d").stdout.ends_with(" {at(1)} {at(4)} 2 100\n")
+    expect run_command("files d").stdout.ends_with(" {minute(1)} {minute(4)} 2 100\n")
     expect search() == small_rows(1, 1) + small_rows(4, 4)
     _ = work(batch(6, delete("*", 0, 9)))
     expect listed_files() == [] and search() == ""
@@ -181,8 +181,8 @@ test "a damaged file is kept and reported, while saving and merging go on" {
 }
 
 // A batch whose file takes 24 bytes for each reading, and 52 more.
-fn large_batch(number: Int, first_second: Int, count: Int) -> Text {
-  batch(number, List.filled_by(count, i => reading("az", first_second + i, number)).join(""))
+fn large_batch(number: Int, first_minute: Int, count: Int) -> Text {
+  batch(number, List.filled_by(count, i => reading("az", first_minute + i, number)).join(""))
 }
 
 test "saving and merging share the rate" {
@@ -292,7 +292,7 @@ test "intake pauses before it stops" {
   })
 }
 
-// Batch n has 20 readings, from second 20 n, in a file of 532 bytes.
+// Batch n has 20 readings, from minute 20 n, in a file of 532 bytes.
 fn medium_batches(first: Int, last: Int) -> Text {
   List.filled_by(last - first + 1, i => large_batch(first + i, (first + i) * 20, 20)).join("")
 }
@@ -398,9 +398,9 @@ test "a list that's damaged is refused, even if it's still JSON" {
     _ = work(small_batches(1, 1))
 
     // This moves the file's first and last times by three years.
-    write_file("d/files.json", saved_list().replace(":1799", ":1899"))
+    write_file("d/files.json", saved_list().replace(":1772", ":1872"))
     damaged = failure(`"d/files.json": the file list is damaged: it doesn't match its checksum`)
-    expect run_command(each("search d --until {at(9)}", "files d", "work d")) == damaged
+    expect run_command(each("search d --until {minute(9)}", "files d", "work d")) == damaged
     expect files_on_disk() == ["00000001.readings"]
   })
 }
@@ -589,7 +589,7 @@ test "a file that's kept for a reader still counts after a restart" {
 test "a value comes through a merge unrounded" (value: F64) {
   if not value.is_finite() { return }
   with_tool(() => {
-    _ = work(batch(1, "reading el {at(0)} {value}\n") + small_batches(2, 4))
+    _ = work(batch(1, reading("el", 0, value)) + small_batches(2, 4))
     expect listed_files().size == 1
     expect search("--sensor el").trim().cut_last(' ').1?.to_float() == value
   })
@@ -842,7 +842,7 @@ test "a file that's wholly deleted in the middle of its merge goes when that has
     until = each(40, 100)
     worker.type_text(batch(5, delete("*", 0, until)) + small_batches(6, 6))
     expect becomes_true(1m, () => worker.stdout().contains("saved 5"))
-    rows = search("--from {at(20)}")
+    rows = search("--from {minute(20)}")
     expect listed_files().has("00000001.readings") and rows.lines().size == 100 - until
 
     worker.close_input()

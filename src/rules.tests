@@ -8,16 +8,16 @@ import ./catalog { FileNumber }
 import ./folder { file_name }
 import ./periods { Period, parse_time }
 import ./scenes {
-  at, batch, delete, files_on_disk, listed_bytes, listed_files, markers, reading, row, saved_list,
-  search, set_mode, small_batches, small_rows, stranger, with_tool, work,
+  batch, delete, files_on_disk, listed_bytes, listed_files, markers, minute, reading, row,
+  saved_list, search, set_mode, small_batches, small_rows, stranger, with_tool, work,
 }
 
 with scenarios
 
 // With few sensors and times, corrections and deletions often meet earlier readings.
 type Sensor = az | el
-type Second = Int where 0 <= it <= 11
-type Line = put(Sensor, Second) | erase(Sensor?, Second, Second)
+type Minute = Int where 0 <= it <= 11
+type Line = put(Sensor, Minute) | erase(Sensor?, Minute, Minute)
 type Lines = List<Line> where it.size <= 6
 type Step = send(Lines) | resend_first | kill | power_cut
 type Steps = List<Step> where it.size <= 24
@@ -29,13 +29,13 @@ type Model { values: Map<(Text, Int), Int> = Map(), lines: Int = 0 }
 fn Model.apply(edit self, line: Line) -> Text {
   @lines += 1
   match line {
-    :put(sensor, second) => {
-      @values[(copy sensor.name, second)] = @lines
-      reading(sensor.name, second, @lines)
+    :put(sensor, at) => {
+      @values[(copy sensor.name, at)] = @lines
+      reading(sensor.name, at, @lines)
     }
     :erase(sensor, a, b) => {
-      @values.retain(((name, second), _) => {
-        not ((sensor is none or sensor?.name == name) and min(a, b) <= second <= max(a, b))
+      @values.retain(((name, at), _) => {
+        not ((sensor is none or sensor?.name == name) and min(a, b) <= at <= max(a, b))
       })
 
       delete(sensor?.name else "*", min(a, b), max(a, b) + 1)
@@ -44,7 +44,7 @@ fn Model.apply(edit self, line: Line) -> Text {
 }
 
 fn Model.rows(self, is_wanted: fn(Str, Int) -> Bool) -> Text {
-  keys = @values.keys().sorted().filter(((name, second)) => is_wanted(name, second))
+  keys = @values.keys().sorted().filter(((name, at)) => is_wanted(name, at))
   keys.map(key => row(key.0, key.1, @values.get(key) else panic("it's a key"))).join("")
 }
 
@@ -78,8 +78,8 @@ test "every search agrees with a plain model, while merges run and the worker re
     worker.close_input()
     expect worker.wait_for_exit(10m) is not none and worker.stderr() == ""
     expect search() == model.rows((_, _) => true)
-    expect search("--sensor el --from {at(3)} --until {at(8)}")
-      == model.rows((name, second) => name == "el" and 3 <= second < 8)
+    expect search("--sensor el --from {minute(3)} --until {minute(8)}")
+      == model.rows((name, at) => name == "el" and 3 <= at < 8)
     expect files_on_disk() == listed_files().sorted()
   })
 }
@@ -230,8 +230,8 @@ test "wherever the worker is paused, a stranger that takes its next file's name 
 
 test "with no room at all, `delete *` frees each file in its period, and changes no other reading" (
   batches: [[Line; 2]; 5],
-  a: Second,
-  b: Second,
+  a: Minute,
+  b: Minute,
 ) {
   set_time_limit(120s)
   with_tool(() => {
@@ -246,7 +246,7 @@ test "with no room at all, `delete *` frees each file in its period, and changes
       == CommandResult { stdout: "ready 5\nsaved 6\n" }
     expect search() == model.rows((_, _) => true)
 
-    period = Period.between(parse_time(at(min(a, b))), parse_time(at(max(a, b) + 1)))
+    period = Period.between(parse_time(minute(min(a, b))), parse_time(minute(max(a, b) + 1)))
       else panic("it isn't empty")
     expect not saved_list().files
       .any(file => period.has(file.period.first) and period.has(file.period.last))

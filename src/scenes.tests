@@ -9,21 +9,25 @@ import ./periods { Time, format_time }
 
 pub fn with_tool(scene: fn()) { scenarios.run(main.main, autostart: false, scene) }
 
-pub fn at(second: Int) -> Text {
-  "2027-01-09T03:{(second / 60).zero_pad(2)}:{(second % 60).zero_pad(2)}.000Z"
-}
-
-pub fn reading(sensor: Str, second: Int, value: Int) -> Text {
-  "reading {sensor} {at(second)} {value}\n"
-}
+// Times are in minutes from the start of 2026-03-01, which is a year behind the simulated clock.
+pub fn minute(number: Int) -> Text { format_time(Time((1_772_323_200 + number * 60) * 1_000_000)) }
+pub fn hour(number: Int) -> Text { minute(number * 60) }
 
 pub fn batch(number: Int, lines: Str) -> Text { "batch {number}\n{lines}end\n" }
 
-pub fn delete(sensor: Str, from: Int, until: Int) -> Text {
-  "delete {sensor} {at(from)} {at(until)}\n"
+// What a search prints for a reading. The value may be an Int or an F64.
+pub fn row<V: Shown>(sensor: Str, at: Int, value: V) -> Text { "{sensor} {minute(at)} {value}\n" }
+
+pub fn reading<V: Shown>(sensor: Str, at: Int, value: V) -> Text {
+  "reading " + row(sensor, at, value)
 }
 
-pub fn row(sensor: Str, second: Int, value: Int) -> Text { "{sensor} {at(second)} {value}\n" }
+// A limit is written as in `above 900`.
+pub fn delete(sensor: Str, from: Int, until: Int, limit: Str = "") -> Text {
+  "delete {sensor} {minute(from)} {minute(until)} {limit}".trim_end() + "\n"
+}
+
+pub fn condense(until_hour: Int) -> Text { "condense {hour(until_hour)}\n" }
 
 pub fn work(input: Str, options: Str = "") -> CommandResult {
   run_command("work d {options}", input: input)
@@ -40,21 +44,6 @@ pub fn summary(options: Str = "--every 1") -> Text {
   expect result.exit_code == 0 and result.stderr == ""
   result.stdout
 }
-
-// Minutes are counted from the start of 2026-03-01, which is a year behind the simulated clock.
-pub fn minute(number: Int) -> Text { format_time(Time((1_772_323_200 + number * 60) * 1_000_000)) }
-pub fn hour(number: Int) -> Text { minute(number * 60) }
-
-pub fn put(sensor: Str, at_minute: Int, value: F64) -> Text {
-  "reading {sensor} {minute(at_minute)} {value}\n"
-}
-
-// The limit is written as in `above 900`.
-pub fn delete_past(sensor: Str, from_minute: Int, until_minute: Int, limit: Str) -> Text {
-  "delete {sensor} {minute(from_minute)} {minute(until_minute)} {limit}\n"
-}
-
-pub fn condense(until_hour: Int) -> Text { "condense {hour(until_hour)}\n" }
 
 // What a sender or a search is told of a boundary.
 pub fn notice(boundary_hour: Int) -> Text {
@@ -109,7 +98,7 @@ pub fn holding(name: Str, meanwhile: fn()) {
   })
 }
 
-// Batch n has one reading, at second n.
+// Batch n has one reading, at minute n.
 pub fn small_batches(first: Int, last: Int) -> Text {
   List.filled_by(last - first + 1, i => batch(first + i, reading("az", first + i, 0))).join("")
 }

@@ -1,12 +1,12 @@
 // These tests run the real main on a simulated machine.
 import server/scenarios { CommandResult, remove_file, run_command, write_file }
-import ./scenes { batch, hour, minute, put, summary, with_tool, work }
+import ./scenes { batch, delete, hour, reading, summary, with_tool, work }
 
 with scenarios
 
 test "steps are counted from --from, or else from the year 0000, and --until cuts the last short" {
   with_tool(() => {
-    _ = work(batch(1, [11, 12, 23, 24, 35, 36].map(h => put("az", h * 60, F64(h))).join("")))
+    _ = work(batch(1, [11, 12, 23, 24, 35, 36].map(h => reading("az", h * 60, h)).join("")))
     expect summary("--every 24")
       == "az {hour(0)} 3 11 23 15.333333333333334\n" + "az {hour(24)} 3 24 36 31.666666666666668\n"
     expect summary("--every 24 --from {hour(12)}")
@@ -24,10 +24,8 @@ test "steps are counted from --from, or else from the year 0000, and --until cut
 
 test "a summary is by sensor, and has no value that was corrected or deleted" {
   with_tool(() => {
-    _ = work(batch(1, put("el", 0, 1.0) + put("az", 1, 999.0) + put("az", 2, 500.0)))
-    _ = work(
-      batch(2, put("az", 1, 2.0) + put("az", 3, 3.0) + "delete az {minute(2)} {minute(3)}\n")
-    )
+    _ = work(batch(1, reading("el", 0, 1) + reading("az", 1, 999) + reading("az", 2, 500)))
+    _ = work(batch(2, reading("az", 1, 2) + reading("az", 3, 3) + delete("az", 2, 3)))
     expect summary() == "az {hour(0)} 2 2 3 2.5\nel {hour(0)} 1 1 1 1\n"
     expect summary("--every 1 --sensor el") == "el {hour(0)} 1 1 1 1\n"
     expect summary("--every 1 --sensor dome") == ""
@@ -74,7 +72,7 @@ test "a summary takes only whole hours" {
 test "a summary fails as a search does" {
   with_tool(() => {
     if each(false, true) {
-      _ = work(batch(1, put("az", 0, 1.0)))
+      _ = work(batch(1, reading("az", 0, 1)))
       name = "d/00000001.readings"
       if each(false, true) { write_file(name, "noise") } else { remove_file(name) }
     }

@@ -8,8 +8,8 @@ import ./catalog { Entry }
 import ./folder { file_name }
 import ./periods
 import ./scenes {
-  batch, condense, delete_past, files_on_disk, hour, listed_bytes, listed_files, minute, notice,
-  put, saved_list, summary, with_tool, work,
+  batch, condense, delete, files_on_disk, hour, listed_bytes, listed_files, notice, reading, row,
+  saved_list, summary, with_tool, work,
 }
 import ./sorted_file { list_blocks, read_hours }
 
@@ -54,7 +54,7 @@ fn Model.erase(edit self, sensor: Sensor?, from: Int, until: Int) -> Text {
     not ((sensor is none or sensor?.name == name) and from <= at < until)
   })
 
-  "delete {sensor?.name else "*"} {minute(from)} {minute(until)}\n"
+  delete(sensor?.name else "*", from, until)
 }
 
 // Returns the line's text.
@@ -65,7 +65,7 @@ fn Model.apply(edit self, line: Line) -> Text {
       @refuse_if_early(slot * 20)
       value = @lines * 37 % 101 - 50
       @values[(copy sensor.name, slot * 20)] = value
-      put(sensor.name, slot * 20, F64(value))
+      reading(sensor.name, slot * 20, value)
     }
     :erase(sensor, a, b) => @erase(sensor, min(a, b) * 20, max(a, b) * 20 + 20)
     :erase_hour(sensor, number) => @erase(sensor, number * 60, number * 60 + 60)
@@ -77,7 +77,7 @@ fn Model.apply(edit self, line: Line) -> Text {
         not (name == sensor.name and from <= at < until and is_past)
       })
 
-      delete_past(sensor.name, from, until, "{side.name} {level}")
+      delete(sensor.name, from, until, "{side.name} {level}")
     }
   }
 }
@@ -101,7 +101,7 @@ fn Model.rows(self) -> Text {
   @values.keys()
     .sorted()
     .filter(((_, at)) => at >= (@boundary else 0) * 60)
-    .map(key => "{key.0} {minute(key.1)} {@values.get(key) else panic("it's a key")}\n")
+    .map(key => row(key.0, key.1, @values.get(key) else panic("it's a key")))
     .join("")
 }
 
@@ -232,9 +232,9 @@ test "corrections that are deleted by value agree with the model, however much r
 // Both hours are spread over the files, with a correction and a deletion, and the last file has a
 // reading after them. A rounded sum would lose the 3.
 fn spread_hours() {
-  input = batch(1, put("az", 1, 1e300) + put("az", 2, 999.0) + put("el", 3, 500.0))
-    + batch(2, put("az", 2, 3.0) + put("az", 61, -1e300) + put("el", 4, 0.1))
-    + batch(3, put("el", 5, 0.2) + put("el", 120, 7.0) + "delete el {minute(3)} {minute(4)}\n")
+  input = batch(1, reading("az", 1, 1e300) + reading("az", 2, 999) + reading("el", 3, 500))
+    + batch(2, reading("az", 2, 3) + reading("az", 61, -1e300) + reading("el", 4, 0.1))
+    + batch(3, reading("el", 5, 0.2) + reading("el", 120, 7) + delete("el", 3, 4))
   expect work(input, "--file-size 1").exit_code == 0 and listed_files().size == 3
   expect summary("--every 24") == whole_day()
 }
@@ -265,7 +265,7 @@ test "summaries that race with condensing, merging and a deletion each see one w
   set_time_limit(120s)
   with_tool(() => {
     spread_hours()
-    input = batch(4, condense(1)) + batch(5, condense(2) + "delete az {hour(0)} {hour(1)}\n")
+    input = batch(4, condense(1)) + batch(5, condense(2) + delete("az", 0, 60))
     after = "az {hour(0)} 1 -1e+300 -1e+300 -1e+300\n{whole_day().lines()[1]}\n"
     (worker, seen) = simulate(
       only: [],
