@@ -1,7 +1,8 @@
 // Tests of what `condense` does at once, on the real main and a simulated machine.
-import server/scenarios { CommandResult, read_file, run_command, write_file }
+import server/scenarios { CommandResult, run_command, write_file }
 import ./scenes {
-  batch, condense, delete, hour, minute, notice, reading, search, summary, with_tool, work,
+  batch, condense, delete, hour, list_text, minute, notice, reading, search, summary, with_tool,
+  work,
 }
 
 with scenarios
@@ -61,13 +62,13 @@ test "the ticket's example" {
 test "a wrong `condense` is refused with its line's number, and nothing changes" {
   with_tool(() => {
     _ = work(batch(1, reading("az", 0, 1)))
-    list = read_file("d/files.json")
+    list = list_text()
 
     // The simulated clock is just after 09:00 on 2027-03-01.
     until = each("2026-03-01T05:30:00Z", "9999-01-01T00:00:00Z", "2027-03-01T10:00:00Z")
     result = work(batch(2, condense(1) + "condense {until}\n"))
     expect result.exit_code == 1 and result.stdout.starts_with("ready 1\nrefused 2 line 3: ")
-    expect read_file("d/files.json") == list and list?.contains("boundary") == false
+    expect list_text() == list and not list.contains("boundary")
     expect work(batch(2, "condense 2027-03-01T09:00:00Z\n")).exit_code == 0
   })
 }

@@ -1,24 +1,12 @@
 // Tests of what `condense` does in the background, on the real main and a simulated machine.
 import tasks
-import server/scenarios {
-  CommandResult, becomes_true, consistently, read_file_bytes, run_command, start_command,
-  write_file,
-}
+import server/scenarios { CommandResult, becomes_true, consistently, start_command, write_file }
 import ./scenes {
-  batch, condense, data_bytes, delete, files_on_disk, holding, hour, listed_files, reading,
-  saved_list, summary, with_tool, work,
+  batch, cannot_read, condense, damage, data_bytes, delete, files_on_disk, holding, hour,
+  listed_bytes, listed_files, listed_readings, reading, saved_list, summary, with_tool, work,
 }
 
 with scenarios
-
-// Adds up a column of `files`.
-fn listed(column: Int) -> Int {
-  run_command("files d").stdout
-    .lines()
-    .sum(line => line.words().get(column)?.to_int() else panic("it's a number"))
-}
-
-fn listed_readings() -> Int { listed(3) }
 
 test "a condensed hour is one reading, and its summary is as it was" {
   with_tool(() => {
@@ -51,7 +39,7 @@ test "a deletion erases whole condensed hours" {
     _ = work(batch(1, lines + condense(2)))
     _ = work(batch(2, delete("az", 0, 60) + delete("el", 60, 121)))
     expect summary() == "az {hour(1)} 2 1 1 1\nel {hour(0)} 2 2 2 2\n" and listed_readings() == 2
-    _ = work(batch(3, delete("*", 0, 120)), "--space {listed(4)}")
+    _ = work(batch(3, delete("*", 0, 120)), "--space {listed_bytes()}")
     expect summary() == "" and files_on_disk() == []
   })
 }
@@ -63,12 +51,11 @@ test "a damaged file holds up the hours that it may share, and no others" {
     }
 
     before = summary()
-    good = read_file_bytes("d/00000002.readings") else panic("it was saved")
-    write_file("d/00000002.readings", concat([[good[0] ^ 1], good[1..]]))
+    good = damage("00000002.readings")
     expect work(batch(4, condense(2)), "--file-size 1") == CommandResult {
       exit_code: 1,
       stdout: "ready 3\nsaved 4\n",
-      stderr: "telemerge: 00000002.readings can't be read, so it's left out of merges\n",
+      stderr: cannot_read("00000002.readings"),
     }
 
     expect listed_readings() == 2 + 2 + 1

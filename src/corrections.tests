@@ -1,11 +1,11 @@
 // Tests of freeing corrected values' space, on the real main and a simulated machine.
 import tasks
 import server/scenarios {
-  CommandResult, becomes_true, consistently, main_host, read_file_bytes, start_command, write_file,
+  CommandResult, becomes_true, consistently, main_host, start_command, write_file,
 }
 import ./scenes {
-  batch, data_bytes, delete, files_on_disk, holding, hour, listed_bytes, listed_files, reading, row,
-  saved_list, search, summary, with_tool, work,
+  Part, batch, damage, data_bytes, delete, files_on_disk, holding, hour, listed_bytes, listed_files,
+  race, reading, row, saved_list, search, summary, with_tool, work,
 }
 
 with scenarios
@@ -117,10 +117,7 @@ test "a batch waits for a reader that holds the corrected values" {
 test "a value stays if its correction can't be read" {
   with_tool(() => {
     correct_two_hours()
-    good = read_file_bytes("d/00000003.readings") else panic("it was saved")
-    var damaged = copy good
-    damaged[each(0, good.size - 1)] ^= 1
-    write_file("d/00000003.readings", damaged)
+    good = damage("00000003.readings", each(Part.all))
     expect work(batch(5, ten("el", 0, 1)), tight(1244)).stdout == "ready 4\n" + refusal(5)
     expect listed_files().has("00000001.readings")
 
@@ -150,16 +147,8 @@ test "summaries that race with the freeing of corrected values don't change" {
   set_time_limit(120s)
   with_tool(() => {
     correct_two_hours()
-    (worker, seen) = simulate(
-      only: [],
-      () => tasks.all(
-        () => work(needy_batch(), tight(1268)),
-        () => tasks.map_index(2, _ => List.filled_by(4, _ => summary("--every 1 --sensor az"))),
-      ),
-    )
-
+    worker = race(needy_batch(), tight(1268), [two_hours()], () => summary("--every 1 --sensor az"))
     expect worker.stdout == answers(5, 5)
-    expect seen.all(results => results.all(rows => rows == two_hours()))
   })
 }
 

@@ -4,11 +4,12 @@ import sim
 import tasks
 import server/scenarios {
   CommandResult, DiskFault, HostProcess, becomes_true, consistently, main_host, read_file,
-  read_file_bytes, remove_file, run_command, set_disk_fault, start_command, write_file,
+  remove_file, run_command, set_disk_fault, start_command, write_file,
 }
 import ./scenes {
-  batch, data_bytes, delete, files_on_disk, holding, listed_files, markers, minute, reading, row,
-  search, set_mode, small_batches, small_rows, stranger, summary, with_tool, work,
+  batch, cannot_read, damage, data_bytes, delete, file_bytes, files_on_disk, holding, list_text,
+  listed_files, markers, minute, reading, row, search, set_mode, small_batches, small_rows,
+  stranger, summary, with_tool, work,
 }
 
 with scenarios
@@ -59,7 +60,7 @@ test "a batch is answered while the input is still open, and a second worker is 
 test "the worker won't start on a list that's lost, damaged or names a missing file" {
   with_tool(() => {
     _ = work(batch(1, reading("az", 1, 1)))
-    list = read_file("d/files.json") else panic("it was published")
+    list = list_text()
 
     remove_file("d/files.json")
     expect work("") == failure(`"d": batches were saved here, but there's no files.json`)
@@ -121,7 +122,7 @@ test "deleted readings are erased, and then the deletion is forgotten" {
     expect search() == small_rows(1, 1) + small_rows(4, 4)
     _ = work(batch(6, delete("*", 0, 9)))
     expect listed_files() == [] and search() == ""
-    expect read_file("d/files.json")?.contains(`"deletions":[]`) == true
+    expect list_text().contains(`"deletions":[]`)
   })
 }
 
@@ -150,10 +151,7 @@ test "a later worker removes what was held or never published, and no other file
     })
 
     // This stands for a file that was saved just before a crash.
-    write_file(
-      "d/00000006.readings",
-      read_file_bytes("d/00000001.readings") else panic("it's there"),
-    )
+    write_file("d/00000006.readings", file_bytes("00000001.readings"))
     write_file("d/6.readings", "someone else's")
     _ = work(small_batches(5, 5))
     expect files_on_disk() == ["00000005.readings", "00000007.readings", "6.readings"]
@@ -164,14 +162,13 @@ test "a later worker removes what was held or never published, and no other file
 test "a damaged file is kept and reported, while saving and merging go on" {
   with_tool(() => {
     _ = work(small_batches(1, 2))
-    good = read_file_bytes("d/00000002.readings") else panic("it was saved")
-    write_file("d/00000002.readings", concat([[good[0] ^ 1], good[1..]]))
+    good = damage("00000002.readings")
 
     result = work(small_batches(3, 5))
     expect result == CommandResult {
       exit_code: 1,
       stdout: "ready 2\nsaved 3\nsaved 4\nsaved 5\n",
-      stderr: "telemerge: 00000002.readings can't be read, so it's left out of merges\n",
+      stderr: cannot_read("00000002.readings"),
     }
 
     expect listed_files().size == 2 and files_on_disk().size == 2
@@ -267,7 +264,7 @@ test "intake doesn't wait for a deletion to be erased from every file" {
     expect listed_files().has("00000008.readings")
 
     worker.close_input()
-    expect worker.wait_for_exit(10m) == 0 and saved_list().contains(`"deletions":[]`)
+    expect worker.wait_for_exit(10m) == 0 and list_text().contains(`"deletions":[]`)
   })
 }
 
@@ -351,18 +348,16 @@ test "a file that's restored under the wrong name counts as damaged" {
     _ = work(small_batches(1, 2) + large_batch(3, 10, 50))
 
     // The first of these has the right size.
-    wrong = each("d/00000001.readings", "d/00000003.readings")
-    write_file("d/00000002.readings", read_file_bytes(wrong) else panic("it's there"))
+    wrong = each("00000001.readings", "00000003.readings")
+    write_file("d/00000002.readings", file_bytes(wrong))
     expect run_command("search d") == failure(`"d/00000002.readings": the file is damaged`)
     expect work(small_batches(4, 5)).stderr.contains("00000002.readings can't be read")
   })
 }
 
-fn saved_list() -> Text { read_file("d/files.json") else panic("it was published") }
-
 // Edits the list as README.md says to, by taking out its checksum too.
 fn edit_list(from: Str, to: Str) {
-  list = saved_list()
+  list = list_text()
   members = list.cut(',').1 else panic("the checksum comes first")
   expect members.contains(from)
   write_file("d/files.json", "\{" + members.replace(from, to))
@@ -374,7 +369,7 @@ test "a wrong next_file in the list doesn't overwrite a file" {
     edit_list(`"next_file":2`, `"next_file":1`)
     _ = work(small_batches(2, 2))
     expect search() == small_rows(1, 2)
-    expect saved_list().starts_with(`{"checksum":`)
+    expect list_text().starts_with(`{"checksum":`)
   })
 }
 
@@ -398,7 +393,7 @@ test "a list that's damaged is refused, even if it's still JSON" {
     _ = work(small_batches(1, 1))
 
     // This moves the file's first and last times by three years.
-    write_file("d/files.json", saved_list().replace(":1772", ":1872"))
+    write_file("d/files.json", list_text().replace(":1772", ":1872"))
     damaged = failure(`"d/files.json": the file list is damaged: it doesn't match its checksum`)
     expect run_command(each("search d --until {minute(9)}", "files d", "work d")) == damaged
     expect files_on_disk() == ["00000001.readings"]
@@ -447,9 +442,9 @@ test "a list that's restored from an old copy is refused, and no file is removed
   with_tool(() => {
     last = each(2, 3)
     _ = work(small_batches(1, 1))
-    old_list = saved_list()
+    old_list = list_text()
     _ = work(small_batches(2, last))
-    current_list = saved_list()
+    current_list = list_text()
 
     // A backup of the whole folder brings its old marker with it.
     write_file("d/files.json", old_list)
@@ -467,7 +462,7 @@ test "a list that's restored from an old copy is refused, and no file is removed
 test "an old list is refused just after a power cut too" {
   with_tool(() => {
     _ = work(small_batches(1, 1))
-    old_list = saved_list()
+    old_list = list_text()
     _ = work(small_batches(2, 2))
     main_host().power_loss()
     write_file("d/files.json", old_list)
@@ -479,7 +474,7 @@ test "an old list is refused just after a power cut too" {
 test "an old list doesn't bring back readings whose file hasn't been rewritten yet" {
   with_tool(() => {
     _ = work(small_batches(1, 1))
-    old_list = saved_list()
+    old_list = list_text()
     holding("00000001.readings", () => _ = work(batch(2, delete("az", 0, 9))))
     write_file("d/files.json", old_list)
     expect run_command(each("search d", "work d")) == out_of_date(1, 2)
@@ -499,7 +494,7 @@ test "a lost list is noticed though every reading was deleted, so no batch is sa
 test "removing the marker goes back to an old list, and the later batches can be sent again" {
   with_tool(() => {
     _ = work(small_batches(1, 1))
-    old_list = saved_list()
+    old_list = list_text()
     _ = work(small_batches(2, 3))
     expect markers() == ["last-batch.3"]
 
@@ -522,8 +517,7 @@ test "a lost list is noticed in a folder that has no marker" {
 test "a merge that's given up gives its space back" {
   with_tool(() => {
     _ = work(large_batch(1, 0, 100) + large_batch(2, 100, 100))
-    good = read_file_bytes("d/00000001.readings") else panic("it was saved")
-    write_file("d/00000001.readings", concat([[good[0] ^ 1], good[1..]]))
+    _ = damage("00000001.readings")
 
     // Each file takes 2,452 bytes, so there's room to rewrite one at a time. The first one fails.
     expect work(batch(3, delete("az", 50, 150)), "--space 8000").exit_code == 1
@@ -564,10 +558,7 @@ test "a slip in a list that's edited by hand is refused, by a search too" {
 test "a wrong file with the right count and period is told by its size" {
   with_tool(() => {
     _ = work(batch(1, reading("az", 1, 1)) + batch(2, reading("dome", 1, 2)), "--file-size 1")
-    write_file(
-      "d/00000002.readings",
-      read_file_bytes("d/00000001.readings") else panic("it's there"),
-    )
+    write_file("d/00000002.readings", file_bytes("00000001.readings"))
     expect run_command("search d") == failure(`"d/00000002.readings": the file is damaged`)
   })
 }
@@ -655,7 +646,7 @@ test "a listed file that the worker may not read is treated as a damaged one" {
     expect work(batch(2, reading("az", 0, 2))) == CommandResult {
       exit_code: 1,
       stdout: "ready 1\nsaved 2\n",
-      stderr: "telemerge: 00000001.readings can't be read, so it's left out of merges\n",
+      stderr: cannot_read("00000001.readings"),
     }
 
     expect listed_files() == ["00000001.readings", "00000002.readings"]
@@ -752,7 +743,7 @@ test "a stranger that takes an old file's name while the worker runs isn't remov
 test "a copy of a data file is removed, but not one that's cut short or a text that ends alike" {
   with_tool(() => {
     _ = work(small_batches(1, 1))
-    whole = read_file_bytes("d/00000001.readings") else panic("it was saved")
+    whole = file_bytes("00000001.readings")
     write_file("d/00000002.readings", whole)
     write_file("d/00000003.readings", whole[..whole.size - 1])
     write_file("d/00000004.readings", "Every data file ends with the letters TMERGE01")
@@ -827,8 +818,7 @@ test "a wholly deleted file leaves the list at once, but stays while a reader ho
 test "a wholly deleted file goes without being read, so a damaged one does too" {
   with_tool(() => {
     _ = work(small_batches(1, 2))
-    good = read_file_bytes("d/00000001.readings") else panic("it was saved")
-    write_file("d/00000001.readings", concat([[good[0] ^ 1], good[1..]]))
+    _ = damage("00000001.readings")
     expect work(batch(3, delete("*", 1, 2))) == CommandResult { stdout: "ready 2\nsaved 3\n" }
     expect search() == small_rows(2, 2) and files_on_disk() == ["00000002.readings"]
   })
@@ -847,7 +837,7 @@ test "a file that's wholly deleted in the middle of its merge goes when that has
 
     worker.close_input()
     expect worker.wait_for_exit(1m) == 0 and search() == small_rows(6, 6) + rows
-    expect saved_list().contains(`"deletions":[]`) and files_on_disk() == listed_files().sorted()
+    expect list_text().contains(`"deletions":[]`) and files_on_disk() == listed_files().sorted()
   })
 }
 

@@ -8,7 +8,7 @@ import ./catalog { FileNumber }
 import ./folder { file_name }
 import ./periods { Period, parse_time }
 import ./scenes {
-  batch, delete, files_on_disk, listed_bytes, listed_files, markers, minute, reading, row,
+  batch, delete, files_on_disk, listed_bytes, listed_files, markers, minute, race, reading, row,
   saved_list, search, set_mode, small_batches, small_rows, stranger, with_tool, work,
 }
 
@@ -331,19 +331,8 @@ test "searches that race with the worker each see one whole list, and never an o
   set_time_limit(120s)
   with_tool(() => {
     _ = work(small_batches(1, 3))
-    (worker, seen) = simulate(
-      only: [],
-      () => tasks.all(
-        () => work(eventful_batches()),
-        () => tasks.map_index(2, _ => List.filled_by(4, _ => search())),
-      ),
-    )
-
-    expect worker.exit_code == 0
-    for results in seen {
-      batches = results.map(rows => [3, 4, 5, 6].find_where(last => rows == rows_after(last)))
-      expect not batches.has(none) and batches.filter_map(found => found).is_sorted()
-    }
+    versions = [3, 4, 5, 6].map(last => rows_after(last))
+    expect race(eventful_batches(), "", versions, () => search()).exit_code == 0
   })
 }
 

@@ -1,7 +1,8 @@
 // Helpers for tests that run the real main on a simulated machine, with its data in the folder d.
 import file_details
 import io
-import server/scenarios { CommandResult, main_host, read_file_bytes, run_command }
+import tasks
+import server/scenarios { CommandResult, main_host, read_file_bytes, run_command, write_file }
 import ./catalog { Catalog }
 import ./list_file
 import ./main
@@ -54,11 +55,21 @@ pub fn listed_files() -> List<Text> {
   run_command("files d").stdout.lines().map(line => copy line.cut(' ').0)
 }
 
+// Returns the count of readings that `files` prints for each file.
+pub fn readings_by_file() -> List<Int> {
+  run_command("files d").stdout
+    .lines()
+    .map(line => line.words().get(3)?.to_int() else panic("it's a number"))
+}
+
+pub fn listed_readings() -> Int { readings_by_file().sum() }
+
+pub fn file_bytes(name: Str) -> List<u8> { read_file_bytes("d/{name}") else panic("it's there") }
+pub fn list_text() -> Text { file_bytes("files.json").into_text() else panic("it's JSON") }
+
 // The list is read directly, since a simulation may cut the power after the next command.
 pub fn saved_list() -> Catalog {
-  list_file.decode(read_file_bytes("d/files.json") else panic("it was published")) catch e {
-    panic("{e}")
-  }
+  list_file.decode(file_bytes("files.json")) catch e { panic("{e}") }
 }
 
 pub fn listed_bytes() -> Int { saved_list().files.sum(file => Int(file.bytes)) }
@@ -78,6 +89,23 @@ pub fn files_on_disk() -> List<Text> {
 // What the worker says of a stranger.
 pub fn stranger(name: Str) -> Text { "telemerge: {name} isn't a data file, so it's left alone\n" }
 
+// What it says of a listed file that's damaged, or that it may not read.
+pub fn cannot_read(name: Str) -> Text {
+  "telemerge: {name} can't be read, so it's left out of merges\n"
+}
+
+// A data file's first byte is in a block, and its last is in the trailer.
+pub type Part = block | trailer
+
+// Flips a bit of a data file, and returns the bytes that it had.
+pub fn damage(name: Str, part: Part = :block) -> List<u8> {
+  good = file_bytes(name)
+  var damaged = copy good
+  damaged[if part is :block { 0 } else { good.size - 1 }] ^= 1
+  write_file("d/{name}", damaged)
+  good
+}
+
 pub fn set_mode(name: Str, mode: Int) {
   main_host().run_function(() => file_details.chmod("d/{name}", mode) catch e { panic("{e}") })
 }
@@ -96,6 +124,30 @@ pub fn holding(name: Str, meanwhile: fn()) {
     file.lock(shared: true) catch e { panic("{e}") }
     meanwhile()
   })
+}
+
+// Runs a worker while two readers each `look` four times, in many orders. A reader has to see one
+// of the versions each time, and never an earlier one than it saw before.
+pub fn race(
+  input: Str,
+  options: Str,
+  versions: [Text],
+  look: concurrent fn() -> Text,
+) -> CommandResult {
+  (worker, seen) = simulate(
+    only: [],
+    () => tasks.all(
+      () => work(input, options),
+      () => tasks.map_index(2, _ => List.filled_by(4, _ => look())),
+    ),
+  )
+
+  for results in seen {
+    positions = results.map(rows => versions.find_where(known => rows == known))
+    expect not positions.has(none) and positions.filter_map(found => found).is_sorted()
+  }
+
+  worker
 }
 
 // Batch n has one reading, at minute n.

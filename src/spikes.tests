@@ -1,10 +1,10 @@
 // Tests of a `delete` with a limit, on the real main and a simulated machine.
 import sim
-import tasks
-import server/scenarios { CommandResult, read_file, read_file_bytes, run_command, write_file }
+import server/scenarios { CommandResult, write_file }
 import ./scenes {
-  batch, condense, delete, files_on_disk, hour, listed_bytes, listed_files, minute, notice, reading,
-  row, saved_list, search, summary, with_tool, work,
+  Part, batch, cannot_read, condense, damage, delete, file_bytes, files_on_disk, hour, list_text,
+  listed_bytes, listed_files, minute, notice, race, reading, readings_by_file, row, saved_list,
+  search, summary, with_tool, work,
 }
 
 with scenarios
@@ -75,7 +75,7 @@ test "the ticket's second example" {
 test "a wrong limit, or one for every sensor, is refused with its line's number, and nothing changes" {
   with_tool(() => {
     _ = work(batch(1, reading("az", 0, 999)))
-    list = read_file("d/files.json")
+    list = list_text()
     (sensor, limit) = each(
       ("az", "above nan"),
       ("az", "above 1e999"),
@@ -85,7 +85,7 @@ test "a wrong limit, or one for every sensor, is refused with its line's number,
     )
     result = work(batch(2, delete("az", 0, 1, "above 0") + delete(sensor, 0, 1440, limit)))
     expect result.exit_code == 1 and result.stdout.starts_with("ready 1\nrefused 2 line 3: ")
-    expect read_file("d/files.json") == list and search() == "az {hour(0)} 999\n"
+    expect list_text() == list and search() == "az {hour(0)} 999\n"
   })
 }
 
@@ -141,11 +141,6 @@ test "condensing an hour that a limit has emptied doesn't uncover what its spike
 
 fn listed_blanks() -> Int { saved_list().files.sum(file => Int(file.blanks else 0)) }
 
-// Returns each file's count of readings, as `files` prints it.
-fn listed_readings() -> List<Text> {
-  run_command("files d").stdout.lines().map(line => copy (line.words().get(3) else ""))
-}
-
 test "spikes are erased and the deletion is forgotten, though other files overlap theirs" {
   with_tool(() => {
     // The spike at minute 1 has been corrected, and the one at minute 2 was sent twice.
@@ -158,9 +153,9 @@ test "spikes are erased and the deletion is forgotten, though other files overla
     _ = work(input, "--file-size 1")
     expect work(batch(4, delete("az", 0, 60, "above 900")), "--file-size 1").exit_code == 0
     expect search("--sensor az") == rows("az", [(1, 41), (5, 40)])
-    expect listed_readings() == ["3", "1"] and listed_blanks() == 0 and files_on_disk().size == 2
-    expect read_file("d/files.json")?.contains("limit") == false
-    expect read_file("d/files.json")?.contains("blanks") == false
+    expect readings_by_file() == [3, 1] and listed_blanks() == 0 and files_on_disk().size == 2
+    expect not list_text().contains("limit")
+    expect not list_text().contains("blanks")
   })
 }
 
@@ -170,11 +165,11 @@ test "a blank stays while another file has the value that it covers, and goes wi
       + batch(2, reading("az", 0, 999) + reading("az", 1, 42) + reading("az", 2, 999))
       + batch(3, delete("az", 0, 60, "above 900"))
     _ = work(input, "--file-size 1")
-    expect listed_blanks() == 1 and listed_readings().sorted() == ["1", "2"]
+    expect listed_blanks() == 1 and readings_by_file().sorted() == [1, 2]
     expect saved_list().deletions == [] and search() == row("az", 1, 42)
 
     _ = work("")
-    expect listed_blanks() == 0 and listed_readings() == ["1"] and search() == row("az", 1, 42)
+    expect listed_blanks() == 0 and readings_by_file() == [1] and search() == row("az", 1, 42)
   })
 }
 
@@ -183,14 +178,11 @@ test "a damaged file holds up no deletion, and what it had replaced stays away o
     input = batch(1, reading("az", 0, 40) + reading("az", 1, 41))
       + batch(2, reading("az", 0, 999) + reading("az", 2, 999))
     _ = work(input, "--file-size 1")
-    good = read_file_bytes("d/00000001.readings") else panic("it was saved")
-    var damaged = copy good
-    damaged[each(0, good.size - 1)] ^= 1
-    write_file("d/00000001.readings", damaged)
+    good = damage("00000001.readings", each(Part.all))
     expect work(batch(3, delete("az", 0, 60, "above 900")), "--file-size 1") == CommandResult {
       exit_code: 1,
       stdout: "ready 2\nsaved 3\n",
-      stderr: "telemerge: 00000001.readings can't be read, so it's left out of merges\n",
+      stderr: cannot_read("00000001.readings"),
     }
 
     expect not listed_files().has("00000002.readings") and listed_blanks() == 1
@@ -203,7 +195,7 @@ test "a damaged file holds up no deletion, and what it had replaced stays away o
 test "a standing filter doesn't pile up in the list, though a damaged file keeps it there" {
   with_tool(() => {
     _ = work(batch(1, reading("az", 0, 999) + reading("az", 1, 40)))
-    good = read_file_bytes("d/00000001.readings") else panic("it was saved")
+    good = file_bytes("00000001.readings")
     write_file("d/00000001.readings", good[1..])
     input = List.filled_by(10, i => {
       filter = ["above 900", "below -900"].map(limit => delete("az", 0, i + 3, limit))
@@ -240,7 +232,7 @@ test "hours of nothing but spikes aren't kept as empty ones, if they replaced no
       + batch(2, reading("az", 1, 999) + reading("az", 61, 999))
     _ = work(input, "--file-size 1")
     _ = work(batch(3, delete("az", 0, 120, "above 900") + condense(2)), "--file-size 1")
-    expect listed_readings() == ["2"]
+    expect readings_by_file() == [2]
       and listed_blanks() == 0
       and summary("--every 1 --sensor az") == ""
   })
@@ -254,7 +246,7 @@ test "a spike that its own batch deletes needs no room, even if it's a correctio
       == CommandResult { stdout: "ready 1\nsaved 2\n" }
     expect search() == row("az", 1, 41)
     expect work("").exit_code == 0 and search() == row("az", 1, 41)
-    expect listed_readings() == ["1"] and listed_blanks() == 0 and saved_list().deletions == []
+    expect readings_by_file() == [1] and listed_blanks() == 0 and saved_list().deletions == []
   })
 }
 
@@ -291,20 +283,9 @@ test "summaries that race with the erasing of spikes, and with merges, each see 
     spread_spikes()
     input =
       delete_spikes() + batch(5, reading("el", 1, 0)) + batch(6, reading("el", 2, 0) + condense(1))
-    (worker, seen) = simulate(
-      only: [],
-      () => tasks.all(
-        () => work(input),
-        () => tasks.map_index(2, _ => List.filled_by(4, _ => summary("--every 24 --sensor az"))),
-      ),
-    )
-
-    expect worker.exit_code == 0 and summary("--every 24 --sensor az") == without_spikes()
-    for results in seen {
-      versions =
-        results.map(text => [with_spikes(), without_spikes()].find_where(known => text == known))
-      expect not versions.has(none) and versions.filter_map(found => found).is_sorted()
-    }
+    versions = [with_spikes(), without_spikes()]
+    expect race(input, "", versions, () => summary("--every 24 --sensor az")).exit_code == 0
+    expect summary("--every 24 --sensor az") == without_spikes()
   })
 }
 

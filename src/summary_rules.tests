@@ -2,14 +2,13 @@
 // races.
 import io
 import sim
-import tasks
 import server/scenarios { becomes_true, main_host, run_command, start_command }
 import ./catalog { Entry }
 import ./folder { file_name }
 import ./periods
 import ./scenes {
-  batch, condense, delete, files_on_disk, hour, listed_bytes, listed_files, notice, reading, row,
-  saved_list, summary, with_tool, work,
+  batch, condense, delete, files_on_disk, hour, listed_bytes, listed_files, notice, race, reading,
+  row, saved_list, summary, with_tool, work,
 }
 import ./sorted_file { list_blocks, read_hours }
 
@@ -267,19 +266,8 @@ test "summaries that race with condensing, merging and a deletion each see one w
     spread_hours()
     input = batch(4, condense(1)) + batch(5, condense(2) + delete("az", 0, 60))
     after = "az {hour(0)} 1 -1e+300 -1e+300 -1e+300\n{whole_day().lines()[1]}\n"
-    (worker, seen) = simulate(
-      only: [],
-      () => tasks.all(
-        () => work(input),
-        () => tasks.map_index(2, _ => List.filled_by(4, _ => summary("--every 24"))),
-      ),
-    )
-
-    expect worker.exit_code == 0 and summary("--every 24") == after
-    for results in seen {
-      versions = results.map(rows => [whole_day(), after].find_where(known => rows == known))
-      expect not versions.has(none) and versions.filter_map(found => found).is_sorted()
-    }
+    expect race(input, "", [whole_day(), after], () => summary("--every 24")).exit_code == 0
+    expect summary("--every 24") == after
   })
 }
 
