@@ -1,38 +1,23 @@
 #!/usr/bin/env python3
 """Corrects two million readings within a --space that has no room for both of their values."""
-import os
-import subprocess
-import time
+from helpers import batch, listed_readings, output, readings
 
-PROGRAM = os.environ["PROGRAM"]
 BATCHES, READINGS = 200, 10_000
-stamps = [
-    time.strftime("%Y-%m-%dT%H:%M:%SZ", time.gmtime(1_700_002_800 + tick * 10))
-    for tick in range(BATCHES * READINGS)
-]
 
 
-def batch(number, sensor, part, value):
-    lines = (f"reading {sensor} {stamp} {value}\n" for stamp in stamps[part * READINGS : (part + 1) * READINGS])
-    return f"batch {number}\n{''.join(lines)}end\n"
+def send_all(first, sensor, value, exit_code=0):
+    """Sends a value for each of the times, and returns the first word of each answer."""
+    periods = (range(part * READINGS * 10, (part + 1) * READINGS * 10, 10) for part in range(BATCHES))
+    text = "".join(batch(number, readings([sensor], seconds, value)) for number, seconds in enumerate(periods, first))
+    answers = output("work", "data", "--space", "100M", text=text, exit_code=exit_code, timeout=60)
+    return [line.split()[0] for line in answers.splitlines()[1:]]
 
 
-def run(command, *options, text=""):
-    done = subprocess.run([PROGRAM, command, "data", *options], input=text, capture_output=True, text=True, timeout=60)
-    assert done.stderr == ""
-    return done.stdout
-
-
-def send(first, sensor, value):
-    text = "".join(batch(first + part, sensor, part, value) for part in range(BATCHES))
-    return [line.split()[0] for line in run("work", "--space", "100M", text=text).splitlines()[1:]]
-
-
-assert send(1, "az", 40) == send(201, "az", 41) == ["saved"] * BATCHES
-assert run("summary", "--every", "99999999").split()[2:] == ["2000000", "41", "41", "41"]
+assert send_all(1, "az", 40) == send_all(201, "az", 41) == ["saved"] * BATCHES
+assert output("summary", "data", "--every", "99999999", timeout=60).split()[2:] == ["2000000", "41", "41", "41"]
 
 # New readings get all of the space but the quarter that's kept for merging.
-saved = send(401, "el", 1).count("saved")
-files = run("files")
-assert saved == 127 and sum(int(row.split()[3]) for row in files.splitlines()) == (BATCHES + saved) * READINGS
-assert send(601, "dome", 1) == ["refused"] * BATCHES and run("files") == files
+saved = send_all(401, "el", 1, exit_code=1).count("saved")
+files = output("files", "data")
+assert saved == 127 and listed_readings("data") == (BATCHES + saved) * READINGS
+assert send_all(601, "dome", 1, exit_code=1) == ["refused"] * BATCHES and output("files", "data") == files
