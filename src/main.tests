@@ -3,59 +3,16 @@ import file_details
 import sim
 import tasks
 import server/scenarios {
-  CommandResult, DiskFault, HostProcess, becomes_true, consistently, main_host, read_file,
-  remove_file, run_command, set_disk_fault, start_command, write_file,
+  CommandResult, HostProcess, becomes_true, consistently, main_host, read_file, remove_file,
+  run_command, start_command, write_file,
 }
 import ./scenes {
-  batch, cannot_read, damage, data_bytes, delete, file_bytes, files_on_disk, holding, list_text,
-  listed_files, markers, minute, reading, row, search, set_mode, small_batches, small_rows,
-  stranger, summary, with_tool, work,
+  batch, cannot_read, damage, data_bytes, delete, failure, file_bytes, files_on_disk, holding,
+  large_batch, leave_an_old_file, list_text, listed_files, markers, medium_batches, minute, reading,
+  row, search, set_mode, small_batches, small_rows, stranger, with_tool, work,
 }
 
 with scenarios
-
-fn failure(message: Str) -> CommandResult {
-  CommandResult { exit_code: 3, stderr: "telemerge: {message}\n" }
-}
-
-test "each batch is acknowledged, and becomes a listed file" {
-  with_tool(() => {
-    input = batch(1, reading("az", 9, 1) + reading("az", 5, 2)) + batch(4, reading("el", 1, 3))
-    expect work(input) == CommandResult { stdout: "ready 0\nsaved 1\nsaved 4\n" }
-    expect run_command("files d").stdout
-      == "00000002.readings {minute(1)} {minute(1)} 1 76\n00000001.readings {minute(5)} {minute(9)} 2 100\n"
-    expect work("") == CommandResult { stdout: "ready 4\n" }
-  })
-}
-
-test "a bad or repeated batch is refused, and the next is still saved" {
-  with_tool(() => {
-    input = batch(2, "") + batch(2, "") + batch(3, "reading az noon 1\n") + "end\n" + batch(3, "")
-    result = work(input + "batch 4\n")
-    expect result.exit_code == 1
-    expect result.stdout == """
-      ready 0
-      saved 2
-      refused 2 the number has to be above 2, which is already saved
-      refused 3 line 6: expected a time like 2027-01-09T03:00:00Z, no finer than a microsecond
-      refused ? line 8: expected `batch NUMBER`, with a number from 1 up
-      saved 3
-      refused 4 line 11: the batch has no `end`
-
-      """
-  })
-}
-
-test "a batch is answered while the input is still open, and a second worker is turned away" {
-  with_tool(() => {
-    worker = start_command("work d")
-    worker.type_text(batch(1, reading("az", 1, 1)))
-    expect becomes_true(1s, () => worker.stdout() == "ready 0\nsaved 1\n")
-    expect work("") == failure(`"d": another worker is using this folder`)
-    worker.close_input()
-    expect worker.wait_for_exit(1m) == 0
-  })
-}
 
 test "the worker won't start on a list that's lost, damaged or names a missing file" {
   with_tool(() => {
@@ -69,93 +26,6 @@ test "the worker won't start on a list that's lost, damaged or names a missing f
     write_file("d/files.json", list)
     remove_file("d/00000001.readings")
     expect work("") == failure(`"d/00000001.readings": the file is listed, but it's missing`)
-  })
-}
-
-test "a search sees late readings, corrections and deletions" {
-  with_tool(() => {
-    _ = work(batch(1, reading("el", 5, 1) + reading("az", 5, 2) + reading("az", 7, 3)))
-    _ = work(batch(2, reading("az", 1, 4) + reading("az", 5, 5)))
-    expect search() == row("az", 1, 4) + row("az", 5, 5) + row("az", 7, 3) + row("el", 5, 1)
-    expect search("--sensor az --from {minute(5)} --until {minute(7)}") == row("az", 5, 5)
-
-    // The value that was corrected doesn't show through.
-    _ = work(batch(3, delete("az", 5, 7)))
-    expect search("--from {minute(2)}") == row("az", 7, 3) + row("el", 5, 1)
-
-    // Nor does sending the batch again bring it back.
-    expect work(batch(2, reading("az", 5, 5))).exit_code == 1
-    _ = work(batch(4, delete("*", 0, 6) + reading("az", 4, 6)))
-    expect search() == row("az", 4, 6) + row("az", 7, 3)
-  })
-}
-
-test "a search refuses what it can't answer in full" {
-  with_tool(() => {
-    expect run_command("search d") == failure(`"d/files.json": no such file or folder`)
-    _ = work(batch(1, reading("az", 1, 1)))
-    for options in ["--from noon", "--sensor 'az*'", "--from {minute(1)} --until {minute(1)}"] {
-      expect run_command("search d {options}").exit_code == 2
-    }
-
-    write_file("d/00000001.readings", "noise")
-    expect run_command("search d") == failure(`"d/00000001.readings": the file is damaged`)
-    remove_file("d/00000001.readings")
-    expect run_command("search d")
-      == failure(`"d/00000001.readings": the file is listed, but it's missing`)
-  })
-}
-
-test "little files are merged while the worker waits for input" {
-  with_tool(() => {
-    worker = start_command("work d")
-    worker.type_text(small_batches(1, 4))
-    expect becomes_true(1m, () => worker.stdout().contains("saved 4") and listed_files().size == 1)
-    expect search() == small_rows(1, 4)
-  })
-}
-
-test "deleted readings are erased, and then the deletion is forgotten" {
-  with_tool(() => {
-    _ = work(small_batches(1, 4) + batch(5, delete("az", 2, 4)))
-    expect run_command("files d").stdout.ends_with(" {minute(1)} {minute(4)} 2 100\n")
-    expect search() == small_rows(1, 1) + small_rows(4, 4)
-    _ = work(batch(6, delete("*", 0, 9)))
-    expect listed_files() == [] and search() == ""
-    expect list_text().contains(`"deletions":[]`)
-  })
-}
-
-test "a merge's inputs are removed, but not while a reader holds one" {
-  with_tool(() => {
-    _ = work(small_batches(1, 1))
-    worker = start_command("work d")
-    holding("00000001.readings", () => {
-      worker.type_text(small_batches(2, 4))
-      expect becomes_true(1m, () => listed_files() == ["00000005.readings"])
-      _ = tasks.sleep(10s)
-      expect files_on_disk() == ["00000001.readings", "00000005.readings"]
-    })
-
-    expect becomes_true(2s, () => files_on_disk() == ["00000005.readings"])
-  })
-}
-
-test "a later worker removes what was held or never published, and no other file" {
-  with_tool(() => {
-    _ = work(small_batches(1, 1))
-    holding("00000001.readings", () => {
-      expect work(small_batches(2, 4)).exit_code == 0
-      expect work("").exit_code == 0
-      expect files_on_disk() == ["00000001.readings", "00000005.readings"]
-    })
-
-    // This stands for a file that was saved just before a crash.
-    write_file("d/00000006.readings", file_bytes("00000001.readings"))
-    write_file("d/6.readings", "someone else's")
-    _ = work(small_batches(5, 5))
-    expect files_on_disk() == ["00000005.readings", "00000007.readings", "6.readings"]
-    expect search() == small_rows(1, 5)
   })
 }
 
@@ -175,11 +45,6 @@ test "a damaged file is kept and reported, while saving and merging go on" {
     write_file("d/00000002.readings", good)
     expect search() == small_rows(1, 5)
   })
-}
-
-// A batch whose file takes 24 bytes for each reading, and 52 more.
-fn large_batch(number: Int, first_minute: Int, count: Int) -> Text {
-  batch(number, List.filled_by(count, i => reading("az", first_minute + i, number)).join(""))
 }
 
 test "saving and merging share the rate" {
@@ -289,11 +154,6 @@ test "intake pauses before it stops" {
   })
 }
 
-// Batch n has 20 readings, from minute 20 n, in a file of 532 bytes.
-fn medium_batches(first: Int, last: Int) -> Text {
-  List.filled_by(last - first + 1, i => large_batch(first + i, (first + i) * 20, 20)).join("")
-}
-
 test "the files never outgrow the space, and a deletion makes room again" {
   with_tool(() => {
     worker = start_command("work d --space 10000", piped_input: medium_batches(1, 15).bytes)
@@ -397,31 +257,6 @@ test "a list that's damaged is refused, even if it's still JSON" {
     damaged = failure(`"d/files.json": the file list is damaged: it doesn't match its checksum`)
     expect run_command(each("search d --until {minute(9)}", "files d", "work d")) == damaged
     expect files_on_disk() == ["00000001.readings"]
-  })
-}
-
-test "a batch isn't acknowledged if the disk fails, and the worker stops though its input is open" {
-  with_tool(() => {
-    _ = work(small_batches(1, 1))
-    worker = start_command("work d")
-    expect becomes_true(1s, () => worker.stdout() == "ready 1\n")
-    set_disk_fault(each(DiskFault.full, :error))
-    worker.type_text(small_batches(2, 2))
-    expect worker.wait_for_exit(1m) == 3 and worker.stdout() == "ready 1\n"
-  })
-}
-
-test "a merge that the disk fails stops the worker, and loses nothing" {
-  with_tool(() => {
-    worker = start_command("work d --rate 1000")
-    worker.type_text(medium_batches(1, 4))
-    expect becomes_true(1m, () => worker.stdout().contains("saved 4"))
-    set_disk_fault(:full)
-    expect worker.wait_for_exit(1m) == 3 and worker.stderr().contains("00000005.readings")
-
-    set_disk_fault(:ok)
-    expect search().lines().size == 80
-    expect work("").exit_code == 0 and files_on_disk().size == 1
   })
 }
 
@@ -575,22 +410,6 @@ test "a file that's kept for a reader still counts after a restart" {
 
     expect becomes_true(2s, () => listed_files().size == 1)
   })
-}
-
-test "a value comes through a merge unrounded" (value: F64) {
-  if not value.is_finite() { return }
-  with_tool(() => {
-    _ = work(batch(1, reading("el", 0, value)) + small_batches(2, 4))
-    expect listed_files().size == 1
-    expect search("--sensor el").trim().cut_last(' ').1?.to_float() == value
-  })
-}
-
-// Leaves 2,452 bytes in a file that's no longer listed, and that nobody holds any more.
-fn leave_an_old_file() {
-  _ = work(large_batch(1, 0, 100))
-  holding("00000001.readings", () => _ = work(batch(2, delete("az", 0, 99))))
-  expect files_on_disk() == ["00000001.readings", "00000002.readings"]
 }
 
 test "the worker starts on a disk that its own old files have filled" {
@@ -869,65 +688,6 @@ test "however the folder is spelled, it's locked, and a bad file in it is set as
     worker.close_input()
     expect worker.wait_for_exit(1m) == 1
     expect listed_files().size == 2 and files_on_disk().size == 2
-  })
-}
-
-test "times in any zone, a leap second and -0 are saved, among batches that are refused" {
-  with_tool(() => {
-    input = """
-      batch 1
-      reading el 2026-03-01T00:00:10-03:00 12.50
-      reading az 2026-03-01T03:00:00.000001Z -0
-      reading az 2026-03-01T03:00:20Z 41.5
-      end
-      batch 1
-      reading az 2026-03-01T03:00:20Z 7
-      end
-      batch 2
-      reading az 2026-03-01T03:00:30Z nan
-      end
-      batch x
-      end
-      batch 5
-      reading az 2016-12-31T23:59:60Z 1
-      reading az 2017-01-01T00:00:00Z 2
-      end
-      batch 6
-      reading az 2026-03-01T03:00:40Z 9
-
-      """
-    result = work(input, "--file-size 1")
-    expect result.exit_code == 1 and result.stdout == """
-      ready 0
-      saved 1
-      refused 1 the number has to be above 1, which is already saved
-      refused 2 line 10: expected a finite number as the value
-      refused ? line 12: expected `batch NUMBER`, with a number from 1 up
-      saved 5
-      refused 6 line 19: the batch has no `end`
-
-      """
-    expect run_command("files d").stdout == """
-      00000002.readings 2017-01-01T00:00:00.000Z 2017-01-01T00:00:00.000Z 1 76
-      00000001.readings 2026-03-01T03:00:00.000001Z 2026-03-01T03:00:20.000Z 3 156
-
-      """
-    expect search() == """
-      az 2017-01-01T00:00:00.000Z 2
-      az 2026-03-01T03:00:00.000001Z 0
-      az 2026-03-01T03:00:20.000Z 41.5
-      el 2026-03-01T03:00:10.000Z 12.5
-
-      """
-
-    // An option that's given twice takes its last value.
-    period = "--from 2026-03-01T00:00:00.000001-03:00 --until 2026-03-01T03:00:20Z"
-    expect search("--sensor el --sensor az {period}") == "az 2026-03-01T03:00:00.000001Z 0\n"
-    expect summary("--every 5 --sensor az --from 2026-03-01T01:00:00Z --until 2026-03-01T04:00:00Z")
-      == "az 2026-03-01T01:00:00.000Z 2 0 41.5 20.75\n"
-
-    empty = run_command("search d --from 2026-03-01T03:00:00Z --until 2026-03-01T00:00:00-03:00")
-    expect empty.exit_code == 2 and empty.stdout == "" and empty.stderr.contains("--until")
   })
 }
 

@@ -46,6 +46,11 @@ pub fn summary(options: Str = "--every 1") -> Text {
   result.stdout
 }
 
+// How a command ends if it can't finish.
+pub fn failure(message: Str) -> CommandResult {
+  CommandResult { exit_code: 3, stderr: "telemerge: {message}\n" }
+}
+
 // What a sender or a search is told of a boundary.
 pub fn notice(boundary_hour: Int) -> Text {
   "readings before {hour(boundary_hour)} are condensed\n"
@@ -157,4 +162,21 @@ pub fn small_batches(first: Int, last: Int) -> Text {
 
 pub fn small_rows(first: Int, last: Int) -> Text {
   List.filled_by(last - first + 1, i => row("az", first + i, 0)).join("")
+}
+
+// A batch whose file takes 24 bytes for each reading, and 52 more.
+pub fn large_batch(number: Int, first_minute: Int, count: Int) -> Text {
+  batch(number, List.filled_by(count, i => reading("az", first_minute + i, number)).join(""))
+}
+
+// Batch n has 20 readings, from minute 20 n, in a file of 532 bytes.
+pub fn medium_batches(first: Int, last: Int) -> Text {
+  List.filled_by(last - first + 1, i => large_batch(first + i, (first + i) * 20, 20)).join("")
+}
+
+// Leaves 2,452 bytes in a file that's no longer listed, and that nobody holds any more.
+pub fn leave_an_old_file() {
+  _ = work(large_batch(1, 0, 100))
+  holding("00000001.readings", () => _ = work(batch(2, delete("az", 0, 99))))
+  expect files_on_disk() == ["00000001.readings", "00000002.readings"]
 }
