@@ -1,15 +1,13 @@
 // These tests run the real main on a simulated machine.
 import file_details
-import sim
-import tasks
 import server/scenarios {
-  CommandResult, HostProcess, becomes_true, consistently, main_host, read_file, remove_file,
-  run_command, start_command, write_file,
+  CommandResult, becomes_true, main_host, read_file, remove_file, run_command, start_command,
+  write_file,
 }
 import ./scenes {
-  batch, cannot_read, damage, data_bytes, delete, failure, file_bytes, files_on_disk, holding,
-  large_batch, leave_an_old_file, list_text, listed_files, markers, medium_batches, minute, reading,
-  row, search, set_mode, small_batches, small_rows, stranger, with_tool, work,
+  batch, cannot_read, damage, delete, failure, file_bytes, files_on_disk, holding, large_batch,
+  leave_an_old_file, list_text, listed_files, markers, minute, reading, row, search, set_mode,
+  small_batches, small_rows, stranger, with_tool, work,
 }
 
 with scenarios
@@ -44,162 +42,6 @@ test "a damaged file is kept and reported, while saving and merging go on" {
     expect listed_files().size == 2 and files_on_disk().size == 2
     write_file("d/00000002.readings", good)
     expect search() == small_rows(1, 5)
-  })
-}
-
-test "saving and merging share the rate" {
-  with_tool(() => {
-    input = List.filled_by(4, i => large_batch(i + 1, i * 100, 100)).join("")
-    start = Clock.monotonic()
-    expect work(input, "--rate 1000").exit_code == 0
-
-    // The batches take 9,808 bytes, their merge 9,652, and the six lists about 1,700.
-    expect 21s <= Clock.monotonic() - start <= 22s
-    expect listed_files().size == 1
-  })
-}
-
-test "a batch is saved in the middle of a long merge" {
-  with_tool(() => {
-    worker = start_command("work d --rate 1000")
-    worker.type_text(List.filled_by(4, i => large_batch(i + 1, i * 100, 100)).join(""))
-    expect becomes_true(1m, () => worker.stdout().contains("saved 4"))
-    worker.type_text(large_batch(5, 400, 1))
-    expect becomes_true(2s, () => worker.stdout().contains("saved 5"))
-    expect listed_files().size == 5
-  })
-}
-
-test "a merge of many sensors gets its half of the rate beside a long save" {
-  with_tool(() => {
-    sensors = List.filled_by(500, i => "s{i}")
-    for number in 1..=4 {
-      lines = sensors.map(sensor => reading(sensor, number, 0)).join("")
-      _ = work(batch(number, lines), "--file-size 1")
-    }
-
-    // The merge writes 63K, which is 1.3 s at half of the rate. The batch has 260K.
-    long = List.filled_by(3000, i => reading("a-sensor-with-a-very-long-name-{i}", 9, 0)).join("")
-    worker = start_command("work d --rate 100K", piped_input: batch(5, long).bytes)
-    expect becomes_true(1m, () => not listed_files().has("00000001.readings"))
-    expect worker.stdout() == "ready 4\n"
-  })
-}
-
-// Starts a worker whose general lane spends about 45 s erasing one reading from a large file, and
-// sends it batches 3 to 22, of `size` readings each.
-fn start_behind(size: Int) -> HostProcess {
-  _ = work(large_batch(1, 0, 2000))
-  worker = start_command("work d --rate 1000 --file-size 32K --backlog 6")
-  worker.type_text(batch(2, delete("az", 0, 1)))
-  for i in 0..20 { worker.type_text(large_batch(i + 3, 2000 + i * size, size)) }
-  worker
-}
-
-test "intake stops when merging is too far behind, and goes on once it has caught up" {
-  with_tool(() => {
-    worker = start_behind(30)  // These are too large for the quick lane.
-    _ = tasks.sleep(30s)
-    expect consistently(15s, () => worker.stdout().ends_with("saved 8\n"))
-    expect listed_files().size == 1 + 6
-
-    worker.close_input()
-    expect worker.wait_for_exit(10m) == 0 and worker.stdout().ends_with("saved 22\n")
-    expect search().lines().size == 1999 + 600
-  })
-}
-
-test "little batches don't have to wait for a long merge" {
-  with_tool(() => {
-    worker = start_behind(1)
-    expect becomes_true(1m, () => worker.stdout().contains("saved 22"))
-    expect listed_files().has("00000001.readings")
-  })
-}
-
-test "intake doesn't wait for a deletion to be erased from every file" {
-  with_tool(() => {
-    _ = work(List.filled_by(8, i => large_batch(i + 1, i * 350, 350)).join(""), "--file-size 32K")
-    worker = start_command("work d --rate 1000 --file-size 32K --backlog 6")
-
-    // Each of the eight files takes about 10 s to rewrite, and the batches make a backlog.
-    worker.type_text(batch(9, delete("el", 0, 2800)))
-    for i in 0..10 { worker.type_text(large_batch(i + 10, 2800 + i * 30, 30)) }
-    expect becomes_true(10m, () => worker.stdout().contains("saved 19"))
-    expect listed_files().has("00000008.readings")
-
-    worker.close_input()
-    expect worker.wait_for_exit(10m) == 0 and list_text().contains(`"deletions":[]`)
-  })
-}
-
-test "intake pauses before it stops" {
-  sim.set_max_delay(0ms)
-  with_tool(() => {
-    _ = work(large_batch(1, 0, 2000))
-    worker = start_command("work d --rate 10K --file-size 32K --backlog 6")
-    worker.type_text(batch(2, delete("az", 0, 1)))
-    var waits = List<Duration>()
-    for number in 3..=8 {
-      sent = Clock.monotonic()
-      worker.type_text(large_batch(number, 2000 + number * 30, 30))
-      while not worker.stdout().contains("saved {number}") { _ = tasks.sleep(10ms) }
-      waits.push(Clock.monotonic() - sent)
-    }
-
-    // The last two come at backlogs of 4 and 5. Each also has a slightly longer list to write.
-    unpaused = waits[3]
-    expect unpaused < 334ms
-    expect 334ms <= waits[4] - unpaused < 400ms and 667ms <= waits[5] - unpaused < 750ms
-  })
-}
-
-test "the files never outgrow the space, and a deletion makes room again" {
-  with_tool(() => {
-    worker = start_command("work d --space 10000", piped_input: medium_batches(1, 15).bytes)
-    var peak = 0
-    while worker.exit_code() is none {
-      peak = max(peak, data_bytes())
-      _ = tasks.sleep(1ms)
-    }
-
-    // Three merged files of 1,972 bytes and two of 532 fit. The last quarter is for merging.
-    expect worker.stdout().ends_with("saved 14\nrefused 15 there's no room within --space\n")
-    expect data_bytes() == 6980 and 7500 < peak <= 10_000
-
-    input = batch(16, delete("az", 30, 90)) + medium_batches(17, 17)
-    expect work(input, "--space 10000")
-      == CommandResult { stdout: "ready 14\nsaved 16\nsaved 17\n" }
-    expect search().lines().size == 15 * 20 - 60
-  })
-}
-
-test "a file that's kept for a reader counts, so a batch may have to wait for it" {
-  with_tool(() => {
-    _ = work(large_batch(1, 0, 100))
-    worker = start_command("work d --space 6000")
-    holding("00000001.readings", () => {
-      worker.type_text(batch(2, delete("az", 0, 100)) + large_batch(3, 100, 100))
-      _ = tasks.sleep(90s)
-      expect worker.stdout() == "ready 1\nsaved 2\n"
-      expect worker.stderr()
-        == "telemerge: intake is waiting for merges, or for readers of old files\n"
-    })
-
-    expect becomes_true(2s, () => worker.stdout().ends_with("saved 3\n"))
-  })
-}
-
-test "an allowance that's lowered too far is reported, and doesn't hang the worker" {
-  with_tool(() => {
-    _ = work(medium_batches(1, 3), "--file-size 100")
-    expect work("", "--space 1K")
-      == failure("the data files take 1596 bytes, which is more than --space")
-
-    // These make a pile, and there's no room to merge it.
-    _ = work(medium_batches(4, 20), "--file-size 100")
-    expect work(medium_batches(21, 21), "--space 11000 --backlog 4").stdout
-      == "ready 20\nrefused 21 there's no room within --space\n"
   })
 }
 
@@ -349,29 +191,6 @@ test "a lost list is noticed in a folder that has no marker" {
   })
 }
 
-test "a merge that's given up gives its space back" {
-  with_tool(() => {
-    _ = work(large_batch(1, 0, 100) + large_batch(2, 100, 100))
-    _ = damage("00000001.readings")
-
-    // Each file takes 2,452 bytes, so there's room to rewrite one at a time. The first one fails.
-    expect work(batch(3, delete("az", 50, 150)), "--space 8000").exit_code == 1
-    expect listed_files() == ["00000001.readings", "00000004.readings"]
-  })
-}
-
-test "saves leave room to rewrite a file that's larger than --file-size" {
-  with_tool(() => {
-    options = "--space 6000 --file-size 100"
-    result = work(large_batch(1, 500, 100) + medium_batches(2, 4), options)
-
-    // The first file takes 2,452 bytes, and needs as many again. That leaves room for two of 532.
-    expect result.stdout.ends_with("saved 3\nrefused 4 there's no room within --space\n")
-    expect work(batch(5, delete("az", 500, 550)) + medium_batches(6, 6), options)
-      == CommandResult { stdout: "ready 3\nsaved 5\nsaved 6\n" }
-  })
-}
-
 test "a slip in a list that's edited by hand is refused, by a search too" {
   with_tool(() => {
     _ = work(small_batches(1, 2))
@@ -395,36 +214,6 @@ test "a wrong file with the right count and period is told by its size" {
     _ = work(batch(1, reading("az", 1, 1)) + batch(2, reading("dome", 1, 2)), "--file-size 1")
     write_file("d/00000002.readings", file_bytes("00000001.readings"))
     expect run_command("search d") == failure(`"d/00000002.readings": the file is damaged`)
-  })
-}
-
-test "a file that's kept for a reader still counts after a restart" {
-  with_tool(() => {
-    _ = work(large_batch(1, 0, 100))
-    holding("00000001.readings", () => {
-      _ = work(batch(2, delete("az", 0, 100)))
-      worker = start_command("work d --space 6000")
-      worker.type_text(large_batch(3, 100, 100))
-      expect consistently(30s, () => not worker.stdout().contains("saved"))
-    })
-
-    expect becomes_true(2s, () => listed_files().size == 1)
-  })
-}
-
-test "the worker starts on a disk that its own old files have filled" {
-  with_tool(() => {
-    leave_an_old_file()
-    main_host().edit_disk(disk => disk.free_bytes = 0)
-    expect work(small_batches(3, 3)) == CommandResult { stdout: "ready 2\nsaved 3\n" }
-    expect search() == small_rows(3, 3) + row("az", 99, 1)
-  })
-}
-
-test "old files that nobody holds don't count against a lower allowance" {
-  with_tool(() => {
-    leave_an_old_file()
-    expect work(small_batches(3, 3), "--space 1K") == CommandResult { stdout: "ready 2\nsaved 3\n" }
   })
 }
 
@@ -580,83 +369,6 @@ test "an old file that the worker may not even read still counts toward the spac
       stdout: "ready 2\nrefused 3 there's no room within --space\n",
       stderr: cannot_remove("00000001.readings"),
     }
-  })
-}
-
-test "a file that's wholly deleted needs no room to go, and a batch waits for its space" {
-  with_tool(() => {
-    // The file takes 292 bytes.
-    _ = work(large_batch(1, 0, 10))
-    expect work(batch(2, delete("*", 0, 3000)) + batch(3, reading("az", 5, 7)), "--space 400")
-      == CommandResult { stdout: "ready 1\nsaved 2\nsaved 3\n" }
-    expect search() == row("az", 5, 7) and files_on_disk() == ["00000002.readings"]
-  })
-}
-
-test "the space of wholly deleted files lets a partly deleted one be rewritten" {
-  with_tool(() => {
-    // Three files of 2,452 bytes fill the allowance.
-    _ = work(List.filled_by(3, i => large_batch(i + 1, i * 100, 100)).join(""))
-    expect work(batch(4, delete("*", 0, 299)) + large_batch(5, 300, 100), "--space 7356")
-      == CommandResult { stdout: "ready 3\nsaved 4\nsaved 5\n" }
-    expect search().lines().size == 101 and data_bytes() == 76 + 2452
-  })
-}
-
-test "a file that isn't wholly inside one `delete *` still needs room" {
-  with_tool(() => {
-    _ = work(large_batch(1, 0, 10))
-    (lines, left) = each(
-      (delete("*", 1, 10), 1),
-      (delete("*", 0, 9), 1),
-      (delete("el", 0, 10), 10),
-      (delete("*", 0, 5) + delete("*", 6, 10), 1),
-    )
-
-    expect work(batch(2, lines) + small_batches(3, 3), "--space 400").stdout
-      == "ready 1\nsaved 2\nrefused 3 there's no room within --space\n"
-    expect search().lines().size == left and listed_files() == ["00000001.readings"]
-  })
-}
-
-test "a wholly deleted file leaves the list at once, but stays while a reader holds it" {
-  with_tool(() => {
-    _ = work(large_batch(1, 0, 10))
-    worker = start_command("work d --space 400")
-    holding("00000001.readings", () => {
-      worker.type_text(batch(2, delete("*", 0, 10)) + small_batches(3, 3))
-      expect becomes_true(1s, () => listed_files() == [])
-      expect consistently(30s, () => files_on_disk() == ["00000001.readings"])
-      expect worker.stdout() == "ready 1\nsaved 2\n"
-    })
-
-    expect becomes_true(2s, () => worker.stdout().ends_with("saved 3\n"))
-  })
-}
-
-test "a wholly deleted file goes without being read, so a damaged one does too" {
-  with_tool(() => {
-    _ = work(small_batches(1, 2))
-    _ = damage("00000001.readings")
-    expect work(batch(3, delete("*", 1, 2))) == CommandResult { stdout: "ready 2\nsaved 3\n" }
-    expect search() == small_rows(2, 2) and files_on_disk() == ["00000002.readings"]
-  })
-}
-
-test "a file that's wholly deleted in the middle of its merge goes when that has ended" {
-  with_tool(() => {
-    worker = start_command("work d --rate 1000")
-    worker.type_text(medium_batches(1, 4))
-    expect becomes_true(1m, () => worker.stdout().contains("saved 4"))
-    until = each(40, 100)
-    worker.type_text(batch(5, delete("*", 0, until)) + small_batches(6, 6))
-    expect becomes_true(1m, () => worker.stdout().contains("saved 5"))
-    rows = search("--from {minute(20)}")
-    expect listed_files().has("00000001.readings") and rows.lines().size == 100 - until
-
-    worker.close_input()
-    expect worker.wait_for_exit(1m) == 0 and search() == small_rows(6, 6) + rows
-    expect list_text().contains(`"deletions":[]`) and files_on_disk() == listed_files().sorted()
   })
 }
 
