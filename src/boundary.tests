@@ -7,7 +7,7 @@ import ./scenes {
 
 with scenarios
 
-test "the ticket's example" {
+test "summaries count condensed hours as they were, which can then only be deleted whole" {
   with_tool(() => {
     first = reading("az", 180, 10)
       + reading("az", 190, 999)

@@ -20,7 +20,7 @@ fn rows(sensor: Str, values: [(Int, Int)]) -> Text {
   values.map(((at, value)) => row(sensor, at, value)).join("")
 }
 
-test "the ticket's first example" {
+test "a limit removes just its sensor's earlier values past it, and can't reach a condensed hour" {
   with_tool(() => {
     values = [(180, 40), (190, 999), (200, 900), (210, -999), (220, 41), (240, 999), (250, 42)]
     first = readings(bearing, values) + reading("az.current", 190, 999)
@@ -55,7 +55,7 @@ test "the ticket's first example" {
   })
 }
 
-test "the ticket's second example" {
+test "spikes can be deleted above a `condense` in the same batch, but not below it" {
   with_tool(() => {
     values = [(180, 10), (190, 999), (200, 20), (210, -999)]
     input = batch(1, readings(bearing, values))
