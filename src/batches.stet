@@ -6,7 +6,7 @@
 //     delete az.current 2027-01-08T00:00:00Z 2027-01-09T00:00:00Z above 900
 //     condense 2026-01-01T00:00:00Z
 //     end
-import ./combiner { is_selected }
+import ./answers { is_selected }
 import ./deletion_index { DeletionIndex }
 import ./periods { Period, Time, hour_micros, is_before, is_whole_hour, later, parse_time }
 import ./readings {

@@ -4,9 +4,9 @@
 // It follows one sensor, which may be any. `is_sound` holds of an empty folder, each of the
 // worker's steps keeps it, and it makes a search right. The steps use the real `Catalog.after`, and
 // each names the functions whose claims say that the worker does what the step requires.
+import ./answers { comes_from, is_answer, is_buried, is_deleted, is_hidden, is_scan }
 import ./batches { Batch }
 import ./catalog { Catalog, Entry, FileNumber }
-import ./combiner { comes_from, is_answer, is_buried, is_deleted, is_hidden, is_scan }
 import ./ledger { Merge }
 import ./periods { Period, is_before }
 import ./readings { Deletion, Reading, covers, is_covered }

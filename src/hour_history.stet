@@ -1,9 +1,9 @@
 // The proof that a summary's hours are made of just the readings that were sent and still count,
 // however far condensing has got. It adds the condensed hours to history.stet, and follows the same
 // steps. Nothing here runs.
+import ./answers { is_answer, is_hidden }
 import ./batches { Batch }
 import ./catalog { Entry, FileNumber }
-import ./combiner { is_answer, is_hidden }
 import ./history {
   History, Spare, a_merge_accounts_for_what_it_drops, during, stored_in,
   what_is_stored_answers_for_what_was_sent,

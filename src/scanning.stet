@@ -1,6 +1,7 @@
 // Reads a snapshot's current readings and condensed hours, in the order of a data file.
 import tasks
-import ./combiner { Combiner, is_scan }
+import ./answers { is_scan }
+import ./combiner { Combiner }
 import ./deletion_index { Sent }
 import ./folder { Held, Snapshot }
 import ./periods { Period, Time }
