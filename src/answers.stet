@@ -98,23 +98,6 @@ pub proof fn a_scan_without_blanks_is_the_answer(
   claim is_answer(found.filter(reading => not reading.is_blank()), stored, sensor, deletions)
 }
 
-// Merging some of the files doesn't change what a search returns, whatever is in the others, and
-// whatever was deleted while the merge ran. history.stet adds what else it may leave out.
-pub proof fn merging_keeps_the_answer(
-  inputs: [Reading],
-  merged: [Reading],
-  others: [Reading],
-  sensor: Str,
-  deleted_before: [Deletion],
-  deleted_since: [Deletion],
-  answer: [Reading],
-) {
-  require is_scan(merged, inputs, sensor, deleted_before)
-  claim if is_answer(answer, merged + others, sensor, deleted_before + deleted_since) {
-    is_answer(answer, inputs + others, sensor, deleted_before + deleted_since)
-  }
-}
-
 // A search has only one right answer, since a batch has one value for a sensor at each time.
 pub proof fn the_answer_is_unique(
   stored: [Reading],
