@@ -2,13 +2,12 @@
 // value for its time. It then stays spare, since a batch only adds newer values, and a merge none.
 import io
 import ./catalog { Entry }
-import ./combiner { apply_deletions }
-import ./deletion_index { DeletionIndex }
-import ./folder { LockedFolder, Snapshot, Trouble }
+import ./folder { LockedFolder, Snapshot }
+import ./lookups { Opened, read_current, try_open }
 import ./periods { Period, Time }
-import ./readings { Deletion, Reading, without_blanks }
-import ./scanning { Location, Locations, everything, give_way, locate, scan }
-import ./sorted_file { Damaged, read_block }
+import ./readings { Deletion, Reading, within, without_blanks }
+import ./scanning { everything, give_way, locate, scan }
+import ./sorted_file { Damaged }
 
 // The times are by sensor.
 pub type NeededBlanks = all | just(times: Map<Text, Set<Time>>)
@@ -73,33 +72,23 @@ pub fn may_have_blanks(file: Entry, deletions: [Deletion]) -> Bool {
 // A file that can't be read may have a value for any time in its period. So no merge fails because
 // of one that's damaged, or that the other lane has just merged away.
 type OtherFile { period: Period, opened: Opened? }
-pub data Opened { snapshot: Snapshot, blocks: Locations }
-
-pub fn try_open(folder: LockedFolder, file: Entry, deletions: DeletionIndex) -> Opened? {
-  {
-    snapshot = Snapshot { files: [folder.hold(file)], deletions }
-    blocks = locate(snapshot.files, everything, :raw)
-    Opened { snapshot, blocks }
-  } catch Damaged(_) | Trouble(_) | io.Error(_) {
-    none
-  }
-}
 
 // Returns the blanks for which the file may have an older value that isn't deleted.
 fn OtherFile.needs(self, sensor: Str, blanks: [Reading]) -> List<Reading> {
   inside = within(blanks, @period)
   if inside.is_empty() { return [] }
   opened = @opened else return copy inside
-  opened.needs(sensor, inside) catch Damaged(_) | io.Error(_) { copy inside }
+  needed_by(opened, sensor, inside) catch Damaged(_) | io.Error(_) { copy inside }
 }
 
-fn Opened.needs(self, sensor: Str, blanks: [Reading]) -> List<Reading> {
-  blocks = @blocks.get(sensor) else return []
+// Returns the blanks for which it does have one.
+fn needed_by(file: Opened, sensor: Str, blanks: [Reading]) -> List<Reading> {
+  blocks = file.blocks.get(sensor) else return []
   var needed = List<Reading>()
   for location in blocks {
     near = within(blanks, location.block.period)
     if near.is_empty() { continue }
-    stored = read_current(@snapshot, sensor, location)
+    stored = read_current(file.snapshot, sensor, location)
     needed += near.filter(blank => {
       within(stored, Period { first: blank.time, last: blank.time })
         .any(other => other.batch < blank.batch and not other.is_blank())
@@ -107,19 +96,4 @@ fn Opened.needs(self, sensor: Str, blanks: [Reading]) -> List<Reading> {
   }
 
   needed
-}
-
-pub fn read_current(snapshot: Snapshot, sensor: Str, location: Location) -> List<Reading> {
-  give_way()
-  apply_deletions(
-    read_block(snapshot.files[location.file].file, location.block),
-    sensor,
-    snapshot.deletions,
-  )
-}
-
-// The readings have to be in order.
-pub fn within(readings: [Reading], period: Period) -> [Reading] {
-  rest = readings[readings.partition_point(reading => reading.time < period.first)..]
-  rest[..rest.partition_point(reading => reading.time <= period.last)]
 }

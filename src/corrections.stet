@@ -2,11 +2,11 @@
 // can leave those out, since a correction is only ever replaced by a later one, or deleted along
 // with all that it corrected.
 import io
-import ./blanks { Opened, read_current, try_open, within }
 import ./catalog { Entry }
 import ./folder { LockedFolder, Snapshot }
+import ./lookups { Opened, read_current, try_open }
 import ./periods { Period, Time }
-import ./readings { Reading }
+import ./readings { Reading, within }
 import ./scanning { Location, everything, give_way, locate }
 import ./sorted_file { Damaged }
 

@@ -23,6 +23,12 @@ pub fn without_blanks(readings: [Reading]) -> List<Reading> {
   readings.filter(reading => not reading.is_blank())
 }
 
+// The readings have to be in order.
+pub fn within(readings: [Reading], period: Period) -> [Reading] {
+  rest = readings[readings.partition_point(reading => reading.time < period.first)..]
+  rest[..rest.partition_point(reading => reading.time <= period.last)]
+}
+
 // The bits of a finite F64, as in a Reading. The list has it as a number, for people to read.
 pub data Level { bits: u64 } where F64.from_bits(bits).is_finite()
 
