@@ -1,7 +1,7 @@
 // Defines the right answer to a search, and shows that it's the one that a user expects. The claims
 // in other modules are in these terms. Nothing here runs.
 import ./periods { Time }
-import ./readings { Deletion, Reading, covers, is_ordered }
+import ./readings { Deletion, Reading, has_as_new, is_ordered }
 
 pub spec fn is_hidden(reading: Reading, sensor: Str, deletions: [Deletion]) -> Bool {
   any deletion in deletions { deletion.hides(sensor, reading) }
@@ -43,7 +43,7 @@ pub spec fn is_answer(
       }
     })
     and (every reading in stored {
-      is_buried(reading, stored, sensor, deletions) or covers(answer, reading)
+      is_buried(reading, stored, sensor, deletions) or has_as_new(answer, reading)
     })
 }
 
@@ -83,7 +83,7 @@ pub spec fn is_scan(
   is_ordered(found)
     and (every reading in found { is_left(reading, stored, sensor, deletions) })
     and (every reading in stored {
-      is_hidden(reading, sensor, deletions) or covers(found, reading)
+      is_hidden(reading, sensor, deletions) or has_as_new(found, reading)
     })
 }
 

@@ -242,7 +242,7 @@ spec fn is_named_below(line: Line, sensor: Str, deletions: [Deletion]) -> Bool {
 }
 
 // A `delete` with no limit names the line from below, so it leaves no blank.
-spec fn is_erased(line: Line, sensor: Str, deletions: [Deletion]) -> Bool {
+spec fn is_hidden_from_below(line: Line, sensor: Str, deletions: [Deletion]) -> Bool {
   any i in line.deletes_above..deletions.size {
     deletions[i].selection is none and is_named(deletions[i], sensor, line.time, line.value)
   }
@@ -256,7 +256,7 @@ spec fn are_left(readings: [Reading], lines: [Line], sensor: Str, deletions: [De
         and (every other in lines {
           other.time != line.time or other.deletes_above <= line.deletes_above
         })
-        and not is_erased(line, sensor, deletions)
+        and not is_hidden_from_below(line, sensor, deletions)
         and if is_named_below(line, sensor, deletions) {
           reading.is_blank()
         } else {
@@ -265,7 +265,8 @@ spec fn are_left(readings: [Reading], lines: [Line], sensor: Str, deletions: [De
     }
   })
     and every line in lines {
-      is_erased(line, sensor, deletions) or any reading in readings { reading.time == line.time }
+      is_hidden_from_below(line, sensor, deletions)
+        or any reading in readings { reading.time == line.time }
     }
 }
 
@@ -424,7 +425,7 @@ fn last_for_each_time(take lines: List<Line>) -> List<Line> {
   }
 
   claim every line in result { (old lines).has(line) }
-  claim every line in old lines { has_as_late(result, line) }
+  claim every line in old lines { has_line_as_late(result, line) }
 
   // The sort is stable, so this keeps the last line for each time.
   lines.reverse()
@@ -435,7 +436,7 @@ fn last_for_each_time(take lines: List<Line>) -> List<Line> {
 }
 
 // One of the lines is for the same time as this one, and is below as many deletes.
-spec fn has_as_late(lines: [Line], line: Line) -> Bool {
+spec fn has_line_as_late(lines: [Line], line: Line) -> Bool {
   any other in lines {
     other.time == line.time and other.deletes_above >= line.deletes_above
   }
@@ -448,7 +449,7 @@ proof fn dedup_keeps_each_time(lines: [Line]) {
     }
   }
 
-  claim every line in lines { has_as_late(lines.deduped_by(each => each.time), line) }
+  claim every line in lines { has_line_as_late(lines.deduped_by(each => each.time), line) }
 
   if lines.size > 0 { dedup_keeps_each_time(lines[..lines.size - 1]) }
 }

@@ -3,7 +3,7 @@
 import ./answers { is_scan }
 import ./deletion_index { DeletionIndex }
 import ./periods { Period, Time }
-import ./readings { Deletion, Reading, covers, is_ordered, overlay }
+import ./readings { Deletion, Reading, has_as_new, is_ordered, overlay }
 
 // Takes blocks in order of their starts. It holds on to a reading only while a block that's
 // still to come could replace it, so its memory depends on how much they overlap, and not on how
@@ -116,7 +116,7 @@ proof fn joining_keeps_the_answer(
 
   require is_ordered(joined)
   require every reading in joined { middle.has(reading) or kept.has(reading) }
-  require every reading in middle { covers(joined, reading) }
-  require every reading in kept { covers(joined, reading) }
+  require every reading in middle { has_as_new(joined, reading) }
+  require every reading in kept { has_as_new(joined, reading) }
   claim is_scan(earlier + joined + later, stored + block, sensor, deletions)
 }

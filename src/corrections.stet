@@ -41,7 +41,7 @@ pub fn find_corrected(folder: LockedFolder, input: Snapshot, correctors: [Entry]
     for sensor, theirs in other.blocks {
       var found = List<Period>()
       for location in own.get(sensor) else [] {
-        near = during(theirs, location.block.period)
+        near = blocks_in(theirs, location.block.period)
         if near.is_empty() { continue }
         readings = read_current(input, sensor, location)
         for block in near { found += corrected_runs(readings, other, sensor, block) }
@@ -55,7 +55,7 @@ pub fn find_corrected(folder: LockedFolder, input: Snapshot, correctors: [Entry]
 }
 
 // The blocks have to be one sensor's, from one file.
-fn during(blocks: [Location], period: Period) -> [Location] {
+fn blocks_in(blocks: [Location], period: Period) -> [Location] {
   rest = blocks[blocks.partition_point(each => each.block.period.last < period.first)..]
   rest[..rest.partition_point(each => each.block.period.first <= period.last)]
 }

@@ -1,6 +1,6 @@
 import sim
 import system { FakeDisk }
-import ./throttle { Limit, Throttle }
+import ./throttle { RateLimit, Throttle }
 
 with Fs, Disk, FileInfo, FileControl = FakeDisk.new()
 
@@ -38,7 +38,7 @@ test "two files get half of the rate each, whatever pieces their bytes come in" 
   sim.set_max_delay(0ms)
   folder = Folder("d").lock()
   contents = List.filled_by(2050, i => u8.wrap(i * 7))
-  with Throttle = Limit.new(10_000, Clock.monotonic()) {
+  with Throttle = RateLimit.new(10_000, Clock.monotonic()) {
     (first, second) = tasks.all(
       () => save_in_pieces(folder, 1, contents, one),
       () => save_in_pieces(folder, 2, contents, other),

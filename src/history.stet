@@ -9,7 +9,7 @@ import ./batches { Batch }
 import ./catalog { Catalog, Entry, FileNumber }
 import ./ledger { Merge }
 import ./periods { Period, is_before }
-import ./readings { Deletion, Reading, covers, is_covered }
+import ./readings { Deletion, Reading, has_as_new, is_covered }
 
 pub type SensorName = Text where it.size <= Size.max_items()  // as every real Text is
 
@@ -233,11 +233,11 @@ pub proof fn what_is_stored_answers_for_what_was_sent(
   }
 
   prove every reading in found {
-    covers(answer, reading) or is_buried(reading, sent, now.sensor, now.deleted)
+    has_as_new(answer, reading) or is_buried(reading, sent, now.sensor, now.deleted)
   }
 
   prove every reading in sent {
-    covers(answer, reading) or is_buried(reading, sent, now.sensor, now.deleted)
+    has_as_new(answer, reading) or is_buried(reading, sent, now.sensor, now.deleted)
   }
 }
 
@@ -399,7 +399,7 @@ pub proof fn a_merge_accounts_for_what_it_drops(
       prove now.is_gone(reading)
     } else {
       prove left_raw(was.readings_in(merge.inputs()), merge).has(holder.reading)
-      prove covers(found, reading)
+      prove has_as_new(found, reading)
       if found.first_where(other => other.time == reading.time and other.batch >= reading.batch)
           is some(newest) {
         if merged.has(newest) {
@@ -414,7 +414,7 @@ pub proof fn a_merge_accounts_for_what_it_drops(
             each => each.reading.time == later.time and each.reading.batch >= later.batch
           ) is some(corrector) {
             prove not is_hidden(corrector.reading, was.sensor, was.deleted)
-            prove not covers(found, corrector.reading)
+            prove not has_as_new(found, corrector.reading)
             prove now.stored.has(corrector)
           }
         } else {

@@ -7,7 +7,7 @@ import ./folder { LockedFolder, NameTaken }
 import ./ledger { Admission, Ledger, changed }
 import ./publishing { publish }
 import ./readings { BatchNumber }
-import ./sorted_file { Encoder, Summary, spans }
+import ./sorted_file { Description, Encoder, spans }
 
 const reminder_interval = 1m
 
@@ -115,9 +115,9 @@ fn save(folder: LockedFolder, batch: Batch) {
       }
   }
 
-  (contents, summary) = encode(batch)
+  (contents, description) = encode(batch)
   var entry: Entry? = none
-  if summary is some(Summary { bytes, readings, period, .. }) {
+  if description is some(Description { bytes, readings, period, .. }) {
     number = save_contents(folder, contents, bytes)
     entry = Entry { number, bytes, readings, period, clean_through: batch.number }
   }
@@ -162,7 +162,7 @@ fn wait_for_admission(bytes: Size) -> FileNumber {
   }
 }
 
-fn encode(batch: Batch) -> (List<u8>, Summary?) {
+fn encode(batch: Batch) -> (List<u8>, Description?) {
   claim every series in batch.series { spans(result.1, series.readings) }
 
   var encoder = Encoder.new(), contents = List<u8>()
@@ -174,8 +174,8 @@ fn encode(batch: Batch) -> (List<u8>, Summary?) {
     encoder.add(series.sensor, series.readings, edit contents)
   }
 
-  summary = encoder.finish(edit contents)
-  (contents, summary)
+  description = encoder.finish(edit contents)
+  (contents, description)
 }
 
 fn announce(last_batch: BatchNumber) {

@@ -78,21 +78,25 @@ claim never uses files except [
 
 // Keeps sensor readings in sorted files, and merges them in the background.
 type Command =
-  | work(folder: cli.File, Work)        // save the batches on standard input, and merge files
-  | search(folder: cli.File, Search)    // print readings, by sensor and then by time
-  | summary(folder: cli.File, Summary)  // print the count, least, greatest and mean of each step
-  | files(folder: cli.File)             // print the current file list
+  // save the batches on standard input, and merge files
+  | work(folder: cli.File, WorkOptions)
+  // print readings, by sensor and then by time
+  | search(folder: cli.File, SearchOptions)
+  // print the count, least, greatest and mean of each step
+  | summary(folder: cli.File, SummaryOptions)
+  // print the current file list
+  | files(folder: cli.File)
 
 Command is cli.Cli
 
-data Work {
+data WorkOptions {
   file_size: SizeText = "256M",  // the largest file that merging builds
   space: SizeText?,              // how much the data files may take, counting merges under way
   rate: SizeText?,               // how much saving and merging together may write each second
   backlog: BacklogLimit = 32,    // intake stops at this many files due for merging
 }
 
-Work is cli.Cli {
+WorkOptions is cli.Cli {
   file_size as "--file-size SIZE", space as "--space SIZE", rate as "--rate SIZE"
 }
 
@@ -105,7 +109,7 @@ fn parse_size(text: Str) -> Size? {
 
 fn to_size(text: SizeText) -> Size { parse_size(text) else panic("a SizeText is a size") }
 
-fn Work.to_settings(self) -> worker.Settings {
+fn WorkOptions.to_settings(self) -> worker.Settings {
   worker.Settings {
     max_file_bytes: to_size(@file_size),
     allowance: @space.map(to_size) else system.no_limit,
@@ -114,13 +118,13 @@ fn Work.to_settings(self) -> worker.Settings {
   }
 }
 
-data Search {
+data SearchOptions {
   sensor: SensorName?,  // only this sensor
   from: TimeText?,      // only at or after this time, such as 2027-01-09T03:00:00Z
   until: TimeText?,     // only before this time
 }
 
-Search is cli.Cli {
+SearchOptions is cli.Cli {
   sensor as "--sensor NAME", from as "--from TIME", until as "--until TIME"
 }
 
@@ -129,14 +133,14 @@ type TimeText = Text where parse_time(it) is not none, "must be a time like 2027
 
 fn to_time(text: TimeText) -> Time { parse_time(text) else panic("a TimeText is a time") }
 
-data Summary {
+data SummaryOptions {
   step: HoursText,      // the length of a step, counted from --from or else from the year 0000
   sensor: SensorName?,  // only this sensor
   from: HourText?,      // only at or after this whole UTC hour
   until: HourText?,     // only before this whole UTC hour
 }
 
-Summary is cli.Cli {
+SummaryOptions is cli.Cli {
   step as "--every HOURS", sensor as "--sensor NAME", from as "--from TIME", until as "--until TIME"
 }
 
@@ -151,7 +155,7 @@ fn parse_hours(text: Str) -> StepHours? {
   StepHours.of(number.to_int() else Int.max_value())
 }
 
-fn Summary.steps(self) -> Steps {
+fn SummaryOptions.steps(self) -> Steps {
   Steps {
     origin: @from.map(text => to_time(text)) else Period.all_time().first,
     hours: parse_hours(@step) else panic("an HoursText is a number of hours"),

@@ -5,7 +5,7 @@ import ./catalog { FileNumber }
 import ./folder { LockedFolder }
 import ./readings { Reading }
 import ./scanning { give_way }
-import ./sorted_file { Damaged, Encoder, Summary }
+import ./sorted_file { Damaged, Description, Encoder }
 import ./totals { Hour }
 
 // Some of a sensor's readings, or all of its condensed hours.
@@ -24,22 +24,22 @@ pub fn save_output(
   fill: fn(
     fn(Str, Piece) fails io.Error | tasks.CancelReason,
   ) fails Damaged | io.Error | tasks.CancelReason,
-) -> Summary? {
+) -> Description? {
   // The file is durable before it's listed, and it's left out only if it would be empty.
   claim if succeeds {
-    if result is some(summary) {
-      encode returned summary and LockedFolder.save_file(number: number) returned _
+    if result is some(description) {
+      encode returned description and LockedFolder.save_file(number: number) returned _
     } else {
       encode failed NothingLeft(_)
     }
   }
 
-  var summary: Summary? = none
-  folder.save_file(number, add => summary = encode(max_bytes, fill, add)) catch NothingLeft(_) {
+  var description: Description? = none
+  folder.save_file(number, add => description = encode(max_bytes, fill, add)) catch NothingLeft(_) {
     return none
   }
 
-  summary
+  description
 }
 
 // Passes the file's bytes to `add`. Past `max_bytes`, this goes on without writing, so that it can
@@ -50,8 +50,8 @@ fn encode(
     fn(Str, Piece) fails io.Error | tasks.CancelReason,
   ) fails Damaged | io.Error | tasks.CancelReason,
   add: fn([u8]) fails io.Error | tasks.CancelReason,
-) -> Summary {
-  // There's one encoder, so its summary spans all that was written.
+) -> Description {
+  // There's one encoder, so its description spans all that was written.
   claim Encoder.new.calls.size <= 1
   claim if succeeds { Encoder.finish returned some(result) }
   claim if fails NothingLeft(_) { Encoder.finish returned none }
@@ -66,10 +66,10 @@ fn encode(
     output.pass_on(add)
   })
 
-  summary = encoder.finish(edit output.encoded) else fail NothingLeft {}
+  description = encoder.finish(edit output.encoded) else fail NothingLeft {}
   output.pass_on(add)
-  if not output.fits() { fail TooLarge { bytes: summary.bytes } }
-  summary
+  if not output.fits() { fail TooLarge { bytes: description.bytes } }
+  description
 }
 
 type Output { max_bytes: Size?, encoded: List<u8> = [], total: Size = 0 }

@@ -15,7 +15,7 @@ import ./planner { Lane }
 import ./publishing { publish }
 import ./reclaimer { Reclaim }
 import ./scanning { Query, everything, scan }
-import ./sorted_file { Damaged, Encoder, Summary, reading_bytes }
+import ./sorted_file { Damaged, Description, Encoder, reading_bytes }
 
 // Runs one merge after another, until the worker is finished.
 pub fn run_lane(folder: LockedFolder, lane: Lane) {
@@ -93,12 +93,14 @@ fn write_output(folder: LockedFolder, merge: Merge) -> Entry? {
   }
 
   claim if succeeds {
-    any save_merged(_, saved) returned summary {
-      saved == merge and summary?.period == result?.period and summary?.bytes == result?.bytes
+    any save_merged(_, saved) returned description {
+      saved == merge
+        and description?.period == result?.period
+        and description?.bytes == result?.bytes
     }
   }
 
-  summary = save_merged(folder, merge) catch e {
+  description = save_merged(folder, merge) catch e {
     bad_path = match e {
       Damaged { file } => file
       io.Error { path, reason: :other | :denied, .. } => path
@@ -110,7 +112,7 @@ fn write_output(folder: LockedFolder, merge: Merge) -> Entry? {
     fail Unreadable { number: input.number }
   }
 
-  Summary { bytes, readings, period, condensed, blanks } = try summary
+  Description { bytes, readings, period, condensed, blanks } = try description
   Entry {
     number: merge.output,
     bytes,
@@ -122,7 +124,7 @@ fn write_output(folder: LockedFolder, merge: Merge) -> Entry? {
   }
 }
 
-fn save_merged(folder: LockedFolder, merge: Merge) -> Summary? {
+fn save_merged(folder: LockedFolder, merge: Merge) -> Description? {
   // Each kind gets all of the inputs, with the merge's deletions, and what the ledger planned.
   claim before save_ordinary(_, saved, inputs) {
     saved == merge and holds(inputs, merge.inputs(), merge) and merge.plan is :ordinary(_)
@@ -163,24 +165,23 @@ spec fn holds(snapshot: Snapshot, files: [Entry], merge: Merge) -> Bool {
 }
 
 // Writes the inputs' current readings, and the condensed hours that they have.
-fn save_ordinary(folder: LockedFolder, merge: Merge, inputs: Snapshot) -> Summary? {
+fn save_ordinary(folder: LockedFolder, merge: Merge, inputs: Snapshot) -> Description? {
   claim before scan(scanned, query, _) { identical(scanned, inputs) and query.is_everything() }
   claim if succeeds { save_output(number: merge.output) returned result }
 
   blanks = blanks_to_keep(folder, merge, inputs)
   save_output(folder, merge.output, none, write => {
-    scan(
-      inputs,
-      everything,
-      (sensor, found) => write(sensor, :readings(blanks.keep(sensor, found))),
-    )
+    scan(inputs, everything, (sensor, found) => {
+      write(sensor, :readings(blanks.keep(sensor, found)))
+    })
+
     copy_hours(inputs, (sensor, hours) => write(sensor, :hours(hours)))
   })
 }
 
 // Writes the input's readings from the boundary on, and hours in place of the earlier ones. If
 // that's too large for the job, this fails with what it needs.
-fn save_condensed(folder: LockedFolder, merge: Merge, input: Snapshot, job: Job) -> Summary? {
+fn save_condensed(folder: LockedFolder, merge: Merge, input: Snapshot, job: Job) -> Description? {
   // Only condensing leaves out a raw reading for its time, and only before the boundary.
   claim before scan(scanned, query, _) {
     identical(scanned, input)
@@ -217,7 +218,7 @@ fn save_reclaimed(
   merge: Merge,
   input: Snapshot,
   reclaim: Reclaim,
-) -> Summary? {
+) -> Description? {
   claim before scan(scanned, query, _) { identical(scanned, input) and query.is_everything() }
 
   // A value is left out as corrected only by the files that the ledger named.

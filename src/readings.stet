@@ -157,7 +157,7 @@ pub spec fn is_ordered(readings: [Reading]) -> Bool {
 }
 
 // One of the readings is for the same time as this one, and is at least as new.
-pub spec fn covers(readings: [Reading], reading: Reading) -> Bool {
+pub spec fn has_as_new(readings: [Reading], reading: Reading) -> Bool {
   any other in readings { other.time == reading.time and other.batch >= reading.batch }
 }
 
@@ -166,8 +166,8 @@ pub fn overlay(left: [Reading], right: [Reading]) -> List<Reading> {
   proved require is_ordered(left) and is_ordered(right)
   claim is_ordered(result)
   claim every reading in result { left.has(reading) or right.has(reading) }
-  claim every reading in left { covers(result, reading) }
-  claim every reading in right { covers(result, reading) }
+  claim every reading in left { has_as_new(result, reading) }
+  claim every reading in right { has_as_new(result, reading) }
 
   var joined = List<Reading>(), l: Size = 0, r: Size = 0
   while l < left.size or r < right.size {

@@ -32,7 +32,7 @@ pub type Kind = raw | hours
 pub data Block { kind: Kind, offset: Size, bytes: Size, count: u16, period: Period, checksum: u32 }
 
 // What a finished file holds.
-pub data Summary {
+pub data Description {
   bytes: Size,
   readings: Size,
   period: Period,
@@ -40,9 +40,9 @@ pub data Summary {
   blanks: Size?,
 }
 
-// The summary's period has all of these readings. So if there's no summary, there are none.
-pub spec fn spans(summary: Summary?, readings: [Reading]) -> Bool {
-  every reading in readings { summary is some(file) and file.period.has(reading.time) }
+// The description's period has all of these readings. So if there's no description, there are none.
+pub spec fn spans(description: Description?, readings: [Reading]) -> Bool {
+  every reading in readings { description is some(file) and file.period.has(reading.time) }
 }
 
 pub data Damaged { file: Text }
@@ -107,7 +107,7 @@ pub fn Encoder.add_hours(edit self, sensor: Str, hours: [Hour], edit out: List<u
 }
 
 // Adds the rest of the file to `out`. Returns none if it has no readings, and so isn't needed.
-pub fn Encoder.finish(edit self, edit out: List<u8>) -> Summary? {
+pub fn Encoder.finish(edit self, edit out: List<u8>) -> Description? {
   claim spans(result, old @given)
 
   @end_block(edit out)
@@ -117,7 +117,7 @@ pub fn Encoder.finish(edit self, edit out: List<u8>) -> Summary? {
   out.put_le32(crc.crc32c(0, @index))
   out.extend(magic)
   bytes = @block_bytes + @index.size + trailer_bytes
-  Summary {
+  Description {
     bytes,
     readings: @readings + @hours,
     period,

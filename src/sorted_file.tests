@@ -14,10 +14,10 @@ fn run_of(sensor: Str, times: [Int]) -> Contents {
 fn encode(contents: Contents) -> List<u8> {
   var encoder = Encoder.new(), out = List<u8>()
   for (sensor, reading) in contents { encoder.add(sensor, [reading], edit out) }
-  if encoder.finish(edit out) is some(summary) {
-    expect summary.bytes == out.size and summary.readings == contents.size
-    expect summary.period.first == contents.map(((_, reading)) => reading.time).min()
-    expect summary.period.last == contents.map(((_, reading)) => reading.time).max()
+  if encoder.finish(edit out) is some(description) {
+    expect description.bytes == out.size and description.readings == contents.size
+    expect description.period.first == contents.map(((_, reading)) => reading.time).min()
+    expect description.period.last == contents.map(((_, reading)) => reading.time).max()
   }
 
   out
@@ -114,17 +114,17 @@ fn hours_from(first: Int, count: Int) -> List<Hour> {
 }
 
 // The file also has one raw reading, after all of the hours.
-fn encode_hours(hours: [Hour]) -> (List<u8>, Summary) {
+fn encode_hours(hours: [Hour]) -> (List<u8>, Description) {
   var encoder = Encoder.new(), out = List<u8>()
   encoder.add("az", [Reading { time: 9000 * hour_micros, batch: 1, value: 0 }], edit out)
   encoder.add_hours("az", hours, edit out)
-  summary = encoder.finish(edit out) else panic("it has a reading")
-  expect summary.bytes == out.size and summary.readings == hours.size + 1
-  expect summary.condensed == Condensed { hours: hours.size, first_raw: 9000 * hour_micros }
-  (out, summary)
+  description = encoder.finish(edit out) else panic("it has a reading")
+  expect description.bytes == out.size and description.readings == hours.size + 1
+  expect description.condensed == Condensed { hours: hours.size, first_raw: 9000 * hour_micros }
+  (out, description)
 }
 
-fn decode_all_hours(take bytes: List<u8>, listed: Summary) -> List<Hour> {
+fn decode_all_hours(take bytes: List<u8>, listed: Description) -> List<Hour> {
   Fs.files["data"] = bytes
   file = io.open("data")
   var hours = List<Hour>()
@@ -140,17 +140,19 @@ fn decode_all_hours(take bytes: List<u8>, listed: Summary) -> List<Hour> {
 
 test "hours read back, however their blocks are filled, and only if they're listed" {
   hours = hours_from(5, each(1, block_readings, 2 * block_readings + 1))
-  (bytes, summary) = encode_hours(hours)
-  expect decode_all_hours(bytes, summary) == hours
-  expect decode_all_hours(bytes, Summary { ..summary, condensed: none }) fails Damaged { .. }
+  (bytes, description) = encode_hours(hours)
+  expect decode_all_hours(bytes, description) == hours
+  expect decode_all_hours(bytes, Description { ..description, condensed: none }) fails Damaged {
+    ..,
+  }
 }
 
 test "a change to any byte of a file with hours is noticed" {
-  (whole, summary) = encode_hours(hours_from(0, 3))
+  (whole, description) = encode_hours(hours_from(0, 3))
   for at in 0..whole.size {
     var changed = copy whole
     changed[at] ^= 1
-    expect decode_all_hours(changed, summary) fails Damaged { .. }
+    expect decode_all_hours(changed, description) fails Damaged { .. }
   }
 }
 
@@ -170,6 +172,8 @@ test "blanks and empty hours are counted, if there are any" {
   encoder.add("el", [reading.blank()], edit out)
   hours = hours_from(0, 2) + [Hour { start: 2 * hour_micros, totals: none }]
   encoder.add_hours("az", hours, edit out)
-  summary = encoder.finish(edit out) else panic("it has a reading")
-  expect summary.readings == 5 and summary.blanks == 2 and decode_all_hours(out, summary) == hours
+  description = encoder.finish(edit out) else panic("it has a reading")
+  expect description.readings == 5
+    and description.blanks == 2
+    and decode_all_hours(out, description) == hours
 }

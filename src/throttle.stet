@@ -34,24 +34,24 @@ fn Schedule.book(edit self, bytes: Size, now: Int) -> Int {
   @booked_until
 }
 
-pub shared port Throttle = Limit { turn_bytes, next_turn }
+pub shared port Throttle = RateLimit { turn_bytes, next_turn }
 
-pub type Limit { schedule: Schedule?, started: MonotonicTime }
+pub type RateLimit { schedule: Schedule?, started: MonotonicTime }
 
 // With no rate, nobody ever waits.
-pub fn Limit.new(rate: BytesPerSecond?, now: MonotonicTime) -> Limit {
+pub fn RateLimit.new(rate: BytesPerSecond?, now: MonotonicTime) -> RateLimit {
   claim result.schedule?.rate == rate
 
-  Limit { schedule: rate.map(limit => Schedule { rate: limit }), started: now }
+  RateLimit { schedule: rate.map(limit => Schedule { rate: limit }), started: now }
 }
 
-fn Limit.turn_bytes(self) -> Int {
+fn RateLimit.turn_bytes(self) -> Int {
   schedule = @schedule else return max_turn_bytes
   min(schedule.rate.ceil_div(turns_per_second), max_turn_bytes)
 }
 
 // Returns how long to wait before writing the bytes.
-fn Limit.next_turn(edit self, bytes: Size, now: MonotonicTime) -> Duration {
+fn RateLimit.next_turn(edit self, bytes: Size, now: MonotonicTime) -> Duration {
   // Every byte is booked, and the wait lasts until its turn has ended.
   claim if old @schedule is some(before) {
     @schedule is some(after)

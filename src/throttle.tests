@@ -14,7 +14,7 @@ fn write(bytes: Size, since: MonotonicTime) -> Duration {
 test "two writers get half each, and then one gets it all" {
   sim.set_max_delay(0ms)
   start = Clock.monotonic()
-  with Throttle = Limit.new(1000, start) {
+  with Throttle = RateLimit.new(1000, start) {
     (short, long) = tasks.all(() => write(1000, start), () => write(4000, start))
     expect 1990ms <= short <= 2s and long == 5s
   }
@@ -22,7 +22,7 @@ test "two writers get half each, and then one gets it all" {
 
 test "a quiet hour doesn't earn a burst" {
   sim.set_max_delay(0ms)
-  with Throttle = Limit.new(1000, Clock.monotonic()) {
+  with Throttle = RateLimit.new(1000, Clock.monotonic()) {
     _ = tasks.sleep(1h)
     expect write(1000, Clock.monotonic()) == 900ms
   }
@@ -30,7 +30,7 @@ test "a quiet hour doesn't earn a burst" {
 
 test "with no rate, nobody waits" {
   sim.set_max_delay(0ms)
-  with Throttle = Limit.new(none, Clock.monotonic()) {
+  with Throttle = RateLimit.new(none, Clock.monotonic()) {
     expect write(100_000, Clock.monotonic()) == 0s
   }
 }

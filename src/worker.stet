@@ -12,7 +12,7 @@ import ./merging
 import ./planner { Planner }
 import ./publishing { PublishingTurn }
 import ./sweeping
-import ./throttle { BytesPerSecond, Limit, Throttle }
+import ./throttle { BytesPerSecond, RateLimit, Throttle }
 
 pub data Settings {
   max_file_bytes: Size,
@@ -31,13 +31,13 @@ pub fn run(folder: Folder, settings: Settings) -> Bool {
   claim Folder.lock.calls.size <= 1
 
   // The limits that are kept are those that were set.
-  claim before Limit.new(rate, _) { rate == settings.rate }
+  claim before RateLimit.new(rate, _) { rate == settings.rate }
   claim before State.new(_, backlog_limit, allowance, _, _, _) {
     backlog_limit == settings.backlog_limit and allowance == settings.allowance
   }
 
   locked = folder.lock()
-  with Throttle = Limit.new(settings.rate, Clock.monotonic()) {
+  with Throttle = RateLimit.new(settings.rate, Clock.monotonic()) {
     run_tasks(locked, settings) catch e {
       // A folder that's replaced can cause all sorts of failures, so it's named in their place.
       locked.check_in_place()
