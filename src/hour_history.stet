@@ -440,6 +440,18 @@ pub proof fn publishing_a_merge_keeps_it_sound(
     prove every each in raw.stored {
       if other.inputs().has(each.file) { was.raw.stored.has(each) }
     }
+
+    prove every each in now.kept {
+      if other.inputs().has(each.file) { was.kept.has(each) }
+    }
+
+    prove every each in was.pending {
+      if each.merge == other { now.pending.has(each) }
+    }
+
+    prove every each in was.raw.spare {
+      if each.merge == other { raw.spare.has(each) }
+    }
   }
 }
 
