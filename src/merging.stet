@@ -167,7 +167,9 @@ spec fn holds(snapshot: Snapshot, files: [Entry], merge: Merge) -> Bool {
 // Writes the inputs' current readings, and the condensed hours that they have.
 fn save_ordinary(folder: LockedFolder, merge: Merge, inputs: Snapshot) -> Description? {
   claim before scan(scanned, query, _) { identical(scanned, inputs) and query.is_everything() }
-  claim if succeeds { save_output(number: merge.output) returned result }
+  claim if succeeds {
+    scan returned _ and save_output(number: merge.output) returned result
+  }
 
   blanks = blanks_to_keep(folder, merge, inputs)
   save_output(folder, merge.output, none, write => {
@@ -194,7 +196,9 @@ fn save_condensed(folder: LockedFolder, merge: Merge, input: Snapshot, job: Job)
       and around.deletions.all == input.deletions.all
   }
 
-  claim if succeeds { save_output(number: merge.output) returned result }
+  claim if succeeds {
+    scan returned _ and save_output(number: merge.output) returned result
+  }
 
   around = hold_all(folder, merge.inputs() + job.neighbors, input.deletions)
   blanks = blanks_to_keep(folder, merge, input)
@@ -228,7 +232,9 @@ fn save_reclaimed(
     }
   }
 
-  claim if succeeds { save_output(number: merge.output) returned result }
+  claim if succeeds {
+    scan returned _ and save_output(number: merge.output) returned result
+  }
 
   blanks = blanks_to_keep(folder, merge, input)
   corrected = find_corrected(folder, input, reclaim.correctors)
