@@ -377,7 +377,6 @@ pub proof fn a_merge_accounts_for_what_it_drops(
   claim was.after_merge(merge, merged, file, list).accounts_for(reading)
 
   now = was.after_merge(merge, merged, file, list)
-  prove was.can_finish(merge)
 
   prove every other in found {
     not is_before(other.time, merge.boundary())
